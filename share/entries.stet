@@ -2,3 +2,15 @@
 
 pub type Name = Text
   where not it.is_blank() and it.char_count() <= 60, "Enter a name of up to 60 characters."
+
+pub type Note = Text where it.char_count() <= 300, "Keep the note to 300 characters."
+
+// How much a place holds, in spaces.
+pub type Capacity = Int where 1 <= it <= 200, "Enter a number from 1 to 200."
+
+// Each size divides the next, which is what lets the planner pack places without searching.
+pub table Bulk | spaces: Size | label: Str | example: Str {
+  small        | 1            | "Small"    | "a bottle or a bowl"
+  medium       | 2            | "Medium"   | "a towel or a cereal box"
+  large        | 4            | "Large"    | "a baby tub or a kettle"
+}
