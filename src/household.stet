@@ -34,6 +34,20 @@ pub fn Household.place_of(self, thing_id: Str) -> read Place? {
   @setup.places.get(try @locations.get(thing_id))
 }
 
+pub fn Household.thing_name(self, thing_id: Str) -> Text {
+  @setup.things.get(thing_id)?.name else "Something that's gone"
+}
+
+// A name such as "Top shelf" may be used in several rooms, so this gives the room too.
+pub fn Household.place_name(self, place_id: Str?) -> Text {
+  place = @setup.places.get(place_id else "") else return "Somewhere else"
+  "{place.name} ({place.room})"
+}
+
+pub fn Household.whereabouts(self, thing_id: Str) -> Text {
+  @place_name(@locations.get(thing_id) else "")
+}
+
 pub fn Household.spaces_of(self, thing_id: Str) -> Size {
   @setup.things.get(thing_id)?.bulk.spaces else 0
 }

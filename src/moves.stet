@@ -1,0 +1,90 @@
+// Changing where things are.
+import calls
+import ./household { Household, PlaceId, ThingId }
+import ./readiness { can_reach, needs }
+
+// None means that the thing's place isn't known.
+pub data Move { thing_id: ThingId, from: PlaceId?, to: PlaceId? }
+
+// One item on a helper's list, which brings a thing down after clearing room for it. It's recorded
+// all at once, so things can swap between two places that are both full.
+pub data Step { bring: Move, clear: List<Move> = [] }
+
+pub fn Step.moves(self) -> List<Move> { @clear + [@bring] }
+
+// Records what someone says that they've done. A needed thing may go out of reach this way, since a
+// record that hid that would show the home as ready when it isn't.
+pub fn record(edit home: Household, moves: [Move]) {
+  claim identical(home.setup, old home.setup)
+  claim every id: Text {
+    if (every move in moves { move.thing_id != id }) {
+      home.locations.get(id) == (old home).locations.get(id)
+    }
+  }
+
+  for move in moves {
+    check_is_current(home, move)
+    match move.to {
+      some(place_id) => home.locations[move.thing_id] = place_id
+      none => _ = home.locations.swap_remove(move.thing_id)
+    }
+  }
+
+  for move in moves {
+    if move.to is some(place_id) { check_fits(home, place_id) }
+  }
+}
+
+// Records a step of the list. The step comes from a screen that may be out of date, so it's judged
+// by what she needs now.
+pub fn carry_out(edit home: Household, step: Step) {
+  claim identical(home.setup, old home.setup)
+
+  // Whatever the step says, each needed thing that she could reach is still just where it was.
+  claim every id: Text {
+    if needs(home.setup, id) and can_reach(old home, id) {
+      home.locations.get(id) == (old home).locations.get(id)
+    }
+  }
+
+  needed = readiness.needed(home.setup)
+  moves = step.moves()
+  for move in moves { check_is_current(home, move) }
+  if moves.first_where(
+    move => needed.has(move.thing_id) and readiness.is_within_reach(home, move.thing_id)
+  ) is some(move) {
+    fail has_to_stay(home, move.thing_id)
+  }
+
+  record(edit home, moves)
+}
+
+fn has_to_stay(home: Household, thing_id: Str) -> calls.CallError {
+  (thing, place) = (home.thing_name(thing_id), home.whereabouts(thing_id))
+  calls.invalid(
+    "“{thing}” is needed now, so it has to stay where it was: {place}. If you've moved it, please put it back."
+  )
+}
+
+fn check_is_current(home: Household, move: Move) {
+  thing = home.setup.things.get(move.thing_id)
+    else fail calls.invalid("That thing has been removed from this home.")
+  if move.to is some(place_id) and not home.setup.places.has(place_id) {
+    fail calls.invalid("That place has been removed from this home.")
+  }
+
+  if home.locations.get(move.thing_id) != move.from {
+    fail calls.invalid(
+      "Someone has just moved “{thing.name}”. It's now recorded as: {home.whereabouts(move.thing_id)}."
+    )
+  }
+}
+
+fn check_fits(home: Household, place_id: Str) {
+  if home.spaces_free(place_id) < 0 {
+    place = home.place_name(place_id)
+    fail calls.invalid(
+      "There isn't room in “{place}”. Move something out first, or choose another place."
+    )
+  }
+}

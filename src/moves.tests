@@ -1,0 +1,47 @@
+import ./household { add_routine, add_thing, bathroom }
+
+const towel_down = Move { thing_id: "towel", from: "cupboard", to: "trolley" }
+const dryer_up = Move { thing_id: "dryer", from: "trolley", to: "cupboard" }
+
+test "a thing isn't recorded in a place that has no room for it" {
+  var home = bathroom()
+  expect record(edit home, [towel_down]) fails e
+    and e.message
+      == "There isn't room in “trolley (Bathroom)”. Move something out first, or choose another place."
+}
+
+test "things can swap between two places that are both full" {
+  var home = bathroom()
+  add_thing(edit home, "sheets", :medium, "cupboard")
+  carry_out(edit home, Step { bring: towel_down, clear: [dryer_up] })
+  expect home.locations.get("towel") == "trolley" and home.locations.get("dryer") == "cupboard"
+}
+
+test "a needed thing can be recorded as out of reach or lost, since that's the truth" {
+  var home = bathroom()
+  record(edit home, [Move { thing_id: "soap", from: "trolley", to: each(some("cupboard"), none) }])
+  expect readiness.missing(home).has("soap")
+}
+
+test "a move is refused if the thing isn't where the person thought" {
+  var home = bathroom()
+  record(edit home, [dryer_up])
+  expect record(edit home, [dryer_up]) fails e
+    and e.message == "Someone has just moved “dryer”. It's now recorded as: cupboard (Bathroom)."
+}
+
+test "a move is refused if its thing or its place has gone" {
+  var home = bathroom()
+  expect record(edit home, [Move { ..dryer_up, thing_id: "ghost" }]) fails e
+    and e.message == "That thing has been removed from this home."
+  expect record(edit home, [Move { ..dryer_up, to: "attic" }]) fails e
+    and e.message == "That place has been removed from this home."
+}
+
+test "a step that would clear away a thing that has become needed is refused" {
+  var home = bathroom()
+  add_routine(edit home, "hair", ["dryer"])
+  expect carry_out(edit home, Step { bring: towel_down, clear: [dryer_up] }) fails e
+    and e.message.starts_with("“dryer” is needed now, so it has to stay where it was: trolley")
+  expect carry_out(edit home, Step { bring: dryer_up }) fails _
+}
