@@ -1,0 +1,168 @@
+// Works out a departing helper's list: what to bring down, where to put it, and what to clear
+// first.
+import ./household { Household, PlaceId, Setup, ThingId }
+import ./moves { Move, Step }
+import ./readiness { can_reach, needs }
+
+// Each thing that she needs and can't reach is in one of these lists.
+pub data Plan { steps: List<Step> = [], lost: List<ThingId> = [], no_room: List<ThingId> = [] }
+
+spec fn is_helpful(home: Household, step: Step) -> Bool {
+  needs(home.setup, step.bring.thing_id)
+    and not can_reach(home, step.bring.thing_id)
+    and step.bring.to is some(place_id)
+    and home.setup.places.get(place_id)?.is_reachable == true
+}
+
+spec fn clears_nothing_needed(home: Household, step: Step) -> Bool {
+  every move in step.clear { not needs(home.setup, move.thing_id) }
+}
+
+spec fn Plan.mentions(self, id: Text) -> Bool {
+  @lost.has(id) or @no_room.has(id) or (any step in @steps { step.bring.thing_id == id })
+}
+
+pub fn plan(home: Household) -> Plan {
+  claim every step in result.steps { is_helpful(home, step) and clears_nothing_needed(home, step) }
+  claim every id: Text {
+    if needs(home.setup, id) and not can_reach(home, id) { result.mentions(id) }
+  }
+
+  // Placing the largest things first wastes no room, since each size divides the next.
+  largest_first = readiness.missing(home).sorted_by(id => -Int(home.spaces_of(id)))
+  tightest = plan_in_order(home, largest_first)
+  if not tightest.no_room.any(id => is_essential(home.setup, id)) { return tightest }
+
+  // Something has to go without, and it shouldn't be her medicine.
+  plan_in_order(home, largest_first.sorted_by(id => not is_essential(home.setup, id)))
+}
+
+fn is_essential(setup: Setup, id: Str) -> Bool { setup.things.get(id)?.is_essential else false }
+
+// How many spaces each place would have left after the moves so far.
+type FreeSpaces = Map<PlaceId, Int>
+
+fn plan_in_order(home: Household, missing: [ThingId]) -> Plan {
+  proved require every id in missing { needs(home.setup, id) and not can_reach(home, id) }
+  claim every step in result.steps { is_helpful(home, step) and clears_nothing_needed(home, step) }
+  claim every id in missing { result.mentions(id) }
+
+  // Only spare things are ever cleared away.
+  needed = readiness.needed(home.setup)
+  var spares = home.locations.keys().filter(id => not needed.has(id))
+  var free = Map.of(home.setup.places.keys(), id => (copy id, home.spaces_free(id)))
+  var found = Plan {}
+  for id in missing {
+    if not home.locations.has(id) {
+      found.lost.push(id)
+    } else if best_step(home, free, spares, id) is some(step) {
+      for move in step.moves() { account_for(edit free, home, move) }
+      spares.retain(spare => not step.clear.any(move => move.thing_id == spare))
+      found.steps.push(step)
+    } else {
+      found.no_room.push(id)
+    }
+  }
+
+  found
+}
+
+fn account_for(edit free: FreeSpaces, home: Household, move: Move) {
+  spaces = home.spaces_of(move.thing_id)
+  if move.from is some(place_id) { free.get_or_insert(place_id, 0) += spaces }
+  if move.to is some(place_id) { free.get_or_insert(place_id, 0) -= spaces }
+}
+
+// Tries the reachable places, nearest first. Of two that are as near, it prefers one with room.
+fn best_step(home: Household, free: FreeSpaces, spares: [ThingId], id: ThingId) -> Step? {
+  claim if result is some(step) {
+    step.bring.thing_id == id
+      and step.bring.to is some(place_id)
+      and home.setup.places.get(place_id)?.is_reachable == true
+      and (every move in step.clear { spares.has(move.thing_id) })
+  }
+
+  from = home.locations.get(id)
+  wanted = spot_for(home.setup, id) else from else ""
+  choices = places(home.setup, is_reachable: true).sorted_by(place_id => {
+    (distance(home.setup, wanted, place_id), (free.get(place_id) else 0) < home.spaces_of(id))
+  })
+
+  for place_id in choices {
+    bring = Move { thing_id: id, from, to: place_id }
+    if make_room(home, copy free, spares, bring) is some(clear) { return Step { bring, clear } }
+  }
+
+  none
+}
+
+// Where the first ticked routine that uses this thing would like it.
+fn spot_for(setup: Setup, id: ThingId) -> PlaceId? {
+  using = setup.routines.values().filter(routine => routine.is_coming and routine.thing_ids.has(id))
+  using.filter_map(routine => routine.spot).first()
+}
+
+fn places(setup: Setup, is_reachable: Bool) -> List<PlaceId> {
+  claim every id in result { setup.places.get(id)?.is_reachable == is_reachable }
+
+  setup.places.keys().filter(id => setup.places.get(id)?.is_reachable == is_reachable)
+}
+
+// 0 is the same place, 1 is the same room, and 2 is another room.
+fn distance(setup: Setup, from: Str, to: Str) -> Int {
+  if from == to { return 0 }
+  if setup.places.get(from)?.room == setup.places.get(to)?.room { 1 } else { 2 }
+}
+
+// Returns the moves that leave room for `bring`, or none if it finds no way. The thing that's being
+// brought is counted as already moved, so a spare can go where it came from.
+fn make_room(
+  home: Household,
+  take free: FreeSpaces,
+  spares: [ThingId],
+  bring: Move,
+) -> List<Move>? {
+  claim if result is some(moves) {
+    every move in moves { spares.has(move.thing_id) }
+  }
+
+  target = try bring.to
+  account_for(edit free, home, bring)
+  var in_the_way = spares.filter(id => home.locations.get(id) == target)
+  var clear = List<Move>()
+  while (free.get(target) else 0) < 0 {
+    invariant every id in in_the_way { spares.has(id) }
+    invariant every move in clear { spares.has(move.thing_id) }
+
+    id = try next_to_clear(home, free, in_the_way, target)
+    move = Move { thing_id: id, from: target, to: try storage_for(home, free, id, bring) }
+    account_for(edit free, home, move)
+    in_the_way.retain(other => other != id)
+    clear.push(move)
+  }
+
+  clear
+}
+
+// Of the spares that have somewhere to go, picks the smallest that makes enough room by itself, or
+// else the largest.
+fn next_to_clear(home: Household, free: FreeSpaces, spares: [ThingId], target: Str) -> ThingId? {
+  claim if result is some(id) { spares.has(id) }
+
+  shortfall = -(free.get(target) else 0)
+  most_storage = try places(home.setup, is_reachable: false).map(id => free.get(id) else 0).max()
+  movable = spares.filter(id => home.spaces_of(id) <= most_storage)
+  enough = movable.filter(id => home.spaces_of(id) >= shortfall)
+  if enough.is_empty() {
+    movable.max_by(id => home.spaces_of(id))
+  } else {
+    enough.min_by(id => home.spaces_of(id))
+  }
+}
+
+// A spare stays in its room if it can. A straight swap comes next, since that saves a trip.
+fn storage_for(home: Household, free: FreeSpaces, id: ThingId, bring: Move) -> PlaceId? {
+  places(home.setup, is_reachable: false)
+    .filter(place_id => (free.get(place_id) else 0) >= home.spaces_of(id))
+    .min_by(place_id => (distance(home.setup, bring.to else "", place_id), bring.from != place_id))
+}
