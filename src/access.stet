@@ -1,25 +1,69 @@
 // Who may see and do what. Queries and mutations get a home's rows through a Viewer, and don't test
 // the caller themselves.
 import calls
-import server/backend { User }
-import server/private_rows { Reader }
+import server/backend { Tx, User }
+import server/private_rows { Private, Reader }
 import ./state { State }
 
-// Someone who belongs to a home. Only this module can make one.
+// Someone who belongs to a home, as its parent or a helper. Only this module can make one.
 pub check Viewer { reader: Reader, pub readonly id: Text }
 
-pub fn viewer(db: State, user: User, home_id: Str) -> Viewer {
-  claim if succeeds { result.reader.owner == home_id and user.id == home_id }
+// For a query.
+pub fn viewer(db: State, user: User, home_id: Str) -> Viewer { admit(db, user.id, home_id) }
 
-  if user.id != home_id or not db.setups.has(home_id) { fail no_such_home() }
-  Viewer { reader: private_rows.read_as(home_id), id: user.id }
+// For a mutation that a helper may make too.
+pub fn writer(db: State, tx: Tx, home_id: Str) -> Viewer { admit(db, tx.user_id, home_id) }
+
+// For a mutation that only the parent may make.
+pub fn parent(db: State, tx: Tx, home_id: Str) -> Viewer {
+  claim if succeeds { tx.user_id == home_id and result.reader.owner == home_id }
+
+  caller = admit(db, tx.user_id, home_id)
+  if not caller.is_parent() {
+    fail calls.forbidden("Only {db.name_of(home_id)} can change that.")
+  }
+
+  caller
 }
 
-// A stranger gets the same answer whether or not the home exists.
-fn no_such_home() -> calls.CallError {
-  calls.not_found("There's no such home, or you aren't one of its helpers.")
+// This is the only way into a home's private rows. A stranger gets the same answer whether or not
+// the home exists.
+pub fn admit(db: State, user_id: Str, home_id: Str) -> Viewer {
+  claim succeeds
+    == (db.setups.row(home_id) is not none
+      and (user_id == home_id or db.helpers.row((home_id, user_id)) is not none))
+  claim if succeeds { result.reader.owner == home_id and result.id == user_id }
+
+  if not db.setups.has(home_id) or not db.belongs(user_id, home_id) {
+    fail calls.not_found("There's no such home, or you aren't one of its helpers.")
+  }
+
+  Viewer { reader: private_rows.read_as(home_id), id: user_id }
 }
 
 pub fn Viewer.home_id(self) -> Str { @reader.owner }
 
 pub fn Viewer.is_parent(self) -> Bool { @id == @reader.owner }
+
+// Helpers see each other's names, but only the parent sees their addresses.
+pub fn Viewer.helpers_address(self, db: State, helper_id: Str) -> Text? {
+  if @is_parent() and db.belongs(helper_id, @home_id()) { db.address_of(helper_id) } else { none }
+}
+
+pub fn Viewer.invited_addresses(self, db: State) -> List<Text> {
+  if not @is_parent() { return [] }
+  db.invitations.all().under(Text(@home_id())).keys().map(((_, address)) => address)
+}
+
+// The homes that someone belongs to, starting with their own.
+pub fn homes_of(db: State, user: User) -> List<Viewer> {
+  var ids = db.helpers.all_with_key(it => it.member, user.id).keys().map(((home_id, _)) => home_id)
+  if db.setups.has(user.id) { ids.insert(0, user.id) }
+  ids.map(home_id => viewer(db, user, home_id))
+}
+
+// The ids of the homes that have invited someone's address.
+pub fn invitations_to(db: State, user: User) -> List<Text> {
+  invitations = db.invitations.all_with_key(it => it.member, db.address_of(user.id))
+  invitations.keys().map(((home_id, _)) => home_id)
+}

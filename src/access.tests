@@ -1,19 +1,35 @@
 import server/access_test { Customer }
 import server/scenarios
 import ./account { joined }
-import ./main { play }
+import ./helpers { address, new_helper }
 import ./homes
+import ./main { play }
 
-// This fails if someone can see or change a home that isn't theirs. It finds each export by itself.
+// This fails if someone can see or change a home that isn't theirs, or a helper can do what's only
+// for the parent. It finds each export by itself.
 test "each route keeps homes apart" with scenarios {
   set_time_limit(5m)
   access_test.run(play, set_up_home, [:shared("/_calls/account/join"), :shared("/_calls/reset/*")])
 }
 
+const only_for_the_parent = """
+  /_calls/helpers/* except /_calls/helpers/list /_calls/helpers/answer /_calls/helpers/step_down
+  """
+
 // This is called for each of two homes, on one server.
 fn set_up_home(name: Str) -> Customer {
   (parent, signed_out) = (joined(name), joined("old-{name}"))
   expect signed_out.post("/_calls/sign_out", "").status() == 204
-  _ = parent.send(Server.homes.set_up())
-  Customer { people: [parent], refused: [(signed_out, "/_calls/account/my_name")] }
+  home_id = parent.send(Server.homes.set_up())
+  helper = new_helper(parent, home_id, "helper-{name}")
+  leaver = new_helper(parent, home_id, "left-{name}")
+  leaver_id = copy parent.send(Server.helpers.list(home_id)).helpers[1].id
+  parent.send(Server.helpers.invite(home_id, address("invited-{name}")))
+  parent.send(Server.helpers.invite(home_id, address("mistake-{name}")))
+  parent.send(Server.helpers.withdraw(home_id, "mistake-{name}@example.com"))
+  Customer {
+    people: [copy parent, copy helper, copy leaver],
+    refused: [(signed_out, "/_calls/account/my_name"), (helper, only_for_the_parent)],
+    leavers: [(leaver, parent.new_call(Server.helpers.remove(home_id, leaver_id)))],
+  }
 }

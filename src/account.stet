@@ -2,11 +2,14 @@
 import server/backend { Password, Session, User }
 import ../share/entries { Name }
 import ./account_mail
-import ./state { database, State }
+import ./state { database, Person, State }
 
-pub fn name_of(db: State, user_id: Str) -> Text { db.names.get(user_id) else "" }
+export query my_name(user: User, db: State) -> Text { db.name_of(user.id) }
 
-export query my_name(user: User, db: State) -> Text { name_of(db, user.id) }
+export query my_address(user: User, db: State) -> Text { db.address_of(user.id) }
+
+// The form in which addresses are saved and compared.
+pub fn plain_address(typed: Str) -> Text { typed.trim().lower_ascii() }
 
 // The page calls this twice: the first call mails a code, and the second brings it. Without that, a
 // stranger could take someone's address, and accept an invitation that was meant for them. The
@@ -22,7 +25,7 @@ export mutation join(
 
   account_mail.check_can_send()
   backend.sign_up_with_code(edit session, email, password, code, database, (draft, user) => {
-    draft.state.names.insert(user.id, name)
+    draft.state.people.insert(user.id, Person { name, address: plain_address(email) })
   })
 }
 

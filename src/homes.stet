@@ -1,16 +1,32 @@
 // Setting up a home, and finding one's way to it.
 import server/backend { Tx, User }
 import server/private_rows { Private }
-import ./access
-import ./account
+import ./access { Viewer }
 import ./household { Setup }
 import ./state { State }
 
 pub data Home { key id: Text, parent: Text, is_mine: Bool }
 
+// The address tells a real invitation from one by a stranger who has taken the same name.
+pub data Invitation { key home_id: Text, parent: Text, address: Text }
+
+pub data MyHomes { homes: List<Home>, invitations: List<Invitation> }
+
+fn shown(db: State, viewer: Viewer) -> Home {
+  Home { id: viewer.home_id(), parent: db.name_of(viewer.home_id()), is_mine: viewer.is_parent() }
+}
+
 export query one(user: User, db: State, home_id: Text) -> Home {
-  viewer = access.viewer(db, user, home_id)
-  Home { id: home_id, parent: account.name_of(db, home_id), is_mine: viewer.is_parent() }
+  shown(db, access.viewer(db, user, home_id))
+}
+
+export query mine(user: User, db: State) -> MyHomes {
+  MyHomes {
+    homes: access.homes_of(db, user).map(viewer => shown(db, viewer)),
+    invitations: access.invitations_to(db, user).map(home_id => {
+      Invitation { home_id, parent: db.name_of(home_id), address: db.address_of(home_id) }
+    }),
+  }
 }
 
 // Returns the home's id. Someone who already has a home keeps it as it is.

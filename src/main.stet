@@ -17,7 +17,7 @@ import ./routes
 import ./state { database }
 
 // Only someone who belongs to a home can look inside its rows.
-claim never uses private_rows.read_as except [access.viewer]
+claim never uses private_rows.read_as except [access.admit]
 
 fn main() {
   system.private_file_modes()  // so that this machine's other users can't read what it saves

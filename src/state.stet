@@ -6,10 +6,31 @@ import server/store
 import ../share/entries { Name }
 import ./household { Setup }
 
+pub data Person { name: Name, address: Text }
+
+// Finds rows by the second part of their key, which is an account or an address.
+pub data ByMember { member: store.Index<Text> }
+
+pub ByMember is store.Indexes<(Text, Text), Moment> {
+  fn add_keys(edit self, key: (Text, Text), _since: Moment) { @member.add(key.1) }
+}
+
+pub type Roster = store.Table<(Text, Text), Moment, store.InMemory, ByMember>
+
 // A home's id is its parent's account id, and is the owner of each of its private rows.
 pub type State {
-  pub names: store.Table<Text, Name> = store.Table(),             // by account
+  pub people: store.Table<Text, Person> = store.Table(),          // by account
+  pub helpers: Roster = store.Table(),                            // by home and account
+  pub invitations: Roster = store.Table(),                        // by home and address
   pub setups: store.Table<Text, Private<Setup>> = store.Table(),  // by home
+}
+
+pub fn State.name_of(self, user_id: Str) -> Text { @people.get(user_id)?.name else "" }
+
+pub fn State.address_of(self, user_id: Str) -> Text { @people.get(user_id)?.address else "" }
+
+pub fn State.belongs(self, user_id: Str, home_id: Str) -> Bool {
+  user_id == home_id or @helpers.has((home_id, user_id))
 }
 
 pub State is store.Tables
@@ -28,11 +49,33 @@ pub State is saved_state.Stored {
   // This runs after every change, and nothing is saved if a rule is broken. `stet prove` shows that
   // no mutation can break one that has a `proved require`.
   fn rules(before: State, after: State, edit tx: saved_state.Tx) {
-    State { names, setups } = after
+    State { people, helpers, invitations, setups } = after
     user_id = copy tx.user_id
 
-    own_name = names.all_changes(before.names, (id, _, _) => id == user_id)
-    tx.guard_rule("nobody can set someone else's name", own_name)
+    // An address that could be changed could be used to accept someone else's invitation.
+    only_joining = people.all_changes(before.people, (id, was, _) => id == user_id and was is none)
+    tx.guard_rule("a name and an address are only set by their owner, on joining", only_joining)
+
+    address = before.address_of(user_id)
+    parent_invites = invitations.all_changes(before.invitations, ((home_id, invited), _, now) => {
+      home_id == user_id or (now is none and invited == address)
+    })
+
+    kept_invitations = tx.keeps_rule("only the parent invites people", parent_invites)
+    proved require kept_invitations
+
+    by_consent = helpers.all_changes(before.helpers, ((home_id, helper_id), _, now) => {
+      if now is none { return user_id == home_id or user_id == helper_id }
+      helper_id == user_id
+        and before.invitations.has((home_id, address))
+        and not invitations.has((home_id, address))
+    })
+
+    kept_helpers = tx.keeps_rule(
+      "a helper joins by using up an invitation, and isn't removed by another",
+      by_consent,
+    )
+    proved require kept_helpers
 
     by_parent = setups.all_changes(before.setups, (home_id, _, _) => home_id == user_id)
     kept_by_parent = tx.keeps_rule("only the parent decides what's reachable or coming", by_parent)

@@ -1,12 +1,17 @@
 // These tests break each rule in `State.rules` on purpose. The mutations never do, so nothing else
 // would notice if a rule were weakened or removed.
 
-// Maya has a home.
+// Maya has a home, where Sam and Lou help. She has invited Jo, and Mal is a stranger.
 fn sample_state() -> State {
   var sample = State {}
+  for id in ["maya", "sam", "lou", "jo", "mal"] { sample.people.insert(id, person(id)) }
   sample.setups.insert("maya", Private("maya", Setup {}))
+  for id in ["sam", "lou"] { sample.helpers.insert(("maya", id), Moment.epoch()) }
+  sample.invitations.insert(("maya", "jo@example.com"), Moment.epoch())
   sample
 }
+
+fn person(name: Name) -> Person { Person { name, address: "{name}@example.com" } }
 
 fn is_allowed(user_id: Str, make_edit: fn(edit State)) -> Bool {
   before = sample_state()
@@ -16,9 +21,33 @@ fn is_allowed(user_id: Str, make_edit: fn(edit State)) -> Bool {
   tx.broken_rule is none
 }
 
-test "nobody can set someone else's name" {
-  expect is_allowed("sam", db => db.names.put("sam", "Sam"))
-  expect not is_allowed("maya", db => db.names.put("sam", "Sam"))
+test "a name and an address are only set by their owner, on joining" {
+  expect is_allowed("di", db => db.people.put("di", person("di")))
+  expect not is_allowed("maya", db => db.people.put("di", person("di")))
+  expect not is_allowed("mal", db => db.people.put("mal", person("jo")))
+}
+
+test "only the parent invites people" {
+  key = ("maya", "mal@example.com")
+  expect is_allowed("maya", db => db.invitations.put(key, Moment.epoch()))
+  expect not is_allowed(each("sam", "mal"), db => db.invitations.put(key, Moment.epoch()))
+  expect is_allowed(each("maya", "jo"), db => db.invitations.remove(("maya", "jo@example.com")))
+  expect not is_allowed("sam", db => db.invitations.remove(("maya", "jo@example.com")))
+}
+
+fn use_jos_invitation(edit db: State, helper_id: Str) {
+  db.invitations.remove(("maya", "jo@example.com"))
+  db.helpers.put(("maya", helper_id), Moment.epoch())
+}
+
+test "a helper joins by using up an invitation, and isn't removed by another" {
+  expect is_allowed("jo", db => use_jos_invitation(edit db, "jo"))
+  expect not is_allowed("maya", db => use_jos_invitation(edit db, "jo"))
+  expect not is_allowed("jo", db => use_jos_invitation(edit db, "mal"))
+  expect not is_allowed("jo", db => db.helpers.put(("maya", "jo"), Moment.epoch()))
+  expect not is_allowed("mal", db => db.helpers.put(("maya", "mal"), Moment.epoch()))
+  expect is_allowed(each("maya", "sam"), db => db.helpers.remove(("maya", "sam")))
+  expect not is_allowed("lou", db => db.helpers.remove(("maya", "sam")))
 }
 
 test "only the parent decides what's reachable or coming" {

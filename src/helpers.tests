@@ -1,0 +1,103 @@
+import server/scenarios { TestClient }
+import ./account { joined }
+import ./homes
+import ./main { play }
+
+pub fn address(name: Str) -> Email {
+  Email.read("{name}@example.com") else panic("not an address")
+}
+
+// Has someone join and accept the parent's invitation.
+pub fn new_helper(parent: TestClient, home_id: Str, name: Str) -> TestClient {
+  helper = joined(name)
+  parent.send(Server.helpers.invite(home_id, address(name)))
+  helper.send(Server.helpers.answer(home_id, true))
+  helper
+}
+
+// Returns Maya and her empty home's id.
+pub fn new_home() -> (TestClient, Text) {
+  maya = joined("Maya")
+  home_id = maya.send(Server.homes.set_up())
+  (maya, home_id)
+}
+
+test "an invitation waits for its address, whatever its case, and nobody else can use it"
+    with scenarios {
+  play(() => {
+    (maya, home_id) = new_home()
+    maya.send(Server.helpers.invite(home_id, address("SAM")))
+    (sam, mal) = (joined("Sam"), joined("Mal"))
+    expect mal.send(Server.homes.mine()).invitations.is_empty()
+    expect mal.send(Server.helpers.answer(home_id, true)) fails e and e.kind is :not_found
+    expect sam.send(Server.homes.one(home_id)) fails e and e.kind is :not_found
+    expect sam.send(Server.homes.mine()).invitations.map(it => it.address) == ["maya@example.com"]
+    sam.send(Server.helpers.answer(home_id, true))
+    expect sam.send(Server.homes.mine()).homes.map(it => (it.parent, it.is_mine))
+      == [("Maya", false)]
+  })
+}
+
+test "an invitation that's declined or withdrawn can't be accepted" with scenarios {
+  play(() => {
+    ((maya, home_id), sam) = (new_home(), joined("Sam"))
+    maya.send(Server.helpers.invite(home_id, address("sam")))
+    if each(true, false) {
+      sam.send(Server.helpers.answer(home_id, false))
+    } else {
+      maya.send(Server.helpers.withdraw(home_id, "sam@example.com"))
+    }
+
+    expect sam.send(Server.helpers.answer(home_id, true)) fails e
+      and e.message == "That invitation has been withdrawn or already answered."
+    expect sam.send(Server.homes.mine()).homes.is_empty()
+  })
+}
+
+test "a helper has no spare invitation to come back with once they're removed" with scenarios {
+  play(() => {
+    (maya, home_id) = new_home()
+    sam = new_helper(maya, home_id, "Sam")
+    expect maya.send(Server.helpers.invite(home_id, address("sam"))) fails e
+      and e.message == "They're already a helper."
+    maya.send(Server.helpers.remove(home_id, maya.send(Server.helpers.list(home_id)).helpers[0].id))
+    expect sam.send(Server.helpers.answer(home_id, true)) fails e and e.kind is :not_found
+    expect sam.send(Server.homes.one(home_id)) fails e and e.kind is :not_found
+  })
+}
+
+test "a helper sees no addresses, and can't invite or remove anyone" with scenarios {
+  play(() => {
+    (maya, home_id) = new_home()
+    (sam, _) = (new_helper(maya, home_id, "Sam"), new_helper(maya, home_id, "Lou"))
+    maya.send(Server.helpers.invite(home_id, address("jo")))
+    circle = sam.send(Server.helpers.list(home_id))
+    expect circle.invited.is_empty() and circle.helpers.map(it => it.address) == [none, none]
+    for call in [
+      Server.helpers.invite(home_id, address("mal")),
+      Server.helpers.withdraw(home_id, "jo@example.com"),
+      Server.helpers.remove(home_id, circle.helpers[1].id),
+    ] {
+      expect sam.send(call) fails e and e.message == "Only Maya can change that."
+    }
+  })
+}
+
+test "the twenty-first invitation is refused, as is one to herself or a second to anyone"
+    with scenarios {
+  play(() => {
+    (maya, home_id) = new_home()
+    for n in 1..=20 {
+      maya.send(Server.helpers.invite(home_id, address("helper{n}")))
+    }
+
+    for (name, message) in [
+      ("helper21", "A home can have up to 20 helpers and invitations."),
+      ("helper1", "You've already invited them."),
+      ("maya", "That's your own address."),
+    ] {
+      expect maya.send(Server.helpers.invite(home_id, address(name))) fails e
+        and e.message == message
+    }
+  })
+}
