@@ -18,3 +18,7 @@
 .sign-in-again > .row { order: -1 }
 .sign-in-again::backdrop { background: var(--background) }
 fieldset[name=code] { display: contents }
+
+.home-card { display: flex; align-items: center; gap: 1rem; color: inherit; text-decoration: none }
+.home-card:hover { border-color: var(--primary) }
+.home-card h2 { flex: 1; margin: 0 }

@@ -1,4 +1,5 @@
-import server/scenarios { TestClient }
+import test_tabs { css }
+import server/scenarios { TestClient, becomes_true, wait }
 import ./account { joined }
 import ./homes
 import ./main { play }
@@ -99,5 +100,50 @@ test "the twenty-first invitation is refused, as is one to herself or a second t
       expect maya.send(Server.helpers.invite(home_id, address(name))) fails e
         and e.message == message
     }
+  })
+}
+
+// ## Through the page
+
+test "a helper is invited, accepts, and loses the home when they're removed"
+    with scenarios, test_tabs {
+  play(() => {
+    (maya, sam) = (new_home().0.open_tab("/"), joined("Sam").open_tab("/"))
+    expect sam.is_visible("Ask them to invite sam@example.com. The invitation will appear here.")
+    maya.click("Helpers")
+    maya.type("Their email", "sam@example.com")
+    maya.click("Invite")
+    expect maya.texts(css(".list strong")) == ["sam@example.com"]
+
+    wait(2s)
+    sam.click("Help Maya")
+    sam.click("Helpers")
+    expect sam.texts(css(".list strong")) == ["Sam"] and not sam.is_visible("Invite")
+
+    wait(2s)
+    maya.click("Remove Sam")
+    maya.click(css("dialog button", text: "Remove"))
+    expect becomes_true(
+      5s,
+      () => sam.is_visible("There's no such home, or you aren't one of its helpers."),
+    )
+  })
+}
+
+test "someone who helps in two homes chooses between them, and can step down from one"
+    with scenarios, test_tabs {
+  play(() => {
+    ((maya, mayas_home), ines) = (new_home(), joined("Ines"))
+    (sam, ines_home) = (new_helper(maya, mayas_home, "Sam"), ines.send(Server.homes.set_up()))
+    ines.send(Server.helpers.invite(ines_home, address("sam")))
+    sam.send(Server.helpers.answer(ines_home, true))
+
+    tab = sam.open_tab("/")
+    expect tab.texts(css(".home-card h2")).sorted() == ["Ines's home", "Maya's home"]
+    tab.click("Ines's home")
+    tab.click("Helpers")
+    tab.click("Stop helping")
+    tab.click("Stop")
+    expect tab.address() == "/homes/{mayas_home}"
   })
 }

@@ -18,6 +18,9 @@ pub view HomeLayout(home_id: Text, children: view()) at "/homes/{home_id}" in La
         <a href="/homes/{home_id}" aria-current={current_at("")}>
           <Icon name={icons.list_checks}/>"Today"
         </a>
+        <a href="/homes/{home_id}/helpers" aria-current={current_at("helpers")}>
+          <Icon name={icons.users}/>"Helpers"
+        </a>
       </nav>
       <AccountMenu name={@name}/>
     </header>

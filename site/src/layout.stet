@@ -33,6 +33,7 @@ pub view AccountMenu(name: Str) {
     view label() {
       <Avatar name={name}/><span class="wide-only">{name}</span>
     }
+    <menus.MenuLink href="/homes">"All my homes"</menus.MenuLink>
     <menus.MenuLink href="/account">"Change password"</menus.MenuLink>
     <menus.MenuItem on.click={Server.sign_out("/")}>"Sign out"</menus.MenuItem>
   </menus.Menu>
