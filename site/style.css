@@ -22,3 +22,15 @@ fieldset[name=code] { display: contents }
 .home-card { display: flex; align-items: center; gap: 1rem; color: inherit; text-decoration: none }
 .home-card:hover { border-color: var(--primary) }
 .home-card h2 { flex: 1; margin: 0 }
+
+/* Green always means within reach, and amber that something she needs isn't. */
+:root {
+  --reach: light-dark(#1d6b45, #7fd6a5);
+  --reach-wash: light-dark(#e9f5ec, #16281e);
+  --short: light-dark(#8a4b00, #f5bd6b);
+  --short-wash: light-dark(#fdf1dc, #33250f);
+}
+
+.modal { width: 34rem }
+.modal > h2 { margin-block: 0 1rem }
+.modal footer .danger { margin-inline-start: auto }

@@ -3,6 +3,7 @@
 import calls
 import server/backend { Tx, User }
 import server/private_rows { Private, Reader }
+import ./household { Household, Setup }
 import ./state { State }
 
 // Someone who belongs to a home, as its parent or a helper. Only this module can make one.
@@ -44,6 +45,12 @@ pub fn admit(db: State, user_id: Str, home_id: Str) -> Viewer {
 pub fn Viewer.home_id(self) -> Str { @reader.owner }
 
 pub fn Viewer.is_parent(self) -> Bool { @id == @reader.owner }
+
+pub fn Viewer.household(self, db: State) -> Household { db.household(@reader) }
+
+pub fn Viewer.save_setup(self, edit db: State, setup: Setup) {
+  db.setups.put(@home_id(), Private(@home_id(), setup))
+}
 
 // Helpers see each other's names, but only the parent sees their addresses.
 pub fn Viewer.helpers_address(self, db: State, helper_id: Str) -> Text? {

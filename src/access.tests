@@ -4,6 +4,7 @@ import ./account { joined }
 import ./helpers { address, new_helper }
 import ./homes
 import ./main { play }
+import ./places { Place }
 
 // This fails if someone can see or change a home that isn't theirs, or a helper can do what's only
 // for the parent. It finds each export by itself.
@@ -12,8 +13,12 @@ test "each route keeps homes apart" with scenarios {
   access_test.run(play, set_up_home, [:shared("/_calls/account/join"), :shared("/_calls/reset/*")])
 }
 
+// This lists what a helper may use, so a route that's added later has to refuse them too.
 const only_for_the_parent = """
-  /_calls/helpers/* except /_calls/helpers/list /_calls/helpers/answer /_calls/helpers/step_down
+  /_calls/* except /_calls/account/* /_calls/reset/* /_calls/session /_calls/sign_out
+  /_calls/homes/one /_calls/homes/mine /_calls/homes/set_up
+  /_calls/helpers/list /_calls/helpers/answer /_calls/helpers/step_down
+  /_calls/places/list
   """
 
 // This is called for each of two homes, on one server.
@@ -21,6 +26,13 @@ fn set_up_home(name: Str) -> Customer {
   (parent, signed_out) = (joined(name), joined("old-{name}"))
   expect signed_out.post("/_calls/sign_out", "").status() == 204
   home_id = parent.send(Server.homes.set_up())
+  shelf = Place { name: "{name} shelf", room: "{name} room", capacity: 9, is_reachable: true }
+  shelf_id = parent.send(Server.places.add(home_id, shelf))
+  _ = parent.send(Server.places.update(home_id, shelf_id, calls.Edit.of(shelf, shelf)))
+  box = Place { ..shelf, name: "{name} box" }
+  parent.send(
+    Server.places.remove(home_id, parent.send(Server.places.add(home_id, box)), calls.Seen.of(box))
+  )
   helper = new_helper(parent, home_id, "helper-{name}")
   leaver = new_helper(parent, home_id, "left-{name}")
   leaver_id = copy parent.send(Server.helpers.list(home_id)).helpers[1].id

@@ -122,7 +122,7 @@ test "a helper is invited, accepts, and loses the home when they're removed"
 
     wait(2s)
     maya.click("Remove Sam")
-    maya.click(css("dialog button", text: "Remove"))
+    maya.click("Yes, remove")
     expect becomes_true(
       5s,
       () => sam.is_visible("There's no such home, or you aren't one of its helpers."),

@@ -76,3 +76,5 @@ pub fn Household.has_no_loose_ends(self) -> Bool {
     and routines.all((_, routine) => routine.thing_ids.all(id => things.has(id)))
     and routines.all((_, routine) => routine.spot.map(id => places.has(id)) else true)
 }
+
+pub fn Household.is_sound(self) -> Bool { @overfull_place() is none and @has_no_loose_ends() }

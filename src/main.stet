@@ -16,8 +16,8 @@ import ./access
 import ./routes
 import ./state { database }
 
-// Only someone who belongs to a home can look inside its rows.
-claim never uses private_rows.read_as except [access.admit]
+// Only someone who belongs to a home can look inside its rows, apart from the store's own checks.
+claim never uses private_rows.read_as except [access.admit, state.State.invariants]
 
 fn main() {
   system.private_file_modes()  // so that this machine's other users can't read what it saves

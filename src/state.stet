@@ -1,10 +1,10 @@
 // What the server saves, and the rules that every change has to follow.
 import server/members
-import server/private_rows { Private }
+import server/private_rows { Private, Reader }
 import server/saved_state
 import server/store
 import ../share/entries { Name }
-import ./household { Setup }
+import ./household { Household, Locations, Setup }
 
 pub data Person { name: Name, address: Text }
 
@@ -19,10 +19,11 @@ pub type Roster = store.Table<(Text, Text), Moment, store.InMemory, ByMember>
 
 // A home's id is its parent's account id, and is the owner of each of its private rows.
 pub type State {
-  pub people: store.Table<Text, Person> = store.Table(),          // by account
-  pub helpers: Roster = store.Table(),                            // by home and account
-  pub invitations: Roster = store.Table(),                        // by home and address
-  pub setups: store.Table<Text, Private<Setup>> = store.Table(),  // by home
+  pub people: store.Table<Text, Person> = store.Table(),                 // by account
+  pub helpers: Roster = store.Table(),                                   // by home and account
+  pub invitations: Roster = store.Table(),                               // by home and address
+  pub setups: store.Table<Text, Private<Setup>> = store.Table(),         // by home
+  pub locations: store.Table<Text, Private<Locations>> = store.Table(),  // by home
 }
 
 pub fn State.name_of(self, user_id: Str) -> Text { @people.get(user_id)?.name else "" }
@@ -31,6 +32,19 @@ pub fn State.address_of(self, user_id: Str) -> Text { @people.get(user_id)?.addr
 
 pub fn State.belongs(self, user_id: Str, home_id: Str) -> Bool {
   user_id == home_id or @helpers.has((home_id, user_id))
+}
+
+// The setup and the locations are saved apart, since helpers may change only the second.
+pub fn State.household(self, reader: Reader) -> Household {
+  Household {
+    setup: opened(@setups.get(reader.owner), reader) else Setup {},
+    locations: opened(@locations.get(reader.owner), reader) else Map(),
+  }
+}
+
+pub fn opened<T: Copy + Owned>(stored: Private<T>?, reader: Reader) -> T? {
+  row = try stored
+  copy (row.read(reader) else panic("a row is saved under its owner's key"))
 }
 
 pub State is store.Tables
@@ -49,7 +63,7 @@ pub State is saved_state.Stored {
   // This runs after every change, and nothing is saved if a rule is broken. `stet prove` shows that
   // no mutation can break one that has a `proved require`.
   fn rules(before: State, after: State, edit tx: saved_state.Tx) {
-    State { people, helpers, invitations, setups } = after
+    State { people, helpers, invitations, setups, locations } = after
     user_id = copy tx.user_id
 
     // An address that could be changed could be used to accept someone else's invitation.
@@ -80,5 +94,24 @@ pub State is saved_state.Stored {
     by_parent = setups.all_changes(before.setups, (home_id, _, _) => home_id == user_id)
     kept_by_parent = tx.keeps_rule("only the parent decides what's reachable or coming", by_parent)
     proved require kept_by_parent
+
+    by_members =
+      locations.all_changes(before.locations, (home_id, _, _) => before.belongs(user_id, home_id))
+    kept_by_members =
+      tx.keeps_rule("only those who belong to a home record where things are", by_members)
+    proved require kept_by_members
+  }
+
+  // These are checked at every save, and on the rows that a new release starts with.
+  fn invariants(before: State, after: State, edit checks: saved_state.Checks) {
+    is_sound = after.setups.all_changes(
+      before.setups,
+      (id, _, _) => after.household(private_rows.read_as(id)).is_sound(),
+    )
+      and after.locations.all_changes(
+        before.locations,
+        (id, _, _) => after.household(private_rows.read_as(id)).is_sound(),
+      )
+    checks.guard_rule("no place is overfull, and all that's mentioned exists", is_sound)
   }
 }

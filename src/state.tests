@@ -1,11 +1,13 @@
 // These tests break each rule in `State.rules` on purpose. The mutations never do, so nothing else
 // would notice if a rule were weakened or removed.
 
+import ./household { bathroom }
+
 // Maya has a home, where Sam and Lou help. She has invited Jo, and Mal is a stranger.
 fn sample_state() -> State {
   var sample = State {}
   for id in ["maya", "sam", "lou", "jo", "mal"] { sample.people.insert(id, person(id)) }
-  sample.setups.insert("maya", Private("maya", Setup {}))
+  sample.setups.insert("maya", Private("maya", bathroom().setup))
   for id in ["sam", "lou"] { sample.helpers.insert(("maya", id), Moment.epoch()) }
   sample.invitations.insert(("maya", "jo@example.com"), Moment.epoch())
   sample
@@ -51,6 +53,28 @@ test "a helper joins by using up an invitation, and isn't removed by another" {
 }
 
 test "only the parent decides what's reachable or coming" {
+  var changed = bathroom()
+  household.add_place(edit changed, "cupboard", 8, is_reachable: true)
+  expect is_allowed("maya", db => db.setups.put("maya", Private("maya", changed.setup)))
+  expect not is_allowed("sam", db => db.setups.put("maya", Private("maya", changed.setup)))
   expect is_allowed("maya", db => db.setups.remove("maya"))
   expect not is_allowed(each("sam", ""), db => db.setups.remove("maya"))
+}
+
+fn record(edit db: State, locations: [(Text, Text)]) {
+  db.locations.put("maya", Private("maya", Map.of(locations, it => copy it)))
+}
+
+test "only those who belong to a home record where things are" {
+  expect is_allowed(each("maya", "sam"), db => record(edit db, [("soap", "trolley")]))
+  expect not is_allowed(each("jo", "mal", ""), db => record(edit db, [("soap", "trolley")]))
+}
+
+test "no place is overfull, and all that's mentioned exists" {
+  expect not is_allowed("sam", db => record(edit db, [("tub", "trolley")]))
+  expect not is_allowed("sam", db => record(edit db, [("tub", "attic")]))
+
+  var forgetful = bathroom().setup
+  _ = forgetful.things.swap_remove("soap")
+  expect not is_allowed("maya", db => db.setups.put("maya", Private("maya", forgetful)))
 }

@@ -5,6 +5,7 @@ import ./layout { Layout }
 import ./account_screen
 import ./helpers_screen
 import ./homes_screen
+import ./places_screen
 import ./reset_screens
 import ./sign_in { SignInForm }
 import ./today_screen

@@ -7,7 +7,7 @@ import widgets/toasts
 import ../../src/helpers { Helper }
 import ../../src/homes { Home }
 import ./home_layout { HomeLayout }
-import ./layout { Field }
+import ./layout { Field, confirm_removal }
 
 view HelpersScreen(home_id: Text) at "/homes/{home_id}/helpers" in HomeLayout {
   live home = await Server.homes.one(home_id)
@@ -51,12 +51,7 @@ view HelperRow(home: Home, helper: Helper) {
         aria-label="Remove {helper.name}"
         on.click={
           detail = "They won't be able to see your home unless you invite them again."
-          if await dialog.confirm(
-            "Remove {helper.name}?",
-            detail: detail,
-            accept: "Remove",
-            is_destructive: true,
-          ) {
+          if await confirm_removal(helper.name, detail: detail) {
             await Server.helpers.remove(home.id, helper.id)
           }
         }

@@ -15,12 +15,9 @@ pub view HomeLayout(home_id: Text, children: view()) at "/homes/{home_id}" in La
     <header>
       <Brand/>
       <nav aria-label="{@home.parent}'s home">
-        <a href="/homes/{home_id}" aria-current={current_at("")}>
-          <Icon name={icons.list_checks}/>"Today"
-        </a>
-        <a href="/homes/{home_id}/helpers" aria-current={current_at("helpers")}>
-          <Icon name={icons.users}/>"Helpers"
-        </a>
+        <Tab to="/homes/{home_id}" section="" icon={icons.list_checks}>"Today"</Tab>
+        <Tab to="/homes/{home_id}/places" section="places" icon={icons.shelving_unit}>"Places"</Tab>
+        <Tab to="/homes/{home_id}/helpers" section="helpers" icon={icons.users}>"Helpers"</Tab>
       </nav>
       <AccountMenu name={@name}/>
     </header>
@@ -28,6 +25,10 @@ pub view HomeLayout(home_id: Text, children: view()) at "/homes/{home_id}" in La
   </div>
 }
 
-fn current_at(section: Str) -> Literal? {
-  if (router.segments().get(2) else "") == section { "page" } else { none }
+view Tab(to: Href, section: Str, icon: icons.Drawing, children: view()) {
+  live is_current = (router.segments().get(2) else "") == section
+
+  <a href={to} aria-current={if @is_current { "page" }}>
+    <Icon name={icon}/>children()
+  </a>
 }

@@ -42,3 +42,21 @@ pub view AccountMenu(name: Str) {
 // An input and its label. If what's typed is refused, Stet puts the reason after the label, inside
 // the div.
 pub view Field(label: Str, ...input) {<div><label>{label} <input .../></label></div>}
+
+// A dialog with a heading.
+pub view Modal(title: Str, on.close, children: view()) {
+  <dialog.Dialog class="modal" aria-label={title} on.close={on.close()}>
+    <h2>{title}</h2>
+    children()
+  </dialog.Dialog>
+}
+
+// Asks before something is removed.
+pub fn confirm_removal(name: Str, detail: Str = "") -> Bool {
+  await dialog.confirm(
+    "Remove {name}?",
+    detail: detail,
+    accept: "Yes, remove",
+    is_destructive: true,
+  )
+}

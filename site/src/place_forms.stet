@@ -1,0 +1,93 @@
+// The parent's forms for adding and editing a place.
+import calls
+import editing { Draft }
+import text_search
+import widgets/combobox
+import ../../src/places { ListedPlace, Place }
+import ./layout { Field, Modal, confirm_removal }
+
+pub view NewPlaceDialog(home_id: Str, rooms: [Text], on.close) {
+  var draft = Draft<Place>.blank()
+
+  <Modal title="Add a place" on.close={on.close()}>
+    <form
+      edits={edit @draft}
+      key={1}
+      on.submit={
+        _ = await Server.places.add(home_id, form)
+        form.reset()
+        await on.close()
+      }
+    >
+      <PlaceFields place={edit @draft} rooms={rooms}/>
+      <footer>
+        <button class="primary">"Add"</button>
+        <button type="button" on.click={on.close()}>"Cancel"</button>
+      </footer>
+    </form>
+  </Modal>
+}
+
+pub view PlaceEditor(home_id: Str, place: ListedPlace, rooms: [Text], on.close) {
+  var draft = Draft.of(place.details)
+  live decision = calls.deciding_on(place.details)
+
+  <Modal title="Edit {place.details.name}" on.close={on.close()}>
+    <form
+      edits={edit @draft}
+      key={place.id}
+      on.submit={
+        await Server.places.update(home_id, place.id, form)
+        await on.close()
+      }
+    >
+      <PlaceFields place={edit @draft} rooms={rooms}/>
+      <footer>
+        <button class="primary">"Save"</button>
+        <button type="button" on.click={on.close()}>"Cancel"</button>
+        <button
+          type="button"
+          class="ghost danger"
+          on.click={
+            if await confirm_removal(place.details.name) {
+              await Server.places.remove(home_id, place.id, @decision.seen)
+            }
+          }
+        >
+          "Remove"
+        </button>
+      </footer>
+    </form>
+  </Modal>
+}
+
+view PlaceFields(edit place: Draft<Place>, rooms: [Text]) {
+  live room = @place.room.text()
+
+  <Field label="Name" placeholder="Top cupboard" value={edit @place.name} required/>
+  <div class="field">
+    <label for="room">"Room"</label>
+    <combobox.Combobox
+      id="room"
+      placeholder="Kitchen"
+      form-part={edit @place.room}
+      text={@room}
+      options={rooms.filter(known => known != @room and text_search.contains(known, @room))}
+      on.input={editing.enter(edit @place.room, value)}
+      on.pick={editing.enter(edit @place.room, value)}
+    >
+      view row(known) { {known} }
+    </combobox.Combobox>
+  </div>
+  <div>
+    <label>
+      "Spaces"
+      <input inputmode="numeric" aria-label="Spaces" value={edit @place.capacity} required/>
+      <small>"How much it holds. A bottle takes 1 space, a towel 2 and a baby tub 4."</small>
+    </label>
+  </div>
+  <label>
+    <input type="checkbox" role="switch" checked={edit @place.is_reachable}/>
+    "I can reach this on my own"
+  </label>
+}

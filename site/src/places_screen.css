@@ -1,0 +1,32 @@
+.rooms {
+  display: grid;
+  grid-template-columns: repeat(auto-fill, minmax(min(20rem, 100%), 1fr));
+  gap: 1.25rem;
+  align-items: start;
+}
+
+.room { display: block; padding: 0; overflow: hidden }
+.room h2 { margin: 0; padding: 1rem 1.25rem 0; overflow-wrap: anywhere }
+
+.zone { display: grid; gap: 0.9rem; padding: 0.75rem 1.25rem 1.4rem }
+.zone.low { border-top: 2px dashed var(--reach); background: var(--reach-wash) }
+.zone p { margin: 0 }
+.zone h3 {
+  display: flex;
+  align-items: center;
+  gap: 0.4rem;
+  margin: 0;
+  color: var(--muted-foreground);
+  font: 600 0.8rem var(--font-sans);
+  letter-spacing: 0.05em;
+  text-transform: uppercase;
+}
+.zone.low h3 { color: var(--reach) }
+
+.label { display: flex; align-items: center; gap: 0.5rem; min-height: 2.25rem }
+.label h4 { flex: 1; margin: 0; font: 600 1rem var(--font-sans); overflow-wrap: anywhere }
+.used { font-size: 0.85rem; white-space: nowrap }
+
+/* The plank that the things stand on also shows how full the place is. */
+.plank { height: 0.45rem; border-radius: 1rem; background: light-dark(#e4d8c6, #453c30); overflow: hidden }
+.plank > div { height: 100%; background: light-dark(#a67c48, #c49a63) }

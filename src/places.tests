@@ -1,0 +1,83 @@
+import test_tabs { BrowserTab, css }
+import server/scenarios
+import ./helpers { new_helper, new_home }
+import ./main { play }
+
+const shelf = Place { name: "Top shelf", room: "Kitchen", capacity: 6, is_reachable: false }
+
+fn add_by_form(tab: BrowserTab, name: Str, room: Str, spaces: Str, is_reachable: Bool) {
+  tab.click("Add a place")
+  tab.type("Name", name)
+  tab.type("Room", room)
+  tab.type("Spaces", spaces)
+  if is_reachable { tab.click("I can reach this on my own") }
+  tab.click("Add")
+}
+
+test "a parent adds places, changes what she can reach, and removes one" with scenarios, test_tabs {
+  play(() => {
+    tab = new_home().0.open_tab("/")
+    tab.click("Places")
+    add_by_form(tab, "Top shelf", "Kitchen", "6", is_reachable: false)
+    add_by_form(tab, "Low drawer", "kitchen ", "1", is_reachable: true)
+    expect tab.texts(css(".room h2")) == ["Kitchen"]
+    expect tab.texts(css(".low h4")) == ["Low drawer"]
+    expect tab.texts(css(".used")) == ["0 of 6 spaces", "0 of 1 space"]
+
+    tab.click("Edit Top shelf (Kitchen)")
+    tab.click("I can reach this on my own")
+    tab.click("Save")
+    expect tab.texts(css(".low h4")) == ["Top shelf", "Low drawer"]
+
+    tab.click("Edit Low drawer (Kitchen)")
+    tab.click("Remove")
+    tab.click("Yes, remove")
+    expect tab.texts(css("h4")) == ["Top shelf"]
+  })
+}
+
+test "a mistake in a place is explained, and what was typed stays" with scenarios, test_tabs {
+  play(() => {
+    (maya, home_id) = new_home()
+    _ = maya.send(Server.places.add(home_id, shelf))
+    tab = maya.open_tab("/homes/{home_id}/places")
+    add_by_form(tab, "top shelf", "Kitchen", "0", is_reachable: false)
+    expect tab.is_visible("Enter a number from 1 to 200.")
+    tab.type("Spaces", "3")
+    tab.click("Add")
+    expect tab.is_visible("That room already has a place with this name.")
+    tab.type("Room", "Bathroom")
+    tab.click("Add")
+    expect tab.texts(css("h4")) == ["Top shelf", "top shelf"]
+  })
+}
+
+test "a helper sees the places, but can't say that one is reachable" with scenarios, test_tabs {
+  play(() => {
+    (maya, home_id) = new_home()
+    (sam, id) = (new_helper(maya, home_id, "Sam"), maya.send(Server.places.add(home_id, shelf)))
+    tab = sam.open_tab("/homes/{home_id}/places")
+    expect tab.is_visible("Top shelf")
+    expect not tab.is_visible("Add a place") and not tab.is_visible("Edit Top shelf (Kitchen)")
+
+    lowered = Place { ..shelf, is_reachable: true }
+    refusal = "Only Maya can change that."
+    expect sam.send(Server.places.update(home_id, id, Edit.of(shelf, lowered))) fails e
+      and e.message == refusal
+    expect sam.send(Server.places.add(home_id, lowered)) fails e and e.message == refusal
+    expect sam.send(Server.places.remove(home_id, id, Seen.of(shelf))) fails e
+      and e.message == refusal
+  })
+}
+
+test "an old form doesn't make a place reachable again" with scenarios {
+  play(() => {
+    (maya, home_id) = new_home()
+    low = Place { ..shelf, is_reachable: true }
+    id = maya.send(Server.places.add(home_id, low))
+    _ = maya.send(Server.places.update(home_id, id, Edit.of(low, shelf)))
+    late = Edit.of(low, Place { ..low, capacity: 9 })
+    expect maya.send(Server.places.update(home_id, id, late)) fails e
+      and e.code == "changed_elsewhere"
+  })
+}
