@@ -3,7 +3,7 @@
 import calls
 import server/backend { Tx, User }
 import server/private_rows { Private, Reader }
-import ./household { Household, Setup }
+import ./household { Household, Locations, Setup }
 import ./state { State }
 
 // Someone who belongs to a home, as its parent or a helper. Only this module can make one.
@@ -50,6 +50,10 @@ pub fn Viewer.household(self, db: State) -> Household { db.household(@reader) }
 
 pub fn Viewer.save_setup(self, edit db: State, setup: Setup) {
   db.setups.put(@home_id(), Private(@home_id(), setup))
+}
+
+pub fn Viewer.save_locations(self, edit db: State, locations: Locations) {
+  db.locations.put(@home_id(), Private(@home_id(), locations))
 }
 
 // Helpers see each other's names, but only the parent sees their addresses.

@@ -1,10 +1,13 @@
+import calls { Edit, Seen }
 import server/access_test { Customer }
-import server/scenarios
+import server/scenarios { TestClient }
 import ./account { joined }
 import ./helpers { address, new_helper }
 import ./homes
 import ./main { play }
+import ./moves { Move }
 import ./places { Place }
+import ./things { Thing }
 
 // This fails if someone can see or change a home that isn't theirs, or a helper can do what's only
 // for the parent. It finds each export by itself.
@@ -18,7 +21,7 @@ const only_for_the_parent = """
   /_calls/* except /_calls/account/* /_calls/reset/* /_calls/session /_calls/sign_out
   /_calls/homes/one /_calls/homes/mine /_calls/homes/set_up
   /_calls/helpers/list /_calls/helpers/answer /_calls/helpers/step_down
-  /_calls/places/list
+  /_calls/places/list /_calls/things/list /_calls/things/record_move
   """
 
 // This is called for each of two homes, on one server.
@@ -26,13 +29,7 @@ fn set_up_home(name: Str) -> Customer {
   (parent, signed_out) = (joined(name), joined("old-{name}"))
   expect signed_out.post("/_calls/sign_out", "").status() == 204
   home_id = parent.send(Server.homes.set_up())
-  shelf = Place { name: "{name} shelf", room: "{name} room", capacity: 9, is_reachable: true }
-  shelf_id = parent.send(Server.places.add(home_id, shelf))
-  _ = parent.send(Server.places.update(home_id, shelf_id, calls.Edit.of(shelf, shelf)))
-  box = Place { ..shelf, name: "{name} box" }
-  parent.send(
-    Server.places.remove(home_id, parent.send(Server.places.add(home_id, box)), calls.Seen.of(box))
-  )
+  furnish(parent, home_id, name)
   helper = new_helper(parent, home_id, "helper-{name}")
   leaver = new_helper(parent, home_id, "left-{name}")
   leaver_id = copy parent.send(Server.helpers.list(home_id)).helpers[1].id
@@ -44,4 +41,27 @@ fn set_up_home(name: Str) -> Customer {
     refused: [(signed_out, "/_calls/account/my_name"), (helper, only_for_the_parent)],
     leavers: [(leaver, parent.new_call(Server.helpers.remove(home_id, leaver_id)))],
   }
+}
+
+// Sends each route a request that works, for the test to copy.
+fn furnish(parent: TestClient, home_id: Str, name: Str) {
+  shelf = Place { name: "{name} shelf", room: "{name} room", capacity: 9, is_reachable: true }
+  shelf_id = parent.send(Server.places.add(home_id, shelf))
+  _ = parent.send(Server.places.update(home_id, shelf_id, Edit.of(shelf, shelf)))
+  box = Place { ..shelf, name: "{name} box" }
+  parent.send(
+    Server.places.remove(home_id, parent.send(Server.places.add(home_id, box)), Seen.of(box))
+  )
+
+  (towel, toy) = (Thing { name: "{name} towel" }, Thing { name: "{name} toy" })
+  towel_id = parent.send(Server.things.add(home_id, towel, shelf_id))
+  _ = parent.send(Server.things.update(home_id, towel_id, Edit.of(towel, towel)))
+  toy_id = parent.send(Server.things.add(home_id, toy, shelf_id))
+  parent.send(Server.things.record_move(home_id, Move {
+    thing_id: toy_id,
+    from: shelf_id,
+    to: shelf_id,
+  }))
+
+  parent.send(Server.things.remove(home_id, toy_id, Seen.of(toy)))
 }

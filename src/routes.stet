@@ -8,6 +8,7 @@ import ./homes
 import ./places
 import ./reset
 import ./state { database }
+import ./things
 
 // To keep one user from filling the server, add `calls_per_tenant` (`stet doc OVERLOAD`).
 pub fn config() -> http.Config {
@@ -23,6 +24,7 @@ pub fn add(edit router: backend.Router) {
   homes.add_routes(edit router)
   places.add_routes(edit router)
   reset.add_routes(edit router)
+  things.add_routes(edit router)
   backend.add_sign_out(edit router, database)
   router.background(() => account_mail.send_codes(database))
   router.background(() => account_mail.send_links(database))

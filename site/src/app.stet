@@ -8,6 +8,7 @@ import ./homes_screen
 import ./places_screen
 import ./reset_screens
 import ./sign_in { SignInForm }
+import ./things_screen
 import ./today_screen
 
 const config = site.Config {}

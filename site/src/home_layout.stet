@@ -16,6 +16,7 @@ pub view HomeLayout(home_id: Text, children: view()) at "/homes/{home_id}" in La
       <Brand/>
       <nav aria-label="{@home.parent}'s home">
         <Tab to="/homes/{home_id}" section="" icon={icons.list_checks}>"Today"</Tab>
+        <Tab to="/homes/{home_id}/things" section="things" icon={icons.milk}>"Things"</Tab>
         <Tab to="/homes/{home_id}/places" section="places" icon={icons.shelving_unit}>"Places"</Tab>
         <Tab to="/homes/{home_id}/helpers" section="helpers" icon={icons.users}>"Helpers"</Tab>
       </nav>

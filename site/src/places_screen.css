@@ -30,3 +30,25 @@
 /* The plank that the things stand on also shows how full the place is. */
 .plank { height: 0.45rem; border-radius: 1rem; background: light-dark(#e4d8c6, #453c30); overflow: hidden }
 .plank > div { height: 100%; background: light-dark(#a67c48, #c49a63) }
+
+/* A thing stands taller the more space it takes. */
+.kept { display: flex; flex-wrap: wrap; align-items: end; gap: 0.3rem; min-height: 0.5rem; margin-bottom: 2px }
+.kept button {
+  display: flex;
+  align-items: center;
+  gap: 0.3rem;
+  width: auto;
+  height: auto;
+  min-height: 2.3rem;
+  padding: 0.2rem 0.6rem;
+  border: 1px solid var(--border);
+  border-radius: 0.6rem 0.6rem 0.2rem 0.2rem;
+  background: var(--card);
+  font-size: 0.85rem;
+  overflow-wrap: anywhere;
+}
+.kept .medium { min-height: 2.9rem }
+.kept .large { min-height: 3.7rem }
+.kept button:hover { border-color: var(--primary) }
+.kept .needed { border-color: var(--short); background: var(--short-wash); color: var(--short) }
+.low .kept .needed { border-color: var(--reach); background: var(--card); color: var(--reach) }

@@ -4,6 +4,7 @@ import ../../src/homes { Home }
 import ../../src/places { ListedPlace }
 import ./home_layout { HomeLayout }
 import ./place_forms { NewPlaceDialog, PlaceEditor }
+import ./where_dialog { WhereDialog }
 
 view PlacesScreen(home_id: Text) at "/homes/{home_id}/places" in HomeLayout {
   live home = await Server.homes.one(home_id)
@@ -11,12 +12,15 @@ view PlacesScreen(home_id: Text) at "/homes/{home_id}/places" in HomeLayout {
   live rooms = rooms_of(@all)
   var is_adding = false
   var editing: Text? = none
+  var moving: Text? = none
 
   <title>"Places"</title>
   <header>
     <hgroup>
       <h1>"Places"</h1>
-      <p>"Every shelf, drawer and basket, and how full it is."</p>
+      <p>
+        "A star marks what's needed before the next visit. Tap a thing to record a new place for it."
+      </p>
     </hgroup>
     if @home.is_mine {
       <button class="primary" on.click={@is_adding = true}>
@@ -40,6 +44,7 @@ view PlacesScreen(home_id: Text) at "/homes/{home_id}/places" in HomeLayout {
         name={room}
         here={@all.filter(place => place.details.room == room)}
         on.edit={@editing = value}
+        on.move={@moving = value}
       />
     }
   </div>
@@ -48,6 +53,9 @@ view PlacesScreen(home_id: Text) at "/homes/{home_id}/places" in HomeLayout {
   }
   if @all.first_where(place => place.id == @editing) is some(place) {
     <PlaceEditor home_id={home_id} place={place} rooms={@rooms} on.close={@editing = none}/>
+  }
+  if @moving is some(id) {
+    <WhereDialog home_id={home_id} thing_id={id} on.close={@moving = none}/>
   }
 }
 
@@ -60,7 +68,7 @@ pub fn rooms_of(all: [ListedPlace]) -> List<Text> {
   rooms
 }
 
-view Room(home: Home, name: Str, here: [ListedPlace], on.edit: Text) {
+view Room(home: Home, name: Str, here: [ListedPlace], on.edit: Text, on.move: Text) {
   <article class="card room" aria-label={name}>
     <h2>{name}</h2>
     for is_reachable in [false, true] {
@@ -72,14 +80,14 @@ view Room(home: Home, name: Str, here: [ListedPlace], on.edit: Text) {
         </h3>
         if shelves.is_empty() { <p class="muted">"No such place in this room."</p> }
         for place in shelves {
-          <Shelf home={home} place={place} on.edit={on.edit(place.id)}/>
+          <Shelf home={home} place={place} on.edit={on.edit(place.id)} on.move={on.move(value)}/>
         }
       </div>
     }
   </article>
 }
 
-view Shelf(home: Home, place: ListedPlace, on.edit) {
+view Shelf(home: Home, place: ListedPlace, on.edit, on.move: Text) {
   live details = place.details
 
   <div class="shelf">
@@ -95,6 +103,19 @@ view Shelf(home: Home, place: ListedPlace, on.edit) {
           on.click={on.edit()}
         >
           <Icon name={icons.pencil}/>
+        </button>
+      }
+    </div>
+    <div class="kept">
+      for thing in place.things {
+        <button
+          class="plain {thing.bulk.name}"
+          class.needed={thing.is_needed}
+          aria-label="Move {thing.name}"
+          on.click={on.move(thing.id)}
+        >
+          if thing.is_needed { <Icon name={icons.star}/> }
+          {thing.name}
         </button>
       }
     </div>

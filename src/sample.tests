@@ -1,0 +1,55 @@
+// The home that most scenes start from.
+import test_tabs { BrowserTab }
+import server/scenarios { TestClient }
+import ../share/entries { Bulk, Name }
+import ./helpers { new_helper, new_home }
+import ./moves { Move }
+import ./places { Place }
+import ./things { Thing }
+
+// `ids` has each place, thing and routine by its name.
+pub data Sample { maya: TestClient, sam: TestClient, home_id: Text, ids: Map<Text, Text> = Map() }
+
+// Maya is the parent, and Sam helps. Her trolley is full, and her counter has 2 spaces free.
+pub fn furnished() -> Sample {
+  (maya, home_id) = new_home()
+  var sample = Sample { sam: new_helper(maya, home_id, "Sam"), maya, home_id }
+  sample.add_place(Place { name: "Cupboard", room: "Bathroom", capacity: 12, is_reachable: false })
+  sample.add_place(Place { name: "Trolley", room: "Bathroom", capacity: 3, is_reachable: true })
+  sample.add_place(Place { name: "Top shelf", room: "Kitchen", capacity: 6, is_reachable: false })
+  sample.add_place(Place { name: "Counter", room: "Kitchen", capacity: 3, is_reachable: true })
+  sample.add_thing("Soap", :small, "Trolley")
+  sample.add_thing("Dryer", :medium, "Trolley")
+  sample.add_thing("Towel", :medium, "Cupboard")
+  sample.add_thing("Tub", :large, "Cupboard")
+  sample.add_thing("Oats", :medium, "Top shelf")
+  sample.add_thing("Bowl", :small, "Counter")
+  sample
+}
+
+pub fn Sample.id(self, name: Str) -> Text { @ids.get(name) else panic("there's no {name}") }
+
+pub fn Sample.add_place(edit self, place: Place) {
+  @ids[place.name] = @maya.send(Server.places.add(@home_id, place))
+}
+
+pub fn Sample.add_thing(edit self, name: Name, bulk: Bulk, place: Str) {
+  @ids[name] = @maya.send(Server.things.add(@home_id, Thing { name, bulk }, @id(place)))
+}
+
+pub fn Sample.move(self, thing: Str, from: Str, to: Str) -> Move {
+  Move { thing_id: @id(thing), from: @id(from), to: @id(to) }
+}
+
+pub fn Sample.whereabouts(self, thing: Str) -> Text {
+  listed = @maya.send(Server.things.list(@home_id))
+  listed.first_where(it => it.details.name == thing)?.whereabouts else panic("it isn't listed")
+}
+
+pub fn Sample.mayas_tab(self, section: Str = "") -> BrowserTab {
+  @maya.open_tab("/homes/{@home_id}{section}")
+}
+
+pub fn Sample.sams_tab(self, section: Str = "") -> BrowserTab {
+  @sam.open_tab("/homes/{@home_id}{section}")
+}

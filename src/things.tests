@@ -1,0 +1,113 @@
+import tasks
+import test_tabs { css }
+import server/scenarios
+import ./helpers { new_helper }
+import ./main { play }
+import ./places { Place }
+import ./sample { furnished }
+
+test "a parent adds a thing, edits it and removes it" with scenarios, test_tabs {
+  play(() => {
+    home = furnished()
+    tab = home.mayas_tab("/things")
+    tab.click("Add a thing")
+    tab.type("Name", "Pills")
+    tab.type("Where is it now?", home.id("Top shelf"))
+    tab.click("Add")
+    expect tab.texts(css("td strong")) == ["Bowl", "Dryer", "Oats", "Pills", "Soap", "Towel", "Tub"]
+    expect home.whereabouts("Pills") == "Top shelf (Kitchen)"
+
+    tab.click("Edit Pills")
+    tab.click("I always need this within reach")
+    tab.click("Save")
+    (low, high) = ("Within reach", "Out of reach")
+    expect tab.texts(css("td .badge")) == [low, low, high, "Needed, out of reach", low, high, high]
+
+    tab.click("Edit Pills")
+    tab.click("Remove")
+    tab.click("Yes, remove")
+    expect tab.count(css("td strong")) == 6
+  })
+}
+
+test "a helper records a move, and the shelves show it" with scenarios, test_tabs {
+  play(() => {
+    tab = furnished().sams_tab("/places")
+    expect tab.texts(css(".used"))
+      == ["6 of 12 spaces", "3 of 3 spaces", "2 of 6 spaces", "1 of 3 spaces"]
+    expect tab.texts(css(".low .kept button")) == ["Soap", "Dryer", "Bowl"]
+    tab.click("Move Towel")
+    expect tab.texts(css(".choice small"))
+      == ["Bathroom · no room", "Kitchen · 2 free", "Bathroom · recorded here", "Kitchen · 4 free"]
+    expect tab.is_disabled("Trolley (Bathroom)")
+    tab.click("Counter (Kitchen)")
+    expect tab.texts(css(".used"))
+      == ["4 of 12 spaces", "3 of 3 spaces", "2 of 6 spaces", "3 of 3 spaces"]
+    expect tab.attribute(css(".room:last-child .shelf:not(.low *) .plank div"), "style")
+        ?.contains("33%")
+      == true
+
+    tab.click("Things")
+    expect not tab.is_visible("Add a thing") and not tab.is_visible("Edit Soap")
+    tab.click("Move Soap")
+    tab.click("Somewhere else, or can't find it")
+    expect tab.is_visible("Somewhere else")
+  })
+}
+
+test "a helper can't add, edit or remove a thing" with scenarios {
+  play(() => {
+    home = furnished()
+    (soap, refusal) = (Thing { name: "Soap" }, "Only Maya can change that.")
+    change = Edit.of(soap, Thing { ..soap, is_essential: true })
+    expect home.sam.send(Server.things.add(home.home_id, Thing { name: "Comb" }, none)) fails e
+      and e.message == refusal
+    expect home.sam.send(Server.things.update(home.home_id, home.id("Soap"), change)) fails e
+      and e.message == refusal
+    expect home.sam.send(Server.things.remove(home.home_id, home.id("Soap"), Seen.of(soap))) fails e
+      and e.message == refusal
+  })
+}
+
+test "nothing that the parent edits can overfill a place or strand a thing" with scenarios {
+  play(() => {
+    home = furnished()
+    (maya, home_id, trolley_id) = (home.maya, home.home_id, home.id("Trolley"))
+    expect maya.send(Server.things.add(home_id, Thing { name: "Comb" }, trolley_id)) fails e
+      and e.message.starts_with("There isn't room in “Trolley (Bathroom)”.")
+    expect maya.send(Server.things.add(home_id, Thing { name: " SOAP" }, none)) fails e
+      and e.message.starts_with("Something else has this name")
+
+    grown = Edit.of(Thing { name: "Soap" }, Thing { name: "Soap", bulk: :medium })
+    expect maya.send(Server.things.update(home_id, home.id("Soap"), grown)) fails e
+      and e.message.starts_with("At this size it wouldn't fit")
+
+    trolley = Place { name: "Trolley", room: "Bathroom", capacity: 3, is_reachable: true }
+    shrunk = Edit.of(trolley, Place { ..trolley, capacity: 2 })
+    expect maya.send(Server.places.update(home_id, trolley_id, shrunk)) fails e
+      and e.message.starts_with("What's there now takes 3 spaces.")
+    expect maya.send(Server.places.remove(home_id, trolley_id, Seen.of(trolley))) fails e
+      and e.message.starts_with("There are still things in that place.")
+    expect maya.send(Server.things.list(home_id)).size == 6
+  })
+}
+
+test "three people race for the counter's last two spaces, and one gets them" with scenarios {
+  play(() => {
+    simulate(only: [], () => {
+      home = furnished()
+      people = [copy home.maya, copy home.sam, new_helper(home.maya, home.home_id, "Lou")]
+      tries = [
+        home.move("Towel", "Cupboard", "Counter"),
+        home.move("Oats", "Top shelf", "Counter"),
+        home.move("Dryer", "Trolley", "Counter"),
+      ]
+      replies = tasks.map_index(
+        3,
+        i => people[i].post_call(Server.things.record_move(home.home_id, tries[i])),
+      )
+      expect replies.count(reply => reply.status() == 200) == 1
+      expect replies.count(reply => reply.contains("There isn't room")) == 2
+    })
+  })
+}
