@@ -34,3 +34,10 @@ fieldset[name=code] { display: contents }
 .modal { width: 34rem }
 .modal > h2 { margin-block: 0 1rem }
 .modal footer .danger { margin-inline-start: auto }
+
+.cards {
+  display: grid;
+  grid-template-columns: repeat(auto-fill, minmax(min(19rem, 100%), 1fr));
+  gap: 1.25rem;
+  align-items: start;
+}

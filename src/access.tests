@@ -7,6 +7,7 @@ import ./homes
 import ./main { play }
 import ./moves { Move }
 import ./places { Place }
+import ./routines { Details }
 import ./things { Thing }
 
 // This fails if someone can see or change a home that isn't theirs, or a helper can do what's only
@@ -21,7 +22,7 @@ const only_for_the_parent = """
   /_calls/* except /_calls/account/* /_calls/reset/* /_calls/session /_calls/sign_out
   /_calls/homes/one /_calls/homes/mine /_calls/homes/set_up
   /_calls/helpers/list /_calls/helpers/answer /_calls/helpers/step_down
-  /_calls/places/list /_calls/things/list /_calls/things/record_move
+  /_calls/places/list /_calls/things/list /_calls/things/record_move /_calls/routines/list
   """
 
 // This is called for each of two homes, on one server.
@@ -64,4 +65,12 @@ fn furnish(parent: TestClient, home_id: Str, name: Str) {
   }))
 
   parent.send(Server.things.remove(home_id, toy_id, Seen.of(toy)))
+
+  bath = Details { name: "{name} bath", things: [towel.name], spot: shelf_id }
+  bath_id = parent.send(Server.routines.add(home_id, bath))
+  _ = parent.send(Server.routines.update(home_id, bath_id, Edit.of(bath, bath)))
+  parent.send(Server.routines.set_coming(bath_id, home_id, true))
+  swim = Details { ..bath, name: "{name} swim" }
+  swim_id = parent.send(Server.routines.add(home_id, swim))
+  parent.send(Server.routines.remove(home_id, swim_id, Seen.of(swim)))
 }

@@ -7,6 +7,7 @@ import ./helpers
 import ./homes
 import ./places
 import ./reset
+import ./routines
 import ./state { database }
 import ./things
 
@@ -24,6 +25,7 @@ pub fn add(edit router: backend.Router) {
   homes.add_routes(edit router)
   places.add_routes(edit router)
   reset.add_routes(edit router)
+  routines.add_routes(edit router)
   things.add_routes(edit router)
   backend.add_sign_out(edit router, database)
   router.background(() => account_mail.send_codes(database))

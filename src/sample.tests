@@ -5,12 +5,14 @@ import ../share/entries { Bulk, Name }
 import ./helpers { new_helper, new_home }
 import ./moves { Move }
 import ./places { Place }
+import ./routines { Details }
 import ./things { Thing }
 
 // `ids` has each place, thing and routine by its name.
 pub data Sample { maya: TestClient, sam: TestClient, home_id: Text, ids: Map<Text, Text> = Map() }
 
-// Maya is the parent, and Sam helps. Her trolley is full, and her counter has 2 spaces free.
+// Maya is the parent, and Sam helps. Her trolley is full, and her counter has 2 spaces free. No
+// routine is ticked.
 pub fn furnished() -> Sample {
   (maya, home_id) = new_home()
   var sample = Sample { sam: new_helper(maya, home_id, "Sam"), maya, home_id }
@@ -24,6 +26,9 @@ pub fn furnished() -> Sample {
   sample.add_thing("Tub", :large, "Cupboard")
   sample.add_thing("Oats", :medium, "Top shelf")
   sample.add_thing("Bowl", :small, "Counter")
+  sample.add_routine("Bath", ["Soap", "Towel"])
+  sample.add_routine("Breakfast", ["Oats", "Bowl"])
+  sample.add_routine("Hair", ["Dryer"])
   sample
 }
 
@@ -35,6 +40,14 @@ pub fn Sample.add_place(edit self, place: Place) {
 
 pub fn Sample.add_thing(edit self, name: Name, bulk: Bulk, place: Str) {
   @ids[name] = @maya.send(Server.things.add(@home_id, Thing { name, bulk }, @id(place)))
+}
+
+pub fn Sample.add_routine(edit self, name: Name, things: List<Text>) {
+  @ids[name] = @maya.send(Server.routines.add(@home_id, Details { name, things }))
+}
+
+pub fn Sample.tick(self, routine: Str) {
+  @maya.send(Server.routines.set_coming(@id(routine), @home_id, true))
 }
 
 pub fn Sample.move(self, thing: Str, from: Str, to: Str) -> Move {

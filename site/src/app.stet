@@ -7,6 +7,7 @@ import ./helpers_screen
 import ./homes_screen
 import ./places_screen
 import ./reset_screens
+import ./routines_screen
 import ./sign_in { SignInForm }
 import ./things_screen
 import ./today_screen

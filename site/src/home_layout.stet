@@ -18,6 +18,7 @@ pub view HomeLayout(home_id: Text, children: view()) at "/homes/{home_id}" in La
         <Tab to="/homes/{home_id}" section="" icon={icons.list_checks}>"Today"</Tab>
         <Tab to="/homes/{home_id}/things" section="things" icon={icons.milk}>"Things"</Tab>
         <Tab to="/homes/{home_id}/places" section="places" icon={icons.shelving_unit}>"Places"</Tab>
+        <Tab to="/homes/{home_id}/routines" section="routines" icon={icons.bath}>"Routines"</Tab>
         <Tab to="/homes/{home_id}/helpers" section="helpers" icon={icons.users}>"Helpers"</Tab>
       </nav>
       <AccountMenu name={@name}/>

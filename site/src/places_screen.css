@@ -1,10 +1,3 @@
-.rooms {
-  display: grid;
-  grid-template-columns: repeat(auto-fill, minmax(min(20rem, 100%), 1fr));
-  gap: 1.25rem;
-  align-items: start;
-}
-
 .room { display: block; padding: 0; overflow: hidden }
 .room h2 { margin: 0; padding: 1rem 1.25rem 0; overflow-wrap: anywhere }
 

@@ -37,7 +37,7 @@ view PlacesScreen(home_id: Text) at "/homes/{home_id}/places" in HomeLayout {
       }
     </p>
   }
-  <div class="rooms">
+  <div class="cards">
     for room in @rooms {
       <Room
         home={@home}

@@ -1,0 +1,90 @@
+import test_tabs { css }
+import server/scenarios
+import ./main { play }
+import ./places { Place }
+import ./sample { furnished }
+
+test "a parent lists a routine with old and new things, edits it and removes it"
+    with scenarios, test_tabs {
+  play(() => {
+    home = furnished()
+    tab = home.mayas_tab("/routines")
+    tab.click("Add a routine")
+    tab.type("Name", "Nappy change")
+    tab.click("Add")
+    expect tab.is_visible("List from 1 to 40 things.")
+    for name in ["soap", "Wipes"] {
+      tab.type("What it needs", name)
+      tab.press("enter")
+    }
+
+    tab.click("Add")
+    card = "[aria-label='Nappy change']"
+    expect tab.texts(css("{card} strong")) == ["Soap", "Wipes"]
+    expect tab.texts(css("{card} small")) == ["Trolley (Bathroom)", "Somewhere else"]
+    expect tab.texts(css("{card} .reached strong")) == ["Soap"]
+
+    tab.click("Edit Nappy change")
+    tab.type("Where should its things be set out?", home.id("Counter"))
+    tab.click("Save")
+    expect tab.is_visible("Set out at: Counter (Kitchen)")
+
+    tab.click("Edit Nappy change")
+    tab.click("Remove")
+    tab.click("Yes, remove")
+    expect tab.texts(css("article h2")) == ["Bath", "Breakfast", "Hair"]
+  })
+}
+
+const hair = Details { name: "Hair", things: ["Dryer"] }
+
+test "a helper can't tick, add, edit or remove a routine" with scenarios, test_tabs {
+  play(() => {
+    home = furnished()
+    (sam, home_id, id, refusal) =
+      (home.sam, home.home_id, home.id("Hair"), "Only Maya can change that.")
+    expect sam.send(Server.routines.set_coming(id, home_id, each(true, false))) fails e
+      and e.message == refusal
+    expect sam.send(Server.routines.add(home_id, hair)) fails e and e.message == refusal
+    expect sam.send(Server.routines.update(home_id, id, Edit.of(hair, hair))) fails e
+      and e.message == refusal
+    expect sam.send(Server.routines.remove(home_id, id, Seen.of(hair))) fails e
+      and e.message == refusal
+    tab = home.sams_tab("/routines")
+    expect tab.is_visible("Hair")
+      and not tab.is_visible("Edit Hair")
+      and not tab.is_visible("Add a routine")
+  })
+}
+
+test "editing a routine keeps its tick, and a thing that's named twice is listed once"
+    with scenarios {
+  play(() => {
+    home = furnished()
+    home.tick("Hair")
+    longer = Details { ..hair, things: ["Dryer", "Comb", " comb"] }
+    saved =
+      home.maya.send(Server.routines.update(home.home_id, home.id("Hair"), Edit.of(hair, longer)))
+    expect saved.things == ["Dryer", "Comb"]
+    expect home.maya.send(Server.routines.list(home.home_id)).map(it => it.is_coming)
+      == [false, false, true]
+  })
+}
+
+test "a thing can't be removed from under a routine, but its spot can" with scenarios {
+  play(() => {
+    var home = furnished()
+    expect home.maya.send(
+      Server.things.remove(home.home_id, home.id("Soap"), Seen.of(Thing { name: "Soap" }))
+    ) fails e and e.message == "“Bath” uses this. Take it out of that routine first."
+
+    stool = Place { name: "Stool", room: "Hall", capacity: 2, is_reachable: true }
+    home.add_place(stool)
+    at_stool = Edit.of(hair, Details { ..hair, spot: home.id("Stool") })
+    _ = home.maya.send(Server.routines.update(home.home_id, home.id("Hair"), at_stool))
+    home.maya.send(Server.places.remove(home.home_id, home.id("Stool"), Seen.of(stool)))
+    expect home.maya.send(Server.routines.list(home.home_id))[2].details == hair
+    expect home.maya.send(Server.routines.update(home.home_id, home.id("Hair"), at_stool)) fails e
+      and e.message == "That place has been removed from this home."
+  })
+}
