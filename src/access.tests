@@ -23,6 +23,7 @@ const only_for_the_parent = """
   /_calls/homes/one /_calls/homes/mine /_calls/homes/set_up
   /_calls/helpers/list /_calls/helpers/answer /_calls/helpers/step_down
   /_calls/places/list /_calls/things/list /_calls/things/record_move /_calls/routines/list
+  /_calls/today/summary
   """
 
 // This is called for each of two homes, on one server.
@@ -66,7 +67,7 @@ fn furnish(parent: TestClient, home_id: Str, name: Str) {
 
   parent.send(Server.things.remove(home_id, toy_id, Seen.of(toy)))
 
-  bath = Details { name: "{name} bath", things: [towel.name], spot: shelf_id }
+  bath = Details { name: "{name} bath", things: [towel.name, "{name} soap"], spot: shelf_id }
   bath_id = parent.send(Server.routines.add(home_id, bath))
   _ = parent.send(Server.routines.update(home_id, bath_id, Edit.of(bath, bath)))
   parent.send(Server.routines.set_coming(bath_id, home_id, true))

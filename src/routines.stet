@@ -25,7 +25,10 @@ pub data ListedRoutine {
 }
 
 export query list(user: User, db: State, home_id: Text) -> List<ListedRoutine> {
-  home = access.viewer(db, user, home_id).household(db)
+  listed(access.viewer(db, user, home_id).household(db))
+}
+
+pub fn listed(home: Household) -> List<ListedRoutine> {
   home.setup.routines.map((id, routine) => ListedRoutine {
     id,
     details: details_of(home, routine),

@@ -1,9 +1,44 @@
-// A home's first screen.
-import ../../src/homes
+// A home's first screen: whether it's ready, and which routines are coming.
+import ../../src/homes { Home }
+import ../../src/today { Today }
+import ./coming_up { ComingUp }
 import ./home_layout { HomeLayout }
+import ./verdict { Verdict }
 
 view TodayScreen(home_id: Text) at "/homes/{home_id}" in HomeLayout {
   live home = await Server.homes.one(home_id)
+  live summary = await Server.today.summary(home_id)
 
-  <h1>"{@home.parent}'s home"</h1>
+  <title>"{@home.parent}'s home"</title>
+  if @home.is_mine and @summary.routines.is_empty() and @summary.essentials.is_empty() {
+    <GettingStarted home={@home}/>
+  } else {
+    <Verdict home={@home} today={@summary}/>
+    <div class="columns"><ComingUp home={@home} today={@summary}/></div>
+  }
+}
+
+view GettingStarted(home: Home) {
+  <header>
+    <hgroup>
+      <h1>"{home.parent}'s home"</h1><p>"Set this up once, and then just tick what's coming."</p>
+    </hgroup>
+  </header>
+  <ol class="cards starting">
+    <li class="card stack">
+      <h2>"List your places"</h2>
+      <p>"Mark the ones that you can reach, and say how much each holds."</p>
+      <a class="button primary" href="/homes/{home.id}/places">"Go to Places"</a>
+    </li>
+    <li class="card stack">
+      <h2>"Add your routines"</h2>
+      <p>"Say what you need for the baby's bath, for breakfast or for bedtime."</p>
+      <a class="button" href="/homes/{home.id}/routines">"Go to Routines"</a>
+    </li>
+    <li class="card stack">
+      <h2>"Invite your helpers"</h2>
+      <p>"Before they leave, they'll get a list of what to bring down for you."</p>
+      <a class="button" href="/homes/{home.id}/helpers">"Go to Helpers"</a>
+    </li>
+  </ol>
 }

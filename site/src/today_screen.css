@@ -1,0 +1,4 @@
+.starting { padding: 0; list-style: none; counter-reset: step; align-items: stretch }
+.starting li { margin: 0; counter-increment: step }
+.starting li::before { content: counter(step); color: var(--primary-text); font: 700 2rem/1 var(--font-heading) }
+.starting p { flex: 1; color: var(--muted-foreground) }

@@ -1,0 +1,54 @@
+// The banner that says whether the home is ready.
+import icons { Icon }
+import locale
+import ../../src/homes { Home }
+import ../../src/today { Today }
+import ../../src/routines
+
+pub view Verdict(home: Home, today: Today) {
+  live who = if home.is_mine { Text("you") } else { copy home.parent }
+  live coming =
+    locale.list(today.routines.filter(it => it.is_coming).map(it => Text(it.details.name)))
+
+  // A tick shows before it's saved, and the old verdict mustn't stand beside it meanwhile.
+  live is_checking = not Server.routines.set_coming.pending.is_empty()
+
+  <div class="verdict {today.readiness.name}" class.checking={@is_checking} role="status">
+    if @is_checking {
+      <Words icon={icons.hourglass} home={home} heading="Checking…">
+        "Your change is being saved."
+      </Words>
+    } else {
+      match today.readiness {
+        :ready => {
+          <Words icon={icons.check} home={home} heading="Ready">
+            "Everything for {@coming} is within reach."
+          </Words>
+        }
+        :not_ready => {
+          <Words icon={icons.arrow_down_to_line} home={home} heading="Not ready yet">
+            "Of the {today.needed_count.with_noun("thing", "things")} {@who} will need, {today.missing_count.with_noun("is", "are")} out of reach."
+          </Words>
+        }
+        :nothing_ticked => {
+          <Words icon={icons.list_checks} home={home} heading="Nothing ticked yet">
+            if home.is_mine {
+              "Tick the routines you'll do before the next visit."
+            } else {
+              "Before you go, ask {home.parent} to tick the routines that are coming."
+            }
+          </Words>
+        }
+      }
+    }
+  </div>
+}
+
+view Words(icon: icons.Drawing, home: Home, heading: Str, children: view()) {
+  <span class="seal"><Icon name={icon}/></span>
+  <div>
+    <small>"{home.parent}'s home"</small>
+    <h1>{heading}</h1>
+    <p>children()</p>
+  </div>
+}

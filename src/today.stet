@@ -1,0 +1,36 @@
+// How the home stands for the time until the next visit.
+import server/backend { User }
+import ./access
+import ./household { Household }
+import ./readiness { Readiness }
+import ./routines { ListedRoutine, Need }
+import ./state { State }
+
+// It's all one result, so that the ticks and the verdict on a screen always agree.
+pub data Today {
+  readiness: Readiness,
+  needed_count: Int,
+  missing_count: Int,
+  routines: List<ListedRoutine>,
+  essentials: List<Need>,
+}
+
+export query summary(user: User, db: State, home_id: Text) -> Today {
+  home = access.viewer(db, user, home_id).household(db)
+  Today {
+    readiness: readiness.of(home),
+    needed_count: readiness.needed(home.setup).size,
+    missing_count: readiness.missing(home).size,
+    routines: routines.listed(home),
+    essentials: essentials(home),
+  }
+}
+
+fn essentials(home: Household) -> List<Need> {
+  var found = List<Need>()
+  for id, thing in home.setup.things {
+    if thing.is_essential { found.push(routines.need(home, id)) }
+  }
+
+  found
+}

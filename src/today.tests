@@ -1,0 +1,84 @@
+import calls { Edit }
+import test_tabs { BrowserTab, css }
+import server/scenarios { becomes_true, wait }
+import ./main { play }
+import ./places { Place }
+import ./sample { furnished }
+import ./things { Thing }
+
+pub fn verdict(tab: BrowserTab) -> Text { tab.texts(css(".verdict h1, .verdict p")).join(": ") }
+
+test "the verdict follows her ticks and a helper's moves, on both of their screens"
+    with scenarios, test_tabs {
+  play(() => {
+    home = furnished()
+    (maya, sam) = (home.mayas_tab(), home.sams_tab())
+    expect verdict(maya) == "Nothing ticked yet: Tick the routines you'll do before the next visit."
+    expect maya.texts(css(".tally")) == ["1 of 2 in reach", "1 of 2 in reach", "1 of 1 in reach"]
+    maya.click("Hair")
+    expect verdict(maya) == "Ready: Everything for Hair is within reach."
+    maya.click("Breakfast")
+    expect verdict(maya) == "Not ready yet: Of the 3 things you will need, 1 is out of reach."
+    wait(2s)
+    expect verdict(sam) == "Not ready yet: Of the 3 things Maya will need, 1 is out of reach."
+    expect sam.texts(css(".top strong")) == ["Breakfast", "Hair"] and sam.count(css("input")) == 0
+    expect sam.texts(css(".needs li:not(.reached) strong")) == ["Oats"]
+
+    home.sam.send(
+      Server.things.record_move(home.home_id, home.move("Oats", "Top shelf", "Counter"))
+    )
+    expect becomes_true(
+      2s,
+      () => verdict(maya) == "Ready: Everything for Breakfast and Hair is within reach.",
+    )
+  })
+}
+
+test "a ready home stops being ready when she can no longer reach a place"
+    with scenarios, test_tabs {
+  play(() => {
+    home = furnished()
+    home.tick("Hair")
+    sam = home.sams_tab()
+    expect verdict(sam).starts_with("Ready")
+    trolley = Place { name: "Trolley", room: "Bathroom", capacity: 3, is_reachable: true }
+    change = Edit.of(trolley, Place { ..trolley, is_reachable: false })
+    _ = home.maya.send(Server.places.update(home.home_id, home.id("Trolley"), change))
+    expect becomes_true(
+      2s,
+      () => verdict(sam) == "Not ready yet: Of the 1 thing Maya will need, 1 is out of reach.",
+    )
+  })
+}
+
+test "something that she always needs counts beside the ticked routines" with scenarios, test_tabs {
+  play(() => {
+    home = furnished()
+    home.tick("Hair")
+    _ = home.maya.send(
+      Server.things.add(
+        home.home_id,
+        Thing { name: "Pills", is_essential: true },
+        home.id("Top shelf"),
+      )
+    )
+    tab = home.sams_tab()
+    expect verdict(tab) == "Not ready yet: Of the 2 things Maya will need, 1 is out of reach."
+    expect tab.texts(css(".top strong")) == ["Hair", "Always needed"]
+    expect tab.texts(css(".tally")) == ["1 of 1 in reach", "0 of 1 in reach"]
+  })
+}
+
+test "the home doesn't show as ready beside a tick that hasn't been saved"
+    with scenarios, test_tabs {
+  play(() => {
+    home = furnished()
+    home.tick("Hair")
+    tab = home.mayas_tab()
+    tab.set_network(:offline)
+    tab.click("Bath")
+    expect tab.is_checked("Bath") and verdict(tab) == "Checking…: Your change is being saved."
+    wait(1m)
+    expect not tab.is_checked("Bath") and tab.has_text(css("body"), "The server can't be reached")
+  })
+}
