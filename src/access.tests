@@ -5,10 +5,11 @@ import ./account { joined }
 import ./helpers { address, new_helper }
 import ./homes
 import ./main { play }
-import ./moves { Move }
+import ./moves { Move, Step }
 import ./places { Place }
 import ./routines { Details }
 import ./things { Thing }
+import ./checklist
 
 // This fails if someone can see or change a home that isn't theirs, or a helper can do what's only
 // for the parent. It finds each export by itself.
@@ -23,7 +24,7 @@ const only_for_the_parent = """
   /_calls/homes/one /_calls/homes/mine /_calls/homes/set_up
   /_calls/helpers/list /_calls/helpers/answer /_calls/helpers/step_down
   /_calls/places/list /_calls/things/list /_calls/things/record_move /_calls/routines/list
-  /_calls/today/summary
+  /_calls/today/summary /_calls/checklist/*
   """
 
 // This is called for each of two homes, on one server.
@@ -74,4 +75,10 @@ fn furnish(parent: TestClient, home_id: Str, name: Str) {
   swim = Details { ..bath, name: "{name} swim" }
   swim_id = parent.send(Server.routines.add(home_id, swim))
   parent.send(Server.routines.remove(home_id, swim_id, Seen.of(swim)))
+
+  hat_id = parent.send(Server.things.add(home_id, Thing { name: "{name} hat" }, shelf_id))
+  stay = Move { thing_id: hat_id, from: shelf_id, to: shelf_id }
+  step = Step { bring: stay, clear: [copy stay, copy stay] }
+  parent.send(Server.checklist.mark_done(home_id, Seen.of(step)))
+  parent.send(Server.checklist.undo(home_id, step))
 }

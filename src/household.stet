@@ -23,6 +23,10 @@ pub data Setup {
   routines: Map<RoutineId, Routine> = Map(),
 }
 
+pub fn Setup.coming_routines_with(self, thing_id: ThingId) -> List<Routine> {
+  @routines.values().filter(routine => routine.is_coming and routine.thing_ids.has(thing_id))
+}
+
 // A thing whose place isn't known has no entry.
 pub type Locations = Map<ThingId, PlaceId>
 
@@ -39,8 +43,8 @@ pub fn Household.thing_name(self, thing_id: Str) -> Text {
 }
 
 // A name such as "Top shelf" may be used in several rooms, so this gives the room too.
-pub fn Household.place_name(self, place_id: Str?) -> Text {
-  place = @setup.places.get(place_id else "") else return "Somewhere else"
+pub fn Household.place_name(self, place_id: Str) -> Text {
+  place = @setup.places.get(place_id) else return "Somewhere else"
   "{place.name} ({place.room})"
 }
 

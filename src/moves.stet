@@ -6,11 +6,25 @@ import ./readiness { can_reach, needs }
 // None means that the thing's place isn't known.
 pub data Move { thing_id: ThingId, from: PlaceId?, to: PlaceId? }
 
+// A move in words.
+pub data NamedMove { thing: Text, from: Text, to: Text }
+
+pub fn Move.named(self, home: Household) -> NamedMove {
+  NamedMove {
+    thing: home.thing_name(@thing_id),
+    from: home.place_name(@from else ""),
+    to: home.place_name(@to else ""),
+  }
+}
+
 // One item on a helper's list, which brings a thing down after clearing room for it. It's recorded
 // all at once, so things can swap between two places that are both full.
 pub data Step { bring: Move, clear: List<Move> = [] }
 
 pub fn Step.moves(self) -> List<Move> { @clear + [@bring] }
+
+// The longest step clears four small things for a large one.
+const max_moves = 5
 
 // Records what someone says that they've done. A needed thing may go out of reach this way, since a
 // record that hid that would show the home as ready when it isn't.
@@ -20,6 +34,10 @@ pub fn record(edit home: Household, moves: [Move]) {
     if (every move in moves { move.thing_id != id }) {
       home.locations.get(id) == (old home).locations.get(id)
     }
+  }
+
+  if moves.size > max_moves {
+    fail calls.invalid("That's too many things to move at once.")
   }
 
   for move in moves {
@@ -57,6 +75,12 @@ pub fn carry_out(edit home: Household, step: Step) {
   }
 
   record(edit home, moves)
+}
+
+pub fn has_room_for(home: Household, step: Step) -> Bool {
+  var trial = copy home
+  record(edit trial, step.moves()) catch _ { return false }
+  true
 }
 
 fn has_to_stay(home: Household, thing_id: Str) -> calls.CallError {

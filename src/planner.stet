@@ -98,8 +98,7 @@ fn best_step(home: Household, free: FreeSpaces, spares: [ThingId], id: ThingId) 
 
 // Where the first ticked routine that uses this thing would like it.
 fn spot_for(setup: Setup, id: ThingId) -> PlaceId? {
-  using = setup.routines.values().filter(routine => routine.is_coming and routine.thing_ids.has(id))
-  using.filter_map(routine => routine.spot).first()
+  setup.coming_routines_with(id).filter_map(routine => routine.spot).first()
 }
 
 fn places(setup: Setup, is_reachable: Bool) -> List<PlaceId> {

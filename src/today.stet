@@ -1,18 +1,20 @@
 // How the home stands for the time until the next visit.
 import server/backend { User }
 import ./access
+import ./checklist { Checklist }
 import ./household { Household }
 import ./readiness { Readiness }
 import ./routines { ListedRoutine, Need }
 import ./state { State }
 
-// It's all one result, so that the ticks and the verdict on a screen always agree.
+// It's all one result, so that the ticks, the list and the verdict on a screen always agree.
 pub data Today {
   readiness: Readiness,
   needed_count: Int,
   missing_count: Int,
   routines: List<ListedRoutine>,
   essentials: List<Need>,
+  list: Checklist,
 }
 
 export query summary(user: User, db: State, home_id: Text) -> Today {
@@ -23,6 +25,7 @@ export query summary(user: User, db: State, home_id: Text) -> Today {
     missing_count: readiness.missing(home).size,
     routines: routines.listed(home),
     essentials: essentials(home),
+    list: checklist.of(home),
   }
 }
 

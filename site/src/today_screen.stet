@@ -3,6 +3,7 @@ import ../../src/homes { Home }
 import ../../src/today { Today }
 import ./coming_up { ComingUp }
 import ./home_layout { HomeLayout }
+import ./leaving_list { LeavingList }
 import ./verdict { Verdict }
 
 view TodayScreen(home_id: Text) at "/homes/{home_id}" in HomeLayout {
@@ -14,7 +15,13 @@ view TodayScreen(home_id: Text) at "/homes/{home_id}" in HomeLayout {
     <GettingStarted home={@home}/>
   } else {
     <Verdict home={@home} today={@summary}/>
-    <div class="columns"><ComingUp home={@home} today={@summary}/></div>
+
+    // Each person's own job comes first.
+    <div class="columns">
+      if @home.is_mine { <ComingUp home={@home} today={@summary}/> }
+      <LeavingList home={@home} list={@summary.list}/>
+      if not @home.is_mine { <ComingUp home={@home} today={@summary}/> }
+    </div>
   }
 }
 

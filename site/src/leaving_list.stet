@@ -1,0 +1,123 @@
+// What a helper should move before they leave.
+import calls { Seen }
+import icons { Icon }
+import locale
+import widgets/toasts
+import ../../src/checklist { Checklist, ListedStep }
+import ../../src/homes { Home }
+import ../../src/moves { NamedMove, Step }
+import ../../src/routines { Need }
+import ./where_dialog { WhereDialog }
+
+pub view LeavingList(home: Home, list: Checklist) {
+  var moving: Text? = none
+
+  <div class="stack leaving" class.wide={not home.is_mine}>
+    <h2>
+      if home.is_mine { "Your helper's list" } else { "Before you leave" }
+    </h2>
+    if list.steps.is_empty() and list.lost.is_empty() and list.no_room.is_empty() {
+      <p class="empty">"There's nothing to bring down."</p>
+    }
+    <ol>
+      for listed in list.steps {
+        <StepCard home={home} listed={listed} on.correct={@moving = listed.thing_id}/>
+      }
+      for need in list.lost { <LostCard need={need} on.correct={@moving = need.id}/> }
+    </ol>
+    if not list.no_room.is_empty() { <NoRoom home={home} needs={list.no_room}/> }
+    if @moving is some(id) {
+      <WhereDialog home_id={home.id} thing_id={id} on.close={@moving = none}/>
+    }
+  </div>
+}
+
+// The list can change while a helper is carrying something. The decision then stops their first
+// press, so that they don't confirm a place that they haven't read.
+view StepCard(home: Home, listed: ListedStep, on.correct) {
+  live decision = calls.deciding_on(listed.step)
+  live name = listed.bring.thing
+
+  <li class="card step">
+    <hgroup>
+      <h3>"Bring down {@name}"</h3>
+      <p>
+        if listed.routines.is_empty() {
+          "Always needed"
+        } else {
+          "For {locale.list(listed.routines)}"
+        }
+      </p>
+    </hgroup>
+    <ul class="moves">
+      for i, move in listed.clear key i { <MoveLine move={move} is_clearing={true}/> }
+      <MoveLine move={listed.bring} is_clearing={false}/>
+    </ul>
+    if not listed.note.is_blank() { <p class="note">"{home.parent} says: “{listed.note}”"</p> }
+    <div class="row">
+      <button
+        class="done"
+        class.primary={not home.is_mine}
+        aria-label="Done: {@name}"
+        disabled={listed.is_waiting}
+        on.click={await mark_done(home.id, @decision.seen, @name)}
+      >
+        <Icon name={icons.check}/>"Done"
+      </button>
+      <button class="ghost" aria-label="{@name} is somewhere else" on.click={on.correct()}>
+        "It's somewhere else"
+      </button>
+    </div>
+    if listed.is_waiting {
+      <p class="muted">"Do the steps above first, since they make room for this."</p>
+    }
+  </li>
+}
+
+fn mark_done(home_id: Text, seen: Seen<Step>, name: Text) {
+  await Server.checklist.mark_done(home_id, seen)
+  offer_undo(home_id, seen.value, name)
+}
+
+action offer_undo(home_id: Text, step: Step, name: Text) {
+  overlap if running
+
+  if await toasts.show_with_button("Moved {name}.", "Undo", kind: :success) {
+    await Server.checklist.undo(home_id, step)
+  }
+}
+
+view MoveLine(move: NamedMove, is_clearing: Bool) {
+  <li class.clearing={is_clearing}>
+    <Icon name={if is_clearing { icons.arrow_up } else { icons.arrow_down }}/>
+    <p>
+      if is_clearing { "To make room, move " } else { "Take " }
+      <b>{move.thing}</b>" from {move.from} to "<b>{move.to}</b>"."
+    </p>
+  </li>
+}
+
+view LostCard(need: Need, on.correct) {
+  <li class="card step">
+    <hgroup><h3>"Find {need.name}"</h3><p>"Nobody has recorded where this is."</p></hgroup>
+    <div class="row">
+      <button aria-label="Say where {need.name} is" on.click={on.correct()}>
+        <Icon name={icons.map_pin}/>"Say where it is"
+      </button>
+    </div>
+  </li>
+}
+
+view NoRoom(home: Home, needs: [Need]) {
+  <div class="no-room">
+    <h3>"No room within reach for {locale.list(needs.map(need => need.name))}"</h3>
+    <p>
+      "The list found no way to make room without taking away something that's needed. "
+      if home.is_mine {
+        "You could add a place, such as a chair or a basket, or untick a routine."
+      } else {
+        "Tell {home.parent}, who can add a place or untick a routine."
+      }
+    </p>
+  </div>
+}

@@ -1,0 +1,63 @@
+// The departing helper's list, in words, and the ticking off of its steps.
+import calls { Seen }
+import server/backend { Tx }
+import ./access
+import ./household { Household, ThingId }
+import ./moves { Move, NamedMove, Step }
+import ./planner
+import ./routines { Need }
+import ./state { State }
+
+pub data ListedStep {
+  key thing_id: ThingId,
+  step: Step,
+  bring: NamedMove,
+  clear: List<NamedMove>,
+  routines: List<Text>,
+  note: Text,
+  // True if it needs room that an earlier step makes.
+  is_waiting: Bool,
+}
+
+pub data Checklist { steps: List<ListedStep>, lost: List<Need>, no_room: List<Need> }
+
+pub fn of(home: Household) -> Checklist {
+  plan = planner.plan(home)
+  Checklist {
+    steps: plan.steps.map(step => listed(home, step)),
+    lost: plan.lost.map(id => routines.need(home, id)),
+    no_room: plan.no_room.map(id => routines.need(home, id)),
+  }
+}
+
+fn listed(home: Household, step: Step) -> ListedStep {
+  id = step.bring.thing_id
+  ListedStep {
+    thing_id: id,
+    step,
+    bring: step.bring.named(home),
+    clear: step.clear.map(move => move.named(home)),
+    routines: home.setup.coming_routines_with(id).map(routine => Text(routine.name)),
+    note: home.setup.things.get(id)?.note else "",
+    is_waiting: not moves.has_room_for(home, step),
+  }
+}
+
+// The helper has already carried these things. So the step is recorded as they saw it, as long as
+// it's still safe, even if the list would now say something else.
+export mutation mark_done(edit db: State, edit tx: Tx, home_id: Text, seen: Seen<Step>) {
+  writer = access.writer(db, tx, home_id)
+  var home = writer.household(db)
+  moves.carry_out(edit home, seen.value)
+  writer.save_locations(edit db, home.locations)
+}
+
+// For a Done that was pressed by mistake.
+export mutation undo(edit db: State, edit tx: Tx, home_id: Text, step: Step) {
+  writer = access.writer(db, tx, home_id)
+  var home = writer.household(db)
+  moves.record(edit home, step.moves()
+    .reversed()
+    .map(it => Move { ..it, from: it.to, to: it.from }))
+  writer.save_locations(edit db, home.locations)
+}

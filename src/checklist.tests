@@ -1,0 +1,167 @@
+import tasks
+import test_tabs { BrowserTab, css }
+import server/scenarios { becomes_true, kill, start, wait }
+import ./helpers { new_helper }
+import ./main { play }
+import ./places { Place }
+import ./sample { Sample, furnished }
+import ./today { verdict }
+
+fn lines(tab: BrowserTab) -> List<Text> { tab.texts(css(".moves li")) }
+
+fn first_step(home: Sample) -> Step {
+  copy home.sam.send(Server.today.summary(home.home_id)).list.steps[0].step
+}
+
+test "a helper works through the list, and the home becomes ready" with scenarios, test_tabs {
+  play(() => {
+    home = furnished()
+    for routine in ["Bath", "Breakfast"] { home.tick(routine) }
+    tab = home.sams_tab()
+    expect tab.texts(css(".step hgroup p")) == ["For Bath", "For Breakfast"]
+    expect lines(tab) == [
+      "To make room, move Dryer from Trolley (Bathroom) to Cupboard (Bathroom).",
+      "Take Towel from Cupboard (Bathroom) to Trolley (Bathroom).",
+      "Take Oats from Top shelf (Kitchen) to Counter (Kitchen).",
+    ]
+
+    tab.click("Done: Oats")
+    expect verdict(tab) == "Not ready yet: Of the 4 things Maya will need, 1 is out of reach."
+    wait(1s)
+    tab.click("Done: Towel")
+    expect verdict(tab) == "Ready: Everything for Bath and Breakfast is within reach."
+    expect tab.is_visible("There's nothing to bring down.")
+    expect home.whereabouts("Dryer") == "Cupboard (Bathroom)"
+  })
+}
+
+test "Undo puts the whole step back on the list" with scenarios, test_tabs {
+  play(() => {
+    home = furnished()
+    home.tick("Bath")
+    tab = home.sams_tab()
+    tab.click("Done: Towel")
+    wait(1s)
+    tab.click("Undo")
+    expect verdict(tab).starts_with("Not ready yet") and lines(tab).size == 2
+    expect home.whereabouts("Dryer") == "Trolley (Bathroom)"
+  })
+}
+
+test "when everything low down is needed, the list says so and takes nothing away"
+    with scenarios, test_tabs {
+  play(() => {
+    home = furnished()
+    for routine in ["Bath", "Breakfast", "Hair"] { home.tick(routine) }
+    tab = home.sams_tab()
+    expect lines(tab) == ["Take Towel from Cupboard (Bathroom) to Counter (Kitchen)."]
+    tab.click("Done: Towel")
+    expect tab.is_visible("No room within reach for Oats") and verdict(tab).starts_with("Not ready")
+    expect not tab.is_visible("There's nothing to bring down.")
+  })
+}
+
+test "a thing that isn't where the list says has to be found" with scenarios, test_tabs {
+  play(() => {
+    home = furnished()
+    home.tick("Breakfast")
+    tab = home.sams_tab()
+    tab.click("Oats is somewhere else")
+    tab.click("Somewhere else, or can't find it")
+    expect tab.texts(css(".step h3")) == ["Find Oats"] and verdict(tab).starts_with("Not ready")
+    tab.click("Say where Oats is")
+    tab.click("Cupboard (Bathroom)")
+    expect lines(tab).last() == "Take Oats from Cupboard (Bathroom) to Trolley (Bathroom)."
+  })
+}
+
+test "a step waits for the one that makes its room" with scenarios, test_tabs {
+  play(() => {
+    var home = furnished()
+    for name in ["Duck", "Sponge"] { home.add_thing(name, :small, "Cupboard") }
+    home.add_routine("Play", ["Soap", "Duck", "Sponge"])
+    home.tick("Play")
+    tab = home.sams_tab()
+    expect tab.is_enabled("Done: Duck") and tab.is_disabled("Done: Sponge")
+    tab.click("Done: Duck")
+    expect tab.is_enabled("Done: Sponge")
+  })
+}
+
+test "a late Done can't clear away a thing that she has ticked since" with scenarios, test_tabs {
+  play(() => {
+    home = furnished()
+    home.tick("Bath")
+    tab = home.sams_tab()
+    tab.set_network(:late_request(1s))
+    tab.click("Done: Towel")
+    home.tick("Hair")
+    expect becomes_true(
+      5s,
+      () => tab.has_text(css("body"), "“Dryer” is needed now, so it has to stay"),
+    )
+    expect home.whereabouts("Dryer") == "Trolley (Bathroom)"
+    expect lines(tab) == ["Take Towel from Cupboard (Bathroom) to Counter (Kitchen)."]
+  })
+}
+
+test "Done is stopped once if the step changed while the helper was carrying it"
+    with scenarios, test_tabs {
+  play(() => {
+    var home = furnished()
+    home.tick("Bath")
+    tab = home.sams_tab()
+    home.add_place(Place { name: "Rail", room: "Bathroom", capacity: 2, is_reachable: true })
+    wait(5s)
+    tab.click("Done: Towel")
+    expect tab.has_text(css("body"), "has changed since")
+    expect home.whereabouts("Towel") == "Cupboard (Bathroom)"
+    wait(1s)
+    tab.click("Done: Towel")
+    expect home.whereabouts("Towel") == "Rail (Bathroom)"
+  })
+}
+
+test "a step is recorded without complaint, whatever the network does" with scenarios, test_tabs {
+  play(() => {
+    home = furnished()
+    home.tick("Bath")
+    tab = home.sams_tab()
+    tab.set_network(each(:lost_request(1), :lost_reply(1), :repeat(5s)))
+    tab.click("Done: Towel")
+    wait(45s)
+    expect verdict(tab).starts_with("Ready") and not tab.has_text(css("body"), "just moved")
+  })
+}
+
+test "of two helpers who press Done at once, the second is told that it has been moved"
+    with scenarios {
+  play(() => {
+    simulate(only: [], () => {
+      home = furnished()
+      home.tick("Bath")
+      pair = [copy home.sam, new_helper(home.maya, home.home_id, "Lou")]
+      done = Server.checklist.mark_done(home.home_id, Seen.of(first_step(home)))
+      replies = tasks.map_index(2, i => pair[i].post_call(done))
+      expect replies.count(reply => reply.status() == 200) == 1
+      expect replies.count(reply => reply.contains("Someone has just moved")) == 1
+    })
+  })
+}
+
+test "a step is saved whole or not at all if the server crashes, and lasts through a restart"
+    with scenarios {
+  play(() => {
+    home = furnished()
+    home.tick("Bath")
+    done = Server.checklist.mark_done(home.home_id, Seen.of(first_step(home)))
+    same_call = home.sam.with_header("idempotency-key", "towel")
+    _ = simulate(() => same_call.post_call(done))
+    expect home.whereabouts("Towel") != home.whereabouts("Dryer")
+    same_call.send(done)
+    kill()
+    start([])
+    expect home.whereabouts("Towel") == "Trolley (Bathroom)"
+    expect home.maya.send(Server.today.summary(home.home_id)).readiness is :ready
+  })
+}
