@@ -11,6 +11,14 @@
   --font-heading: "Iowan Old Style", Charter, Georgia, serif;
 }
 
+button:not(.plain), .button, select, input:not([type=checkbox], .multi-select *) { min-height: 2.6rem }
+button.icon { min-width: 2.6rem }
+button.chip-remove { min-height: 0; min-width: 0 }
+
+/* For a control that can't go inside its label. */
+.field { display: grid; gap: 0.35rem }
+.field > input { width: 100% }
+
 .sign-in { width: 100%; max-width: 24rem; margin-inline: auto }
 .signed-out { visibility: hidden }
 .sign-in-again { width: 26rem; border: 0; background: none; box-shadow: none }

@@ -51,7 +51,7 @@ fn furnish(parent: TestClient, home_id: Str, name: Str) {
   shelf = Place { name: "{name} shelf", room: "{name} room", capacity: 9, is_reachable: true }
   shelf_id = parent.send(Server.places.add(home_id, shelf))
   _ = parent.send(Server.places.update(home_id, shelf_id, Edit.of(shelf, shelf)))
-  box = Place { ..shelf, name: "{name} box" }
+  box = Place { ..shelf, name: "{name} box", is_reachable: false }
   parent.send(
     Server.places.remove(home_id, parent.send(Server.places.add(home_id, box)), Seen.of(box))
   )

@@ -75,6 +75,17 @@ test "a thing that isn't where the list says has to be found" with scenarios, te
   })
 }
 
+test "a helper who gives up on a step is reminded of what they cleared for it"
+    with scenarios, test_tabs {
+  play(() => {
+    home = furnished()
+    home.tick("Bath")
+    tab = home.sams_tab()
+    tab.click("Towel is somewhere else")
+    expect tab.is_visible("If you've already moved Dryer, record that under Things too.")
+  })
+}
+
 test "a step waits for the one that makes its room" with scenarios, test_tabs {
   play(() => {
     var home = furnished()

@@ -44,7 +44,7 @@ pub fn Household.thing_name(self, thing_id: Str) -> Text {
 
 // A name such as "Top shelf" may be used in several rooms, so this gives the room too.
 pub fn Household.place_name(self, place_id: Str) -> Text {
-  place = @setup.places.get(place_id) else return "Somewhere else"
+  place = @setup.places.get(place_id) else return "Place not known"
   "{place.name} ({place.room})"
 }
 

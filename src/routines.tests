@@ -21,7 +21,7 @@ test "a parent lists a routine with old and new things, edits it and removes it"
     tab.click("Add")
     card = "[aria-label='Nappy change']"
     expect tab.texts(css("{card} strong")) == ["Soap", "Wipes"]
-    expect tab.texts(css("{card} small")) == ["Trolley (Bathroom)", "Somewhere else"]
+    expect tab.texts(css("{card} small")) == ["Trolley (Bathroom)", "Place not known"]
     expect tab.texts(css("{card} .reached strong")) == ["Soap"]
 
     tab.click("Edit Nappy change")

@@ -51,7 +51,7 @@ test "a helper records a move, and the shelves show it" with scenarios, test_tab
     expect not tab.is_visible("Add a thing") and not tab.is_visible("Edit Soap")
     tab.click("Move Soap")
     tab.click("Somewhere else, or can't find it")
-    expect tab.is_visible("Somewhere else")
+    expect tab.is_visible("Place not known")
   })
 }
 

@@ -3,7 +3,7 @@ h2 { margin: 0 }
 
 .tile { border: 1px solid var(--border); border-radius: var(--radius); background: var(--card) }
 .tile.ticked:has(input) { border-color: var(--primary) }
-.tile :global(.needs) { grid-template-columns: repeat(auto-fill, minmax(11rem, 1fr)); padding: 0 1rem 1rem }
+.tile :global(.needs) { grid-template-columns: repeat(auto-fill, minmax(13rem, 1fr)); padding: 0 1rem 1rem }
 
 /* The whole row is the tick's target. */
 .top { display: flex; align-items: center; gap: 0.8rem; width: auto; min-height: 3.6rem; padding: 0.5rem 1rem }

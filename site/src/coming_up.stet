@@ -5,7 +5,7 @@ import ../../src/today { Today }
 import ./routines_screen { Needs }
 
 pub view ComingUp(home: Home, today: Today) {
-  <div class="stack coming-up" class.wide={home.is_mine}>
+  <div class="stack coming-up">
     <h2>
       if home.is_mine {
         "What will you do before the next visit?"

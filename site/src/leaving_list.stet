@@ -11,8 +11,9 @@ import ./where_dialog { WhereDialog }
 
 pub view LeavingList(home: Home, list: Checklist) {
   var moving: Text? = none
+  var reminder = ""
 
-  <div class="stack leaving" class.wide={not home.is_mine}>
+  <div class="stack leaving">
     <h2>
       if home.is_mine { "Your helper's list" } else { "Before you leave" }
     </h2>
@@ -21,15 +22,27 @@ pub view LeavingList(home: Home, list: Checklist) {
     }
     <ol>
       for listed in list.steps {
-        <StepCard home={home} listed={listed} on.correct={@moving = listed.thing_id}/>
+        <StepCard
+          home={home}
+          listed={listed}
+          on.correct={(@moving, @reminder) = (listed.thing_id, reminder_for(listed))}
+        />
       }
-      for need in list.lost { <LostCard need={need} on.correct={@moving = need.id}/> }
+      for need in list.lost {
+        <LostCard need={need} on.correct={(@moving, @reminder) = (need.id, "")}/>
+      }
     </ol>
     if not list.no_room.is_empty() { <NoRoom home={home} needs={list.no_room}/> }
     if @moving is some(id) {
-      <WhereDialog home_id={home.id} thing_id={id} on.close={@moving = none}/>
+      <WhereDialog home_id={home.id} thing_id={id} reminder={@reminder} on.close={@moving = none}/>
     }
   </div>
+}
+
+// A step that's abandoned halfway would leave a spare recorded as within reach when it isn't.
+fn reminder_for(listed: ListedStep) -> Text {
+  if listed.clear.is_empty() { return "" }
+  "If you've already moved {locale.list(listed.clear.map(move => move.thing))}, record that under Things too."
 }
 
 // The list can change while a helper is carrying something. The decision then stops their first

@@ -83,7 +83,7 @@ view PlaceFields(edit place: Draft<Place>, rooms: [Text]) {
     <label>
       "Spaces"
       <input inputmode="numeric" aria-label="Spaces" value={edit @place.capacity} required/>
-      <small>"How much it holds. A bottle takes 1 space, a towel 2 and a baby tub 4."</small>
+      <small>"How much it holds. A bottle takes 1, a towel 2 and a tub 4."</small>
     </label>
   </div>
   <label>

@@ -2,3 +2,10 @@
 .starting li { margin: 0; counter-increment: step }
 .starting li::before { content: counter(step); color: var(--primary-text); font: 700 2rem/1 var(--font-heading) }
 .starting p { flex: 1; color: var(--muted-foreground) }
+
+.halves {
+  display: grid;
+  grid-template-columns: repeat(auto-fit, minmax(min(24rem, 100%), 1fr));
+  gap: 2rem;
+  align-items: start;
+}

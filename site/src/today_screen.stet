@@ -17,7 +17,7 @@ view TodayScreen(home_id: Text) at "/homes/{home_id}" in HomeLayout {
     <Verdict home={@home} today={@summary}/>
 
     // Each person's own job comes first.
-    <div class="columns">
+    <div class="halves">
       if @home.is_mine { <ComingUp home={@home} today={@summary}/> }
       <LeavingList home={@home} list={@summary.list}/>
       if not @home.is_mine { <ComingUp home={@home} today={@summary}/> }

@@ -6,13 +6,14 @@ import ../../src/places { ListedPlace }
 import ../../src/things { ListedThing }
 import ./layout { Modal }
 
-pub view WhereDialog(home_id: Str, thing_id: Str, on.close) {
+pub view WhereDialog(home_id: Str, thing_id: Str, reminder: Str = "", on.close) {
   live all_things = Server.things.list(home_id)
   live all_places = Server.places.list(home_id)
   live found = (@all_things else []).first_where(thing => thing.id == thing_id)
 
   if @found is some(thing) and @all_places is some(choices) {
     <Modal title="Where is {thing.details.name} now?" on.close={on.close()}>
+      if not reminder.is_empty() { <p class="alert warning">{reminder}</p> }
       <Choices home_id={home_id} thing={thing} choices={choices} on.close={on.close()}/>
     </Modal>
   }
@@ -27,9 +28,9 @@ view Choices(home_id: Str, thing: ListedThing, choices: [ListedPlace], on.close)
     await on.close()
   }
 
-  <div class="stack">
+  <div class="stack where">
     if thing.is_needed {
-      <p class="alert">"This is needed before the next visit, so it should end up within reach."</p>
+      <p class="muted">"It's needed before the next visit."</p>
     }
     for is_reachable in [true, false] {
       group = choices.filter(place => place.details.is_reachable == is_reachable)
