@@ -3,7 +3,9 @@
 import calls
 import server/backend { Tx, User }
 import server/private_rows { Private, Reader }
+import ./events { Entry, Event, kept_entries }
 import ./household { Household, Locations, Setup }
+import ./moves { Move }
 import ./state { State }
 
 // Someone who belongs to a home, as its parent or a helper. Only this module can make one.
@@ -55,6 +57,22 @@ pub fn Viewer.save_setup(self, edit db: State, setup: Setup) {
 pub fn Viewer.save_locations(self, edit db: State, locations: Locations) {
   db.locations.put(@home_id(), Private(@home_id(), locations))
 }
+
+// Saves moves that have been made in `home`, and notes them in the history.
+pub fn Viewer.save_moves(self, edit db: State, edit tx: Tx, home: Household, made: [Move]) {
+  @save_locations(edit db, home.locations)
+  @note(edit db, edit tx, :moved(made.map(move => move.named(home))))
+}
+
+pub fn Viewer.note(self, edit db: State, edit tx: Tx, event: Event) {
+  home_id = Text(@home_id())
+  db.history.insert((home_id, tx.new_id(), @id), Private(home_id, Entry { at: tx.now, event }))
+  if db.history.count_under(home_id) > kept_entries {
+    for oldest in db.history.all().under(home_id).limit(1).keys() { db.history.remove(oldest) }
+  }
+}
+
+pub fn Viewer.open<T: Copy + Owned>(self, row: Private<T>) -> T { state.opened(row, @reader) }
 
 // Helpers see each other's names, but only the parent sees their addresses.
 pub fn Viewer.helpers_address(self, db: State, helper_id: Str) -> Text? {

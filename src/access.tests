@@ -24,7 +24,7 @@ const only_for_the_parent = """
   /_calls/homes/one /_calls/homes/mine /_calls/homes/set_up
   /_calls/helpers/list /_calls/helpers/answer /_calls/helpers/step_down
   /_calls/places/list /_calls/things/list /_calls/things/record_move /_calls/routines/list
-  /_calls/today/summary /_calls/checklist/*
+  /_calls/today/summary /_calls/checklist/* /_calls/history/list
   """
 
 // This is called for each of two homes, on one server.

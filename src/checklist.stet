@@ -49,15 +49,14 @@ export mutation mark_done(edit db: State, edit tx: Tx, home_id: Text, seen: Seen
   writer = access.writer(db, tx, home_id)
   var home = writer.household(db)
   moves.carry_out(edit home, seen.value)
-  writer.save_locations(edit db, home.locations)
+  writer.save_moves(edit db, edit tx, home, seen.value.moves())
 }
 
 // For a Done that was pressed by mistake.
 export mutation undo(edit db: State, edit tx: Tx, home_id: Text, step: Step) {
   writer = access.writer(db, tx, home_id)
   var home = writer.household(db)
-  moves.record(edit home, step.moves()
-    .reversed()
-    .map(it => Move { ..it, from: it.to, to: it.from }))
-  writer.save_locations(edit db, home.locations)
+  back = step.moves().reversed().map(move => Move { ..move, from: move.to, to: move.from })
+  moves.record(edit home, back)
+  writer.save_moves(edit db, edit tx, home, back)
 }

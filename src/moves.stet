@@ -7,13 +7,13 @@ import ./readiness { can_reach, needs }
 pub data Move { thing_id: ThingId, from: PlaceId?, to: PlaceId? }
 
 // A move in words.
-pub data NamedMove { thing: Text, from: Text, to: Text }
+pub data NamedMove { thing: Text, from: Text?, to: Text? }
 
 pub fn Move.named(self, home: Household) -> NamedMove {
   NamedMove {
     thing: home.thing_name(@thing_id),
-    from: home.place_name(@from else ""),
-    to: home.place_name(@to else ""),
+    from: @from.map(id => home.place_name(id)),
+    to: @to.map(id => home.place_name(id)),
   }
 }
 

@@ -52,8 +52,13 @@ export mutation update(
 ) -> Place {
   parent = access.parent(db, tx, home_id)
   var home = parent.household(db)
-  saved = put(edit home, id, change.over(find(home.setup, id)))
+  previous = find(home.setup, id)
+  saved = put(edit home, id, change.over(previous))
   parent.save_setup(edit db, home.setup)
+  if saved.is_reachable != previous.is_reachable {
+    parent.note(edit db, edit tx, :marked(home.place_name(id), saved.is_reachable))
+  }
+
   saved
 }
 

@@ -5,6 +5,7 @@ import ./account
 import ./account_mail
 import ./checklist
 import ./helpers
+import ./history
 import ./homes
 import ./places
 import ./reset
@@ -25,6 +26,7 @@ pub fn add(edit router: backend.Router) {
   account.add_routes(edit router)
   checklist.add_routes(edit router)
   helpers.add_routes(edit router)
+  history.add_routes(edit router)
   homes.add_routes(edit router)
   places.add_routes(edit router)
   reset.add_routes(edit router)

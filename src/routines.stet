@@ -94,6 +94,7 @@ export mutation set_coming(
   if routine.is_coming == is_coming { return }
   home.setup.routines[id] = Routine { ..routine, is_coming }
   parent.save_setup(edit db, home.setup)
+  parent.note(edit db, edit tx, :ticked(routine.name, is_coming))
 }
 
 pub fn need(home: Household, id: ThingId) -> Need {

@@ -4,6 +4,7 @@ import server/private_rows { Private, Reader }
 import server/saved_state
 import server/store
 import ../share/entries { Name }
+import ./events { Entry, kept_entries }
 import ./household { Household, Locations, Setup }
 
 pub data Person { name: Name, address: Text }
@@ -24,6 +25,9 @@ pub type State {
   pub invitations: Roster = store.Table(),                               // by home and address
   pub setups: store.Table<Text, Private<Setup>> = store.Table(),         // by home
   pub locations: store.Table<Text, Private<Locations>> = store.Table(),  // by home
+
+  // By home, entry and author.
+  pub history: store.Table<(Text, Text, Text), Private<Entry>> = store.Table(),
 }
 
 pub fn State.name_of(self, user_id: Str) -> Text { @people.get(user_id)?.name else "" }
@@ -37,13 +41,12 @@ pub fn State.belongs(self, user_id: Str, home_id: Str) -> Bool {
 // The setup and the locations are saved apart, since helpers may change only the second.
 pub fn State.household(self, reader: Reader) -> Household {
   Household {
-    setup: opened(@setups.get(reader.owner), reader) else Setup {},
-    locations: opened(@locations.get(reader.owner), reader) else Map(),
+    setup: @setups.get(reader.owner).map(row => opened(row, reader)) else Setup {},
+    locations: @locations.get(reader.owner).map(row => opened(row, reader)) else Map(),
   }
 }
 
-pub fn opened<T: Copy + Owned>(stored: Private<T>?, reader: Reader) -> T? {
-  row = try stored
+pub fn opened<T: Copy + Owned>(row: Private<T>, reader: Reader) -> T {
   copy (row.read(reader) else panic("a row is saved under its owner's key"))
 }
 
@@ -63,7 +66,7 @@ pub State is saved_state.Stored {
   // This runs after every change, and nothing is saved if a rule is broken. `stet prove` shows that
   // no mutation can break one that has a `proved require`.
   fn rules(before: State, after: State, edit tx: saved_state.Tx) {
-    State { people, helpers, invitations, setups, locations } = after
+    State { people, helpers, invitations, setups, locations, history } = after
     user_id = copy tx.user_id
 
     // An address that could be changed could be used to accept someone else's invitation.
@@ -100,6 +103,18 @@ pub State is saved_state.Stored {
     kept_by_members =
       tx.keeps_rule("only those who belong to a home record where things are", by_members)
     proved require kept_by_members
+
+    signed = history.all_changes(before.history, ((home_id, _, author_id), was, now) => {
+      now is none or (was is none and author_id == user_id and before.belongs(user_id, home_id))
+    })
+
+    tx.guard_rule("the history is written in one's own name, and never altered", signed)
+
+    only_trimmed = history.all_changes(before.history, ((home_id, _, _), _, _) => {
+      history.count_under(home_id) >= min(before.history.count_under(home_id), kept_entries)
+    })
+
+    tx.guard_rule("the history only loses entries when it's full", only_trimmed)
   }
 
   // These are checked at every save, and on the rows that a new release starts with.

@@ -10,7 +10,12 @@ fn sample_state() -> State {
   sample.setups.insert("maya", Private("maya", bathroom().setup))
   for id in ["sam", "lou"] { sample.helpers.insert(("maya", id), Moment.epoch()) }
   sample.invitations.insert(("maya", "jo@example.com"), Moment.epoch())
+  sample.history.insert(("maya", "1", "sam"), entry("Bath"))
   sample
+}
+
+fn entry(routine: Text) -> Private<Entry> {
+  Private("maya", Entry { at: Moment.epoch(), event: :ticked(routine, true) })
 }
 
 fn person(name: Name) -> Person { Person { name, address: "{name}@example.com" } }
@@ -77,4 +82,15 @@ test "no place is overfull, and all that's mentioned exists" {
   var forgetful = bathroom().setup
   _ = forgetful.things.swap_remove("soap")
   expect not is_allowed("maya", db => db.setups.put("maya", Private("maya", forgetful)))
+}
+
+test "the history is written in one's own name, and never altered" {
+  expect is_allowed("sam", db => db.history.put(("maya", "2", "sam"), entry("Hair")))
+  expect not is_allowed("sam", db => db.history.put(("maya", "2", "lou"), entry("Hair")))
+  expect not is_allowed("mal", db => db.history.put(("maya", "2", "mal"), entry("Hair")))
+  expect not is_allowed("sam", db => db.history.put(("maya", "1", "sam"), entry("Hair")))
+}
+
+test "the history only loses entries when it's full" {
+  expect not is_allowed(each("sam", "maya"), db => db.history.remove(("maya", "1", "sam")))
 }

@@ -85,7 +85,7 @@ export mutation record_move(edit db: State, edit tx: Tx, home_id: Text, move: Mo
   writer = access.writer(db, tx, home_id)
   var home = writer.household(db)
   moves.record(edit home, [move])
-  writer.save_locations(edit db, home.locations)
+  writer.save_moves(edit db, edit tx, home, [move])
 }
 
 pub fn create(edit home: Household, edit tx: Tx, thing: Thing) -> ThingId {

@@ -4,6 +4,7 @@ import site
 import ./layout { Layout }
 import ./account_screen
 import ./helpers_screen
+import ./history_screen
 import ./homes_screen
 import ./places_screen
 import ./reset_screens

@@ -20,6 +20,7 @@ pub view HomeLayout(home_id: Text, children: view()) at "/homes/{home_id}" in La
         <Tab to="/homes/{home_id}/places" section="places" icon={icons.shelving_unit}>"Places"</Tab>
         <Tab to="/homes/{home_id}/routines" section="routines" icon={icons.bath}>"Routines"</Tab>
         <Tab to="/homes/{home_id}/helpers" section="helpers" icon={icons.users}>"Helpers"</Tab>
+        <Tab to="/homes/{home_id}/history" section="history" icon={icons.history}>"History"</Tab>
       </nav>
       <AccountMenu name={@name}/>
     </header>

@@ -105,7 +105,9 @@ view MoveLine(move: NamedMove, is_clearing: Bool) {
     <Icon name={if is_clearing { icons.arrow_up } else { icons.arrow_down }}/>
     <p>
       if is_clearing { "To make room, move " } else { "Take " }
-      <b>{move.thing}</b>" from {move.from} to "<b>{move.to}</b>"."
+      <b>{move.thing}</b>
+      " from {move.from else "where it is"} to "
+      <b>{move.to else "somewhere else"}</b>"."
     </p>
   </li>
 }
