@@ -10,6 +10,8 @@ import ./places { Place }
 import ./routines { Details }
 import ./things { Thing }
 import ./checklist
+import ./today
+import ./visits
 
 // This fails if someone can see or change a home that isn't theirs, or a helper can do what's only
 // for the parent. It finds each export by itself.
@@ -24,7 +26,7 @@ const only_for_the_parent = """
   /_calls/homes/one /_calls/homes/mine /_calls/homes/set_up
   /_calls/helpers/list /_calls/helpers/answer /_calls/helpers/step_down
   /_calls/places/list /_calls/things/list /_calls/things/record_move /_calls/routines/list
-  /_calls/today/summary /_calls/checklist/* /_calls/history/list
+  /_calls/today/summary /_calls/checklist/* /_calls/history/list /_calls/visits/*
   """
 
 // This is called for each of two homes, on one server.
@@ -34,6 +36,8 @@ fn set_up_home(name: Str) -> Customer {
   home_id = parent.send(Server.homes.set_up())
   furnish(parent, home_id, name)
   helper = new_helper(parent, home_id, "helper-{name}")
+  standing = helper.send(Server.today.summary(home_id)).standing
+  helper.send(Server.visits.leave(home_id, Seen.of(standing), "{name} note"))
   leaver = new_helper(parent, home_id, "left-{name}")
   leaver_id = copy parent.send(Server.helpers.list(home_id)).helpers[1].id
   parent.send(Server.helpers.invite(home_id, address("invited-{name}")))

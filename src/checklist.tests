@@ -173,6 +173,6 @@ test "a step is saved whole or not at all if the server crashes, and lasts throu
     kill()
     start([])
     expect home.whereabouts("Towel") == "Trolley (Bathroom)"
-    expect home.maya.send(Server.today.summary(home.home_id)).readiness is :ready
+    expect home.maya.send(Server.today.summary(home.home_id)).standing.readiness is :ready
   })
 }

@@ -2,16 +2,16 @@
 import server/backend { User }
 import ./access
 import ./checklist { Checklist }
+import ./events { Standing }
 import ./household { Household }
-import ./readiness { Readiness }
+import ./readiness
 import ./routines { ListedRoutine, Need }
 import ./state { State }
 
 // It's all one result, so that the ticks, the list and the verdict on a screen always agree.
 pub data Today {
-  readiness: Readiness,
+  standing: Standing,
   needed_count: Int,
-  missing_count: Int,
   routines: List<ListedRoutine>,
   essentials: List<Need>,
   list: Checklist,
@@ -20,9 +20,8 @@ pub data Today {
 export query summary(user: User, db: State, home_id: Text) -> Today {
   home = access.viewer(db, user, home_id).household(db)
   Today {
-    readiness: readiness.of(home),
+    standing: Standing(home),
     needed_count: readiness.needed(home.setup).size,
-    missing_count: readiness.missing(home).size,
     routines: routines.listed(home),
     essentials: essentials(home),
     list: checklist.of(home),

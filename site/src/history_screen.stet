@@ -4,6 +4,7 @@ import locale
 import ../../src/history { Line }
 import ../../src/moves { NamedMove }
 import ./home_layout { HomeLayout }
+import ./signing_off { HandoverWords }
 
 view HistoryScreen(home_id: Text) at "/homes/{home_id}/history" in HomeLayout {
   live lines = await Server.history.list(home_id)
@@ -31,6 +32,10 @@ view Words(line: Line) {
   match line.event {
     :moved(moves) => {
       for i, move in moves key i { <Moved who={line.who} move={move}/> }
+    }
+    :left(handover) => {
+      <p><b>"{line.who} left."</b></p>
+      <HandoverWords handover={handover}/>
     }
     :ticked(routine, is_coming) => {
       <p>"{line.who} {if is_coming { "ticked" } else { "unticked" }} "<b>{routine}</b>"."</p>

@@ -9,3 +9,7 @@
   gap: 2rem;
   align-items: start;
 }
+
+.facts { row-gap: 0.9rem }
+.facts :global(.fact) { display: flex; align-items: start; gap: 0.8rem; overflow-wrap: anywhere }
+.facts :global(.fact > div) { flex: 1 }

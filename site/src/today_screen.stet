@@ -1,25 +1,34 @@
 // A home's first screen: whether it's ready, and which routines are coming.
 import ../../src/homes { Home }
-import ../../src/today { Today }
+import ../../src/today
+import ../../src/visits
 import ./coming_up { ComingUp }
 import ./home_layout { HomeLayout }
 import ./leaving_list { LeavingList }
+import ./signing_off { LastDeparture, SignOff }
 import ./verdict { Verdict }
 
 view TodayScreen(home_id: Text) at "/homes/{home_id}" in HomeLayout {
   live home = await Server.homes.one(home_id)
   live summary = await Server.today.summary(home_id)
+  live departure = await Server.visits.last_departure(home_id)
 
   <title>"{@home.parent}'s home"</title>
   if @home.is_mine and @summary.routines.is_empty() and @summary.essentials.is_empty() {
     <GettingStarted home={@home}/>
   } else {
     <Verdict home={@home} today={@summary}/>
+    <div class="halves facts">
+      if @departure is some(last) { <LastDeparture departure={last}/> }
+    </div>
 
     // Each person's own job comes first.
     <div class="halves">
       if @home.is_mine { <ComingUp home={@home} today={@summary}/> }
-      <LeavingList home={@home} list={@summary.list}/>
+      <div class="stack">
+        <LeavingList home={@home} list={@summary.list}/>
+        if not @home.is_mine { <SignOff home={@home} today={@summary}/> }
+      </div>
       if not @home.is_mine { <ComingUp home={@home} today={@summary}/> }
     </div>
   }

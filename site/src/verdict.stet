@@ -13,13 +13,13 @@ pub view Verdict(home: Home, today: Today) {
   // A tick shows before it's saved, and the old verdict mustn't stand beside it meanwhile.
   live is_checking = not Server.routines.set_coming.pending.is_empty()
 
-  <div class="verdict {today.readiness.name}" class.checking={@is_checking} role="status">
+  <div class="verdict {today.standing.readiness.name}" class.checking={@is_checking} role="status">
     if @is_checking {
       <Words icon={icons.hourglass} home={home} heading="Checking…">
         "Your change is being saved."
       </Words>
     } else {
-      match today.readiness {
+      match today.standing.readiness {
         :ready => {
           <Words icon={icons.check} home={home} heading="Ready">
             "Everything for {@coming} is within reach."
@@ -27,7 +27,7 @@ pub view Verdict(home: Home, today: Today) {
         }
         :not_ready => {
           <Words icon={icons.arrow_down_to_line} home={home} heading="Not ready yet">
-            "Of the {today.needed_count.with_noun("thing", "things")} {@who} will need, {today.missing_count.with_noun("is", "are")} out of reach."
+            "Of the {today.needed_count.with_noun("thing", "things")} {@who} will need, {today.standing.missing.size.with_noun("is", "are")} out of reach."
           </Words>
         }
         :nothing_ticked => {

@@ -1,0 +1,4 @@
+button.sign-off { min-height: 3.2rem; font-size: 1.05rem }
+p { margin: 0 }
+.note { font-style: italic; white-space: pre-line }
+form :global(.needs) { grid-template-columns: repeat(auto-fill, minmax(13rem, 1fr)) }

@@ -1,0 +1,99 @@
+// A helper's last look before they go, and what they left behind.
+import avatar { Avatar }
+import calls
+import icons { Icon }
+import locale
+import widgets/relative_time { RelativeTime }
+import widgets/toasts
+import ../../src/events { Handover }
+import ../../src/homes { Home }
+import ../../src/routines { Need }
+import ../../src/today { Today }
+import ../../src/visits { Departure }
+import ./layout { Modal }
+import ./routines_screen { Needs }
+
+pub view SignOff(home: Home, today: Today) {
+  var is_open = false
+
+  <button
+    class="sign-off"
+    class.primary={today.standing.readiness is :ready}
+    on.click={@is_open = true}
+  >
+    <Icon name={icons.door_open}/>"I'm leaving"
+  </button>
+  if @is_open {
+    <LastLook home={home} today={today} on.close={@is_open = false}/>
+  }
+}
+
+view LastLook(home: Home, today: Today, on.close) {
+  live decision = calls.deciding_on(today.standing)
+  live readiness = today.standing.readiness
+
+  <Modal title="Before you go" on.close={on.close()}>
+    <form
+      on.submit={
+        await Server.visits.leave(home.id, @decision.seen, form)
+        form.reset()
+        toasts.show("Thank you. {home.parent} can see how you left things.", kind: :success)
+        await on.close()
+      }
+    >
+      match @readiness {
+        :ready => {
+          <p>"Take a last look. Is each of these where it should be?"</p>
+          <Needs needs={all_needs(today)} is_urgent={true}/>
+        }
+        :not_ready => <p class="alert warning">
+          "{home.parent} won't be able to reach {locale.list(today.standing.missing)}."
+        </p>
+        :nothing_ticked => <p class="alert warning">
+          "No routines are ticked, so ask what {home.parent} will need."
+        </p>
+      }
+      <div><label>"A note for {home.parent}" <textarea name="note"></textarea></label></div>
+      <footer>
+        <button class.primary={@readiness is :ready}>
+          if @readiness is :ready { "It's all there" } else { "Leave anyway" }
+        </button>
+        <button type="button" on.click={on.close()}>"Not yet"</button>
+      </footer>
+    </form>
+  </Modal>
+}
+
+// Sorted by place, so that one walk round the home checks them all.
+fn all_needs(today: Today) -> List<Need> {
+  var needs = copy today.essentials
+  for need in today.routines.filter(it => it.is_coming).flat_map(it => it.needs) {
+    if not needs.has(need) { needs.push(need) }
+  }
+
+  needs.sorted_by(need => need.whereabouts[..])
+}
+
+pub view LastDeparture(departure: Departure) {
+  <div class="fact departure">
+    <Avatar name={departure.who}/>
+    <div>
+      <p>
+        <strong>"{departure.who} left "<RelativeTime at={departure.at} is_past={true}/></strong>
+      </p>
+      <HandoverWords handover={departure.handover}/>
+    </div>
+  </div>
+}
+
+// This is in the past tense, so that nobody takes it for how things are now.
+pub view HandoverWords(handover: Handover) {
+  <p class="muted">
+    match handover.standing.readiness {
+      :ready => "Everything needed then was within reach."
+      :not_ready => "Out of reach then: {locale.list(handover.standing.missing)}."
+      :nothing_ticked => "No routines were ticked then."
+    }
+  </p>
+  if not handover.note.is_blank() { <p class="note">"“{handover.note}”"</p> }
+}

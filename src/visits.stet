@@ -1,0 +1,40 @@
+// Signing off at the end of a visit.
+import calls { Seen }
+import server/backend { Tx, User }
+import ../share/entries { Note }
+import ./access
+import ./events { Handover, Standing }
+import ./history
+import ./state { State }
+
+pub data Departure { who: Text, at: Moment, handover: Handover }
+
+export query last_departure(user: User, db: State, home_id: Text) -> Departure? {
+  for line in history.lines(db, access.viewer(db, user, home_id)) {
+    if line.event is :left(handover) { return Departure { who: line.who, at: line.at, handover } }
+  }
+
+  none
+}
+
+// A helper may have to go before the home is ready. But they never sign off on a verdict that has
+// changed since they read it.
+export mutation leave(
+  edit db: State,
+  edit tx: Tx,
+  home_id: Text,
+  seen: Seen<Standing>,
+  note: Note,
+) {
+  writer = access.writer(db, tx, home_id)
+  if writer.is_parent() {
+    fail calls.invalid("Only a helper can sign off from a visit.")
+  }
+
+  standing = Standing(writer.household(db))
+  seen.check_unchanged(
+    standing,
+    message: "What's needed has changed since you looked. Please check again before you go.",
+  )
+  writer.note(edit db, edit tx, :left(Handover { standing, note }))
+}

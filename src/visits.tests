@@ -1,0 +1,65 @@
+import test_tabs { BrowserTab, css }
+import server/scenarios { wait }
+import ./main { play }
+import ./sample { furnished }
+import ./today { verdict }
+
+fn departure(tab: BrowserTab) -> List<Text> { tab.texts(css(".departure p")) }
+
+test "a helper checks each needed thing once, signs off, and she sees their note"
+    with scenarios, test_tabs {
+  play(() => {
+    var home = furnished()
+    home.add_routine("Wash", ["Soap", "Dryer", "Bowl"])
+    for routine in ["Hair", "Wash"] { home.tick(routine) }
+    tab = home.sams_tab()
+    tab.click("I'm leaving")
+    expect tab.texts(css("dialog .needs strong")) == ["Bowl", "Dryer", "Soap"]
+    tab.type("A note for Maya", "Soup is on the hob")
+    tab.click("It's all there")
+
+    wait(2h)
+    maya = home.mayas_tab()
+    expect departure(maya) == [
+      "Sam left 2 hours ago",
+      "Everything needed then was within reach.",
+      "“Soup is on the hob”",
+    ]
+    expect not maya.is_visible("I'm leaving")
+    maya.click("Bath")
+    expect verdict(maya).starts_with("Not ready")
+  })
+}
+
+test "a helper who leaves early is warned, and the latest departure says what was missing"
+    with scenarios, test_tabs {
+  play(() => {
+    home = furnished()
+    tab = home.sams_tab()
+    tab.click("I'm leaving")
+    expect tab.is_visible("No routines are ticked, so ask what Maya will need.")
+    tab.click("Leave anyway")
+    for routine in ["Bath", "Breakfast"] { home.tick(routine) }
+    wait(1m)
+    tab.click("I'm leaving")
+    expect tab.is_visible("Maya won't be able to reach Towel and Oats.")
+    tab.click("Leave anyway")
+    expect departure(tab)[1..] == ["Out of reach then: Towel and Oats."]
+    tab.click("History")
+    expect tab.texts(css(".history p"))[..2] == ["Sam left.", "Out of reach then: Towel and Oats."]
+  })
+}
+
+test "nobody signs off as ready if she has ticked more since they looked" with scenarios {
+  play(() => {
+    home = furnished()
+    home.tick("Hair")
+    seen = Seen.of(home.sam.send(Server.today.summary(home.home_id)).standing)
+    expect home.maya.send(Server.visits.leave(home.home_id, seen, "")) fails e
+      and e.message == "Only a helper can sign off from a visit."
+    home.tick("Bath")
+    expect home.sam.send(Server.visits.leave(home.home_id, seen, "")) fails e
+      and e.message.starts_with("What's needed has changed since you looked.")
+    expect home.maya.send(Server.visits.last_departure(home.home_id)) is none
+  })
+}
