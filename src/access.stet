@@ -58,6 +58,15 @@ pub fn Viewer.save_locations(self, edit db: State, locations: Locations) {
   db.locations.put(@home_id(), Private(@home_id(), locations))
 }
 
+pub fn Viewer.next_visit(self, db: State) -> Moment? { @open(try db.next_visits.get(@home_id())) }
+
+pub fn Viewer.save_next_visit(self, edit db: State, visit: Moment?) {
+  match visit {
+    some(at) => db.next_visits.put(@home_id(), Private(@home_id(), at))
+    none => db.next_visits.remove(@home_id())
+  }
+}
+
 // Saves moves that have been made in `home`, and notes them in the history.
 pub fn Viewer.save_moves(self, edit db: State, edit tx: Tx, home: Household, made: [Move]) {
   @save_locations(edit db, home.locations)

@@ -1,4 +1,5 @@
 import calls { Edit, Seen }
+import time
 import server/access_test { Customer }
 import server/scenarios { TestClient }
 import ./account { joined }
@@ -11,7 +12,7 @@ import ./routines { Details }
 import ./things { Thing }
 import ./checklist
 import ./today
-import ./visits
+import ./visits { NextVisit }
 
 // This fails if someone can see or change a home that isn't theirs, or a helper can do what's only
 // for the parent. It finds each export by itself.
@@ -38,6 +39,8 @@ fn set_up_home(name: Str) -> Customer {
   helper = new_helper(parent, home_id, "helper-{name}")
   standing = helper.send(Server.today.summary(home_id)).standing
   helper.send(Server.visits.leave(home_id, Seen.of(standing), "{name} note"))
+  tomorrow = NextVisit { at: time.parse("2027-03-02T09:00:00Z") }
+  _ = helper.send(Server.visits.set_next(home_id, Edit.of(NextVisit { at: none }, tomorrow)))
   leaver = new_helper(parent, home_id, "left-{name}")
   leaver_id = copy parent.send(Server.helpers.list(home_id)).helpers[1].id
   parent.send(Server.helpers.invite(home_id, address("invited-{name}")))

@@ -25,6 +25,7 @@ pub type State {
   pub invitations: Roster = store.Table(),                               // by home and address
   pub setups: store.Table<Text, Private<Setup>> = store.Table(),         // by home
   pub locations: store.Table<Text, Private<Locations>> = store.Table(),  // by home
+  pub next_visits: store.Table<Text, Private<Moment>> = store.Table(),   // by home
 
   // By home, entry and author.
   pub history: store.Table<(Text, Text, Text), Private<Entry>> = store.Table(),
@@ -66,7 +67,7 @@ pub State is saved_state.Stored {
   // This runs after every change, and nothing is saved if a rule is broken. `stet prove` shows that
   // no mutation can break one that has a `proved require`.
   fn rules(before: State, after: State, edit tx: saved_state.Tx) {
-    State { people, helpers, invitations, setups, locations, history } = after
+    State { people, helpers, invitations, setups, locations, next_visits, history } = after
     user_id = copy tx.user_id
 
     // An address that could be changed could be used to accept someone else's invitation.
@@ -103,6 +104,14 @@ pub State is saved_state.Stored {
     kept_by_members =
       tx.keeps_rule("only those who belong to a home record where things are", by_members)
     proved require kept_by_members
+
+    visits_by_members = next_visits.all_changes(
+      before.next_visits,
+      (home_id, _, _) => before.belongs(user_id, home_id),
+    )
+    kept_visits =
+      tx.keeps_rule("only those who belong to a home set its next visit", visits_by_members)
+    proved require kept_visits
 
     signed = history.all_changes(before.history, ((home_id, _, author_id), was, now) => {
       now is none or (was is none and author_id == user_id and before.belongs(user_id, home_id))

@@ -94,3 +94,9 @@ test "the history is written in one's own name, and never altered" {
 test "the history only loses entries when it's full" {
   expect not is_allowed(each("sam", "maya"), db => db.history.remove(("maya", "1", "sam")))
 }
+
+test "only those who belong to a home set its next visit" {
+  visit = Private("maya", Moment.epoch())
+  expect is_allowed(each("maya", "sam"), db => db.next_visits.put("maya", visit))
+  expect not is_allowed(each("jo", "mal"), db => db.next_visits.put("maya", visit))
+}

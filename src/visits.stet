@@ -1,5 +1,5 @@
-// Signing off at the end of a visit.
-import calls { Seen }
+// Signing off at the end of a visit, and saying when the next one is.
+import calls { Edit, Seen }
 import server/backend { Tx, User }
 import ../share/entries { Note }
 import ./access
@@ -37,4 +37,32 @@ export mutation leave(
     message: "What's needed has changed since you looked. Please check again before you go.",
   )
   writer.note(edit db, edit tx, :left(Handover { standing, note }))
+}
+
+pub data NextVisit { at: Moment? }
+
+const furthest_ahead = 24h * 366
+
+export query next(user: User, db: State, home_id: Text) -> NextVisit {
+  NextVisit { at: access.viewer(db, user, home_id).next_visit(db) }
+}
+
+export mutation set_next(
+  edit db: State,
+  edit tx: Tx,
+  home_id: Text,
+  change: Edit<NextVisit>,
+) -> NextVisit {
+  writer = access.writer(db, tx, home_id)
+  visit = change.over(NextVisit { at: writer.next_visit(db) })
+  if visit.at is some(at) {
+    if at < tx.now {
+      fail calls.invalid("That time has already passed.", field: "at")
+    }
+
+    if at > tx.now + furthest_ahead { fail calls.invalid("That's over a year away.", field: "at") }
+  }
+
+  writer.save_next_visit(edit db, visit.at)
+  visit
 }

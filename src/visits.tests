@@ -63,3 +63,30 @@ test "nobody signs off as ready if she has ticked more since they looked" with s
     expect home.maya.send(Server.visits.last_departure(home.home_id)) is none
   })
 }
+
+test "the next visit has to be in the coming year, and is shown as due once it has passed"
+    with scenarios, test_tabs {
+  play(() => {
+    home = furnished()
+    home.tick("Hair")
+    (sam, maya) = (home.sams_tab(), home.mayas_tab())
+    sam.click("Set the next visit")
+    for (typed, refusal) in [
+      ("2027-03-01T08:00", "That time has already passed."),
+      ("2072-03-01T14:30", "That's over a year away."),
+    ] {
+      sam.type("Date and time", typed)
+      sam.click("Save")
+      expect sam.is_visible(refusal)
+    }
+
+    sam.type("Date and time", "2027-03-01T12:10")
+    sam.click("Save")
+    wait(2s)
+    expect maya.texts(css(".next-visit p"))
+      == ["Next visit in 3 hours", "Monday, Mar 1 at 12:10 PM"]
+    wait(200m)
+    expect maya.is_visible("A visit was due Monday, Mar 1 at 12:10 PM")
+    expect maya.is_checked("Hair")
+  })
+}

@@ -5,6 +5,7 @@ import ../../src/visits
 import ./coming_up { ComingUp }
 import ./home_layout { HomeLayout }
 import ./leaving_list { LeavingList }
+import ./next_visit { NextVisitFact }
 import ./signing_off { LastDeparture, SignOff }
 import ./verdict { Verdict }
 
@@ -12,6 +13,7 @@ view TodayScreen(home_id: Text) at "/homes/{home_id}" in HomeLayout {
   live home = await Server.homes.one(home_id)
   live summary = await Server.today.summary(home_id)
   live departure = await Server.visits.last_departure(home_id)
+  live next = await Server.visits.next(home_id)
 
   <title>"{@home.parent}'s home"</title>
   if @home.is_mine and @summary.routines.is_empty() and @summary.essentials.is_empty() {
@@ -19,6 +21,7 @@ view TodayScreen(home_id: Text) at "/homes/{home_id}" in HomeLayout {
   } else {
     <Verdict home={@home} today={@summary}/>
     <div class="halves facts">
+      <NextVisitFact home={@home} next={@next}/>
       if @departure is some(last) { <LastDeparture departure={last}/> }
     </div>
 
