@@ -37,15 +37,15 @@ fn set_up_home(name: Str) -> Customer {
   home_id = parent.send(Server.homes.set_up())
   furnish(parent, home_id, name)
   helper = new_helper(parent, home_id, "helper-{name}")
-  standing = helper.send(Server.today.summary(home_id)).standing
-  helper.send(Server.visits.leave(home_id, Seen.of(standing), "{name} note"))
-  tomorrow = NextVisit { at: time.parse("2027-03-02T09:00:00Z") }
-  _ = helper.send(Server.visits.set_next(home_id, Edit.of(NextVisit { at: none }, tomorrow)))
   leaver = new_helper(parent, home_id, "left-{name}")
   leaver_id = copy parent.send(Server.helpers.list(home_id)).helpers[1].id
   parent.send(Server.helpers.invite(home_id, address("invited-{name}")))
   parent.send(Server.helpers.invite(home_id, address("mistake-{name}")))
   parent.send(Server.helpers.withdraw(home_id, "mistake-{name}@example.com"))
+  standing = helper.send(Server.today.summary(home_id)).standing
+  helper.send(Server.visits.leave(home_id, Seen.of(standing), "{name} note"))
+  tomorrow = NextVisit { at: time.parse("2027-03-02T09:00:00Z") }
+  _ = helper.send(Server.visits.set_next(home_id, Edit.of(NextVisit { at: none }, tomorrow)))
   Customer {
     people: [copy parent, copy helper, copy leaver],
     refused: [(signed_out, "/_calls/account/my_name"), (helper, only_for_the_parent)],

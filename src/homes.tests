@@ -1,7 +1,11 @@
 import test_tabs { open_tab }
-import server/scenarios { anonymous }
+import server/scenarios { anonymous, wait }
 import ./account { join_by_form, joined }
+import ./helpers { address }
 import ./main { play }
+import ./sample { furnished }
+import ./things
+import ./history
 
 test "a parent joins, sets up her home and signs out" with scenarios, test_tabs {
   play(() => {
@@ -25,5 +29,35 @@ test "a stranger is told the same of a real home as of one that doesn't exist" w
     }
 
     expect anonymous().send(Server.homes.one(home_id)) fails e and e.kind is :signed_out
+  })
+}
+
+test "only the parent can close her home, and a new one has nothing of the old"
+    with scenarios, test_tabs {
+  play(() => {
+    home = furnished()
+    (maya, home_id) = (home.maya, home.home_id)
+    home.tick("Bath")
+    maya.send(Server.helpers.invite(home_id, address("jo")))
+    expect home.sam.send(Server.homes.close(home_id)) fails e and e.kind is :forbidden
+
+    tab = maya.open_tab("/homes")
+    tab.click("Close my home")
+    tab.click("Erase it all")
+    wait(1s)
+    tab.click("Set up my home")
+    expect tab.is_visible("List your places")
+    expect home.sam.send(Server.homes.one(home_id)) fails e and e.kind is :not_found
+    expect maya.send(Server.helpers.list(home_id)).invited.is_empty()
+    expect maya.send(Server.things.list(home_id)).is_empty()
+    expect maya.send(Server.history.list(home_id)).is_empty()
+  })
+}
+
+test "setting up a second time leaves her home as it is" with scenarios {
+  play(() => {
+    home = furnished()
+    expect home.maya.send(Server.homes.set_up()) == home.home_id
+    expect home.whereabouts("Soap") == "Trolley (Bathroom)"
   })
 }

@@ -120,10 +120,20 @@ pub State is saved_state.Stored {
     tx.guard_rule("the history is written in one's own name, and never altered", signed)
 
     only_trimmed = history.all_changes(before.history, ((home_id, _, _), _, _) => {
-      history.count_under(home_id) >= min(before.history.count_under(home_id), kept_entries)
+      not setups.has(home_id)
+        or history.count_under(home_id) >= min(before.history.count_under(home_id), kept_entries)
     })
 
-    tx.guard_rule("the history only loses entries when it's full", only_trimmed)
+    tx.guard_rule(
+      "the history only loses entries when it's full or the home is closed",
+      only_trimmed,
+    )
+
+    emptied = setups.all_changes(before.setups, (home_id, _, now) => {
+      now is not none or helpers.count_under(home_id) + invitations.count_under(home_id) == 0
+    })
+
+    tx.guard_rule("a closed home keeps no helpers or invitations", emptied)
   }
 
   // These are checked at every save, and on the rows that a new release starts with.

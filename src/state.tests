@@ -62,8 +62,19 @@ test "only the parent decides what's reachable or coming" {
   household.add_place(edit changed, "cupboard", 8, is_reachable: true)
   expect is_allowed("maya", db => db.setups.put("maya", Private("maya", changed.setup)))
   expect not is_allowed("sam", db => db.setups.put("maya", Private("maya", changed.setup)))
-  expect is_allowed("maya", db => db.setups.remove("maya"))
-  expect not is_allowed(each("sam", ""), db => db.setups.remove("maya"))
+  expect is_allowed("maya", db => close_home(edit db))
+  expect not is_allowed(each("sam", ""), db => close_home(edit db))
+}
+
+fn close_home(edit db: State) {
+  db.setups.remove("maya")
+  db.history.remove(("maya", "1", "sam"))
+  db.invitations.remove(("maya", "jo@example.com"))
+  for id in ["sam", "lou"] { db.helpers.remove(("maya", id)) }
+}
+
+test "a closed home keeps no helpers or invitations" {
+  expect not is_allowed("maya", db => db.setups.remove("maya"))
 }
 
 fn record(edit db: State, locations: [(Text, Text)]) {
@@ -91,7 +102,7 @@ test "the history is written in one's own name, and never altered" {
   expect not is_allowed("sam", db => db.history.put(("maya", "1", "sam"), entry("Hair")))
 }
 
-test "the history only loses entries when it's full" {
+test "the history only loses entries when it's full or the home is closed" {
   expect not is_allowed(each("sam", "maya"), db => db.history.remove(("maya", "1", "sam")))
 }
 

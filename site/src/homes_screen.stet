@@ -2,6 +2,7 @@
 import avatar { Avatar }
 import icons { Icon }
 import router
+import widgets/dialog
 import ../../src/account
 import ../../src/helpers
 import ../../src/homes { Home, Invitation }
@@ -35,7 +36,9 @@ view Homes(name: Str, mine: homes.MyHomes) {
       <h1>"Hello, {name}"</h1>
       for invitation in mine.invitations { <InvitationCard invitation={invitation}/> }
       for home in mine.homes { <HomeCard home={home}/> }
-      if not mine.homes.any(home => home.is_mine) {
+      if mine.homes.first_where(home => home.is_mine) is some(own) {
+        <CloseHome home_id={own.id}/>
+      } else {
         <SetUpCard is_first={mine.homes.is_empty() and mine.invitations.is_empty()}/>
       }
       if mine.homes.is_empty() and mine.invitations.is_empty() { <WaitingCard/> }
@@ -110,5 +113,26 @@ view WaitingCard() {
     <p class="muted">
       "Ask them to invite {@address else "your email address"}. The invitation will appear here."
     </p>
+  </div>
+}
+
+view CloseHome(home_id: Str) {
+  <div class="row">
+    <button
+      class="ghost danger"
+      on.click={
+        detail = "This erases your places, things, routines and history, and removes your helpers. It can't be undone."
+        if await dialog.confirm(
+          "Close your home?",
+          detail: detail,
+          accept: "Erase it all",
+          is_destructive: true,
+        ) {
+          await Server.homes.close(home_id)
+        }
+      }
+    >
+      "Close my home"
+    </button>
   </div>
 }
