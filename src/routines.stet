@@ -3,6 +3,7 @@ import calls { Edit, Seen }
 import unicode
 import server/backend { Tx, User }
 import ../share/entries { Name }
+import ../share/suggestions
 import ./access
 import ./household { Household, PlaceId, Routine, RoutineId, Setup, ThingId, ThingIds }
 import ./readiness
@@ -144,7 +145,8 @@ fn find_or_create(edit home: Household, edit tx: Tx, names: [Text]) -> ThingIds 
   for typed in names {
     name = Name.of(unicode.trim(typed))
       else fail calls.invalid("Give each thing a name of up to 60 characters.", field: "things")
-    id = things.named(home.setup, name) else things.create(edit home, edit tx, Thing { name })
+    id = things.named(home.setup, name)
+      else things.create(edit home, edit tx, Thing { name, bulk: suggestions.bulk_of(name) })
     if not ids.has(id) { ids.push(id) }
   }
 

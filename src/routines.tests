@@ -36,6 +36,21 @@ test "a parent lists a routine with old and new things, edits it and removes it"
   })
 }
 
+test "a suggested routine brings its things' sizes, but says nothing of where they are"
+    with scenarios, test_tabs {
+  play(() => {
+    home = furnished()
+    tab = home.mayas_tab("/routines")
+    tab.click("Add a routine")
+    expect not tab.is_visible("Start from Breakfast")
+    tab.click("Start from Baby's bath")
+    tab.click("Add")
+    added = home.maya.send(Server.things.list(home.home_id)).filter(it => it.is_lost)
+    expect added.map(it => "{it.details.name}: {it.details.bulk.spaces}")
+      == ["Baby tub: 4", "Hooded towel: 2", "Baby wash: 1"]
+  })
+}
+
 const hair = Details { name: "Hair", things: ["Dryer"] }
 
 test "a helper can't tick, add, edit or remove a routine" with scenarios, test_tabs {

@@ -3,12 +3,13 @@ import calls
 import editing { Draft }
 import text_search
 import widgets/combobox { MultiSelect, Option }
+import ../../share/suggestions
 import ../../src/places
 import ../../src/routines { Details, ListedRoutine }
 import ../../src/things
 import ./layout { Field, Modal, confirm_removal }
 
-pub view NewRoutineDialog(home_id: Str, on.close) {
+pub view NewRoutineDialog(home_id: Str, taken: [Text], on.close) {
   var draft = Draft<Details>.blank()
 
   <Modal title="Add a routine" on.close={on.close()}>
@@ -21,6 +22,21 @@ pub view NewRoutineDialog(home_id: Str, on.close) {
         await on.close()
       }
     >
+      <div class="row">
+        for suggestion in suggestions.all if not taken.has(suggestion.name) {
+          <button
+            type="button"
+            class="small"
+            aria-label="Start from {suggestion.name}"
+            on.click={
+              @draft.name.set(suggestion.name)
+              @draft.things.set(suggestion.things.map(((name, _)) => name))
+            }
+          >
+            {suggestion.name}
+          </button>
+        }
+      </div>
       <RoutineFields home_id={home_id} routine={edit @draft}/>
       <footer>
         <button class="primary">"Add"</button>

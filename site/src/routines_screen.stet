@@ -37,7 +37,11 @@ view RoutinesScreen(home_id: Text) at "/homes/{home_id}/routines" in HomeLayout 
     }
   </div>
   if @is_adding {
-    <NewRoutineDialog home_id={home_id} on.close={@is_adding = false}/>
+    <NewRoutineDialog
+      home_id={home_id}
+      taken={@all.map(routine => Text(routine.details.name))}
+      on.close={@is_adding = false}
+    />
   }
   if @all.first_where(routine => routine.id == @editing) is some(routine) {
     <RoutineEditor home_id={home_id} routine={routine} on.close={@editing = none}/>
