@@ -49,3 +49,10 @@ fieldset[name=code] { display: contents }
   gap: 1.25rem;
   align-items: start;
 }
+
+/* On a phone the nav is at the bottom, and a toast mustn't cover it. */
+@media (width < 48rem) {
+  .toasts { --toasts-inset: auto 1rem 4.5rem auto }
+}
+
+.brand span { max-width: min(14rem, 55vw); overflow: hidden; text-overflow: ellipsis; white-space: nowrap }

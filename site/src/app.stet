@@ -22,6 +22,8 @@ view ErrorPage(error: CallError) at else in Layout {
   if error.kind is :signed_out and not Server.session_ended {
     <Welcome/>
   } else {
-    <main class="flow narrow"><h1>{error.message}</h1><a href="/">"Back to the start"</a></main>
+    <main class="flow narrow">
+      <h1>{error.message}</h1><a href="/homes">"See your homes and invitations"</a>
+    </main>
   }
 }

@@ -13,7 +13,8 @@ pub view HomeLayout(home_id: Text, children: view()) at "/homes/{home_id}" in La
 
   <div class="shell">
     <header>
-      <Brand/>
+      // Someone may help in several homes, so every screen says which this is.
+      <Brand words="{@home.parent}'s home"/>
       <nav aria-label="{@home.parent}'s home">
         <Tab to="/homes/{home_id}" section="" icon={icons.list_checks}>"Today"</Tab>
         <Tab to="/homes/{home_id}/things" section="things" icon={icons.milk}>"Things"</Tab>

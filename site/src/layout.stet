@@ -24,8 +24,8 @@ pub view Layout(children: view()) {
 // Goes around a screen that's just one form.
 pub view PlainLayout(children: view()) in Layout { <main class="flow narrow">children()</main> }
 
-pub view Brand() {
-  <a class="brand" href="/"><Icon name={icons.hand_heart}/>"Left Within Reach"</a>
+pub view Brand(words: Str = "Left Within Reach") {
+  <a class="brand" href="/"><Icon name={icons.hand_heart}/><span>{words}</span></a>
 }
 
 pub view AccountMenu(name: Str) {

@@ -19,3 +19,5 @@ li { margin: 0 }
 
 .no-room { display: grid; gap: 0.35rem; padding: 1rem 1.15rem; border-radius: var(--radius); background: var(--short-wash) }
 .no-room h3 { color: var(--short) }
+
+.empty { padding: 1.5rem 1rem; border: 1px dashed var(--border); border-radius: var(--radius) }

@@ -23,7 +23,7 @@ pub view NextVisitFact(home: Home, next: NextVisit) {
       match next.at {
         none => {
           <p><strong>"Next visit not set"</strong></p>
-          <p class="muted">"It says how long to plan for."</p>
+          <p class="muted">"Add it, so everyone knows how long to plan for."</p>
         }
         some(at) if at < @now => {
           <p><strong>"A visit was due {in_words(at)}"</strong></p>

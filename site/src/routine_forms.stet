@@ -11,6 +11,7 @@ import ./layout { Field, Modal, confirm_removal }
 
 pub view NewRoutineDialog(home_id: Str, taken: [Text], on.close) {
   var draft = Draft<Details>.blank()
+  live offered = suggestions.all.filter(suggestion => not taken.has(suggestion.name))
 
   <Modal title="Add a routine" on.close={on.close()}>
     <form
@@ -23,7 +24,8 @@ pub view NewRoutineDialog(home_id: Str, taken: [Text], on.close) {
       }
     >
       <div class="row">
-        for suggestion in suggestions.all if not taken.has(suggestion.name) {
+        if not @offered.is_empty() { <span class="muted">"Start from"</span> }
+        for suggestion in @offered {
           <button
             type="button"
             class="small"

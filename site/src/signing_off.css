@@ -1,4 +1,5 @@
-button.sign-off { min-height: 3.2rem; font-size: 1.05rem }
+button.sign-off { width: 100%; min-height: 3.2rem; font-size: 1.05rem }
 p { margin: 0 }
 .note { font-style: italic; white-space: pre-line }
 form :global(.needs) { grid-template-columns: repeat(auto-fill, minmax(13rem, 1fr)) }
+p:focus { outline: none }

@@ -43,7 +43,8 @@ view LastLook(home: Home, today: Today, on.close) {
     >
       match @readiness {
         :ready => {
-          <p>"Take a last look. Is each of these where it should be?"</p>
+          // The focus starts here, so that a long list opens at its top.
+          <p tabindex="-1" autofocus>"Take a last look. Is each of these where it should be?"</p>
           <Needs needs={all_needs(today)} is_urgent={true}/>
         }
         :not_ready => <p class="alert warning">

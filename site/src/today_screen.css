@@ -10,6 +10,10 @@
   align-items: start;
 }
 
-.facts { row-gap: 0.9rem }
+.facts {
+  grid-template-columns: repeat(auto-fill, minmax(min(24rem, 100%), 1fr));
+  row-gap: 0.9rem;
+  padding-block: 0.4rem 0.9rem;
+}
 .facts :global(.fact) { display: flex; align-items: start; gap: 0.8rem; overflow-wrap: anywhere }
 .facts :global(.fact > div) { flex: 1 }

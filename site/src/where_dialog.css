@@ -2,9 +2,9 @@
 p { margin: 0 }
 .alert { margin-bottom: 0.75rem }
 .row { margin-top: 0.5rem }
-h3 { margin: 0.3rem 0 0; color: var(--muted-foreground); font: 600 0.8rem var(--font-sans) }
+h3 { margin: 0.3rem 0 0; color: var(--muted-foreground); font: 600 0.9rem var(--font-sans) }
 
-.choices { display: grid; grid-template-columns: repeat(auto-fill, minmax(9rem, 1fr)); gap: 0.5rem }
+.choices { display: grid; grid-template-columns: repeat(auto-fill, minmax(7.5rem, 1fr)); gap: 0.5rem }
 
 .choice {
   display: grid;
