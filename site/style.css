@@ -56,3 +56,10 @@ fieldset[name=code] { display: contents }
 }
 
 .brand span { max-width: min(14rem, 55vw); overflow: hidden; text-overflow: ellipsis; white-space: nowrap }
+
+/* On a tablet the nav is still on top, and six tabs only fit without their icons. */
+@media (44rem <= width < 70rem) {
+  .shell > header nav svg, .shell > header .wide-only { display: none }
+  .shell > header nav a { padding-inline: 0.55rem; font-size: 0.95rem }
+  .brand span { max-width: 16vw }
+}

@@ -113,7 +113,7 @@ test "a helper is invited, accepts, and loses the home when they're removed"
     maya.click("Helpers")
     maya.type("Their email", "sam@example.com")
     maya.click("Invite")
-    expect maya.texts(css(".list strong")) == ["sam@example.com"]
+    expect maya.texts(css(".list strong, .list small")) == ["Invited", "sam@example.com"]
 
     wait(2s)
     sam.click("Help Maya")

@@ -1,6 +1,7 @@
 import calls { Edit }
 import test_tabs { BrowserTab, css }
 import server/scenarios { becomes_true, wait }
+import ../share/entries { Name }
 import ./main { play }
 import ./places { Place }
 import ./sample { furnished }
@@ -80,5 +81,27 @@ test "the home doesn't show as ready beside a tick that hasn't been saved"
     expect tab.is_checked("Bath") and verdict(tab) == "Checking…: Your change is being saved."
     wait(1m)
     expect not tab.is_checked("Bath") and tab.has_text(css("body"), "The server can't be reached")
+  })
+}
+
+test "no screen is wider than a phone or a tablet, even with the longest names"
+    with scenarios, test_tabs {
+  set_time_limit(3m)
+  play(() => {
+    var home = furnished()
+    long = Name.of("W".repeat(60)) else panic("that's the limit")
+    home.add_place(Place { name: long, room: long, capacity: 9, is_reachable: false })
+    home.add_thing(long, :small, long)
+    home.add_routine(long, [copy long])
+    home.tick(long)
+    tab = home.mayas_tab()
+    for width in [360, 640, 720, 800, 1130] {
+      tab.resize(width, 800)
+      for section in ["Things", "Places", "Routines", "Helpers", "History", "Today"] {
+        tab.click(css("nav a", text: section))
+        expect not tab.overflows_horizontally(css("html"))
+        expect not tab.overflows_horizontally(css(".shell > header"))
+      }
+    }
   })
 }

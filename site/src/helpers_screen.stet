@@ -41,10 +41,7 @@ view HelperRow(home: Home, helper: Helper) {
     <Avatar name={helper.name}/>
     <div>
       <strong>{helper.name}</strong>
-      <small>
-        if helper.address is some(address) { "{address} · " }
-        "Helping since {locale.moment_date(helper.since)}"
-      </small>
+      <small>{helper.address else "Helping since {locale.moment_date(helper.since)}"}</small>
     </div>
     if home.is_mine {
       <button
@@ -82,7 +79,7 @@ action step_down(home: Home) {
 view InvitedRow(home_id: Str, address: Str) {
   <li>
     <Avatar name={address}/>
-    <div><strong>{address}</strong><small>"Invited, and hasn't answered yet"</small></div>
+    <div><strong>"Invited"</strong><small>{address}</small></div>
     <button
       aria-label="Withdraw the invitation to {address}"
       on.click={await Server.helpers.withdraw(home_id, address)}

@@ -24,11 +24,10 @@
 }
 .seal :global(svg) { width: 55%; height: 55% }
 
-small { color: var(--tone); font-weight: 600 }
 h1 { margin: 0; font-size: clamp(1.6rem, 5vw, 2.2rem); line-height: 1.15 }
 p { margin: 0.2rem 0 0 }
 
 /* On a phone the words wrap, and the ticks below shouldn't jump as they change. */
 @media (width < 40rem) {
-  .verdict { min-height: 10rem }
+  .verdict { min-height: 8.6rem }
 }

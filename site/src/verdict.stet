@@ -15,23 +15,21 @@ pub view Verdict(home: Home, today: Today) {
 
   <div class="verdict {today.standing.readiness.name}" class.checking={@is_checking} role="status">
     if @is_checking {
-      <Words icon={icons.hourglass} home={home} heading="Checking…">
-        "Your change is being saved."
-      </Words>
+      <Words icon={icons.hourglass} heading="Checking…">"Your change is being saved."</Words>
     } else {
       match today.standing.readiness {
         :ready => {
-          <Words icon={icons.check} home={home} heading="Ready">
+          <Words icon={icons.check} heading="Ready">
             "Everything for {@coming} is within reach."
           </Words>
         }
         :not_ready => {
-          <Words icon={icons.arrow_down_to_line} home={home} heading="Not ready yet">
+          <Words icon={icons.arrow_down_to_line} heading="Not ready yet">
             "Of the {today.needed_count.with_noun("thing", "things")} {@who} will need, {today.standing.missing.size.with_noun("is", "are")} out of reach."
           </Words>
         }
         :nothing_ticked => {
-          <Words icon={icons.list_checks} home={home} heading="Nothing ticked yet">
+          <Words icon={icons.list_checks} heading="Nothing ticked yet">
             if home.is_mine {
               "Tick the routines you'll do before the next visit."
             } else {
@@ -44,10 +42,9 @@ pub view Verdict(home: Home, today: Today) {
   </div>
 }
 
-view Words(icon: icons.Drawing, home: Home, heading: Str, children: view()) {
+view Words(icon: icons.Drawing, heading: Str, children: view()) {
   <span class="seal"><Icon name={icon}/></span>
   <div>
-    <small>"{home.parent}'s home"</small>
     <h1>{heading}</h1>
     <p>children()</p>
   </div>
