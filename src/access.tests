@@ -1,14 +1,17 @@
 import calls { Edit, Seen }
 import time
 import server/access_test { Customer }
-import server/scenarios { TestClient }
+import server/scenarios { TestClient, anonymous }
+import server/two_worlds
 import ./account { joined }
-import ./helpers { address, new_helper }
+import ./events { Standing }
+import ./helpers { address, new_helper, new_home }
 import ./homes
 import ./main { play }
 import ./moves { Move, Step }
 import ./places { Place }
 import ./routines { Details }
+import ./sample { furnished }
 import ./things { Thing }
 import ./checklist
 import ./today
@@ -88,4 +91,52 @@ fn furnish(parent: TestClient, home_id: Str, name: Str) {
   step = Step { bring: stay, clear: [copy stay, copy stay] }
   parent.send(Server.checklist.mark_done(home_id, Seen.of(step)))
   parent.send(Server.checklist.undo(home_id, step))
+}
+
+// Each of these plays a scene twice, changing only a secret, and fails if any route then sends an
+// outsider something different.
+
+test "a stranger, an invitee and a former helper can't tell what she has ticked" with scenarios {
+  set_time_limit(5m)
+  two_worlds.run(play, worlds => {
+    home = furnished()
+    (maya, home_id) = (home.maya, home.home_id)
+    maya.send(Server.helpers.invite(home_id, address("jo")))
+    home.sam.send(Server.helpers.step_down(home_id))
+    outsiders = [joined("Mal"), joined("Jo"), copy home.sam, anonymous()]
+    _ = worlds.secretly_either(
+      owner: maya,
+      outsiders: outsiders,
+      () => maya.post_call(Server.routines.set_coming(home.id("Bath"), home_id, true)),
+      () => maya.post_call(Server.routines.set_coming(home.id("Hair"), home_id, true)),
+    )
+
+    // A helper would get a different answer to these if Hair were ticked.
+    dryer_up = home.move("Dryer", "Trolley", "Cupboard")
+    ready = Seen.of(Standing { readiness: :ready, missing: [] })
+    for outsider in outsiders {
+      for call in [
+        Server.checklist.mark_done(home_id, Seen.of(Step { bring: dryer_up })),
+        Server.checklist.undo(home_id, Step { bring: dryer_up }),
+        Server.things.record_move(home_id, dryer_up),
+        Server.visits.leave(home_id, ready, ""),
+      ] {
+        expect outsider.send(call) fails e and e.kind is :not_found | :signed_out
+      }
+    }
+  })
+}
+
+test "a helper can't tell whom she has invited" with scenarios {
+  set_time_limit(5m)
+  two_worlds.run(play, worlds => {
+    (maya, home_id) = new_home()
+    sam = new_helper(maya, home_id, "Sam")
+    _ = worlds.secretly_either(
+      owner: maya,
+      outsiders: [sam],
+      () => maya.post_call(Server.helpers.invite(home_id, address("ann"))),
+      () => maya.post_call(Server.helpers.invite(home_id, address("amy"))),
+    )
+  })
 }

@@ -19,6 +19,9 @@ import ./state { database }
 // Only someone who belongs to a home can look inside its rows, apart from the store's own checks.
 claim never uses private_rows.read_as except [access.admit, state.State.invariants]
 
+// The id that's tested is always that of whoever is signed in.
+claim never uses access.admit except [access.viewer, access.writer, access.parent]
+
 fn main() {
   system.private_file_modes()  // so that this machine's other users can't read what it saves
   host = settings.host("HOST") else "127.0.0.1"

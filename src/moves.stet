@@ -30,6 +30,7 @@ const max_moves = 5
 // record that hid that would show the home as ready when it isn't.
 pub fn record(edit home: Household, moves: [Move]) {
   claim identical(home.setup, old home.setup)
+  claim if succeeds and moves.last() is some(move) { home.locations.get(move.thing_id) == move.to }
   claim every id: Text {
     if (every move in moves { move.thing_id != id }) {
       home.locations.get(id) == (old home).locations.get(id)

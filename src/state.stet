@@ -117,7 +117,9 @@ pub State is saved_state.Stored {
       now is none or (was is none and author_id == user_id and before.belongs(user_id, home_id))
     })
 
-    tx.guard_rule("the history is written in one's own name, and never altered", signed)
+    kept_signed =
+      tx.keeps_rule("the history is written in one's own name, and never altered", signed)
+    proved require kept_signed
 
     only_trimmed = history.all_changes(before.history, ((home_id, _, _), _, _) => {
       not setups.has(home_id)
