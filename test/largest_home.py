@@ -1,0 +1,101 @@
+#!/usr/bin/env python3
+"""Fills a home to every limit on the built server, and works through its whole list."""
+import http.client
+import json
+import os
+import re
+import subprocess
+import time
+import uuid
+
+PORT = int(os.environ["PORT"])
+cookie = ""
+
+
+def post(route, **arguments):
+    global cookie
+    connection = http.client.HTTPConnection("127.0.0.1", PORT, timeout=30)
+    headers = {"content-type": "application/json", "idempotency-key": str(uuid.uuid4())}
+    if cookie:
+        headers["cookie"] = cookie
+    connection.request("POST", f"/_calls/{route}", json.dumps(arguments), headers)
+    reply = connection.getresponse()
+    for name, value in reply.getheaders():
+        if name.lower() == "set-cookie":
+            cookie += value.split(";")[0] + "; "
+    return reply.status, json.loads(reply.read() or "null")
+
+
+def call(route, **arguments):
+    status, result = post(route, **arguments)
+    assert status < 300, (route, status, result)
+    return result
+
+
+def expect_refusal(message, route, **arguments):
+    status, result = post(route, **arguments)
+    assert (status, result["message"]) == (400, message), (route, status, result)
+
+
+def wait_for_log(pattern):
+    for _ in range(300):
+        with open("server.log") as log:
+            if found := re.search(pattern, log.read()):
+                return found
+        time.sleep(0.1)
+    raise AssertionError(f"the log never had {pattern}")
+
+
+def join():
+    account = {"name": "Maya", "email": "maya@example.com", "password": "a-long-password"}
+    call("account/join", **account, code=None)
+    code = wait_for_log(r"mail: +(\w{4}-\w{4}-\w{4})").group(1)
+    call("account/join", **account, code=code)
+
+
+def name(kind, number):
+    return f"{kind} {number} ".ljust(60, "é")
+
+
+def furnish(home):
+    """Each of 100 needed things starts up high, and each low place starts full of spares."""
+    places = []
+    for n in range(50):
+        place = {"name": name("Place", n), "room": f"Room {n % 7}", "capacity": 8, "is_reachable": n < 25}
+        places.append(call("places/add", home_id=home, details=place))
+    expect_refusal("A home can have up to 50 places.", "places/add", home_id=home, details=place)
+
+    for n in range(200):
+        thing = {"name": name("Thing", n), "bulk": "medium", "is_essential": False, "note": "é" * 300}
+        call("things/add", home_id=home, details=thing, place_id=places[n // 4])
+    expect_refusal("A home can have up to 200 things.", "things/add", home_id=home, details=thing, place_id=None)
+
+    for n in range(30):
+        things = [name("Thing", 100 + (n * 10 + i) % 100) for i in range(40)]
+        routine = {"name": name("Routine", n), "things": things, "spot": None}
+        routine_id = call("routines/add", home_id=home, details=routine)
+        call("routines/set_coming", id=routine_id, home_id=home, is_coming=True)
+    expect_refusal("A home can have up to 30 routines.", "routines/add", home_id=home, details=routine)
+
+
+def work_through_list(home):
+    started = time.monotonic()
+    steps = call("today/summary", home_id=home)["list"]["steps"]
+    print(f"The list took {time.monotonic() - started:.3f} s.")
+    assert len(steps) == 100, len(steps)
+    for listed in steps:
+        call("checklist/mark_done", home_id=home, seen=listed["step"])
+    assert call("today/summary", home_id=home)["standing"]["readiness"] == "ready"
+
+
+with open("server.log", "w") as log:
+    server = subprocess.Popen([os.environ["PROGRAM"]], env={**os.environ, "SMTP": "log"}, stdout=log, stderr=log)
+try:
+    wait_for_log(r"ready \d+")
+    join()
+    home = call("homes/set_up")
+    furnish(home)
+    work_through_list(home)
+finally:
+    server.terminate()
+    server.wait()
