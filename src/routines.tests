@@ -45,7 +45,8 @@ test "a suggested routine brings its things' sizes, but says nothing of where th
     expect not tab.is_visible("Start from Breakfast")
     tab.click("Start from Baby's bath")
     tab.click("Add")
-    added = home.maya.send(Server.things.list(home.home_id)).filter(it => it.is_lost)
+    added = home.maya.send(Server.things.list(home.home_id))
+      .filter(it => it.whereabouts == "Place not known")
     expect added.map(it => "{it.details.name}: {it.details.bulk.spaces}")
       == ["Baby tub: 4", "Hooded towel: 2", "Baby wash: 1"]
   })

@@ -17,7 +17,6 @@ pub data ListedThing {
   key id: ThingId,
   details: Thing,
   whereabouts: Text,
-  is_lost: Bool,
   is_within_reach: Bool,
   is_needed: Bool,
 }
@@ -29,7 +28,6 @@ export query list(user: User, db: State, home_id: Text) -> List<ListedThing> {
     id,
     details,
     whereabouts: home.whereabouts(id),
-    is_lost: not home.locations.has(id),
     is_within_reach: readiness.is_within_reach(home, id),
     is_needed: needed.has(id),
   })
