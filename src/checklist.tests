@@ -5,6 +5,7 @@ import ./helpers { new_helper }
 import ./main { play }
 import ./places { Place }
 import ./sample { Sample, furnished }
+import ./things { Thing }
 import ./today { verdict }
 
 fn lines(tab: BrowserTab) -> List<Text> { tab.texts(css(".moves li")) }
@@ -32,6 +33,19 @@ test "a helper works through the list, and the home becomes ready" with scenario
     expect verdict(tab) == "Ready: Everything for Bath and Breakfast is within reach."
     expect tab.is_visible("There's nothing to bring down.")
     expect home.whereabouts("Dryer") == "Cupboard (Bathroom)"
+  })
+}
+
+test "a step gives her note, and names only the ticked routines" with scenarios, test_tabs {
+  play(() => {
+    var home = furnished()
+    pills = Thing { name: "Pills", is_essential: true, note: "Lid loose" }
+    _ = home.maya.send(Server.things.add(home.home_id, pills, home.id("Top shelf")))
+    for name in ["Swim", "Picnic"] { home.add_routine(name, ["Towel"]) }
+    for name in ["Bath", "Picnic"] { home.tick(name) }
+    tab = home.sams_tab()
+    expect tab.texts(css(".step hgroup p")) == ["For Bath and Picnic", "Always needed"]
+    expect tab.texts(css(".step .note")) == ["Maya says: “Lid loose”"]
   })
 }
 

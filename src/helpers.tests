@@ -147,3 +147,14 @@ test "someone who helps in two homes chooses between them, and can step down fro
     expect tab.address() == "/homes/{mayas_home}"
   })
 }
+
+test "someone who declines doesn't become a helper" with scenarios, test_tabs {
+  play(() => {
+    (maya, home_id) = new_home()
+    maya.send(Server.helpers.invite(home_id, address("sam")))
+    tab = joined("Sam").open_tab("/")
+    expect tab.is_visible("This invitation is from maya@example.com.")
+    tab.click("Decline Maya's invitation")
+    expect maya.send(Server.helpers.list(home_id)) == Circle { helpers: [], invited: [] }
+  })
+}

@@ -2,6 +2,7 @@ import test_tabs { BrowserTab, css }
 import server/scenarios
 import ./helpers { new_helper, new_home }
 import ./main { play }
+import ./sample { furnished }
 
 const shelf = Place { name: "Top shelf", room: "Kitchen", capacity: 6, is_reachable: false }
 
@@ -79,5 +80,17 @@ test "an old form doesn't make a place reachable again" with scenarios {
     late = Edit.of(low, Place { ..low, capacity: 9 })
     expect maya.send(Server.places.update(home_id, id, late)) fails e
       and e.code == "changed_elsewhere"
+  })
+}
+
+test "the shelves star just what's needed, above or below the line" with scenarios, test_tabs {
+  play(() => {
+    home = furnished()
+    home.tick("Bath")
+    tab = home.sams_tab("/places")
+    expect tab.texts(css(".kept .needed")) == ["Towel", "Soap"]
+    expect tab.texts(css(".kept button:has(svg)")) == ["Towel", "Soap"]
+    expect tab.texts(css(".low .needed")) == ["Soap"]
+    expect tab.texts(css(".kept .large")) == ["Tub"]
   })
 }

@@ -104,3 +104,11 @@ test "a thing can't be removed from under a routine, but its spot can" with scen
       and e.message == "That place has been removed from this home."
   })
 }
+
+test "only a ticked routine is marked as coming up" with scenarios, test_tabs {
+  play(() => {
+    home = furnished()
+    home.tick("Breakfast")
+    expect home.sams_tab("/routines").texts(css("article:has(.badge) h2")) == ["Breakfast"]
+  })
+}

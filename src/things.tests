@@ -1,6 +1,6 @@
 import tasks
 import test_tabs { css }
-import server/scenarios
+import server/scenarios { wait }
 import ./helpers { new_helper }
 import ./main { play }
 import ./places { Place }
@@ -109,5 +109,18 @@ test "three people race for the counter's last two spaces, and one gets them" wi
       expect replies.count(reply => reply.status() == 200) == 1
       expect replies.count(reply => reply.contains("There isn't room")) == 2
     })
+  })
+}
+
+test "a search finds things by their room, with each one's place and size"
+    with scenarios, test_tabs {
+  play(() => {
+    tab = furnished().sams_tab("/things")
+    tab.type(css("input[type=search]"), "kitchen")
+    wait(1s)
+    expect tab.texts(css("tbody td")) == [
+      "Bowl", "Counter (Kitchen)", "Within reach", "Small", "Move",
+      "Oats", "Top shelf (Kitchen)", "Out of reach", "Medium", "Move",
+    ]
   })
 }
