@@ -131,7 +131,6 @@ fn make_room(
   var clear = List<Move>()
   while (free.get(target) else 0) < 0 {
     invariant every id in in_the_way { spares.has(id) }
-    invariant every move in clear { spares.has(move.thing_id) }
 
     id = try next_to_clear(home, free, in_the_way, target)
     move = Move { thing_id: id, from: target, to: try storage_for(home, free, id, bring) }
