@@ -4,10 +4,11 @@
 The brief leaves these open. Each is decided for now, in the way that's least likely to leave her without something.
 
 - **What does "how much a place holds" count?** Spaces. A small thing takes 1, a medium thing 2 and a large thing 4.
-- **May a helper record more in a place than it holds?** No. They move something out first, or record the thing as "Somewhere else", which is never refused for lack of room and never counts as within reach.
+- **May a helper record more in a place than it holds?** No. They move something out first, or choose "Somewhere else", which is never refused for lack of room and never counts as within reach.
 - **Do her ticks clear when a helper comes or goes?** No. They stay until she changes them, since only she decides what's coming.
 - **Is a home ready if no routine is ticked?** No. It says that nothing is ticked, so that a helper asks her.
 - **May the list move a needed thing from one reachable place to another?** No. Once it's within reach, the list leaves it alone.
+- **Can two parents share a home?** No. A home has one parent, and reach means hers.
 
 ## Rules that always hold
 Who may see and do what:
@@ -16,13 +17,33 @@ Who may see and do what:
 - Only the parent decides which places she can reach and how much they hold, what her things and routines are, and which routines are coming.
 - Only the parent invites or removes a helper, or closes the home. Nobody becomes a helper without being invited and accepting. A helper may step down.
 - The parent and her helpers see the home, record where things are, and say when the next visit is.
+- Only a helper signs off from a visit.
 - Nobody else sees anything of a home, or can tell that it exists. Someone who is invited sees just the parent's name and email address. Only the parent sees her helpers' addresses. A helper who is removed loses everything at once.
 - Nobody can write in the history under another's name, or alter what it says.
 
 What the app says:
 
-- The home shows as ready only when everything that the ticked routines need is in a place that she can reach. A thing whose place isn't known is out of reach.
+- The home shows as ready only when everything that the ticked routines need, and everything that she always needs, is in a place that she can reach. A thing whose place isn't known is out of reach.
 - The list never moves a needed thing away to make room, even from a screen that's out of date.
 - The list only brings things to places that she can reach, and leaves out nothing that she needs: each thing has a step, or is shown as lost or as having no room.
 - No place is recorded as holding more than it can.
 - A routine only lists things that exist, and a thing is only in a place that exists.
+
+## Other rules
+- Invitations aren't emailed. One waits for whoever signs in with that address, in any case of letters, until it's answered or withdrawn.
+- The list tries a routine's chosen spot first, then the same room, and then anywhere that she can reach. With no spot, it starts from the room that the thing is in.
+- What's cleared goes to a place that she can't reach, in the same room if there's space.
+- If not everything fits, the things that she always needs get room first.
+- If storage is tight too, the list may say "no room" where a cleverer shuffle exists. The home then stays not ready.
+- A lost thing holds no room until someone says where it is.
+- A step is recorded whole or not at all. One that needs the room that an earlier step makes has to wait for it.
+- Anyone in the home may record that a needed thing has gone out of reach, and the home then isn't ready.
+- A move is refused if someone else has recorded a different place for that thing meanwhile.
+- A helper may sign off when the home isn't ready, after a warning, and she's told what was missing. If the verdict has changed since they read it, they have to look again.
+- The next visit has to be within the coming year. Once it has passed it's shown as due, and nothing else changes.
+- A new name in a routine makes a new thing, whose place isn't known. It's small, unless it's one of the suggested routines' things.
+- A place can't be removed while it holds things, or made smaller than they are. A thing can't be removed while a routine lists it, or made too large for where it is.
+- Names are unique, whatever their case: a thing's and a routine's in the home, and a place's in its room.
+- A home has up to 50 places of 1 to 200 spaces, 200 things, 30 routines of 1 to 40 things, and 20 helpers and invitations. A name has up to 60 characters, and a note 300.
+- The history keeps a home's latest 300 moves, ticks, changes of reach and sign-offs.
+- Closing a home erases it and removes its helpers. The accounts stay.
