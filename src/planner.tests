@@ -40,6 +40,37 @@ test "a thing goes to the spot that its routine asks for" {
   expect in_words(plan(home)) == ["towel to table"]
 }
 
+fn set_spot(edit home: Household, routine_id: Str, place_id: Str) {
+  if edit home.setup.routines.get(routine_id) is some(routine) { routine.spot = Text(place_id) }
+}
+
+test "only a ticked routine's spot counts, and of those the first" {
+  var home = bathroom()
+  for id in ["table", "bench", "stool"] {
+    add_place(edit home, id, 9, is_reachable: true, room: "Kitchen")
+  }
+
+  add_routine(edit home, "swim", ["towel"], is_coming: false)
+  set_spot(edit home, "swim", "table")
+  expect in_words(plan(home)) == ["dryer to cupboard, towel to trolley"]
+  for (routine, spot) in [("picnic", "stool"), ("beach", "bench")] {
+    add_routine(edit home, routine, ["towel"])
+    set_spot(edit home, routine, spot)
+  }
+
+  expect in_words(plan(home)) == ["towel to stool"]
+}
+
+test "if a spot is too small or out of reach, the thing goes to that spot's room" {
+  var home = bathroom()
+  (capacity, is_reachable) = each((1, true), (9, false))
+  add_place(edit home, "rail", 9, is_reachable: true)
+  add_place(edit home, "hook", capacity, is_reachable, room: "Kitchen")
+  add_place(edit home, "table", 9, is_reachable: true, room: "Kitchen")
+  set_spot(edit home, "bath", "hook")
+  expect in_words(plan(home)) == ["towel to table"]
+}
+
 test "a spare stays in its own room if there's storage there" {
   var home = bathroom()
   add_place(edit home, "loft", 9, is_reachable: false, room: "Hall")
@@ -56,6 +87,32 @@ test "no more is cleared than has to be" {
   expect in_words(plan(home)) == ["dryer to cupboard, towel to trolley"]
 }
 
+test "of two stores in the room, a spare goes to the one that the needed thing comes from" {
+  var home = bathroom()
+  add_place(edit home, "loft", 9, is_reachable: false)
+  home.locations["towel"] = "loft"
+  expect in_words(plan(home)) == ["dryer to loft, towel to trolley"]
+}
+
+test "if no one spare makes enough room, the largest goes first" {
+  var home = bathroom()
+  add_place(edit home, "trolley", 6, is_reachable: true)
+  add_place(edit home, "cupboard", 20, is_reachable: false)
+  add_thing(edit home, "comb", :small, "trolley")
+  add_thing(edit home, "scales", :medium, "trolley")
+  add_routine(edit home, "bath", ["soap", "tub"])
+  expect plan(home).steps[0].clear.map(it => it.thing_id).sorted() == ["dryer", "scales"]
+}
+
+test "a spare that has nowhere to go is passed over for ones that have" {
+  var home = bathroom()
+  add_place(edit home, "trolley", 7, is_reachable: true)
+  add_place(edit home, "cupboard", 6, is_reachable: false)
+  add_thing(edit home, "dryer", :large, "trolley")
+  for id in ["comb", "brush"] { add_thing(edit home, id, :small, "trolley") }
+  expect in_words(plan(home)) == ["comb to cupboard, brush to cupboard, towel to trolley"]
+}
+
 test "a lost thing is listed, and holds no room" {
   var home = bathroom()
   _ = home.locations.swap_remove("towel")
@@ -70,15 +127,39 @@ test "if not everything fits, an essential thing goes first" {
   expect plan(home).no_room == ["towel"]
 }
 
+test "if everything can fit, an essential thing doesn't take the only room for a larger one" {
+  var home = bathroom()
+  add_place(edit home, "sill", 1, is_reachable: true, room: "Kitchen")
+  add_thing(edit home, "pills", :small, "cupboard")
+  make_essential(edit home, "pills")
+  expect in_words(plan(home)) == ["dryer to cupboard, towel to trolley", "pills to sill"]
+}
+
+// If the pills went first they would take the trolley, where a medium thing then wouldn't fit.
+test "the essential things are packed largest first too" {
+  var home = bathroom()
+  add_place(edit home, "sill", 1, is_reachable: true, room: "Kitchen")
+  add_thing(edit home, "pills", :small, "cupboard")
+  add_place(edit home, "loft", 9, is_reachable: false)
+  add_thing(edit home, "inhaler", :medium, "loft")
+  add_thing(edit home, "bucket", :large, "loft")
+  add_place(edit home, "bench", 4, is_reachable: true, room: "Hall")
+  add_thing(edit home, "mask", :medium, "loft")
+  add_thing(edit home, "pump", :medium, "loft")
+  add_routine(edit home, "mop", ["bucket"])
+  for id in ["pills", "inhaler", "mask", "pump"] { make_essential(edit home, id) }
+  expect plan(home).no_room == ["bucket", "towel"]
+}
+
 test "an empty home has an empty plan" { expect plan(Household {}) == Plan {} }
 
 // ## Generated homes
 
 type Spaces = Int where 1 <= it <= 9
 type Position = Int where 0 <= it <= 4
-type Use = spare | bath | essential
+type Use = spare | unticked | ticked | essential
 data Shelf { capacity: Spaces, is_reachable: Bool, is_upstairs: Bool }
-data Item { bulk: Bulk, position: Position, use: Use }
+data Item { bulk: Bulk, position: Position, use: Use, spot: Position? }
 
 // An item goes on the first shelf with room, from its position on, and is lost if there's none.
 fn home_of(shelves: [Shelf], items: [Item]) -> Household {
@@ -96,8 +177,12 @@ fn home_of(shelves: [Shelf], items: [Item]) -> Household {
       item.bulk,
       choices.first_where(id => home.spaces_free(id) >= item.bulk.spaces),
     )
-    if item.use is :bath { add_routine(edit home, "routine {i}", ["item {i}"]) }
     if item.use is :essential { make_essential(edit home, "item {i}") }
+    if item.use is :spare { continue }
+    add_routine(edit home, "routine {i}", ["item {i}"], is_coming: item.use is :ticked)
+    if item.spot is some(n) {
+      set_spot(edit home, "routine {i}", "shelf {n % shelves.size}")
+    }
   }
 
   home
@@ -142,19 +227,55 @@ fn could_fit(sizes: [Int], room: [Int]) -> Bool {
   false
 }
 
+// Whether these things could all be within reach, if every spare were cleared away.
+fn could_bring(home: Household, ids: [ThingId]) -> Bool {
+  needed = readiness.needed(home.setup)
+  room = places(home.setup, is_reachable: true).map(place_id => {
+    spares = home.things_in(place_id).filter(id => not needed.has(id))
+    home.spaces_free(place_id) + spares.sum(id => Int(home.spaces_of(id)))
+  })
+
+  could_fit(ids.filter(id => home.locations.has(id)).map(id => Int(home.spaces_of(id))), room)
+}
+
 test "given enough storage, it finds room for everything whenever there's a way" (
   shelves: [Shelf; 4],
   items: [Item; 9],
 ) {
   var home = home_of(shelves, items)
   add_place(edit home, "loft", 200, is_reachable: false)
-  needed = readiness.needed(home.setup)
-  to_bring = readiness.missing(home).filter(id => home.locations.has(id))
-  room = places(home.setup, is_reachable: true).map(place_id => {
-    spares = home.things_in(place_id).filter(id => not needed.has(id))
-    home.spaces_free(place_id) + spares.sum(id => Int(home.spaces_of(id)))
-  })
+  expect plan(home).no_room.is_empty() == could_bring(home, readiness.missing(home))
+}
 
-  expect plan(home).no_room.is_empty()
-    == could_fit(to_bring.map(id => Int(home.spaces_of(id))), room)
+data Wanted { bulk: Bulk, is_essential: Bool }
+
+// All that's wanted starts in the loft, so that there's seldom room for it all.
+test "given enough storage, the essential things all get room whenever they could" (
+  capacities: [Spaces; 3],
+  wanted: [Wanted; 7],
+) {
+  var home = Household {}, essentials = List<ThingId>()
+  for i, capacity in capacities {
+    add_place(edit home, "shelf {i}", capacity, is_reachable: true)
+  }
+
+  add_place(edit home, "loft", 200, is_reachable: false)
+  for i, thing in wanted {
+    add_thing(edit home, "item {i}", thing.bulk, "loft")
+    add_routine(edit home, "routine {i}", ["item {i}"])
+    if thing.is_essential { essentials.push("item {i}") }
+  }
+
+  for id in essentials { make_essential(edit home, id) }
+  expect plan(home).no_room.all(id => not essentials.has(id)) == could_bring(home, essentials)
+}
+
+test "a routine that isn't ticked makes no difference to the list" (
+  shelves: [Shelf; 5],
+  items: [Item; 12],
+) {
+  home = home_of(shelves, items)
+  var without = copy home
+  without.setup.routines.retain((_, routine) => routine.is_coming)
+  expect plan(home) == plan(without)
 }
