@@ -18,7 +18,7 @@ Who may see and do what:
 - Only the parent invites or removes a helper, or closes the home. Nobody becomes a helper without being invited and accepting. A helper may step down.
 - The parent and her helpers see the home, record where things are, and say when the next visit is.
 - Only a helper signs off from a visit.
-- Nobody else sees anything of a home, or can tell that it exists. Someone who is invited sees just the parent's name and email address. Only the parent sees her helpers' addresses. A helper who is removed loses everything at once.
+- Nobody else sees anything of a home, or can tell that it exists. Someone who is invited sees just the parent's name and email address. Only the parent sees her helpers' addresses. A helper who is removed, steps down or sees the home closed loses everything at once, even the replies to their earlier saves.
 - Nobody can write in the history under another's name, or alter what it says.
 
 What the app says:

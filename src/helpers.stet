@@ -69,7 +69,6 @@ export mutation remove(edit db: State, edit tx: Tx, home_id: Text, helper_id: Te
   _ = access.parent(db, tx, home_id)
   if not db.helpers.has((home_id, helper_id)) { return }  // They may have just stepped down.
   db.helpers.remove((home_id, helper_id))
-  tx.withhold_stored_responses(helper_id)
 }
 
 export mutation step_down(edit db: State, edit tx: Tx, home_id: Text) {

@@ -1,8 +1,11 @@
+import calls { Edit }
 import test_tabs { css }
+import time
 import server/scenarios { TestClient, becomes_true, wait }
 import ./account { joined }
 import ./homes
 import ./main { play }
+import ./visits { NextVisit }
 
 pub fn address(name: Str) -> Email {
   Email.read("{name}@example.com") else panic("not an address")
@@ -64,6 +67,32 @@ test "a helper has no spare invitation to come back with once they're removed" w
     maya.send(Server.helpers.remove(home_id, maya.send(Server.helpers.list(home_id)).helpers[0].id))
     expect sam.send(Server.helpers.answer(home_id, true)) fails e and e.kind is :not_found
     expect sam.send(Server.homes.one(home_id)) fails e and e.kind is :not_found
+  })
+}
+
+type Parting = removed | stepped_down | home_closed
+
+test "however a helper loses a home, repeating an old call shows them nothing of it"
+    with scenarios {
+  play(() => {
+    (maya, home_id) = new_home()
+    (sam, lou) = (new_helper(maya, home_id, "Sam"), new_helper(maya, home_id, "Lou"))
+    tomorrow = NextVisit { at: time.parse("2027-03-02T09:00:00Z") }
+    call = Server.visits.set_next(home_id, Edit.of(NextVisit { at: none }, tomorrow))
+    repeater = sam.with_header("idempotency-key", "visit")
+    expect repeater.send(call) == tomorrow
+    lou.send(Server.helpers.step_down(home_id))
+    expect repeater.send(call) == tomorrow
+
+    sams_id = copy maya.send(Server.helpers.list(home_id)).helpers[0].id
+    match each(Parting.all) {
+      :removed => maya.send(Server.helpers.remove(home_id, sams_id))
+      :stepped_down => sam.send(Server.helpers.step_down(home_id))
+      :home_closed => maya.send(Server.homes.close(home_id))
+    }
+
+    reply = repeater.post_call(call)
+    expect reply.status() == 409 and reply.text_at("code") == "already_done"
   })
 }
 
@@ -145,6 +174,19 @@ test "someone who helps in two homes chooses between them, and can step down fro
     tab.click("Stop helping")
     tab.click("Stop")
     expect tab.address() == "/homes/{mayas_home}"
+  })
+}
+
+test "a helper who steps down isn't told that it failed if the reply is lost"
+    with scenarios, test_tabs {
+  play(() => {
+    (maya, home_id) = new_home()
+    tab = new_helper(maya, home_id, "Sam").open_tab("/homes/{home_id}/helpers")
+    tab.click("Stop helping")
+    tab.set_network(:lost_reply(1))
+    tab.click("Stop")
+    wait(45s)
+    expect tab.address() == "/" and tab.is_visible("Hello, Sam")
   })
 }
 

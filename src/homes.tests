@@ -1,10 +1,11 @@
+import calls { Edit }
 import test_tabs { open_tab }
 import server/scenarios { anonymous, wait }
 import ./account { join_by_form, joined }
 import ./helpers { address }
 import ./main { play }
 import ./sample { furnished }
-import ./things
+import ./things { Thing }
 import ./history
 
 test "a parent joins, sets up her home and signs out" with scenarios, test_tabs {
@@ -51,6 +52,23 @@ test "only the parent can close her home, and a new one has nothing of the old"
     expect maya.send(Server.helpers.list(home_id)).invited.is_empty()
     expect maya.send(Server.things.list(home_id)).is_empty()
     expect maya.send(Server.history.list(home_id)).is_empty()
+  })
+}
+
+test "a closed home can't be read back by repeating an old call, but closing can be repeated"
+    with scenarios {
+  play(() => {
+    home = furnished()
+    (soap, pills) = (Thing { name: "Soap" }, Thing { name: "Pills" })
+    rename = Server.things.update(home.home_id, home.id("Soap"), Edit.of(soap, pills))
+    (renamer, closer) = (
+      home.maya.with_header("idempotency-key", "rename"),
+      home.maya.with_header("idempotency-key", "close"),
+    )
+    for _ in 0..2 { expect renamer.send(rename) == pills }
+    for _ in 0..2 { closer.send(Server.homes.close(home.home_id)) }
+    reply = renamer.post_call(rename)
+    expect reply.status() == 409 and not reply.contains("Pills")
   })
 }
 

@@ -64,6 +64,23 @@ pub State is saved_state.Stored {
   keeps_members = true
   keeps_jobs = true
 
+  // The store keeps each reply in case its call is repeated. Whoever loses a home, by any change,
+  // mustn't be able to read it that way.
+  fn add_to_change(before: State, edit after: State, edit tx: saved_state.Tx) {
+    var leavers = List<Text>()
+    _ = after.helpers.all_changes(before.helpers, ((_, helper_id), _, now) => {
+      if now is none { leavers.push(helper_id) }
+      true
+    })
+
+    _ = after.setups.all_changes(before.setups, (parent_id, _, now) => {
+      if now is none { leavers.push(parent_id) }
+      true
+    })
+
+    for id in leavers { tx.withhold_stored_responses(id) }
+  }
+
   // This runs after every change, and nothing is saved if a rule is broken. `stet prove` shows that
   // no mutation can break one that has a `proved require`.
   fn rules(before: State, after: State, edit tx: saved_state.Tx) {
