@@ -51,10 +51,28 @@ pub fn Viewer.is_parent(self) -> Bool { @id == @reader.owner }
 pub fn Viewer.household(self, db: State) -> Household { db.household(@reader) }
 
 pub fn Viewer.save_setup(self, edit db: State, setup: Setup) {
+  claim identical(db.saved_home(@reader.owner), Household {
+    ..(old db).saved_home(@reader.owner),
+    setup,
+  })
+
+  claim every id: Text {
+    id == @reader.owner or identical(db.saved_home(id), (old db).saved_home(id))
+  }
+
   db.setups.put(@home_id(), Private(@home_id(), setup))
 }
 
 pub fn Viewer.save_locations(self, edit db: State, locations: Locations) {
+  claim identical(db.saved_home(@reader.owner), Household {
+    ..(old db).saved_home(@reader.owner),
+    locations,
+  })
+
+  claim every id: Text {
+    id == @reader.owner or identical(db.saved_home(id), (old db).saved_home(id))
+  }
+
   db.locations.put(@home_id(), Private(@home_id(), locations))
 }
 

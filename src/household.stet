@@ -1,5 +1,6 @@
 // A home as plain values, with nothing about accounts or storage.
 import ../share/entries { Bulk, Capacity, Name, Note }
+import ./soundness { all_mentioned_exists, holds_together, load, nothing_is_overfull, size_of }
 
 pub type PlaceId = Text
 pub type ThingId = Text
@@ -53,14 +54,20 @@ pub fn Household.whereabouts(self, thing_id: Str) -> Text {
 }
 
 pub fn Household.spaces_of(self, thing_id: Str) -> Size {
+  claim result == size_of(@setup.things, thing_id)
+
   @setup.things.get(thing_id)?.bulk.spaces else 0
 }
 
 pub fn Household.things_in(self, place_id: Str) -> List<ThingId> {
+  claim every id: Text { result.has(id) == (@locations.get(id) == place_id) }
+
   @locations.keys().filter(thing_id => @locations.get(thing_id) == place_id)
 }
 
 pub fn Household.spaces_used(self, place_id: Str) -> Int {
+  claim result == load(@setup.things, @locations, place_id)
+
   @things_in(place_id).sum(thing_id => Int(@spaces_of(thing_id)))
 }
 
@@ -70,15 +77,23 @@ pub fn Household.spaces_free(self, place_id: Str) -> Int {
 
 // Returns a place that's recorded as holding more than it can, if there is one.
 pub fn Household.overfull_place(self) -> PlaceId? {
+  claim (result is none) == nothing_is_overfull(self)
+
   @setup.places.keys().first_where(place_id => @spaces_free(place_id) < 0)
 }
 
 // Whether each place and thing that's mentioned exists.
 pub fn Household.has_no_loose_ends(self) -> Bool {
+  claim result == all_mentioned_exists(self)
+
   Setup { places, things, routines } = @setup
   @locations.all((thing_id, place_id) => things.has(thing_id) and places.has(place_id))
     and routines.all((_, routine) => routine.thing_ids.all(id => things.has(id)))
     and routines.all((_, routine) => routine.spot.map(id => places.has(id)) else true)
 }
 
-pub fn Household.is_sound(self) -> Bool { @overfull_place() is none and @has_no_loose_ends() }
+pub fn Household.is_sound(self) -> Bool {
+  claim result == holds_together(self)
+
+  @overfull_place() is none and @has_no_loose_ends()
+}

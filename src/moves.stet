@@ -1,7 +1,8 @@
 // Changing where things are.
 import calls
-import ./household { Household, PlaceId, ThingId }
+import ./household { Household, PlaceId, Setup, ThingId }
 import ./readiness { can_reach, needs }
+import ./soundness { all_mentioned_exists, holds_together, load, size_of }
 
 // None means that the thing's place isn't known.
 pub data Move { thing_id: ThingId, from: PlaceId?, to: PlaceId? }
@@ -26,10 +27,28 @@ pub fn Step.moves(self) -> List<Move> { @clear + [@bring] }
 // The longest step clears four small things for a large one.
 const max_moves = 5
 
+// Whether a move's thing and place exist, and it starts from where the thing is recorded.
+pub spec fn is_current(home: Household, move: Move) -> Bool {
+  home.setup.things.has(move.thing_id)
+    and home.locations.get(move.thing_id) == move.from
+    and (if move.to is some(place_id) { home.setup.places.has(place_id) })
+}
+
+// How many more spaces are taken in a place after these moves.
+pub spec fn gain(setup: Setup, moves: [Move], place_id: Text) -> Int {
+  moves.sum(move => gain_by(setup, move, place_id))
+}
+
+pub spec fn gain_by(setup: Setup, move: Move, place_id: Text) -> Int {
+  size = size_of(setup.things, move.thing_id)
+  (if move.to == place_id { size } else { 0 }) - (if move.from == place_id { size } else { 0 })
+}
+
 // Records what someone says that they've done. A needed thing may go out of reach this way, since a
 // record that hid that would show the home as ready when it isn't.
 pub fn record(edit home: Household, moves: [Move]) {
   claim identical(home.setup, old home.setup)
+  claim if succeeds and holds_together(old home) { holds_together(home) }
   claim if succeeds and moves.last() is some(move) { home.locations.get(move.thing_id) == move.to }
   claim every id: Text {
     if (every move in moves { move.thing_id != id }) {
@@ -37,16 +56,27 @@ pub fn record(edit home: Household, moves: [Move]) {
     }
   }
 
+  claim if succeeds {
+    every place_id: Text {
+      load(home.setup.things, home.locations, place_id)
+        == load(home.setup.things, old home.locations, place_id) + gain(home.setup, moves, place_id)
+    }
+  }
+
   if moves.size > max_moves {
     fail calls.invalid("That's too many things to move at once.")
   }
 
-  for move in moves {
-    check_is_current(home, move)
-    match move.to {
-      some(place_id) => home.locations[move.thing_id] = place_id
-      none => _ = home.locations.swap_remove(move.thing_id)
+  for done, move in moves {
+    invariant if all_mentioned_exists(old home) { all_mentioned_exists(home) }
+    invariant every place_id: Text {
+      load(home.setup.things, home.locations, place_id)
+        == load(home.setup.things, old home.locations, place_id)
+          + gain(home.setup, moves[..done], place_id)
     }
+
+    check_is_current(home, move)
+    relocate(edit home, move)
   }
 
   for move in moves {
@@ -54,10 +84,30 @@ pub fn record(edit home: Household, moves: [Move]) {
   }
 }
 
+fn relocate(edit home: Household, move: Move) {
+  proved require home.locations.get(move.thing_id) == move.from
+  claim identical(home.setup, old home.setup)
+  claim every id: Text {
+    home.locations.get(id)
+      == if id == move.thing_id { move.to } else { (old home).locations.get(id) }
+  }
+
+  claim every place_id: Text {
+    load(home.setup.things, home.locations, place_id)
+      == load(home.setup.things, old home.locations, place_id) + gain_by(home.setup, move, place_id)
+  }
+
+  match move.to {
+    some(place_id) => home.locations[move.thing_id] = place_id
+    none => _ = home.locations.swap_remove(move.thing_id)
+  }
+}
+
 // Records a step of the list. The step comes from a screen that may be out of date, so it's judged
 // by what she needs now.
 pub fn carry_out(edit home: Household, step: Step) {
   claim identical(home.setup, old home.setup)
+  claim if succeeds and holds_together(old home) { holds_together(home) }
 
   // Whatever the step says, each needed thing that she could reach is still just where it was.
   claim every id: Text {
@@ -92,6 +142,8 @@ fn has_to_stay(home: Household, thing_id: Str) -> calls.CallError {
 }
 
 fn check_is_current(home: Household, move: Move) {
+  claim succeeds == is_current(home, move)
+
   thing = home.setup.things.get(move.thing_id)
     else fail calls.invalid("That thing has been removed from this home.")
   if move.to is some(place_id) and not home.setup.places.has(place_id) {
@@ -106,6 +158,10 @@ fn check_is_current(home: Household, move: Move) {
 }
 
 fn check_fits(home: Household, place_id: Str) {
+  claim succeeds
+    == (load(home.setup.things, home.locations, place_id)
+      <= (home.setup.places.get(place_id)?.capacity else 0))
+
   if home.spaces_free(place_id) < 0 {
     place = home.place_name(place_id)
     fail calls.invalid(

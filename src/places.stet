@@ -6,6 +6,7 @@ import ../share/entries { Bulk }
 import ./access
 import ./household { Household, PlaceId, Setup, ThingId }
 import ./readiness
+import ./soundness { holds_together }
 import ./state { State }
 
 const max_places = 50
@@ -66,16 +67,23 @@ export mutation remove(edit db: State, edit tx: Tx, home_id: Text, id: PlaceId, 
   parent = access.parent(db, tx, home_id)
   var home = parent.household(db)
   seen.check_unchanged(find(home.setup, id))
+  forget(edit home, id)
+  parent.save_setup(edit db, home.setup)
+}
+
+fn forget(edit home: Household, id: PlaceId) {
+  claim if succeeds and holds_together(old home) { holds_together(home) }
+  claim identical(home.locations, old home.locations)
+
   if not home.things_in(id).is_empty() {
     fail calls.invalid("There are still things in that place. Record where they've gone first.")
   }
 
-  home.setup.places.retain((other, _) => other != id)
   for _, edit routine in home.setup.routines {
     if routine.spot == id { routine.spot = none }
   }
 
-  parent.save_setup(edit db, home.setup)
+  home.setup.places.retain((other, _) => other != id)
 }
 
 fn find(setup: Setup, id: Str) -> Place {
@@ -85,6 +93,9 @@ fn find(setup: Setup, id: Str) -> Place {
 // Returns the place as it's saved. It takes the spelling that its room already has, so that
 // "kitchen" and "Kitchen" are one room.
 fn put(edit home: Household, id: PlaceId, typed: Place) -> Place {
+  claim if succeeds and holds_together(old home) { holds_together(home) }
+  claim identical(home.locations, old home.locations)
+
   var place = copy typed
   for other_id, other in home.setup.places {
     if other_id == id or unicode.name_key(other.room) != unicode.name_key(typed.room) { continue }

@@ -7,6 +7,7 @@ import ../share/suggestions
 import ./access
 import ./household { Household, PlaceId, Routine, RoutineId, Setup, ThingId, ThingIds }
 import ./readiness
+import ./soundness { holds_together }
 import ./state { State }
 import ./things { Thing }
 
@@ -116,11 +117,18 @@ fn details_of(home: Household, routine: Routine) -> Details {
 }
 
 fn find(setup: Setup, id: Str) -> Routine {
+  claim if succeeds {
+    setup.routines.get(id) is some(routine) and identical(result, routine)
+  }
+
   setup.routines.get(id) else fail calls.not_found("That routine has been removed from this home.")
 }
 
 // An edit leaves the routine's tick as it is.
 fn put(edit home: Household, edit tx: Tx, id: RoutineId, details: Details) {
+  claim if succeeds and holds_together(old home) { holds_together(home) }
+  claim identical(home.locations, old home.locations)
+
   Details { name, spot, .. } = details
   key = unicode.name_key(name)
   if home.setup.routines.any(
@@ -140,9 +148,19 @@ fn put(edit home: Household, edit tx: Tx, id: RoutineId, details: Details) {
 
 // A new thing has no place yet, so it's out of reach until someone records where it is.
 fn find_or_create(edit home: Household, edit tx: Tx, names: [Text]) -> ThingIds {
+  claim if succeeds and holds_together(old home) { holds_together(home) }
+  claim identical(home.locations, old home.locations)
+  claim identical(home.setup.places, old home.setup.places)
+  claim if succeeds {
+    every id in result { home.setup.things.has(id) }
+  }
+
   if names.size > 40 { fail wrong_count() }
   var ids = List<ThingId>()
   for typed in names {
+    invariant if holds_together(old home) { holds_together(home) }
+    invariant every id in ids { home.setup.things.has(id) }
+
     name = Name.of(unicode.trim(typed))
       else fail calls.invalid("Give each thing a name of up to 60 characters.", field: "things")
     id = things.named(home.setup, name)

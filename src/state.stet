@@ -6,6 +6,7 @@ import server/store
 import ../share/entries { Name }
 import ./events { Entry, kept_entries }
 import ./household { Household, Locations, Setup }
+import ./soundness { holds_together }
 
 pub data Person { name: Name, address: Text }
 
@@ -41,10 +42,50 @@ pub fn State.belongs(self, user_id: Str, home_id: Str) -> Bool {
 
 // The setup and the locations are saved apart, since helpers may change only the second.
 pub fn State.household(self, reader: Reader) -> Household {
+  claim identical(result, @saved_home(reader.owner))
+
   Household {
     setup: @setups.get(reader.owner).map(row => opened(row, reader)) else Setup {},
     locations: @locations.get(reader.owner).map(row => opened(row, reader)) else Map(),
   }
+}
+
+// The home that's saved under an id, for claims. It's empty if there's none.
+pub spec fn State.saved_home(self, home_id: Text) -> Household {
+  Household {
+    setup: if @setups.row(home_id) is some(row) {
+      row.read(private_rows.read_as(row.owner)) else Setup {}
+    } else {
+      Setup {}
+    },
+    locations: if @locations.row(home_id) is some(row) {
+      row.read(private_rows.read_as(row.owner)) else Map()
+    } else {
+      Map()
+    },
+  }
+}
+
+pub spec fn State.is_valid(self) -> Bool {
+  every home_id: Text { holds_together(@saved_home(home_id)) }
+}
+
+pub proof fn new_state_is_valid() { claim State {}.is_valid() }
+
+fn State.has_only_sound_homes(self) -> Bool {
+  claim result == @is_valid()
+
+  @are_sound(@setups.all().keys()) and @are_sound(@locations.all().keys())
+}
+
+fn State.are_sound(self, home_ids: [Text]) -> Bool {
+  claim result == every id in home_ids { holds_together(@saved_home(id)) }
+
+  for id in home_ids {
+    if not @household(private_rows.read_as(id)).is_sound() { return false }
+  }
+
+  true
 }
 
 pub fn opened<T: Copy + Owned>(row: Private<T>, reader: Reader) -> T {
@@ -89,7 +130,9 @@ pub State is saved_state.Stored {
 
     // An address that could be changed could be used to accept someone else's invitation.
     only_joining = people.all_changes(before.people, (id, was, _) => id == user_id and was is none)
-    tx.guard_rule("a name and an address are only set by their owner, on joining", only_joining)
+    kept_joining =
+      tx.keeps_rule("a name and an address are only set by their owner, on joining", only_joining)
+    proved require kept_joining
 
     address = before.address_of(user_id)
     parent_invites = invitations.all_changes(before.invitations, ((home_id, invited), _, now) => {
@@ -153,18 +196,20 @@ pub State is saved_state.Stored {
     })
 
     tx.guard_rule("a closed home keeps no helpers or invitations", emptied)
+
+    // No mutation ever trips the check in `invariants`. Each refuses first, in its own words.
+    if not tx.skips_proof {
+      proved require if before.is_valid() { after.is_valid() }
+    }
   }
 
-  // These are checked at every save, and on the rows that a new release starts with.
+  // This is checked at every save, and on the rows that a new release starts with. The proof can't
+  // follow `all_changes` at a start, where `before` is empty, so the tables are walked then too.
   fn invariants(before: State, after: State, edit checks: saved_state.Checks) {
-    is_sound = after.setups.all_changes(
-      before.setups,
-      (id, _, _) => after.household(private_rows.read_as(id)).is_sound(),
-    )
-      and after.locations.all_changes(
-        before.locations,
-        (id, _, _) => after.household(private_rows.read_as(id)).is_sound(),
-      )
+    is_sound = after.setups.all_changes(before.setups, (id, _, _) => after.are_sound([id]))
+      and after.locations.all_changes(before.locations, (id, _, _) => after.are_sound([id]))
+      and (before.setups.size() > 0 or after.has_only_sound_homes())
     checks.guard_rule("no place is overfull, and all that's mentioned exists", is_sound)
+    proved require if before.is_valid() and is_sound and checks.have_passed() { after.is_valid() }
   }
 }

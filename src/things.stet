@@ -6,6 +6,7 @@ import ./access
 import ./household { Household, PlaceId, Setup, ThingId }
 import ./moves { Move }
 import ./readiness
+import ./soundness { holds_together, load }
 import ./state { State }
 
 const max_things = 200
@@ -68,14 +69,26 @@ export mutation remove(edit db: State, edit tx: Tx, home_id: Text, id: ThingId, 
   parent = access.parent(db, tx, home_id)
   var home = parent.household(db)
   seen.check_unchanged(find(home.setup, id))
+  forget(edit home, id)
+  parent.save_setup(edit db, home.setup)
+  parent.save_locations(edit db, home.locations)
+}
+
+fn forget(edit home: Household, id: ThingId) {
+  claim if succeeds and holds_together(old home) { holds_together(home) }
+
   if home.setup.routines.values().first_where(it => it.thing_ids.has(id)) is some(routine) {
     fail calls.invalid("“{routine.name}” uses this. Take it out of that routine first.")
   }
 
   home.setup.things.retain((other, _) => other != id)
   home.locations.retain((other, _) => other != id)
-  parent.save_setup(edit db, home.setup)
-  parent.save_locations(edit db, home.locations)
+  prove every place_id: Text {
+    load(home.setup.things, home.locations, place_id)
+      <= load(old home.setup.things, old home.locations, place_id)
+  } by {
+    soundness.forgetting_adds_no_load(old home, home, id, place_id)
+  }
 }
 
 // A move says where the thing was too, so one that arrives late can't replace a newer one.
@@ -87,6 +100,12 @@ export mutation record_move(edit db: State, edit tx: Tx, home_id: Text, move: Mo
 }
 
 pub fn create(edit home: Household, edit tx: Tx, thing: Thing) -> ThingId {
+  claim if succeeds and holds_together(old home) { holds_together(home) }
+  claim identical(home.locations, old home.locations)
+  claim identical(home.setup.places, old home.setup.places)
+  claim if succeeds { home.setup.things.has(result) }
+  claim every id, _ in old home.setup.things { home.setup.things.has(id) }
+
   if home.setup.things.size >= max_things {
     fail calls.invalid("A home can have up to {max_things} things.")
   }
@@ -97,6 +116,8 @@ pub fn create(edit home: Household, edit tx: Tx, thing: Thing) -> ThingId {
 }
 
 pub fn named(setup: Setup, name: Str) -> ThingId? {
+  claim if result is some(id) { setup.things.has(id) }
+
   key = unicode.name_key(name)
   for id, thing in setup.things {
     if unicode.name_key(thing.name) == key { return id }
@@ -110,6 +131,9 @@ fn find(setup: Setup, id: Str) -> Thing {
 }
 
 fn put(edit home: Household, id: ThingId, thing: Thing) {
+  claim if succeeds and holds_together(old home) { holds_together(home) }
+  claim identical(home.locations, old home.locations)
+
   if named(home.setup, thing.name) is some(other) and other != id {
     fail calls.invalid(
       "Something else has this name, so a helper couldn't tell them apart.",
