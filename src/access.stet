@@ -32,9 +32,7 @@ pub fn parent(db: State, tx: Tx, home_id: Str) -> Viewer {
 // This is the only way into a home's private rows. A stranger gets the same answer whether or not
 // the home exists.
 pub fn admit(db: State, user_id: Str, home_id: Str) -> Viewer {
-  claim succeeds
-    == (db.setups.row(home_id) is not none
-      and (user_id == home_id or db.helpers.row((home_id, user_id)) is not none))
+  claim succeeds == db.admits(user_id, home_id)
   claim if succeeds { result.reader.owner == home_id and result.id == user_id }
 
   if not db.setups.has(home_id) or not db.belongs(user_id, home_id) {
@@ -92,6 +90,13 @@ pub fn Viewer.save_moves(self, edit db: State, edit tx: Tx, home: Household, mad
 }
 
 pub fn Viewer.note(self, edit db: State, edit tx: Tx, event: Event) {
+  claim every id: Text { identical(db.saved_home(id), (old db).saved_home(id)) }
+  claim every key: (Text, Text, Text) {
+    if state.added_event(old db, db, key) is some(added) {
+      key.0 == @reader.owner and key.2 == @id and identical(added, event)
+    }
+  }
+
   home_id = Text(@home_id())
   db.history.insert((home_id, tx.new_id(), @id), Private(home_id, Entry { at: tx.now, event }))
   if db.history.count_under(home_id) > kept_entries {

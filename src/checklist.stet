@@ -4,7 +4,8 @@ import server/backend { Tx }
 import ./access
 import ./household { Household, ThingId }
 import ./moves { Move, NamedMove, Step }
-import ./planner
+import ./planner { Plan }
+import ./readiness { can_reach, needs }
 import ./routines { Need }
 import ./state { State }
 
@@ -21,7 +22,15 @@ pub data ListedStep {
 
 pub data Checklist { steps: List<ListedStep>, lost: List<Need>, no_room: List<Need> }
 
+pub spec fn Checklist.shows(self, plan: Plan) -> Bool {
+  @steps.map(it => it.step) == plan.steps
+    and @lost.map(it => it.id) == plan.lost
+    and @no_room.map(it => it.id) == plan.no_room
+}
+
 pub fn of(home: Household) -> Checklist {
+  claim result.shows(planner.plan(home))
+
   plan = planner.plan(home)
   Checklist {
     steps: plan.steps.map(step => listed(home, step)),
@@ -46,6 +55,20 @@ fn listed(home: Household, step: Step) -> ListedStep {
 // The helper has already carried these things. So the step is recorded as they saw it, as long as
 // it's still safe, even if the list would now say something else.
 export mutation mark_done(edit db: State, edit tx: Tx, home_id: Text, seen: Seen<Step>) {
+  spec was = (old db).saved_home(home_id)
+  claim every id: Text {
+    if needs(was.setup, id) and can_reach(was, id) {
+      db.saved_home(home_id).locations.get(id) == was.locations.get(id)
+        and can_reach(db.saved_home(home_id), id)
+    }
+  }
+
+  claim if succeeds and seen.value.moves().all_distinct(move => move.thing_id) {
+    every move in seen.value.moves() {
+      db.saved_home(home_id).locations.get(move.thing_id) == move.to
+    }
+  }
+
   writer = access.writer(db, tx, home_id)
   var home = writer.household(db)
   moves.carry_out(edit home, seen.value)

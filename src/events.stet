@@ -3,12 +3,29 @@
 import ../share/entries { Note }
 import ./household { Household }
 import ./moves { NamedMove }
-import ./readiness { Readiness }
+import ./readiness { Readiness, can_reach, needs }
 
 // Whether a home is ready, and the names of what's keeping it from that.
 pub data Standing { readiness: Readiness, missing: List<Text> }
 
+// Whether this is the right verdict on a home, and names all that she needs and can't reach.
+pub spec fn Standing.is_true_of(self, home: Household) -> Bool {
+  has_all = every id: Text {
+    if needs(home.setup, id) { can_reach(home, id) }
+  }
+
+  is_ticked = any _, routine in home.setup.routines { routine.is_coming }
+  (@readiness is :ready) == (has_all and is_ticked)
+    and (@readiness is :not_ready) == not has_all
+    and @missing.is_empty() == has_all
+    and (every id, thing in home.setup.things {
+      if needs(home.setup, id) and not can_reach(home, id) { @missing.has(thing.name) }
+    })
+}
+
 pub fn Standing.new(home: Household) -> Standing {
+  claim result.is_true_of(home)
+
   Standing {
     readiness: readiness.of(home),
     missing: readiness.missing(home).map(id => home.thing_name(id)),

@@ -50,6 +50,10 @@ pub fn record(edit home: Household, moves: [Move]) {
   claim identical(home.setup, old home.setup)
   claim if succeeds and holds_together(old home) { holds_together(home) }
   claim if succeeds and moves.last() is some(move) { home.locations.get(move.thing_id) == move.to }
+  claim if succeeds and moves.all_distinct(move => move.thing_id) {
+    every move in moves { home.locations.get(move.thing_id) == move.to }
+  }
+
   claim every id: Text {
     if (every move in moves { move.thing_id != id }) {
       home.locations.get(id) == (old home).locations.get(id)
@@ -108,6 +112,10 @@ fn relocate(edit home: Household, move: Move) {
 pub fn carry_out(edit home: Household, step: Step) {
   claim identical(home.setup, old home.setup)
   claim if succeeds and holds_together(old home) { holds_together(home) }
+
+  claim if succeeds and step.moves().all_distinct(move => move.thing_id) {
+    every move in step.moves() { home.locations.get(move.thing_id) == move.to }
+  }
 
   // Whatever the step says, each needed thing that she could reach is still just where it was.
   claim every id: Text {

@@ -4,7 +4,7 @@ import server/private_rows { Private, Reader }
 import server/saved_state
 import server/store
 import ../share/entries { Name }
-import ./events { Entry, kept_entries }
+import ./events { Entry, Event, kept_entries }
 import ./household { Household, Locations, Setup }
 import ./soundness { holds_together }
 
@@ -40,6 +40,12 @@ pub fn State.belongs(self, user_id: Str, home_id: Str) -> Bool {
   user_id == home_id or @helpers.has((home_id, user_id))
 }
 
+// For claims: whether a home exists, and this is its parent or one of its helpers.
+pub spec fn State.admits(self, user_id: Text, home_id: Text) -> Bool {
+  @setups.row(home_id) is not none
+    and (user_id == home_id or @helpers.row((home_id, user_id)) is not none)
+}
+
 // The setup and the locations are saved apart, since helpers may change only the second.
 pub fn State.household(self, reader: Reader) -> Household {
   claim identical(result, @saved_home(reader.owner))
@@ -64,6 +70,13 @@ pub spec fn State.saved_home(self, home_id: Text) -> Household {
       Map()
     },
   }
+}
+
+// For claims: the event that a change has added to the history under this key, if it has.
+pub spec fn added_event(before: State, after: State, key: (Text, Text, Text)) -> Event? {
+  if before.history.row(key) is not none { return none }
+  row = try after.history.row(key)
+  row.read(private_rows.read_as(row.owner))?.event
 }
 
 pub spec fn State.is_valid(self) -> Bool {
@@ -197,8 +210,16 @@ pub State is saved_state.Stored {
 
     tx.guard_rule("a closed home keeps no helpers or invitations", emptied)
 
-    // No mutation ever trips the check in `invariants`. Each refuses first, in its own words.
+    // These never run, and are only proved.
     if not tx.skips_proof {
+      // Only a helper signs off, and with the true verdict on the home as it's saved.
+      proved require every key: (Text, Text, Text) {
+        if added_event(before, after, key) is some(:left(handover)) {
+          key.2 != key.0 and handover.standing.is_true_of(after.saved_home(key.0))
+        }
+      }
+
+      // No mutation ever trips the check in `invariants`. Each refuses first, in its own words.
       proved require if before.is_valid() { after.is_valid() }
     }
   }

@@ -4,6 +4,7 @@ import ./access
 import ./checklist { Checklist }
 import ./events { Standing }
 import ./household { Household }
+import ./planner
 import ./readiness
 import ./routines { ListedRoutine, Need }
 import ./state { State }
@@ -18,6 +19,10 @@ pub data Today {
 }
 
 export query summary(user: User, db: State, home_id: Text) -> Today {
+  claim succeeds == db.admits(user.id, home_id)
+  claim if succeeds { result.standing.is_true_of(db.saved_home(home_id)) }
+  claim if succeeds { result.list.shows(planner.plan(db.saved_home(home_id))) }
+
   home = access.viewer(db, user, home_id).household(db)
   Today {
     standing: Standing(home),

@@ -26,6 +26,9 @@ export mutation leave(
   seen: Seen<Standing>,
   note: Note,
 ) {
+  // The verdict that they read is the true one. `State.rules` says the same of what's saved.
+  claim if succeeds { seen.value.is_true_of((old db).saved_home(home_id)) }
+
   writer = access.writer(db, tx, home_id)
   if writer.is_parent() {
     fail calls.invalid("Only a helper can sign off from a visit.")
