@@ -63,10 +63,8 @@ export mutation mark_done(edit db: State, edit tx: Tx, home_id: Text, seen: Seen
     }
   }
 
-  claim if succeeds and seen.value.moves().all_distinct(move => move.thing_id) {
-    every move in seen.value.moves() {
-      db.saved_home(home_id).locations.get(move.thing_id) == move.to
-    }
+  claim if succeeds {
+    moves.are_recorded(was, db.saved_home(home_id), moves.moves_of(seen.value))
   }
 
   writer = access.writer(db, tx, home_id)

@@ -22,7 +22,13 @@ pub fn Move.named(self, home: Household) -> NamedMove {
 // all at once, so things can swap between two places that are both full.
 pub data Step { bring: Move, clear: List<Move> = [] }
 
-pub fn Step.moves(self) -> List<Move> { @clear + [@bring] }
+pub fn Step.moves(self) -> List<Move> {
+  claim result == moves_of(self)
+
+  @clear + [@bring]
+}
+
+pub spec fn moves_of(step: Step) -> [Move] { step.clear + [step.bring] }
 
 // The longest step clears four small things for a large one.
 const max_moves = 5
@@ -44,26 +50,47 @@ pub spec fn gain_by(setup: Setup, move: Move, place_id: Text) -> Int {
   (if move.to == place_id { size } else { 0 }) - (if move.from == place_id { size } else { 0 })
 }
 
+// Whether these are a few moves of different things, each from where it's recorded.
+pub spec fn are_current(home: Household, moves: [Move]) -> Bool {
+  moves.size <= 5
+    and moves.all_distinct(move => move.thing_id)
+    and (every move in moves { is_current(home, move) })
+}
+
+pub spec fn would_fit(home: Household, moves: [Move]) -> Bool {
+  every place_id, place in home.setup.places {
+    load(home.setup.things, home.locations, place_id) + gain(home.setup, moves, place_id)
+      <= place.capacity
+  }
+}
+
+// Whether these moves, and no others, turn one home into the other.
+pub spec fn are_recorded(was: Household, now: Household, moves: [Move]) -> Bool {
+  (if moves.all_distinct(move => move.thing_id) {
+    every move in moves { now.locations.get(move.thing_id) == move.to }
+  })
+    and (every id: Text {
+      if (every move in moves { move.thing_id != id }) {
+        now.locations.get(id) == was.locations.get(id)
+      }
+    })
+    and (every place_id: Text {
+      load(now.setup.things, now.locations, place_id)
+        == load(was.setup.things, was.locations, place_id) + gain(was.setup, moves, place_id)
+    })
+}
+
 // Records what someone says that they've done. A needed thing may go out of reach this way, since a
 // record that hid that would show the home as ready when it isn't.
 pub fn record(edit home: Household, moves: [Move]) {
+  claim if are_current(old home, moves) and would_fit(old home, moves) { succeeds }
   claim identical(home.setup, old home.setup)
   claim if succeeds and holds_together(old home) { holds_together(home) }
   claim if succeeds and moves.last() is some(move) { home.locations.get(move.thing_id) == move.to }
-  claim if succeeds and moves.all_distinct(move => move.thing_id) {
-    every move in moves { home.locations.get(move.thing_id) == move.to }
-  }
-
+  claim if succeeds { are_recorded(old home, home, moves) }
   claim every id: Text {
     if (every move in moves { move.thing_id != id }) {
       home.locations.get(id) == (old home).locations.get(id)
-    }
-  }
-
-  claim if succeeds {
-    every place_id: Text {
-      load(home.setup.things, home.locations, place_id)
-        == load(home.setup.things, old home.locations, place_id) + gain(home.setup, moves, place_id)
     }
   }
 
@@ -72,6 +99,12 @@ pub fn record(edit home: Household, moves: [Move]) {
   }
 
   for done, move in moves {
+    invariant every id: Text {
+      if (every made in moves[..done] { made.thing_id != id }) {
+        home.locations.get(id) == (old home).locations.get(id)
+      }
+    }
+
     invariant if all_mentioned_exists(old home) { all_mentioned_exists(home) }
     invariant every place_id: Text {
       load(home.setup.things, home.locations, place_id)
@@ -113,8 +146,15 @@ pub fn carry_out(edit home: Household, step: Step) {
   claim identical(home.setup, old home.setup)
   claim if succeeds and holds_together(old home) { holds_together(home) }
 
-  claim if succeeds and step.moves().all_distinct(move => move.thing_id) {
-    every move in step.moves() { home.locations.get(move.thing_id) == move.to }
+  claim if succeeds { are_recorded(old home, home, moves_of(step)) }
+
+  // A step that's up to date, fits and takes away nothing that she needs is accepted.
+  claim if are_current(old home, moves_of(step))
+      and would_fit(old home, moves_of(step))
+      and (every move in moves_of(step) {
+        not (needs(home.setup, move.thing_id) and can_reach(old home, move.thing_id))
+      }) {
+    succeeds
   }
 
   // Whatever the step says, each needed thing that she could reach is still just where it was.

@@ -18,23 +18,42 @@ spec fn clears_nothing_needed(home: Household, step: Step) -> Bool {
   every move in step.clear { not needs(home.setup, move.thing_id) }
 }
 
-spec fn Plan.mentions(self, id: Text) -> Bool {
-  @lost.has(id) or @no_room.has(id) or (any step in @steps { step.bring.thing_id == id })
+spec fn Plan.times_listed(self, id: Text) -> Int {
+  @lost.count_of(id) + @no_room.count_of(id) + @steps.count(step => step.bring.thing_id == id)
+}
+
+spec fn Plan.knows_whats_lost(self, home: Household) -> Bool {
+  (every id in @lost { not home.locations.has(id) })
+    and (every id in @no_room { home.locations.has(id) })
 }
 
 pub fn plan(home: Household) -> Plan {
   claim every step in result.steps { is_helpful(home, step) and clears_nothing_needed(home, step) }
   claim every id: Text {
-    if needs(home.setup, id) and not can_reach(home, id) { result.mentions(id) }
+    result.times_listed(id) == Int(needs(home.setup, id) and not can_reach(home, id))
   }
+
+  claim result.knows_whats_lost(home)
 
   // Placing the largest things first wastes no room, since each size divides the next.
   largest_first = readiness.missing(home).sorted_by(id => -Int(home.spaces_of(id)))
+  prove every id: Text {
+    largest_first.count_of(id) == Int(needs(home.setup, id) and not can_reach(home, id))
+  } by {
+    counted_once(largest_first, id)
+  }
+
   tightest = plan_in_order(home, largest_first)
   if not tightest.no_room.any(id => is_essential(home.setup, id)) { return tightest }
 
   // Something has to go without, and it shouldn't be her medicine.
-  plan_in_order(home, largest_first.sorted_by(id => not is_essential(home.setup, id)))
+  spec unsorted = largest_first
+  essentials_first = largest_first.sorted_by(id => not is_essential(home.setup, id))
+  prove every id: Text { essentials_first.count_of(id) == unsorted.count_of(id) } by {
+    permutation_count_of(essentials_first, unsorted, id)
+  }
+
+  plan_in_order(home, essentials_first)
 }
 
 fn is_essential(setup: Setup, id: Str) -> Bool { setup.things.get(id)?.is_essential else false }
@@ -45,14 +64,17 @@ type FreeSpaces = Map<PlaceId, Int>
 fn plan_in_order(home: Household, missing: [ThingId]) -> Plan {
   proved require every id in missing { needs(home.setup, id) and not can_reach(home, id) }
   claim every step in result.steps { is_helpful(home, step) and clears_nothing_needed(home, step) }
-  claim every id in missing { result.mentions(id) }
+  claim every id: Text { result.times_listed(id) == missing.count_of(id) }
+  claim result.knows_whats_lost(home)
 
   // Only spare things are ever cleared away.
   needed = readiness.needed(home.setup)
   var spares = home.locations.keys().filter(id => not needed.has(id))
   var free = Map.of(home.setup.places.keys(), id => (copy id, home.spaces_free(id)))
   var found = Plan {}
-  for id in missing {
+  for done, id in missing {
+    invariant every other: Text { found.times_listed(other) == missing[..done].count_of(other) }
+
     if not home.locations.has(id) {
       found.lost.push(id)
     } else if best_step(home, free, spares, id) is some(step) {
@@ -163,4 +185,11 @@ fn storage_for(home: Household, free: FreeSpaces, id: ThingId, bring: Move) -> P
   places(home.setup, is_reachable: false)
     .filter(place_id => (free.get(place_id) else 0) >= home.spaces_of(id))
     .min_by(place_id => (distance(home.setup, bring.to else "", place_id), bring.from != place_id))
+}
+
+proof fn counted_once(ids: [Text], id: Text) {
+  require ids.all_distinct(it => it)
+  claim ids.count_of(id) == Int(ids.has(id))
+
+  if ids.size > 0 { counted_once(ids[..ids.size - 1], id) }
 }

@@ -58,6 +58,8 @@ pub fn missing(home: Household) -> List<ThingId> {
     result.has(id) == (needs(home.setup, id) and not can_reach(home, id))
   }
 
+  claim result.all_distinct(id => id)
+
   var ids = List<ThingId>()
   for id in needed(home.setup) {
     if not is_within_reach(home, id) { ids.push(id) }
