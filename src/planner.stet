@@ -1,39 +1,26 @@
 // Works out a departing helper's list: what to bring down, where to put it, and what to clear
 // first.
+part planner/following
+part planner/promises
+part planner/proofs
+
 import ./household { Household, PlaceId, Setup, ThingId }
-import ./moves { Move, Step }
+import ./moves { Move, Step, are_current, gain, gain_by, moves_of }
 import ./readiness { can_reach, needs }
+import ./soundness { holds_together, load, size_of }
 
 // Each thing that she needs and can't reach is in one of these lists.
 pub data Plan { steps: List<Step> = [], lost: List<ThingId> = [], no_room: List<ThingId> = [] }
 
-spec fn is_helpful(home: Household, step: Step) -> Bool {
-  needs(home.setup, step.bring.thing_id)
-    and not can_reach(home, step.bring.thing_id)
-    and step.bring.to is some(place_id)
-    and home.setup.places.get(place_id)?.is_reachable == true
-}
-
-spec fn clears_nothing_needed(home: Household, step: Step) -> Bool {
-  every move in step.clear { not needs(home.setup, move.thing_id) }
-}
-
-spec fn Plan.times_listed(self, id: Text) -> Int {
-  @lost.count_of(id) + @no_room.count_of(id) + @steps.count(step => step.bring.thing_id == id)
-}
-
-spec fn Plan.knows_whats_lost(self, home: Household) -> Bool {
-  (every id in @lost { not home.locations.has(id) })
-    and (every id in @no_room { home.locations.has(id) })
-}
-
 pub fn plan(home: Household) -> Plan {
   claim every step in result.steps { is_helpful(home, step) and clears_nothing_needed(home, step) }
+  claim every step in result.steps { clears_the_way(home, step.bring, step.clear) }
   claim every id: Text {
     result.times_listed(id) == Int(needs(home.setup, id) and not can_reach(home, id))
   }
 
   claim result.knows_whats_lost(home)
+  claim if holds_together(home) { can_be_followed(home, result.steps) }
 
   // Placing the largest things first wastes no room, since each size divides the next.
   largest_first = readiness.missing(home).sorted_by(id => -Int(home.spaces_of(id)))
@@ -63,22 +50,32 @@ type FreeSpaces = Map<PlaceId, Int>
 
 fn plan_in_order(home: Household, missing: [ThingId]) -> Plan {
   proved require every id in missing { needs(home.setup, id) and not can_reach(home, id) }
+  proved require missing.all_distinct(id => id)
   claim every step in result.steps { is_helpful(home, step) and clears_nothing_needed(home, step) }
+  claim every step in result.steps { clears_the_way(home, step.bring, step.clear) }
   claim every id: Text { result.times_listed(id) == missing.count_of(id) }
   claim result.knows_whats_lost(home)
+  claim if holds_together(home) { can_be_followed(home, result.steps) }
 
   // Only spare things are ever cleared away.
   needed = readiness.needed(home.setup)
   var spares = home.locations.keys().filter(id => not needed.has(id))
-  var free = Map.of(home.setup.places.keys(), id => (copy id, home.spaces_free(id)))
+  var free = free_spaces(home)
   var found = Plan {}
   for done, id in missing {
     invariant every other: Text { found.times_listed(other) == missing[..done].count_of(other) }
+    invariant every spare in spares {
+      not needs(home.setup, spare) and not touches(found.steps, spare)
+    }
+
+    invariant every later in missing[done..] { not touches(found.steps, later) }
+    invariant if holds_together(home) { is_on_track(home, free, found.steps) }
 
     if not home.locations.has(id) {
       found.lost.push(id)
     } else if best_step(home, free, spares, id) is some(step) {
-      for move in step.moves() { account_for(edit free, home, move) }
+      proof stays_on_track(home, free, spares, found.steps, step)
+      account_for_all(edit free, home, step.moves())
       spares.retain(spare => not step.clear.any(move => move.thing_id == spare))
       found.steps.push(step)
     } else {
@@ -89,7 +86,36 @@ fn plan_in_order(home: Household, missing: [ThingId]) -> Plan {
   found
 }
 
+fn free_spaces(home: Household) -> FreeSpaces {
+  claim if holds_together(home) {
+    every place_id: Text { room(result, place_id) == room_after(home, [], place_id) }
+  }
+
+  free = Map.of(home.setup.places.keys(), id => (copy id, home.spaces_free(id)))
+  prove every place_id: Text { free.has(place_id) == home.setup.places.has(place_id) }
+  prove every place_id, spaces in free { spaces == room_after(home, [], place_id) }
+  prove every place_id: Text {
+    if holds_together(home) and not home.setup.places.has(place_id) {
+      load(home.setup.things, home.locations, place_id) == 0
+    }
+  }
+
+  free
+}
+
+fn account_for_all(edit free: FreeSpaces, home: Household, made: [Move]) {
+  claim every place_id: Text {
+    room(free, place_id) == room(old free, place_id) - gain(home.setup, made, place_id)
+  }
+
+  for move in made { account_for(edit free, home, move) }
+}
+
 fn account_for(edit free: FreeSpaces, home: Household, move: Move) {
+  claim every place_id: Text {
+    room(free, place_id) == room(old free, place_id) - gain_by(home.setup, move, place_id)
+  }
+
   spaces = home.spaces_of(move.thing_id)
   if move.from is some(place_id) { free.get_or_insert(place_id, 0) += spaces }
   if move.to is some(place_id) { free.get_or_insert(place_id, 0) -= spaces }
@@ -102,6 +128,12 @@ fn best_step(home: Household, free: FreeSpaces, spares: [ThingId], id: ThingId) 
       and step.bring.to is some(place_id)
       and home.setup.places.get(place_id)?.is_reachable == true
       and (every move in step.clear { spares.has(move.thing_id) })
+      and step.bring.from == home.locations.get(id)
+      and clears_the_way(home, step.bring, step.clear)
+  }
+
+  claim if result is some(step) and holds_together(home) and has_no_shortfall(free) {
+    is_workable(home, free, step.bring, step.clear)
   }
 
   from = home.locations.get(id)
@@ -124,7 +156,9 @@ fn spot_for(setup: Setup, id: ThingId) -> PlaceId? {
 }
 
 fn places(setup: Setup, is_reachable: Bool) -> List<PlaceId> {
-  claim every id in result { setup.places.get(id)?.is_reachable == is_reachable }
+  claim every id: Text {
+    result.has(id) == (setup.places.get(id)?.is_reachable == is_reachable)
+  }
 
   setup.places.keys().filter(id => setup.places.get(id)?.is_reachable == is_reachable)
 }
@@ -143,8 +177,14 @@ fn make_room(
   spares: [ThingId],
   bring: Move,
 ) -> List<Move>? {
-  claim if result is some(moves) {
-    every move in moves { spares.has(move.thing_id) }
+  proved require bring.to is some(place_id)
+    and home.setup.places.get(place_id)?.is_reachable == true
+  claim if result is some(clear) {
+    clears_the_way(home, bring, clear) and (every move in clear { spares.has(move.thing_id) })
+  }
+
+  claim if result is some(clear) and holds_together(home) and has_no_shortfall(old free) {
+    is_workable(home, old free, bring, clear)
   }
 
   target = try bring.to
@@ -152,7 +192,26 @@ fn make_room(
   var in_the_way = spares.filter(id => home.locations.get(id) == target)
   var clear = List<Move>()
   while (free.get(target) else 0) < 0 {
-    invariant every id in in_the_way { spares.has(id) }
+    invariant every id in in_the_way { spares.has(id) and home.locations.get(id) == target }
+    invariant every move in clear {
+      spares.has(move.thing_id)
+        and home.locations.get(move.thing_id) == target
+        and not in_the_way.has(move.thing_id)
+    }
+
+    invariant clears_the_way(home, bring, clear) and clear.all_distinct(move => move.thing_id)
+    invariant every place_id: Text {
+      room(free, place_id)
+        == room(old free, place_id)
+          - gain_by(home.setup, bring, place_id)
+          - gain(home.setup, clear, place_id)
+    }
+
+    invariant if holds_together(home) and has_no_shortfall(old free) {
+      clear.size <= 4
+        and room(free, target) >= clear.size - 4
+        and (every place_id: Text { place_id == target or room(free, place_id) >= 0 })
+    }
 
     id = try next_to_clear(home, free, in_the_way, target)
     move = Move { thing_id: id, from: target, to: try storage_for(home, free, id, bring) }
@@ -182,14 +241,11 @@ fn next_to_clear(home: Household, free: FreeSpaces, spares: [ThingId], target: S
 
 // A spare stays in its room if it can. A straight swap comes next, since that saves a trip.
 fn storage_for(home: Household, free: FreeSpaces, id: ThingId, bring: Move) -> PlaceId? {
+  claim if result is some(place_id) {
+    is_storage(home.setup, place_id) and room(free, place_id) >= size_of(home.setup.things, id)
+  }
+
   places(home.setup, is_reachable: false)
     .filter(place_id => (free.get(place_id) else 0) >= home.spaces_of(id))
     .min_by(place_id => (distance(home.setup, bring.to else "", place_id), bring.from != place_id))
-}
-
-proof fn counted_once(ids: [Text], id: Text) {
-  require ids.all_distinct(it => it)
-  claim ids.count_of(id) == Int(ids.has(id))
-
-  if ids.size > 0 { counted_once(ids[..ids.size - 1], id) }
 }
