@@ -21,6 +21,9 @@ pub fn plan(home: Household) -> Plan {
 
   claim result.knows_whats_lost(home)
   claim if holds_together(home) { can_be_followed(home, result.steps) }
+  claim if holds_together(home) {
+    every id in result.no_room { is_crowded_out(home, result.steps, id) }
+  }
 
   // Placing the largest things first wastes no room, since each size divides the next.
   largest_first = readiness.missing(home).sorted_by(id => -Int(home.spaces_of(id)))
@@ -40,6 +43,7 @@ pub fn plan(home: Household) -> Plan {
     permutation_count_of(essentials_first, unsorted, id)
   }
 
+  prove has_essentials_first(home.setup, essentials_first)
   plan_in_order(home, essentials_first)
 }
 
@@ -56,12 +60,15 @@ fn plan_in_order(home: Household, missing: [ThingId]) -> Plan {
   claim every id: Text { result.times_listed(id) == missing.count_of(id) }
   claim result.knows_whats_lost(home)
   claim if holds_together(home) { can_be_followed(home, result.steps) }
+  claim if holds_together(home) { explains_no_room(home, missing, result) }
 
   // Only spare things are ever cleared away.
   needed = readiness.needed(home.setup)
-  var spares = home.locations.keys().filter(id => not needed.has(id))
+  var spares =
+    home.locations.keys().filter(id => readiness.is_within_reach(home, id) and not needed.has(id))
   var free = free_spaces(home)
   var found = Plan {}
+  proof starts_adding_up(home, free, spares)
   for done, id in missing {
     invariant every other: Text { found.times_listed(other) == missing[..done].count_of(other) }
     invariant every spare in spares {
@@ -70,15 +77,33 @@ fn plan_in_order(home: Household, missing: [ThingId]) -> Plan {
 
     invariant every later in missing[done..] { not touches(found.steps, later) }
     invariant if holds_together(home) { is_on_track(home, free, found.steps) }
+    invariant spares.all_distinct(spare => spare)
+    invariant every step in found.steps { missing[..done].has(step.bring.thing_id) }
+    invariant if holds_together(home) { adds_up(home, free, spares, found.steps) }
+    invariant if holds_together(home) { explains_no_room(home, missing, found) }
 
     if not home.locations.has(id) {
       found.lost.push(id)
     } else if best_step(home, free, spares, id) is some(step) {
       proof stays_on_track(home, free, spares, found.steps, step)
+      proof stays_crowded_out(home, found.steps, step)
+      spec was_free = free
+      spec were_spare = spares
       account_for_all(edit free, home, step.moves())
       spares.retain(spare => not step.clear.any(move => move.thing_id == spare))
+      prove if holds_together(home) { adds_up(home, free, spares, found.steps + [step]) } by {
+        still_adds_up(home, was_free, were_spare, found.steps, step, free, spares)
+      }
+
       found.steps.push(step)
     } else {
+      prove if holds_together(home)
+          and (has_essentials_first(home.setup, missing) or not always_needs(home.setup, id)) {
+        is_crowded_out(home, found.steps, id)
+      } by {
+        crowded_out_now(home, free, spares, found.steps, id)
+      }
+
       found.no_room.push(id)
     }
   }
@@ -123,6 +148,7 @@ fn account_for(edit free: FreeSpaces, home: Household, move: Move) {
 
 // Tries the reachable places, nearest first. Of two that are as near, it prefers one with room.
 fn best_step(home: Household, free: FreeSpaces, spares: [ThingId], id: ThingId) -> Step? {
+  proved require spares.all_distinct(spare => spare)
   claim if result is some(step) {
     step.bring.thing_id == id
       and step.bring.to is some(place_id)
@@ -134,6 +160,12 @@ fn best_step(home: Household, free: FreeSpaces, spares: [ThingId], id: ThingId) 
 
   claim if result is some(step) and holds_together(home) and has_no_shortfall(free) {
     is_workable(home, free, step.bring, step.clear)
+  }
+
+  claim if result is none {
+    every place_id: Text {
+      if is_reachable_place(home.setup, place_id) { is_too_tight(home, free, spares, id, place_id) }
+    }
   }
 
   from = home.locations.get(id)
@@ -179,12 +211,17 @@ fn make_room(
 ) -> List<Move>? {
   proved require bring.to is some(place_id)
     and home.setup.places.get(place_id)?.is_reachable == true
+  proved require spares.all_distinct(spare => spare)
   claim if result is some(clear) {
     clears_the_way(home, bring, clear) and (every move in clear { spares.has(move.thing_id) })
   }
 
   claim if result is some(clear) and holds_together(home) and has_no_shortfall(old free) {
     is_workable(home, old free, bring, clear)
+  }
+
+  claim if result is none and bring.to is some(place_id) {
+    is_too_tight(home, old free, spares, bring.thing_id, place_id)
   }
 
   target = try bring.to
@@ -213,7 +250,19 @@ fn make_room(
         and (every place_id: Text { place_id == target or room(free, place_id) >= 0 })
     }
 
+    invariant in_the_way.all_distinct(id => id)
+    invariant room(free, target)
+      >= room(old free, target) - size_of(home.setup.things, bring.thing_id)
+    invariant room(free, target) + total(home, in_the_way)
+      >= room(old free, target)
+        + total_in(home, spares, target)
+        - size_of(home.setup.things, bring.thing_id)
+    invariant if can_store(home.setup, old free, total(home, spares)) {
+      can_store(home.setup, free, total(home, in_the_way))
+    }
+
     id = try next_to_clear(home, free, in_the_way, target)
+    proof sum_without_one(in_the_way, id, other => size_of(home.setup.things, other))
     move = Move { thing_id: id, from: target, to: try storage_for(home, free, id, bring) }
     account_for(edit free, home, move)
     in_the_way.retain(other => other != id)
@@ -226,7 +275,17 @@ fn make_room(
 // Of the spares that have somewhere to go, picks the smallest that makes enough room by itself, or
 // else the largest.
 fn next_to_clear(home: Household, free: FreeSpaces, spares: [ThingId], target: Str) -> ThingId? {
-  claim if result is some(id) { spares.has(id) }
+  claim if result is some(id) {
+    spares.has(id) and can_store(home.setup, free, size_of(home.setup.things, id))
+  }
+
+  claim if result is none {
+    every id in spares {
+      not can_store(home.setup, free, size_of(home.setup.things, id))
+    }
+  }
+
+  claim if result is none and can_store(home.setup, free, total(home, spares)) { spares.is_empty() }
 
   shortfall = -(free.get(target) else 0)
   most_storage = try places(home.setup, is_reachable: false).map(id => free.get(id) else 0).max()
@@ -241,6 +300,7 @@ fn next_to_clear(home: Household, free: FreeSpaces, spares: [ThingId], target: S
 
 // A spare stays in its room if it can. A straight swap comes next, since that saves a trip.
 fn storage_for(home: Household, free: FreeSpaces, id: ThingId, bring: Move) -> PlaceId? {
+  claim (result is not none) == can_store(home.setup, free, size_of(home.setup.things, id))
   claim if result is some(place_id) {
     is_storage(home.setup, place_id) and room(free, place_id) >= size_of(home.setup.things, id)
   }

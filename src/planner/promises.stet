@@ -59,3 +59,58 @@ spec fn can_follow(home: Household, earlier: [Step], step: Step) -> Bool {
 spec fn can_be_followed(home: Household, steps: [Step]) -> Bool {
   every at, step in steps { can_follow(home, steps[..at], step) }
 }
+
+spec fn always_needs(setup: Setup, id: Text) -> Bool { setup.things.get(id)?.is_essential == true }
+
+// The spaces that the things she doesn't need take up in a place.
+spec fn spare_load(home: Household, place_id: Text) -> Int {
+  home.locations.entry_list().sum(it => {
+    if it.value == place_id and not needs(home.setup, it.key) {
+      size_of(home.setup.things, it.key)
+    } else {
+      0
+    }
+  })
+}
+
+// The spaces that they take up in all the places that she can reach.
+spec fn spare_load_in_reach(home: Household) -> Int {
+  home.locations.entry_list().sum(it => {
+    if can_reach(home, it.key) and not needs(home.setup, it.key) {
+      size_of(home.setup.things, it.key)
+    } else {
+      0
+    }
+  })
+}
+
+spec fn has_ample_storage(home: Household) -> Bool {
+  any place_id: Text {
+    is_storage(home.setup, place_id) and room_after(home, [], place_id) >= spare_load_in_reach(home)
+  }
+}
+
+// The spaces that the steps give out in a place, to essential things alone or to any.
+spec fn brought(home: Household, steps: [Step], place_id: Text, only_essentials: Bool) -> Int {
+  steps.sum(step => {
+    id = step.bring.thing_id
+    counts = step.bring.to == place_id and (always_needs(home.setup, id) or not only_essentials)
+    if counts { size_of(home.setup.things, id) } else { 0 }
+  })
+}
+
+// Whether no place that she can reach has room for a thing, beside what the list brings there.
+// Given ample storage, spares are no excuse. For an essential thing, only other essentials are.
+spec fn is_crowded_out(home: Household, steps: [Step], id: Text) -> Bool {
+  opaque
+
+  every place_id, place in home.setup.places {
+    if place.is_reachable {
+      clearable = if has_ample_storage(home) { spare_load(home, place_id) } else { 0 }
+      room_after(home, [], place_id)
+          + clearable
+          - brought(home, steps, place_id, always_needs(home.setup, id))
+        < size_of(home.setup.things, id)
+    }
+  }
+}

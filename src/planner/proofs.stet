@@ -64,3 +64,227 @@ proof fn counted_once(ids: [Text], id: Text) {
 
   if ids.size > 0 { counted_once(ids[..ids.size - 1], id) }
 }
+
+// ## No room
+
+spec fn total(home: Household, ids: [ThingId]) -> Int {
+  ids.sum(id => size_of(home.setup.things, id))
+}
+
+spec fn size_in(home: Household, id: ThingId, place_id: Text) -> Int {
+  if home.locations.get(id) == place_id { size_of(home.setup.things, id) } else { 0 }
+}
+
+spec fn total_in(home: Household, ids: [ThingId], place_id: Text) -> Int {
+  ids.sum(id => size_in(home, id, place_id))
+}
+
+spec fn can_store(setup: Setup, free: FreeSpaces, spaces: Int) -> Bool {
+  any place_id: Text {
+    is_storage(setup, place_id) and room(free, place_id) >= spaces
+  }
+}
+
+// Whether a place is too small for a thing, even without its spares if they can all be stored.
+spec fn is_too_tight(
+  home: Household,
+  free: FreeSpaces,
+  spares: [ThingId],
+  id: ThingId,
+  place_id: Text,
+) -> Bool {
+  clearable = if can_store(home.setup, free, total(home, spares)) {
+    total_in(home, spares, place_id)
+  } else {
+    0
+  }
+
+  room(free, place_id) + clearable < size_of(home.setup.things, id)
+}
+
+spec fn is_reachable_place(setup: Setup, place_id: Text) -> Bool {
+  setup.places.get(place_id)?.is_reachable == true
+}
+
+// Whether the free room and the spares that are left add up to what the steps haven't given out.
+spec fn adds_up(home: Household, free: FreeSpaces, spares: [ThingId], steps: [Step]) -> Bool {
+  opaque
+
+  (every place_id: Text {
+    if is_reachable_place(home.setup, place_id) {
+      total_in(home, spares, place_id) <= spare_load(home, place_id)
+        and room(free, place_id) + total_in(home, spares, place_id)
+          == room_after(home, [], place_id)
+            + spare_load(home, place_id)
+            - brought(home, steps, place_id, false)
+    }
+  }) and (if has_ample_storage(home) { can_store(home.setup, free, total(home, spares)) })
+}
+
+spec fn has_essentials_first(setup: Setup, ids: [ThingId]) -> Bool {
+  every at, id in ids {
+    if always_needs(setup, id) {
+      every earlier in ids[..at] { always_needs(setup, earlier) }
+    }
+  }
+}
+
+spec fn explains_no_room(home: Household, order: [ThingId], found: Plan) -> Bool {
+  every id in found.no_room {
+    if has_essentials_first(home.setup, order) or not always_needs(home.setup, id) {
+      is_crowded_out(home, found.steps, id)
+    }
+  }
+}
+
+proof fn starts_adding_up(home: Household, free: FreeSpaces, spares: [ThingId]) {
+  require identical(
+    spares,
+    home.locations.keys().filter(id => can_reach(home, id) and not needs(home.setup, id)),
+  )
+  claim if is_on_track(home, free, []) { adds_up(home, free, spares, []) }
+
+  prove total(home, spares) == spare_load_in_reach(home)
+  prove every place_id: Text {
+    if is_reachable_place(home.setup, place_id) {
+      total_in(home, spares, place_id) == spare_load(home, place_id)
+    }
+  }
+}
+
+proof fn sum_of_cleared(ids: [ThingId], clear: [Move], f: fn(ThingId) -> Int) {
+  require ids.all_distinct(id => id) and clear.all_distinct(move => move.thing_id)
+  require every move in clear { ids.has(move.thing_id) }
+  claim ids.sum(id => if clear.any(move => move.thing_id == id) { 0 } else { f(id) })
+    == ids.sum(f) - clear.sum(move => f(move.thing_id))
+
+  last = clear.last() else return
+  earlier = clear[..clear.size - 1]
+  sum_of_cleared(ids, earlier, f)
+  at = ids.find(last.thing_id) else return
+  sum_differs_at(
+    ids,
+    at,
+    id => if clear.any(move => move.thing_id == id) { 0 } else { f(id) },
+    id => if earlier.any(move => move.thing_id == id) { 0 } else { f(id) },
+  )
+}
+
+proof fn sum_without_one(ids: [ThingId], gone: ThingId, f: fn(ThingId) -> Int) {
+  require ids.all_distinct(id => id) and ids.has(gone)
+  claim ids.filter(id => id != gone).sum(f) == ids.sum(f) - f(gone)
+
+  at = ids.find(gone) else return
+  sum_differs_at(ids, at, id => if id != gone { f(id) } else { 0 }, f)
+}
+
+proof fn clearing_lightens(
+  home: Household,
+  spares: [ThingId],
+  step: Step,
+  left: [ThingId],
+  place_id: Text,
+) {
+  require spares.all_distinct(id => id) and step.clear.all_distinct(move => move.thing_id)
+  require every move in step.clear {
+    spares.has(move.thing_id)
+      and home.locations.get(move.thing_id) == move.from
+      and move.to != place_id
+  }
+
+  require identical(
+    left,
+    spares.filter(spare => not step.clear.any(move => move.thing_id == spare)),
+  )
+  claim total_in(home, left, place_id)
+    == total_in(home, spares, place_id) + gain(home.setup, step.clear, place_id)
+
+  sum_of_cleared(spares, step.clear, id => size_in(home, id, place_id))
+  sum_scaled(
+    step.clear,
+    -1,
+    move => size_in(home, move.thing_id, place_id),
+    move => gain_by(home.setup, move, place_id),
+  )
+}
+
+proof fn still_adds_up(
+  home: Household,
+  free: FreeSpaces,
+  spares: [ThingId],
+  steps: [Step],
+  step: Step,
+  now_free: FreeSpaces,
+  left: [ThingId],
+) {
+  require adds_up(home, free, spares, steps) and spares.all_distinct(id => id)
+  require is_helpful(home, step)
+    and clears_the_way(home, step.bring, step.clear)
+    and step.bring.from == home.locations.get(step.bring.thing_id)
+  require is_workable(home, free, step.bring, step.clear)
+  require every move in step.clear { spares.has(move.thing_id) }
+  require identical(
+    left,
+    spares.filter(spare => not step.clear.any(move => move.thing_id == spare)),
+  )
+  require every place_id: Text {
+    room(now_free, place_id) == room(free, place_id) - gain(home.setup, moves_of(step), place_id)
+  }
+
+  claim adds_up(home, now_free, left, steps + [step])
+
+  sum_of_cleared(spares, step.clear, id => size_of(home.setup.things, id))
+  cleared = step.clear.sum(move => size_of(home.setup.things, move.thing_id))
+  prove total(home, left) == total(home, spares) - cleared
+  prove every place_id: Text { gain(home.setup, step.clear, place_id) <= cleared }
+  prove every place_id: Text {
+    if is_reachable_place(home.setup, place_id) {
+      total_in(home, left, place_id)
+        == total_in(home, spares, place_id) + gain(home.setup, step.clear, place_id)
+    }
+  } by {
+    clearing_lightens(home, spares, step, left, place_id)
+  }
+
+  prove every place_id: Text {
+    total_in(home, left, place_id) <= total_in(home, spares, place_id)
+  }
+
+  prove every place_id: Text {
+    if is_storage(home.setup, place_id) {
+      room(now_free, place_id) >= room(free, place_id) - cleared
+    }
+  }
+}
+
+proof fn crowded_out_now(
+  home: Household,
+  free: FreeSpaces,
+  spares: [ThingId],
+  steps: [Step],
+  id: ThingId,
+) {
+  require adds_up(home, free, spares, steps)
+  require every place_id: Text {
+    if is_reachable_place(home.setup, place_id) { is_too_tight(home, free, spares, id, place_id) }
+  }
+
+  require if always_needs(home.setup, id) {
+    every step in steps { always_needs(home.setup, step.bring.thing_id) }
+  }
+
+  claim is_crowded_out(home, steps, id)
+
+  prove every place_id: Text {
+    brought(home, steps, place_id, always_needs(home.setup, id))
+      == brought(home, steps, place_id, false)
+  }
+
+  prove every place_id: Text { total_in(home, spares, place_id) >= 0 }
+}
+
+proof fn stays_crowded_out(home: Household, steps: [Step], step: Step) {
+  claim every id: Text {
+    if is_crowded_out(home, steps, id) { is_crowded_out(home, steps + [step], id) }
+  }
+}
