@@ -118,6 +118,10 @@ pub fn Viewer.invited_addresses(self, db: State) -> List<Text> {
 
 // The homes that someone belongs to, starting with their own.
 pub fn homes_of(db: State, user: User) -> List<Viewer> {
+  claim if succeeds {
+    every found in result { db.admits(user.id, found.home_id()) }
+  }
+
   var ids = db.helpers.all_with_key(it => it.member, user.id).keys().map(((home_id, _)) => home_id)
   if db.setups.has(user.id) { ids.insert(0, user.id) }
   ids.map(home_id => viewer(db, user, home_id))
@@ -125,6 +129,10 @@ pub fn homes_of(db: State, user: User) -> List<Viewer> {
 
 // The ids of the homes that have invited someone's address.
 pub fn invitations_to(db: State, user: User) -> List<Text> {
+  claim every home_id in result {
+    db.invitations.row((home_id, db.address_of(user.id))) is not none
+  }
+
   invitations = db.invitations.all_with_key(it => it.member, db.address_of(user.id))
   invitations.keys().map(((home_id, _)) => home_id)
 }

@@ -25,7 +25,7 @@ export mutation join(
 
   account_mail.check_can_send()
   backend.sign_up_with_code(edit session, email, password, code, database, (draft, user) => {
-    draft.state.people.insert(user.id, Person { name, address: plain_address(email) })
+    draft.state.add_person(user.id, Person { name, address: plain_address(email) })
   })
 }
 

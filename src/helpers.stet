@@ -14,10 +14,9 @@ pub data Circle { helpers: List<Helper>, invited: List<Text> }
 
 export query list(user: User, db: State, home_id: Text) -> Circle {
   viewer = access.viewer(db, user, home_id)
-  helpers = db.helpers.all().under(home_id).map(row => {
-    (_, id) = row.key()
+  helpers = db.helpers.all().under(home_id).to_list().map((((_, id), since)) => {
     address = viewer.helpers_address(db, id)
-    Helper { id, name: db.name_of(id), address, since: row.value(), is_me: id == viewer.id }
+    Helper { id, name: db.name_of(id), address, since, is_me: id == viewer.id }
   })
 
   Circle { helpers, invited: viewer.invited_addresses(db) }

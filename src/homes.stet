@@ -21,6 +21,16 @@ export query one(user: User, db: State, home_id: Text) -> Home {
 }
 
 export query mine(user: User, db: State) -> MyHomes {
+  claim if succeeds {
+    every home in result.homes { db.admits(user.id, home.id) }
+  }
+
+  claim if succeeds {
+    every it in result.invitations {
+      db.invitations.row((it.home_id, db.person(user.id)?.address else "")) is not none
+    }
+  }
+
   MyHomes {
     homes: access.homes_of(db, user).map(viewer => shown(db, viewer)),
     invitations: access.invitations_to(db, user).map(home_id => {

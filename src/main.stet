@@ -13,14 +13,36 @@ import server/http
 import server/private_rows
 import server/saved_state
 import ./access
+import ./account
+import ./helpers
+import ./history
+import ./homes
+import ./privacy
 import ./routes
 import ./state { database }
+import ./visits
 
 // Only someone who belongs to a home can look inside its rows, apart from the store's own checks.
 claim never uses private_rows.read_as except [access.admit, state.State.invariants]
 
 // The id that's tested is always that of whoever is signed in.
 claim never uses access.admit except [access.viewer, access.writer, access.parent]
+
+// privacy.stet proves whom these queries show a name or an address to. The three mutations use the
+// parent's name for her helpers, her helpers' addresses for her, and the caller's own address.
+claim never uses state.State.person except [
+  account.my_name,
+  account.my_address,
+  helpers.list,
+  history.list,
+  homes.one,
+  homes.mine,
+  visits.last_departure,
+  access.parent,
+  helpers.invite,
+  helpers.answer,
+  state.State.rules,
+]
 
 fn main() {
   system.private_file_modes()  // so that this machine's other users can't read what it saves

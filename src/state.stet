@@ -21,7 +21,7 @@ pub type Roster = store.Table<(Text, Text), Moment, store.InMemory, ByMember>
 
 // A home's id is its parent's account id, and is the owner of each of its private rows.
 pub type State {
-  pub people: store.Table<Text, Person> = store.Table(),                 // by account
+  people: store.Table<Text, Person> = store.Table(),                     // by account
   pub helpers: Roster = store.Table(),                                   // by home and account
   pub invitations: Roster = store.Table(),                               // by home and address
   pub setups: store.Table<Text, Private<Setup>> = store.Table(),         // by home
@@ -32,9 +32,19 @@ pub type State {
   pub history: store.Table<(Text, Text, Text), Private<Entry>> = store.Table(),
 }
 
-pub fn State.name_of(self, user_id: Str) -> Text { @people.get(user_id)?.name else "" }
+// This is the only way to a name or an address, and main.stet lists who may use it.
+pub fn State.person(self, user_id: Str) -> Person? { @people.get(user_id) }
 
-pub fn State.address_of(self, user_id: Str) -> Text { @people.get(user_id)?.address else "" }
+pub fn State.add_person(edit self, user_id: Str, person: Person) { @people.insert(user_id, person) }
+
+// Only the proofs in privacy.stet call this, since `rules` refuses to save such a change.
+pub fn State.replace_person(edit self, user_id: Str, person: Person) {
+  @people.put(user_id, person)
+}
+
+pub fn State.name_of(self, user_id: Str) -> Text { @person(user_id)?.name else "" }
+
+pub fn State.address_of(self, user_id: Str) -> Text { @person(user_id)?.address else "" }
 
 pub fn State.belongs(self, user_id: Str, home_id: Str) -> Bool {
   user_id == home_id or @helpers.has((home_id, user_id))

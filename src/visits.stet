@@ -10,11 +10,11 @@ import ./state { State }
 pub data Departure { who: Text, at: Moment, handover: Handover }
 
 export query last_departure(user: User, db: State, home_id: Text) -> Departure? {
-  for line in history.lines(db, access.viewer(db, user, home_id)) {
-    if line.event is :left(handover) { return Departure { who: line.who, at: line.at, handover } }
-  }
-
-  none
+  viewer = access.viewer(db, user, home_id)
+  entries = history.entries(db, viewer)
+  ((_, _, author_id), entry) = try entries.first_where(((_, it)) => it.event is :left(_))
+  :left(handover) = entry.event else return none
+  Departure { who: db.name_of(author_id), at: entry.at, handover }
 }
 
 // A helper may have to go before the home is ready. But they never sign off on a verdict that has
