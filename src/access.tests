@@ -1,9 +1,9 @@
 import calls { Edit, Seen }
 import time
 import server/access_test { Customer }
-import server/scenarios { TestClient, anonymous }
+import server/scenarios { TestClient, anonymous, checkpoint }
 import server/two_worlds
-import ./account { joined }
+import ./account { joined, mailed_code, signed_in }
 import ./events { Standing }
 import ./helpers { address, new_helper, new_home }
 import ./homes
@@ -16,6 +16,7 @@ import ./things { Thing }
 import ./checklist
 import ./today
 import ./visits { NextVisit }
+import ./reset
 
 // This fails if someone can see or change a home that isn't theirs, or a helper can do what's only
 // for the parent. It finds each export by itself.
@@ -39,9 +40,13 @@ fn set_up_home(name: Str) -> Customer {
   expect signed_out.post("/_calls/sign_out", "").status() == 204
   home_id = parent.send(Server.homes.set_up())
   furnish(parent, home_id, name)
+
+  // An invitation only works once. The leaver is first, and has a new session, so that the test can
+  // have them try to answer the helper's.
+  _ = new_helper(parent, home_id, "left-{name}")
+  leaver = signed_in("left-{name}")
   helper = new_helper(parent, home_id, "helper-{name}")
-  leaver = new_helper(parent, home_id, "left-{name}")
-  leaver_id = copy parent.send(Server.helpers.list(home_id)).helpers[1].id
+  leaver_id = copy parent.send(Server.helpers.list(home_id)).helpers[0].id
   parent.send(Server.helpers.invite(home_id, address("invited-{name}")))
   parent.send(Server.helpers.invite(home_id, address("mistake-{name}")))
   parent.send(Server.helpers.withdraw(home_id, "mistake-{name}@example.com"))
@@ -96,6 +101,15 @@ fn furnish(parent: TestClient, home_id: Str, name: Str) {
 // Each of these plays a scene twice, changing only a secret, and fails if any route then sends an
 // outsider something different.
 
+// two_worlds can't make up a mailed code, so the outsiders try a real one, for a spare account.
+fn reset_passwords(outsiders: [TestClient]) {
+  (_, since) = (joined("spare"), checkpoint())
+  anonymous().send(Server.reset.send_link("spare@example.com"))
+  call = Server.reset.set_password(mailed_code("spare", since), "another-password")
+  statuses = outsiders.map(outsider => outsider.post_call(call).status())
+  expect statuses[0] == 200 and statuses.count(it => it == 200) == 1
+}
+
 test "a stranger, an invitee and a former helper can't tell what she has ticked" with scenarios {
   set_time_limit(5m)
   two_worlds.run(play, worlds => {
@@ -124,6 +138,8 @@ test "a stranger, an invitee and a former helper can't tell what she has ticked"
         expect outsider.send(call) fails e and e.kind is :not_found | :signed_out
       }
     }
+
+    reset_passwords(outsiders)
   })
 }
 
@@ -138,5 +154,34 @@ test "a helper can't tell whom she has invited" with scenarios {
       () => maya.post_call(Server.helpers.invite(home_id, address("ann"))),
       () => maya.post_call(Server.helpers.invite(home_id, address("amy"))),
     )
+
+    reset_passwords([sam])
+  })
+}
+
+test "a stranger can't tell that she has a home" with scenarios {
+  set_time_limit(5m)
+  two_worlds.run(play, worlds => {
+    (maya, mal) = (joined("Maya"), joined("Mal"))
+    outsiders = [copy mal, anonymous()]
+    made = worlds.secretly(
+      owner: maya,
+      outsiders: outsiders,
+      () => maya.post_call(Server.homes.set_up()),
+    )
+    home_id = made.body.replace(`"`, "")
+    unticked = Seen.of(Standing { readiness: :nothing_ticked, missing: [] })
+    for outsider in outsiders {
+      for call in [
+        Server.helpers.answer(home_id, true),
+        Server.helpers.step_down(home_id),
+        Server.helpers.withdraw(home_id, "mal@example.com"),
+        Server.visits.leave(home_id, unticked, ""),
+      ] {
+        expect outsider.send(call) fails e and e.kind is :not_found | :signed_out
+      }
+    }
+
+    reset_passwords(outsiders)
   })
 }

@@ -13,6 +13,12 @@ pub fn joined(name: Str) -> TestClient {
   as_user(name).with_login(post_join(name, mailed_code(name, since)))
 }
 
+// A second session for someone who has joined.
+pub fn signed_in(name: Str, password: Str = "a-password") -> TestClient {
+  as_user(name)
+    .with_login(anonymous().post_call(Server.account.sign_in("{name}@example.com", password)))
+}
+
 fn post_join(name: Str, code: Text?) -> Reply {
   anonymous().post_call(Server.account.join(name, "{name}@example.com", "a-password", code))
 }

@@ -55,6 +55,12 @@ export mutation withdraw(edit db: State, edit tx: Tx, home_id: Text, address: Te
 }
 
 export mutation answer(edit db: State, edit tx: Tx, home_id: Text, accepts: Bool) {
+  // Having been a helper before counts for nothing.
+  claim succeeds
+    == ((old db).invitations.row((home_id, (old db).address_of(old tx.user_id))) is not none)
+  claim if succeeds and accepts { db.helpers.row((home_id, old tx.user_id)) is not none }
+  claim if fails or not accepts { identical(db.helpers, old db.helpers) }
+
   address = db.address_of(tx.user_id)
   if not db.invitations.has((home_id, address)) {
     fail calls.not_found("That invitation has been withdrawn or already answered.")

@@ -65,8 +65,16 @@ test "a helper has no spare invitation to come back with once they're removed" w
     expect maya.send(Server.helpers.invite(home_id, address("sam"))) fails e
       and e.message == "They're already a helper."
     maya.send(Server.helpers.remove(home_id, maya.send(Server.helpers.list(home_id)).helpers[0].id))
-    expect sam.send(Server.helpers.answer(home_id, true)) fails e and e.kind is :not_found
+    maya.send(Server.helpers.invite(home_id, address("jo")))
+    for accepts in [true, false] {
+      expect sam.send(Server.helpers.answer(home_id, accepts)) fails e
+        and e.kind is :not_found
+        and e.message == "That invitation has been withdrawn or already answered."
+    }
+
     expect sam.send(Server.homes.one(home_id)) fails e and e.kind is :not_found
+    expect maya.send(Server.helpers.list(home_id))
+      == Circle { helpers: [], invited: ["jo@example.com"] }
   })
 }
 

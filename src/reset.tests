@@ -1,6 +1,6 @@
 import test_tabs { open_tab }
 import server/scenarios { anonymous, checkpoint }
-import ./account { joined, mailed_code, sign_in_by_form }
+import ./account { joined, mailed_code, sign_in_by_form, signed_in }
 import ./main { play }
 
 test "a mailed link replaces a forgotten password, and works once" with scenarios, test_tabs {
@@ -19,5 +19,21 @@ test "a mailed link replaces a forgotten password, and works once" with scenario
     expect tab.is_visible("Hello, ann")
     expect old_session.send(Server.account.my_name()) fails e and e.kind is :signed_out
     expect anonymous().send(Server.reset.set_password(code, "a-third-password")) fails _
+  })
+}
+
+test "a link only sets the password of the account that it was mailed to, whoever uses it"
+    with scenarios {
+  play(() => {
+    (maya, _, since) = (joined("maya"), joined("mal"), checkpoint())
+    for name in ["maya", "mal"] {
+      anonymous().send(Server.reset.send_link("{name}@example.com"))
+    }
+
+    expect maya.send(Server.reset.set_password("made-up", "another-password")) fails _
+    maya.send(Server.reset.set_password(mailed_code("mal", since), "another-password"))
+    expect anonymous().send(Server.account.sign_in("maya@example.com", "another-password")) fails _
+    expect signed_in("maya").send(Server.account.my_name()) == "maya"
+    expect signed_in("mal", password: "another-password").send(Server.account.my_name()) == "mal"
   })
 }
