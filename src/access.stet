@@ -100,7 +100,9 @@ pub fn Viewer.note(self, edit db: State, edit tx: Tx, event: Event) {
   home_id = Text(@home_id())
   db.history.insert((home_id, tx.new_id(), @id), Private(home_id, Entry { at: tx.now, event }))
   if db.history.count_under(home_id) > kept_entries {
-    for oldest in db.history.all().under(home_id).limit(1).keys() { db.history.remove(oldest) }
+    if db.history.all().under(home_id).limit(1).keys().first() is some(oldest) {
+      db.history.remove(oldest)
+    }
   }
 }
 

@@ -48,9 +48,9 @@ export mutation set_up(edit db: State, edit tx: Tx) -> Text {
 // Erases the home. If she sets one up again it has the same id, so nobody may be left a helper.
 export mutation close(edit db: State, edit tx: Tx, home_id: Text) {
   _ = access.parent(db, tx, home_id)
-  for key in db.helpers.all().under(home_id).keys() { db.helpers.remove(key) }
-  for key in db.invitations.all().under(home_id).keys() { db.invitations.remove(key) }
-  for key in db.history.all().under(home_id).keys() { db.history.remove(key) }
+  _ = db.helpers.remove_range(:under(home_id))
+  _ = db.invitations.remove_range(:under(home_id))
+  _ = db.history.remove_range(:under(home_id))
   db.next_visits.remove(home_id)
   db.locations.remove(home_id)
   db.setups.remove(home_id)

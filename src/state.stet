@@ -209,16 +209,18 @@ pub State is saved_state.Stored {
         or history.count_under(home_id) >= min(before.history.count_under(home_id), kept_entries)
     })
 
-    tx.guard_rule(
+    kept_trimmed = tx.keeps_rule(
       "the history only loses entries when it's full or the home is closed",
       only_trimmed,
     )
+    proved require kept_trimmed
 
     emptied = setups.all_changes(before.setups, (home_id, _, now) => {
       now is not none or helpers.count_under(home_id) + invitations.count_under(home_id) == 0
     })
 
-    tx.guard_rule("a closed home keeps no helpers or invitations", emptied)
+    kept_emptied = tx.keeps_rule("a closed home keeps no helpers or invitations", emptied)
+    proved require kept_emptied
 
     // These never run, and are only proved.
     if not tx.skips_proof {
