@@ -1,6 +1,7 @@
 import calls { Edit, Seen }
 import time
 import server/access_test { Customer }
+import server/request_search
 import server/scenarios { TestClient, anonymous, checkpoint }
 import server/two_worlds
 import ./account { joined, mailed_code, signed_in }
@@ -23,6 +24,13 @@ import ./reset
 test "each route keeps homes apart" with scenarios {
   set_time_limit(5m)
   access_test.run(play, set_up_home, [:shared("/_calls/account/join"), :shared("/_calls/reset/*")])
+}
+
+// The proofs say nothing of a call that panics, and this looks for one. Each seed takes about 20 s,
+// so it tries just three. The search can't read mail, so reset.tests covers setting a password.
+test "no request panics or gets a 500" with scenarios {
+  set_time_limit(5m)
+  request_search.run(play, u8(each(0..3)), set_up_home, except: ["POST /_calls/reset/set_password"])
 }
 
 // This lists what a helper may use, so a route that's added later has to refuse them too.

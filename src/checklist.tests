@@ -7,6 +7,7 @@ import ./places { Place }
 import ./sample { Sample, furnished }
 import ./things { Thing }
 import ./today { verdict }
+import ./history
 
 fn lines(tab: BrowserTab) -> List<Text> { tab.texts(css(".moves li")) }
 
@@ -170,6 +171,29 @@ test "of two helpers who press Done at once, the second is told that it has been
       replies = tasks.map_index(2, i => pair[i].post_call(done))
       expect replies.count(reply => reply.status() == 200) == 1
       expect replies.count(reply => reply.contains("Someone has just moved")) == 1
+    })
+  })
+}
+
+test "if she ticks Hair just as Done is pressed, the dryer is cleared before the tick or not at all"
+    with scenarios {
+  play(() => {
+    simulate(only: [], () => {
+      home = furnished()
+      home.tick("Bath")
+      done = Server.checklist.mark_done(home.home_id, Seen.of(first_step(home)))
+      tick = Server.routines.set_coming(home.id("Hair"), home.home_id, true)
+      replies = tasks.map_index(2, i => if i == 0 {
+        home.sam.post_call(done)
+      } else {
+        home.maya.post_call(tick)
+      })
+
+      was_cleared = replies[0].status() == 200
+      expect replies[1].status() == 200 and (was_cleared or replies[0].contains("is needed now"))
+      expect home.maya.send(Server.history.list(home.home_id))[0].event == :ticked("Hair", true)
+      expect home.maya.send(Server.today.summary(home.home_id)).standing.missing
+        == [if was_cleared { "Dryer" } else { "Towel" }]
     })
   })
 }

@@ -45,3 +45,11 @@ test "a step that would clear away a thing that has become needed is refused" {
     and e.message.starts_with("“dryer” is needed now, so it has to stay where it was: trolley")
   expect carry_out(edit home, Step { bring: dryer_up }) fails _
 }
+
+test "five moves can be recorded at once, and not six" {
+  var home = bathroom()
+  stay = Move { ..dryer_up, to: "trolley" }
+  record(edit home, List.filled(5, stay))
+  expect record(edit home, List.filled(6, stay)) fails e
+    and e.message == "That's too many things to move at once."
+}
