@@ -27,10 +27,13 @@ test "each route keeps homes apart" with scenarios {
 }
 
 // The proofs say nothing of a call that panics, and this looks for one. Each seed takes about 20 s,
-// so it tries just three. The search can't read mail, so reset.tests covers setting a password.
+// so it tries just three.
 test "no request panics or gets a 500" with scenarios {
   set_time_limit(5m)
-  request_search.run(play, u8(each(0..3)), set_up_home, except: ["POST /_calls/reset/set_password"])
+
+  // These need a mailed code and an open invitation, which a search seldom has. Scenes cover them.
+  never_saved: [Str] = ["POST /_calls/reset/set_password", "POST /_calls/helpers/answer"]
+  request_search.run(play, u8(each(0..3)), set_up_home, except: never_saved)
 }
 
 // This lists what a helper may use, so a route that's added later has to refuse them too.
@@ -60,8 +63,14 @@ fn set_up_home(name: Str) -> Customer {
   parent.send(Server.helpers.withdraw(home_id, "mistake-{name}@example.com"))
   standing = helper.send(Server.today.summary(home_id)).standing
   helper.send(Server.visits.leave(home_id, Seen.of(standing), "{name} note"))
-  tomorrow = NextVisit { at: time.parse("2027-03-02T09:00:00Z") }
-  _ = helper.send(Server.visits.set_next(home_id, Edit.of(NextVisit { at: none }, tomorrow)))
+  autumn = NextVisit { at: time.parse("2027-10-02T09:00:00Z") }
+
+  // The second save changes nothing, so the search can send it again.
+  for _ in 0..2 {
+    was = helper.send(Server.visits.next(home_id))
+    _ = helper.send(Server.visits.set_next(home_id, Edit.of(was, autumn)))
+  }
+
   Customer {
     people: [copy parent, copy helper, copy leaver],
     refused: [(signed_out, "/_calls/account/my_name"), (helper, only_for_the_parent)],

@@ -121,16 +121,17 @@ test "a helper sees no addresses, and can't invite or remove anyone" with scenar
   })
 }
 
-test "the twenty-first invitation is refused, as is one to herself or a second to anyone"
+test "a twenty-first helper or invitation is refused, as is one to herself or a second to anyone"
     with scenarios {
   play(() => {
     (maya, home_id) = new_home()
-    for n in 1..=20 {
+    _ = new_helper(maya, home_id, "Sam")
+    for n in 1..=19 {
       maya.send(Server.helpers.invite(home_id, address("helper{n}")))
     }
 
     for (name, message) in [
-      ("helper21", "A home can have up to 20 helpers and invitations."),
+      ("helper20", "A home can have up to 20 helpers and invitations."),
       ("helper1", "You've already invited them."),
       ("maya", "That's your own address."),
     ] {

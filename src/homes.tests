@@ -1,5 +1,6 @@
 import calls { Edit }
 import test_tabs { open_tab }
+import time
 import server/scenarios { anonymous, wait }
 import ./account { join_by_form, joined }
 import ./helpers { address }
@@ -7,6 +8,7 @@ import ./main { play }
 import ./sample { furnished }
 import ./things { Thing }
 import ./history
+import ./visits { NextVisit }
 
 test "a parent joins, sets up her home and signs out" with scenarios, test_tabs {
   play(() => {
@@ -40,6 +42,8 @@ test "only the parent can close her home, and a new one has nothing of the old"
     (maya, home_id) = (home.maya, home.home_id)
     home.tick("Bath")
     maya.send(Server.helpers.invite(home_id, address("jo")))
+    tomorrow = NextVisit { at: time.parse("2027-03-02T09:00:00Z") }
+    _ = maya.send(Server.visits.set_next(home_id, Edit.of(NextVisit { at: none }, tomorrow)))
     expect home.sam.send(Server.homes.close(home_id)) fails e and e.kind is :forbidden
 
     tab = maya.open_tab("/homes")
@@ -52,6 +56,7 @@ test "only the parent can close her home, and a new one has nothing of the old"
     expect maya.send(Server.helpers.list(home_id)).invited.is_empty()
     expect maya.send(Server.things.list(home_id)).is_empty()
     expect maya.send(Server.history.list(home_id)).is_empty()
+    expect maya.send(Server.visits.next(home_id)).at is none
   })
 }
 

@@ -83,6 +83,27 @@ test "an old form doesn't make a place reachable again" with scenarios {
   })
 }
 
+test "a place that has changed since she looked isn't removed" with scenarios {
+  play(() => {
+    (maya, home_id) = new_home()
+    id = maya.send(Server.places.add(home_id, shelf))
+    expect maya.send(Server.places.remove(home_id, id, Seen.of(Place {
+      ..shelf,
+      capacity: 9,
+    }))) fails e and e.code == "changed_elsewhere"
+  })
+}
+
+test "a place can be made just as small as what's in it" with scenarios {
+  play(() => {
+    home = furnished()
+    snug = Place { ..shelf, capacity: 2 }
+    expect home.maya.send(
+      Server.places.update(home.home_id, home.id("Top shelf"), Edit.of(shelf, snug))
+    ) == snug
+  })
+}
+
 test "the shelves star just what's needed, above or below the line" with scenarios, test_tabs {
   play(() => {
     home = furnished()

@@ -112,3 +112,26 @@ test "only a ticked routine is marked as coming up" with scenarios, test_tabs {
     expect home.sams_tab("/routines").texts(css("article:has(.badge) h2")) == ["Breakfast"]
   })
 }
+
+test "a routine's name is unique whatever its case, and it has at most 40 things" with scenarios {
+  play(() => {
+    home = furnished()
+    (maya, home_id) = (home.maya, home.home_id)
+    expect maya.send(Server.routines.add(home_id, Details { ..hair, name: "HAIR" })) fails e
+      and e.message == "You already have a routine with this name."
+    packing = Details { name: "Packing", things: List.filled_by(41, n => "Sock {n}") }
+    expect maya.send(Server.routines.add(home_id, packing)) fails e
+      and e.message == "List from 1 to 40 things."
+    _ = maya.send(Server.routines.add(home_id, Details { ..packing, things: packing.things[..40] }))
+    expect maya.send(Server.routines.list(home_id)).map(it => it.needs.size) == [2, 2, 1, 40]
+  })
+}
+
+test "a routine that has changed since she looked isn't removed" with scenarios {
+  play(() => {
+    home = furnished()
+    earlier = Seen.of(Details { ..hair, things: ["Soap"] })
+    expect home.maya.send(Server.routines.remove(home.home_id, home.id("Hair"), earlier)) fails e
+      and e.code == "changed_elsewhere"
+  })
+}

@@ -124,3 +124,12 @@ test "a search finds things by their room, with each one's place and size"
     ]
   })
 }
+
+test "a thing that has changed since she looked isn't removed" with scenarios {
+  play(() => {
+    home = furnished()
+    earlier = Seen.of(Thing { name: "Tub", bulk: :medium })
+    expect home.maya.send(Server.things.remove(home.home_id, home.id("Tub"), earlier)) fails e
+      and e.code == "changed_elsewhere"
+  })
+}

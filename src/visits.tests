@@ -1,4 +1,5 @@
 import test_tabs { BrowserTab, css }
+import time
 import server/scenarios { wait }
 import ./main { play }
 import ./sample { furnished }
@@ -88,5 +89,19 @@ test "the next visit has to be in the coming year, and is shown as due once it h
     wait(200m)
     expect maya.is_visible("A visit was due Monday, Mar 1 at 12:10 PM")
     expect maya.is_checked("Hair")
+  })
+}
+
+test "the next visit may be a year ahead, and no more" with scenarios {
+  play(() => {
+    home = furnished()
+    (unset, home_id) = (NextVisit { at: none }, home.home_id)
+    (latest, too_late) = (
+      NextVisit { at: time.parse("2028-03-01T09:00:00Z") },
+      NextVisit { at: time.parse("2028-03-01T10:00:00Z") },
+    )
+    expect home.sam.send(Server.visits.set_next(home_id, Edit.of(unset, too_late))) fails e
+      and e.message == "That's over a year away."
+    expect home.sam.send(Server.visits.set_next(home_id, Edit.of(unset, latest))) == latest
   })
 }
