@@ -97,6 +97,10 @@ pub fn Viewer.note(self, edit db: State, edit tx: Tx, event: Event) {
     }
   }
 
+  claim every id: Text {
+    db.history.count_in(:under(id)) >= min((old db).history.count_in(:under(id)), kept_entries)
+  }
+
   home_id = Text(@home_id())
   db.history.insert((home_id, tx.new_id(), @id), Private(home_id, Entry { at: tx.now, event }))
   if db.history.count_under(home_id) > kept_entries {

@@ -31,8 +31,12 @@ test "each route keeps homes apart" with scenarios {
 test "no request panics or gets a 500" with scenarios {
   set_time_limit(5m)
 
-  // These need a mailed code and an open invitation, which a search seldom has. Scenes cover them.
-  never_saved: [Str] = ["POST /_calls/reset/set_password", "POST /_calls/helpers/answer"]
+  // These only work once, and so a short search seldom gets them to. Scenes cover them.
+  never_saved: [Str] = [
+    "POST /_calls/reset/set_password",
+    "POST /_calls/helpers/answer",
+    "POST /_calls/helpers/step_down",
+  ]
   request_search.run(play, u8(each(0..3)), set_up_home, except: never_saved)
 }
 

@@ -12,14 +12,19 @@ import ./soundness { holds_together, load, size_of }
 // Each thing that she needs and can't reach is in one of these lists.
 pub data Plan { steps: List<Step> = [], lost: List<ThingId> = [], no_room: List<ThingId> = [] }
 
+// planner/promises.stet defines the words that these claims use.
 pub fn plan(home: Household) -> Plan {
   claim every step in result.steps { is_helpful(home, step) and clears_nothing_needed(home, step) }
   claim every step in result.steps { clears_the_way(home, step.bring, step.clear) }
+
+  // Each thing that's missing is listed once, and nothing else is.
   claim every id: Text {
     result.times_listed(id) == Int(needs(home.setup, id) and not can_reach(home, id))
   }
 
   claim result.knows_whats_lost(home)
+
+  // Every saved home holds together, so its steps fit, and "no room" is only said with good reason.
   claim if holds_together(home) { can_be_followed(home, result.steps) }
   claim if holds_together(home) {
     every id in result.no_room { is_crowded_out(home, result.steps, id) }

@@ -1,7 +1,6 @@
 // Proves who can learn what from the queries. Nothing calls this code. Each proof changes a secret,
-// and shows that the reply stays the same, down to the words of a refusal. None of them says who
-// may see what by calling access.stet, or a mistake there would change the rule along with the
-// code.
+// and shows that the reply stays the same, down to the words of a refusal. None of them calls
+// access.stet, or a mistake there would change the rule along with the code.
 import calls { CallError }
 import error
 import server/backend { User }

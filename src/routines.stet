@@ -158,9 +158,6 @@ fn find_or_create(edit home: Household, edit tx: Tx, names: [Text]) -> ThingIds 
   if names.size > 40 { fail wrong_count() }
   var ids = List<ThingId>()
   for typed in names {
-    invariant if holds_together(old home) { holds_together(home) }
-    invariant every id in ids { home.setup.things.has(id) }
-
     name = Name.of(unicode.trim(typed))
       else fail calls.invalid("Give each thing a name of up to 60 characters.", field: "things")
     id = things.named(home.setup, name)

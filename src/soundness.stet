@@ -45,10 +45,4 @@ pub proof fn forgetting_adds_no_load(was: Household, now: Household, id: Text, p
 
   claim load(now.setup.things, now.locations, place_id)
     <= load(was.setup.things, was.locations, place_id)
-
-  sum_le(
-    now.locations.entry_list(),
-    it => if it.value == place_id { size_of(now.setup.things, it.key) } else { 0 },
-    it => if it.value == place_id { size_of(was.setup.things, it.key) } else { 0 },
-  )
 }

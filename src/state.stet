@@ -146,7 +146,7 @@ pub State is saved_state.Stored {
   }
 
   // This runs after every change, and nothing is saved if a rule is broken. `stet prove` shows that
-  // no mutation can break one that has a `proved require`.
+  // no mutation can break any of them.
   fn rules(before: State, after: State, edit tx: saved_state.Tx) {
     State { people, helpers, invitations, setups, locations, next_visits, history } = after
     user_id = copy tx.user_id

@@ -9,22 +9,34 @@ pub fn following_the_list_works(edit home: Household) -> ProofOnly<Bool> fails n
   if not home.is_sound() { return proof_only(true) }
   found = plan(home)
   for done, step in found.steps {
-    invariant identical(home.setup, old home.setup)
     invariant has_followed(old home, home, found.steps[..done])
 
-    spec was = home
     proof is_accepted(old home, home, found.steps[..done], step)
     moves.carry_out(edit home, step) catch _ { return proof_only(false) }
-    proof follows_one_more(old home, was, home, found.steps[..done], step)
-    prove identical(found.steps[..done + 1], found.steps[..done] + [step])
+  }
+
+  prove every id: Text {
+    is_left_over(found, id) == (found.times_listed(id) == 1 and not is_brought(found.steps, id))
+  } by {
+    listed_in_one_place(found, id)
   }
 
   proof_only(
     every id: Text {
-      (needs(home.setup, id) and not can_reach(home, id))
-        == (found.lost.has(id) or found.no_room.has(id))
+      (needs(home.setup, id) and not can_reach(home, id)) == is_left_over(found, id)
     }
   )
+}
+
+spec fn is_left_over(found: Plan, id: Text) -> Bool { found.lost.has(id) or found.no_room.has(id) }
+
+spec fn is_brought(steps: [Step], id: Text) -> Bool {
+  any step in steps { step.bring.thing_id == id }
+}
+
+proof fn listed_in_one_place(found: Plan, id: Text) {
+  require found.times_listed(id) <= 1
+  claim is_left_over(found, id) == (found.times_listed(id) == 1 and not is_brought(found.steps, id))
 }
 
 spec fn has_followed(start: Household, now: Household, steps: [Step]) -> Bool {
@@ -33,8 +45,7 @@ spec fn has_followed(start: Household, now: Household, steps: [Step]) -> Bool {
   })
     and (every id: Text {
       if needs(start.setup, id) {
-        can_reach(now, id)
-          == (can_reach(start, id) or (any step in steps { step.bring.thing_id == id }))
+        can_reach(now, id) == (can_reach(start, id) or is_brought(steps, id))
       }
     })
     and (every place_id: Text {
@@ -51,32 +62,5 @@ proof fn is_accepted(start: Household, now: Household, steps: [Step], step: Step
   claim moves.would_fit(now, moves_of(step))
   claim every move in moves_of(step) {
     not (needs(now.setup, move.thing_id) and can_reach(now, move.thing_id))
-  }
-}
-
-proof fn follows_one_more(
-  start: Household,
-  was: Household,
-  now: Household,
-  steps: [Step],
-  step: Step,
-) {
-  require identical(now.setup, start.setup)
-    and identical(was.setup, start.setup)
-    and has_followed(start, was, steps)
-  require is_helpful(start, step) and clears_nothing_needed(start, step)
-  require are_current(was, moves_of(step)) and moves.are_recorded(was, now, moves_of(step))
-  claim has_followed(start, now, steps + [step])
-
-  prove now.locations.get(step.bring.thing_id) == step.bring.to
-  prove every id: Text {
-    touches(steps + [step], id)
-      == (touches(steps, id) or (any move in moves_of(step) { move.thing_id == id }))
-  }
-
-  prove every id: Text {
-    if needs(start.setup, id) and id != step.bring.thing_id {
-      now.locations.get(id) == was.locations.get(id)
-    }
   }
 }

@@ -49,12 +49,8 @@ proof fn stays_on_track(
 
   if holds_together(home) and is_on_track(home, free, steps) {
     prove are_current(home, moves_of(step))
-    prove every place_id: Text {
-      room(free, place_id) >= gain(home.setup, moves_of(step), place_id)
-    }
 
     prove can_follow(home, steps, step)
-    prove every at in 0..=steps.size { identical((steps + [step])[..at], steps[..at]) }
   }
 }
 
@@ -173,9 +169,6 @@ proof fn sum_of_cleared(ids: [ThingId], clear: [Move], f: fn(ThingId) -> Int) {
 proof fn sum_without_one(ids: [ThingId], gone: ThingId, f: fn(ThingId) -> Int) {
   require ids.all_distinct(id => id) and ids.has(gone)
   claim ids.filter(id => id != gone).sum(f) == ids.sum(f) - f(gone)
-
-  at = ids.find(gone) else return
-  sum_differs_at(ids, at, id => if id != gone { f(id) } else { 0 }, f)
 }
 
 proof fn clearing_lightens(
@@ -274,13 +267,6 @@ proof fn crowded_out_now(
   }
 
   claim is_crowded_out(home, steps, id)
-
-  prove every place_id: Text {
-    brought(home, steps, place_id, always_needs(home.setup, id))
-      == brought(home, steps, place_id, false)
-  }
-
-  prove every place_id: Text { total_in(home, spares, place_id) >= 0 }
 }
 
 proof fn stays_crowded_out(home: Household, steps: [Step], step: Step) {
