@@ -67,6 +67,8 @@ export mutation mark_done(edit db: State, edit tx: Tx, home_id: Text, seen: Seen
     moves.are_recorded(was, db.saved_home(home_id), moves.moves_of(seen.value))
   }
 
+  claim if (old db).admits(old tx.user_id, home_id) and moves.is_fair(was, seen.value) { succeeds }
+
   writer = access.writer(db, tx, home_id)
   var home = writer.household(db)
   moves.carry_out(edit home, seen.value)

@@ -140,6 +140,15 @@ fn relocate(edit home: Household, move: Move) {
   }
 }
 
+// Whether a step is up to date, fits, and takes away nothing that she needs.
+pub spec fn is_fair(home: Household, step: Step) -> Bool {
+  are_current(home, moves_of(step))
+    and would_fit(home, moves_of(step))
+    and (every move in moves_of(step) {
+      not (needs(home.setup, move.thing_id) and can_reach(home, move.thing_id))
+    })
+}
+
 // Records a step of the list. The step comes from a screen that may be out of date, so it's judged
 // by what she needs now.
 pub fn carry_out(edit home: Household, step: Step) {
@@ -147,15 +156,7 @@ pub fn carry_out(edit home: Household, step: Step) {
   claim if succeeds and holds_together(old home) { holds_together(home) }
 
   claim if succeeds { are_recorded(old home, home, moves_of(step)) }
-
-  // A step that's up to date, fits and takes away nothing that she needs is accepted.
-  claim if are_current(old home, moves_of(step))
-      and would_fit(old home, moves_of(step))
-      and (every move in moves_of(step) {
-        not (needs(home.setup, move.thing_id) and can_reach(old home, move.thing_id))
-      }) {
-    succeeds
-  }
+  claim if is_fair(old home, step) { succeeds }
 
   // Whatever the step says, each needed thing that she could reach is still just where it was.
   claim every id: Text {

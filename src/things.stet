@@ -93,6 +93,15 @@ fn forget(edit home: Household, id: ThingId) {
 
 // A move says where the thing was too, so one that arrives late can't replace a newer one.
 export mutation record_move(edit db: State, edit tx: Tx, home_id: Text, move: Move) {
+  spec was = (old db).saved_home(home_id)
+  claim if (old db).admits(old tx.user_id, home_id)
+      and moves.is_current(was, move)
+      and moves.would_fit(was, [move]) {
+    succeeds
+  }
+
+  claim if succeeds { moves.are_recorded(was, db.saved_home(home_id), [move]) }
+
   writer = access.writer(db, tx, home_id)
   var home = writer.household(db)
   moves.record(edit home, [move])
