@@ -18,14 +18,14 @@ Who may see and do what:
 - Only the parent invites or removes a helper, or closes the home. Nobody becomes a helper without being invited and accepting. A helper may step down.
 - The parent and her helpers see the home, record where things are, and say when the next visit is.
 - Only a helper signs off from a visit.
-- Nobody else sees anything of a home, or can tell that it exists. Someone who is invited sees just the parent's name and email address. Only the parent sees her helpers' addresses. A helper who is removed, steps down or sees the home closed loses everything at once, even the replies to their earlier saves.
+- Nobody else sees anything of a home, or can tell that it exists. Someone who is invited sees just the parent's name and email address. Only the parent sees her helpers' addresses. A former helper's name stays in the history. A helper who is removed, steps down or sees the home closed loses everything at once, even the replies to their earlier saves.
 - Nobody can write in the history under another's name, or alter what it says.
 
 What the app says:
 
 - The home shows as ready only when everything that the ticked routines need, and everything that she always needs, is in a place that she can reach. A thing whose place isn't known is out of reach.
 - The list never moves a needed thing away to make room, even from a screen that's out of date.
-- The list only brings things to places that she can reach, and leaves out nothing that she needs: each thing has a step, or is shown as lost or as having no room.
+- The list only brings things to places that she can reach, and leaves out nothing that she needs: each thing is listed once, with a step, as lost or as having no room. Its steps fit if they're done in order.
 - No place is recorded as holding more than it can.
 - A routine only lists things that exist, and a thing is only in a place that exists.
 
@@ -46,4 +46,5 @@ What the app says:
 - Names are unique, whatever their case: a thing's and a routine's in the home, and a place's in its room.
 - A home has up to 50 places of 1 to 200 spaces, 200 things, 30 routines of 1 to 40 things, and 20 helpers and invitations. A name has up to 60 characters, and a note 300.
 - The history keeps a home's latest 300 moves, ticks, changes of reach and sign-offs.
+- When someone loses a home, a repeat of any of their earlier saves, in any home, isn't done again and doesn't get its old reply.
 - Closing a home erases it and removes its helpers. The accounts stay.

@@ -11,25 +11,49 @@ She lists her places, things and routines, invites her helpers, and ticks what s
 It needs no settings or data. Create an account and choose "Set up my home". A server from `stet build` also starts with no settings, but nobody can join until it can send mail (see below), or is given `SMTP=log` to print it.
 
 ## What's proved
-- **Only the parent changes her places, things, routines and ticks,** or invites anyone. Nobody becomes a helper except by using up an invitation to their own address. Only she and her helpers change where things are or when the next visit is, and nobody writes history in another's name or rewrites an entry. These hold for every mutation (src/state.stet).
-- **The verdict is "ready" exactly when** a routine is ticked, and everything that's needed is recorded in a reachable place (src/readiness.stet). Loading the home and drawing the verdict are only tested.
-- **The plan never clears away a needed thing.** It only brings needed things that she can't reach, and only to places that she can. Each such thing has a step, or is listed as lost or as having no room (src/planner.stet). That it finds room, and that its steps fit, are only tested.
-- **Recording a step leaves each needed thing that she could reach where it was,** however old the step is (src/moves.stet). That's checked on every call, and the check is proved to be enough. That Done goes through it is only tested. Undo and a move that's recorded by hand skip it on purpose, since they say where a thing really is.
-- **A home's contents are only opened for its parent and her helpers,** and for the store's own checks (src/access.stet, src/main.stet). Who can see names, addresses and the list of helpers is only tested.
+A proof covers the calls that return, so it says nothing of a panic or of timing. The proofs about the server trust Stet's store, and that sign-in found the right person. They stop at an export's result, and drawing it is only tested.
 
-## What's checked at every save
-No place is overfull, nothing mentions a place or a thing that has gone, an account's address never changes, the history only loses entries when it's full, and a closed home keeps no helpers. A change that broke one of these would be refused.
+**What's saved.** These hold for every mutation, including any that's added later (src/state.stet).
+- Only the parent changes her places, things, routines and ticks, or invites anyone. Only she and her helpers change where things are, or when the next visit is.
+- Nobody becomes a helper except by using up an invitation to their own address. An account's name and address never change, and a closed home keeps no helpers or invitations.
+- No place is overfull, and nothing mentions a place or a thing that has gone (src/soundness.stet). A mutation refuses before it gets that far. That a valid move is accepted is proved too, and that her valid edits are is only tested.
+- Nobody writes history in another's name or rewrites an entry, and it only gets shorter when it's over its limit or the home is closed. That it's the oldest entry which goes, and that each event is written at all, are only tested.
+
+**The verdict.**
+- It's "ready" exactly when a routine is ticked, and everything that's needed is recorded in a reachable place (src/readiness.stet).
+- That verdict, on the saved home, is the one that her and her helpers' Today screens are sent (src/today.stet). The tallies and the marks beside each thing are only tested.
+- Only a helper signs off, and only on the true verdict, which is also the one that the history records (src/visits.stet, src/state.stet).
+
+**The list** (src/planner.stet), which is also the one that's sent. Its wording, and which steps are shown as waiting, are only tested.
+- It never clears away a needed thing. It only brings needed things that she can't reach, and only to places that she can.
+- Each such thing is listed exactly once: with a step, as lost, or as having no room. It's called lost just when its place isn't known.
+- If nothing else changes, each step in turn fits and is accepted. She's then missing only what was called lost or without room.
+- It only says "no room" if no reachable place has room for that thing, beside what the list brings there. For a thing that she always needs, only others like it count against it. If one out-of-reach place could hold all the spares that are within reach, the spares don't count either. That it packs things as well as any arrangement could, and which place it picks, are only tested.
+- Done leaves each needed thing that she could reach where it was, however old the step is (src/checklist.stet). That's checked on every call, and it's proved that Done goes through the check and that the check is enough. Undo and a move that's recorded by hand skip it on purpose, since they say where a thing really is.
+
+**Who sees what.** src/privacy.stet covers the twelve queries that it lists, and their refusals. What a mutation's reply gives away is only tested.
+- Someone who doesn't belong to a home is refused in the same way whether or not it exists. Apart from an invitation, no query tells them of its places, things, routines or next visit, or that it exists.
+- An address is only shown to its owner, to a parent whom they help or who typed it in an invitation, and to someone whom they've invited.
+- A name is only shown to its owner, to someone whom they've invited, and in a home that they belong to or are in the history of.
+- A home's list of helpers has just its own, and has its invitations only for the parent. No other query about a home depends on who else helps or is invited.
+- In any export, a home's contents are only opened for its parent and her helpers, and only the functions that src/main.stet lists can read the table of names and addresses. Nothing stops a new export from reading the lists of helpers and invitations, which is left to the access test.
+
+## What's checked at run time
+The store also checks the rules under "What's saved" at every save. When a new release starts, it checks that no saved home is overfull or mentions something that has gone.
 
 ## What's only tested
 - Everything on the page, and the wording of refusals.
-- On generated homes, the plan can be followed in order. Given enough storage, it finds room whenever a search of every arrangement does.
-- Stale screens, lost replies, people acting at once, crashes and restarts, and strangers who call the server directly.
+- Given enough storage, the list finds room whenever a search of every arrangement does, both for everything and for the things that she always needs. This is tried on generated homes.
+- Which spot a thing goes to, which spare is cleared, and where that goes.
+- Whoever loses a home can't read it by repeating an old call.
+- Unique names, the limits on sizes and counts, joining, signing in and resetting a password.
+- Stale screens, lost replies, people acting at once, crashes and restarts, strangers and former helpers who call the server directly, and a short search for a request that panics.
 - test/largest_home.py fills a home to its limits on the built server, and works through a list of 100 steps.
 
 The app only knows what people record, so it asks the helper to take a last look before they sign off.
 
 ## The code
-src/household, readiness, moves and planner are the rules, on plain values. src/state.stet has what's saved, and src/access.stet who may see it. The other files in src/ export what the screens in site/src/ call. share/ is for both.
+src/household, readiness, moves and planner are the rules, on plain values. src/state.stet has what's saved, and src/access.stet who may see it. src/soundness, privacy and planner/ are only for proofs. The other files in src/ export what the screens in site/src/ call. share/ is for both.
 
 The page uses Stet's look, icons, avatar, data_table, dialog, toasts, menus, combobox and relative_time. It leaves out sortable, since a tap is easier than a drag with one hand, and tooltips, which a phone can't show. It leaves out tabs, since each screen has its own address, and tree_view, since shelves above and below a line show reach better than a tree does.
 
