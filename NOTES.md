@@ -34,6 +34,7 @@ What the app says:
 - The list tries a routine's chosen spot first, then the same room, and then anywhere that she can reach. With no spot, it starts from the room that the thing is in.
 - What's cleared goes to a place that she can't reach, in the same room if there's space.
 - If not everything fits, the things that she always needs get room first.
+- If the list has room for everything, it still has after each step. Where storage is tight, the steps that are left may change.
 - If storage is tight too, the list may say "no room" where a cleverer shuffle exists. The home then stays not ready.
 - A lost thing holds no room until someone says where it is.
 - A step is recorded whole or not at all. One that needs the room that an earlier step makes has to wait for it.

@@ -44,6 +44,7 @@ The store also checks the rules under "What's saved" at every save. When a new r
 ## What's only tested
 - Everything on the page, and the wording of refusals.
 - Given enough storage, the list finds room whenever a search of every arrangement does, both for everything and for the things that she always needs. This is tried on generated homes.
+- If everything fits, it still does each time that the list is worked out again after a step.
 - Which spot a thing goes to, which spare is cleared, and where that goes.
 - Whoever loses a home can't read it by repeating an old call.
 - Unique names, the limits on sizes and counts, joining, signing in and resetting a password.

@@ -39,9 +39,10 @@ pub fn plan(home: Household) -> Plan {
   }
 
   tightest = plan_in_order(home, largest_first)
-  if not tightest.no_room.any(id => is_essential(home.setup, id)) { return tightest }
+  if tightest.no_room.is_empty() { return tightest }
 
-  // Something has to go without, and it shouldn't be her medicine.
+  // If something has to go without, it shouldn't be her medicine. Where storage is tight, this
+  // order may even find room for everything.
   spec unsorted = largest_first
   essentials_first = largest_first.sorted_by(id => not is_essential(home.setup, id))
   prove every id: Text { essentials_first.count_of(id) == unsorted.count_of(id) } by {
@@ -49,7 +50,9 @@ pub fn plan(home: Household) -> Plan {
   }
 
   prove has_essentials_first(home.setup, essentials_first)
-  plan_in_order(home, essentials_first)
+  safest = plan_in_order(home, essentials_first)
+  is_better = safest.no_room.is_empty() or tightest.no_room.any(id => is_essential(home.setup, id))
+  if is_better { safest } else { tightest }
 }
 
 fn is_essential(setup: Setup, id: Str) -> Bool { setup.things.get(id)?.is_essential else false }

@@ -151,6 +151,27 @@ test "the essential things are packed largest first too" {
   expect plan(home).no_room == ["bucket", "towel"]
 }
 
+// The scales only fit in the cupboard once all three things have left it.
+test "a thing that had room doesn't lose it partway through the list" {
+  var home = Household {}
+  add_place(edit home, "cupboard", 4, is_reachable: false)
+  add_place(edit home, "rail", 2, is_reachable: true)
+  add_place(edit home, "trolley", 4, is_reachable: true)
+  add_thing(edit home, "scales", :large, "trolley")
+  add_thing(edit home, "towel", :medium, "cupboard")
+  add_routine(edit home, "bath", ["towel"])
+  for id in ["pills", "drops"] {
+    add_thing(edit home, id, :small, "cupboard")
+    make_essential(edit home, id)
+  }
+
+  found = plan(home)
+  expect in_words(found)
+    == ["pills to rail", "drops to rail", "scales to cupboard, towel to trolley"]
+  moves.carry_out(edit home, found.steps[0])
+  expect plan(home) == Plan { steps: found.steps[1..] }
+}
+
 test "an empty home has an empty plan" { expect plan(Household {}) == Plan {} }
 
 // ## Generated homes
@@ -202,6 +223,13 @@ test "a helper can follow the steps in order, and only the things with no step a
   expect readiness.missing(home).sorted() == (found.lost + found.no_room).sorted()
 }
 
+fn fits_largest_first(home: Household) -> Bool {
+  largest_first = readiness.missing(home).sorted_by(id => -Int(home.spaces_of(id)))
+  plan_in_order(home, largest_first).no_room.is_empty()
+}
+
+// If storage is so tight that it only fits with the essentials first, a step may free enough for
+// the usual order. The list is then worked out again, and everything still has to fit.
 test "if everything fits, doing a step leaves the rest of the list as it was" (
   shelves: [Shelf; 5],
   items: [Item; 8],
@@ -209,8 +237,11 @@ test "if everything fits, doing a step leaves the rest of the list as it was" (
   var home = home_of(shelves, items)
   found = plan(home)
   if not found.no_room.is_empty() { return }
+  was_tight = not fits_largest_first(home)
   for done, step in found.steps {
     moves.carry_out(edit home, step)
+    expect plan(home).no_room.is_empty()
+    if was_tight and fits_largest_first(home) { return }
     expect plan(home).steps == found.steps[done + 1..]
   }
 }
