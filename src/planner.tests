@@ -172,6 +172,23 @@ test "a thing that had room doesn't lose it partway through the list" {
   expect plan(home) == Plan { steps: found.steps[1..] }
 }
 
+// The scales can only be cleared once the soap has left the cupboard.
+test "an essential thing gets room that a later step makes, before anything else does" {
+  var home = Household {}
+  add_place(edit home, "trolley", 4, is_reachable: true)
+  add_place(edit home, "cupboard", 4, is_reachable: false)
+  add_place(edit home, "cabinet", 5, is_reachable: false)
+  add_thing(edit home, "scales", :large, "trolley")
+  add_thing(edit home, "soap", :small, "cupboard")
+  add_thing(edit home, "inhaler", :medium, "cabinet")
+  for id in ["duck", "boat"] { add_thing(edit home, id, :small, "cabinet") }
+  make_essential(edit home, "inhaler")
+  add_routine(edit home, "bath", ["soap", "duck", "boat"])
+  expect plan(home).no_room == ["boat"]
+  expect in_words(plan(home))
+    == ["scales to cupboard, soap to trolley", "inhaler to trolley", "duck to trolley"]
+}
+
 test "an empty home has an empty plan" { expect plan(Household {}) == Plan {} }
 
 // ## Generated homes
