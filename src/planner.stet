@@ -30,6 +30,13 @@ pub fn plan(home: Household) -> Plan {
     every id in result.no_room { is_crowded_out(home, result.steps, id) }
   }
 
+  // Room that the list itself frees isn't left empty, or given to something that matters less.
+  claim if holds_together(home) {
+    every id in result.no_room {
+      not has_free_room(home, result.steps, id) and not is_passed_over(home, result.steps, id)
+    }
+  }
+
   // Placing the largest things first wastes no room, since each size divides the next.
   largest_first = readiness.missing(home).sorted_by(id => -Int(home.spaces_of(id)))
   prove every id: Text {

@@ -327,3 +327,70 @@ test "a routine that isn't ticked makes no difference to the list" (
   without.setup.routines.retain((_, routine) => routine.is_coming)
   expect plan(home) == plan(without)
 }
+
+// ## Cramped homes
+
+type Slack = Int where 0 <= it <= 2
+data Stored { bulk: Bulk, is_essential: Bool, is_in_cabinet: Bool }
+
+// No place starts with room for the scales, so whether they can be cleared depends on the steps.
+pub data Cramped { stored: [Stored; 5], spare: Bulk, slack: [Slack; 4] }
+
+pub fn Cramped.home(self) -> Household {
+  var home = Household {}
+  add_thing(edit home, "scales", :large, "trolley")
+  add_thing(edit home, "spare", @spare, "rail")
+  for i, thing in @stored {
+    place_id: Str = if thing.is_in_cabinet { "cabinet" } else { "cupboard" }
+    add_thing(edit home, "item {i}", thing.bulk, place_id)
+    add_routine(edit home, "routine {i}", ["item {i}"])
+    if thing.is_essential { make_essential(edit home, "item {i}") }
+  }
+
+  for i, id in ["trolley", "rail", "cupboard", "cabinet"] {
+    add_place(edit home, id, max(1, home.spaces_used(id) + @slack[i]), is_reachable: i < 2)
+  }
+
+  home
+}
+
+// Whether Done would accept any step for this thing. Each low place has at most one spare.
+fn has_any_step(home: Household, id: ThingId) -> Bool {
+  for (low, spare) in [("trolley", "scales"), ("rail", "spare")] {
+    bring = Move { thing_id: id, from: home.locations.get(id), to: low }
+    for high in ["cupboard", "cabinet"] {
+      away = Move { thing_id: spare, from: low, to: high }
+      if [Step { bring }, Step { bring, clear: [away] }].any(step => accepts(home, [step])) {
+        return true
+      }
+    }
+  }
+
+  false
+}
+
+// Whether Done would accept each of these steps in turn.
+pub fn accepts(take home: Household, steps: [Step]) -> Bool {
+  for step in steps {
+    moves.carry_out(edit home, step) catch _ { return false }
+  }
+
+  true
+}
+
+test "however tight the storage, a thing only has no room if no step could bring it" (
+  cramped: Cramped,
+) {
+  var home = cramped.home()
+  found = plan(home)
+  essentials = found.no_room.filter(id => is_essential(home.setup, id))
+  for step in found.steps {
+    if not is_essential(home.setup, step.bring.thing_id) {
+      expect not essentials.any(id => has_any_step(home, id))
+    }
+
+    moves.carry_out(edit home, step)
+  }
+
+  expect not found.no_room.any(id => has_any_step(home, id))
+}

@@ -114,3 +114,18 @@ spec fn is_crowded_out(home: Household, steps: [Step], id: Text) -> Bool {
     }
   }
 }
+
+// Whether a thing would fit in a place that she can reach, after these steps.
+spec fn has_free_room(home: Household, steps: [Step], id: Text) -> Bool {
+  any place_id, place in home.setup.places {
+    place.is_reachable and room_after(home, steps, place_id) >= size_of(home.setup.things, id)
+  }
+}
+
+// Whether an essential thing would have fitted at a point where an ordinary one is brought.
+spec fn is_passed_over(home: Household, steps: [Step], id: Text) -> Bool {
+  always_needs(home.setup, id)
+    and (any at, step in steps {
+      not always_needs(home.setup, step.bring.thing_id) and has_free_room(home, steps[..at], id)
+    })
+}
