@@ -4,6 +4,7 @@ part planner/following
 part planner/promises
 part planner/proofs
 
+import ../share/entries { Bulk }
 import ./household { Household, PlaceId, Setup, ThingId }
 import ./moves { Move, Step, are_current, gain, gain_by, moves_of }
 import ./readiness { can_reach, needs }
@@ -82,48 +83,104 @@ fn plan_in_order(home: Household, missing: [ThingId]) -> Plan {
   var spares =
     home.locations.keys().filter(id => readiness.is_within_reach(home, id) and not needed.has(id))
   var free = free_spaces(home)
-  var found = Plan {}
+  var found = Plan {
+    lost: missing.filter(id => not home.locations.has(id)),
+    no_room: missing.filter(id => home.locations.has(id)),
+  }
+
+  // A thing has no room until a step is found for it. Each step may make room for one that had
+  // none, so the search starts again from the top.
   proof starts_adding_up(home, free, spares)
-  for done, id in missing {
-    invariant every other: Text { found.times_listed(other) == missing[..done].count_of(other) }
+  while next_step(home, free, spares, found.no_room) is some(step) {
+    invariant every id: Text { found.times_listed(id) == missing.count_of(id) }
     invariant every spare in spares {
       not needs(home.setup, spare) and not touches(found.steps, spare)
     }
 
-    invariant every later in missing[done..] { not touches(found.steps, later) }
+    invariant every id in found.no_room { missing.has(id) and not touches(found.steps, id) }
+    invariant found.no_room.all_distinct(id => id) and spares.all_distinct(spare => spare)
     invariant if holds_together(home) { is_on_track(home, free, found.steps) }
-    invariant spares.all_distinct(spare => spare)
-    invariant every step in found.steps { missing[..done].has(step.bring.thing_id) }
     invariant if holds_together(home) { adds_up(home, free, spares, found.steps) }
-    invariant if holds_together(home) { explains_no_room(home, missing, found) }
-
-    if not home.locations.has(id) {
-      found.lost.push(id)
-    } else if best_step(home, free, spares, id) is some(step) {
-      proof stays_on_track(home, free, spares, found.steps, step)
-      proof stays_crowded_out(home, found.steps, step)
-      spec was_free = free
-      spec were_spare = spares
-      account_for_all(edit free, home, step.moves())
-      spares.retain(spare => not step.clear.any(move => move.thing_id == spare))
-      prove if holds_together(home) { adds_up(home, free, spares, found.steps + [step]) } by {
-        still_adds_up(home, was_free, were_spare, found.steps, step, free, spares)
-      }
-
-      found.steps.push(step)
-    } else {
-      prove if holds_together(home)
-          and (has_essentials_first(home.setup, missing) or not always_needs(home.setup, id)) {
-        is_crowded_out(home, found.steps, id)
-      } by {
-        crowded_out_now(home, free, spares, found.steps, id)
-      }
-
-      found.no_room.push(id)
+    invariant if has_essentials_first(home.setup, missing) {
+      has_essentials_first(home.setup, found.no_room)
     }
+
+    invariant if holds_together(home) and has_essentials_first(home.setup, missing) {
+      every id in found.no_room { has_had_first_pick(home, found.steps, id) }
+    }
+
+    proof stays_on_track(home, free, spares, found.steps, step)
+    prove every id in found.no_room {
+      if holds_together(home) and has_essentials_first(home.setup, missing) {
+        has_had_first_pick(home, found.steps + [step], id)
+      }
+    } by {
+      keeps_first_pick(home, free, spares, found.steps, step, id)
+    }
+
+    spec was_free = free
+    spec were_spare = spares
+    account_for_all(edit free, home, step.moves())
+    spares.retain(spare => not step.clear.any(move => move.thing_id == spare))
+    prove if holds_together(home) { adds_up(home, free, spares, found.steps + [step]) } by {
+      still_adds_up(home, was_free, were_spare, found.steps, step, free, spares)
+    }
+
+    proof counted_once(found.no_room, step.bring.thing_id)
+    found.no_room.retain(id => id != step.bring.thing_id)
+    found.steps.push(step)
+  }
+
+  prove every id in found.no_room {
+    if holds_together(home)
+        and (has_essentials_first(home.setup, missing) or not always_needs(home.setup, id)) {
+      is_crowded_out(home, found.steps, id) and not has_free_room(home, found.steps, id)
+    }
+  } by {
+    crowded_out_now(home, free, spares, found.steps, id)
   }
 
   found
+}
+
+// The step for the first of these things that there's room for.
+fn next_step(home: Household, free: FreeSpaces, spares: [ThingId], waiting: [ThingId]) -> Step? {
+  proved require spares.all_distinct(spare => spare)
+  claim if result is some(step) {
+    waiting.has(step.bring.thing_id) and is_possible(home, free, spares, step)
+  }
+
+  claim if result is some(step)
+      and has_essentials_first(home.setup, waiting)
+      and not always_needs(home.setup, step.bring.thing_id) {
+    every id in waiting {
+      if always_needs(home.setup, id) { fits_nowhere(home, free, spares, id) }
+    }
+  }
+
+  claim if result is none {
+    every id in waiting { fits_nowhere(home, free, spares, id) }
+  }
+
+  // Whether a thing fits depends only on its size and on the room that it leaves for spares, of
+  // which no step uses more than a large thing takes. So only one of each such kind is tried.
+  var tried = Set<(Int, Int)>()
+  for done, id in waiting {
+    invariant every earlier in waiting[..done] { fits_nowhere(home, free, spares, earlier) }
+    invariant every kind in tried {
+      every other: Text {
+        if size_of(home.setup.things, other) == kind.0 { fits_nowhere(home, free, spares, other) }
+      }
+    }
+
+    size = Int(home.spaces_of(id))
+    from = home.locations.get(id) else panic("a lost thing is never waiting for room")
+    left = min((free.get(from) else 0) + size, Bulk.large.spaces)
+    if not tried.add((size, left)) { continue }
+    if best_step(home, free, spares, id) is some(step) { return step }
+  }
+
+  none
 }
 
 fn free_spaces(home: Household) -> FreeSpaces {
@@ -165,23 +222,10 @@ fn account_for(edit free: FreeSpaces, home: Household, move: Move) {
 fn best_step(home: Household, free: FreeSpaces, spares: [ThingId], id: ThingId) -> Step? {
   proved require spares.all_distinct(spare => spare)
   claim if result is some(step) {
-    step.bring.thing_id == id
-      and step.bring.to is some(place_id)
-      and home.setup.places.get(place_id)?.is_reachable == true
-      and (every move in step.clear { spares.has(move.thing_id) })
-      and step.bring.from == home.locations.get(id)
-      and clears_the_way(home, step.bring, step.clear)
+    step.bring.thing_id == id and is_possible(home, free, spares, step)
   }
 
-  claim if result is some(step) and holds_together(home) and has_no_shortfall(free) {
-    is_workable(home, free, step.bring, step.clear)
-  }
-
-  claim if result is none {
-    every place_id: Text {
-      if is_reachable_place(home.setup, place_id) { is_too_tight(home, free, spares, id, place_id) }
-    }
-  }
+  claim if result is none { fits_nowhere(home, free, spares, id) }
 
   from = home.locations.get(id)
   wanted = spot_for(home.setup, id) else from else ""

@@ -18,6 +18,18 @@ spec fn is_workable(home: Household, free: FreeSpaces, bring: Move, clear: [Move
     })
 }
 
+// Whether a step takes its thing to a place that she can reach, and clears only spares for it.
+spec fn is_possible(home: Household, free: FreeSpaces, spares: [ThingId], step: Step) -> Bool {
+  step.bring.from == home.locations.get(step.bring.thing_id)
+    and step.bring.to is some(place_id)
+    and is_reachable_place(home.setup, place_id)
+    and (every move in step.clear { spares.has(move.thing_id) })
+    and clears_the_way(home, step.bring, step.clear)
+    and (if holds_together(home) and has_no_shortfall(free) {
+      is_workable(home, free, step.bring, step.clear)
+    })
+}
+
 spec fn is_on_track(home: Household, free: FreeSpaces, steps: [Step]) -> Bool {
   can_be_followed(home, steps)
     and has_no_shortfall(free)
@@ -102,6 +114,12 @@ spec fn is_reachable_place(setup: Setup, place_id: Text) -> Bool {
   setup.places.get(place_id)?.is_reachable == true
 }
 
+spec fn fits_nowhere(home: Household, free: FreeSpaces, spares: [ThingId], id: ThingId) -> Bool {
+  every place_id: Text {
+    if is_reachable_place(home.setup, place_id) { is_too_tight(home, free, spares, id, place_id) }
+  }
+}
+
 // Whether the free room and the spares that are left add up to what the steps haven't given out.
 spec fn adds_up(home: Household, free: FreeSpaces, spares: [ThingId], steps: [Step]) -> Bool {
   opaque
@@ -129,7 +147,18 @@ spec fn explains_no_room(home: Household, order: [ThingId], found: Plan) -> Bool
   every id in found.no_room {
     if has_essentials_first(home.setup, order) or not always_needs(home.setup, id) {
       is_crowded_out(home, found.steps, id)
+        and not has_free_room(home, found.steps, id)
+        and not is_passed_over(home, found.steps, id)
     }
+  }
+}
+
+// Whether an essential thing had no room each time that an ordinary one was brought.
+spec fn has_had_first_pick(home: Household, steps: [Step], id: ThingId) -> Bool {
+  if always_needs(home.setup, id) {
+    not is_passed_over(home, steps, id)
+      and (is_crowded_out(home, steps, id)
+        or (every step in steps { always_needs(home.setup, step.bring.thing_id) }))
   }
 }
 
@@ -257,16 +286,29 @@ proof fn crowded_out_now(
   steps: [Step],
   id: ThingId,
 ) {
-  require adds_up(home, free, spares, steps)
-  require every place_id: Text {
-    if is_reachable_place(home.setup, place_id) { is_too_tight(home, free, spares, id, place_id) }
+  require is_on_track(home, free, steps) and adds_up(home, free, spares, steps)
+  require fits_nowhere(home, free, spares, id) and has_had_first_pick(home, steps, id)
+  claim is_crowded_out(home, steps, id) and not has_free_room(home, steps, id)
+}
+
+proof fn keeps_first_pick(
+  home: Household,
+  free: FreeSpaces,
+  spares: [ThingId],
+  steps: [Step],
+  step: Step,
+  id: ThingId,
+) {
+  require is_on_track(home, free, steps) and adds_up(home, free, spares, steps)
+  require has_had_first_pick(home, steps, id)
+  require if always_needs(home.setup, id) and not always_needs(home.setup, step.bring.thing_id) {
+    fits_nowhere(home, free, spares, id)
   }
 
-  require if always_needs(home.setup, id) {
-    every step in steps { always_needs(home.setup, step.bring.thing_id) }
-  }
+  claim has_had_first_pick(home, steps + [step], id)
 
-  claim is_crowded_out(home, steps, id)
+  if fits_nowhere(home, free, spares, id) { crowded_out_now(home, free, spares, steps, id) }
+  stays_crowded_out(home, steps, step)
 }
 
 proof fn stays_crowded_out(home: Household, steps: [Step], step: Step) {
