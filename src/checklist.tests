@@ -2,6 +2,7 @@ import tasks
 import test_tabs { BrowserTab, css }
 import server/scenarios { becomes_true, kill, start, wait }
 import ./helpers { new_helper }
+import ./household { add_place, add_routine, add_thing, make_essential }
 import ./main { play }
 import ./places { Place }
 import ./sample { Sample, furnished }
@@ -112,6 +113,21 @@ test "a step waits for the one that makes its room" with scenarios, test_tabs {
     tab.click("Done: Duck")
     expect tab.is_enabled("Done: Sponge")
   })
+}
+
+// If the duck took the last space, nothing could be cleared to make room for the pills.
+test "a step waits if it would take the room that an earlier one needs" {
+  var home = Household {}
+  add_place(edit home, "trolley", 3, is_reachable: true)
+  add_place(edit home, "cabinet", 2, is_reachable: false)
+  add_place(edit home, "hook", 1, is_reachable: false)
+  add_thing(edit home, "dryer", :medium, "trolley")
+  for id in ["pills", "soap"] { add_thing(edit home, id, :small, "cabinet") }
+  add_thing(edit home, "duck", :small, "hook")
+  make_essential(edit home, "pills")
+  add_routine(edit home, "bath", ["soap", "duck"])
+  expect of(home).steps.map(it => (it.thing_id, it.is_waiting))
+    == [("pills", false), ("soap", true), ("duck", true)]
 }
 
 test "a late Done can't clear away a thing that she has ticked since" with scenarios, test_tabs {
