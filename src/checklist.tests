@@ -5,6 +5,7 @@ import ./helpers { new_helper }
 import ./household { add_place, add_routine, add_thing, make_essential }
 import ./main { play }
 import ./places { Place }
+import ./planner { Cramped, accepts }
 import ./sample { Sample, furnished }
 import ./things { Thing }
 import ./today { verdict }
@@ -128,6 +129,17 @@ test "a step waits if it would take the room that an earlier one needs" {
   add_routine(edit home, "bath", ["soap", "duck"])
   expect of(home).steps.map(it => (it.thing_id, it.is_waiting))
     == [("pills", false), ("soap", true), ("duck", true)]
+}
+
+test "a step is offered just when the rest of the list could still be done after it" (
+  cramped: Cramped,
+) {
+  home = cramped.home()
+  list = of(home).steps
+  for first in list {
+    rest = list.filter(it => it != first).map(it => it.step)
+    expect first.is_waiting != accepts(home, [first.step] + rest)
+  }
 }
 
 test "a late Done can't clear away a thing that she has ticked since" with scenarios, test_tabs {
