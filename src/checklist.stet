@@ -16,7 +16,7 @@ pub data ListedStep {
   clear: List<NamedMove>,
   routines: List<Text>,
   note: Text,
-  // True if it needs room that an earlier step makes.
+  // True if it needs room that an earlier step makes, or would take room that one needs.
   is_waiting: Bool,
 }
 
@@ -32,14 +32,15 @@ pub fn of(home: Household) -> Checklist {
   claim result.shows(planner.plan(home))
 
   plan = planner.plan(home)
+  held_back = planner.held_back(home, plan.steps)
   Checklist {
-    steps: plan.steps.map(step => listed(home, step)),
+    steps: plan.steps.map(step => listed(home, step, held_back)),
     lost: plan.lost.map(id => routines.need(home, id)),
     no_room: plan.no_room.map(id => routines.need(home, id)),
   }
 }
 
-fn listed(home: Household, step: Step) -> ListedStep {
+fn listed(home: Household, step: Step, held_back: Set<ThingId>) -> ListedStep {
   id = step.bring.thing_id
   ListedStep {
     thing_id: id,
@@ -48,7 +49,7 @@ fn listed(home: Household, step: Step) -> ListedStep {
     clear: step.clear.map(move => move.named(home)),
     routines: home.setup.coming_routines_with(id).map(routine => Text(routine.name)),
     note: home.setup.things.get(id)?.note else "",
-    is_waiting: not moves.has_room_for(home, step),
+    is_waiting: held_back.has(id),
   }
 }
 

@@ -177,12 +177,6 @@ pub fn carry_out(edit home: Household, step: Step) {
   record(edit home, moves)
 }
 
-pub fn has_room_for(home: Household, step: Step) -> Bool {
-  var trial = copy home
-  record(edit trial, step.moves()) catch _ { return false }
-  true
-}
-
 fn has_to_stay(home: Household, thing_id: Str) -> calls.CallError {
   (thing, place) = (home.thing_name(thing_id), home.whereabouts(thing_id))
   calls.invalid(

@@ -63,6 +63,25 @@ pub fn plan(home: Household) -> Plan {
   if is_better { safest } else { tightest }
 }
 
+// The things whose steps can't be done first, since they need room that an earlier step makes or
+// would take room that it needs.
+pub fn held_back(home: Household, steps: [Step]) -> Set<ThingId> {
+  var free = free_spaces(home), ids = Set<ThingId>()
+  var least_free = copy free
+  for step in steps {
+    var if_first = copy least_free
+    account_for_all(edit if_first, home, step.moves())
+    if if_first.any((_, spaces) => spaces < 0) { ids.add(step.bring.thing_id) }
+    account_for_all(edit free, home, step.moves())
+    for place_id, spaces in free {
+      edit least = least_free.get_or_insert(place_id, spaces)
+      least = min(least, spaces)
+    }
+  }
+
+  ids
+}
+
 fn is_essential(setup: Setup, id: Str) -> Bool { setup.things.get(id)?.is_essential else false }
 
 // How many spaces each place would have left after the moves so far.

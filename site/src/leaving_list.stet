@@ -82,7 +82,7 @@ view StepCard(home: Home, listed: ListedStep, on.correct) {
       </button>
     </div>
     if listed.is_waiting {
-      <p class="muted">"Do the steps above first, since they make room for this."</p>
+      <p class="muted">"Do the steps above first, so that each one has room."</p>
     }
   </li>
 }
