@@ -176,6 +176,27 @@ test "Done is stopped once if the step changed while the helper was carrying it"
   })
 }
 
+const put_dryer_back =
+  "Dryer is no longer to be moved. If you've moved it, put it back: Trolley (Bathroom)."
+
+test "a helper who has cleared a thing is told to put it back once she needs it"
+    with scenarios, test_tabs {
+  play(() => {
+    home = furnished()
+    home.tick("Bath")
+    tab = home.sams_tab()
+    home.tick("Hair")
+    for _ in 0..2 {
+      wait(5s)
+      tab.click("Done: Towel")
+    }
+
+    expect verdict(tab).starts_with("Ready") and tab.is_visible(put_dryer_back)
+    tab.click("Dryer is there")
+    expect not tab.is_visible(put_dryer_back)
+  })
+}
+
 test "a step is recorded without complaint, whatever the network does" with scenarios, test_tabs {
   play(() => {
     home = furnished()
