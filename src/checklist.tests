@@ -197,6 +197,37 @@ test "a helper who has cleared a thing is told to put it back once she needs it"
   })
 }
 
+// Each way that the step which clears the dryer can change, stay or be done by someone else.
+fn change_the_list(edit home: Sample, way: Int) {
+  (maya, home_id) = (home.maya, home.home_id)
+  match way {
+    0 => home.tick("Hair")
+    1 => home.tick("Breakfast")
+    2 => maya.send(Server.routines.set_coming(home.id("Bath"), home_id, false))
+    3 => home.add_place(Place { name: "Rail", room: "Bathroom", capacity: 2, is_reachable: true })
+    4 => maya.send(Server.things.record_move(home_id, home.move("Towel", "Cupboard", "Counter")))
+    5 => maya.send(Server.things.record_move(home_id, home.move("Dryer", "Trolley", "Counter")))
+    else => maya.send(Server.checklist.mark_done(home_id, Seen.of(first_step(home))))
+  }
+}
+
+test "a thing that a helper was told to clear is still listed, recorded as moved, or called back"
+    with scenarios, test_tabs {
+  set_time_limit(2m)
+  play(() => {
+    var home = furnished()
+    home.tick("Bath")
+    tab = home.sams_tab()
+    tab.click(each("Today", "Routines"))
+    change_the_list(edit home, each(0..7))
+    wait(5s)
+    tab.click("Today")
+    is_listed = lines(tab).any(line => line.contains("Dryer"))
+    is_recorded = home.whereabouts("Dryer") != "Trolley (Bathroom)"
+    expect tab.count(css(".leaving [role=alert]")) == Int(not is_listed and not is_recorded)
+  })
+}
+
 test "a step is recorded without complaint, whatever the network does" with scenarios, test_tabs {
   play(() => {
     home = furnished()
