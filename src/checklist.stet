@@ -2,7 +2,7 @@
 import calls { Seen }
 import server/backend { Tx }
 import ./access
-import ./household { Household, ThingId }
+import ./household { Household, PlaceId, ThingId }
 import ./moves { Move, NamedMove, Step }
 import ./planner { Plan }
 import ./readiness { can_reach, needs }
@@ -20,7 +20,15 @@ pub data ListedStep {
   is_waiting: Bool,
 }
 
-pub data Checklist { steps: List<ListedStep>, lost: List<Need>, no_room: List<Need> }
+// A thing that's recorded as within reach, and that no step clears.
+pub data Staying { key thing_id: ThingId, name: Text, place_id: PlaceId, place: Text }
+
+pub data Checklist {
+  steps: List<ListedStep>,
+  lost: List<Need>,
+  no_room: List<Need>,
+  staying: List<Staying>,
+}
 
 pub spec fn Checklist.shows(self, plan: Plan) -> Bool {
   @steps.map(it => it.step) == plan.steps
@@ -37,7 +45,20 @@ pub fn of(home: Household) -> Checklist {
     steps: plan.steps.map(step => listed(home, step, held_back)),
     lost: plan.lost.map(id => routines.need(home, id)),
     no_room: plan.no_room.map(id => routines.need(home, id)),
+    staying: staying(home, plan),
   }
+}
+
+fn staying(home: Household, plan: Plan) -> List<Staying> {
+  cleared = Set.of(plan.steps.flat_map(step => step.clear).map(move => move.thing_id))
+  var found = List<Staying>()
+  for thing_id, place_id in home.locations {
+    if cleared.has(thing_id) or not readiness.is_within_reach(home, thing_id) { continue }
+    (name, place) = (home.thing_name(thing_id), home.place_name(place_id))
+    found.push(Staying { thing_id, name, place_id, place })
+  }
+
+  found
 }
 
 fn listed(home: Household, step: Step, held_back: Set<ThingId>) -> ListedStep {

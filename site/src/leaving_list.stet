@@ -7,6 +7,7 @@ import ../../src/checklist { Checklist, ListedStep }
 import ../../src/homes { Home }
 import ../../src/moves { NamedMove, Step }
 import ../../src/routines { Need }
+import ./put_back { PutBack }
 import ./where_dialog { WhereDialog }
 
 pub view LeavingList(home: Home, list: Checklist) {
@@ -17,6 +18,7 @@ pub view LeavingList(home: Home, list: Checklist) {
     <h2>
       if home.is_mine { "Your helper's list" } else { "Before you leave" }
     </h2>
+    if not home.is_mine { <PutBack home_id={home.id} list={list}/> }
     if list.steps.is_empty() and list.lost.is_empty() and list.no_room.is_empty() {
       <p class="empty">"There's nothing to bring down."</p>
     }
