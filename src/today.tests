@@ -84,6 +84,22 @@ test "the home doesn't show as ready beside a tick that hasn't been saved"
   })
 }
 
+test "a page that has lost the server stops saying that the home is ready"
+    with scenarios, test_tabs {
+  play(() => {
+    home = furnished()
+    home.tick("Hair")
+    tab = home.sams_tab()
+    tab.set_network(:offline)
+    home.tick("Bath")
+    wait(1m)
+    expect verdict(tab)
+      == "Can't tell just now: This page is out of date, and what's below may have changed."
+    tab.set_network(:ok)
+    expect becomes_true(1m, () => verdict(tab).starts_with("Not ready yet"))
+  })
+}
+
 test "no screen is wider than a phone or a tablet, even with the longest names"
     with scenarios, test_tabs {
   set_time_limit(3m)
