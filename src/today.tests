@@ -100,6 +100,24 @@ test "a page that has lost the server stops saying that the home is ready"
   })
 }
 
+test "however the network fails, a page isn't left saying that the home is ready when it isn't"
+    with scenarios, test_tabs {
+  set_time_limit(2m)
+  play(() => {
+    home = furnished()
+    home.tick("Hair")
+    tab = if each(true, false) { home.mayas_tab() } else { home.sams_tab() }
+    tab.set_network(each(:offline, :cut_streams, :hold_streams))
+    dryer_up = home.move("Dryer", "Trolley", "Cupboard")
+    home.sam.send(Server.things.record_move(home.home_id, dryer_up))
+    wait(1m)
+    if tab.is_visible("Dismiss") { tab.click("Dismiss") }
+    expect not verdict(tab).starts_with("Ready")
+    tab.set_network(:ok)
+    expect becomes_true(1m, () => verdict(tab).starts_with("Not ready yet"))
+  })
+}
+
 test "no screen is wider than a phone or a tablet, even with the longest names"
     with scenarios, test_tabs {
   set_time_limit(3m)
