@@ -107,7 +107,12 @@ test "however the network fails, a page isn't left saying that the home is ready
     home = furnished()
     home.tick("Hair")
     tab = if each(true, false) { home.mayas_tab() } else { home.sams_tab() }
-    tab.set_network(each(:offline, :cut_streams, :hold_streams))
+    match each(0..3) {
+      0 => tab.set_network(:offline)
+      1 => tab.set_network(:lost_request(1000), only: "/_calls/")
+      else => tab.set_network(:lost_reply(1000), only: "/_calls/")
+    }
+
     dryer_up = home.move("Dryer", "Trolley", "Cupboard")
     home.sam.send(Server.things.record_move(home.home_id, dryer_up))
     wait(1m)

@@ -4,6 +4,7 @@ import router
 import ../../src/account
 import ../../src/homes
 import ./layout { AccountMenu, Brand, Layout }
+import ./verdict { OutOfDateNotices }
 
 pub view HomeLayout(home_id: Text, children: view()) at "/homes/{home_id}" in Layout {
   live name = await Server.account.my_name()
@@ -25,7 +26,7 @@ pub view HomeLayout(home_id: Text, children: view()) at "/homes/{home_id}" in La
       </nav>
       <AccountMenu name={@name}/>
     </header>
-    <main class="flow">children()</main>
+    <main class="flow"><OutOfDateNotices/>children()</main>
   </div>
 }
 

@@ -9,8 +9,8 @@
   background: var(--wash);
   overflow-wrap: anywhere;
 }
-.ready:not(.checking) { --tone: var(--reach); --wash: var(--reach-wash) }
-.not_ready:not(.checking) { --tone: var(--short); --wash: var(--short-wash) }
+.ready:not(.unsure) { --tone: var(--reach); --wash: var(--reach-wash) }
+.not_ready:not(.unsure) { --tone: var(--short); --wash: var(--short-wash) }
 
 .seal {
   display: grid;

@@ -1,6 +1,7 @@
 // The banner that says whether the home is ready.
 import icons { Icon }
 import locale
+import notices { Notice, Notices }
 import ../../src/homes { Home }
 import ../../src/today { Today }
 import ../../src/routines
@@ -12,10 +13,15 @@ pub view Verdict(home: Home, today: Today) {
 
   // A tick shows before it's saved, and the old verdict mustn't stand beside it meanwhile.
   live is_checking = not Server.routines.set_coming.pending.is_empty()
+  live is_behind = notices.all.any(says_out_of_date)
 
-  <div class="verdict {today.standing.readiness.name}" class.checking={@is_checking} role="status">
+  <div class="verdict {today.standing.readiness.name}" class.unsure={@is_checking or @is_behind} role="status">
     if @is_checking {
       <Words icon={icons.hourglass} heading="Checking…">"Your change is being saved."</Words>
+    } else if @is_behind {
+      <Words icon={icons.wifi_off} heading="Can't tell just now">
+        "This page is out of date, and what's below may have changed."
+      </Words>
     } else {
       match today.standing.readiness {
         :ready => {
@@ -48,4 +54,15 @@ view Words(icon: icons.Drawing, heading: Str, children: view()) {
     <h1>{heading}</h1>
     <p>children()</p>
   </div>
+}
+
+fn says_out_of_date(notice: Notice) -> Bool { notice.kind is :out_of_date | :saved_but_out_of_date }
+
+// These have no Dismiss, since the verdict would take that to mean that the page had caught up.
+pub view OutOfDateNotices() {
+  <Notices status class="alert warning">
+    view show(notice) {
+      if says_out_of_date(notice) { {notice.text} }
+    }
+  </Notices>
 }
