@@ -65,6 +65,24 @@ test "Undo puts the whole step back on the list" with scenarios, test_tabs {
   })
 }
 
+test "an Undo that couldn't be saved can be pressed again" with scenarios, test_tabs {
+  play(() => {
+    home = furnished()
+    home.tick("Bath")
+    tab = home.sams_tab()
+    tab.click("Done: Towel")
+    wait(1s)
+    tab.set_network(:offline)
+    tab.click("Undo")
+    wait(2m)
+    tab.set_network(:ok)
+    wait(2m)
+    expect tab.is_visible("That wasn't undone, so Towel is still recorded as moved.")
+    tab.click("Undo")
+    expect verdict(tab).starts_with("Not ready yet") and not tab.is_visible("Undo")
+  })
+}
+
 test "when everything low down is needed, the list says so and takes nothing away"
     with scenarios, test_tabs {
   play(() => {
