@@ -83,6 +83,25 @@ test "an Undo that couldn't be saved can be pressed again" with scenarios, test_
   })
 }
 
+test "whatever the network does, an Undo withdraws the verdict, and is saved or offered again"
+    with scenarios, test_tabs {
+  set_time_limit(2m)
+  play(() => {
+    home = furnished()
+    home.tick("Bath")
+    tab = home.sams_tab()
+    tab.click("Done: Towel")
+    wait(1s)
+    tab.set_network(each(:offline, :lost_request(1000), :lost_reply(1000), :late_request(5s)))
+    tab.click("Undo")
+    expect not verdict(tab).starts_with("Ready")
+    wait(each(5s, 2m))
+    tab.set_network(:ok)
+    wait(1m)
+    expect tab.is_visible("Undo") != (home.whereabouts("Towel") == "Cupboard (Bathroom)")
+  })
+}
+
 test "when everything low down is needed, the list says so and takes nothing away"
     with scenarios, test_tabs {
   play(() => {
