@@ -98,7 +98,9 @@ test "whatever the network does, an Undo withdraws the verdict, and is saved or 
     wait(each(5s, 2m))
     tab.set_network(:ok)
     wait(1m)
-    expect tab.is_visible("Undo") != (home.whereabouts("Towel") == "Cupboard (Bathroom)")
+    is_saved = home.whereabouts("Towel") == "Cupboard (Bathroom)"
+    is_in_doubt = tab.is_visible("That may not have been undone. Check where Towel is recorded.")
+    expect tab.is_visible("Undo") == (is_in_doubt or not is_saved)
   })
 }
 

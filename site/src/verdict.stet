@@ -2,6 +2,7 @@
 import icons { Icon }
 import locale
 import notices { Notice, Notices }
+import ../../src/checklist
 import ../../src/homes { Home }
 import ../../src/today { Today }
 import ../../src/routines
@@ -11,8 +12,8 @@ pub view Verdict(home: Home, today: Today) {
   live coming =
     locale.list(today.routines.filter(it => it.is_coming).map(it => Text(it.details.name)))
 
-  // A tick shows before it's saved, and the old verdict mustn't stand beside it meanwhile.
-  live is_checking = not Server.routines.set_coming.pending.is_empty()
+  // The old verdict mustn't stand while a tick or an Undo is being saved.
+  live is_checking = not Server.routines.set_coming.pending.is_empty() or not Server.checklist.undo.pending.is_empty()
   live is_behind = notices.all.any(says_out_of_date)
 
   <div class="verdict {today.standing.readiness.name}" class.unsure={@is_checking or @is_behind} role="status">
