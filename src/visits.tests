@@ -51,6 +51,26 @@ test "a helper who leaves early is warned, and the latest departure says what wa
   })
 }
 
+test "a helper's note is still there after they go back to fetch something"
+    with scenarios, test_tabs {
+  play(() => {
+    home = furnished()
+    home.tick("Breakfast")
+    tab = home.sams_tab()
+    tab.click("I'm leaving")
+    tab.type("A note for Maya", "The hob is still hot")
+    tab.click("Not yet")
+    tab.click("Done: Oats")
+    wait(1s)
+    tab.click("I'm leaving")
+    tab.click("It's all there")
+    expect departure(tab).last() == "“The hob is still hot”"
+    wait(1s)
+    tab.click("I'm leaving")
+    expect tab.value("A note for Maya") == ""
+  })
+}
+
 test "nobody signs off as ready if she has ticked more since they looked" with scenarios {
   play(() => {
     home = furnished()
