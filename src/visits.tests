@@ -1,6 +1,9 @@
 import test_tabs { BrowserTab, css }
 import time
 import server/scenarios { wait }
+import ./account { joined }
+import ./helpers { address }
+import ./homes
 import ./main { play }
 import ./sample { furnished }
 import ./today { verdict }
@@ -68,6 +71,30 @@ test "a helper's note is still there after they go back to fetch something"
     wait(1s)
     tab.click("I'm leaving")
     expect tab.value("A note for Maya") == ""
+  })
+}
+
+test "however a helper goes back, their note is kept, and only for that home"
+    with scenarios, test_tabs {
+  set_time_limit(2m)
+  play(() => {
+    (home, ines) = (furnished(), joined("Ines"))
+    ines_home = ines.send(Server.homes.set_up())
+    ines.send(Server.helpers.invite(ines_home, address("sam")))
+    home.sam.send(Server.helpers.answer(ines_home, true))
+    tab = home.sams_tab()
+    tab.click("I'm leaving")
+    tab.type("A note for Maya", "The hob is still hot")
+    if each(true, false) { tab.click("Not yet") } else { tab.press("escape") }
+    tab.click(each("Today", "Routines"))
+    for (parent, note) in [("Ines", ""), ("Maya", "The hob is still hot")] {
+      tab.click("Your account")
+      tab.click("All my homes")
+      tab.click("{parent}'s home")
+      tab.click("I'm leaving")
+      expect tab.value("A note for {parent}") == note
+      tab.click("Not yet")
+    }
   })
 }
 
