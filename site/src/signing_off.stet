@@ -13,6 +13,9 @@ import ../../src/visits { Departure }
 import ./layout { Modal }
 import ./routines_screen { Needs }
 
+// By home. A helper may write one, and then go back to fetch or record something.
+var unsent_notes: Map<Text, Text> = Map()
+
 pub view SignOff(home: Home, today: Today) {
   var is_open = false
 
@@ -36,7 +39,7 @@ view LastLook(home: Home, today: Today, on.close) {
     <form
       on.submit={
         await Server.visits.leave(home.id, @decision.seen, form)
-        form.reset()
+        _ = @unsent_notes.swap_remove(home.id)
         toasts.show("Thank you. {home.parent} can see how you left things.", kind: :success)
         await on.close()
       }
@@ -54,7 +57,12 @@ view LastLook(home: Home, today: Today, on.close) {
           "No routines are ticked, so ask what {home.parent} will need."
         </p>
       }
-      <div><label>"A note for {home.parent}" <textarea name="note"></textarea></label></div>
+      <div>
+        <label>
+          "A note for {home.parent}"
+          <textarea name="note" value={@unsent_notes.get(home.id) else ""} on.input={@unsent_notes[home.id] = value}></textarea>
+        </label>
+      </div>
       <footer>
         <button class.primary={@readiness is :ready}>
           if @readiness is :ready { "It's all there" } else { "Leave anyway" }
