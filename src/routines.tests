@@ -52,6 +52,19 @@ test "a suggested routine brings its things' sizes, but says nothing of where th
   })
 }
 
+test "a suggestion is known by its name, whatever its case" with scenarios, test_tabs {
+  play(() => {
+    home = furnished()
+    typed = Details { name: "bottle feed", things: ["kettle", " FORMULA", "Bottle", "Brush"] }
+    _ = home.maya.send(Server.routines.add(home.home_id, typed))
+    added = home.maya.send(Server.things.list(home.home_id))[6..]
+    expect added.map(it => it.details.bulk) == [:large, :medium, :small, :small]
+    tab = home.mayas_tab("/routines")
+    tab.click("Add a routine")
+    expect tab.is_visible("Start from Bedtime") and not tab.is_visible("Start from Bottle feed")
+  })
+}
+
 const hair = Details { name: "Hair", things: ["Dryer"] }
 
 test "a helper can't tick, add, edit or remove a routine" with scenarios, test_tabs {
