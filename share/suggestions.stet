@@ -1,4 +1,5 @@
 // Common routines, which a parent can start from and then change.
+import unicode
 import ./entries { Bulk, Name }
 
 pub data Suggestion { key name: Name, things: List<(Text, Bulk)> }
@@ -28,5 +29,7 @@ pub const all: List<Suggestion> = [
 
 // The size that a new thing starts with.
 pub fn bulk_of(name: Str) -> Bulk {
-  all.flat_map(it => it.things).first_where(((known, _)) => known == name)?.1 else :small
+  key = unicode.name_key(name)
+  things = all.flat_map(it => it.things)
+  things.first_where(((known, _)) => unicode.name_key(known) == key)?.1 else :small
 }

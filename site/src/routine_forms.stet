@@ -2,6 +2,7 @@
 import calls
 import editing { Draft }
 import text_search
+import unicode
 import widgets/combobox { MultiSelect, Option }
 import ../../share/suggestions
 import ../../src/places
@@ -11,7 +12,8 @@ import ./layout { Field, Modal, confirm_removal }
 
 pub view NewRoutineDialog(home_id: Str, taken: [Text], on.close) {
   var draft = Draft<Details>.blank()
-  live offered = suggestions.all.filter(suggestion => not taken.has(suggestion.name))
+  live taken_keys = taken.map(name => unicode.name_key(name))
+  live offered = suggestions.all.filter(it => not @taken_keys.has(unicode.name_key(it.name)))
 
   <Modal title="Add a routine" on.close={on.close()}>
     <form
