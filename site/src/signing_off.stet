@@ -60,7 +60,11 @@ view LastLook(home: Home, today: Today, on.close) {
       <div>
         <label>
           "A note for {home.parent}"
-          <textarea name="note" value={@unsent_notes.get(home.id) else ""} on.input={@unsent_notes[home.id] = value}></textarea>
+          <textarea
+            name="note"
+            value={@unsent_notes.get(home.id) else ""}
+            on.input={@unsent_notes[home.id] = value}
+          ></textarea>
         </label>
       </div>
       <footer>

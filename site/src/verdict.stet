@@ -13,10 +13,15 @@ pub view Verdict(home: Home, today: Today) {
     locale.list(today.routines.filter(it => it.is_coming).map(it => Text(it.details.name)))
 
   // The old verdict mustn't stand while a tick or an Undo is being saved.
-  live is_checking = not Server.routines.set_coming.pending.is_empty() or not Server.checklist.undo.pending.is_empty()
+  live is_checking = not Server.routines.set_coming.pending.is_empty()
+    or not Server.checklist.undo.pending.is_empty()
   live is_behind = notices.all.any(says_out_of_date)
 
-  <div class="verdict {today.standing.readiness.name}" class.unsure={@is_checking or @is_behind} role="status">
+  <div
+    class="verdict {today.standing.readiness.name}"
+    class.unsure={@is_checking or @is_behind}
+    role="status"
+  >
     if @is_checking {
       <Words icon={icons.hourglass} heading="Checking…">"Your change is being saved."</Words>
     } else if @is_behind {
