@@ -219,7 +219,12 @@ pub State is saved_state.Stored {
       now is not none or helpers.count_under(home_id) + invitations.count_under(home_id) == 0
     })
 
-    kept_emptied = tx.keeps_rule("a closed home keeps no helpers or invitations", emptied)
+    stays_empty = invitations.all_changes(before.invitations, ((home_id, _), _, now) => {
+      now is none or setups.has(home_id)
+    })
+
+    kept_emptied =
+      tx.keeps_rule("a closed home keeps no helpers or invitations", emptied and stays_empty)
     proved require kept_emptied
 
     // These never run, and are only proved.

@@ -75,6 +75,7 @@ fn close_home(edit db: State) {
 
 test "a closed home keeps no helpers or invitations" {
   expect not is_allowed("maya", db => db.setups.remove("maya"))
+  expect not is_allowed("mal", db => db.invitations.put(("mal", "jo@example.com"), Moment.epoch()))
 }
 
 fn record(edit db: State, locations: [(Text, Text)]) {
