@@ -90,6 +90,15 @@ export mutation set_coming(
   home_id: Text,
   is_coming: Bool,
 ) {
+  spec was = (old db).saved_home(home_id).setup.routines
+  claim if succeeds {
+    db.saved_home(home_id).setup.routines.get(id)?.is_coming == is_coming
+  }
+
+  claim every other: Text {
+    other == id or identical(db.saved_home(home_id).setup.routines.get(other), was.get(other))
+  }
+
   parent = access.parent(db, tx, home_id)
   var home = parent.household(db)
   routine = find(home.setup, id)
