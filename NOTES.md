@@ -1,13 +1,20 @@
 # Notes
 
 ## Open questions
-The brief leaves these open. Each is decided for now, in the way that's least likely to leave her without something.
+Each of these can do harm as it's built, so please decide them before a release. In the first three she goes without something, and the home says that it isn't ready.
+
+- **Should a lost thing hold room?** It doesn't. So the list can give the last space to a towel, and have none for her pills once they're found. If it held room, the towel would stay up high even if they never turned up.
+- **May the list move a needed thing from one reachable place to another?** No. So it says "no room" for the tub when moving the soap from the trolley to the rail would make some. Allowing it would move things from where she expects them.
+- **Must the steps be done in order?** No, unless one depends on another's room. Where storage is nearly full, the list that's worked out after a step out of order can, rarely, miss room that the old list had. Insisting on the order would end that, but two helpers couldn't share a list.
+- **Should the last sign-off, or recent history, outlast 300 entries?** It doesn't. A helper who records 300 moves, even ones that change nothing, pushes out everything before them.
+- **Should joining refuse an address that can't be invited?** It doesn't. Someone whose address has an accented letter or a slash can join and be a parent, but can't be invited to help.
+
+The brief leaves these open too. Each is decided for now, in the way that's least likely to leave her without something.
 
 - **What does "how much a place holds" count?** Spaces. A small thing takes 1, a medium thing 2 and a large thing 4.
 - **May a helper record more in a place than it holds?** No. They move something out first, or choose "Somewhere else", which is never refused for lack of room and never counts as within reach.
 - **Do her ticks clear when a helper comes or goes?** No. They stay until she changes them, since only she decides what's coming.
 - **Is a home ready if no routine is ticked?** No. It says that nothing is ticked, so that a helper asks her.
-- **May the list move a needed thing from one reachable place to another?** No. Once it's within reach, the list leaves it alone.
 - **Can two parents share a home?** No. A home has one parent, and reach means hers.
 
 ## Rules that always hold
@@ -33,16 +40,18 @@ What the app says:
 - Invitations aren't emailed. One waits for whoever signs in with that address, in any case of letters, until it's answered or withdrawn.
 - The list tries a routine's chosen spot first, then the same room, and then anywhere that she can reach. With no spot, it starts from the room that the thing is in.
 - What's cleared goes to a place that she can't reach, in the same room if there's space.
-- If not everything fits, the things that she always needs get room first.
-- If the list has room for everything, it still has after each step. Where storage is tight, the steps that are left may change.
+- If not everything fits, the things that she always needs get room first, including room that a later step makes.
+- If the list has room for everything, it still has after each step that's done in order. Where storage is tight, the steps that are left may change.
 - If storage is tight too, the list may say "no room" where a cleverer shuffle exists. The home then stays not ready.
-- A lost thing holds no room until someone says where it is.
-- A step is recorded whole or not at all. One that needs the room that an earlier step makes has to wait for it.
+- A step is recorded whole or not at all. One that needs the room that an earlier step makes, or would take room that it needs, has to wait for it.
+- If the list stops clearing a thing that a helper was shown, their page asks them to put it back, until they answer or reload. The verdict still goes by what's recorded.
+- Undo is offered for 10 seconds after Done. If the server doesn't answer it, it's offered again until it's dismissed.
+- A page gives no verdict while a tick or an Undo is being saved, or once it knows that it's out of date. If its connection dies silently, that takes about 40 seconds.
 - Anyone in the home may record that a needed thing has gone out of reach, and the home then isn't ready.
 - A move is refused if someone else has recorded a different place for that thing meanwhile.
-- A helper may sign off when the home isn't ready, after a warning, and she's told what was missing. If the verdict has changed since they read it, they have to look again.
+- A helper may sign off when the home isn't ready, after a warning, and she's told what was missing. If the verdict has changed since they read it, they have to look again. Their note is kept if they go back.
 - The next visit has to be within the coming year. Once it has passed it's shown as due, and nothing else changes.
-- A new name in a routine makes a new thing, whose place isn't known. It's small, unless it's one of the suggested routines' things.
+- A new name in a routine makes a new thing, whose place isn't known. It's small, unless it's one of the suggested routines' things, in any case of letters.
 - A place can't be removed while it holds things, or made smaller than they are. A thing can't be removed while a routine lists it, or made too large for where it is.
 - Names are unique, whatever their case: a thing's and a routine's in the home, and a place's in its room.
 - A home has up to 50 places of 1 to 200 spaces, 200 things, 30 routines of 1 to 40 things, and 20 helpers and invitations. A name has up to 60 characters, and a note 300.

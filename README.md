@@ -20,6 +20,7 @@ A proof covers the calls that return, so it says nothing of a panic or of timing
 - Nobody writes history in another's name or rewrites an entry, and it only gets shorter when it's over its limit or the home is closed. That it's the oldest entry which goes, and that each event is written at all, are only tested.
 
 **The verdict.**
+- A tick is saved as she gave it, and changes no other routine (src/routines.stet). That her other edits keep her ticks is only tested.
 - It's "ready" exactly when a routine is ticked, and everything that's needed is recorded in a reachable place (src/readiness.stet).
 - That verdict, on the saved home, is the one that her and her helpers' Today screens are sent (src/today.stet). The tallies and the marks beside each thing are only tested.
 - Only a helper signs off, and only on the true verdict, which is also the one that the history records (src/visits.stet, src/state.stet).
@@ -28,7 +29,7 @@ A proof covers the calls that return, so it says nothing of a panic or of timing
 - It never clears away a needed thing. It only brings needed things that she can't reach, and only to places that she can.
 - Each such thing is listed exactly once: with a step, as lost, or as having no room. It's called lost just when its place isn't known.
 - If nothing else changes, each step in turn fits and is accepted. She's then missing only what was called lost or without room.
-- It only says "no room" if no reachable place has room for that thing, beside what the list brings there. For a thing that she always needs, only others like it count against it. If one out-of-reach place could hold all the spares that are within reach, the spares don't count either. That it packs things as well as any arrangement could, and which place it picks, are only tested.
+- It only says "no room" if that thing fits in no reachable place once the steps are done. If she always needs it, it didn't fit at any point where an ordinary thing is brought either. If one out-of-reach place could hold all the spares that are within reach, clearing them wouldn't help. How well it packs, and which place it picks, are only tested.
 - Done leaves each needed thing that she could reach where it was, however old the step is (src/checklist.stet). That's checked on every call, and it's proved that Done goes through the check and that the check is enough. Undo and a move that's recorded by hand skip it on purpose, since they say where a thing really is.
 
 **Who sees what.** src/privacy.stet covers the twelve queries that it lists, and their refusals. What a mutation's reply gives away is only tested.
@@ -44,7 +45,8 @@ The store also checks the rules under "What's saved" at every save. When a new r
 ## What's only tested
 - Everything on the page, and the wording of refusals.
 - Given enough storage, the list finds room whenever a search of every arrangement does, both for everything and for the things that she always needs. This is tried on generated homes.
-- If everything fits, it still does each time that the list is worked out again after a step.
+- However tight the storage, no single step could bring a thing that has no room, and a step is only offered early if the others would still fit. These are tried on generated homes too.
+- If everything fits, it still does each time that the list is worked out again after its first step.
 - Which spot a thing goes to, which spare is cleared, and where that goes.
 - Whoever loses a home can't read it by repeating an old call.
 - Unique names, the limits on sizes and counts, joining, signing in and resetting a password.
