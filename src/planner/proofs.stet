@@ -308,11 +308,4 @@ proof fn keeps_first_pick(
   claim has_had_first_pick(home, steps + [step], id)
 
   if fits_nowhere(home, free, spares, id) { crowded_out_now(home, free, spares, steps, id) }
-  stays_crowded_out(home, steps, step)
-}
-
-proof fn stays_crowded_out(home: Household, steps: [Step], step: Step) {
-  claim every id: Text {
-    if is_crowded_out(home, steps, id) { is_crowded_out(home, steps + [step], id) }
-  }
 }
