@@ -1,22 +1,5 @@
 # Notes
 
-## Open questions
-Each of these can do harm as it's built, so please decide them before a release. In the first three she goes without something, and the home says that it isn't ready.
-
-- **Should a lost thing hold room?** It doesn't. So the list can give the last space to a towel, and have none for her pills once they're found. If it held room, the towel would stay up high even if they never turned up.
-- **May the list move a needed thing from one reachable place to another?** No. So it says "no room" for the tub when moving the soap from the trolley to the rail would make some. Allowing it would move things from where she expects them.
-- **Must the steps be done in order?** No, unless one depends on another's room. Where storage is nearly full, the list that's worked out after a step out of order can, rarely, miss room that the old list had. Insisting on the order would end that, but two helpers couldn't share a list.
-- **Should the last sign-off, or recent history, outlast 300 entries?** It doesn't. A helper who records 300 moves, even ones that change nothing, pushes out everything before them.
-- **Should joining refuse an address that can't be invited?** It doesn't. Someone whose address has an accented letter or a slash can join and be a parent, but can't be invited to help.
-
-The brief leaves these open too. Each is decided for now, in the way that's least likely to leave her without something.
-
-- **What does "how much a place holds" count?** Spaces. A small thing takes 1, a medium thing 2 and a large thing 4.
-- **May a helper record more in a place than it holds?** No. They move something out first, or choose "Somewhere else", which is never refused for lack of room and never counts as within reach.
-- **Do her ticks clear when a helper comes or goes?** No. They stay until she changes them, since only she decides what's coming.
-- **Is a home ready if no routine is ticked?** No. It says that nothing is ticked, so that a helper asks her.
-- **Can two parents share a home?** No. A home has one parent, and reach means hers.
-
 ## Rules that always hold
 Who may see and do what:
 
@@ -37,13 +20,19 @@ What the app says:
 - A routine only lists things that exist, and a thing is only in a place that exists.
 
 ## Other rules
+- A home has one parent, and reach means hers.
+- How much a place holds is counted in spaces. A small thing takes 1, a medium thing 2 and a large thing 4.
+- A helper can't record more in a place than it holds. They move something out first, or choose "Somewhere else", which is never refused for lack of room and never counts as within reach.
+- Her ticks stay until she changes them, whoever comes or goes.
+- A home with no routine ticked isn't ready. It says that nothing is ticked, so that a helper asks her.
 - Invitations aren't emailed. One waits for whoever signs in with that address, in any case of letters, until it's answered or withdrawn.
 - The list tries a routine's chosen spot first, then the same room, and then anywhere that she can reach. With no spot, it starts from the room that the thing is in.
+- The list never shifts a needed thing that she can reach, even to another reachable place, and even if that would make room.
 - What's cleared goes to a place that she can't reach, in the same room if there's space.
 - If not everything fits, the things that she always needs get room first, including room that a later step makes.
 - If the list has room for everything, it still has after each step that's done in order. Where storage is tight, the steps that are left may change.
 - If storage is tight too, the list may say "no room" where a cleverer shuffle exists. The home then stays not ready.
-- A step is recorded whole or not at all. One that needs the room that an earlier step makes, or would take room that it needs, has to wait for it.
+- A step is recorded whole or not at all. One that needs the room that an earlier step makes, or would take room that it needs, has to wait for it. Steps that aren't waiting may be done in any order.
 - If the list stops clearing a thing that a helper was shown, their page asks them to put it back, until they answer or reload. The verdict still goes by what's recorded.
 - Undo is offered for 10 seconds after Done. If the server doesn't answer it, it's offered again until it's dismissed.
 - A page gives no verdict while a tick or an Undo is being saved, or once it knows that it's out of date. If its connection dies silently, that takes about 40 seconds.
@@ -55,6 +44,6 @@ What the app says:
 - A place can't be removed while it holds things, or made smaller than they are. A thing can't be removed while a routine lists it, or made too large for where it is.
 - Names are unique, whatever their case: a thing's and a routine's in the home, and a place's in its room.
 - A home has up to 50 places of 1 to 200 spaces, 200 things, 30 routines of 1 to 40 things, and 20 helpers and invitations. A name has up to 60 characters, and a note 300.
-- The history keeps a home's latest 300 moves, ticks, changes of reach and sign-offs.
+- The history keeps a home's latest 300 moves, ticks, changes of reach and sign-offs. The last sign-off is no longer shown once it has gone from there.
 - When someone loses a home, a repeat of any of their earlier saves, in any home, isn't done again and doesn't get its old reply.
 - Closing a home erases it and removes its helpers. The accounts stay.

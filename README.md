@@ -4,6 +4,8 @@ A household list that tells a disabled parent's helpers what to move before they
 
 She lists her places, things and routines, invites her helpers, and ticks what she'll do before the next visit. The departing helper gets a list of what to bring down, where to put it and what to clear first. They sign off with a note, and a history says who moved what. NOTES.md has the rules, and what was decided where the brief is silent.
 
+Steps that aren't waiting for another may be done in any order. With nearly full storage this can, rarely, cost room: the list is worked out again after each step, and may then say "no room" for something that had a step before.
+
     stet run --watch    # serves it at http://127.0.0.1:8081, and prints the code that joining asks for
     stet test           # runs the tests, which need Node 22.15 or later, and Chromium
     stet prove          # proves the claims
