@@ -6,6 +6,7 @@ import ./helpers { address }
 import ./homes
 import ./main { play }
 import ./sample { furnished }
+import ./things { Thing }
 import ./today { verdict }
 
 fn departure(tab: BrowserTab) -> List<Text> { tab.texts(css(".departure p")) }
@@ -32,6 +33,19 @@ test "a helper checks each needed thing once, signs off, and she sees their note
     expect not maya.is_visible("I'm leaving")
     maya.click("Bath")
     expect verdict(maya).starts_with("Not ready")
+  })
+}
+
+test "the last look has what she always needs, as well as what's ticked" with scenarios, test_tabs {
+  play(() => {
+    home = furnished()
+    pills = Thing { name: "Pills", is_essential: true }
+    _ = home.maya.send(Server.things.add(home.home_id, pills, home.id("Counter")))
+    home.tick("Hair")
+    tab = home.sams_tab()
+    tab.click("I'm leaving")
+    expect tab.texts(css("dialog .needs strong")) == ["Pills", "Dryer"]
+    expect tab.texts(css("dialog .needs small")) == ["Counter (Kitchen)", "Trolley (Bathroom)"]
   })
 }
 

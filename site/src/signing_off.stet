@@ -79,8 +79,18 @@ view LastLook(home: Home, today: Today, on.close) {
 
 // Sorted by place, so that one walk round the home checks them all.
 fn all_needs(today: Today) -> List<Need> {
+  claim every need in today.essentials { result.has(need) }
+  claim every routine in today.routines {
+    if routine.is_coming {
+      every need in routine.needs { result.has(need) }
+    }
+  }
+
   var needs = copy today.essentials
-  for need in today.routines.filter(it => it.is_coming).flat_map(it => it.needs) {
+  ticked = today.routines.filter(it => it.is_coming).flat_map(it => it.needs)
+  for done, need in ticked {
+    invariant every earlier in ticked[..done] { needs.has(earlier) }
+
     if not needs.has(need) { needs.push(need) }
   }
 
