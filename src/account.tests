@@ -71,3 +71,18 @@ test "nobody joins without the code that was mailed to their address" with scena
     expect anonymous().send(Server.account.sign_in("bo@example.com", "a-password")) fails _
   })
 }
+
+test "an address that can't be invited is refused at its field, and gets no code"
+    with scenarios, test_tabs {
+  play(() => {
+    (tab, since) = (open_tab("/"), checkpoint())
+    tab.click("Create an account")
+    tab.type("Email", each("a/b@example.com", "josé@example.com"))
+    tab.type("Name", "Jo")
+    tab.type("Password", "a-password")
+    tab.click("Join")
+    expect tab.attribute("Email", "aria-invalid") == "true" and not tab.is_visible("Code")
+    _ = joined("ann")
+    expect since.outgoing_calls("MAIL").size == 1
+  })
+}
