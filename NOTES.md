@@ -25,6 +25,7 @@ What the app says:
 - A helper can't record more in a place than it holds. They move something out first, or choose "Somewhere else", which is never refused for lack of room and never counts as within reach.
 - Her ticks stay until she changes them, whoever comes or goes.
 - A home with no routine ticked isn't ready. It says that nothing is ticked, so that a helper asks her.
+- Joining refuses any address that an invitation would, beside its field and before a code is mailed. An account that already has such an address can still sign in and reset its password.
 - Invitations aren't emailed. One waits for whoever signs in with that address, in any case of letters, until it's answered or withdrawn.
 - The list tries a routine's chosen spot first, then the same room, and then anywhere that she can reach. With no spot, it starts from the room that the thing is in.
 - The list never shifts a needed thing that she can reach, even to another reachable place, and even if that would make room.

@@ -1,4 +1,5 @@
 // Joining, signing in, and a user's own account.
+import email { Email }
 import server/backend { Password, Session, User }
 import ../share/entries { Name }
 import ./account_mail
@@ -14,18 +15,22 @@ pub fn plain_address(typed: Str) -> Text { typed.trim().lower_ascii() }
 // The page calls this twice: the first call mails a code, and the second brings it. Without that, a
 // stranger could take someone's address, and accept an invitation that was meant for them. The
 // function that's passed last runs in the transaction that adds the user.
+//
+// This takes an Email, as an invitation does, so whoever joins can be invited. Signing in and
+// resetting a password take any text, since an older account's address may not be an Email.
 export mutation join(
   edit session: Session,
   name: Name,
-  email: Text,
+  email: Email,
   password: Password,
   code: Text?,
 ) by anyone {
   safe to repeat
 
   account_mail.check_can_send()
-  backend.sign_up_with_code(edit session, email, password, code, database, (draft, user) => {
-    draft.state.add_person(user.id, Person { name, address: plain_address(email) })
+  address = plain_address("{email}")
+  backend.sign_up_with_code(edit session, address, password, code, database, (draft, user) => {
+    draft.state.add_person(user.id, Person { name, address })
   })
 }
 

@@ -1,9 +1,12 @@
 // Scenes get their users from `joined` and `join_by_form`.
+import json
 import test_tabs { BrowserTab, open_tab }
 import server/scenarios {
   Checkpoint, Reply, TestClient, anonymous, as_user, becomes_true, checkpoint, last_as_reply,
 }
+import ./helpers { address, new_helper, new_home }
 import ./main { play }
+import ./homes
 
 // `Server.FILE.NAME(…)` makes the call that the page would. A client's `send` sends it and returns
 // the result, or fails as it would on the page. `post_call` returns the whole reply.
@@ -20,7 +23,7 @@ pub fn signed_in(name: Str, password: Str = "a-password") -> TestClient {
 }
 
 fn post_join(name: Str, code: Text?) -> Reply {
-  anonymous().post_call(Server.account.join(name, "{name}@example.com", "a-password", code))
+  anonymous().post_call(Server.account.join(name, address(name), "a-password", code))
 }
 
 // Returns the code in the newest mail to them, which starts with that or with a link that ends in
@@ -82,6 +85,26 @@ test "an address that can't be invited is refused at its field, and gets no code
     tab.type("Password", "a-password")
     tab.click("Join")
     expect tab.attribute("Email", "aria-invalid") == "true" and not tab.is_visible("Code")
+    _ = joined("ann")
+    expect since.outgoing_calls("MAIL").size == 1
+  })
+}
+
+test "the server lets an address join just when it can be invited" with scenarios {
+  play(() => {
+    (maya, home_id) = new_home()
+    (name, is_allowed) = each(("josé", false), ("a/b", false), ("o'neil", true), ("ann+x", true))
+    if is_allowed {
+      helper = new_helper(maya, home_id, name)
+      expect helper.send(Server.homes.one(home_id)).parent == "Maya"
+      return
+    }
+
+    (email, since) = ("{name}@example.com", checkpoint())
+    invitation = json.fill(`{"home_id":?,"email":?}`, home_id, email)
+    joining = json.fill(`{"name":"Jo","email":?,"password":"a-password","code":null}`, email)
+    expect maya.post("/_calls/helpers/invite", invitation).status() == 400
+    expect anonymous().post("/_calls/account/join", joining).status() == 400
     _ = joined("ann")
     expect since.outgoing_calls("MAIL").size == 1
   })

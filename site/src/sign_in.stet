@@ -1,5 +1,6 @@
 // Signing in and joining. Either one loads the page afresh, at the same address.
 import calls
+import email { Email }
 import ../../share/entries { Name }
 import ../../src/account
 import ./layout { Field }
@@ -38,7 +39,7 @@ pub view SignInForm() {
 view JoinForm() {
   var needs_code = false
 
-  action join(name: Name, email: Text, password: Text, code: Text?) {
+  action join(name: Name, email: Email, password: Text, code: Text?) {
     skip if running
 
     await Server.account.join(name, email, password, code) catch error {
