@@ -236,6 +236,26 @@ test "a helper who has cleared a thing is told to put it back once she needs it"
   })
 }
 
+test "a helper is told to put a thing back though their tab was closed, until they answer"
+    with scenarios, test_tabs {
+  play(() => {
+    home = furnished()
+    home.tick("Bath")
+    home.sams_tab().close()
+    home.tick("Hair")
+    tab = home.sams_tab()
+    expect tab.is_visible(put_dryer_back)
+    tab.reload()
+    expect tab.is_visible(put_dryer_back)
+    tab.click("I'm leaving")
+    expect tab.texts(css("dialog [role=alert] strong")) == [put_dryer_back]
+    tab.click("Not yet")
+    tab.click("Dryer is there")
+    tab.reload()
+    expect not tab.is_visible(put_dryer_back)
+  })
+}
+
 // Each way that the step which clears the dryer can change, stay or be done by someone else.
 fn change_the_list(edit home: Sample, way: Int) {
   (maya, home_id) = (home.maya, home.home_id)
