@@ -1,6 +1,8 @@
+import calls { Edit }
 import tasks
 import test_tabs { BrowserTab, css }
 import server/scenarios { becomes_true, kill, start, wait }
+import ./account { sign_in_by_form }
 import ./helpers { new_helper }
 import ./household { add_place, add_routine, add_thing, make_essential }
 import ./main { play }
@@ -256,6 +258,12 @@ test "a helper is told to put a thing back though their tab was closed, until th
   })
 }
 
+fn put_trolley_out_of_reach(home: Sample) {
+  trolley = Place { name: "Trolley", room: "Bathroom", capacity: 3, is_reachable: true }
+  change = Edit.of(trolley, Place { ..trolley, is_reachable: false })
+  _ = home.maya.send(Server.places.update(home.home_id, home.id("Trolley"), change))
+}
+
 // Each way that the step which clears the dryer can change, stay or be done by someone else.
 fn change_the_list(edit home: Sample, way: Int) {
   (maya, home_id) = (home.maya, home.home_id)
@@ -266,24 +274,52 @@ fn change_the_list(edit home: Sample, way: Int) {
     3 => home.add_place(Place { name: "Rail", room: "Bathroom", capacity: 2, is_reachable: true })
     4 => maya.send(Server.things.record_move(home_id, home.move("Towel", "Cupboard", "Counter")))
     5 => maya.send(Server.things.record_move(home_id, home.move("Dryer", "Trolley", "Counter")))
+    6 => put_trolley_out_of_reach(home)
     else => maya.send(Server.checklist.mark_done(home_id, Seen.of(first_step(home))))
   }
 }
 
+type Away = stays | on_another_screen | closed | signed_out
+
+fn sign_out(tab: BrowserTab) {
+  tab.click("Your account")
+  tab.click("Sign out")
+}
+
+// Sam is shown the list, and then this happens while he's away. Returns the tab that he's back in.
+fn after_being(away: Away, edit home: Sample, meanwhile: fn(edit Sample)) -> BrowserTab {
+  tab = home.sams_tab()
+  match away {
+    :stays => {}
+    :on_another_screen => tab.click("Routines")
+    :closed => tab.close()
+    :signed_out => sign_out(tab)
+  }
+
+  meanwhile(edit home)
+  wait(5s)
+  if away is :closed { return home.sams_tab() }
+  if away is :signed_out { sign_in_by_form(tab, "sam", "a-password") }
+  tab.click("Today")
+  tab
+}
+
 test "a thing that a helper was told to clear is still listed, recorded as moved, or called back"
     with scenarios, test_tabs {
-  set_time_limit(2m)
+  set_time_limit(5m)
   play(() => {
     var home = furnished()
     home.tick("Bath")
-    tab = home.sams_tab()
-    tab.click(each("Today", "Routines"))
-    change_the_list(edit home, each(0..7))
-    wait(5s)
-    tab.click("Today")
+    (away, way) = (each(Away.all), each(0..8))
+    tab = after_being(away, edit home, it => change_the_list(edit it, way))
     is_listed = lines(tab).any(line => line.contains("Dryer"))
     is_recorded = home.whereabouts("Dryer") != "Trolley (Bathroom)"
-    expect tab.count(css(".leaving [role=alert]")) == Int(not is_listed and not is_recorded)
+    alerts = Int(not is_listed and not is_recorded)
+    expect tab.count(css(".leaving [role=alert]")) == alerts
+    tab.reload()
+    expect tab.count(css(".leaving [role=alert]")) == alerts
+    tab.click("I'm leaving")
+    expect tab.count(css("dialog [role=alert]")) == alerts
   })
 }
 
