@@ -15,6 +15,7 @@ What the app says:
 
 - The home shows as ready only when everything that the ticked routines need, and everything that she always needs, is in a place that she can reach. A thing whose place isn't known is out of reach.
 - The list never moves a needed thing away to make room, even from a screen that's out of date.
+- A reload never takes away a helper's unanswered "put it back".
 - The list only brings things to places that she can reach, and leaves out nothing that she needs: each thing is listed once, with a step, as lost or as having no room. Its steps fit if they're done in order.
 - No place is recorded as holding more than it can.
 - A routine only lists things that exist, and a thing is only in a place that exists.
@@ -34,7 +35,9 @@ What the app says:
 - If the list has room for everything, it still has after each step that's done in order. Where storage is tight, the steps that are left may change.
 - If storage is tight too, the list may say "no room" where a cleverer shuffle exists. The home then stays not ready.
 - A step is recorded whole or not at all. One that needs the room that an earlier step makes, or would take room that it needs, has to wait for it. Steps that aren't waiting may be done in any order.
-- If the list stops clearing a thing that a helper was shown, their page asks them to put it back, until they answer or reload. The verdict still goes by what's recorded.
+- If the list stops clearing a thing that a helper was shown, their page asks them to put it back, also if it was closed when the list changed. "Before you go" repeats that. The verdict still goes by what's recorded.
+- That alert is kept in their browser, for their account alone, and outlasts a closed tab or a sign-out. It ends when they answer it or sign off there, or the thing is recorded somewhere else. It's hidden while a step moves that thing. If someone else moves it away and back while their list isn't open, it stays.
+- A sign-off also forgets which clearings they were shown, until the list changes or they open it again.
 - Undo is offered for 10 seconds after Done. If the server doesn't answer it, it's offered again until it's dismissed.
 - A page gives no verdict while a tick or an Undo is being saved, or once it knows that it's out of date. If its connection dies silently, that takes about 40 seconds.
 - Anyone in the home may record that a needed thing has gone out of reach, and the home then isn't ready.

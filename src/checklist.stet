@@ -20,7 +20,7 @@ pub data ListedStep {
   is_waiting: Bool,
 }
 
-// A thing that's recorded as within reach, and that no step clears.
+// A thing whose place is known, and that no step moves.
 pub data Staying { key thing_id: ThingId, name: Text, place_id: PlaceId, place: Text }
 
 pub data Checklist {
@@ -50,10 +50,10 @@ pub fn of(home: Household) -> Checklist {
 }
 
 fn staying(home: Household, plan: Plan) -> List<Staying> {
-  cleared = Set.of(plan.steps.flat_map(step => step.clear).map(move => move.thing_id))
+  moved = Set.of(plan.steps.flat_map(step => step.moves()).map(move => move.thing_id))
   var found = List<Staying>()
   for thing_id, place_id in home.locations {
-    if cleared.has(thing_id) or not readiness.is_within_reach(home, thing_id) { continue }
+    if moved.has(thing_id) { continue }
     (name, place) = (home.thing_name(thing_id), home.place_name(place_id))
     found.push(Staying { thing_id, name, place_id, place })
   }

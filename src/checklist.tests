@@ -16,7 +16,7 @@ import ./history
 fn lines(tab: BrowserTab) -> List<Text> { tab.texts(css(".moves li")) }
 
 fn first_step(home: Sample) -> Step {
-  copy home.sam.send(Server.today.summary(home.home_id)).list.steps[0].step
+  copy home.maya.send(Server.today.summary(home.home_id)).list.steps[0].step
 }
 
 test "a helper works through the list, and the home becomes ready" with scenarios, test_tabs {
@@ -320,6 +320,102 @@ test "a thing that a helper was told to clear is still listed, recorded as moved
     expect tab.count(css(".leaving [role=alert]")) == alerts
     tab.click("I'm leaving")
     expect tab.count(css("dialog [role=alert]")) == alerts
+  })
+}
+
+test "a thing that's recorded somewhere else isn't called back when it returns"
+    with scenarios, test_tabs {
+  play(() => {
+    home = furnished()
+    home.tick("Bath")
+    tab = home.sams_tab()
+    home.tick("Hair")
+    wait(5s)
+    expect tab.is_visible(put_dryer_back)
+    is_by_sam = each(true, false)
+    if is_by_sam { tab.click("Things") }
+    for (from, to) in [("Trolley", "Cupboard"), ("Cupboard", "Trolley")] {
+      if is_by_sam {
+        tab.click("Move Dryer")
+        tab.click("{to} (Bathroom)")
+      } else {
+        home.maya.send(Server.things.record_move(home.home_id, home.move("Dryer", from, to)))
+      }
+
+      wait(5s)
+    }
+
+    tab.click("Today")
+    expect home.whereabouts("Dryer") == "Trolley (Bathroom)" and not tab.is_visible(put_dryer_back)
+  })
+}
+
+test "a sign-off ends the alert, and forgets the clearings that were shown"
+    with scenarios, test_tabs {
+  play(() => {
+    home = furnished()
+    home.tick("Bath")
+    tab = home.sams_tab()
+    if each(true, false) { home.tick("Hair") }
+    wait(5s)
+    tab.click("I'm leaving")
+    tab.click("Leave anyway")
+    wait(5s)
+    home.tick("Hair")
+    wait(5s)
+    expect not tab.is_visible(put_dryer_back)
+    tab.reload()
+    expect tab.is_visible("Bring down Towel") and not tab.is_visible(put_dryer_back)
+  })
+}
+
+test "nobody else who signs in to that browser is told to put it back" with scenarios, test_tabs {
+  play(() => {
+    home = furnished()
+    _ = new_helper(home.maya, home.home_id, "Lou")
+    home.tick("Bath")
+    tab = home.sams_tab()
+    home.tick("Hair")
+    wait(5s)
+    for name in ["lou", "maya", "sam"] {
+      sign_out(tab)
+      sign_in_by_form(tab, name, "a-password")
+      expect tab.is_visible("Bring down Towel")
+      expect tab.is_visible(put_dryer_back) == (name == "sam")
+    }
+  })
+}
+
+test "a helper's tabs share the alert, and either can answer it" with scenarios, test_tabs {
+  play(() => {
+    home = furnished()
+    home.tick("Bath")
+    first = home.sams_tab()
+    home.tick("Hair")
+    second = home.sams_tab()
+    wait(5s)
+    expect first.is_visible(put_dryer_back) and second.is_visible(put_dryer_back)
+    second.click("I'm leaving")
+    expect second.is_focused("A note for Maya")
+    second.click(css("dialog [role=alert] button"))
+    expect not first.is_visible(put_dryer_back) and not second.is_visible(put_dryer_back)
+    expect second.is_visible("Before you go")
+  })
+}
+
+test "the alert is still shown in a browser that can't store it" with scenarios, test_tabs {
+  play(() => {
+    home = furnished()
+    tab = home.sams_tab()
+    tab.set_storage_full(true)
+    for routine in ["Bath", "Hair"] {
+      home.tick(routine)
+      wait(5s)
+    }
+
+    expect tab.is_visible(put_dryer_back)
+    tab.click("I'm leaving")
+    expect tab.texts(css("dialog [role=alert] strong")) == [put_dryer_back]
   })
 }
 

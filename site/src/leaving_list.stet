@@ -14,6 +14,12 @@ pub view LeavingList(home: Home, list: Checklist) {
   var moving: Text? = none
   var reminder = ""
 
+  task remember_clearings {
+    restart on list
+
+    if not home.is_mine { put_back.remember(home.id, list) }
+  }
+
   <div class="stack leaving">
     <h2>
       if home.is_mine { "Your helper's list" } else { "Before you leave" }

@@ -11,6 +11,7 @@ import ../../src/routines { Need }
 import ../../src/today { Today }
 import ../../src/visits { Departure }
 import ./layout { Modal }
+import ./put_back { PutBack }
 import ./routines_screen { Needs }
 
 // By home. A helper may write one, and then go back to fetch or record something.
@@ -39,11 +40,13 @@ view LastLook(home: Home, today: Today, on.close) {
     <form
       on.submit={
         await Server.visits.leave(home.id, @decision.seen, form)
+        put_back.forget_all(home.id)
         _ = @unsent_notes.swap_remove(home.id)
         toasts.show("Thank you. {home.parent} can see how you left things.", kind: :success)
         await on.close()
       }
     >
+      <PutBack home_id={home.id} list={today.list}/>
       match @readiness {
         :ready => {
           // The focus starts here, so that a long list opens at its top.
@@ -62,6 +65,7 @@ view LastLook(home: Home, today: Today, on.close) {
           "A note for {home.parent}"
           <textarea
             name="note"
+            autofocus={@readiness is not :ready}
             value={@unsent_notes.get(home.id) else ""}
             on.input={@unsent_notes[home.id] = value}
           ></textarea>

@@ -5,6 +5,7 @@ import ../../src/moves { Move }
 import ../../src/places { ListedPlace }
 import ../../src/things { ListedThing }
 import ./layout { Modal }
+import ./put_back
 
 pub view WhereDialog(home_id: Str, thing_id: Str, reminder: Str = "", on.close) {
   live all_things = Server.things.list(home_id)
@@ -24,6 +25,7 @@ view Choices(home_id: Str, thing: ListedThing, choices: [ListedPlace], on.close)
 
   fn record(to: Text?) {
     await Server.things.record_move(home_id, Move { thing_id: thing.id, from: @from, to })
+    put_back.forget(home_id, thing.id)
     toasts.show("Recorded where {thing.details.name} is.", kind: :success)
     await on.close()
   }
