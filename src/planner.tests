@@ -1,4 +1,4 @@
-import ../share/entries { Bulk }
+import ../share/entries { Bulk, Capacity, Name }
 import ./household { Routine, add_place, add_routine, add_thing, bathroom, make_essential }
 
 // Such as "dryer to cupboard, towel to trolley".
@@ -190,6 +190,36 @@ test "an essential thing gets room that a later step makes, before anything else
 }
 
 test "an empty home has an empty plan" { expect plan(Household {}) == Plan {} }
+
+// ## Lost things
+
+// She can reach a counter, but not the shelf. Breakfast is coming, and its oats are on the shelf.
+fn kitchen(counter: Capacity) -> Household {
+  var home = Household {}
+  add_place(edit home, "shelf", 20, is_reachable: false)
+  add_place(edit home, "counter", counter, is_reachable: true)
+  add_thing(edit home, "oats", :medium, "shelf")
+  add_routine(edit home, "breakfast", ["oats"])
+  home
+}
+
+fn add_essential(edit home: Household, id: Name, bulk: Bulk, place_id: Str?) {
+  add_thing(edit home, id, bulk, place_id)
+  make_essential(edit home, id)
+}
+
+fn follow_the_list(edit home: Household) {
+  for step in plan(home).steps { moves.carry_out(edit home, step) }
+}
+
+test "her lost pills still have room once the list is done and they're found" {
+  var home = kitchen(counter: 2)
+  add_essential(edit home, "pills", :small, none)
+  follow_the_list(edit home)
+  home.locations["pills"] = "shelf"
+  expect in_words(plan(home)) == ["pills to counter"]
+  expect plan(home).no_room == ["oats"]
+}
 
 // ## Generated homes
 
