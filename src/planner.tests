@@ -313,7 +313,26 @@ fn could_bring(home: Household, ids: [ThingId]) -> Bool {
     home.spaces_free(place_id) + spares.sum(id => Int(home.spaces_of(id)))
   })
 
-  could_fit(ids.filter(id => home.locations.has(id)).map(id => Int(home.spaces_of(id))), room)
+  could_fit(ids.map(id => Int(home.spaces_of(id))), room)
+}
+
+// The things that she always needs and that should get room: those whose place is known, and then
+// the lost ones, as long as each could fit beside those before it.
+fn owed_room(home: Household) -> List<ThingId> {
+  essentials = readiness.missing(home).filter(id => home.setup.things.get(id)?.is_essential == true)
+  var owed = List<ThingId>()
+  for id in essentials.sorted_by(id => (not home.locations.has(id), -Int(home.spaces_of(id)))) {
+    if could_bring(home, owed + [id]) { owed.push(id) }
+  }
+
+  owed
+}
+
+// Whether all that she needs and whose place is known could fit, beside the lost things that are
+// owed room.
+fn could_bring_everything(home: Household) -> Bool {
+  known = readiness.missing(home).filter(id => home.locations.has(id))
+  could_bring(home, known + owed_room(home).filter(id => not home.locations.has(id)))
 }
 
 test "given enough storage, it finds room for everything whenever there's a way" (
@@ -322,7 +341,7 @@ test "given enough storage, it finds room for everything whenever there's a way"
 ) {
   var home = home_of(shelves, items)
   add_place(edit home, "loft", 200, is_reachable: false)
-  expect plan(home).no_room.is_empty() == could_bring(home, readiness.missing(home))
+  expect plan(home).no_room.is_empty() == could_bring_everything(home)
 }
 
 data Wanted { bulk: Bulk, is_essential: Bool }
@@ -346,6 +365,56 @@ test "given enough storage, the essential things all get room whenever they coul
 
   for id in essentials { make_essential(edit home, id) }
   expect plan(home).no_room.all(id => not essentials.has(id)) == could_bring(home, essentials)
+}
+
+type Kind = ticked | essential | lost_essential | lost_ticked | spare
+data Belonging { bulk: Bulk, kind: Kind, position: Position }
+
+// She can reach three shelves. What she needs is in the loft or lost, and `position` picks its
+// spot, or a spare's shelf.
+data WithLoft { capacities: [Spaces; 3], things: [Belonging; 7] }
+
+fn WithLoft.home(self) -> Household {
+  var home = Household {}
+  add_place(edit home, "loft", 200, is_reachable: false)
+  for i, capacity in @capacities {
+    add_place(edit home, "shelf {i}", capacity, is_reachable: true)
+  }
+
+  for i, thing in @things {
+    (id, shelf) = ("item {i}", "shelf {thing.position % 3}")
+    add_thing(edit home, id, thing.bulk, none)
+    if thing.kind is :spare {
+      if home.spaces_free(shelf) >= thing.bulk.spaces { home.locations[id] = shelf }
+      continue
+    }
+
+    add_routine(edit home, id, [copy id])
+    set_spot(edit home, id, shelf)
+    if thing.kind is :ticked | :essential { home.locations[id] = "loft" }
+    if thing.kind is :essential | :lost_essential { make_essential(edit home, id) }
+  }
+
+  home
+}
+
+test "given enough storage, nothing else takes the room of a thing that she always needs" (
+  drawn: WithLoft,
+) {
+  var home = drawn.home()
+  owed = owed_room(home)
+  expect plan(home).no_room.is_empty() == could_bring_everything(home)
+  follow_the_list(edit home)
+  for id in owed {
+    if not home.locations.has(id) {
+      home.locations[id] = "loft"
+    } else {
+      expect readiness.is_within_reach(home, id)
+    }
+  }
+
+  follow_the_list(edit home)
+  expect owed.all(id => readiness.is_within_reach(home, id))
 }
 
 test "a routine that isn't ticked makes no difference to the list" (
