@@ -16,6 +16,7 @@ What the app says:
 - The home shows as ready only when everything that the ticked routines need, and everything that she always needs, is in a place that she can reach. A thing whose place isn't known is out of reach.
 - The list never moves a needed thing away to make room, even from a screen that's out of date.
 - A reload never takes away a helper's unanswered "put it back".
+- Given enough storage, the list never gives an ordinary thing the room that something she always needs would have had, even while that's lost.
 - The list only brings things to places that she can reach, and leaves out nothing that she needs: each thing is listed once, with a step, as lost or as having no room. Its steps fit if they're done in order.
 - No place is recorded as holding more than it can.
 - A routine only lists things that exist, and a thing is only in a place that exists.
@@ -31,8 +32,11 @@ What the app says:
 - The list tries a routine's chosen spot first, then the same room, and then anywhere that she can reach. With no spot, it starts from the room that the thing is in.
 - The list never shifts a needed thing that she can reach, even to another reachable place, and even if that would make room.
 - What's cleared goes to a place that she can't reach, in the same room if there's space.
-- If not everything fits, the things that she always needs get room first, including room that a later step makes.
-- If the list has room for everything, it still has after each step that's done in order. Where storage is tight, the steps that are left may change.
+- A lost thing that she always needs holds room, as if it had to be brought too. It isn't tied to a place, so a step only goes somewhere else if the lost thing would otherwise have no room. One that couldn't fit anyway holds none, and nor does a lost thing that only a routine needs.
+- If not everything fits, the always-needed things whose place is known get room first, then the lost ones, and then the rest. That includes room that a later step makes. Within each group the largest go first.
+- A spare's room counts for a lost thing if there's storage for that spare, but nothing is cleared until the thing is found. Each place is judged by itself, so with nearly full storage two lost things may count on the same storage.
+- Held room binds only the list. A move that's recorded by hand may use it.
+- If the list has room for everything, it still has after each step that's done in order. Where storage is tight, the steps that are left may change, and a step may make room for a lost thing that had none, which then comes before the rest.
 - If storage is tight too, the list may say "no room" where a cleverer shuffle exists. The home then stays not ready.
 - A step is recorded whole or not at all. One that needs the room that an earlier step makes, or would take room that it needs, has to wait for it. Steps that aren't waiting may be done in any order.
 - If the list stops clearing a thing that a helper was shown, their page asks them to put it back, also if it was closed when the list changed. "Before you go" repeats that. The verdict still goes by what's recorded.

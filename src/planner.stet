@@ -1,6 +1,7 @@
 // Works out a departing helper's list: what to bring down, where to put it, and what to clear
 // first.
 part planner/following
+part planner/holding
 part planner/promises
 part planner/proofs
 
@@ -10,8 +11,14 @@ import ./moves { Move, Step, are_current, gain, gain_by, moves_of }
 import ./readiness { can_reach, needs }
 import ./soundness { holds_together, load, size_of }
 
-// Each thing that she needs and can't reach is in one of these lists.
-pub data Plan { steps: List<Step> = [], lost: List<ThingId> = [], no_room: List<ThingId> = [] }
+// Each thing that she needs and can't reach is in one of the first three lists.
+pub data Plan {
+  steps: List<Step> = [],
+  lost: List<ThingId> = [],
+  no_room: List<ThingId> = [],
+  // Where room is kept for the lost things that she always needs.
+  held: List<Move> = [],
+}
 
 // planner/promises.stet defines the words that these claims use.
 pub fn plan(home: Household) -> Plan {
@@ -46,21 +53,35 @@ pub fn plan(home: Household) -> Plan {
     counted_once(largest_first, id)
   }
 
-  tightest = plan_in_order(home, largest_first)
-  if tightest.no_room.is_empty() { return tightest }
+  sought = largest_first.filter(id => is_essential(home.setup, id) and not home.locations.has(id))
+  found = plan_in_best_order(home, largest_first, sought)
+  fitting = sought.filter(id => has_hold(found.held, id))
+  if fitting.size == sought.size { return found }
+
+  // A lost thing that can't fit anyway mustn't steer the steps.
+  without_the_rest = plan_in_best_order(home, largest_first, fitting)
+  if keeps_all(without_the_rest.held, found.held) { without_the_rest } else { found }
+}
+
+fn plan_in_best_order(home: Household, largest_first: [ThingId], sought: [ThingId]) -> Plan {
+  tightest = plan_in_order(home, largest_first, sought)
+  if tightest.no_room.is_empty() and sought.all(id => has_hold(tightest.held, id)) {
+    return tightest
+  }
 
   // If something has to go without, it shouldn't be her medicine. Where storage is tight, this
   // order may even find room for everything.
-  spec unsorted = largest_first
   essentials_first = largest_first.sorted_by(id => not is_essential(home.setup, id))
-  prove every id: Text { essentials_first.count_of(id) == unsorted.count_of(id) } by {
-    permutation_count_of(essentials_first, unsorted, id)
+  prove every id: Text { essentials_first.count_of(id) == largest_first.count_of(id) } by {
+    permutation_count_of(essentials_first, largest_first, id)
   }
 
   prove has_essentials_first(home.setup, essentials_first)
-  safest = plan_in_order(home, essentials_first)
-  is_better = safest.no_room.is_empty() or tightest.no_room.any(id => is_essential(home.setup, id))
-  if is_better { safest } else { tightest }
+  safest = plan_in_order(home, essentials_first, sought)
+  is_safer = tightest.no_room.any(id => is_essential(home.setup, id))
+    or not keeps_all(tightest.held, safest.held)
+  fits_more = safest.no_room.is_empty() and keeps_all(safest.held, tightest.held)
+  if is_safer or fits_more { safest } else { tightest }
 }
 
 // The things whose steps can't be done first, since they need room that an earlier step makes or
@@ -82,12 +103,12 @@ pub fn held_back(home: Household, steps: [Step]) -> Set<ThingId> {
   ids
 }
 
-fn is_essential(setup: Setup, id: Str) -> Bool { setup.things.get(id)?.is_essential else false }
+pub fn is_essential(setup: Setup, id: Str) -> Bool { setup.things.get(id)?.is_essential else false }
 
 // How many spaces each place would have left after the moves so far.
 type FreeSpaces = Map<PlaceId, Int>
 
-fn plan_in_order(home: Household, missing: [ThingId]) -> Plan {
+fn plan_in_order(home: Household, missing: [ThingId], sought: [ThingId]) -> Plan {
   proved require every id in missing { needs(home.setup, id) and not can_reach(home, id) }
   proved require missing.all_distinct(id => id)
   claim every step in result.steps { is_helpful(home, step) and clears_nothing_needed(home, step) }
@@ -107,10 +128,12 @@ fn plan_in_order(home: Household, missing: [ThingId]) -> Plan {
     no_room: missing.filter(id => home.locations.has(id)),
   }
 
+  var holds = Holds(home, free, spares, sought)
+
   // A thing has no room until a step is found for it. Each step may make room for one that had
   // none, so the search starts again from the top.
   proof starts_adding_up(home, free, spares)
-  while next_step(home, free, spares, found.no_room) is some(step) {
+  while next_step(home, free, spares, holds, found.no_room) is some(step) {
     invariant every id: Text { found.times_listed(id) == missing.count_of(id) }
     invariant every spare in spares {
       not needs(home.setup, spare) and not touches(found.steps, spare)
@@ -148,6 +171,7 @@ fn plan_in_order(home: Household, missing: [ThingId]) -> Plan {
     proof counted_once(found.no_room, step.bring.thing_id)
     found.no_room.retain(id => id != step.bring.thing_id)
     found.steps.push(step)
+    holds.renew(home, free, spares)
   }
 
   prove every id in found.no_room {
@@ -159,11 +183,18 @@ fn plan_in_order(home: Household, missing: [ThingId]) -> Plan {
     crowded_out_now(home, free, spares, found.steps, id)
   }
 
+  found.held = holds.held
   found
 }
 
 // The step for the first of these things that there's room for.
-fn next_step(home: Household, free: FreeSpaces, spares: [ThingId], waiting: [ThingId]) -> Step? {
+fn next_step(
+  home: Household,
+  free: FreeSpaces,
+  spares: [ThingId],
+  holds: Holds,
+  waiting: [ThingId],
+) -> Step? {
   proved require spares.all_distinct(spare => spare)
   claim if result is some(step) {
     waiting.has(step.bring.thing_id) and is_possible(home, free, spares, step)
@@ -181,9 +212,10 @@ fn next_step(home: Household, free: FreeSpaces, spares: [ThingId], waiting: [Thi
     every id in waiting { fits_nowhere(home, free, spares, id) }
   }
 
-  // Whether a thing fits depends only on its size and on the room that it leaves for spares, of
-  // which no step uses more than a large thing takes. So only one of each such kind is tried.
-  var tried = Set<(Int, Int)>()
+  // Whether a thing fits depends only on its size, on whether it may take held room, and on the
+  // room that it leaves for spares, of which no step uses more than a large thing takes. So only
+  // one of each such kind is tried.
+  var tried = Set<(Int, Bool, Int)>()
   for done, id in waiting {
     invariant every earlier in waiting[..done] { fits_nowhere(home, free, spares, earlier) }
     invariant every kind in tried {
@@ -195,8 +227,8 @@ fn next_step(home: Household, free: FreeSpaces, spares: [ThingId], waiting: [Thi
     size = Int(home.spaces_of(id))
     from = home.locations.get(id) else panic("a lost thing is never waiting for room")
     left = min((free.get(from) else 0) + size, Bulk.large.spaces)
-    if not tried.add((size, left)) { continue }
-    if best_step(home, free, spares, id) is some(step) { return step }
+    if not tried.add((size, is_essential(home.setup, id), left)) { continue }
+    if best_step(home, free, spares, holds, id) is some(step) { return step }
   }
 
   none
@@ -238,7 +270,14 @@ fn account_for(edit free: FreeSpaces, home: Household, move: Move) {
 }
 
 // Tries the reachable places, nearest first. Of two that are as near, it prefers one with room.
-fn best_step(home: Household, free: FreeSpaces, spares: [ThingId], id: ThingId) -> Step? {
+// Only an essential thing may leave a lost one without room, and only if it has no other choice.
+fn best_step(
+  home: Household,
+  free: FreeSpaces,
+  spares: [ThingId],
+  holds: Holds,
+  id: ThingId,
+) -> Step? {
   proved require spares.all_distinct(spare => spare)
   claim if result is some(step) {
     step.bring.thing_id == id and is_possible(home, free, spares, step)
@@ -252,12 +291,21 @@ fn best_step(home: Household, free: FreeSpaces, spares: [ThingId], id: ThingId) 
     (distance(home.setup, wanted, place_id), (free.get(place_id) else 0) < home.spaces_of(id))
   })
 
+  var last_resorts = List<(Step, List<Size>)>()
   for place_id in choices {
     bring = Move { thing_id: id, from, to: place_id }
-    if make_room(home, copy free, spares, bring) is some(clear) { return Step { bring, clear } }
+    clear = make_room(home, copy free, spares, bring) else continue
+    step = Step { bring, clear }
+    if holds.held.is_empty() { return step }
+    if holds.room_beside(home, free, spares, place_id) >= home.spaces_of(id) { return step }
+    held = holds.after(home, copy free, spares, step)
+    if keeps_all(held, holds.held) { return step }
+    if is_essential(home.setup, id) {
+      last_resorts.push((step, held.map(move => home.spaces_of(move.thing_id))))
+    }
   }
 
-  none
+  last_resorts.max_by(((_, sizes_held)) => sizes_held[..])?.0
 }
 
 // Where the first ticked routine that uses this thing would like it.
@@ -271,6 +319,11 @@ fn places(setup: Setup, is_reachable: Bool) -> List<PlaceId> {
   }
 
   setup.places.keys().filter(id => setup.places.get(id)?.is_reachable == is_reachable)
+}
+
+// The free spaces in each place that she can't reach.
+fn storage_spaces(setup: Setup, free: FreeSpaces) -> List<Int> {
+  places(setup, is_reachable: false).map(id => free.get(id) else 0)
 }
 
 // 0 is the same place, 1 is the same room, and 2 is another room.
@@ -366,7 +419,7 @@ fn next_to_clear(home: Household, free: FreeSpaces, spares: [ThingId], target: S
   claim if result is none and can_store(home.setup, free, total(home, spares)) { spares.is_empty() }
 
   shortfall = -(free.get(target) else 0)
-  most_storage = try places(home.setup, is_reachable: false).map(id => free.get(id) else 0).max()
+  most_storage = try storage_spaces(home.setup, free).max()
   movable = spares.filter(id => home.spaces_of(id) <= most_storage)
   enough = movable.filter(id => home.spaces_of(id) >= shortfall)
   if enough.is_empty() {

@@ -113,7 +113,7 @@ test "a spare that has nowhere to go is passed over for ones that have" {
   expect in_words(plan(home)) == ["comb to cupboard, brush to cupboard, towel to trolley"]
 }
 
-test "a lost thing is listed, and holds no room" {
+test "a lost thing that only a routine needs is listed, and holds no room" {
   var home = bathroom()
   _ = home.locations.swap_remove("towel")
   expect plan(home) == Plan { lost: ["towel"] }
@@ -221,6 +221,98 @@ test "her lost pills still have room once the list is done and they're found" {
   expect plan(home).no_room == ["oats"]
 }
 
+fn held(found: Plan) -> List<Text> { found.held.map(move => move.thing_id) }
+
+// The trolley is the bath's spot, and its towel is on the shelf. The nebuliser is lost.
+fn with_rail(rail: Capacity) -> Household {
+  var home = Household {}
+  add_place(edit home, "shelf", 20, is_reachable: false)
+  add_place(edit home, "trolley", 4, is_reachable: true)
+  add_place(edit home, "rail", rail, is_reachable: true)
+  add_thing(edit home, "towel", :medium, "shelf")
+  add_routine(edit home, "bath", ["towel"])
+  set_spot(edit home, "bath", "trolley")
+  add_essential(edit home, "nebuliser", :large, none)
+  home
+}
+
+test "a thing only gives up its spot if a lost one would fit nowhere else" {
+  expect in_words(plan(with_rail(2))) == ["towel to rail"]
+  expect in_words(plan(with_rail(4))) == ["towel to trolley"]
+}
+
+test "an essential thing picks a place that leaves room for a lost one, before the rest get any" {
+  var home = with_rail(2)
+  add_essential(edit home, "pills", :small, "shelf")
+  found = plan(home)
+  expect in_words(found) == ["pills to rail"]
+  expect held(found) == ["nebuliser"] and found.no_room == ["towel"]
+}
+
+test "an essential thing whose place is known comes before a lost one" {
+  var home = kitchen(counter: 2)
+  add_essential(edit home, "pills", :small, none)
+  add_essential(edit home, "inhaler", :medium, "shelf")
+  expect in_words(plan(home)) == ["inhaler to counter"] and plan(home).held.is_empty()
+}
+
+test "a lost thing that couldn't fit anyway holds no room" {
+  var home = kitchen(counter: 2)
+  add_essential(edit home, "nebuliser", :large, none)
+  expect in_words(plan(home)) == ["oats to counter"] and plan(home).held.is_empty()
+}
+
+// The nebuliser would fit on the counter, but not beside the inhaler.
+test "a lost thing that's crowded out doesn't stop the rest from fitting" {
+  var home = kitchen(counter: 4)
+  add_place(edit home, "sill", 1, is_reachable: true, room: "Hall")
+  add_essential(edit home, "nebuliser", :large, none)
+  add_essential(edit home, "inhaler", :medium, "shelf")
+  add_essential(edit home, "pills", :small, "shelf")
+  expect in_words(plan(home)) == ["inhaler to counter", "oats to counter", "pills to sill"]
+}
+
+test "a spare's room counts for a lost thing, but it's only cleared once that's found" {
+  var home = kitchen(counter: 4)
+  add_thing(edit home, "pan", :medium, "counter")
+  add_essential(edit home, "pills", each(Bulk.small, Bulk.medium), none)
+  expect in_words(plan(home)) == ["oats to counter"] and held(plan(home)) == ["pills"]
+  follow_the_list(edit home)
+  home.locations["pills"] = "shelf"
+  expect in_words(plan(home)) == ["pan to shelf, pills to counter"]
+}
+
+test "a step clears its own room, though a lost thing would have cleared the same spare" {
+  var home = kitchen(counter: 4)
+  add_thing(edit home, "kettle", :large, "counter")
+  add_essential(edit home, "inhaler", :medium, none)
+  expect in_words(plan(home)) == ["kettle to shelf, oats to counter"]
+}
+
+test "a spare's room only counts if there's storage for it once the step is done" {
+  var home = kitchen(counter: 6)
+  add_thing(edit home, "kettle", :large, "counter")
+  add_essential(edit home, "pills", :small, none)
+  add_place(edit home, "shelf", 3, is_reachable: false)
+  expect plan(home).no_room == ["oats"] and held(plan(home)) == ["pills"]
+  add_place(edit home, "shelf", 4, is_reachable: false)
+  expect in_words(plan(home)) == ["oats to counter"] and held(plan(home)) == ["pills"]
+}
+
+// The kettle can only be cleared by a swap with the oats.
+test "a lost thing holds room that a step makes, before anything else gets it" {
+  var home = kitchen(counter: 4)
+  add_place(edit home, "shelf", 4, is_reachable: false)
+  add_place(edit home, "hook", 1, is_reachable: false)
+  add_thing(edit home, "kettle", :large, "counter")
+  add_thing(edit home, "bib", :small, "hook")
+  add_routine(edit home, "feed", ["bib"])
+  add_essential(edit home, "inhaler", :medium, none)
+  found = plan(home)
+  expect in_words(found) == ["kettle to shelf, oats to counter"]
+  expect held(found) == ["inhaler"] and found.no_room == ["bib"]
+}
+
 // ## Generated homes
 
 type Spaces = Int where 1 <= it <= 9
@@ -272,11 +364,14 @@ test "a helper can follow the steps in order, and only the things with no step a
 
 fn fits_largest_first(home: Household) -> Bool {
   largest_first = readiness.missing(home).sorted_by(id => -Int(home.spaces_of(id)))
-  plan_in_order(home, largest_first).no_room.is_empty()
+  sought = held(plan(home))
+  found = plan_in_order(home, largest_first, largest_first.filter(id => sought.has(id)))
+  found.no_room.is_empty() and found.held.size == sought.size
 }
 
 // If storage is so tight that it only fits with the essentials first, a step may free enough for
-// the usual order. The list is then worked out again, and everything still has to fit.
+// the usual order. The list is then worked out again, and everything still has to fit. The one
+// exception is where a step frees enough for a lost thing that had no room, which then comes first.
 test "if everything fits, doing a step leaves the rest of the list as it was" (
   shelves: [Shelf; 5],
   items: [Item; 8],
@@ -287,6 +382,7 @@ test "if everything fits, doing a step leaves the rest of the list as it was" (
   was_tight = not fits_largest_first(home)
   for done, step in found.steps {
     moves.carry_out(edit home, step)
+    if not keeps_all(found.held, plan(home).held) { return }
     expect plan(home).no_room.is_empty()
     if was_tight and fits_largest_first(home) { return }
     expect plan(home).steps == found.steps[done + 1..]
@@ -404,6 +500,7 @@ test "given enough storage, nothing else takes the room of a thing that she alwa
   var home = drawn.home()
   owed = owed_room(home)
   expect plan(home).no_room.is_empty() == could_bring_everything(home)
+  expect held(plan(home)).sorted() == owed.filter(id => not home.locations.has(id)).sorted()
   follow_the_list(edit home)
   for id in owed {
     if not home.locations.has(id) {
@@ -415,6 +512,29 @@ test "given enough storage, nothing else takes the room of a thing that she alwa
 
   follow_the_list(edit home)
   expect owed.all(id => readiness.is_within_reach(home, id))
+}
+
+test "a step only clears what its own thing needs cleared, whatever is lost" (drawn: WithLoft) {
+  var home = drawn.home()
+  for step in plan(home).steps {
+    if not step.clear.is_empty() {
+      expect not accepts(home, [Step { ..step, clear: step.clear[..step.clear.size - 1] }])
+    }
+
+    moves.carry_out(edit home, step)
+  }
+}
+
+test "given enough storage, a step leaves the rest of the list and its holds as they were" (
+  drawn: WithLoft,
+) {
+  var home = drawn.home()
+  found = plan(home)
+  for done, step in found.steps {
+    moves.carry_out(edit home, step)
+    expect held(plan(home)).sorted() == held(found).sorted()
+    if found.no_room.is_empty() { expect plan(home).steps == found.steps[done + 1..] }
+  }
 }
 
 test "a routine that isn't ticked makes no difference to the list" (
