@@ -35,6 +35,7 @@ What the app says:
 - A lost thing that she always needs holds room, as if it had to be brought too. It isn't tied to a place, so a step only goes somewhere else if the lost thing would otherwise have no room. One that couldn't fit anyway holds none, and nor does a lost thing that only a routine needs.
 - If not everything fits, the always-needed things whose place is known get room first, then the lost ones, and then the rest. That includes room that a later step makes. Within each group the largest go first.
 - A spare's room counts for a lost thing if there's storage for that spare, but nothing is cleared until the thing is found. Each place is judged by itself, so with nearly full storage two lost things may count on the same storage.
+- "Find" comes above the steps for a lost thing that she always needs, whether or not it holds room, and below them for any other. While room is held, a "no room" message names each thing that it's being kept for.
 - Held room binds only the list. A move that's recorded by hand may use it.
 - If the list has room for everything, it still has after each step that's done in order. Where storage is tight, the steps that are left may change, and a step may make room for a lost thing that had none, which then comes before the rest.
 - If storage is tight too, the list may say "no room" where a cleverer shuffle exists. The home then stays not ready.

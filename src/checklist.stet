@@ -4,7 +4,7 @@ import server/backend { Tx }
 import ./access
 import ./household { Household, PlaceId, ThingId }
 import ./moves { Move, NamedMove, Step }
-import ./planner { Plan }
+import ./planner { Plan, always_needs, is_essential }
 import ./readiness { can_reach, needs }
 import ./routines { Need }
 import ./state { State }
@@ -25,26 +25,34 @@ pub data Staying { key thing_id: ThingId, name: Text, place_id: PlaceId, place: 
 
 pub data Checklist {
   steps: List<ListedStep>,
-  lost: List<Need>,
+  lost_essentials: List<Need>,
+  other_lost: List<Need>,
   no_room: List<Need>,
+  // The lost things that room is being kept for.
+  held: List<Need>,
   staying: List<Staying>,
 }
 
-pub spec fn Checklist.shows(self, plan: Plan) -> Bool {
+pub spec fn Checklist.shows(self, home: Household, plan: Plan) -> Bool {
   @steps.map(it => it.step) == plan.steps
-    and @lost.map(it => it.id) == plan.lost
+    and @lost_essentials.map(it => it.id) == plan.lost.filter(id => always_needs(home.setup, id))
+    and @other_lost.map(it => it.id) == plan.lost.filter(id => not always_needs(home.setup, id))
     and @no_room.map(it => it.id) == plan.no_room
+    and @held.map(it => it.id) == plan.held.map(move => move.thing_id)
 }
 
 pub fn of(home: Household) -> Checklist {
-  claim result.shows(planner.plan(home))
+  claim result.shows(home, planner.plan(home))
 
   plan = planner.plan(home)
   held_back = planner.held_back(home, plan.steps)
+  lost = plan.lost.map(id => routines.need(home, id))
   Checklist {
     steps: plan.steps.map(step => listed(home, step, held_back)),
-    lost: plan.lost.map(id => routines.need(home, id)),
+    lost_essentials: lost.filter(it => is_essential(home.setup, it.id)),
+    other_lost: lost.filter(it => not is_essential(home.setup, it.id)),
     no_room: plan.no_room.map(id => routines.need(home, id)),
+    held: plan.held.map(move => routines.need(home, move.thing_id)),
     staying: staying(home, plan),
   }
 }

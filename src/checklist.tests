@@ -2,13 +2,15 @@ import calls { Edit }
 import tasks
 import test_tabs { BrowserTab, css }
 import server/scenarios { becomes_true, kill, start, wait }
+import ../share/entries { Capacity }
 import ./account { sign_in_by_form }
 import ./helpers { new_helper }
 import ./household { add_place, add_routine, add_thing, make_essential }
 import ./main { play }
 import ./places { Place }
 import ./planner { Cramped, accepts }
-import ./sample { Sample, furnished }
+import ./routines { Details }
+import ./sample { Sample, furnished, unfurnished }
 import ./things { Thing }
 import ./today { verdict }
 import ./history
@@ -130,6 +132,106 @@ test "a thing that isn't where the list says has to be found" with scenarios, te
     tab.click("Say where Oats is")
     tab.click("Cupboard (Bathroom)")
     expect lines(tab).last() == "Take Oats from Cupboard (Bathroom) to Trolley (Bathroom)."
+  })
+}
+
+fn headings(tab: BrowserTab) -> List<Text> { tab.texts(css(".leaving h3")) }
+
+fn say_where(tab: BrowserTab, thing: Str, place: Str) {
+  tab.click("Say where {thing} is")
+  tab.click("{place} (Kitchen)")
+  wait(1s)
+}
+
+fn with_high_shelf() -> Sample {
+  var home = unfurnished()
+  home.add_place(Place { name: "Shelf", room: "Kitchen", capacity: 20, is_reachable: false })
+  home
+}
+
+// She can only reach the counter. Breakfast is ticked, its oats are on the shelf, and her pills are
+// lost.
+fn with_lost_pills(counter: Capacity) -> Sample {
+  var home = with_high_shelf()
+  home.add_place(Place { name: "Counter", room: "Kitchen", capacity: counter, is_reachable: true })
+  home.add_thing("Oats", :medium, "Shelf")
+  home.add_lost_essential("Pills", :small)
+  home.add_routine("Breakfast", ["Oats"])
+  home.tick("Breakfast")
+  home
+}
+
+const kept_for_pills = "Room is being kept for Pills."
+
+test "room is kept for her lost pills, and they get it once they're found"
+    with scenarios, test_tabs {
+  play(() => {
+    home = with_lost_pills(counter: 2)
+    tab = home.sams_tab()
+    expect headings(tab) == ["Find Pills", "No room within reach for Oats"]
+    expect tab.is_visible(kept_for_pills) and home.mayas_tab().is_visible(kept_for_pills)
+    say_where(tab, "Pills", "Shelf")
+    expect headings(tab) == ["Bring down Pills", "No room within reach for Oats"]
+    expect lines(tab) == ["Take Pills from Shelf (Kitchen) to Counter (Kitchen)."]
+    expect not tab.has_text(css("body"), "Room is being kept")
+  })
+}
+
+test "the message names each lost thing that has room, and no other" with scenarios, test_tabs {
+  play(() => {
+    var home = with_lost_pills(counter: 3)
+    home.add_lost_essential("Inhaler", :medium)
+    home.add_lost_essential("Nebuliser", :large)
+    tab = home.sams_tab()
+    expect headings(tab)
+      == ["Find Nebuliser", "Find Inhaler", "Find Pills", "No room within reach for Oats"]
+    expect tab.is_visible("Room is being kept for Inhaler and Pills.")
+  })
+}
+
+test "lost pills that only a routine needs hold no room, and come after the steps"
+    with scenarios, test_tabs {
+  play(() => {
+    home = with_lost_pills(counter: 2)
+    pills = Edit.of(Thing { name: "Pills", is_essential: true }, Thing { name: "Pills" })
+    _ = home.maya.send(Server.things.update(home.home_id, home.id("Pills"), pills))
+    breakfast = Details { name: "Breakfast", things: ["Oats"] }
+    change = Edit.of(breakfast, Details { ..breakfast, things: ["Oats", "Pills"] })
+    _ = home.maya.send(Server.routines.update(home.home_id, home.id("Breakfast"), change))
+    expect headings(home.sams_tab()) == ["Bring down Oats", "Find Pills"]
+  })
+}
+
+test "a move by hand may use held room, and the home still isn't ready" with scenarios, test_tabs {
+  play(() => {
+    home = with_lost_pills(counter: 2)
+    home.sam.send(Server.things.record_move(home.home_id, home.move("Oats", "Shelf", "Counter")))
+    tab = home.sams_tab()
+    expect home.whereabouts("Oats") == "Counter (Kitchen)"
+    expect headings(tab) == ["Find Pills"] and verdict(tab).starts_with("Not ready")
+    expect not tab.is_visible("There's nothing to bring down.")
+  })
+}
+
+test "the towel leaves its spot for a lost nebuliser, and the home ends up ready"
+    with scenarios, test_tabs {
+  play(() => {
+    var home = with_high_shelf()
+    home.add_place(Place { name: "Trolley", room: "Kitchen", capacity: 4, is_reachable: true })
+    home.add_place(Place { name: "Rail", room: "Kitchen", capacity: 2, is_reachable: true })
+    home.add_thing("Towel", :medium, "Shelf")
+    home.add_lost_essential("Nebuliser", :large)
+    bath = Details { name: "Bath", things: ["Towel"], spot: home.id("Trolley") }
+    home.ids["Bath"] = home.maya.send(Server.routines.add(home.home_id, bath))
+    home.tick("Bath")
+    tab = home.sams_tab()
+    expect headings(tab) == ["Find Nebuliser", "Bring down Towel"]
+    expect lines(tab) == ["Take Towel from Shelf (Kitchen) to Rail (Kitchen)."]
+    tab.click("Done: Towel")
+    say_where(tab, "Nebuliser", "Shelf")
+    expect lines(tab) == ["Take Nebuliser from Shelf (Kitchen) to Trolley (Kitchen)."]
+    tab.click("Done: Nebuliser")
+    expect verdict(tab).starts_with("Ready")
   })
 }
 

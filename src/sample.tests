@@ -14,8 +14,7 @@ pub data Sample { maya: TestClient, sam: TestClient, home_id: Text, ids: Map<Tex
 // Maya is the parent, and Sam helps. Her trolley is full, and her counter has 2 spaces free. No
 // routine is ticked.
 pub fn furnished() -> Sample {
-  (maya, home_id) = new_home()
-  var sample = Sample { sam: new_helper(maya, home_id, "Sam"), maya, home_id }
+  var sample = unfurnished()
   sample.add_place(Place { name: "Cupboard", room: "Bathroom", capacity: 12, is_reachable: false })
   sample.add_place(Place { name: "Trolley", room: "Bathroom", capacity: 3, is_reachable: true })
   sample.add_place(Place { name: "Top shelf", room: "Kitchen", capacity: 6, is_reachable: false })
@@ -32,6 +31,11 @@ pub fn furnished() -> Sample {
   sample
 }
 
+pub fn unfurnished() -> Sample {
+  (maya, home_id) = new_home()
+  Sample { sam: new_helper(maya, home_id, "Sam"), maya, home_id }
+}
+
 pub fn Sample.id(self, name: Str) -> Text { @ids.get(name) else panic("there's no {name}") }
 
 pub fn Sample.add_place(edit self, place: Place) {
@@ -40,6 +44,11 @@ pub fn Sample.add_place(edit self, place: Place) {
 
 pub fn Sample.add_thing(edit self, name: Name, bulk: Bulk, place: Str) {
   @ids[name] = @maya.send(Server.things.add(@home_id, Thing { name, bulk }, @id(place)))
+}
+
+pub fn Sample.add_lost_essential(edit self, name: Name, bulk: Bulk) {
+  thing = Thing { name, bulk, is_essential: true }
+  @ids[name] = @maya.send(Server.things.add(@home_id, thing, none))
 }
 
 pub fn Sample.add_routine(edit self, name: Name, things: List<Text>) {

@@ -25,10 +25,13 @@ pub view LeavingList(home: Home, list: Checklist) {
       if home.is_mine { "Your helper's list" } else { "Before you leave" }
     </h2>
     if not home.is_mine { <PutBack home_id={home.id} list={list}/> }
-    if list.steps.is_empty() and list.lost.is_empty() and list.no_room.is_empty() {
+    if list.steps.is_empty() and (list.lost_essentials + list.other_lost + list.no_room).is_empty() {
       <p class="empty">"There's nothing to bring down."</p>
     }
     <ol>
+      for need in list.lost_essentials {
+        <LostCard need={need} on.correct={(@moving, @reminder) = (need.id, "")}/>
+      }
       for listed in list.steps {
         <StepCard
           home={home}
@@ -36,11 +39,11 @@ pub view LeavingList(home: Home, list: Checklist) {
           on.correct={(@moving, @reminder) = (listed.thing_id, reminder_for(listed))}
         />
       }
-      for need in list.lost {
+      for need in list.other_lost {
         <LostCard need={need} on.correct={(@moving, @reminder) = (need.id, "")}/>
       }
     </ol>
-    if not list.no_room.is_empty() { <NoRoom home={home} needs={list.no_room}/> }
+    if not list.no_room.is_empty() { <NoRoom home={home} needs={list.no_room} held={list.held}/> }
     if @moving is some(id) {
       <WhereDialog home_id={home.id} thing_id={id} reminder={@reminder} on.close={@moving = none}/>
     }
@@ -149,7 +152,7 @@ view LostCard(need: Need, on.correct) {
   </li>
 }
 
-view NoRoom(home: Home, needs: [Need]) {
+view NoRoom(home: Home, needs: [Need], held: [Need]) {
   <div class="no-room">
     <h3>"No room within reach for {locale.list(needs.map(need => need.name))}"</h3>
     <p>
@@ -160,5 +163,6 @@ view NoRoom(home: Home, needs: [Need]) {
         "Tell {home.parent}, who can add a place or untick a routine."
       }
     </p>
+    if not held.is_empty() { <p>"Room is being kept for {locale.list(held.map(need => need.name))}."</p> }
   </div>
 }
