@@ -1,5 +1,8 @@
 #!/usr/bin/env python3
-"""Fills a home to every limit on the built server, and works through its whole list."""
+"""Fills a home to every limit on the built server, and works through its whole list.
+
+It then does the same with many lost things, in the way that was slowest to plan.
+"""
 import http.client
 import json
 import os
@@ -88,6 +91,37 @@ def work_through_list(home):
     assert call("today/summary", home_id=home)["standing"]["readiness"] == "ready"
 
 
+def furnish_with_lost_things(home):
+    """Each low place has room for one of 50 large lost things, and for 3 of 100 small needed ones."""
+    places = []
+    for n in range(50):
+        place = {"name": name("Place", n), "room": f"Room {n % 7}", "capacity": 7 if n < 25 else 200}
+        places.append(call("places/add", home_id=home, details={**place, "is_reachable": n < 25}))
+
+    for n in range(200):
+        is_lost = n < 50
+        thing = {"name": name("Thing", n), "bulk": "large" if is_lost else "small", "is_essential": is_lost, "note": ""}
+        place = None if is_lost else places[n % 25 + (25 if n >= 100 else 0)]
+        call("things/add", home_id=home, details=thing, place_id=place)
+
+    for n in range(4):
+        routine = {"name": name("Routine", n), "things": [name("Thing", 100 + n * 25 + i) for i in range(25)], "spot": None}
+        routine_id = call("routines/add", home_id=home, details=routine)
+        call("routines/set_coming", id=routine_id, home_id=home, is_coming=True)
+
+
+def work_around_lost_things(home):
+    started = time.monotonic()
+    first = call("today/summary", home_id=home)["list"]
+    print(f"The list with lost things took {time.monotonic() - started:.3f} s.")
+    sizes = [len(first[part]) for part in ["lost_essentials", "held", "steps", "no_room"]]
+    assert sizes == [50, 25, 75, 25], sizes
+    for listed in first["steps"]:
+        call("checklist/mark_done", home_id=home, seen=listed["step"])
+    last = call("today/summary", home_id=home)["list"]
+    assert last["steps"] == [] and last["held"] == first["held"]
+
+
 with open("server.log", "w") as log:
     server = subprocess.Popen([os.environ["PROGRAM"]], env={**os.environ, "SMTP": "log"}, stdout=log, stderr=log)
 try:
@@ -96,6 +130,10 @@ try:
     home = call("homes/set_up")
     furnish(home)
     work_through_list(home)
+    call("homes/close", home_id=home)
+    home = call("homes/set_up")
+    furnish_with_lost_things(home)
+    work_around_lost_things(home)
 finally:
     server.terminate()
     server.wait()

@@ -25,7 +25,8 @@ pub view LeavingList(home: Home, list: Checklist) {
       if home.is_mine { "Your helper's list" } else { "Before you leave" }
     </h2>
     if not home.is_mine { <PutBack home_id={home.id} list={list}/> }
-    if list.steps.is_empty() and (list.lost_essentials + list.other_lost + list.no_room).is_empty() {
+    if list.steps.is_empty()
+        and (list.lost_essentials + list.other_lost + list.no_room).is_empty() {
       <p class="empty">"There's nothing to bring down."</p>
     }
     <ol>
@@ -43,7 +44,9 @@ pub view LeavingList(home: Home, list: Checklist) {
         <LostCard need={need} on.correct={(@moving, @reminder) = (need.id, "")}/>
       }
     </ol>
-    if not list.no_room.is_empty() { <NoRoom home={home} needs={list.no_room} held={list.held}/> }
+    if not list.no_room.is_empty() {
+      <NoRoom home={home} needs={list.no_room} held={list.held}/>
+    }
     if @moving is some(id) {
       <WhereDialog home_id={home.id} thing_id={id} reminder={@reminder} on.close={@moving = none}/>
     }
@@ -163,6 +166,8 @@ view NoRoom(home: Home, needs: [Need], held: [Need]) {
         "Tell {home.parent}, who can add a place or untick a routine."
       }
     </p>
-    if not held.is_empty() { <p>"Room is being kept for {locale.list(held.map(need => need.name))}."</p> }
+    if not held.is_empty() {
+      <p>"Room is being kept for {locale.list(held.map(need => need.name))}."</p>
+    }
   </div>
 }

@@ -24,7 +24,11 @@ fn Holds.new(home: Household, free: FreeSpaces, spares: [ThingId], sought: [Thin
 fn Holds.renew(edit self, home: Household, free: FreeSpaces, spares: [ThingId]) {
   if @sought.is_empty() { return }
   reachable = places(home.setup, is_reachable: true)
-  var room_left = Map.of(reachable, id => (copy id, room_if_cleared(home, free, spares, id)))
+  storage = storage_spaces(home.setup, free)
+  var room_left = Map.of(
+    reachable,
+    id => (copy id, (free.get(id) else 0) + clearable(home, copy storage, spares, id)),
+  )
   still_fit = room_left.all((place_id, spaces) => spaces >= spaces_held(home, @held, place_id))
   if not (@can_clear_all and still_fit) { @held = [] }
   account_for_all(edit room_left, home, @held)
@@ -60,19 +64,14 @@ fn Holds.room_beside(
   spares: [ThingId],
   place_id: Str,
 ) -> Int {
-  spaces = if @can_clear_all {
-    room_if_cleared(home, free, spares, place_id)
-  } else {
-    free.get(place_id) else 0
-  }
-
-  spaces - spaces_held(home, @held, place_id)
+  unheld = (free.get(place_id) else 0) - spaces_held(home, @held, place_id)
+  if not @can_clear_all { return unheld }
+  unheld + clearable(home, storage_spaces(home.setup, free), spares, place_id)
 }
 
-// A place's free room, and that of each of its spares that there's storage for.
-fn room_if_cleared(home: Household, free: FreeSpaces, spares: [ThingId], place_id: Str) -> Int {
-  var spaces = free.get(place_id) else 0
-  var storage = storage_spaces(home.setup, free)
+// The spaces that a place's spares take, counting only those that there's storage for.
+fn clearable(home: Household, take storage: List<Int>, spares: [ThingId], place_id: Str) -> Int {
+  var spaces = 0
   in_the_way = spares.filter(id => home.locations.get(id) == place_id)
   for id in in_the_way.sorted_by(id => -Int(home.spaces_of(id))) {
     size = home.spaces_of(id)

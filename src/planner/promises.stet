@@ -60,7 +60,9 @@ spec fn can_be_followed(home: Household, steps: [Step]) -> Bool {
   every at, step in steps { can_follow(home, steps[..at], step) }
 }
 
-pub spec fn always_needs(setup: Setup, id: Text) -> Bool { setup.things.get(id)?.is_essential == true }
+pub spec fn always_needs(setup: Setup, id: Text) -> Bool {
+  setup.things.get(id)?.is_essential == true
+}
 
 // The spaces that the things she doesn't need take up in a place.
 spec fn spare_load(home: Household, place_id: Text) -> Int {
