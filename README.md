@@ -23,15 +23,18 @@ A proof covers the calls that return, so it says nothing of a panic or of timing
 
 **The verdict.**
 - A tick is saved as she gave it, and changes no other routine (src/routines.stet). That her other edits keep her ticks is only tested.
-- It's "ready" exactly when a routine is ticked, and everything that's needed is recorded in a reachable place (src/readiness.stet).
+- It's "ready" exactly when a routine is ticked, and everything that's needed is recorded in a reachable place, so never while a needed thing is lost (src/readiness.stet).
 - That verdict, on the saved home, is the one that her and her helpers' Today screens are sent (src/today.stet). The tallies and the marks beside each thing are only tested.
 - Only a helper signs off, and only on the true verdict, which is also the one that the history records (src/visits.stet, src/state.stet).
+- The last look before a sign-off leaves out none of the always-needed or ticked things that the page was sent (site/src/signing_off.stet). That it's sent them all, and draws them, is only tested.
 
 **The list** (src/planner.stet), which is also the one that's sent. Its wording, and which steps are shown as waiting, are only tested.
 - It never clears away a needed thing. It only brings needed things that she can't reach, and only to places that she can.
 - Each such thing is listed exactly once: with a step, as lost, or as having no room. It's called lost just when its place isn't known.
 - If nothing else changes, each step in turn fits and is accepted. She's then missing only what was called lost or without room.
-- It only says "no room" if that thing fits in no reachable place once the steps are done. If she always needs it, it didn't fit at any point where an ordinary thing is brought either. If one out-of-reach place could hold all the spares that are within reach, clearing them wouldn't help. How well it packs, and which place it picks, are only tested.
+- It only says "no room" if that thing fits in no reachable place once the steps are done. For an ordinary thing, room that's held for a lost one counts as taken. If she always needs it, held room is no excuse, and it didn't fit at any point where an ordinary thing is brought either. If one out-of-reach place could hold all the spares that are within reach, clearing them wouldn't help. How well it packs, and which place it picks, are only tested.
+- Room is only held for lost things that she always needs, once each, and in places that she can reach. It's still there after all the steps, either free or under spares. That there's storage for those spares is only tested.
+- If one out-of-reach place could hold all the spares that are within reach, a lost thing that she always needs only goes without room if other always-needed things could crowd it out by themselves, with no ordinary thing brought. That it gets room whenever some arrangement of them leaves any is only tested.
 - Done leaves each needed thing that she could reach where it was, however old the step is (src/checklist.stet). That's checked on every call, and it's proved that Done goes through the check and that the check is enough. Undo and a move that's recorded by hand skip it on purpose, since they say where a thing really is.
 
 **Who sees what.** src/privacy.stet covers the twelve queries that it lists, and their refusals. What a mutation's reply gives away is only tested.
@@ -45,20 +48,20 @@ A proof covers the calls that return, so it says nothing of a panic or of timing
 The store also checks the rules under "What's saved" at every save. When a new release starts, it checks that no saved home is overfull or mentions something that has gone.
 
 ## What's only tested
-- Everything on the page, and the wording of refusals.
-- Given enough storage, the list finds room whenever a search of every arrangement does, both for everything and for the things that she always needs. This is tried on generated homes.
-- However tight the storage, no single step could bring a thing that has no room, and a step is only offered early if the others would still fit. These are tried on generated homes too.
-- If everything fits, it still does each time that the list is worked out again after its first step.
+- Everything else on the page, and the wording of refusals. That includes "put it back" after a reload, a closed tab or a sign-out, and that nobody else sees it.
+- Given enough storage, the list finds room whenever a search of every arrangement does, both for everything and for the things that she always needs, with the lost ones after those whose place is known. This is tried on generated homes, and so is that nothing is cleared for a lost thing.
+- However tight the storage, if no room is held, no single step could bring a thing that has no room, and a step is only offered early if the others would still fit. These are tried on generated homes too.
+- If everything fits, it still does each time that the list is worked out again after its first step, unless that step frees storage for a lost thing that had no room.
 - Which spot a thing goes to, which spare is cleared, and where that goes.
 - Whoever loses a home can't read it by repeating an old call.
-- Unique names, the limits on sizes and counts, joining, signing in and resetting a password.
+- Unique names, the limits on sizes and counts, joining, signing in and resetting a password. Joining and inviting read an address by the same type.
 - Stale screens, lost replies, people acting at once, crashes and restarts, strangers and former helpers who call the server directly, and a short search for a request that panics.
-- test/largest_home.py fills a home to its limits on the built server, and works through a list of 100 steps.
+- test/largest_home.py fills a home to its limits on the built server, and works through a list of 100 steps, and then one that's planned around 50 lost things.
 
 The app only knows what people record, so it asks the helper to take a last look before they sign off.
 
 ## The code
-src/household, readiness, moves and planner are the rules, on plain values. src/state.stet has what's saved, and src/access.stet who may see it. src/soundness, privacy and planner/ are only for proofs. The other files in src/ export what the screens in site/src/ call. share/ is for both.
+src/household, readiness, moves and planner are the rules, on plain values, and src/planner/holding keeps room for lost things. src/state.stet has what's saved, and src/access.stet who may see it. src/soundness, privacy and the rest of planner/ are only for proofs. The other files in src/ export what the screens in site/src/ call. share/ is for both.
 
 The page uses Stet's look, icons, avatar, data_table, dialog, toasts, menus, combobox and relative_time. It leaves out sortable, since a tap is easier than a drag with one hand, and tooltips, which a phone can't show. It leaves out tabs, since each screen has its own address, and tree_view, since shelves above and below a line show reach better than a tree does.
 

@@ -46,11 +46,12 @@ pub fn of(home: Household) -> Checklist {
 
   plan = planner.plan(home)
   held_back = planner.held_back(home, plan.steps)
-  lost = plan.lost.map(id => routines.need(home, id))
+  essentials = plan.lost.filter(id => is_essential(home.setup, id))
+  others = plan.lost.filter(id => not is_essential(home.setup, id))
   Checklist {
     steps: plan.steps.map(step => listed(home, step, held_back)),
-    lost_essentials: lost.filter(it => is_essential(home.setup, it.id)),
-    other_lost: lost.filter(it => not is_essential(home.setup, it.id)),
+    lost_essentials: essentials.map(id => routines.need(home, id)),
+    other_lost: others.map(id => routines.need(home, id)),
     no_room: plan.no_room.map(id => routines.need(home, id)),
     held: plan.held.map(move => routines.need(home, move.thing_id)),
     staying: staying(home, plan),

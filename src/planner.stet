@@ -35,13 +35,27 @@ pub fn plan(home: Household) -> Plan {
   // Every saved home holds together, so its steps fit, and "no room" is only said with good reason.
   claim if holds_together(home) { can_be_followed(home, result.steps) }
   claim if holds_together(home) {
-    every id in result.no_room { is_crowded_out(home, result.steps, id) }
+    every id in result.no_room {
+      is_crowded_out(home, result.steps, binding(home, result.held, id), id)
+    }
   }
 
   // Room that the list itself frees isn't left empty, or given to something that matters less.
   claim if holds_together(home) {
     every id in result.no_room {
-      not has_free_room(home, result.steps, id) and not is_passed_over(home, result.steps, id)
+      not has_free_room(home, result.steps, binding(home, result.held, id), id)
+        and not is_passed_over(home, result.steps, id)
+    }
+  }
+
+  // Room that's said to be kept is real, and no step takes it.
+  claim are_proper_holds(home, result.held)
+  claim if holds_together(home) { leaves_held_room(home, result.steps, result.held) }
+
+  // Her lost pills never go without room for the sake of an ordinary thing.
+  claim if holds_together(home) and has_ample_storage(home) {
+    every id: Text {
+      if is_lost_essential(home, id) { has_its_due(home, result.held, id) }
     }
   }
 
@@ -60,10 +74,21 @@ pub fn plan(home: Household) -> Plan {
 
   // A lost thing that can't fit anyway mustn't steer the steps.
   without_the_rest = plan_in_best_order(home, largest_first, fitting)
+  proof all_keep_their_due(home, sought, found.held, without_the_rest.held)
   if keeps_all(without_the_rest.held, found.held) { without_the_rest } else { found }
 }
 
 fn plan_in_best_order(home: Household, largest_first: [ThingId], sought: [ThingId]) -> Plan {
+  proved require are_missing(home, largest_first) and are_sought(home, sought)
+  claim accounts_for(home, largest_first, result)
+  claim if holds_together(home) {
+    every id in result.no_room { has_no_room(home, result, id) }
+  }
+
+  claim if holds_together(home) and has_ample_storage(home) {
+    all_have_their_due(home, sought, result.held)
+  }
+
   tightest = plan_in_order(home, largest_first, sought)
   if tightest.no_room.is_empty() and sought.all(id => has_hold(tightest.held, id)) {
     return tightest
@@ -78,6 +103,7 @@ fn plan_in_best_order(home: Household, largest_first: [ThingId], sought: [ThingI
 
   prove has_essentials_first(home.setup, essentials_first)
   safest = plan_in_order(home, essentials_first, sought)
+  proof all_keep_their_due(home, sought, safest.held, tightest.held)
   is_safer = tightest.no_room.any(id => is_essential(home.setup, id))
     or not keeps_all(tightest.held, safest.held)
   fits_more = safest.no_room.is_empty() and keeps_all(safest.held, tightest.held)
@@ -109,14 +135,10 @@ pub fn is_essential(setup: Setup, id: Str) -> Bool { setup.things.get(id)?.is_es
 type FreeSpaces = Map<PlaceId, Int>
 
 fn plan_in_order(home: Household, missing: [ThingId], sought: [ThingId]) -> Plan {
-  proved require every id in missing { needs(home.setup, id) and not can_reach(home, id) }
-  proved require missing.all_distinct(id => id)
-  claim every step in result.steps { is_helpful(home, step) and clears_nothing_needed(home, step) }
-  claim every step in result.steps { clears_the_way(home, step.bring, step.clear) }
-  claim every id: Text { result.times_listed(id) == missing.count_of(id) }
-  claim result.knows_whats_lost(home)
-  claim if holds_together(home) { can_be_followed(home, result.steps) }
+  proved require are_missing(home, missing) and are_sought(home, sought)
+  claim accounts_for(home, missing, result)
   claim if holds_together(home) { explains_no_room(home, missing, result) }
+  claim if gives_first_pick(home, missing) { all_have_their_due(home, sought, result.held) }
 
   // Only spare things are ever cleared away.
   needed = readiness.needed(home.setup)
@@ -151,39 +173,69 @@ fn plan_in_order(home: Household, missing: [ThingId], sought: [ThingId]) -> Plan
       every id in found.no_room { has_had_first_pick(home, found.steps, id) }
     }
 
+    invariant holds.sought == sought and holds.is_up_to_date(home, free, spares)
+    invariant if holds_together(home) { holds.can_clear_all == has_ample_storage(home) }
+    invariant if gives_first_pick(home, missing) {
+      are_all_essential(home, found.steps) or all_have_their_due(home, sought, holds.held)
+    }
+
     proof stays_on_track(home, free, spares, found.steps, step)
     prove every id in found.no_room {
       if holds_together(home) and has_essentials_first(home.setup, missing) {
         has_had_first_pick(home, found.steps + [step], id)
       }
     } by {
-      keeps_first_pick(home, free, spares, found.steps, step, id)
+      keeps_first_pick(home, free, spares, holds, found.steps, step, id)
     }
 
     spec was_free = free
     spec were_spare = spares
+    spec was_held = holds
+    holds = holds.after(home, copy free, spares, step)
     account_for_all(edit free, home, step.moves())
     spares.retain(spare => not step.clear.any(move => move.thing_id == spare))
     prove if holds_together(home) { adds_up(home, free, spares, found.steps + [step]) } by {
       still_adds_up(home, was_free, were_spare, found.steps, step, free, spares)
     }
 
+    prove if gives_first_pick(home, missing) {
+      are_all_essential(home, found.steps + [step]) or all_have_their_due(home, sought, holds.held)
+    } by {
+      still_have_their_due(
+        home, was_free, were_spare, was_held, found.steps, step, free, spares, holds,
+      )
+    }
+
     proof counted_once(found.no_room, step.bring.thing_id)
     found.no_room.retain(id => id != step.bring.thing_id)
     found.steps.push(step)
-    holds.renew(home, free, spares)
   }
 
   prove every id in found.no_room {
     if holds_together(home)
         and (has_essentials_first(home.setup, missing) or not always_needs(home.setup, id)) {
-      is_crowded_out(home, found.steps, id) and not has_free_room(home, found.steps, id)
+      is_crowded_out(home, found.steps, binding(home, holds.held, id), id)
+        and not has_free_room(home, found.steps, binding(home, holds.held, id), id)
     }
   } by {
-    crowded_out_now(home, free, spares, found.steps, id)
+    crowded_out_now(home, free, spares, holds, found.steps, id)
+  }
+
+  prove if holds_together(home) { leaves_held_room(home, found.steps, holds.held) } by {
+    held_room_is_left(home, free, spares, holds, found.steps)
+  }
+
+  prove if gives_first_pick(home, missing) and are_all_essential(home, found.steps) {
+    all_have_their_due(home, sought, holds.held)
+  } by {
+    have_their_due_now(home, free, spares, holds, found.steps)
   }
 
   found.held = holds.held
+  prove every id: Text { found.times_listed(id) == missing.count_of(id) }
+  prove found.knows_whats_lost(home)
+  prove every step in found.steps { is_helpful(home, step) and clears_nothing_needed(home, step) }
+  prove every step in found.steps { clears_the_way(home, step.bring, step.clear) }
   found
 }
 
@@ -204,12 +256,14 @@ fn next_step(
       and has_essentials_first(home.setup, waiting)
       and not always_needs(home.setup, step.bring.thing_id) {
     every id in waiting {
-      if always_needs(home.setup, id) { fits_nowhere(home, free, spares, id) }
+      if always_needs(home.setup, id) { fits_nowhere(home, free, spares, holds, id) }
     }
   }
 
+  claim if result is some(step) { holds.is_respected_by(home, free, spares, step) }
+
   claim if result is none {
-    every id in waiting { fits_nowhere(home, free, spares, id) }
+    every id in waiting { fits_nowhere(home, free, spares, holds, id) }
   }
 
   // Whether a thing fits depends only on its size, on whether it may take held room, and on the
@@ -217,10 +271,13 @@ fn next_step(
   // one of each such kind is tried.
   var tried = Set<(Int, Bool, Int)>()
   for done, id in waiting {
-    invariant every earlier in waiting[..done] { fits_nowhere(home, free, spares, earlier) }
+    invariant every earlier in waiting[..done] { fits_nowhere(home, free, spares, holds, earlier) }
     invariant every kind in tried {
       every other: Text {
-        if size_of(home.setup.things, other) == kind.0 { fits_nowhere(home, free, spares, other) }
+        if size_of(home.setup.things, other) == kind.0
+            and always_needs(home.setup, other) == kind.1 {
+          fits_nowhere(home, free, spares, holds, other)
+        }
       }
     }
 
@@ -283,7 +340,8 @@ fn best_step(
     step.bring.thing_id == id and is_possible(home, free, spares, step)
   }
 
-  claim if result is none { fits_nowhere(home, free, spares, id) }
+  claim if result is some(step) { holds.is_respected_by(home, free, spares, step) }
+  claim if result is none { fits_nowhere(home, free, spares, holds, id) }
 
   from = home.locations.get(id)
   wanted = spot_for(home.setup, id) else from else ""
@@ -292,13 +350,23 @@ fn best_step(
   })
 
   var last_resorts = List<(Step, List<Size>)>()
-  for place_id in choices {
+  for done, place_id in choices {
+    invariant every resort in last_resorts {
+      always_needs(home.setup, id)
+        and resort.0.bring.thing_id == id
+        and is_possible(home, free, spares, resort.0)
+    }
+
+    invariant if last_resorts.is_empty() {
+      every earlier in choices[..done] { is_closed(home, free, spares, holds, id, earlier) }
+    }
+
     bring = Move { thing_id: id, from, to: place_id }
     clear = make_room(home, copy free, spares, bring) else continue
     step = Step { bring, clear }
     if holds.held.is_empty() { return step }
     if holds.room_beside(home, free, spares, place_id) >= home.spaces_of(id) { return step }
-    held = holds.after(home, copy free, spares, step)
+    held = holds.after(home, copy free, spares, step).held
     if keeps_all(held, holds.held) { return step }
     if is_essential(home.setup, id) {
       last_resorts.push((step, held.map(move => home.spaces_of(move.thing_id))))
@@ -323,6 +391,10 @@ fn places(setup: Setup, is_reachable: Bool) -> List<PlaceId> {
 
 // The free spaces in each place that she can't reach.
 fn storage_spaces(setup: Setup, free: FreeSpaces) -> List<Int> {
+  claim every spaces: Int {
+    result.any(left => left >= spaces) == can_store(setup, free, spaces)
+  }
+
   places(setup, is_reachable: false).map(id => free.get(id) else 0)
 }
 

@@ -2,7 +2,7 @@
 // take a held place as long as there's another.
 part of planner
 
-data Holds {
+type Holds {
   // Those things, largest first.
   sought: List<ThingId>,
   // Where each would go, if there's room for it.
@@ -10,8 +10,13 @@ data Holds {
   // True if one place can store every spare. Their room is then as good as free.
   can_clear_all: Bool,
 }
+  claim every move in @held { @sought.has(move.thing_id) }
 
 fn Holds.new(home: Household, free: FreeSpaces, spares: [ThingId], sought: [ThingId]) -> Holds {
+  proved require are_sought(home, sought)
+  claim result.sought == sought and result.is_up_to_date(home, free, spares)
+  claim result.can_clear_all == can_store(home.setup, free, total(home, spares))
+
   all_spares = spares.sum(id => Int(home.spaces_of(id)))
   can_clear_all = storage_spaces(home.setup, free).any(spaces => spaces >= all_spares)
   var holds = Holds { sought, can_clear_all }
@@ -22,38 +27,94 @@ fn Holds.new(home: Household, free: FreeSpaces, spares: [ThingId], sought: [Thin
 // Finds a place for as many as it can. Where storage is tight a step can make room for a larger
 // one, so it starts again each time, as the next list will.
 fn Holds.renew(edit self, home: Household, free: FreeSpaces, spares: [ThingId]) {
+  spec was_proper = are_sought(home, old @sought) and are_proper_holds(home, old @held)
+  claim if was_proper { @is_up_to_date(home, free, spares) }
+  claim if was_proper
+      and @can_clear_all
+      and can_store(home.setup, free, total(home, spares))
+      and (old self).all_fit(home, free, spares) {
+    still_holds_all(@held, old @held)
+  }
+
   if @sought.is_empty() { return }
-  reachable = places(home.setup, is_reachable: true)
-  storage = storage_spaces(home.setup, free)
-  var room_left = Map.of(
-    reachable,
-    id => (copy id, (free.get(id) else 0) + clearable(home, copy storage, spares, id)),
-  )
+  room_left = room_if_cleared(home, free, spares)
   still_fit = room_left.all((place_id, spaces) => spaces >= spaces_held(home, @held, place_id))
   if not (@can_clear_all and still_fit) { @held = [] }
-  account_for_all(edit room_left, home, @held)
-  for id in @sought {
+  @hold_more(home, room_left)
+}
+
+// Holds a place for each thing that has none, if it fits beside the others in these spaces.
+fn Holds.hold_more(edit self, home: Household, spaces: FreeSpaces) {
+  claim still_holds_all(@held, old @held)
+  claim if are_sought(home, @sought)
+      and are_proper_holds(home, old @held)
+      and (every place_id, _ in spaces { is_reachable_place(home.setup, place_id) }) {
+    are_proper_holds(home, @held)
+  }
+
+  claim every place_id, most in spaces {
+    held_in(home, @held, place_id) <= max(most, held_in(home, old @held, place_id))
+  }
+
+  claim every id in @sought {
+    is_held(@held, id)
+      or (every place_id, most in spaces {
+        most - held_in(home, @held, place_id) < size_of(home.setup.things, id)
+      })
+  }
+
+  place_ids = spaces.keys()
+  var left = FreeSpaces()
+  for place_id, most in spaces {
+    invariant every seen, its in spaces {
+      _rest.has(seen) or room(left, seen) == its - held_in(home, @held, seen)
+    }
+
+    left[place_id] = most - spaces_held(home, @held, place_id)
+  }
+
+  for done, id in @sought {
+    invariant still_holds_all(@held, old @held)
+      and (every move in @held { @sought.has(move.thing_id) })
+    invariant if are_sought(home, @sought)
+        and are_proper_holds(home, old @held)
+        and (every place_id, _ in spaces { is_reachable_place(home.setup, place_id) }) {
+      are_proper_holds(home, @held)
+    }
+
+    invariant every place_id, most in spaces {
+      room(left, place_id) == most - held_in(home, @held, place_id)
+        and held_in(home, @held, place_id) <= max(most, held_in(home, old @held, place_id))
+    }
+
+    invariant every earlier in @sought[..done] {
+      is_held(@held, earlier)
+        or (every place_id, _ in spaces {
+          room(left, place_id) < size_of(home.setup.things, earlier)
+        })
+    }
+
     if has_hold(@held, id) { continue }
     size = home.spaces_of(id)
-    to = reachable.first_where(place_id => (room_left.get(place_id) else 0) >= size) else continue
+    to = place_ids.first_where(place_id => (left.get(place_id) else 0) >= size) else continue
     move = Move { thing_id: id, from: none, to }
-    account_for(edit room_left, home, move)
+    account_for(edit left, home, move)
     @held.push(move)
   }
 }
 
-// What would be held once this step is done.
+// The holds once this step is done.
 fn Holds.after(
   self,
   home: Household,
   take free: FreeSpaces,
   spares: [ThingId],
   step: Step,
-) -> List<Move> {
+) -> Holds {
   var holds = copy self
   account_for_all(edit free, home, step.moves())
   holds.renew(home, free, spares.filter(id => not step.clear.any(move => move.thing_id == id)))
-  holds.held
+  holds
 }
 
 // The spaces in a place that a step can take without disturbing any hold.
@@ -64,16 +125,57 @@ fn Holds.room_beside(
   spares: [ThingId],
   place_id: Str,
 ) -> Int {
+  claim @sure_room(home, free, spares, place_id)
+    <= result
+    <= @most_room(home, free, spares, place_id)
+
   unheld = (free.get(place_id) else 0) - spaces_held(home, @held, place_id)
   if not @can_clear_all { return unheld }
   unheld + clearable(home, storage_spaces(home.setup, free), spares, place_id)
 }
 
+// The spaces that each reachable place would have free without the spares that there's storage for.
+fn room_if_cleared(home: Household, free: FreeSpaces, spares: [ThingId]) -> FreeSpaces {
+  claim every id: Text { result.has(id) == is_reachable_place(home.setup, id) }
+  claim every id, spaces in result {
+    room(free, id) <= spaces <= room(free, id) + total_in(home, spares, id)
+  }
+
+  claim if can_store(home.setup, free, total(home, spares)) {
+    every id, spaces in result { spaces == room(free, id) + total_in(home, spares, id) }
+  }
+
+  storage = storage_spaces(home.setup, free)
+  prove storage.any(left => left >= total(home, spares))
+    == can_store(home.setup, free, total(home, spares))
+  var cleared = FreeSpaces()
+  for place_id in places(home.setup, is_reachable: true) {
+    cleared[place_id] =
+      (free.get(place_id) else 0) + clearable(home, copy storage, spares, place_id)
+  }
+
+  cleared
+}
+
 // The spaces that a place's spares take, counting only those that there's storage for.
 fn clearable(home: Household, take storage: List<Int>, spares: [ThingId], place_id: Str) -> Int {
+  claim 0 <= result <= total_in(home, spares, place_id)
+  claim if (old storage).any(left => left >= total(home, spares)) {
+    result == total_in(home, spares, place_id)
+  }
+
   var spaces = 0
-  in_the_way = spares.filter(id => home.locations.get(id) == place_id)
-  for id in in_the_way.sorted_by(id => -Int(home.spaces_of(id))) {
+  in_the_way = spares
+    .filter(id => home.locations.get(id) == place_id)
+    .sorted_by(id => -Int(home.spaces_of(id)))
+  prove total(home, in_the_way) == total_in(home, spares, place_id) <= total(home, spares)
+  for done, id in in_the_way {
+    invariant 0 <= spaces <= total(home, in_the_way[..done])
+    invariant if (old storage).any(left => left >= total(home, spares)) {
+      spaces == total(home, in_the_way[..done])
+        and storage.any(left => left >= total(home, in_the_way) - spaces)
+    }
+
     size = home.spaces_of(id)
     at = storage.find_where(left => left >= size) else continue
     storage[at] -= size
@@ -84,6 +186,8 @@ fn clearable(home: Household, take storage: List<Int>, spares: [ThingId], place_
 }
 
 fn spaces_held(home: Household, held: [Move], place_id: Str) -> Int {
+  claim result == held_in(home, held, place_id)
+
   held.sum(move => if move.to == place_id { Int(home.spaces_of(move.thing_id)) } else { 0 })
 }
 

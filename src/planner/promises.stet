@@ -101,9 +101,21 @@ spec fn brought(home: Household, steps: [Step], place_id: Text, only_essentials:
   })
 }
 
-// Whether no place that she can reach has room for a thing, beside what the list brings there.
+// The spaces that are held in a place for lost things.
+spec fn held_in(home: Household, held: [Move], place_id: Text) -> Int {
+  claim result >= 0
+
+  held.sum(move => if move.to == place_id { size_of(home.setup.things, move.thing_id) } else { 0 })
+}
+
+// The holds that a thing whose place is known has to respect. An essential one respects none.
+spec fn binding(home: Household, held: [Move], id: Text) -> [Move] {
+  if always_needs(home.setup, id) { [] } else { held }
+}
+
+// Whether no place that she can reach has room for a thing, beside what's brought or held there.
 // Given ample storage, spares are no excuse. For an essential thing, only other essentials are.
-spec fn is_crowded_out(home: Household, steps: [Step], id: Text) -> Bool {
+spec fn is_crowded_out(home: Household, steps: [Step], held: [Move], id: Text) -> Bool {
   opaque
 
   every place_id, place in home.setup.places {
@@ -112,15 +124,19 @@ spec fn is_crowded_out(home: Household, steps: [Step], id: Text) -> Bool {
       room_after(home, [], place_id)
           + clearable
           - brought(home, steps, place_id, always_needs(home.setup, id))
+          - held_in(home, held, place_id)
         < size_of(home.setup.things, id)
     }
   }
 }
 
-// Whether a thing would fit in a place that she can reach, after these steps.
-spec fn has_free_room(home: Household, steps: [Step], id: Text) -> Bool {
+// Whether a thing would fit in a place that she can reach, after these steps and beside these
+// holds.
+spec fn has_free_room(home: Household, steps: [Step], held: [Move], id: Text) -> Bool {
   any place_id, place in home.setup.places {
-    place.is_reachable and room_after(home, steps, place_id) >= size_of(home.setup.things, id)
+    place.is_reachable
+      and room_after(home, steps, place_id) - held_in(home, held, place_id)
+        >= size_of(home.setup.things, id)
   }
 }
 
@@ -128,6 +144,59 @@ spec fn has_free_room(home: Household, steps: [Step], id: Text) -> Bool {
 spec fn is_passed_over(home: Household, steps: [Step], id: Text) -> Bool {
   always_needs(home.setup, id)
     and (any at, step in steps {
-      not always_needs(home.setup, step.bring.thing_id) and has_free_room(home, steps[..at], id)
+      not always_needs(home.setup, step.bring.thing_id) and has_free_room(home, steps[..at], [], id)
+    })
+}
+
+spec fn is_lost_essential(home: Household, id: Text) -> Bool {
+  always_needs(home.setup, id) and not home.locations.has(id)
+}
+
+spec fn is_held(held: [Move], id: Text) -> Bool {
+  any move in held { move.thing_id == id }
+}
+
+// Whether room is only held for lost things that she always needs, once each, and within her reach.
+spec fn are_proper_holds(home: Household, held: [Move]) -> Bool {
+  held.all_distinct(move => move.thing_id)
+    and (every move in held {
+      is_lost_essential(home, move.thing_id)
+        and move.from is none
+        and move.to is some(place_id)
+        and home.setup.places.get(place_id)?.is_reachable == true
+    })
+}
+
+// Whether the held room is still there after these steps, either free or under spares.
+spec fn leaves_held_room(home: Household, steps: [Step], held: [Move]) -> Bool {
+  opaque
+
+  every place_id, place in home.setup.places {
+    if place.is_reachable {
+      held_in(home, held, place_id) + brought(home, steps, place_id, false)
+        <= room_after(home, [], place_id) + spare_load(home, place_id)
+    }
+  }
+}
+
+// Whether this is a workable way to place some essential things, and some of the held ones, that
+// has no ordinary thing in it.
+spec fn is_for_essentials(home: Household, rival: Plan, held: [Move]) -> Bool {
+  can_be_followed(home, rival.steps)
+    and (every step in rival.steps {
+      is_helpful(home, step) and always_needs(home.setup, step.bring.thing_id)
+    })
+    and are_proper_holds(home, rival.held)
+    and leaves_held_room(home, rival.steps, rival.held)
+    and (every move in rival.held { is_held(held, move.thing_id) })
+}
+
+// Whether a lost thing has room held, or else other essentials alone are enough to crowd it out.
+spec fn has_its_due(home: Household, held: [Move], id: Text) -> Bool {
+  opaque
+
+  is_held(held, id)
+    or (any rival: Plan {
+      is_for_essentials(home, rival, held) and is_crowded_out(home, rival.steps, rival.held, id)
     })
 }

@@ -1,6 +1,26 @@
 // What the planner's own loops keep true, and the lemmas that show it.
 part of planner
 
+spec fn are_missing(home: Household, ids: [ThingId]) -> Bool {
+  ids.all_distinct(id => id)
+    and (every id in ids { needs(home.setup, id) and not can_reach(home, id) })
+}
+
+// What's true of a plan for these things, whichever order they're tried in.
+spec fn accounts_for(home: Household, missing: [ThingId], found: Plan) -> Bool {
+  (every step in found.steps {
+    is_helpful(home, step)
+      and clears_nothing_needed(home, step)
+      and clears_the_way(home, step.bring, step.clear)
+  })
+    and (every id: Text { found.times_listed(id) == missing.count_of(id) })
+    and found.knows_whats_lost(home)
+    and are_proper_holds(home, found.held)
+    and (if holds_together(home) {
+      can_be_followed(home, found.steps) and leaves_held_room(home, found.steps, found.held)
+    })
+}
+
 spec fn room(free: FreeSpaces, place_id: Text) -> Int { free.get(place_id) else 0 }
 
 spec fn has_no_shortfall(free: FreeSpaces) -> Bool {
@@ -114,9 +134,31 @@ spec fn is_reachable_place(setup: Setup, place_id: Text) -> Bool {
   setup.places.get(place_id)?.is_reachable == true
 }
 
-spec fn fits_nowhere(home: Household, free: FreeSpaces, spares: [ThingId], id: ThingId) -> Bool {
+// Whether a place is too small for a thing, or is once the holds that bind it are counted.
+spec fn is_closed(
+  home: Household,
+  free: FreeSpaces,
+  spares: [ThingId],
+  holds: Holds,
+  id: ThingId,
+  place_id: Text,
+) -> Bool {
+  is_too_tight(home, free, spares, id, place_id)
+    or (not always_needs(home.setup, id)
+      and holds.sure_room(home, free, spares, place_id) < size_of(home.setup.things, id))
+}
+
+spec fn fits_nowhere(
+  home: Household,
+  free: FreeSpaces,
+  spares: [ThingId],
+  holds: Holds,
+  id: ThingId,
+) -> Bool {
   every place_id: Text {
-    if is_reachable_place(home.setup, place_id) { is_too_tight(home, free, spares, id, place_id) }
+    if is_reachable_place(home.setup, place_id) {
+      is_closed(home, free, spares, holds, id, place_id)
+    }
   }
 }
 
@@ -143,22 +185,29 @@ spec fn has_essentials_first(setup: Setup, ids: [ThingId]) -> Bool {
   }
 }
 
+spec fn has_no_room(home: Household, found: Plan, id: ThingId) -> Bool {
+  is_crowded_out(home, found.steps, binding(home, found.held, id), id)
+    and not has_free_room(home, found.steps, binding(home, found.held, id), id)
+    and not is_passed_over(home, found.steps, id)
+}
+
 spec fn explains_no_room(home: Household, order: [ThingId], found: Plan) -> Bool {
   every id in found.no_room {
     if has_essentials_first(home.setup, order) or not always_needs(home.setup, id) {
-      is_crowded_out(home, found.steps, id)
-        and not has_free_room(home, found.steps, id)
-        and not is_passed_over(home, found.steps, id)
+      has_no_room(home, found, id)
     }
   }
+}
+
+spec fn are_all_essential(home: Household, steps: [Step]) -> Bool {
+  every step in steps { always_needs(home.setup, step.bring.thing_id) }
 }
 
 // Whether an essential thing had no room each time that an ordinary one was brought.
 spec fn has_had_first_pick(home: Household, steps: [Step], id: ThingId) -> Bool {
   if always_needs(home.setup, id) {
     not is_passed_over(home, steps, id)
-      and (is_crowded_out(home, steps, id)
-        or (every step in steps { always_needs(home.setup, step.bring.thing_id) }))
+      and (is_crowded_out(home, steps, [], id) or are_all_essential(home, steps))
   }
 }
 
@@ -168,6 +217,9 @@ proof fn starts_adding_up(home: Household, free: FreeSpaces, spares: [ThingId]) 
     home.locations.keys().filter(id => can_reach(home, id) and not needs(home.setup, id)),
   )
   claim if is_on_track(home, free, []) { adds_up(home, free, spares, []) }
+  claim if is_on_track(home, free, []) {
+    can_store(home.setup, free, total(home, spares)) == has_ample_storage(home)
+  }
 
   prove total(home, spares) == spare_load_in_reach(home)
   prove every place_id: Text {
@@ -283,29 +335,203 @@ proof fn crowded_out_now(
   home: Household,
   free: FreeSpaces,
   spares: [ThingId],
+  holds: Holds,
   steps: [Step],
   id: ThingId,
 ) {
   require is_on_track(home, free, steps) and adds_up(home, free, spares, steps)
-  require fits_nowhere(home, free, spares, id) and has_had_first_pick(home, steps, id)
-  claim is_crowded_out(home, steps, id) and not has_free_room(home, steps, id)
+  require fits_nowhere(home, free, spares, holds, id) and has_had_first_pick(home, steps, id)
+  require holds.can_clear_all == has_ample_storage(home)
+  claim is_crowded_out(home, steps, binding(home, holds.held, id), id)
+    and not has_free_room(home, steps, binding(home, holds.held, id), id)
 }
 
 proof fn keeps_first_pick(
   home: Household,
   free: FreeSpaces,
   spares: [ThingId],
+  holds: Holds,
   steps: [Step],
   step: Step,
   id: ThingId,
 ) {
   require is_on_track(home, free, steps) and adds_up(home, free, spares, steps)
-  require has_had_first_pick(home, steps, id)
+  require has_had_first_pick(home, steps, id) and holds.can_clear_all == has_ample_storage(home)
   require if always_needs(home.setup, id) and not always_needs(home.setup, step.bring.thing_id) {
-    fits_nowhere(home, free, spares, id)
+    fits_nowhere(home, free, spares, holds, id)
   }
 
   claim has_had_first_pick(home, steps + [step], id)
 
-  if fits_nowhere(home, free, spares, id) { crowded_out_now(home, free, spares, steps, id) }
+  if fits_nowhere(home, free, spares, holds, id) {
+    crowded_out_now(home, free, spares, holds, steps, id)
+  }
+}
+
+// ## Held room
+
+spec fn are_sought(home: Household, ids: [ThingId]) -> Bool {
+  every id in ids { is_lost_essential(home, id) }
+}
+
+spec fn gives_first_pick(home: Household, order: [ThingId]) -> Bool {
+  holds_together(home) and has_ample_storage(home) and has_essentials_first(home.setup, order)
+}
+
+spec fn all_have_their_due(home: Household, sought: [ThingId], held: [Move]) -> Bool {
+  every id in sought { has_its_due(home, held, id) }
+}
+
+// What would be left in a place with all its spares gone, and its holds taken up.
+spec fn Holds.most_room(
+  self,
+  home: Household,
+  free: FreeSpaces,
+  spares: [ThingId],
+  place_id: Text,
+) -> Int {
+  room(free, place_id) + total_in(home, spares, place_id) - held_in(home, @held, place_id)
+}
+
+// The same, if the spares are sure to have storage, and otherwise with them left there.
+spec fn Holds.sure_room(
+  self,
+  home: Household,
+  free: FreeSpaces,
+  spares: [ThingId],
+  place_id: Text,
+) -> Int {
+  if @can_clear_all and can_store(home.setup, free, total(home, spares)) {
+    @most_room(home, free, spares, place_id)
+  } else {
+    room(free, place_id) - held_in(home, @held, place_id)
+  }
+}
+
+spec fn Holds.all_fit(self, home: Household, free: FreeSpaces, spares: [ThingId]) -> Bool {
+  every place_id: Text {
+    if is_reachable_place(home.setup, place_id) { @most_room(home, free, spares, place_id) >= 0 }
+  }
+}
+
+// Whether the holds fit, and no other lost thing would fit beside them.
+spec fn Holds.is_up_to_date(self, home: Household, free: FreeSpaces, spares: [ThingId]) -> Bool {
+  are_proper_holds(home, @held)
+    and (if has_no_shortfall(free) { @all_fit(home, free, spares) })
+    and (if can_store(home.setup, free, total(home, spares)) {
+      every id in @sought {
+        is_held(@held, id)
+          or (every place_id: Text {
+            if is_reachable_place(home.setup, place_id) {
+              @most_room(home, free, spares, place_id) < size_of(home.setup.things, id)
+            }
+          })
+      }
+    })
+}
+
+spec fn still_holds_all(held: [Move], before: [Move]) -> Bool {
+  every move in before { is_held(held, move.thing_id) }
+}
+
+spec fn Holds.fits_beside(
+  self,
+  home: Household,
+  free: FreeSpaces,
+  spares: [ThingId],
+  step: Step,
+) -> Bool {
+  step.bring.to is some(place_id)
+    and @most_room(home, free, spares, place_id) >= size_of(home.setup.things, step.bring.thing_id)
+}
+
+// Whether a step is for an essential thing, fits beside the holds, or leaves each a place.
+spec fn Holds.is_respected_by(
+  self,
+  home: Household,
+  free: FreeSpaces,
+  spares: [ThingId],
+  step: Step,
+) -> Bool {
+  always_needs(home.setup, step.bring.thing_id)
+    or @fits_beside(home, free, spares, step)
+    or still_holds_all(@after(home, free, spares, step).held, @held)
+}
+
+proof fn all_keep_their_due(home: Household, sought: [ThingId], before: [Move], held: [Move]) {
+  claim if all_have_their_due(home, sought, before) and still_holds_all(held, before) {
+    all_have_their_due(home, sought, held)
+  }
+}
+
+// While only essential things have been brought, they're what any lost one is crowded out by.
+proof fn have_their_due_now(
+  home: Household,
+  free: FreeSpaces,
+  spares: [ThingId],
+  holds: Holds,
+  steps: [Step],
+) {
+  require has_ample_storage(home)
+    and is_on_track(home, free, steps)
+    and adds_up(home, free, spares, steps)
+  require holds.is_up_to_date(home, free, spares) and are_sought(home, holds.sought)
+  require are_all_essential(home, steps) and (every step in steps { is_helpful(home, step) })
+  claim all_have_their_due(home, holds.sought, holds.held)
+
+  prove is_for_essentials(home, Plan { steps, held: holds.held }, holds.held)
+  prove every id in holds.sought {
+    is_held(holds.held, id) or is_crowded_out(home, steps, holds.held, id)
+  }
+}
+
+proof fn held_room_is_left(
+  home: Household,
+  free: FreeSpaces,
+  spares: [ThingId],
+  holds: Holds,
+  steps: [Step],
+) {
+  require adds_up(home, free, spares, steps) and holds.all_fit(home, free, spares)
+  claim leaves_held_room(home, steps, holds.held)
+}
+
+proof fn still_have_their_due(
+  home: Household,
+  free: FreeSpaces,
+  spares: [ThingId],
+  holds: Holds,
+  steps: [Step],
+  step: Step,
+  now_free: FreeSpaces,
+  left: [ThingId],
+  now_holds: Holds,
+) {
+  require has_ample_storage(home) and is_on_track(home, free, steps) and has_no_shortfall(now_free)
+  require adds_up(home, free, spares, steps) and adds_up(home, now_free, left, steps + [step])
+  require every made in steps + [step] { is_helpful(home, made) }
+  require has_had_first_pick(home, steps, step.bring.thing_id)
+  require holds.is_up_to_date(home, free, spares) and are_sought(home, holds.sought)
+  require are_all_essential(home, steps) or all_have_their_due(home, holds.sought, holds.held)
+  require always_needs(home.setup, step.bring.thing_id)
+    or holds.fits_beside(home, free, spares, step)
+    or still_holds_all(now_holds.held, holds.held)
+  require if can_store(home.setup, now_free, total(home, left))
+      and holds.all_fit(home, now_free, left) {
+    still_holds_all(now_holds.held, holds.held)
+  }
+
+  claim are_all_essential(home, steps + [step])
+    or all_have_their_due(home, holds.sought, now_holds.held)
+
+  if are_all_essential(home, steps + [step]) { return }
+  if are_all_essential(home, steps) { have_their_due_now(home, free, spares, holds, steps) }
+  place_id = step.bring.to else return
+
+  // An essential thing can't come after an ordinary one, since it was crowded out by then.
+  prove brought(home, steps, place_id, true) <= brought(home, steps, place_id, false)
+  prove total_in(home, left, place_id) >= 0
+  prove not always_needs(home.setup, step.bring.thing_id)
+  prove if holds.fits_beside(home, free, spares, step) { holds.all_fit(home, now_free, left) }
+  all_keep_their_due(home, holds.sought, holds.held, now_holds.held)
 }
