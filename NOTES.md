@@ -36,7 +36,7 @@ What the app says:
 - If not everything fits, the always-needed things whose place is known get room first, then the lost ones, and then the rest. That includes room that a later step makes. Within each group the largest go first.
 - A spare's room counts for a lost thing if there's storage for that spare, but nothing is cleared until the thing is found. Each place is judged by itself, so with nearly full storage two lost things may count on the same storage.
 - "Find" comes above the steps for a lost thing that she always needs, whether or not it holds room, and below them for any other. While room is held, a "no room" message names each thing that it's being kept for.
-- Held room binds only the list. A move that's recorded by hand may use it.
+- Held room binds only the list. A move that's recorded by hand may use it, and so may a Done for a step that was shown before the room was held.
 - If the list has room for everything, it still has after each step that's done in order. Where storage is tight, the steps that are left may change, and a step may make room for a lost thing that had none, which then comes before the rest.
 - If storage is tight too, the list may say "no room" where a cleverer shuffle exists. The home then stays not ready.
 - A step is recorded whole or not at all. One that needs the room that an earlier step makes, or would take room that it needs, has to wait for it. Steps that aren't waiting may be done in any order.
