@@ -146,7 +146,8 @@ test "a stranger, an invitee and a former helper can't tell what she has ticked"
       () => maya.post_call(Server.routines.set_coming(home.id("Hair"), home_id, true)),
     )
 
-    // A helper would get a different answer to these if Hair were ticked.
+    // A helper would get a different answer to most of these if Hair were ticked. two_worlds finds
+    // no arguments for the last by itself.
     dryer_up = home.move("Dryer", "Trolley", "Cupboard")
     ready = Seen.of(Standing { readiness: :ready, missing: [] })
     for outsider in outsiders {
@@ -155,6 +156,7 @@ test "a stranger, an invitee and a former helper can't tell what she has ticked"
         Server.checklist.undo(home_id, Step { bring: dryer_up }),
         Server.things.record_move(home_id, dryer_up),
         Server.visits.leave(home_id, ready, ""),
+        Server.helpers.withdraw(home_id, "jo@example.com"),
       ] {
         expect outsider.send(call) fails e and e.kind is :not_found | :signed_out
       }
