@@ -4,7 +4,7 @@
 Who may see and do what:
 
 - Anyone may make an account and set up one home, of which they're the parent. Nobody is in charge of the whole site.
-- Only the parent decides which places she can reach and how much they hold, what her things and routines are, and which routines are coming.
+- Only the parent decides which places she can reach and how much they hold, what her things and routines are, how places and things are marked, and which routines are coming.
 - Only the parent invites or removes a helper, or closes the home. Nobody becomes a helper without being invited and accepting. A helper may step down.
 - The parent and her helpers see the home, record where things are, and say when the next visit is.
 - Only a helper signs off from a visit.
@@ -15,8 +15,10 @@ What the app says:
 
 - The home shows as ready only when everything that the ticked routines need, and everything that she always needs, is in a place that she can reach. A thing whose place isn't known is out of reach.
 - The list never moves a needed thing away to make room, even from a screen that's out of date.
+- The list never puts a thing where it doesn't suit, even from a screen that's out of date. A cold thing suits only a cold place, a dangerous thing only a childproof one, and an unmarked thing any place that isn't cold.
+- Nobody signs off without being shown each marked thing that's recorded where it doesn't suit, and she's told of each.
 - A reload never takes away a helper's unanswered "put it back".
-- Given enough storage, the list never gives an ordinary thing the room that something she always needs would have had, even while that's lost.
+- Given enough suitable storage, the list never gives an ordinary thing the room that something she always needs would have had, even while that's lost.
 - The list only brings things to places that she can reach, and leaves out nothing that she needs: each thing is listed once, with a step, as lost or as having no room. Its steps fit if they're done in order.
 - No place is recorded as holding more than it can.
 - A routine only lists things that exist, and a thing is only in a place that exists.
@@ -24,33 +26,43 @@ What the app says:
 ## Other rules
 - A home has one parent, and reach means hers.
 - How much a place holds is counted in spaces. A small thing takes 1, a medium thing 2 and a large thing 4.
+- A place is ordinary, cold or childproof, whether or not she can reach it. A thing is unmarked, "Keep cold" or "Keep from the child". Whatever was saved before there were marks is ordinary or unmarked. A mark is never refused because of where things are.
+- Making a place cold offers to mark its unmarked things "Keep cold" in the same save. The offer starts switched off, and covers just the things that it named and that are still there and unmarked.
 - A helper can't record more in a place than it holds. They move something out first, or choose "Somewhere else", which is never refused for lack of room and never counts as within reach.
 - Her ticks stay until she changes them, whoever comes or goes.
 - A home with no routine ticked isn't ready. It says that nothing is ticked, so that a helper asks her.
 - Joining refuses any address that an invitation would, beside its field and before a code is mailed. An account that already has such an address can still sign in and reset its password.
 - Invitations aren't emailed. One waits for whoever signs in with that address, in any case of letters, until it's answered or withdrawn.
-- The list tries a routine's chosen spot first, then the same room, and then anywhere that she can reach. With no spot, it starts from the room that the thing is in.
+- The list brings a thing, clears a spare and holds room only where that thing suits. A spare with no suitable storage isn't cleared.
+- Among the places that suit a thing, the list tries a routine's chosen spot first, then the same room, and then anywhere that she can reach. With no spot, it starts from the room that the thing is in.
+- Given enough suitable storage, the list finds room for everything whenever some arrangement does. So an unmarked thing gives up a childproof place, even its spot, and an unmarked spare gives up childproof storage, if that lets everything fit. If something has no room either way, they still give it up when that finds room for another thing, though not for a larger one that she doesn't always need.
 - The list never shifts a needed thing that she can reach, even to another reachable place, and even if that would make room.
 - What's cleared goes to a place that she can't reach, in the same room if there's space.
 - A lost thing that she always needs holds room, as if it had to be brought too. It isn't tied to a place, so a step only goes somewhere else if the lost thing would otherwise have no room. One that couldn't fit anyway holds none, and nor does a lost thing that only a routine needs.
 - If not everything fits, the always-needed things whose place is known get room first, then the lost ones, and then the rest. That includes room that a later step makes. Within each group the largest go first.
 - A spare's room counts for a lost thing if there's storage for that spare, but nothing is cleared until the thing is found. Each place is judged by itself, so with nearly full storage two lost things may count on the same storage.
 - "Find" comes above the steps for a lost thing that she always needs, whether or not it holds room, and below them for any other. While room is held, a "no room" message names each thing that it's being kept for.
+- For marked things, "no room" reads "No cold place within reach has room for Milk." or "No childproof place within reach has room for Knife." Things with the same mark share a sentence.
 - Held room binds only the list. A move that's recorded by hand may use it, and so may a Done for a step that was shown before the room was held.
 - If the list has room for everything, it still has after each step that's done in order. Where storage is tight, the steps that are left may change, and a step may make room for a lost thing that had none, which then comes before the rest.
 - If storage is tight too, the list may say "no room" where a cleverer shuffle exists. The home then stays not ready.
 - A step is recorded whole or not at all. One that needs the room that an earlier step makes, or would take room that it needs, has to wait for it. Steps that aren't waiting may be done in any order.
-- If the list stops clearing a thing that a helper was shown, their page asks them to put it back, also if it was closed when the list changed. "Before you go" repeats that. The verdict still goes by what's recorded.
+- Done is refused, with the reason, if its step would now put anything where it doesn't suit. Marks never refuse Undo, a move that's recorded by hand or a new thing's place, but each choice of places labels those that don't suit.
+- If the list stops clearing a thing that a helper was shown, their page asks them to put it back, also if it was closed when the list changed. "Before you go" repeats that. The verdict still goes by what's recorded. Nobody is asked to put a thing back where it doesn't suit: they're asked to record where it is.
 - That alert is kept in their browser, for their account alone, and outlasts a closed tab or a sign-out. It ends when they answer it or sign off there, or the thing is recorded somewhere else. It's hidden while a step moves that thing. If someone else moves it away and back while their list isn't open, it stays.
 - A sign-off also forgets which clearings they were shown, until the list changes or they open it again.
 - Undo is offered for 10 seconds after Done. If the server doesn't answer it, it's offered again until it's dismissed.
 - A page gives no verdict while a tick or an Undo is being saved, or once it knows that it's out of date. If its connection dies silently, that takes about 40 seconds.
 - Anyone in the home may record that a needed thing has gone out of reach, and the home then isn't ready.
+- Each marked thing that's recorded where it doesn't suit gets a warning on Today, needed or not, even before she has any routines. Warnings go above the list, dangerous things first and then by name, each with a button to record a new place. A warning makes no step. A lost thing gets none, and nor does an unmarked thing in a cold place.
+- The verdict goes by reach alone, but its banner adds how many things need putting away.
+- "Before you go" repeats the warnings, and its button then reads "Leave anyway". If any has changed since the helper read them, even just its place, they have to look again. The last sign-off and the history name what wasn't put away.
 - A move is refused if someone else has recorded a different place for that thing meanwhile.
 - A helper may sign off when the home isn't ready, after a warning, and she's told what was missing. If the verdict has changed since they read it, they have to look again. Their note is kept if they go back.
 - The next visit has to be within the coming year. Once it has passed it's shown as due, and nothing else changes.
 - A new name in a routine makes a new thing, whose place isn't known. It's small, unless it's one of the suggested routines' things, in any case of letters.
 - A place can't be removed while it holds things, or made smaller than they are. A thing can't be removed while a routine lists it, or made too large for where it is.
+- On a phone, Things fits a thing with a short name into two lines, with its mark. A note for helpers goes below them.
 - Names are unique, whatever their case: a thing's and a routine's in the home, and a place's in its room.
 - A home has up to 50 places of 1 to 200 spaces, 200 things, 30 routines of 1 to 40 things, and 20 helpers and invitations. A name has up to 60 characters, and a note 300.
 - The history keeps a home's latest 300 moves, ticks, changes of reach and sign-offs. The last sign-off is no longer shown once it has gone from there.
