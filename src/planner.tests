@@ -1,3 +1,6 @@
+import codec
+import random
+import sha256
 import ../share/entries { Bulk, Capacity, Name }
 import ./household { Routine, add_place, add_routine, add_thing, bathroom, make_essential }
 
@@ -612,4 +615,44 @@ test "however tight the storage, a thing only has no room if no step could bring
   }
 
   expect not found.no_room.any(id => has_any_step(home, id))
+}
+
+// ## Homes with no marks
+
+// Up to six shelves and fourteen items, so that storage is anything from none to ample.
+fn seeded_home(seed: Int) -> Household {
+  var rng = random.new(u64(seed)), shelves = List<Shelf>(), items = List<Item>()
+  for _ in 0..2 + rng.below(5) {
+    shelves.push(Shelf {
+      capacity: 1 + rng.below(9),
+      is_reachable: rng.below(2) == 0,
+      is_upstairs: rng.below(2) == 0,
+    })
+  }
+
+  for _ in 0..3 + rng.below(12) {
+    items.push(Item {
+      bulk: Bulk.all[rng.below(3)],
+      position: rng.below(5),
+      use: Use.all[rng.below(4)],
+      spot: if rng.below(2) == 0 { rng.below(5) } else { none },
+    })
+  }
+
+  home_of(shelves, items)
+}
+
+// The digest was taken from the planner as it was before there were marks.
+test "a home with no marks gets the same list as before" {
+  set_time_limit(2m)
+  var lists = ""
+  for seed in 0..5000 {
+    found = plan(seeded_home(seed))
+    lists.add(
+      [in_words(found), found.lost, found.no_room, held(found)].map(it => it.join(";")).join("|")
+    )
+  }
+
+  expect codec.hex(sha256.sha256(lists))
+    == "c97a7a58bdada42456c05ce60c010bdd21c722f09b23df2ec0262c4359444346"
 }
