@@ -14,3 +14,15 @@ pub table Bulk | spaces: Size | label: Str | example: Str {
   medium       | 2            | "Medium"   | "a towel or a cereal box"
   large        | 4            | "Large"    | "a baby tub or a kettle"
 }
+
+pub table PlaceKind | label: Str {
+  ordinary          | "Ordinary"
+  cold              | "Cold"
+  childproof        | "Childproof"
+}
+
+pub table Mark | label: Str {
+  unmarked     | "No mark"
+  cold         | "Keep cold"
+  dangerous    | "Keep from the child"
+}

@@ -39,6 +39,12 @@ fieldset[name=code] { display: contents }
   --short-wash: light-dark(#fdf1dc, #33250f);
 }
 
+/* Blue is for what's kept cold, and red for what's kept from the child. */
+:root {
+  --cold: light-dark(#175a96, #8cc4f5);
+  --hazard: light-dark(#a8261f, #f7a199);
+}
+
 .modal { width: 34rem }
 .modal > h2 { margin-block: 0 1rem }
 .modal footer .danger { margin-inline-start: auto }

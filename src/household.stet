@@ -1,15 +1,27 @@
 // A home as plain values, with nothing about accounts or storage.
-import ../share/entries { Bulk, Capacity, Name, Note }
+import ../share/entries { Bulk, Capacity, Mark, Name, Note, PlaceKind }
 import ./soundness { all_mentioned_exists, holds_together, load, nothing_is_overfull, size_of }
 
 pub type PlaceId = Text
 pub type ThingId = Text
 pub type RoutineId = Text
 
-pub data Place { name: Name, room: Name, capacity: Capacity, is_reachable: Bool }
+pub data Place {
+  name: Name,
+  room: Name,
+  capacity: Capacity,
+  is_reachable: Bool,
+  kind: PlaceKind = :ordinary,
+}
 
 // An essential thing, such as her medicine, is needed whichever routines are coming.
-pub data Thing { name: Name, bulk: Bulk = :small, is_essential: Bool = false, note: Note = "" }
+pub data Thing {
+  name: Name,
+  bulk: Bulk = :small,
+  is_essential: Bool = false,
+  note: Note = "",
+  mark: Mark = :unmarked,
+}
 
 // A routine with no things would always look ready.
 pub type ThingIds = List<ThingId> where 1 <= it.size <= 40, "Choose from 1 to 40 things."

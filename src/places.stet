@@ -2,9 +2,9 @@
 import calls { Edit, Seen }
 import unicode
 import server/backend { Tx, User }
-import ../share/entries { Bulk }
+import ../share/entries { Bulk, Mark }
 import ./access
-import ./household { Household, PlaceId, Setup, ThingId }
+import ./household { Household, PlaceId, Setup, Thing, ThingId }
 import ./readiness
 import ./soundness { holds_together }
 import ./state { State }
@@ -14,7 +14,7 @@ const max_places = 50
 // Every field is the parent's to set, so her form edits the saved record itself.
 pub type Place = household.Place
 
-pub data Kept { key id: ThingId, name: Text, bulk: Bulk, is_needed: Bool }
+pub data Kept { key id: ThingId, name: Text, bulk: Bulk, mark: Mark, is_needed: Bool }
 pub data ListedPlace { key id: PlaceId, details: Place, spaces_used: Int, things: List<Kept> }
 
 export query list(user: User, db: State, home_id: Text) -> List<ListedPlace> {
@@ -26,7 +26,8 @@ export query list(user: User, db: State, home_id: Text) -> List<ListedPlace> {
     spaces_used: home.spaces_used(id),
     things: home.things_in(id).filter_map(thing_id => {
       thing = try home.setup.things.get(thing_id)
-      Kept { id: thing_id, name: thing.name, bulk: thing.bulk, is_needed: needed.has(thing_id) }
+      Thing { name, bulk, mark, .. } = thing
+      Kept { id: thing_id, name, bulk, mark, is_needed: needed.has(thing_id) }
     }),
   })
 }

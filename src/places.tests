@@ -1,8 +1,9 @@
 import test_tabs { BrowserTab, css }
 import server/scenarios
+import ../share/entries { PlaceKind }
 import ./helpers { new_helper, new_home }
 import ./main { play }
-import ./sample { furnished }
+import ./sample { furnished, marked_kitchen }
 
 const shelf = Place { name: "Top shelf", room: "Kitchen", capacity: 6, is_reachable: false }
 
@@ -113,5 +114,41 @@ test "the shelves star just what's needed, above or below the line" with scenari
     expect tab.texts(css(".kept button:has(svg)")) == ["Towel", "Soap"]
     expect tab.texts(css(".low .needed")) == ["Soap"]
     expect tab.texts(css(".kept .large")) == ["Tub"]
+  })
+}
+
+test "she marks a place, and a helper sees the marks of places and of what's in them"
+    with scenarios, test_tabs {
+  play(() => {
+    home = marked_kitchen()
+    maya = home.mayas_tab("/places")
+    maya.click("Edit Drawer (Kitchen)")
+    maya.type("Kind of place", "childproof")
+    maya.click("Save")
+    maya.click("Edit Counter (Kitchen)")
+    maya.type("Kind of place", "ordinary")
+    maya.click("Save")
+    sam = home.sams_tab("/places")
+    expect sam.texts(css(".label h4, .label .mark")) == [
+      "Cupboard", "Childproof", "Fridge top", "Cold",
+      "Counter", "Drawer", "Childproof", "Fridge door", "Cold",
+    ]
+
+    expect sam.texts(css(".kept .mark")) == ["Keep from the child", "Keep cold"]
+    expect sam.has_text("Move Knife", "Keep from the child")
+  })
+}
+
+test "a place may be of any kind whatever is in it, and only she says which" with scenarios {
+  play(() => {
+    home = marked_kitchen()
+    (name, kind) = (each("Cupboard", "Fridge top"), each(PlaceKind.all))
+    was = home.place(name)
+    change = Edit.of(was, Place { ..was, kind })
+    expect home.sam.send(Server.places.update(home.home_id, home.id(name), change)) fails e
+      and e.message == "Only Maya can change that."
+    expect home.place(name) == was
+    home.set_kind(name, kind)
+    expect home.place(name).kind == kind
   })
 }

@@ -1,9 +1,10 @@
 // The home that most scenes start from.
+import calls { Edit }
 import test_tabs { BrowserTab }
 import server/scenarios { TestClient }
-import ../share/entries { Bulk, Name }
+import ../share/entries { Bulk, Capacity, Mark, Name, PlaceKind }
 import ./helpers { new_helper, new_home }
-import ./moves { Move }
+import ./moves { Move, Step }
 import ./places { Place }
 import ./routines { Details }
 import ./things { Thing }
@@ -31,6 +32,28 @@ pub fn furnished() -> Sample {
   sample
 }
 
+// A kitchen with marks. What she can reach is empty, and Breakfast is ticked.
+pub fn marked_kitchen() -> Sample {
+  var sample = unfurnished()
+  low: [(Name, Capacity, PlaceKind)] = [
+    ("Counter", 4, :childproof), ("Drawer", 4, :ordinary), ("Fridge door", 2, :cold),
+  ]
+  high: [(Name, Capacity, PlaceKind)] = [("Cupboard", 20, :childproof), ("Fridge top", 10, :cold)]
+  for (is_reachable, group) in [(true, low), (false, high)] {
+    for (name, capacity, kind) in group {
+      sample.add_place(Place { name, room: "Kitchen", capacity, is_reachable, kind })
+    }
+  }
+
+  sample.add_thing("Milk", :medium, "Fridge top", mark: :cold)
+  sample.add_thing("Oats", :medium, "Cupboard")
+  sample.add_thing("Pan", :large, "Cupboard")
+  sample.add_thing("Knife", :small, "Cupboard", mark: :dangerous)
+  sample.add_routine("Breakfast", ["Milk", "Oats", "Knife"], spot: "Drawer")
+  sample.tick("Breakfast")
+  sample
+}
+
 pub fn unfurnished() -> Sample {
   (maya, home_id) = new_home()
   Sample { sam: new_helper(maya, home_id, "Sam"), maya, home_id }
@@ -42,8 +65,8 @@ pub fn Sample.add_place(edit self, place: Place) {
   @ids[place.name] = @maya.send(Server.places.add(@home_id, place))
 }
 
-pub fn Sample.add_thing(edit self, name: Name, bulk: Bulk, place: Str) {
-  @ids[name] = @maya.send(Server.things.add(@home_id, Thing { name, bulk }, @id(place)))
+pub fn Sample.add_thing(edit self, name: Name, bulk: Bulk, place: Str, mark: Mark = :unmarked) {
+  @ids[name] = @maya.send(Server.things.add(@home_id, Thing { name, bulk, mark }, @id(place)))
 }
 
 pub fn Sample.add_lost_essential(edit self, name: Name, bulk: Bulk) {
@@ -51,8 +74,29 @@ pub fn Sample.add_lost_essential(edit self, name: Name, bulk: Bulk) {
   @ids[name] = @maya.send(Server.things.add(@home_id, thing, none))
 }
 
-pub fn Sample.add_routine(edit self, name: Name, things: List<Text>) {
-  @ids[name] = @maya.send(Server.routines.add(@home_id, Details { name, things }))
+pub fn Sample.add_routine(edit self, name: Name, things: List<Text>, spot: Str? = none) {
+  details = Details { name, things, spot: spot.map(place => @id(place)) }
+  @ids[name] = @maya.send(Server.routines.add(@home_id, details))
+}
+
+pub fn Sample.thing(self, name: Str) -> Thing {
+  listed = @maya.send(Server.things.list(@home_id))
+  listed.first_where(it => it.id == @id(name))?.details else panic("it isn't listed")
+}
+
+pub fn Sample.place(self, name: Str) -> Place {
+  listed = @maya.send(Server.places.list(@home_id))
+  listed.first_where(it => it.id == @id(name))?.details else panic("it isn't listed")
+}
+
+pub fn Sample.set_mark(self, name: Str, mark: Mark) {
+  was = @thing(name)
+  _ = @maya.send(Server.things.update(@home_id, @id(name), Edit.of(was, Thing { ..was, mark })))
+}
+
+pub fn Sample.set_kind(self, name: Str, kind: PlaceKind) {
+  was = @place(name)
+  _ = @maya.send(Server.places.update(@home_id, @id(name), Edit.of(was, Place { ..was, kind })))
 }
 
 pub fn Sample.tick(self, routine: Str) {

@@ -1,10 +1,11 @@
 import tasks
 import test_tabs { css }
 import server/scenarios { wait }
+import ../share/entries { Mark }
 import ./helpers { new_helper }
 import ./main { play }
 import ./places { Place }
-import ./sample { furnished }
+import ./sample { furnished, marked_kitchen }
 
 test "a parent adds a thing, edits it and removes it" with scenarios, test_tabs {
   play(() => {
@@ -131,5 +132,38 @@ test "a thing that has changed since she looked isn't removed" with scenarios {
     earlier = Seen.of(Thing { name: "Tub", bulk: :medium })
     expect home.maya.send(Server.things.remove(home.home_id, home.id("Tub"), earlier)) fails e
       and e.code == "changed_elsewhere"
+  })
+}
+
+test "she marks things, and a helper sees the marks" with scenarios, test_tabs {
+  play(() => {
+    home = marked_kitchen()
+    maya = home.mayas_tab("/things")
+    maya.click("Add a thing")
+    maya.type("Name", "Bleach")
+    maya.type("Mark", "dangerous")
+    maya.click("Add")
+    maya.click("Edit Oats")
+    maya.type("Mark", "cold")
+    maya.click("Save")
+    maya.click("Edit Knife")
+    maya.type("Mark", "unmarked")
+    maya.click("Save")
+    expect home.sams_tab("/things").texts(css("td strong, td .mark"))
+      == ["Bleach", "Keep from the child", "Knife", "Milk", "Keep cold", "Oats", "Keep cold", "Pan"]
+  })
+}
+
+test "a thing may have any mark wherever it is, and only she says which" with scenarios {
+  play(() => {
+    home = marked_kitchen()
+    (name, mark) = (each("Knife", "Milk"), each(Mark.all))
+    was = home.thing(name)
+    change = Edit.of(was, Thing { ..was, mark })
+    expect home.sam.send(Server.things.update(home.home_id, home.id(name), change)) fails e
+      and e.message == "Only Maya can change that."
+    expect home.thing(name) == was
+    home.set_mark(name, mark)
+    expect home.thing(name).mark == mark
   })
 }

@@ -3,6 +3,7 @@ import calls
 import editing { Draft }
 import text_search
 import widgets/combobox
+import ../../share/entries { PlaceKind }
 import ../../src/places { ListedPlace, Place }
 import ./layout { Field, Modal, confirm_removal }
 
@@ -90,4 +91,13 @@ view PlaceFields(edit place: Draft<Place>, rooms: [Text]) {
     <input type="checkbox" role="switch" checked={edit @place.is_reachable}/>
     "I can reach this on my own"
   </label>
+  <div>
+    <label>
+      "Kind of place"
+      <select aria-label="Kind of place" value={edit @place.kind}>
+        for kind in PlaceKind.all { <option value={kind.name}>{kind.label}</option> }
+      </select>
+      <small>"Cold things need a cold place, and dangerous things a childproof one."</small>
+    </label>
+  </div>
 }

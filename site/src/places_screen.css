@@ -17,7 +17,8 @@
 .zone.low h3 { color: var(--reach) }
 
 .label { display: flex; align-items: center; gap: 0.5rem; min-height: 2.25rem }
-.label h4 { flex: 1; margin: 0; font: 600 1rem var(--font-sans); overflow-wrap: anywhere }
+.label .name { flex: 1; display: flex; flex-wrap: wrap; align-items: center; column-gap: 0.5rem }
+.label h4 { margin: 0; font: 600 1rem var(--font-sans); overflow-wrap: anywhere }
 .used { font-size: 0.85rem; white-space: nowrap }
 
 /* The plank that the things stand on also shows how full the place is. */
@@ -40,6 +41,7 @@
   font-size: 0.85rem;
   overflow-wrap: anywhere;
 }
+.kept .name { display: grid; justify-items: start; text-align: start }
 .kept .medium { min-height: 2.9rem }
 .kept .large { min-height: 3.7rem }
 .kept button:hover { border-color: var(--primary) }

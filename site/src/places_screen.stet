@@ -3,6 +3,7 @@ import icons { Icon }
 import ../../src/homes { Home }
 import ../../src/places { ListedPlace }
 import ./home_layout { HomeLayout }
+import ./mark_badges { KindBadge, MarkBadge }
 import ./place_forms { NewPlaceDialog, PlaceEditor }
 import ./where_dialog { WhereDialog }
 
@@ -92,7 +93,7 @@ view Shelf(home: Home, place: ListedPlace, on.edit, on.move: Text) {
 
   <div class="shelf">
     <div class="label">
-      <h4>{@details.name}</h4>
+      <div class="name"><h4>{@details.name}</h4><KindBadge kind={@details.kind}/></div>
       <span class="muted used">
         "{place.spaces_used} of {Int(@details.capacity).with_noun("space", "spaces")}"
       </span>
@@ -112,10 +113,11 @@ view Shelf(home: Home, place: ListedPlace, on.edit, on.move: Text) {
           class="plain {thing.bulk.name}"
           class.needed={thing.is_needed}
           aria-label="Move {thing.name}"
+          aria-description={if thing.mark is not :unmarked { thing.mark.label }}
           on.click={on.move(thing.id)}
         >
           if thing.is_needed { <Icon name={icons.star}/> }
-          {thing.name}
+          <span class="name">{thing.name}<MarkBadge mark={thing.mark}/></span>
         </button>
       }
     </div>

@@ -1,7 +1,7 @@
 // The parent's forms for adding and editing a thing.
 import calls
 import editing { Draft }
-import ../../share/entries { Bulk }
+import ../../share/entries { Bulk, Mark }
 import ../../src/places
 import ../../src/things { ListedThing, Thing }
 import ./layout { Field, Modal, confirm_removal }
@@ -80,6 +80,14 @@ view ThingFields(edit thing: Draft<Thing>) {
         for bulk in Bulk.all {
           <option value={bulk.name}>"{bulk.label}, like {bulk.example}"</option>
         }
+      </select>
+    </label>
+  </div>
+  <div>
+    <label>
+      "Mark"
+      <select value={edit @thing.mark}>
+        for mark in Mark.all { <option value={mark.name}>{mark.label}</option> }
       </select>
     </label>
   </div>

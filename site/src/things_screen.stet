@@ -5,6 +5,7 @@ import extra/data_table { DataTable }
 import ../../src/homes
 import ../../src/things { ListedThing }
 import ./home_layout { HomeLayout }
+import ./mark_badges { MarkBadge }
 import ./thing_forms { NewThingDialog, ThingEditor }
 import ./where_dialog { ReachBadge, WhereDialog, reach_in_words }
 
@@ -86,6 +87,7 @@ view ThingsScreen(home_id: Text) at "/homes/{home_id}/things" in HomeLayout {
 view ThingName(thing: ListedThing) {
   <div class="thing-name">
     <strong>{thing.details.name}</strong>
+    <MarkBadge mark={thing.details.mark}/>
     if thing.details.is_essential { <small class="muted">"Always needed"</small> }
     if not thing.details.note.is_blank() { <small class="muted">{thing.details.note}</small> }
   </div>
