@@ -45,17 +45,20 @@ export mutation add(edit db: State, edit tx: Tx, home_id: Text, details: Place) 
   id
 }
 
+// `keep_cold` has the things that she has agreed to mark, as she makes their place cold.
 export mutation update(
   edit db: State,
   edit tx: Tx,
   home_id: Text,
   id: PlaceId,
   change: Edit<Place>,
+  keep_cold: List<ThingId> = [],
 ) -> Place {
   parent = access.parent(db, tx, home_id)
   var home = parent.household(db)
   previous = find(home.setup, id)
   saved = put(edit home, id, change.over(previous))
+  if saved.kind is :cold { mark_cold(edit home, id, keep_cold) }
   parent.save_setup(edit db, home.setup)
   if saved.is_reachable != previous.is_reachable {
     parent.note(edit db, edit tx, :marked(home.place_name(id), saved.is_reachable))
@@ -70,6 +73,18 @@ export mutation remove(edit db: State, edit tx: Tx, home_id: Text, id: PlaceId, 
   seen.check_unchanged(find(home.setup, id))
   forget(edit home, id)
   parent.save_setup(edit db, home.setup)
+}
+
+// A thing that has been moved or marked since she was asked is left as it is.
+fn mark_cold(edit home: Household, place_id: PlaceId, thing_ids: [ThingId]) {
+  claim if holds_together(old home) { holds_together(home) }
+  claim identical(home.locations, old home.locations)
+
+  for id, edit thing in home.setup.things {
+    if thing.mark is :unmarked and home.locations.get(id) == place_id and thing_ids.has(id) {
+      thing.mark = :cold
+    }
+  }
 }
 
 fn forget(edit home: Household, id: PlaceId) {

@@ -1,9 +1,9 @@
 import test_tabs { BrowserTab, css }
 import server/scenarios
-import ../share/entries { PlaceKind }
+import ../share/entries { Mark, PlaceKind }
 import ./helpers { new_helper, new_home }
 import ./main { play }
-import ./sample { furnished, marked_kitchen }
+import ./sample { Sample, furnished, marked_kitchen }
 
 const shelf = Place { name: "Top shelf", room: "Kitchen", capacity: 6, is_reachable: false }
 
@@ -150,5 +150,50 @@ test "a place may be of any kind whatever is in it, and only she says which" wit
     expect home.place(name) == was
     home.set_kind(name, kind)
     expect home.place(name).kind == kind
+  })
+}
+
+fn marks(home: Sample) -> List<Mark> {
+  ["Oats", "Pan", "Knife", "Milk"].map(name => home.thing(name).mark)
+}
+
+test "making a place cold offers to mark its unmarked things, in the same save"
+    with scenarios, test_tabs {
+  play(() => {
+    home = marked_kitchen()
+    home.set_mark("Milk", :unmarked)
+    (tab, offer) = (home.mayas_tab("/places"), "Mark Oats and Pan “Keep cold” too")
+    tab.click("Edit Cupboard (Kitchen)")
+    expect not tab.is_visible(offer)
+    tab.type("Kind of place", "cold")
+    (is_accepted, kind) =
+      each((true, PlaceKind.cold), (false, PlaceKind.cold), (true, PlaceKind.ordinary))
+    if is_accepted { tab.click(offer) }
+    tab.type("Kind of place", kind.name)
+    tab.click("Save")
+    mark: Mark = if is_accepted and kind is :cold { :cold } else { :unmarked }
+    expect home.place("Cupboard").kind == kind
+    expect marks(home) == [mark, mark, :dangerous, :unmarked]
+  })
+}
+
+test "a late save only marks the things that were offered, and are still there and unmarked"
+    with scenarios {
+  play(() => {
+    var home = marked_kitchen()
+    home.add_thing("Jam", :small, "Cupboard")
+    offered = ["Oats", "Pan", "Jam"].map(name => home.id(name))
+    home.set_mark("Oats", :dangerous)
+    home.set_mark("Milk", :unmarked)
+    home.record("Pan", "Cupboard", "Drawer")
+    home.record("Milk", "Fridge top", "Cupboard")
+    (id, was) = (home.id("Cupboard"), home.place("Cupboard"))
+    too_small = Edit.of(was, Place { ..was, kind: :cold, capacity: 1 })
+    expect home.maya.send(Server.places.update(home.home_id, id, too_small, offered)) fails _
+    expect home.thing("Jam").mark is :unmarked
+    change = Edit.of(was, Place { ..was, kind: :cold })
+    _ = home.maya.send(Server.places.update(home.home_id, id, change, offered))
+    expect marks(home) == [:dangerous, :unmarked, :dangerous, :unmarked]
+    expect home.thing("Jam").mark is :cold
   })
 }

@@ -107,6 +107,11 @@ pub fn Sample.move(self, thing: Str, from: Str, to: Str) -> Move {
   Move { thing_id: @id(thing), from: @id(from), to: @id(to) }
 }
 
+// Sam records a move by hand.
+pub fn Sample.record(self, thing: Str, from: Str, to: Str) {
+  @sam.send(Server.things.record_move(@home_id, @move(thing, from, to)))
+}
+
 pub fn Sample.whereabouts(self, thing: Str) -> Text {
   listed = @maya.send(Server.things.list(@home_id))
   listed.first_where(it => it.details.name == thing)?.whereabouts else panic("it isn't listed")

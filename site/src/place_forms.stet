@@ -1,10 +1,11 @@
 // The parent's forms for adding and editing a place.
 import calls
 import editing { Draft }
+import locale
 import text_search
 import widgets/combobox
 import ../../share/entries { PlaceKind }
-import ../../src/places { ListedPlace, Place }
+import ../../src/places { Kept, ListedPlace, Place }
 import ./layout { Field, Modal, confirm_removal }
 
 pub view NewPlaceDialog(home_id: Str, rooms: [Text], on.close) {
@@ -32,6 +33,8 @@ pub view NewPlaceDialog(home_id: Str, rooms: [Text], on.close) {
 pub view PlaceEditor(home_id: Str, place: ListedPlace, rooms: [Text], on.close) {
   var draft = Draft.of(place.details)
   live decision = calls.deciding_on(place.details)
+  live is_becoming_cold = @draft.kind.value() is some(:cold) and place.details.kind is not :cold
+  live unmarked = place.things.filter(thing => thing.mark is :unmarked)
 
   <Modal title="Edit {place.details.name}" on.close={on.close()}>
     <form
@@ -43,6 +46,7 @@ pub view PlaceEditor(home_id: Str, place: ListedPlace, rooms: [Text], on.close) 
       }
     >
       <PlaceFields place={edit @draft} rooms={rooms}/>
+      if @is_becoming_cold and not @unmarked.is_empty() { <KeepColdOffer things={@unmarked}/> }
       <footer>
         <button class="primary">"Save"</button>
         <button type="button" on.click={on.close()}>"Cancel"</button>
@@ -60,6 +64,17 @@ pub view PlaceEditor(home_id: Str, place: ListedPlace, rooms: [Text], on.close) 
       </footer>
     </form>
   </Modal>
+}
+
+// The form sends the things that were named, so that one which arrives later isn't marked unseen.
+view KeepColdOffer(things: [Kept]) {
+  var is_accepted = false
+
+  <label>
+    <input type="checkbox" role="switch" checked={edit @is_accepted}/>
+    "Mark {locale.list(things.map(thing => thing.name))} “Keep cold” too"
+  </label>
+  for thing in things if @is_accepted { <input type="hidden" name="keep_cold" value={thing.id}/> }
 }
 
 view PlaceFields(edit place: Draft<Place>, rooms: [Text]) {
