@@ -26,3 +26,10 @@ pub table Mark | label: Str {
   cold         | "Keep cold"
   dangerous    | "Keep from the child"
 }
+
+pub table goes_in(mark: Mark, kind: PlaceKind) -> Bool {
+  :unmarked  | :ordinary or :childproof => true
+  :cold      | :cold                    => true
+  :dangerous | :childproof              => true
+  _          | _                        => false
+}

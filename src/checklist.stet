@@ -3,6 +3,7 @@ import calls { Seen }
 import server/backend { Tx }
 import ./access
 import ./household { Household, PlaceId, ThingId }
+import ./marks { suits }
 import ./moves { Move, NamedMove, Step }
 import ./planner { Plan, always_needs, is_essential }
 import ./readiness { can_reach, needs }
@@ -21,7 +22,13 @@ pub data ListedStep {
 }
 
 // A thing whose place is known, and that no step moves.
-pub data Staying { key thing_id: ThingId, name: Text, place_id: PlaceId, place: Text }
+pub data Staying {
+  key thing_id: ThingId,
+  name: Text,
+  place_id: PlaceId,
+  place: Text,
+  is_suited: Bool,
+}
 
 pub data Checklist {
   steps: List<ListedStep>,
@@ -64,7 +71,8 @@ fn staying(home: Household, plan: Plan) -> List<Staying> {
   for thing_id, place_id in home.locations {
     if moved.has(thing_id) { continue }
     (name, place) = (home.thing_name(thing_id), home.place_name(place_id))
-    found.push(Staying { thing_id, name, place_id, place })
+    is_suited = marks.is_suitable(home.setup, thing_id, place_id)
+    found.push(Staying { thing_id, name, place_id, place, is_suited })
   }
 
   found
@@ -96,6 +104,11 @@ export mutation mark_done(edit db: State, edit tx: Tx, home_id: Text, seen: Seen
 
   claim if succeeds {
     moves.are_recorded(was, db.saved_home(home_id), moves.moves_of(seen.value))
+  }
+
+  // However old the step is, it leaves nothing in a place that doesn't suit it.
+  claim every id, place_id in db.saved_home(home_id).locations {
+    was.locations.get(id) == place_id or suits(db.saved_home(home_id).setup, id, place_id)
   }
 
   claim if (old db).admits(old tx.user_id, home_id) and moves.is_fair(was, seen.value) { succeeds }

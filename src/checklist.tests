@@ -340,6 +340,63 @@ test "a helper who has cleared a thing is told to put it back once she needs it"
   })
 }
 
+test "a helper isn't told to put a thing back where it doesn't suit" with scenarios, test_tabs {
+  play(() => {
+    home = furnished()
+    home.set_kind("Cupboard", :childproof)
+    home.set_mark("Dryer", :dangerous)
+    home.tick("Bath")
+    tab = home.sams_tab()
+    home.tick("Hair")
+    wait(5s)
+    expect tab.texts(css(".leaving [role=alert] strong")) == [
+      "Dryer is no longer to be moved. It's recorded in Trolley (Bathroom), which doesn't suit it. If you've moved it, record where it is.",
+    ]
+  })
+}
+
+test "Undo says where a thing really is, so no mark refuses it" with scenarios {
+  play(() => {
+    home = furnished()
+    home.tick("Bath")
+    step = first_step(home)
+    home.sam.send(Server.checklist.mark_done(home.home_id, Seen.of(step)))
+    home.set_mark("Towel", :cold)
+    home.set_mark("Dryer", :dangerous)
+    home.sam.send(Server.checklist.undo(home.home_id, step))
+    expect home.whereabouts("Towel") == "Cupboard (Bathroom)"
+    expect home.whereabouts("Dryer") == "Trolley (Bathroom)"
+  })
+}
+
+test "if she marks the towel just as Done is pressed, it's brought before the mark or not at all"
+    with scenarios {
+  play(() => {
+    simulate(only: [], () => {
+      home = furnished()
+      home.tick("Bath")
+      done = Server.checklist.mark_done(home.home_id, Seen.of(first_step(home)))
+      towel = home.thing("Towel")
+      mark = Server.things.update(
+        home.home_id,
+        home.id("Towel"),
+        Edit.of(towel, Thing { ..towel, mark: :cold }),
+      )
+      replies = tasks.map_index(2, i => if i == 0 {
+        home.sam.post_call(done)
+      } else {
+        home.maya.post_call(mark)
+      })
+
+      was_brought = replies[0].status() == 200
+      expect replies[1].status() == 200
+        and (was_brought or replies[0].contains("should be kept cold"))
+      expect (home.whereabouts("Towel") == "Trolley (Bathroom)") == was_brought
+      expect (home.whereabouts("Dryer") == "Cupboard (Bathroom)") == was_brought
+    })
+  })
+}
+
 test "a helper is told to put a thing back though their tab was closed, until they answer"
     with scenarios, test_tabs {
   play(() => {

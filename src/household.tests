@@ -23,6 +23,14 @@ pub fn make_essential(edit home: Household, id: Str) {
   if edit home.setup.things.get(id) is some(thing) { thing.is_essential = true }
 }
 
+pub fn set_mark(edit home: Household, id: Str, mark: Mark) {
+  if edit home.setup.things.get(id) is some(thing) { thing.mark = mark }
+}
+
+pub fn set_kind(edit home: Household, id: Str, kind: PlaceKind) {
+  if edit home.setup.places.get(id) is some(place) { place.kind = kind }
+}
+
 // The trolley is low and full, and the bath is coming. Its soap is on the trolley, and its towel is
 // up in the cupboard.
 pub fn bathroom() -> Household {

@@ -1,6 +1,7 @@
 // Changing where things are.
 import calls
 import ./household { Household, PlaceId, Setup, ThingId }
+import ./marks { is_suitable, suits }
 import ./readiness { can_reach, needs }
 import ./soundness { all_mentioned_exists, holds_together, load, size_of }
 
@@ -140,23 +141,31 @@ fn relocate(edit home: Household, move: Move) {
   }
 }
 
-// Whether a step is up to date, fits, and takes away nothing that she needs.
+pub spec fn all_suit(setup: Setup, moves: [Move]) -> Bool {
+  every move in moves {
+    if move.to is some(place_id) { suits(setup, move.thing_id, place_id) }
+  }
+}
+
+// Whether a step is up to date, fits, suits its things, and takes away nothing that she needs.
 pub spec fn is_fair(home: Household, step: Step) -> Bool {
   are_current(home, moves_of(step))
     and would_fit(home, moves_of(step))
+    and all_suit(home.setup, moves_of(step))
     and (every move in moves_of(step) {
       not (needs(home.setup, move.thing_id) and can_reach(home, move.thing_id))
     })
 }
 
 // Records a step of the list. The step comes from a screen that may be out of date, so it's judged
-// by what she needs now.
+// by what she needs now, and by the marks as they are now.
 pub fn carry_out(edit home: Household, step: Step) {
   claim identical(home.setup, old home.setup)
   claim if succeeds and holds_together(old home) { holds_together(home) }
 
   claim if succeeds { are_recorded(old home, home, moves_of(step)) }
   claim if is_fair(old home, step) { succeeds }
+  claim if succeeds { all_suit(home.setup, moves_of(step)) }
 
   // Whatever the step says, each needed thing that she could reach is still just where it was.
   claim every id: Text {
@@ -174,11 +183,35 @@ pub fn carry_out(edit home: Household, step: Step) {
     fail has_to_stay(home, move.thing_id)
   }
 
+  for move in moves { check_suits(home, move) }
   record(edit home, moves)
+}
+
+fn check_suits(home: Household, move: Move) {
+  claim succeeds == (if move.to is some(place_id) { suits(home.setup, move.thing_id, place_id) })
+
+  place_id = move.to else return
+  if is_suitable(home.setup, move.thing_id, place_id) { return }
+  (thing, place) = (home.thing_name(move.thing_id), home.place_name(place_id))
+  reason: Str = match marks.mark_of(home.setup, move.thing_id) {
+    :cold => "should be kept cold"
+    :dangerous => "should be kept from the child"
+    :unmarked => "isn't marked “Keep cold”"
+  }
+
+  fail calls.invalid(
+    "“{thing}” {reason}, so it can't go in {place}. If you've moved anything for this step, record where it is."
+  )
 }
 
 fn has_to_stay(home: Household, thing_id: Str) -> calls.CallError {
   (thing, place) = (home.thing_name(thing_id), home.whereabouts(thing_id))
+  if not is_suitable(home.setup, thing_id, home.locations.get(thing_id) else "") {
+    return calls.invalid(
+      "“{thing}” is needed now, so it's no longer to be moved. If you've moved it, record where it is."
+    )
+  }
+
   calls.invalid(
     "“{thing}” is needed now, so it has to stay where it was: {place}. If you've moved it, please put it back."
   )

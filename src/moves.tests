@@ -1,4 +1,5 @@
-import ./household { add_routine, add_thing, bathroom }
+import ../share/entries { Mark, PlaceKind }
+import ./household { add_routine, add_thing, bathroom, set_kind, set_mark }
 
 const towel_down = Move { thing_id: "towel", from: "cupboard", to: "trolley" }
 const dryer_up = Move { thing_id: "dryer", from: "trolley", to: "cupboard" }
@@ -52,4 +53,51 @@ test "five moves can be recorded at once, and not six" {
   record(edit home, List.filled(5, stay))
   expect record(edit home, List.filled(6, stay)) fails e
     and e.message == "That's too many things to move at once."
+}
+
+const swap = Step { bring: towel_down, clear: [dryer_up] }
+
+// Whether Done accepts the swap, with this mark on one of its things and this kind of place for it.
+fn accepts_swap(move: Move, mark: Mark, kind: PlaceKind) -> Bool {
+  var home = bathroom()
+  set_mark(edit home, move.thing_id, mark)
+  set_kind(edit home, move.to else "", kind)
+  carry_out(edit home, swap) catch _ {
+    expect home.locations == bathroom().locations
+    return false
+  }
+
+  true
+}
+
+test "a step is refused whole unless what it brings and what it clears both suit their places" {
+  move = each(towel_down, dryer_up)
+  expect PlaceKind.all.filter(kind => accepts_swap(move, :unmarked, kind))
+    == [:ordinary, :childproof]
+  expect PlaceKind.all.filter(kind => accepts_swap(move, :cold, kind)) == [:cold]
+  expect PlaceKind.all.filter(kind => accepts_swap(move, :dangerous, kind)) == [:childproof]
+}
+
+test "the refusal says why the place doesn't suit the thing" {
+  var home = bathroom()
+  set_mark(edit home, "dryer", :dangerous)
+  expect carry_out(edit home, swap) fails e
+    and e.message.starts_with(
+      "“dryer” should be kept from the child, so it can't go in cupboard (Bathroom)."
+    )
+  home = bathroom()
+  set_kind(edit home, "trolley", :cold)
+  expect carry_out(edit home, swap) fails e
+    and e.message.starts_with(
+      "“towel” isn't marked “Keep cold”, so it can't go in trolley (Bathroom)."
+    )
+}
+
+test "a refusal doesn't ask for a needed thing to be put back where it doesn't suit" {
+  var home = bathroom()
+  add_routine(edit home, "hair", ["dryer"])
+  set_mark(edit home, "dryer", :dangerous)
+  expect carry_out(edit home, swap) fails e
+    and e.message
+      == "“dryer” is needed now, so it's no longer to be moved. If you've moved it, record where it is."
 }

@@ -167,3 +167,34 @@ test "a thing may have any mark wherever it is, and only she says which" with sc
     expect home.thing(name).mark == mark
   })
 }
+
+test "each choice of places labels those that don't suit the thing, and still takes them"
+    with scenarios, test_tabs {
+  play(() => {
+    home = marked_kitchen()
+    tab = home.mayas_tab("/things")
+    unsuitable = css(".choice:has(.unsuitable) strong")
+    tab.click("Move Oats")
+    expect tab.texts(unsuitable) == ["Fridge door", "Fridge top"]
+    tab.click("Cancel")
+    tab.click("Move Knife")
+    expect tab.texts(unsuitable) == ["Drawer", "Fridge door", "Fridge top"]
+    tab.click("Drawer (Kitchen)")
+    expect home.whereabouts("Knife") == "Drawer (Kitchen)"
+
+    tab.click("Add a thing")
+    tab.type("Name", "Juice")
+    tab.type("Mark", "cold")
+    expect tab.texts(css("[name=place_id] option"))[1..] == [
+      "Counter (Kitchen) · doesn't suit it",
+      "Drawer (Kitchen) · doesn't suit it",
+      "Fridge door (Kitchen)",
+      "Cupboard (Kitchen) · doesn't suit it",
+      "Fridge top (Kitchen)",
+    ]
+
+    tab.type("Where is it now?", home.id("Counter"))
+    tab.click("Add")
+    expect home.whereabouts("Juice") == "Counter (Kitchen)"
+  })
+}

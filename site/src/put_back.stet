@@ -1,5 +1,6 @@
 // The list can change when a helper has cleared something and hasn't yet pressed Done. That thing
-// is still recorded where it was, so they're asked to put it back.
+// is still recorded where it was, so they're asked to put it back, unless that place doesn't suit
+// it.
 import json { Json }
 import storage
 import ../../src/checklist { Checklist }
@@ -45,7 +46,12 @@ pub view PutBack(home_id: Text, list: Checklist) {
     if not @shown.has(Position { thing_id: thing.thing_id, place_id: thing.place_id }) { continue }
     <div class="alert warning stack" role="alert">
       <strong>
-        "{thing.name} is no longer to be moved. If you've moved it, put it back: {thing.place}."
+        "{thing.name} is no longer to be moved. "
+        if thing.is_suited {
+          "If you've moved it, put it back: {thing.place}."
+        } else {
+          "It's recorded in {thing.place}, which doesn't suit it. If you've moved it, record where it is."
+        }
       </strong>
       <div class="row">
         <button

@@ -1,7 +1,7 @@
 // The parent's forms for adding and editing a thing.
 import calls
 import editing { Draft }
-import ../../share/entries { Bulk, Mark }
+import ../../share/entries { Bulk, Mark, goes_in }
 import ../../src/places
 import ../../src/things { ListedThing, Thing }
 import ./layout { Field, Modal, confirm_removal }
@@ -9,6 +9,7 @@ import ./layout { Field, Modal, confirm_removal }
 pub view NewThingDialog(home_id: Str, on.close) {
   live all_places = Server.places.list(home_id)
   var draft = Draft<Thing>.blank()
+  live mark = @draft.mark.value() else :unmarked
 
   <Modal title="Add a thing" on.close={on.close()}>
     <form
@@ -26,7 +27,10 @@ pub view NewThingDialog(home_id: Str, on.close) {
         <select name="place_id">
           <option value="">"I don't know"</option>
           for place in @all_places else [] {
-            <option value={place.id}>"{place.details.name} ({place.details.room})"</option>
+            <option value={place.id}>
+              "{place.details.name} ({place.details.room})"
+              if not goes_in(@mark, place.details.kind) { " · doesn't suit it" }
+            </option>
           }
         </select>
       </label>

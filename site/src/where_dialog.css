@@ -19,5 +19,6 @@ h3 { margin: 0.3rem 0 0; color: var(--muted-foreground); font: 600 0.9rem var(--
 }
 .choice strong { font-size: 0.95rem }
 .choice small { font-size: 0.8rem; color: var(--muted-foreground); font-weight: 400 }
+.unsuitable { color: var(--hazard); font-size: 0.8rem; font-weight: 600 }
 .low .choice { background: var(--reach-wash) }
 .choice.here { border: 2px solid var(--primary); opacity: 1 }

@@ -1,6 +1,7 @@
 // Recording where a thing is, which takes one tap on its place.
 import icons { Icon }
 import widgets/toasts
+import ../../share/entries { goes_in }
 import ../../src/moves { Move }
 import ../../src/places { ListedPlace }
 import ../../src/things { ListedThing }
@@ -46,6 +47,7 @@ view Choices(home_id: Str, thing: ListedThing, choices: [ListedPlace], on.close)
             place={place}
             spaces={thing.details.bulk.spaces}
             is_here={place.id == @from}
+            is_suitable={goes_in(thing.details.mark, place.details.kind)}
             on.click={await record(place.id)}
           />
         }
@@ -60,13 +62,14 @@ view Choices(home_id: Str, thing: ListedThing, choices: [ListedPlace], on.close)
   </div>
 }
 
-view Choice(place: ListedPlace, spaces: Int, is_here: Bool, ...button) {
+view Choice(place: ListedPlace, spaces: Int, is_here: Bool, is_suitable: Bool, ...button) {
   live free = place.details.capacity - place.spaces_used
 
   <button
     class="choice"
     class.here={is_here}
     aria-label="{place.details.name} ({place.details.room})"
+    aria-description={if not is_suitable { "Doesn't suit it" }}
     disabled={is_here or @free < spaces}
     ...
   >
@@ -75,6 +78,7 @@ view Choice(place: ListedPlace, spaces: Int, is_here: Bool, ...button) {
       "{place.details.room} · "
       if is_here { "recorded here" } else if @free < spaces { "no room" } else { "{@free} free" }
     </small>
+    if not is_suitable { <span class="unsuitable">"Doesn't suit it"</span> }
   </button>
 }
 
