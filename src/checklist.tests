@@ -15,7 +15,7 @@ import ./things { Thing }
 import ./today { verdict }
 import ./history
 
-fn lines(tab: BrowserTab) -> List<Text> { tab.texts(css(".moves li")) }
+pub fn lines(tab: BrowserTab) -> List<Text> { tab.texts(css(".moves li")) }
 
 fn first_step(home: Sample) -> Step {
   copy home.maya.send(Server.today.summary(home.home_id)).list.steps[0].step
@@ -135,7 +135,7 @@ test "a thing that isn't where the list says has to be found" with scenarios, te
   })
 }
 
-fn headings(tab: BrowserTab) -> List<Text> { tab.texts(css(".leaving h3")) }
+pub fn headings(tab: BrowserTab) -> List<Text> { tab.texts(css(".leaving h3")) }
 
 fn say_where(tab: BrowserTab, thing: Str, place: Str) {
   tab.click("Say where {thing} is")

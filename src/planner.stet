@@ -5,9 +5,10 @@ part planner/holding
 part planner/promises
 part planner/proofs
 
-import ../share/entries { Bulk }
+import ../share/entries { Bulk, Mark, PlaceKind, goes_in }
 import ./household { Household, PlaceId, Setup, ThingId }
-import ./moves { Move, Step, are_current, gain, gain_by, moves_of }
+import ./marks { is_suitable, kind_of, mark_of, suits }
+import ./moves { Move, Step, all_suit, are_current, gain, gain_by, moves_of }
 import ./readiness { can_reach, needs }
 import ./soundness { holds_together, load, size_of }
 
@@ -24,6 +25,10 @@ pub data Plan {
 pub fn plan(home: Household) -> Plan {
   claim every step in result.steps { is_helpful(home, step) and clears_nothing_needed(home, step) }
   claim every step in result.steps { clears_the_way(home, step.bring, step.clear) }
+
+  // Nothing is brought, cleared or kept room for in a place that doesn't suit it.
+  claim every step in result.steps { all_suit(home.setup, moves_of(step)) }
+  claim all_suit(home.setup, result.held)
 
   // Each thing that's missing is listed once, and nothing else is.
   claim every id: Text {
@@ -266,16 +271,17 @@ fn next_step(
     every id in waiting { fits_nowhere(home, free, spares, holds, id) }
   }
 
-  // Whether a thing fits depends only on its size, on whether it may take held room, and on the
-  // room that it leaves for spares, of which no step uses more than a large thing takes. So only
-  // one of each such kind is tried.
-  var tried = Set<(Int, Bool, Int)>()
+  // Whether a thing fits depends only on its size and mark, on whether it may take held room, and
+  // on the room that it leaves for spares, of which no step uses more than a large thing takes. So
+  // only one of each such kind is tried.
+  var tried = Set<(Int, Bool, Mark, (Int, PlaceKind))>()
   for done, id in waiting {
     invariant every earlier in waiting[..done] { fits_nowhere(home, free, spares, holds, earlier) }
     invariant every kind in tried {
       every other: Text {
         if size_of(home.setup.things, other) == kind.0
-            and always_needs(home.setup, other) == kind.1 {
+            and always_needs(home.setup, other) == kind.1
+            and mark_of(home.setup, other) == kind.2 {
           fits_nowhere(home, free, spares, holds, other)
         }
       }
@@ -283,8 +289,11 @@ fn next_step(
 
     size = Int(home.spaces_of(id))
     from = home.locations.get(id) else panic("a lost thing is never waiting for room")
-    left = min((free.get(from) else 0) + size, Bulk.large.spaces)
-    if not tried.add((size, is_essential(home.setup, id), left)) { continue }
+    left = (min((free.get(from) else 0) + size, Bulk.large.spaces), kind_of(home.setup, from))
+    if not tried.add((size, is_essential(home.setup, id), mark_of(home.setup, id), left)) {
+      continue
+    }
+
     if best_step(home, free, spares, holds, id) is some(step) { return step }
   }
 
@@ -326,8 +335,9 @@ fn account_for(edit free: FreeSpaces, home: Household, move: Move) {
   if move.to is some(place_id) { free.get_or_insert(place_id, 0) -= spaces }
 }
 
-// Tries the reachable places, nearest first. Of two that are as near, it prefers one with room.
-// Only an essential thing may leave a lost one without room, and only if it has no other choice.
+// Tries the reachable places that suit a thing, nearest first. Of two that are as near, it prefers
+// one with room. Only an essential thing may leave a lost one without room, and only if it has no
+// other choice.
 fn best_step(
   home: Household,
   free: FreeSpaces,
@@ -345,7 +355,7 @@ fn best_step(
 
   from = home.locations.get(id)
   wanted = spot_for(home.setup, id) else from else ""
-  choices = places(home.setup, is_reachable: true).sorted_by(place_id => {
+  choices = places_for(home.setup, id, is_reachable: true).sorted_by(place_id => {
     (distance(home.setup, wanted, place_id), (free.get(place_id) else 0) < home.spaces_of(id))
   })
 
@@ -389,13 +399,36 @@ fn places(setup: Setup, is_reachable: Bool) -> List<PlaceId> {
   setup.places.keys().filter(id => setup.places.get(id)?.is_reachable == is_reachable)
 }
 
-// The free spaces in each place that she can't reach.
-fn storage_spaces(setup: Setup, free: FreeSpaces) -> List<Int> {
-  claim every spaces: Int {
-    result.any(left => left >= spaces) == can_store(setup, free, spaces)
+fn places_for(setup: Setup, thing_id: ThingId, is_reachable: Bool) -> List<PlaceId> {
+  claim every id: Text {
+    result.has(id)
+      == (setup.places.get(id)?.is_reachable == is_reachable and suits(setup, thing_id, id))
   }
 
-  places(setup, is_reachable: false).map(id => free.get(id) else 0)
+  places(setup, is_reachable).filter(id => is_suitable(setup, thing_id, id))
+}
+
+// A place that she can't reach, and its free spaces.
+data Store { kind: PlaceKind, spaces: Int }
+
+// The childproof ones are last, since a dangerous thing can go nowhere else.
+fn stores(setup: Setup, free: FreeSpaces) -> List<Store> {
+  claim are_the_stores(setup, free, result)
+
+  places(setup, is_reachable: false)
+    .map(id => Store { kind: kind_of(setup, id), spaces: free.get(id) else 0 })
+    .sorted_by(store => store.kind is :childproof)
+}
+
+// The first store that suits a thing and has room for it.
+fn find_store(home: Household, storage: [Store], id: ThingId) -> Size? {
+  claim if result is some(at) { at < storage.size and storage[at].has_room_for(home, id) }
+  claim if result is none {
+    every store in storage { not store.has_room_for(home, id) }
+  }
+
+  (mark, size) = (mark_of(home.setup, id), home.spaces_of(id))
+  storage.find_where(store => store.spaces >= size and goes_in(mark, store.kind))
 }
 
 // 0 is the same place, 1 is the same room, and 2 is another room.
@@ -460,8 +493,8 @@ fn make_room(
       >= room(old free, target)
         + total_in(home, spares, target)
         - size_of(home.setup.things, bring.thing_id)
-    invariant if can_store(home.setup, old free, total(home, spares)) {
-      can_store(home.setup, free, total(home, in_the_way))
+    invariant every place_id: Text {
+      if takes_all(home, old free, spares, place_id) { takes_all(home, free, in_the_way, place_id) }
     }
 
     id = try next_to_clear(home, free, in_the_way, target)
@@ -478,21 +511,16 @@ fn make_room(
 // Of the spares that have somewhere to go, picks the smallest that makes enough room by itself, or
 // else the largest.
 fn next_to_clear(home: Household, free: FreeSpaces, spares: [ThingId], target: Str) -> ThingId? {
-  claim if result is some(id) {
-    spares.has(id) and can_store(home.setup, free, size_of(home.setup.things, id))
-  }
-
+  claim if result is some(id) { spares.has(id) and can_store(home, free, id) }
   claim if result is none {
-    every id in spares {
-      not can_store(home.setup, free, size_of(home.setup.things, id))
-    }
+    every id in spares { not can_store(home, free, id) }
   }
 
-  claim if result is none and can_store(home.setup, free, total(home, spares)) { spares.is_empty() }
+  claim if result is none and can_store_all(home, free, spares) { spares.is_empty() }
 
   shortfall = -(free.get(target) else 0)
-  most_storage = try storage_spaces(home.setup, free).max()
-  movable = spares.filter(id => home.spaces_of(id) <= most_storage)
+  storage = stores(home.setup, free)
+  movable = spares.filter(id => find_store(home, storage, id) is not none)
   enough = movable.filter(id => home.spaces_of(id) >= shortfall)
   if enough.is_empty() {
     movable.max_by(id => home.spaces_of(id))
@@ -503,12 +531,14 @@ fn next_to_clear(home: Household, free: FreeSpaces, spares: [ThingId], target: S
 
 // A spare stays in its room if it can. A straight swap comes next, since that saves a trip.
 fn storage_for(home: Household, free: FreeSpaces, id: ThingId, bring: Move) -> PlaceId? {
-  claim (result is not none) == can_store(home.setup, free, size_of(home.setup.things, id))
+  claim (result is not none) == can_store(home, free, id)
   claim if result is some(place_id) {
-    is_storage(home.setup, place_id) and room(free, place_id) >= size_of(home.setup.things, id)
+    is_storage(home.setup, place_id)
+      and suits(home.setup, id, place_id)
+      and room(free, place_id) >= size_of(home.setup.things, id)
   }
 
-  places(home.setup, is_reachable: false)
+  places_for(home.setup, id, is_reachable: false)
     .filter(place_id => (free.get(place_id) else 0) >= home.spaces_of(id))
     .min_by(place_id => (distance(home.setup, bring.to else "", place_id), bring.from != place_id))
 }

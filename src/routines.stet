@@ -2,10 +2,11 @@
 import calls { Edit, Seen }
 import unicode
 import server/backend { Tx, User }
-import ../share/entries { Name }
+import ../share/entries { Mark, Name }
 import ../share/suggestions
 import ./access
 import ./household { Household, PlaceId, Routine, RoutineId, Setup, ThingId, ThingIds }
+import ./marks
 import ./readiness
 import ./soundness { holds_together }
 import ./state { State }
@@ -16,7 +17,7 @@ const max_routines = 30
 // Things go by name here, so that she can list a new one without leaving the form.
 pub data Details { name: Name, things: List<Text>, spot: PlaceId? = none }
 
-pub data Need { key id: ThingId, name: Text, whereabouts: Text, is_within_reach: Bool }
+pub data Need { key id: ThingId, name: Text, whereabouts: Text, is_within_reach: Bool, mark: Mark }
 
 pub data ListedRoutine {
   key id: RoutineId,
@@ -114,6 +115,7 @@ pub fn need(home: Household, id: ThingId) -> Need {
     name: home.thing_name(id),
     whereabouts: home.whereabouts(id),
     is_within_reach: readiness.is_within_reach(home, id),
+    mark: marks.mark_of(home.setup, id),
   }
 }
 

@@ -69,8 +69,8 @@ pub fn Sample.add_thing(edit self, name: Name, bulk: Bulk, place: Str, mark: Mar
   @ids[name] = @maya.send(Server.things.add(@home_id, Thing { name, bulk, mark }, @id(place)))
 }
 
-pub fn Sample.add_lost_essential(edit self, name: Name, bulk: Bulk) {
-  thing = Thing { name, bulk, is_essential: true }
+pub fn Sample.add_lost_essential(edit self, name: Name, bulk: Bulk, mark: Mark = :unmarked) {
+  thing = Thing { name, bulk, mark, is_essential: true }
   @ids[name] = @maya.send(Server.things.add(@home_id, thing, none))
 }
 
@@ -101,6 +101,10 @@ pub fn Sample.set_kind(self, name: Str, kind: PlaceKind) {
 
 pub fn Sample.tick(self, routine: Str) {
   @maya.send(Server.routines.set_coming(@id(routine), @home_id, true))
+}
+
+pub fn Sample.untick(self, routine: Str) {
+  @maya.send(Server.routines.set_coming(@id(routine), @home_id, false))
 }
 
 pub fn Sample.move(self, thing: Str, from: Str, to: Str) -> Move {

@@ -3,6 +3,7 @@ import calls { Seen }
 import icons { Icon }
 import locale
 import widgets/toasts
+import ../../share/entries { Mark }
 import ../../src/checklist { Checklist, ListedStep }
 import ../../src/homes { Home }
 import ../../src/moves { NamedMove, Step }
@@ -157,17 +158,30 @@ view LostCard(need: Need, on.correct) {
 
 view NoRoom(home: Home, needs: [Need], held: [Need]) {
   <div class="no-room">
-    <h3>"No room within reach for {locale.list(needs.map(need => need.name))}"</h3>
+    for mark in Mark.all {
+      names = needs.filter(need => need.mark == mark).map(need => need.name)
+      if not names.is_empty() { <h3>{no_room_for(locale.list(names), mark)}</h3> }
+    }
     <p>
       "The list found no way to make room without taking away something that's needed. "
-      if home.is_mine {
+      if not home.is_mine {
+        "Tell {home.parent}, who can add a place or untick a routine."
+      } else if needs.all(need => need.mark is :unmarked) {
         "You could add a place, such as a chair or a basket, or untick a routine."
       } else {
-        "Tell {home.parent}, who can add a place or untick a routine."
+        "You could add or mark a suitable place, or untick a routine."
       }
     </p>
     if not held.is_empty() {
       <p>"Room is being kept for {locale.list(held.map(need => need.name))}."</p>
     }
   </div>
+}
+
+fn no_room_for(names: Str, mark: Mark) -> Text {
+  match mark {
+    :unmarked => "No room within reach for {names}"
+    :cold => "No cold place within reach has room for {names}."
+    :dangerous => "No childproof place within reach has room for {names}."
+  }
 }

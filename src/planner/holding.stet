@@ -7,7 +7,7 @@ type Holds {
   sought: List<ThingId>,
   // Where each would go, if there's room for it.
   held: List<Move> = [],
-  // True if one place can store every spare. Their room is then as good as free.
+  // True if every spare is sure of storage. Their room is then as good as free.
   can_clear_all: Bool,
 }
   claim every move in @held { @sought.has(move.thing_id) }
@@ -15,13 +15,26 @@ type Holds {
 fn Holds.new(home: Household, free: FreeSpaces, spares: [ThingId], sought: [ThingId]) -> Holds {
   proved require are_sought(home, sought)
   claim result.sought == sought and result.is_up_to_date(home, free, spares)
-  claim result.can_clear_all == can_store(home.setup, free, total(home, spares))
+  claim result.can_clear_all == can_store_all(home, free, spares)
 
-  all_spares = spares.sum(id => Int(home.spaces_of(id)))
-  can_clear_all = storage_spaces(home.setup, free).any(spaces => spaces >= all_spares)
-  var holds = Holds { sought, can_clear_all }
+  var holds = Holds { sought, can_clear_all: are_sure_of_storage(home, free, spares) }
   holds.renew(home, free, spares)
   holds
+}
+
+// Whether each spare suits a store that could hold all the spares that suit it.
+fn are_sure_of_storage(home: Household, free: FreeSpaces, spares: [ThingId]) -> Bool {
+  claim result == can_store_all(home, free, spares)
+
+  roomy =
+    stores(home.setup, free).filter(store => store.spaces >= spaces_for(home, spares, store.kind))
+  spares.all(id => roomy.any(store => goes_in(mark_of(home.setup, id), store.kind)))
+}
+
+fn spaces_for(home: Household, ids: [ThingId], kind: PlaceKind) -> Int {
+  claim result == total_for(home, ids, kind)
+
+  ids.sum(id => if goes_in(mark_of(home.setup, id), kind) { Int(home.spaces_of(id)) } else { 0 })
 }
 
 // Finds a place for as many as it can. Where storage is tight a step can make room for a larger
@@ -31,7 +44,7 @@ fn Holds.renew(edit self, home: Household, free: FreeSpaces, spares: [ThingId]) 
   claim if was_proper { @is_up_to_date(home, free, spares) }
   claim if was_proper
       and @can_clear_all
-      and can_store(home.setup, free, total(home, spares))
+      and can_store_all(home, free, spares)
       and (old self).all_fit(home, free, spares) {
     still_holds_all(@held, old @held)
   }
@@ -59,11 +72,13 @@ fn Holds.hold_more(edit self, home: Household, spaces: FreeSpaces) {
   claim every id in @sought {
     is_held(@held, id)
       or (every place_id, most in spaces {
-        most - held_in(home, @held, place_id) < size_of(home.setup.things, id)
+        not suits(home.setup, id, place_id)
+          or most - held_in(home, @held, place_id) < size_of(home.setup.things, id)
       })
   }
 
-  place_ids = spaces.keys()
+  // An unmarked thing only holds a childproof place if it has to.
+  place_ids = spaces.keys().sorted_by(id => kind_of(home.setup, id) is :childproof)
   var left = FreeSpaces()
   for place_id, most in spaces {
     invariant every seen, its in spaces {
@@ -90,13 +105,16 @@ fn Holds.hold_more(edit self, home: Household, spaces: FreeSpaces) {
     invariant every earlier in @sought[..done] {
       is_held(@held, earlier)
         or (every place_id, _ in spaces {
-          room(left, place_id) < size_of(home.setup.things, earlier)
+          not suits(home.setup, earlier, place_id)
+            or room(left, place_id) < size_of(home.setup.things, earlier)
         })
     }
 
     if has_hold(@held, id) { continue }
     size = home.spaces_of(id)
-    to = place_ids.first_where(place_id => (left.get(place_id) else 0) >= size) else continue
+    to = place_ids.first_where(
+      place_id => (left.get(place_id) else 0) >= size and is_suitable(home.setup, id, place_id)
+    ) else continue
     move = Move { thing_id: id, from: none, to }
     account_for(edit left, home, move)
     @held.push(move)
@@ -131,7 +149,7 @@ fn Holds.room_beside(
 
   unheld = (free.get(place_id) else 0) - spaces_held(home, @held, place_id)
   if not @can_clear_all { return unheld }
-  unheld + clearable(home, storage_spaces(home.setup, free), spares, place_id)
+  unheld + clearable(home, stores(home.setup, free), spares, place_id)
 }
 
 // The spaces that each reachable place would have free without the spares that there's storage for.
@@ -141,13 +159,12 @@ fn room_if_cleared(home: Household, free: FreeSpaces, spares: [ThingId]) -> Free
     room(free, id) <= spaces <= room(free, id) + total_in(home, spares, id)
   }
 
-  claim if can_store(home.setup, free, total(home, spares)) {
+  claim if can_store_all(home, free, spares) {
     every id, spaces in result { spaces == room(free, id) + total_in(home, spares, id) }
   }
 
-  storage = storage_spaces(home.setup, free)
-  prove storage.any(left => left >= total(home, spares))
-    == can_store(home.setup, free, total(home, spares))
+  storage = stores(home.setup, free)
+  prove are_enough_for(home, storage, spares) == can_store_all(home, free, spares)
   var cleared = FreeSpaces()
   for place_id in places(home.setup, is_reachable: true) {
     cleared[place_id] =
@@ -158,11 +175,9 @@ fn room_if_cleared(home: Household, free: FreeSpaces, spares: [ThingId]) -> Free
 }
 
 // The spaces that a place's spares take, counting only those that there's storage for.
-fn clearable(home: Household, take storage: List<Int>, spares: [ThingId], place_id: Str) -> Int {
+fn clearable(home: Household, take storage: List<Store>, spares: [ThingId], place_id: Str) -> Int {
   claim 0 <= result <= total_in(home, spares, place_id)
-  claim if (old storage).any(left => left >= total(home, spares)) {
-    result == total_in(home, spares, place_id)
-  }
+  claim if are_enough_for(home, old storage, spares) { result == total_in(home, spares, place_id) }
 
   var spaces = 0
   in_the_way = spares
@@ -171,14 +186,20 @@ fn clearable(home: Household, take storage: List<Int>, spares: [ThingId], place_
   prove total(home, in_the_way) == total_in(home, spares, place_id) <= total(home, spares)
   for done, id in in_the_way {
     invariant 0 <= spaces <= total(home, in_the_way[..done])
-    invariant if (old storage).any(left => left >= total(home, spares)) {
+    invariant if are_enough_for(home, old storage, spares) {
       spaces == total(home, in_the_way[..done])
-        and storage.any(left => left >= total(home, in_the_way) - spaces)
+    }
+
+    invariant storage.size == (old storage).size
+    invariant every at, store in storage {
+      store.kind == (old storage)[at].kind
+        and store.spaces
+          >= (old storage)[at].spaces - total_for(home, in_the_way[..done], store.kind)
     }
 
     size = home.spaces_of(id)
-    at = storage.find_where(left => left >= size) else continue
-    storage[at] -= size
+    at = find_store(home, storage, id) else continue
+    storage[at].spaces -= size
     spaces += size
   }
 

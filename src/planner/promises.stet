@@ -6,6 +6,7 @@ spec fn is_helpful(home: Household, step: Step) -> Bool {
     and not can_reach(home, step.bring.thing_id)
     and step.bring.to is some(place_id)
     and home.setup.places.get(place_id)?.is_reachable == true
+    and suits(home.setup, step.bring.thing_id, place_id)
 }
 
 spec fn clears_nothing_needed(home: Household, step: Step) -> Bool {
@@ -16,10 +17,13 @@ spec fn is_storage(setup: Setup, place_id: Text) -> Bool {
   setup.places.get(place_id)?.is_reachable == false
 }
 
-// What's cleared comes out of the place that it makes room in, and goes out of her reach.
+// What's cleared comes out of the place that it makes room in, and goes to storage that suits it.
 spec fn clears_the_way(home: Household, bring: Move, clear: [Move]) -> Bool {
   every move in clear {
-    move.from == bring.to and move.to is some(place_id) and is_storage(home.setup, place_id)
+    move.from == bring.to
+      and move.to is some(place_id)
+      and is_storage(home.setup, place_id)
+      and suits(home.setup, move.thing_id, place_id)
   }
 }
 
@@ -75,10 +79,12 @@ spec fn spare_load(home: Household, place_id: Text) -> Int {
   })
 }
 
-// The spaces that they take up in all the places that she can reach.
-spec fn spare_load_in_reach(home: Household) -> Int {
+// The spaces that those which suit a store take up, in all the places that she can reach.
+spec fn spare_load_in_reach(home: Household, store_id: Text) -> Int {
   home.locations.entry_list().sum(it => {
-    if can_reach(home, it.key) and not needs(home.setup, it.key) {
+    if can_reach(home, it.key)
+        and not needs(home.setup, it.key)
+        and suits(home.setup, it.key, store_id) {
       size_of(home.setup.things, it.key)
     } else {
       0
@@ -86,9 +92,18 @@ spec fn spare_load_in_reach(home: Household) -> Int {
   })
 }
 
+// Whether each spare within reach suits a store that could hold all such spares that suit it.
 spec fn has_ample_storage(home: Household) -> Bool {
-  any place_id: Text {
-    is_storage(home.setup, place_id) and room_after(home, [], place_id) >= spare_load_in_reach(home)
+  opaque
+
+  every id: Text {
+    if can_reach(home, id) and not needs(home.setup, id) {
+      any store_id: Text {
+        is_storage(home.setup, store_id)
+          and suits(home.setup, id, store_id)
+          and room_after(home, [], store_id) >= spare_load_in_reach(home, store_id)
+      }
+    }
   }
 }
 
@@ -113,13 +128,14 @@ spec fn binding(home: Household, held: [Move], id: Text) -> [Move] {
   if always_needs(home.setup, id) { [] } else { held }
 }
 
-// Whether no place that she can reach has room for a thing, beside what's brought or held there.
-// Given ample storage, spares are no excuse. For an essential thing, only other essentials are.
+// Whether no suitable place that she can reach has room for a thing, beside what's brought or held
+// there. Given ample storage, spares are no excuse. For an essential thing, only other essentials
+// are.
 spec fn is_crowded_out(home: Household, steps: [Step], held: [Move], id: Text) -> Bool {
   opaque
 
   every place_id, place in home.setup.places {
-    if place.is_reachable {
+    if place.is_reachable and suits(home.setup, id, place_id) {
       clearable = if has_ample_storage(home) { spare_load(home, place_id) } else { 0 }
       room_after(home, [], place_id)
           + clearable
@@ -130,11 +146,12 @@ spec fn is_crowded_out(home: Household, steps: [Step], held: [Move], id: Text) -
   }
 }
 
-// Whether a thing would fit in a place that she can reach, after these steps and beside these
-// holds.
+// Whether a thing would fit in a suitable place that she can reach, after these steps and beside
+// these holds.
 spec fn has_free_room(home: Household, steps: [Step], held: [Move], id: Text) -> Bool {
   any place_id, place in home.setup.places {
     place.is_reachable
+      and suits(home.setup, id, place_id)
       and room_after(home, steps, place_id) - held_in(home, held, place_id)
         >= size_of(home.setup.things, id)
   }
@@ -156,7 +173,8 @@ spec fn is_held(held: [Move], id: Text) -> Bool {
   any move in held { move.thing_id == id }
 }
 
-// Whether room is only held for lost things that she always needs, once each, and within her reach.
+// Whether room is only held for lost things that she always needs, once each, and in places that
+// suit them within her reach.
 spec fn are_proper_holds(home: Household, held: [Move]) -> Bool {
   held.all_distinct(move => move.thing_id)
     and (every move in held {
@@ -164,6 +182,7 @@ spec fn are_proper_holds(home: Household, held: [Move]) -> Bool {
         and move.from is none
         and move.to is some(place_id)
         and home.setup.places.get(place_id)?.is_reachable == true
+        and suits(home.setup, move.thing_id, place_id)
     })
 }
 

@@ -38,11 +38,12 @@ spec fn is_workable(home: Household, free: FreeSpaces, bring: Move, clear: [Move
     })
 }
 
-// Whether a step takes its thing to a place that she can reach, and clears only spares for it.
+// Whether a step takes its thing to a suitable place that she can reach, and clears only spares for
+// it.
 spec fn is_possible(home: Household, free: FreeSpaces, spares: [ThingId], step: Step) -> Bool {
   step.bring.from == home.locations.get(step.bring.thing_id)
     and step.bring.to is some(place_id)
-    and is_reachable_place(home.setup, place_id)
+    and is_choice_for(home.setup, step.bring.thing_id, place_id)
     and (every move in step.clear { spares.has(move.thing_id) })
     and clears_the_way(home, step.bring, step.clear)
     and (if holds_together(home) and has_no_shortfall(free) {
@@ -107,9 +108,67 @@ spec fn total_in(home: Household, ids: [ThingId], place_id: Text) -> Int {
   ids.sum(id => size_in(home, id, place_id))
 }
 
-spec fn can_store(setup: Setup, free: FreeSpaces, spaces: Int) -> Bool {
+spec fn size_for(home: Household, id: ThingId, kind: PlaceKind) -> Int {
+  if goes_in(mark_of(home.setup, id), kind) { size_of(home.setup.things, id) } else { 0 }
+}
+
+// The spaces that are taken by those of these things that suit a kind of place.
+spec fn total_for(home: Household, ids: [ThingId], kind: PlaceKind) -> Int {
+  ids.sum(id => size_for(home, id, kind))
+}
+
+spec fn can_store(home: Household, free: FreeSpaces, id: ThingId) -> Bool {
   any place_id: Text {
-    is_storage(setup, place_id) and room(free, place_id) >= spaces
+    is_storage(home.setup, place_id)
+      and suits(home.setup, id, place_id)
+      and room(free, place_id) >= size_of(home.setup.things, id)
+  }
+}
+
+// Whether a place is storage, and could hold all of these spares that suit it.
+spec fn takes_all(home: Household, free: FreeSpaces, spares: [ThingId], place_id: Text) -> Bool {
+  is_storage(home.setup, place_id)
+    and room(free, place_id) >= total_for(home, spares, kind_of(home.setup, place_id))
+}
+
+spec fn can_store_all(home: Household, free: FreeSpaces, spares: [ThingId]) -> Bool {
+  opaque
+
+  every id in spares {
+    any place_id: Text {
+      suits(home.setup, id, place_id) and takes_all(home, free, spares, place_id)
+    }
+  }
+}
+
+spec fn are_the_stores(setup: Setup, free: FreeSpaces, storage: [Store]) -> Bool {
+  (every store in storage {
+    any id: Text {
+      is_storage(setup, id) and store.kind == kind_of(setup, id) and store.spaces == room(free, id)
+    }
+  })
+    and (every id: Text {
+      if is_storage(setup, id) {
+        any store in storage {
+          store.kind == kind_of(setup, id) and store.spaces == room(free, id)
+        }
+      }
+    })
+}
+
+spec fn Store.has_room_for(self, home: Household, id: ThingId) -> Bool {
+  goes_in(mark_of(home.setup, id), @kind) and @spaces >= size_of(home.setup.things, id)
+}
+
+// The same as `can_store_all`, of a list of stores.
+spec fn are_enough_for(home: Household, storage: [Store], spares: [ThingId]) -> Bool {
+  opaque
+
+  every id in spares {
+    any store in storage {
+      goes_in(mark_of(home.setup, id), store.kind)
+        and store.spaces >= total_for(home, spares, store.kind)
+    }
   }
 }
 
@@ -121,17 +180,17 @@ spec fn is_too_tight(
   id: ThingId,
   place_id: Text,
 ) -> Bool {
-  clearable = if can_store(home.setup, free, total(home, spares)) {
-    total_in(home, spares, place_id)
-  } else {
-    0
-  }
+  clearable = if can_store_all(home, free, spares) { total_in(home, spares, place_id) } else { 0 }
 
   room(free, place_id) + clearable < size_of(home.setup.things, id)
 }
 
 spec fn is_reachable_place(setup: Setup, place_id: Text) -> Bool {
   setup.places.get(place_id)?.is_reachable == true
+}
+
+spec fn is_choice_for(setup: Setup, id: ThingId, place_id: Text) -> Bool {
+  is_reachable_place(setup, place_id) and suits(setup, id, place_id)
 }
 
 // Whether a place is too small for a thing, or is once the holds that bind it are counted.
@@ -156,7 +215,7 @@ spec fn fits_nowhere(
   id: ThingId,
 ) -> Bool {
   every place_id: Text {
-    if is_reachable_place(home.setup, place_id) {
+    if is_choice_for(home.setup, id, place_id) {
       is_closed(home, free, spares, holds, id, place_id)
     }
   }
@@ -174,7 +233,7 @@ spec fn adds_up(home: Household, free: FreeSpaces, spares: [ThingId], steps: [St
             + spare_load(home, place_id)
             - brought(home, steps, place_id, false)
     }
-  }) and (if has_ample_storage(home) { can_store(home.setup, free, total(home, spares)) })
+  }) and (if has_ample_storage(home) { can_store_all(home, free, spares) })
 }
 
 spec fn has_essentials_first(setup: Setup, ids: [ThingId]) -> Bool {
@@ -218,10 +277,13 @@ proof fn starts_adding_up(home: Household, free: FreeSpaces, spares: [ThingId]) 
   )
   claim if is_on_track(home, free, []) { adds_up(home, free, spares, []) }
   claim if is_on_track(home, free, []) {
-    can_store(home.setup, free, total(home, spares)) == has_ample_storage(home)
+    can_store_all(home, free, spares) == has_ample_storage(home)
   }
 
-  prove total(home, spares) == spare_load_in_reach(home)
+  prove every place_id: Text {
+    total_for(home, spares, kind_of(home.setup, place_id)) == spare_load_in_reach(home, place_id)
+  }
+
   prove every place_id: Text {
     if is_reachable_place(home.setup, place_id) {
       total_in(home, spares, place_id) == spare_load(home, place_id)
@@ -401,7 +463,7 @@ spec fn Holds.sure_room(
   spares: [ThingId],
   place_id: Text,
 ) -> Int {
-  if @can_clear_all and can_store(home.setup, free, total(home, spares)) {
+  if @can_clear_all and can_store_all(home, free, spares) {
     @most_room(home, free, spares, place_id)
   } else {
     room(free, place_id) - held_in(home, @held, place_id)
@@ -418,11 +480,11 @@ spec fn Holds.all_fit(self, home: Household, free: FreeSpaces, spares: [ThingId]
 spec fn Holds.is_up_to_date(self, home: Household, free: FreeSpaces, spares: [ThingId]) -> Bool {
   are_proper_holds(home, @held)
     and (if has_no_shortfall(free) { @all_fit(home, free, spares) })
-    and (if can_store(home.setup, free, total(home, spares)) {
+    and (if can_store_all(home, free, spares) {
       every id in @sought {
         is_held(@held, id)
           or (every place_id: Text {
-            if is_reachable_place(home.setup, place_id) {
+            if is_choice_for(home.setup, id, place_id) {
               @most_room(home, free, spares, place_id) < size_of(home.setup.things, id)
             }
           })
@@ -516,8 +578,7 @@ proof fn still_have_their_due(
   require always_needs(home.setup, step.bring.thing_id)
     or holds.fits_beside(home, free, spares, step)
     or still_holds_all(now_holds.held, holds.held)
-  require if can_store(home.setup, now_free, total(home, left))
-      and holds.all_fit(home, now_free, left) {
+  require if can_store_all(home, now_free, left) and holds.all_fit(home, now_free, left) {
     still_holds_all(now_holds.held, holds.held)
   }
 
