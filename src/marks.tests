@@ -58,6 +58,21 @@ test "a dangerous spare is only cleared to childproof storage" with scenarios, t
   })
 }
 
+test "the pan only gives up its childproof spot to a dangerous thing, even a lost one"
+    with scenarios, test_tabs {
+  play(() => {
+    var home = marked_kitchen()
+    home.untick("Breakfast")
+    (has_knife, has_lost_pills) = each((false, false), (true, false), (false, true))
+    home.add_routine("Lunch", if has_knife { ["Pan", "Knife"] } else { ["Pan"] }, spot: "Counter")
+    home.tick("Lunch")
+    if has_lost_pills { home.add_lost_essential("Pills", :small, mark: :dangerous) }
+    place: Str = if has_knife or has_lost_pills { "Drawer" } else { "Counter" }
+    pan_down = "Take Pan from Cupboard (Kitchen) to {place} (Kitchen)."
+    expect lines(home.sams_tab()) == if has_knife { [pan_down, knife_down] } else { [pan_down] }
+  })
+}
+
 test "lost insulin holds cold room, and no other" with scenarios, test_tabs {
   play(() => {
     var home = marked_kitchen()

@@ -1,6 +1,7 @@
 // Works out a departing helper's list: what to bring down, where to put it, and what to clear
 // first.
 part planner/following
+part planner/giving_way
 part planner/holding
 part planner/promises
 part planner/proofs
@@ -94,10 +95,8 @@ fn plan_in_best_order(home: Household, largest_first: [ThingId], sought: [ThingI
     all_have_their_due(home, sought, result.held)
   }
 
-  tightest = plan_in_order(home, largest_first, sought)
-  if tightest.no_room.is_empty() and sought.all(id => has_hold(tightest.held, id)) {
-    return tightest
-  }
+  tightest = plan_with_best_care(home, largest_first, sought)
+  if has_room_for_all(tightest, sought) { return tightest }
 
   // If something has to go without, it shouldn't be her medicine. Where storage is tight, this
   // order may even find room for everything.
@@ -107,12 +106,34 @@ fn plan_in_best_order(home: Household, largest_first: [ThingId], sought: [ThingI
   }
 
   prove has_essentials_first(home.setup, essentials_first)
-  safest = plan_in_order(home, essentials_first, sought)
+  safest = plan_with_best_care(home, essentials_first, sought)
   proof all_keep_their_due(home, sought, safest.held, tightest.held)
   is_safer = tightest.no_room.any(id => is_essential(home.setup, id))
     or not keeps_all(tightest.held, safest.held)
   fits_more = safest.no_room.is_empty() and keeps_all(safest.held, tightest.held)
   if is_safer or fits_more { safest } else { tightest }
+}
+
+// Unmarked things only give way to dangerous ones if that finds room for more.
+fn plan_with_best_care(home: Household, missing: [ThingId], sought: [ThingId]) -> Plan {
+  proved require are_missing(home, missing) and are_sought(home, sought)
+  claim accounts_for(home, missing, result)
+  claim if holds_together(home) { explains_no_room(home, missing, result) }
+  claim if gives_first_pick(home, missing) { all_have_their_due(home, sought, result.held) }
+
+  usual = plan_in_order(home, missing, sought, gives_way: false)
+  has_dangerous = home.setup.things.any((_, thing) => thing.mark is :dangerous)
+  if has_room_for_all(usual, sought) or not has_dangerous { return usual }
+  careful = plan_in_order(home, missing, sought, gives_way: true)
+  if who_gets_room(home, missing, careful) > who_gets_room(home, missing, usual) {
+    careful
+  } else {
+    usual
+  }
+}
+
+fn has_room_for_all(found: Plan, sought: [ThingId]) -> Bool {
+  found.no_room.is_empty() and sought.all(id => has_hold(found.held, id))
 }
 
 // The things whose steps can't be done first, since they need room that an earlier step makes or
@@ -139,7 +160,7 @@ pub fn is_essential(setup: Setup, id: Str) -> Bool { setup.things.get(id)?.is_es
 // How many spaces each place would have left after the moves so far.
 type FreeSpaces = Map<PlaceId, Int>
 
-fn plan_in_order(home: Household, missing: [ThingId], sought: [ThingId]) -> Plan {
+fn plan_in_order(home: Household, missing: [ThingId], sought: [ThingId], gives_way: Bool) -> Plan {
   proved require are_missing(home, missing) and are_sought(home, sought)
   claim accounts_for(home, missing, result)
   claim if holds_together(home) { explains_no_room(home, missing, result) }
@@ -160,7 +181,7 @@ fn plan_in_order(home: Household, missing: [ThingId], sought: [ThingId]) -> Plan
   // A thing has no room until a step is found for it. Each step may make room for one that had
   // none, so the search starts again from the top.
   proof starts_adding_up(home, free, spares)
-  while next_step(home, free, spares, holds, found.no_room) is some(step) {
+  while next_step(home, free, spares, holds, found.no_room, gives_way) is some(step) {
     invariant every id: Text { found.times_listed(id) == missing.count_of(id) }
     invariant every spare in spares {
       not needs(home.setup, spare) and not touches(found.steps, spare)
@@ -251,6 +272,7 @@ fn next_step(
   spares: [ThingId],
   holds: Holds,
   waiting: [ThingId],
+  gives_way: Bool,
 ) -> Step? {
   proved require spares.all_distinct(spare => spare)
   claim if result is some(step) {
@@ -270,6 +292,9 @@ fn next_step(
   claim if result is none {
     every id in waiting { fits_nowhere(home, free, spares, holds, id) }
   }
+
+  room_left = if gives_way { room_if_cleared(home, free, spares) } else { FreeSpaces() }
+  rivals = if gives_way { by_priority(home, waiting + holds.sought) } else { [] }
 
   // Whether a thing fits depends only on its size and mark, on whether it may take held room, and
   // on the room that it leaves for spares, of which no step uses more than a large thing takes. So
@@ -294,7 +319,13 @@ fn next_step(
       continue
     }
 
-    if best_step(home, free, spares, holds, id) is some(step) { return step }
+    choices = choices_for(home, free, id)
+    if gives_way {
+      kindest = least_crowding(home, copy room_left, rivals, id, choices)
+      if best_step(home, free, spares, holds, id, kindest, gives_way) is some(step) { return step }
+    }
+
+    if best_step(home, free, spares, holds, id, choices, gives_way) is some(step) { return step }
   }
 
   none
@@ -335,30 +366,42 @@ fn account_for(edit free: FreeSpaces, home: Household, move: Move) {
   if move.to is some(place_id) { free.get_or_insert(place_id, 0) -= spaces }
 }
 
-// Tries the reachable places that suit a thing, nearest first. Of two that are as near, it prefers
-// one with room. Only an essential thing may leave a lost one without room, and only if it has no
-// other choice.
+// The reachable places that suit a thing, nearest first. Of two that are as near, one with room is
+// first.
+fn choices_for(home: Household, free: FreeSpaces, id: ThingId) -> List<PlaceId> {
+  claim every place_id: Text {
+    result.has(place_id) == is_choice_for(home.setup, id, place_id)
+  }
+
+  wanted = spot_for(home.setup, id) else home.locations.get(id) else ""
+  places_for(home.setup, id, is_reachable: true).sorted_by(place_id => {
+    (distance(home.setup, wanted, place_id), (free.get(place_id) else 0) < home.spaces_of(id))
+  })
+}
+
+// Tries each of these places in turn. Only an essential thing may leave a lost one without room,
+// and only if it has no other choice.
 fn best_step(
   home: Household,
   free: FreeSpaces,
   spares: [ThingId],
   holds: Holds,
   id: ThingId,
+  choices: [PlaceId],
+  gives_way: Bool,
 ) -> Step? {
   proved require spares.all_distinct(spare => spare)
+  proved require every place_id in choices { is_choice_for(home.setup, id, place_id) }
   claim if result is some(step) {
     step.bring.thing_id == id and is_possible(home, free, spares, step)
   }
 
   claim if result is some(step) { holds.is_respected_by(home, free, spares, step) }
-  claim if result is none { fits_nowhere(home, free, spares, holds, id) }
+  claim if result is none {
+    every place_id in choices { is_closed(home, free, spares, holds, id, place_id) }
+  }
 
   from = home.locations.get(id)
-  wanted = spot_for(home.setup, id) else from else ""
-  choices = places_for(home.setup, id, is_reachable: true).sorted_by(place_id => {
-    (distance(home.setup, wanted, place_id), (free.get(place_id) else 0) < home.spaces_of(id))
-  })
-
   var last_resorts = List<(Step, List<Size>)>()
   for done, place_id in choices {
     invariant every resort in last_resorts {
@@ -372,7 +415,7 @@ fn best_step(
     }
 
     bring = Move { thing_id: id, from, to: place_id }
-    clear = make_room(home, copy free, spares, bring) else continue
+    clear = make_room(home, copy free, spares, bring, gives_way) else continue
     step = Step { bring, clear }
     if holds.held.is_empty() { return step }
     if holds.room_beside(home, free, spares, place_id) >= home.spaces_of(id) { return step }
@@ -444,6 +487,7 @@ fn make_room(
   take free: FreeSpaces,
   spares: [ThingId],
   bring: Move,
+  gives_way: Bool,
 ) -> List<Move>? {
   proved require bring.to is some(place_id)
     and home.setup.places.get(place_id)?.is_reachable == true
@@ -499,9 +543,18 @@ fn make_room(
 
     id = try next_to_clear(home, free, in_the_way, target)
     proof sum_without_one(in_the_way, id, other => size_of(home.setup.things, other))
-    move = Move { thing_id: id, from: target, to: try storage_for(home, free, id, bring) }
-    account_for(edit free, home, move)
     in_the_way.retain(other => other != id)
+
+    // It leaves storage for what this step may still clear, or when giving way, for what any may.
+    is_enough = (free.get(target) else 0) + home.spaces_of(id) >= 0
+    later = spares.filter(other => if gives_way {
+      not clear.any(move => move.thing_id == other)
+    } else {
+      not is_enough and in_the_way.has(other)
+    })
+
+    move = Move { thing_id: id, from: target, to: try storage_for(home, free, id, bring, later) }
+    account_for(edit free, home, move)
     clear.push(move)
   }
 
@@ -529,8 +582,15 @@ fn next_to_clear(home: Household, free: FreeSpaces, spares: [ThingId], target: S
   }
 }
 
-// A spare stays in its room if it can. A straight swap comes next, since that saves a trip.
-fn storage_for(home: Household, free: FreeSpaces, id: ThingId, bring: Move) -> PlaceId? {
+// A spare stays in its room if it can, unless a dangerous one needs that storage. A straight swap
+// comes next, since that saves a trip.
+fn storage_for(
+  home: Household,
+  free: FreeSpaces,
+  id: ThingId,
+  bring: Move,
+  later: [ThingId],
+) -> PlaceId? {
   claim (result is not none) == can_store(home, free, id)
   claim if result is some(place_id) {
     is_storage(home.setup, place_id)
@@ -538,7 +598,14 @@ fn storage_for(home: Household, free: FreeSpaces, id: ThingId, bring: Move) -> P
       and room(free, place_id) >= size_of(home.setup.things, id)
   }
 
+  reserved = reserved_stores(home, free, id, later)
   places_for(home.setup, id, is_reachable: false)
     .filter(place_id => (free.get(place_id) else 0) >= home.spaces_of(id))
-    .min_by(place_id => (distance(home.setup, bring.to else "", place_id), bring.from != place_id))
+    .min_by(
+      place_id => (
+        reserved.has(place_id),
+        distance(home.setup, bring.to else "", place_id),
+        bring.from != place_id,
+      )
+    )
 }

@@ -1,8 +1,10 @@
 import codec
 import random
 import sha256
-import ../share/entries { Bulk, Capacity, Name }
-import ./household { Routine, add_place, add_routine, add_thing, bathroom, make_essential }
+import ../share/entries { Bulk, Capacity, Mark, Name, PlaceKind }
+import ./household {
+  Routine, add_place, add_routine, add_thing, bathroom, make_essential, set_kind, set_mark,
+}
 
 // Such as "dryer to cupboard, towel to trolley".
 fn in_words(found: Plan) -> List<Text> {
@@ -316,6 +318,81 @@ test "a lost thing holds room that a step makes, before anything else gets it" {
   expect held(found) == ["inhaler"] and found.no_room == ["bib"]
 }
 
+// ## Giving way
+
+// Lunch needs a pan and a knife from the childproof cupboard, and its spot is the childproof
+// counter.
+fn with_knife() -> Household {
+  var home = Household {}
+  add_place(edit home, "cupboard", 20, is_reachable: false)
+  for id in ["counter", "drawer"] { add_place(edit home, id, 4, is_reachable: true) }
+  for id in ["cupboard", "counter"] { set_kind(edit home, id, :childproof) }
+  add_thing(edit home, "pan", :large, "cupboard")
+  add_dangerous(edit home, "knife", :small, "cupboard")
+  add_routine(edit home, "lunch", ["pan", "knife"])
+  set_spot(edit home, "lunch", "counter")
+  home
+}
+
+fn add_dangerous(edit home: Household, id: Name, bulk: Bulk, place_id: Str?) {
+  add_thing(edit home, id, bulk, place_id)
+  set_mark(edit home, id, :dangerous)
+}
+
+test "only as many things give up a childproof spot as have to" {
+  var home = with_knife()
+  add_thing(edit home, "pan", :medium, "cupboard")
+  add_thing(edit home, "pot", :medium, "cupboard")
+  add_routine(edit home, "lunch", ["pan", "pot", "knife"])
+  set_spot(edit home, "lunch", "counter")
+  expect in_words(plan(home)) == ["pan to counter", "pot to drawer", "knife to counter"]
+}
+
+test "a thing gives way though something else has no room either way" {
+  var home = with_knife()
+  add_thing(edit home, "milk", :medium, "cupboard")
+  set_mark(edit home, "milk", :cold)
+  add_routine(edit home, "feed", ["milk"])
+  expect in_words(plan(home)) == ["pan to drawer", "knife to counter"]
+}
+
+test "if only one can have the childproof place, what she always needs gets it" {
+  var home = with_knife()
+  add_place(edit home, "drawer", 1, is_reachable: true)
+  expect plan(home).no_room == ["knife"]
+  make_essential(edit home, "knife")
+  expect plan(home).no_room == ["pan"]
+}
+
+// With the oats in the drawer, the nebuliser would need the counter.
+test "a thing leaves an ordinary spot if a lost one would otherwise crowd out a dangerous one" {
+  var home = with_knife()
+  add_place(edit home, "rail", 2, is_reachable: true)
+  add_thing(edit home, "oats", :medium, "cupboard")
+  add_essential(edit home, "nebuliser", :large, none)
+  add_routine(edit home, "lunch", ["oats", "knife"])
+  set_spot(edit home, "lunch", "drawer")
+  add_place(edit home, "drawer", 4, is_reachable: true, room: "Hall")
+  add_place(edit home, "rail", 2, is_reachable: true, room: "Hall")
+  expect in_words(plan(home)) == ["oats to rail", "knife to counter"]
+}
+
+test "an unmarked spare only gives up childproof storage if a dangerous one has to be cleared" {
+  var home = with_knife()
+  add_place(edit home, "cupboard", 5, is_reachable: false)
+  set_kind(edit home, "cupboard", :childproof)
+  add_place(edit home, "loft", 20, is_reachable: false, room: "Hall")
+  home.locations["pan"] = "loft"
+  add_thing(edit home, "wok", :large, "drawer")
+  add_dangerous(edit home, "kettle", :large, "counter")
+  set_spot(edit home, "lunch", "drawer")
+  expect in_words(plan(home))
+    == ["wok to loft, pan to drawer", "kettle to cupboard, knife to counter"]
+  add_place(edit home, "box", 1, is_reachable: true)
+  set_kind(edit home, "box", :childproof)
+  expect in_words(plan(home)) == ["wok to cupboard, pan to drawer", "knife to box"]
+}
+
 // ## Generated homes
 
 type Spaces = Int where 1 <= it <= 9
@@ -368,7 +445,7 @@ test "a helper can follow the steps in order, and only the things with no step a
 fn fits_largest_first(home: Household) -> Bool {
   largest_first = readiness.missing(home).sorted_by(id => -Int(home.spaces_of(id)))
   sought = held(plan(home))
-  found = plan_in_order(home, largest_first, largest_first.filter(id => sought.has(id)))
+  found = plan_with_best_care(home, largest_first, largest_first.filter(id => sought.has(id)))
   found.no_room.is_empty() and found.held.size == sought.size
 }
 
