@@ -122,8 +122,9 @@ fn plan_with_best_care(home: Household, missing: [ThingId], sought: [ThingId]) -
   claim if gives_first_pick(home, missing) { all_have_their_due(home, sought, result.held) }
 
   usual = plan_in_order(home, missing, sought, gives_way: false)
-  has_dangerous = home.setup.things.any((_, thing) => thing.mark is :dangerous)
-  if has_room_for_all(usual, sought) or not has_dangerous { return usual }
+  could_give_way = home.setup.things.any((_, thing) => thing.mark is :dangerous)
+    and home.setup.places.any((_, place) => place.kind is :ordinary)
+  if has_room_for_all(usual, sought) or not could_give_way { return usual }
   careful = plan_in_order(home, missing, sought, gives_way: true)
   if who_gets_room(home, missing, careful) > who_gets_room(home, missing, usual) {
     careful

@@ -428,11 +428,37 @@ fn home_of(shelves: [Shelf], items: [Item]) -> Household {
   home
 }
 
+// Marks for the places and things of any generated home.
+data Marking { kinds: [PlaceKind; 6], marks: [Mark; 12] }
+
+// The test is run twice: on the home as it is, and with these marks.
+fn Marking.maybe_on(self, take home: Household) -> Household {
+  if each(true, false) { return home }
+  for i, id in home.setup.places.keys() { set_kind(edit home, id, @kinds[i]) }
+  for i, id in home.setup.things.keys() { set_mark(edit home, id, @marks[i]) }
+  home
+}
+
+// Adds a store of each kind that the home's things call for.
+fn add_lofts(edit home: Household) {
+  for (mark, kind) in [
+    (Mark.unmarked, PlaceKind.ordinary),
+    (Mark.cold, PlaceKind.cold),
+    (Mark.dangerous, PlaceKind.childproof),
+  ] {
+    if not home.setup.things.any((_, thing) => thing.mark == mark) { continue }
+    id = Name.of("{kind.name} loft") else panic("that's a short name")
+    add_place(edit home, id, 200, is_reachable: false)
+    set_kind(edit home, id, kind)
+  }
+}
+
 test "a helper can follow the steps in order, and only the things with no step are left" (
   shelves: [Shelf; 5],
   items: [Item; 12],
+  marking: Marking,
 ) {
-  var home = home_of(shelves, items)
+  var home = marking.maybe_on(home_of(shelves, items))
   found = plan(home)
   for step in found.steps {
     moves.carry_out(edit home, step)
@@ -469,27 +495,43 @@ test "if everything fits, doing a step leaves the rest of the list as it was" (
   }
 }
 
-// Tries every way of sharing these sizes out among the places.
-fn could_fit(sizes: [Int], room: [Int]) -> Bool {
-  size = sizes.first() else return true
+// The rule again, in the ticket's words.
+fn may_go(mark: Mark, kind: PlaceKind) -> Bool {
+  match mark {
+    :cold => kind is :cold
+    :dangerous => kind is :childproof
+    :unmarked => kind is not :cold
+  }
+}
+
+// Tries every way of sharing these sizes out among the places that suit them.
+fn could_fit(things: [(Int, Mark)], room: [(Int, PlaceKind)]) -> Bool {
+  (size, mark) = things.first() else return true
   for i in 0..room.size {
-    var left: List<Int> = copy room
-    left[i] -= size
-    if left[i] >= 0 and could_fit(sizes[1..], left) { return true }
+    var left: List<(Int, PlaceKind)> = copy room
+    left[i].0 -= size
+    if left[i].0 >= 0 and may_go(mark, left[i].1) and could_fit(things[1..], left) { return true }
   }
 
   false
 }
 
-// Whether these things could all be within reach, if every spare were cleared away.
+// Whether these things could all be within reach, if every spare were cleared away that suits any
+// storage.
 fn could_bring(home: Household, ids: [ThingId]) -> Bool {
   needed = readiness.needed(home.setup)
+  storage = places(home.setup, is_reachable: false).map(id => kind_of(home.setup, id))
   room = places(home.setup, is_reachable: true).map(place_id => {
-    spares = home.things_in(place_id).filter(id => not needed.has(id))
-    home.spaces_free(place_id) + spares.sum(id => Int(home.spaces_of(id)))
+    spares = home.things_in(place_id).filter(
+      id => not needed.has(id) and storage.any(kind => may_go(mark_of(home.setup, id), kind))
+    )
+    (
+      home.spaces_free(place_id) + spares.sum(id => Int(home.spaces_of(id))),
+      kind_of(home.setup, place_id),
+    )
   })
 
-  could_fit(ids.map(id => Int(home.spaces_of(id))), room)
+  could_fit(ids.map(id => (Int(home.spaces_of(id)), mark_of(home.setup, id))), room)
 }
 
 // The things that she always needs and that should get room: those whose place is known, and then
@@ -514,9 +556,10 @@ fn could_bring_everything(home: Household) -> Bool {
 test "given enough storage, it finds room for everything whenever there's a way" (
   shelves: [Shelf; 4],
   items: [Item; 9],
+  marking: Marking,
 ) {
-  var home = home_of(shelves, items)
-  add_place(edit home, "loft", 200, is_reachable: false)
+  var home = marking.maybe_on(home_of(shelves, items))
+  add_lofts(edit home)
   expect plan(home).no_room.is_empty() == could_bring_everything(home)
 }
 
@@ -526,6 +569,7 @@ data Wanted { bulk: Bulk, is_essential: Bool }
 test "given enough storage, the essential things all get room whenever they could" (
   capacities: [Spaces; 3],
   wanted: [Wanted; 7],
+  marking: Marking,
 ) {
   var home = Household {}, essentials = List<ThingId>()
   for i, capacity in capacities {
@@ -540,6 +584,7 @@ test "given enough storage, the essential things all get room whenever they coul
   }
 
   for id in essentials { make_essential(edit home, id) }
+  home = marking.maybe_on(home)
   expect plan(home).no_room.all(id => not essentials.has(id)) == could_bring(home, essentials)
 }
 
@@ -576,8 +621,10 @@ fn WithLoft.home(self) -> Household {
 
 test "given enough storage, nothing else takes the room of a thing that she always needs" (
   drawn: WithLoft,
+  marking: Marking,
 ) {
-  var home = drawn.home()
+  var home = marking.maybe_on(drawn.home())
+  add_lofts(edit home)
   owed = owed_room(home)
   expect plan(home).no_room.is_empty() == could_bring_everything(home)
   expect held(plan(home)).sorted() == owed.filter(id => not home.locations.has(id)).sorted()
@@ -594,8 +641,11 @@ test "given enough storage, nothing else takes the room of a thing that she alwa
   expect owed.all(id => readiness.is_within_reach(home, id))
 }
 
-test "a step only clears what its own thing needs cleared, whatever is lost" (drawn: WithLoft) {
-  var home = drawn.home()
+test "a step only clears what its own thing needs cleared, whatever is lost" (
+  drawn: WithLoft,
+  marking: Marking,
+) {
+  var home = marking.maybe_on(drawn.home())
   for step in plan(home).steps {
     if not step.clear.is_empty() {
       expect not accepts(home, [Step { ..step, clear: step.clear[..step.clear.size - 1] }])
@@ -607,13 +657,115 @@ test "a step only clears what its own thing needs cleared, whatever is lost" (dr
 
 test "given enough storage, a step leaves the rest of the list and its holds as they were" (
   drawn: WithLoft,
+  marking: Marking,
 ) {
-  var home = drawn.home()
+  var home = marking.maybe_on(drawn.home())
+  add_lofts(edit home)
   found = plan(home)
   for done, step in found.steps {
     moves.carry_out(edit home, step)
     expect held(plan(home)).sorted() == held(found).sorted()
     if found.no_room.is_empty() { expect plan(home).steps == found.steps[done + 1..] }
+  }
+}
+
+test "if everything fits, a thing only leaves its spot where something would otherwise have no room" (
+  drawn: WithLoft,
+  marking: Marking,
+) {
+  var home = marking.maybe_on(drawn.home())
+  add_lofts(edit home)
+  found = plan(home)
+  if not found.no_room.is_empty() { return }
+  for done, step in found.steps {
+    id = step.bring.thing_id
+    spot = home.setup.routines.get(id)?.spot else panic("each routine has a spot")
+    if step.bring.to != spot and may_go(mark_of(home.setup, id), kind_of(home.setup, spot)) {
+      var at_spot = copy home
+      at_spot.locations[id] = spot
+      rest = found.steps[done + 1..].map(it => it.bring.thing_id) + held(found)
+      needed = at_spot.things_in(spot).filter(other => home.setup.routines.has(other))
+      is_overfull = needed.sum(other => Int(home.spaces_of(other)))
+        > (home.setup.places.get(spot)?.capacity else 0)
+      expect is_overfull or not could_bring(at_spot, rest)
+    }
+
+    moves.carry_out(edit home, step)
+  }
+}
+
+// Each kind of storage is either missing, or just enough for the spares that have its mark.
+test "everything gets room whenever there's a way, though storage for a mark is snug or missing" (
+  drawn: WithLoft,
+  marking: Marking,
+  has_cold_storage: Bool,
+) {
+  var home = marking.maybe_on(drawn.home())
+  add_place(edit home, "loft", 200, is_reachable: false, room: "Hall")
+  spares = home.locations.keys().filter(id => not home.setup.routines.has(id))
+  for (id, mark, kind) in [
+    ("safe", Mark.dangerous, PlaceKind.childproof),
+    ("freezer", Mark.cold, PlaceKind.cold),
+  ] {
+    spaces = spares
+      .filter(spare => mark_of(home.setup, spare) == mark)
+      .sum(spare => Int(home.spaces_of(spare)))
+    if spaces == 0 or (kind is :cold and not has_cold_storage) { continue }
+    add_place(edit home, Name.of(id) else panic("that's a short name"), spaces, is_reachable: false)
+    set_kind(edit home, id, kind)
+  }
+
+  expect plan(home).no_room.is_empty() == could_bring_everything(home)
+}
+
+fn expect_idle_marks_change_nothing(plain: Household) {
+  var home = copy plain
+  (mark, kind) = each(
+    (Mark.cold, PlaceKind.cold),
+    (Mark.dangerous, PlaceKind.childproof),
+    (Mark.unmarked, PlaceKind.childproof),
+  )
+  for id in plain.setup.places.keys() { set_kind(edit home, id, kind) }
+  for id in plain.setup.things.keys() { set_mark(edit home, id, mark) }
+  expect plan(home) == plan(plain)
+}
+
+test "marks that rule no place out make no difference to the list" (
+  shelves: [Shelf; 5],
+  items: [Item; 12],
+) {
+  expect_idle_marks_change_nothing(home_of(shelves, items))
+}
+
+// Storage is tight here, and looking ahead would pack it differently.
+test "nothing gives way in a home that has no ordinary place" {
+  shelves = [
+    (9, true, true), (9, true, false), (8, false, false), (1, false, false), (1, true, true),
+  ].map(((capacity, is_reachable, is_upstairs)) => Shelf { capacity, is_reachable, is_upstairs })
+  things: [(Bulk, Use)] = [
+    (:large, :unticked), (:large, :ticked), (:medium, :unticked), (:medium, :ticked),
+    (:large, :unticked), (:large, :unticked), (:small, :essential), (:small, :ticked),
+    (:small, :ticked), (:large, :ticked), (:large, :essential), (:large, :unticked),
+  ]
+
+  var items = things.map(((bulk, use)) => Item { bulk, position: 0, use, spot: none })
+  items[1].position = 1
+  expect_idle_marks_change_nothing(home_of(shelves, items))
+}
+
+test "if everything fits in a home with marks, it still does after each step" (
+  shelves: [Shelf; 5],
+  items: [Item; 8],
+  marking: Marking,
+) {
+  var home = marking.maybe_on(home_of(shelves, items))
+  var found = plan(home)
+  while found.no_room.is_empty() and found.steps.first() is some(step) {
+    moves.carry_out(edit home, step)
+    next = plan(home)
+    if not keeps_all(found.held, next.held) { return }
+    expect next.no_room.is_empty()
+    found = next
   }
 }
 
@@ -679,8 +831,9 @@ pub fn accepts(take home: Household, steps: [Step]) -> Bool {
 
 test "however tight the storage, a thing only has no room if no step could bring it" (
   cramped: Cramped,
+  marking: Marking,
 ) {
-  var home = cramped.home()
+  var home = marking.maybe_on(cramped.home())
   found = plan(home)
   essentials = found.no_room.filter(id => is_essential(home.setup, id))
   for step in found.steps {
