@@ -1,14 +1,16 @@
-// What a home's history records. It keeps names and not ids, so an entry still reads properly once
+// What a home's history records. It keeps names, so an entry still reads properly once
 // its thing, place or routine has gone.
 import ../share/entries { Note }
 import ./household { Household }
+import ./marks { Warning }
 import ./moves { NamedMove }
 import ./readiness { Readiness, can_reach, needs }
 
-// Whether a home is ready, and the names of what's keeping it from that.
-pub data Standing { readiness: Readiness, missing: List<Text> }
+// Whether a home is ready, the names of what's keeping it from that, and what's in the wrong place.
+pub data Standing { readiness: Readiness, missing: List<Text>, warnings: List<Warning> = [] }
 
-// Whether this is the right verdict on a home, and names all that she needs and can't reach.
+// Whether this is the right verdict on a home, names all that she needs and can't reach, and warns
+// of all that's misplaced.
 pub spec fn Standing.is_true_of(self, home: Household) -> Bool {
   has_all = every id: Text {
     if needs(home.setup, id) { can_reach(home, id) }
@@ -21,6 +23,7 @@ pub spec fn Standing.is_true_of(self, home: Household) -> Bool {
     and (every id, thing in home.setup.things {
       if needs(home.setup, id) and not can_reach(home, id) { @missing.has(thing.name) }
     })
+    and marks.are_all_warnings(home, @warnings)
 }
 
 pub fn Standing.new(home: Household) -> Standing {
@@ -29,6 +32,7 @@ pub fn Standing.new(home: Household) -> Standing {
   Standing {
     readiness: readiness.of(home),
     missing: readiness.missing(home).map(id => home.thing_name(id)),
+    warnings: marks.warnings(home),
   }
 }
 

@@ -1,6 +1,7 @@
-// Which places suit which things.
+// Which places suit which things, and the warnings about things that are in the wrong one.
+import extra/text_order
 import ../share/entries { Mark, PlaceKind, goes_in }
-import ./household { Setup }
+import ./household { Household, Setup, ThingId }
 
 // The claims here and in other modules use this definition, which the code doesn't share.
 pub spec fn suits(setup: Setup, thing_id: Text, place_id: Text) -> Bool {
@@ -21,4 +22,44 @@ pub fn is_suitable(setup: Setup, thing_id: Text, place_id: Text) -> Bool {
   claim result == suits(setup, thing_id, place_id)
 
   goes_in(mark_of(setup, thing_id), kind_of(setup, place_id))
+}
+
+// A marked thing that's recorded where it doesn't suit.
+pub data Warning { key thing_id: ThingId, thing: Text, place: Text, mark: Mark }
+
+pub spec fn is_misplaced(home: Household, thing_id: Text) -> Bool {
+  home.setup.things.get(thing_id)?.mark is some(:cold | :dangerous)
+    and home.locations.get(thing_id) is some(place_id)
+    and not suits(home.setup, thing_id, place_id)
+}
+
+// Whether each such thing has one warning, with its own name, place and mark, and nothing else has.
+pub spec fn are_all_warnings(home: Household, found: [Warning]) -> Bool {
+  (every id: Text { found.any(it => it.thing_id == id) == is_misplaced(home, id) })
+    and found.all_distinct(it => it.thing_id)
+    and (every warning in found {
+      home.setup.things.get(warning.thing_id) is some(thing)
+        and warning.thing == thing.name
+        and warning.mark == thing.mark
+        and warning.place == home.whereabouts(warning.thing_id)
+    })
+}
+
+// Dangerous things are first, and then they go by name.
+pub fn warnings(home: Household) -> List<Warning> {
+  claim are_all_warnings(home, result)
+
+  misplaced = home.locations.keys().filter(id => {
+    mark_of(home.setup, id) is not :unmarked
+      and not is_suitable(home.setup, id, home.locations.get(id) else "")
+  })
+
+  misplaced
+    .sorted_by(id => (mark_of(home.setup, id) is :cold, text_order.sort_key(home.thing_name(id))))
+    .map(id => Warning {
+      thing_id: id,
+      thing: home.thing_name(id),
+      place: home.whereabouts(id),
+      mark: mark_of(home.setup, id),
+    })
 }

@@ -3,9 +3,11 @@ import calls { Edit, Seen }
 import test_tabs { BrowserTab, css }
 import server/scenarios { wait }
 import ./checklist { headings, lines }
+import ./household { add_thing, bathroom, set_kind, set_mark }
 import ./main { play }
+import ./places { Place }
 import ./routines { Details }
-import ./sample { Sample, marked_kitchen }
+import ./sample { Sample, marked_kitchen, unfurnished }
 import ./today { verdict }
 import ./history
 
@@ -13,6 +15,10 @@ const milk_down = "Take Milk from Fridge top (Kitchen) to Fridge door (Kitchen).
 const oats_down = "Take Oats from Cupboard (Kitchen) to Drawer (Kitchen)."
 const knife_down = "Take Knife from Cupboard (Kitchen) to Counter (Kitchen)."
 const no_room_for_milk = "No cold place within reach has room for Milk."
+const milk_warning = "Milk is in Drawer (Kitchen), and should be kept cold."
+const knife_warning = "Knife is in Drawer (Kitchen), and should be kept from the child."
+
+fn warned(tab: BrowserTab) -> List<Text> { tab.texts(css(".warnings:not(dialog *) p")) }
 
 test "each thing is brought to a place that suits it, whatever its routine's spot"
     with scenarios, test_tabs {
@@ -25,6 +31,7 @@ test "each thing is brought to a place that suits it, whatever its routine's spo
     }
 
     expect verdict(tab) == "Ready: Everything for Breakfast is within reach."
+    expect warned(tab).is_empty()
   })
 }
 
@@ -55,6 +62,7 @@ test "a dangerous spare is only cleared to childproof storage" with scenarios, t
     wait(5s)
     expect lines(tab) == [milk_down, oats_down]
     expect headings(tab).last() == "No childproof place within reach has room for Knife."
+    expect warned(tab) == ["Knife is in Cupboard (Kitchen), and should be kept from the child."]
   })
 }
 
@@ -81,7 +89,7 @@ test "lost insulin holds cold room, and no other" with scenarios, test_tabs {
     expect headings(tab)
       == ["Find Insulin", "Bring down Oats", "Bring down Knife", no_room_for_milk]
     expect lines(tab) == [oats_down, knife_down]
-    expect tab.is_visible("Room is being kept for Insulin.")
+    expect tab.is_visible("Room is being kept for Insulin.") and warned(tab).is_empty()
   })
 }
 
@@ -107,6 +115,7 @@ test "a Done from before she marked the milk is refused, and a move by hand isn'
     home.set_mark("Milk", :unmarked)
     tab = home.sams_tab()
     expect lines(tab)[0] == "Take Milk from Fridge top (Kitchen) to Drawer (Kitchen)."
+    expect warned(tab).is_empty()
     tab.set_network(:late_request(1s))
     tab.click("Done: Milk")
     home.set_mark("Milk", :cold)
@@ -122,6 +131,67 @@ test "a Done from before she marked the milk is refused, and a move by hand isn'
     tab.click("Milk is somewhere else")
     expect tab.has_text("Drawer (Kitchen)", "Doesn't suit it")
     tab.click("Drawer (Kitchen)")
-    expect home.whereabouts("Milk") == "Drawer (Kitchen)"
+    expect home.whereabouts("Milk") == "Drawer (Kitchen)" and warned(tab) == [milk_warning]
+  })
+}
+
+// ## Warnings
+
+test "warnings are for marked things whose place is known, dangerous first and then by name" {
+  var home = bathroom()
+  set_kind(edit home, "trolley", :cold)
+  for id in ["Yoghurt", "éclairs", "bleach", "Scissors", "cream"] {
+    add_thing(edit home, id, :small, "cupboard")
+    set_mark(edit home, id, if id is "bleach" | "Scissors" { :dangerous } else { :cold })
+  }
+
+  add_thing(edit home, "pills", :small, none)
+  set_mark(edit home, "pills", :dangerous)
+  set_mark(edit home, "soap", :cold)
+  expect warnings(home).map(it => it.thing) == ["bleach", "Scissors", "cream", "éclairs", "Yoghurt"]
+}
+
+// Breakfast's things are all within reach, but the milk is in the drawer.
+fn with_milk_left_out() -> Sample {
+  home = marked_kitchen()
+  home.record("Milk", "Fridge top", "Drawer")
+  for name in ["Oats", "Knife"] { home.record(name, "Cupboard", "Counter") }
+  home
+}
+
+test "a warning makes no step and leaves the verdict, until the thing is recorded as put away"
+    with scenarios, test_tabs {
+  play(() => {
+    home = with_milk_left_out()
+    tab = if each(true, false) { home.mayas_tab() } else { home.sams_tab() }
+    ready = "Ready: Everything for Breakfast is within reach."
+    expect verdict(tab) == "{ready}: 1 thing needs putting away."
+    expect warned(tab) == [milk_warning] and lines(tab).is_empty()
+    home.record("Knife", "Counter", "Drawer")
+    wait(5s)
+    expect verdict(tab) == "{ready}: 2 things need putting away."
+    expect tab.texts(css(".warnings p, .leaving p"))
+      == [knife_warning, milk_warning, "There's nothing to bring down."]
+    tab.click("Record a new place for Milk")
+    tab.click("Fridge door (Kitchen)")
+    expect warned(tab) == [knife_warning] and home.whereabouts("Milk") == "Fridge door (Kitchen)"
+  })
+}
+
+// There are no routines, so nothing is needed, and she still has the guide to getting started.
+fn with_only_a_knife() -> Sample {
+  var home = unfurnished()
+  home.add_place(Place { name: "Drawer", room: "Kitchen", capacity: 4, is_reachable: true })
+  home.add_thing("Knife", :small, "Drawer", mark: :dangerous)
+  home
+}
+
+test "a thing that isn't needed is warned of too, even before she has any routines"
+    with scenarios, test_tabs {
+  play(() => {
+    home = with_only_a_knife()
+    for tab in [home.mayas_tab(), home.sams_tab()] {
+      expect warned(tab) == [knife_warning] and tab.is_visible("1 thing needs putting away.")
+    }
   })
 }

@@ -1,5 +1,6 @@
 // A home's first screen: whether it's ready, and which routines are coming.
 import ../../src/homes { Home }
+import ../../src/marks { Warning }
 import ../../src/today
 import ../../src/visits
 import ./coming_up { ComingUp }
@@ -8,6 +9,7 @@ import ./leaving_list { LeavingList }
 import ./next_visit { NextVisitFact }
 import ./signing_off { LastDeparture, SignOff }
 import ./verdict { Verdict }
+import ./warnings { PutAwayCount, Warnings }
 
 view TodayScreen(home_id: Text) at "/homes/{home_id}" in HomeLayout {
   live home = await Server.homes.one(home_id)
@@ -17,9 +19,10 @@ view TodayScreen(home_id: Text) at "/homes/{home_id}" in HomeLayout {
 
   <title>"{@home.parent}'s home"</title>
   if @home.is_mine and @summary.routines.is_empty() and @summary.essentials.is_empty() {
-    <GettingStarted home={@home}/>
+    <GettingStarted home={@home} warnings={@summary.standing.warnings}/>
   } else {
     <Verdict home={@home} today={@summary}/>
+    <Warnings home_id={home_id} warnings={@summary.standing.warnings}/>
     <div class="halves facts">
       <NextVisitFact home={@home} next={@next}/>
       if @departure is some(last) { <LastDeparture departure={last}/> }
@@ -37,12 +40,14 @@ view TodayScreen(home_id: Text) at "/homes/{home_id}" in HomeLayout {
   }
 }
 
-view GettingStarted(home: Home) {
+view GettingStarted(home: Home, warnings: [Warning]) {
   <header>
     <hgroup>
       <h1>"{home.parent}'s home"</h1><p>"Set this up once, and then just tick what's coming."</p>
+      <PutAwayCount warnings={warnings}/>
     </hgroup>
   </header>
+  <Warnings home_id={home.id} warnings={warnings}/>
   <ol class="cards starting">
     <li class="card stack">
       <h2>"List your places"</h2>

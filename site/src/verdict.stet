@@ -6,6 +6,7 @@ import ../../src/checklist
 import ../../src/homes { Home }
 import ../../src/today { Today }
 import ../../src/routines
+import ./warnings { PutAwayCount }
 
 pub view Verdict(home: Home, today: Today) {
   live who = if home.is_mine { Text("you") } else { copy home.parent }
@@ -23,25 +24,27 @@ pub view Verdict(home: Home, today: Today) {
     role="status"
   >
     if @is_checking {
-      <Words icon={icons.hourglass} heading="Checking…">"Your change is being saved."</Words>
+      <Words today={today} icon={icons.hourglass} heading="Checking…">
+        "Your change is being saved."
+      </Words>
     } else if @is_behind {
-      <Words icon={icons.wifi_off} heading="Can't tell just now">
+      <Words today={today} icon={icons.wifi_off} heading="Can't tell just now">
         "This page is out of date, and what's below may have changed."
       </Words>
     } else {
       match today.standing.readiness {
         :ready => {
-          <Words icon={icons.check} heading="Ready">
+          <Words today={today} icon={icons.check} heading="Ready">
             "Everything for {@coming} is within reach."
           </Words>
         }
         :not_ready => {
-          <Words icon={icons.arrow_down_to_line} heading="Not ready yet">
+          <Words today={today} icon={icons.arrow_down_to_line} heading="Not ready yet">
             "Of the {today.needed_count.with_noun("thing", "things")} {@who} will need, {today.standing.missing.size.with_noun("is", "are")} out of reach."
           </Words>
         }
         :nothing_ticked => {
-          <Words icon={icons.list_checks} heading="Nothing ticked yet">
+          <Words today={today} icon={icons.list_checks} heading="Nothing ticked yet">
             if home.is_mine {
               "Tick the routines you'll do before the next visit."
             } else {
@@ -54,11 +57,12 @@ pub view Verdict(home: Home, today: Today) {
   </div>
 }
 
-view Words(icon: icons.Drawing, heading: Str, children: view()) {
+view Words(today: Today, icon: icons.Drawing, heading: Str, children: view()) {
   <span class="seal"><Icon name={icon}/></span>
   <div>
     <h1>{heading}</h1>
     <p>children()</p>
+    <PutAwayCount warnings={today.standing.warnings}/>
   </div>
 }
 
