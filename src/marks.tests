@@ -10,6 +10,7 @@ import ./routines { Details }
 import ./sample { Sample, marked_kitchen, unfurnished }
 import ./today { verdict }
 import ./history
+import ./visits
 
 const milk_down = "Take Milk from Fridge top (Kitchen) to Fridge door (Kitchen)."
 const oats_down = "Take Oats from Cupboard (Kitchen) to Drawer (Kitchen)."
@@ -193,5 +194,100 @@ test "a thing that isn't needed is warned of too, even before she has any routin
     for tab in [home.mayas_tab(), home.sams_tab()] {
       expect warned(tab) == [knife_warning] and tab.is_visible("1 thing needs putting away.")
     }
+  })
+}
+
+// ## Signing off
+
+fn last_look(tab: BrowserTab) -> List<Text> { tab.texts(css("dialog .warnings p")) }
+
+fn has_signed_off(home: Sample) -> Bool {
+  home.maya.send(Server.visits.last_departure(home.home_id)) is not none
+}
+
+test "a helper only signs off on the warnings as they are, and she's told of each"
+    with scenarios, test_tabs {
+  play(() => {
+    home = with_milk_left_out()
+    tab = home.sams_tab()
+    tab.click("I'm leaving")
+    expect last_look(tab) == [milk_warning] and not tab.is_visible("It's all there")
+    expect tab.is_focused(css("dialog .warnings"))
+    first_read = Seen.of(home.sam.send(Server.today.summary(home.home_id)).standing)
+    home.record("Knife", "Counter", "Drawer")
+    expect home.sam.send(Server.visits.leave(home.home_id, first_read, "")) fails e
+      and e.message.starts_with("What needs putting away has changed since you looked.")
+    wait(5s)
+    tab.click("Leave anyway")
+    expect last_look(tab) == [knife_warning, milk_warning] and not has_signed_off(home)
+    wait(1s)
+    tab.click("Leave anyway")
+
+    maya = home.mayas_tab()
+    then: List<Text> = [
+      "Everything needed then was within reach.",
+      "Not put away then: Knife and Milk.",
+    ]
+    expect maya.texts(css(".departure p"))[1..] == then
+    maya.click("History")
+    expect maya.texts(css(".history p"))[1..3] == then
+  })
+}
+
+test "however the warnings change under an open dialog, the helper has to look again"
+    with scenarios, test_tabs {
+  set_time_limit(2m)
+  play(() => {
+    home = with_milk_left_out()
+    way = each(0..4)
+    if way == 0 { home.record("Milk", "Drawer", "Fridge door") }
+    tab = home.sams_tab()
+    tab.click("I'm leaving")
+    is_late = each(false, true)
+    press = css("dialog footer button:first-child")
+    if is_late {
+      tab.set_network(:late_request(1s))
+      tab.click(press)
+    }
+
+    match way {
+      0 => home.record("Milk", "Fridge door", "Drawer")
+      1 => home.record("Milk", "Drawer", "Fridge door")
+      2 => home.set_mark("Milk", :dangerous)
+      else => home.set_kind("Counter", :ordinary)
+    }
+
+    wait(5s)
+    tab.set_network(:ok)
+    if not is_late { tab.click(press) }
+    expect not has_signed_off(home) and tab.has_text(css("dialog"), "has changed since")
+    wait(1s)
+    tab.click(press)
+    expect has_signed_off(home)
+  })
+}
+
+test "a sign-off is refused if a warning's thing has only gone to another wrong place"
+    with scenarios {
+  play(() => {
+    home = marked_kitchen()
+    home.record("Knife", "Cupboard", "Drawer")
+    first_read = Seen.of(home.sam.send(Server.today.summary(home.home_id)).standing)
+    home.record("Knife", "Drawer", "Fridge door")
+    expect home.sam.send(Server.visits.leave(home.home_id, first_read, "")) fails e
+      and e.code == "changed_elsewhere"
+  })
+}
+
+test "she's told what wasn't put away, even before she has any routines" with scenarios, test_tabs {
+  play(() => {
+    home = with_only_a_knife()
+    tab = home.sams_tab()
+    tab.click("I'm leaving")
+    expect last_look(tab) == [knife_warning]
+    tab.click("Leave anyway")
+    home.set_kind("Drawer", :childproof)
+    maya = home.mayas_tab()
+    expect maya.is_visible("Not put away then: Knife.") and warned(maya).is_empty()
   })
 }

@@ -17,8 +17,8 @@ export query last_departure(user: User, db: State, home_id: Text) -> Departure? 
   Departure { who: db.name_of(author_id), at: entry.at, handover }
 }
 
-// A helper may have to go before the home is ready. But they never sign off on a verdict that has
-// changed since they read it.
+// A helper may have to go before the home is ready. But they never sign off on a verdict or
+// warnings that have changed since they read it.
 export mutation leave(
   edit db: State,
   edit tx: Tx,
@@ -26,7 +26,8 @@ export mutation leave(
   seen: Seen<Standing>,
   note: Note,
 ) {
-  // The verdict that they read is the true one. `State.rules` says the same of what's saved.
+  // The verdict and warnings that they read are the true ones. `State.rules` says the same of
+  // what's saved.
   claim if succeeds { seen.value.is_true_of((old db).saved_home(home_id)) }
 
   writer = access.writer(db, tx, home_id)
@@ -35,9 +36,15 @@ export mutation leave(
   }
 
   standing = Standing(writer.household(db))
+  what: Str = if seen.value.warnings == standing.warnings {
+    "What's needed"
+  } else {
+    "What needs putting away"
+  }
+
   seen.check_unchanged(
     standing,
-    message: "What's needed has changed since you looked. Please check again before you go.",
+    message: "{what} has changed since you looked. Please check again before you go.",
   )
   writer.note(edit db, edit tx, :left(Handover { standing, note }))
 }

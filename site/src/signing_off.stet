@@ -5,7 +5,7 @@ import icons { Icon }
 import locale
 import widgets/relative_time { RelativeTime }
 import widgets/toasts
-import ../../src/events { Handover }
+import ../../src/events { Handover, Standing }
 import ../../src/homes { Home }
 import ../../src/routines { Need }
 import ../../src/today { Today }
@@ -13,6 +13,7 @@ import ../../src/visits { Departure }
 import ./layout { Modal }
 import ./put_back { PutBack }
 import ./routines_screen { Needs }
+import ./warnings { RepeatedWarnings }
 
 // By home. A helper may write one, and then go back to fetch or record something.
 var unsent_notes: Map<Text, Text> = Map()
@@ -22,7 +23,7 @@ pub view SignOff(home: Home, today: Today) {
 
   <button
     class="sign-off"
-    class.primary={today.standing.readiness is :ready}
+    class.primary={is_all_done(today.standing)}
     on.click={@is_open = true}
   >
     <Icon name={icons.door_open}/>"I'm leaving"
@@ -32,9 +33,14 @@ pub view SignOff(home: Home, today: Today) {
   }
 }
 
+fn is_all_done(standing: Standing) -> Bool {
+  standing.readiness is :ready and standing.warnings.is_empty()
+}
+
 view LastLook(home: Home, today: Today, on.close) {
   live decision = calls.deciding_on(today.standing)
   live readiness = today.standing.readiness
+  live has_warnings = not today.standing.warnings.is_empty()
 
   <Modal title="Before you go" on.close={on.close()}>
     <form
@@ -46,11 +52,12 @@ view LastLook(home: Home, today: Today, on.close) {
         await on.close()
       }
     >
+      <RepeatedWarnings warnings={today.standing.warnings}/>
       <PutBack home_id={home.id} list={today.list}/>
       match @readiness {
         :ready => {
           // The focus starts here, so that a long list opens at its top.
-          <p tabindex="-1" autofocus>"Take a last look. Is each of these where it should be?"</p>
+          <p tabindex="-1" autofocus={not @has_warnings}>"Take a last look. Is each of these where it should be?"</p>
           <Needs needs={all_needs(today)} is_urgent={true}/>
         }
         :not_ready => <p class="alert warning">
@@ -65,15 +72,15 @@ view LastLook(home: Home, today: Today, on.close) {
           "A note for {home.parent}"
           <textarea
             name="note"
-            autofocus={@readiness is not :ready}
+            autofocus={@readiness is not :ready and not @has_warnings}
             value={@unsent_notes.get(home.id) else ""}
             on.input={@unsent_notes[home.id] = value}
           ></textarea>
         </label>
       </div>
       <footer>
-        <button class.primary={@readiness is :ready}>
-          if @readiness is :ready { "It's all there" } else { "Leave anyway" }
+        <button class.primary={is_all_done(today.standing)}>
+          if is_all_done(today.standing) { "It's all there" } else { "Leave anyway" }
         </button>
         <button type="button" on.click={on.close()}>"Not yet"</button>
       </footer>
@@ -122,5 +129,10 @@ pub view HandoverWords(handover: Handover) {
       :nothing_ticked => "No routines were ticked then."
     }
   </p>
+  if not handover.standing.warnings.is_empty() {
+    <p class="not-put-away">
+      "Not put away then: {locale.list(handover.standing.warnings.map(it => it.thing))}."
+    </p>
+  }
   if not handover.note.is_blank() { <p class="note">"“{handover.note}”"</p> }
 }

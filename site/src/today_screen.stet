@@ -20,6 +20,9 @@ view TodayScreen(home_id: Text) at "/homes/{home_id}" in HomeLayout {
   <title>"{@home.parent}'s home"</title>
   if @home.is_mine and @summary.routines.is_empty() and @summary.essentials.is_empty() {
     <GettingStarted home={@home} warnings={@summary.standing.warnings}/>
+    if @departure is some(last) and not last.handover.standing.warnings.is_empty() {
+      <div class="halves facts"><LastDeparture departure={last}/></div>
+    }
   } else {
     <Verdict home={@home} today={@summary}/>
     <Warnings home_id={home_id} warnings={@summary.standing.warnings}/>

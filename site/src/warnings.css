@@ -1,4 +1,5 @@
 .warnings { display: grid; gap: 0.5rem; padding: 0; list-style: none }
+.warnings:focus { outline: none }
 
 li {
   --tone: var(--hazard);

@@ -25,6 +25,15 @@ pub view Warnings(home_id: Text, warnings: [Warning]) {
   }
 }
 
+// The focus starts here, so that they're in view when a long dialog opens.
+pub view RepeatedWarnings(warnings: [Warning]) {
+  if not warnings.is_empty() {
+    <ul class="warnings" aria-label="Things to put away" tabindex="-1" autofocus>
+      for warning in warnings { <WarningLine warning={warning}/> }
+    </ul>
+  }
+}
+
 view WarningLine(warning: Warning, children: view()) {
   live is_cold = warning.mark is :cold
 
