@@ -62,7 +62,7 @@ What the app says:
 - The next visit has to be within the coming year. Once it has passed it's shown as due, and nothing else changes.
 - A new name in a routine makes a new thing, whose place isn't known. It's small, unless it's one of the suggested routines' things, in any case of letters.
 - A place can't be removed while it holds things, or made smaller than they are. A thing can't be removed while a routine lists it, or made too large for where it is.
-- On a phone, Things fits a thing with a short name into two lines, with its mark. A note for helpers goes below them.
+- On a phone, Things fits a thing with a short name into two lines, with its mark. A star stands for "Always needed". Nothing is cut short, so a long place or a note for helpers takes more.
 - Names are unique, whatever their case: a thing's and a routine's in the home, and a place's in its room.
 - A home has up to 50 places of 1 to 200 spaces, 200 things, 30 routines of 1 to 40 things, and 20 helpers and invitations. A name has up to 60 characters, and a note 300.
 - The history keeps a home's latest 300 moves, ticks, changes of reach and sign-offs. The last sign-off is no longer shown once it has gone from there.

@@ -1,5 +1,5 @@
 import tasks
-import test_tabs { css }
+import test_tabs { BoundingBox, css }
 import server/scenarios { wait }
 import ../share/entries { Mark }
 import ./helpers { new_helper }
@@ -197,4 +197,31 @@ test "each choice of places labels those that don't suit the thing, and still ta
     tab.click("Add")
     expect home.whereabouts("Juice") == "Counter (Kitchen)"
   })
+}
+
+test "on a phone, a thing with a short name takes two lines, with its mark"
+    with scenarios, test_tabs {
+  play(() => {
+    var home = marked_kitchen()
+    home.add_lost_essential("Tablets", :medium, mark: :dangerous)
+    tab = if each(true, false) { home.mayas_tab("/things") } else { home.sams_tab("/things") }
+    for width in [360, 390, 768] {
+      tab.resize(width, 1200)
+      expect tab.texts(css("td .mark"))
+        == ["Keep from the child", "Keep cold", "Keep from the child"]
+      for name in ["Knife", "Milk", "Oats", "Pan", "Tablets"] {
+        row = "tr:has([aria-label='Move {name}'])"
+        first = tab.bounding_boxes(css("{row} :is(.thing-name, .actions)"))
+        second = tab.bounding_boxes(css("{row} td:not(.name-cell, :has(.actions))"))
+        expect first.size == 2 and is_one_line(first) and first[0].height < 30.0
+        expect second.size == 3 and is_one_line(second) and second.all(box => box.height < 30.0)
+        expect tab.bounding_box(css(row)).height < 85.0
+      }
+    }
+  })
+}
+
+fn is_one_line(boxes: [BoundingBox]) -> Bool {
+  middles = boxes.map(box => box.y + box.height / 2.0)
+  middles.all(middle => (middle - middles[0]).abs() < 4.0)
 }

@@ -28,8 +28,8 @@ view ThingsScreen(home_id: Text) at "/homes/{home_id}/things" in HomeLayout {
   live home = await Server.homes.one(home_id)
   live all = await Server.things.list(home_id)
   live columns = [
-    data_table.column("name", "Thing"),
-    data_table.column("place", "Place"),
+    data_table.column("name", "Thing", cell_class: "name-cell"),
+    data_table.column("place", "Place", cell_class: "place-cell"),
     data_table.column("reach", "Reach", filter: true),
     data_table.column("size", "Size", searchable: false),
     data_table.actions_column("Actions", width: 190),
@@ -54,7 +54,7 @@ view ThingsScreen(home_id: Text) at "/homes/{home_id}/things" in HomeLayout {
       </button>
     }
   </header>
-  <DataTable table={@table} label="Things" empty="No things are listed yet.">
+  <DataTable class="things" table={@table} label="Things" empty="No things are listed yet.">
     view cell(row, field) {
       match field {
         "name" => <ThingName thing={row.thing}/>
@@ -63,8 +63,8 @@ view ThingsScreen(home_id: Text) at "/homes/{home_id}/things" in HomeLayout {
           <div class="row actions">
             <button aria-label="Move {row.name}" on.click={@moving = row.thing.id}>"Move"</button>
             if @home.is_mine {
-              <button class="ghost" aria-label="Edit {row.name}" on.click={@editing = row.thing.id}>
-                "Edit"
+              <button class="ghost edit" aria-label="Edit {row.name}" on.click={@editing = row.thing.id}>
+                <Icon name={icons.pencil}/><span>"Edit"</span>
               </button>
             }
           </div>
@@ -88,7 +88,9 @@ view ThingName(thing: ListedThing) {
   <div class="thing-name">
     <strong>{thing.details.name}</strong>
     <MarkBadge mark={thing.details.mark}/>
-    if thing.details.is_essential { <small class="muted">"Always needed"</small> }
-    if not thing.details.note.is_blank() { <small class="muted">{thing.details.note}</small> }
+    if thing.details.is_essential { 
+      <small class="muted always"><Icon name={icons.star}/><span>"Always needed"</span></small>
+    }
+    if not thing.details.note.is_blank() { <small class="muted note">{thing.details.note}</small> }
   </div>
 }
