@@ -129,8 +129,8 @@ test "no screen is wider than a phone or a tablet, even with the longest names"
   play(() => {
     var home = furnished()
     long = Name.of("W".repeat(60)) else panic("that's the limit")
-    home.add_place(Place { name: long, room: long, capacity: 9, is_reachable: false })
-    home.add_thing(long, :small, long)
+    home.add_place(Place { name: long, room: long, capacity: 9, is_reachable: false, kind: :cold })
+    home.add_thing(long, :small, long, mark: :dangerous)
     home.add_routine(long, [copy long])
     home.tick(long)
     tab = home.mayas_tab()

@@ -28,7 +28,7 @@ pub view Warnings(home_id: Text, warnings: [Warning]) {
 // The focus starts here, so that they're in view when a long dialog opens.
 pub view RepeatedWarnings(warnings: [Warning]) {
   if not warnings.is_empty() {
-    <ul class="warnings" aria-label="Things to put away" tabindex="-1" autofocus>
+    <ul class="warnings repeated" aria-label="Things to put away" tabindex="-1" autofocus>
       for warning in warnings { <WarningLine warning={warning}/> }
     </ul>
   }
