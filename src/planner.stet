@@ -298,9 +298,9 @@ fn next_step(
   rivals = if gives_way { by_priority(home, waiting + holds.sought) } else { [] }
 
   // Whether a thing fits depends only on its size and mark, on whether it may take held room, and
-  // on the room that it leaves for spares, of which no step uses more than a large thing takes. So
-  // only one of each such kind is tried.
-  var tried = Set<(Int, Bool, Mark, (Int, PlaceKind))>()
+  // on the room that it leaves for spares if storage is tight, of which no step uses more than a
+  // large thing takes. So only one of each such kind is tried.
+  var tried = Set<(Int, Bool, Mark, (Int, PlaceKind)?)>()
   for done, id in waiting {
     invariant every earlier in waiting[..done] { fits_nowhere(home, free, spares, holds, earlier) }
     invariant every kind in tried {
@@ -315,18 +315,21 @@ fn next_step(
 
     size = Int(home.spaces_of(id))
     from = home.locations.get(id) else panic("a lost thing is never waiting for room")
-    left = (min((free.get(from) else 0) + size, Bulk.large.spaces), kind_of(home.setup, from))
+    left = if holds.can_clear_all {
+      none
+    } else {
+      some((min((free.get(from) else 0) + size, Bulk.large.spaces), kind_of(home.setup, from)))
+    }
+
     if not tried.add((size, is_essential(home.setup, id), mark_of(home.setup, id), left)) {
       continue
     }
 
     choices = choices_for(home, free, id)
-    if gives_way {
-      kindest = least_crowding(home, copy room_left, rivals, id, choices)
-      if best_step(home, free, spares, holds, id, kindest, gives_way) is some(step) { return step }
-    }
-
-    if best_step(home, free, spares, holds, id, choices, gives_way) is some(step) { return step }
+    kindest = if gives_way { least_crowding(home, copy room_left, rivals, id, choices) } else { [] }
+    others = choices.filter(place_id => not kindest.has(place_id))
+    if best_step(home, free, spares, holds, id, kindest, gives_way) is some(step) { return step }
+    if best_step(home, free, spares, holds, id, others, gives_way) is some(step) { return step }
   }
 
   none
@@ -459,9 +462,14 @@ data Store { kind: PlaceKind, spaces: Int }
 fn stores(setup: Setup, free: FreeSpaces) -> List<Store> {
   claim are_the_stores(setup, free, result)
 
-  places(setup, is_reachable: false)
-    .map(id => Store { kind: kind_of(setup, id), spaces: free.get(id) else 0 })
-    .sorted_by(store => store.kind is :childproof)
+  var found = List<Store>()
+  for id, place in setup.places {
+    if not place.is_reachable {
+      found.push(Store { kind: place.kind, spaces: free.get(id) else 0 })
+    }
+  }
+
+  found.sorted_by(store => store.kind is :childproof)
 }
 
 // The first store that suits a thing and has room for it.
@@ -572,6 +580,7 @@ fn next_to_clear(home: Household, free: FreeSpaces, spares: [ThingId], target: S
 
   claim if result is none and can_store_all(home, free, spares) { spares.is_empty() }
 
+  if spares.is_empty() { return none }
   shortfall = -(free.get(target) else 0)
   storage = stores(home.setup, free)
   movable = spares.filter(id => find_store(home, storage, id) is not none)

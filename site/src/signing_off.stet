@@ -21,11 +21,7 @@ var unsent_notes: Map<Text, Text> = Map()
 pub view SignOff(home: Home, today: Today) {
   var is_open = false
 
-  <button
-    class="sign-off"
-    class.primary={is_all_done(today.standing)}
-    on.click={@is_open = true}
-  >
+  <button class="sign-off" class.primary={is_all_done(today.standing)} on.click={@is_open = true}>
     <Icon name={icons.door_open}/>"I'm leaving"
   </button>
   if @is_open {
@@ -57,7 +53,9 @@ view LastLook(home: Home, today: Today, on.close) {
       match @readiness {
         :ready => {
           // The focus starts here, so that a long list opens at its top.
-          <p tabindex="-1" autofocus={not @has_warnings}>"Take a last look. Is each of these where it should be?"</p>
+          <p tabindex="-1" autofocus={not @has_warnings}>
+            "Take a last look. Is each of these where it should be?"
+          </p>
           <Needs needs={all_needs(today)} is_urgent={true}/>
         }
         :not_ready => <p class="alert warning">

@@ -63,7 +63,11 @@ view ThingsScreen(home_id: Text) at "/homes/{home_id}/things" in HomeLayout {
           <div class="row actions">
             <button aria-label="Move {row.name}" on.click={@moving = row.thing.id}>"Move"</button>
             if @home.is_mine {
-              <button class="ghost edit" aria-label="Edit {row.name}" on.click={@editing = row.thing.id}>
+              <button
+                class="ghost edit"
+                aria-label="Edit {row.name}"
+                on.click={@editing = row.thing.id}
+              >
                 <Icon name={icons.pencil}/><span>"Edit"</span>
               </button>
             }
@@ -88,7 +92,7 @@ view ThingName(thing: ListedThing) {
   <div class="thing-name">
     <strong>{thing.details.name}</strong>
     <MarkBadge mark={thing.details.mark}/>
-    if thing.details.is_essential { 
+    if thing.details.is_essential {
       <small class="muted always"><Icon name={icons.star}/><span>"Always needed"</span></small>
     }
     if not thing.details.note.is_blank() { <small class="muted note">{thing.details.note}</small> }
