@@ -54,12 +54,14 @@ pub fn warnings(home: Household) -> List<Warning> {
       and not is_suitable(home.setup, id, home.locations.get(id) else "")
   })
 
-  misplaced
-    .sorted_by(id => (mark_of(home.setup, id) is :cold, text_order.sort_key(home.thing_name(id))))
-    .map(id => Warning {
-      thing_id: id,
-      thing: home.thing_name(id),
-      place: home.whereabouts(id),
-      mark: mark_of(home.setup, id),
-    })
+  in_order = misplaced.sorted_by(
+    id => (mark_of(home.setup, id) is :cold, text_order.sort_key(home.thing_name(id)))
+  )
+  prove in_order.all_distinct(id => id)
+  in_order.map(id => Warning {
+    thing_id: id,
+    thing: home.thing_name(id),
+    place: home.whereabouts(id),
+    mark: mark_of(home.setup, id),
+  })
 }

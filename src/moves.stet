@@ -81,6 +81,12 @@ pub spec fn are_recorded(was: Household, now: Household, moves: [Move]) -> Bool 
     })
 }
 
+// Whether a thing was already in a place, or one of these moves takes it there.
+pub spec fn is_put_there(was: Household, moves: [Move], id: Text, place_id: Text) -> Bool {
+  was.locations.get(id) == place_id
+    or (any move in moves { move.thing_id == id and move.to == place_id })
+}
+
 // Records what someone says that they've done. A needed thing may go out of reach this way, since a
 // record that hid that would show the home as ready when it isn't.
 pub fn record(edit home: Household, moves: [Move]) {
@@ -95,6 +101,8 @@ pub fn record(edit home: Household, moves: [Move]) {
     }
   }
 
+  claim every id, place_id in home.locations { is_put_there(old home, moves, id, place_id) }
+
   if moves.size > max_moves {
     fail calls.invalid("That's too many things to move at once.")
   }
@@ -106,6 +114,7 @@ pub fn record(edit home: Household, moves: [Move]) {
       }
     }
 
+    invariant every id, place_id in home.locations { is_put_there(old home, moves, id, place_id) }
     invariant if all_mentioned_exists(old home) { all_mentioned_exists(home) }
     invariant every place_id: Text {
       load(home.setup.things, home.locations, place_id)
@@ -166,6 +175,9 @@ pub fn carry_out(edit home: Household, step: Step) {
   claim if succeeds { are_recorded(old home, home, moves_of(step)) }
   claim if is_fair(old home, step) { succeeds }
   claim if succeeds { all_suit(home.setup, moves_of(step)) }
+  claim every id, place_id in home.locations {
+    (old home).locations.get(id) == place_id or suits(home.setup, id, place_id)
+  }
 
   // Whatever the step says, each needed thing that she could reach is still just where it was.
   claim every id: Text {

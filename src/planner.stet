@@ -219,8 +219,9 @@ fn plan_in_order(home: Household, missing: [ThingId], sought: [ThingId], gives_w
     spec were_spare = spares
     spec was_held = holds
     holds = holds.after(home, copy free, spares, step)
-    account_for_all(edit free, home, step.moves())
-    spares.retain(spare => not step.clear.any(move => move.thing_id == spare))
+    free = free_after(home, free, step)
+    spares = spares_after(spares, step)
+    prove holds.is_up_to_date(home, free, spares)
     prove if holds_together(home) { adds_up(home, free, spares, found.steps + [step]) } by {
       still_adds_up(home, was_free, were_spare, found.steps, step, free, spares)
     }
@@ -350,6 +351,15 @@ fn free_spaces(home: Household) -> FreeSpaces {
   }
 
   free
+}
+
+fn free_after(home: Household, take free: FreeSpaces, step: Step) -> FreeSpaces {
+  account_for_all(edit free, home, step.moves())
+  free
+}
+
+fn spares_after(spares: [ThingId], step: Step) -> List<ThingId> {
+  spares.filter(spare => not step.clear.any(move => move.thing_id == spare))
 }
 
 fn account_for_all(edit free: FreeSpaces, home: Household, made: [Move]) {

@@ -130,8 +130,7 @@ fn Holds.after(
   step: Step,
 ) -> Holds {
   var holds = copy self
-  account_for_all(edit free, home, step.moves())
-  holds.renew(home, free, spares.filter(id => not step.clear.any(move => move.thing_id == id)))
+  holds.renew(home, free_after(home, free, step), spares_after(spares, step))
   holds
 }
 
@@ -184,6 +183,10 @@ fn clearable(home: Household, take storage: List<Store>, spares: [ThingId], plac
     .filter(id => home.locations.get(id) == place_id)
     .sorted_by(id => -Int(home.spaces_of(id)))
   prove total(home, in_the_way) == total_in(home, spares, place_id) <= total(home, spares)
+  prove every kind: PlaceKind {
+    total_for(home, in_the_way, kind) <= total_for(home, spares, kind)
+  }
+
   for done, id in in_the_way {
     invariant 0 <= spaces <= total(home, in_the_way[..done])
     invariant if are_enough_for(home, old storage, spares) {
@@ -197,6 +200,12 @@ fn clearable(home: Household, take storage: List<Store>, spares: [ThingId], plac
           >= (old storage)[at].spaces - total_for(home, in_the_way[..done], store.kind)
     }
 
+    prove every kind: PlaceKind {
+      total_for(home, in_the_way[..done], kind) + size_for(home, id, kind)
+        <= total_for(home, in_the_way, kind)
+    }
+
+    prove spares.has(id)
     size = home.spaces_of(id)
     at = find_store(home, storage, id) else continue
     storage[at].spaces -= size

@@ -344,6 +344,34 @@ proof fn clearing_lightens(
   )
 }
 
+// A store only gains spares that suit it, which then no longer wait for storage.
+proof fn clearing_keeps_storage(
+  home: Household,
+  spares: [ThingId],
+  step: Step,
+  left: [ThingId],
+  place_id: Text,
+) {
+  require spares.all_distinct(id => id) and step.clear.all_distinct(move => move.thing_id)
+  require clears_the_way(home, step.bring, step.clear)
+  require every move in step.clear { spares.has(move.thing_id) }
+  require identical(
+    left,
+    spares.filter(spare => not step.clear.any(move => move.thing_id == spare)),
+  )
+  claim total_for(home, left, kind_of(home.setup, place_id))
+      + gain(home.setup, step.clear, place_id)
+    <= total_for(home, spares, kind_of(home.setup, place_id))
+
+  kind = kind_of(home.setup, place_id)
+  sum_of_cleared(spares, step.clear, id => size_for(home, id, kind))
+  sum_le(
+    step.clear,
+    move => gain_by(home.setup, move, place_id),
+    move => size_for(home, move.thing_id, kind),
+  )
+}
+
 proof fn still_adds_up(
   home: Household,
   free: FreeSpaces,
@@ -369,10 +397,6 @@ proof fn still_adds_up(
 
   claim adds_up(home, now_free, left, steps + [step])
 
-  sum_of_cleared(spares, step.clear, id => size_of(home.setup.things, id))
-  cleared = step.clear.sum(move => size_of(home.setup.things, move.thing_id))
-  prove total(home, left) == total(home, spares) - cleared
-  prove every place_id: Text { gain(home.setup, step.clear, place_id) <= cleared }
   prove every place_id: Text {
     if is_reachable_place(home.setup, place_id) {
       total_in(home, left, place_id)
@@ -387,10 +411,12 @@ proof fn still_adds_up(
   }
 
   prove every place_id: Text {
-    if is_storage(home.setup, place_id) {
-      room(now_free, place_id) >= room(free, place_id) - cleared
-    }
+    if takes_all(home, free, spares, place_id) { takes_all(home, now_free, left, place_id) }
+  } by {
+    clearing_keeps_storage(home, spares, step, left, place_id)
   }
+
+  prove if can_store_all(home, free, spares) { can_store_all(home, now_free, left) }
 }
 
 proof fn crowded_out_now(
