@@ -1,7 +1,8 @@
 #!/usr/bin/env python3
 """Fills a home to every limit on the built server, and works through its whole list.
 
-It then does the same with many lost things, in the way that was slowest to plan.
+It then does the same with many lost things, and with marks, in the ways that were slowest to plan. Last,
+it marks every thing in one save, and gets a warning for each.
 """
 import time
 
@@ -81,6 +82,57 @@ def work_around_lost_things(home):
     assert last["steps"] == [] and last["held"] == first["held"]
 
 
+KINDS = {"unmarked": "ordinary", "cold": "cold", "dangerous": "childproof"}
+SPACES = {"small": 1, "medium": 2, "large": 4}
+
+
+def furnish_with_marks(home):
+    """Storage is full, lost things hold most of the room, and things of every kind wait for the rest."""
+    marks = list(KINDS)
+    things = [("large", "cold" if n < 3 else "dangerous" if n < 15 else "unmarked", True, None) for n in range(26)]
+    things += [("small", marks[n % 3], False, n) for n in range(25)]
+    for n in range(149):
+        bulk = "small" if n % 2 else "medium" if n % 4 else "large"
+        things.append((bulk, marks[n % 3 if n > 60 else n % 2 * 2], n % 11 == 0, 25 + n % 25))
+
+    places = []
+    for n in range(50):
+        if n < 25:
+            capacity, kind = 7, "childproof" if n % 8 else "cold" if n else "ordinary"
+        else:
+            capacity, kind = sum(SPACES[it[0]] for it in things if it[3] == n), KINDS[marks[(n - 25) % 3]]
+        place = {"name": name("Place", n), "room": f"Room {n % 7}", "capacity": capacity, "kind": kind}
+        places.append(call("places/add", home_id=home, details={**place, "is_reachable": n < 25}))
+
+    for n, (bulk, mark, is_essential, at) in enumerate(things):
+        thing = {"name": name("Thing", n), "bulk": bulk, "is_essential": is_essential, "mark": mark}
+        call("things/add", home_id=home, details=thing, place_id=None if at is None else places[at])
+
+    for n in range(51, 200, 40):
+        routine = {"name": name("Routine", n), "things": [name("Thing", i) for i in range(n, min(n + 40, 200))], "spot": None}
+        call("routines/set_coming", id=call("routines/add", home_id=home, details=routine), home_id=home, is_coming=True)
+
+
+def work_around_marks(home):
+    started = time.monotonic()
+    first = call("today/summary", home_id=home)["list"]
+    print(f"The list with marks took {time.monotonic() - started:.3f} s.")
+    sizes = [len(first[part]) for part in ["lost_essentials", "held", "steps", "no_room"]]
+    assert sizes == [26, 21, 54, 95], sizes
+    for listed in first["steps"]:
+        call("checklist/mark_done", home_id=home, seen=listed["step"])
+
+
+def mark_everything(home):
+    ordinary = {"name": name("Place", 0), "room": name("Room", 0), "capacity": 200, "is_reachable": True}
+    cold = {**ordinary, "kind": "cold"}
+    place = call("places/add", home_id=home, details=ordinary)
+    things = [call("things/add", home_id=home, details={"name": name("Thing", n)}, place_id=place) for n in range(200)]
+    call("places/update", home_id=home, id=place, change={"was": ordinary, "now": cold}, keep_cold=things)
+    call("places/update", home_id=home, id=place, change={"was": cold, "now": ordinary})
+    assert len(call("today/summary", home_id=home)["standing"]["warnings"]) == 200
+
+
 with running():
     join()
     home = call("homes/set_up")
@@ -90,3 +142,9 @@ with running():
     home = call("homes/set_up")
     furnish_with_lost_things(home)
     work_around_lost_things(home)
+    call("homes/close", home_id=home)
+    home = call("homes/set_up")
+    furnish_with_marks(home)
+    work_around_marks(home)
+    call("homes/close", home_id=home)
+    mark_everything(call("homes/set_up"))
