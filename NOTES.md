@@ -34,7 +34,7 @@ What the app says:
 - Joining refuses any address that an invitation would, beside its field and before a code is mailed. An account that already has such an address can still sign in and reset its password.
 - Invitations aren't emailed. One waits for whoever signs in with that address, in any case of letters, until it's answered or withdrawn.
 - The list brings a thing, clears a spare and holds room only where that thing suits. A spare with no suitable storage isn't cleared.
-- Among the places that suit a thing, the list tries a routine's chosen spot first, then the same room, and then anywhere that she can reach. With no spot, it starts from the room that the thing is in.
+- Among the places that suit a thing, the list tries a routine's chosen spot first, then the same room, and then anywhere that she can reach. With no spot, it starts from the room that the thing is in. A spot that doesn't suit is skipped for another ticked routine's that does, or else for the rest of its room.
 - Given enough suitable storage, the list finds room for everything whenever some arrangement does. So an unmarked thing gives up a childproof place, even its spot, and an unmarked spare gives up childproof storage, if that lets everything fit. If something has no room either way, they still give it up when that finds room for another thing, though not for a larger one that she doesn't always need.
 - The list never shifts a needed thing that she can reach, even to another reachable place, and even if that would make room.
 - What's cleared goes to a place that she can't reach, in the same room if there's space.

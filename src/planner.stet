@@ -443,9 +443,11 @@ fn best_step(
   last_resorts.max_by(((_, sizes_held)) => sizes_held[..])?.0
 }
 
-// Where the first ticked routine that uses this thing would like it.
+// Where the first ticked routine that uses this thing would like it. If none of their spots suits
+// it, the first still says which room to try.
 fn spot_for(setup: Setup, id: ThingId) -> PlaceId? {
-  setup.coming_routines_with(id).filter_map(routine => routine.spot).first()
+  spots = setup.coming_routines_with(id).filter_map(routine => routine.spot)
+  spots.min_by(spot => not is_suitable(setup, id, spot))
 }
 
 fn places(setup: Setup, is_reachable: Bool) -> List<PlaceId> {

@@ -76,6 +76,21 @@ test "if a spot is too small or out of reach, the thing goes to that spot's room
   expect in_words(plan(home)) == ["towel to table"]
 }
 
+test "a spot that doesn't suit is skipped for another routine's, or else for the rest of its room" {
+  var home = bathroom()
+  for id in ["fridge", "table"] {
+    add_place(edit home, id, 9, is_reachable: true, room: "Kitchen")
+  }
+
+  add_place(edit home, "bench", 9, is_reachable: true, room: "Hall")
+  set_kind(edit home, "fridge", :cold)
+  set_spot(edit home, "bath", "fridge")
+  expect in_words(plan(home)) == ["towel to table"]
+  add_routine(edit home, "swim", ["towel"])
+  set_spot(edit home, "swim", "bench")
+  expect in_words(plan(home)) == ["towel to bench"]
+}
+
 test "a spare stays in its own room if there's storage there" {
   var home = bathroom()
   add_place(edit home, "loft", 9, is_reachable: false, room: "Hall")
@@ -391,6 +406,25 @@ test "an unmarked spare only gives up childproof storage if a dangerous one has 
   add_place(edit home, "box", 1, is_reachable: true)
   set_kind(edit home, "box", :childproof)
   expect in_words(plan(home)) == ["wok to cupboard, pan to drawer", "knife to box"]
+}
+
+test "even the usual plan leaves storage for a dangerous spare that the same step has to clear" {
+  var home = Household {}
+  add_place(edit home, "counter", 4, is_reachable: true)
+  add_place(edit home, "safe", 2, is_reachable: false)
+  add_place(edit home, "loft", 2, is_reachable: false, room: "Hall")
+  add_place(edit home, "freezer", 4, is_reachable: false)
+  set_kind(edit home, "safe", :childproof)
+  set_kind(edit home, "freezer", :cold)
+  add_thing(edit home, "pan", :large, "freezer")
+  add_routine(edit home, "lunch", ["pan"])
+  is_bleach_first = each(true, false)
+  if is_bleach_first { add_dangerous(edit home, "bleach", :medium, "counter") }
+  add_thing(edit home, "bowl", :medium, "counter")
+  if not is_bleach_first { add_dangerous(edit home, "bleach", :medium, "counter") }
+  step = plan_in_order(home, ["pan"], [], gives_way: false).steps[0]
+  expect step.clear.map(it => "{it.thing_id} to {it.to else "?"}").sorted()
+    == ["bleach to safe", "bowl to loft"]
 }
 
 // ## Generated homes
@@ -715,7 +749,10 @@ test "everything gets room whenever there's a way, though storage for a mark is 
     set_kind(edit home, id, kind)
   }
 
-  expect plan(home).no_room.is_empty() == could_bring_everything(home)
+  (found, owed) = (plan(home), owed_room(home))
+  expect found.no_room.is_empty() == could_bring_everything(home)
+  expect held(found).sorted() == owed.filter(id => not home.locations.has(id)).sorted()
+  expect not owed.any(id => found.no_room.has(id))
 }
 
 fn expect_idle_marks_change_nothing(plain: Household) {
