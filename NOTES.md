@@ -1,5 +1,12 @@
 # Notes
 
+## Open questions
+"Say where to put it away" doesn't mention reach, the steps' room or lost things. Where its order of places would break a rule below, the rule wins. Are these what's wanted?
+
+- Needed Pills in the Drawer are sent to the Counter, which she can reach, and not to the larger Cupboard. If nothing within reach has room, they get no place, even though the Cupboard would keep them from the child.
+- A warning passes over space that a step needs, or that a lost always-needed thing can't do without.
+- Warnings choose in the order shown, unless that costs an always-needed thing its place. Those things then choose first.
+
 ## Rules that always hold
 Who may see and do what:
 
@@ -16,10 +23,12 @@ What the app says:
 - The home shows as ready only when everything that the ticked routines need, and everything that she always needs, is in a place that she can reach. A thing whose place isn't known is out of reach.
 - The list never moves a needed thing away to make room, even from a screen that's out of date.
 - The list never puts a thing where it doesn't suit, even from a screen that's out of date. A cold thing suits only a cold place, a dangerous thing only a childproof one, and an unmarked thing any place that isn't cold.
+- A warning never sends a thing to a place that doesn't suit it or hasn't room for it, or takes a needed thing out of her reach, even from a screen that's out of date.
+- A warning only goes once its thing is no longer recorded in the wrong place.
 - Nobody signs off without being shown each marked thing that's recorded where it doesn't suit, and she's told of each.
 - A reload never takes away a helper's unanswered "put it back".
 - Given enough suitable storage, the list never gives an ordinary thing the room that something she always needs would have had, even while that's lost.
-- The list only brings things to places that she can reach, and leaves out nothing that she needs: each thing is listed once, with a step, as lost or as having no room. Its steps fit if they're done in order.
+- The list's steps only bring things to places that she can reach, and it leaves out nothing that she needs: each thing is listed once, with a step, as lost or as having no room. Its steps fit if they're done in order, whichever warnings are done meanwhile.
 - No place is recorded as holding more than it can.
 - A routine only lists things that exist, and a thing is only in a place that exists.
 
@@ -36,7 +45,7 @@ What the app says:
 - The list brings a thing, clears a spare and holds room only where that thing suits. A spare with no suitable storage isn't cleared.
 - Among the places that suit a thing, the list tries a routine's chosen spot first, then the same room, and then anywhere that she can reach. With no spot, it starts from the room that the thing is in. A spot that doesn't suit is skipped for another ticked routine's that does, or else for the rest of its room.
 - Given enough suitable storage, the list finds room for everything whenever some arrangement does. So an unmarked thing gives up a childproof place, even its spot, and an unmarked spare gives up childproof storage, if that lets everything fit. If something has no room either way, they still give it up when that finds room for another thing, though not for a larger one that she doesn't always need.
-- The list never shifts a needed thing that she can reach, even to another reachable place, and even if that would make room.
+- No step shifts a needed thing that she can reach, even to another reachable place, and even if that would make room. Only its own warning does.
 - What's cleared goes to a place that she can't reach, in the same room if there's space.
 - A lost thing that she always needs holds room, as if it had to be brought too. It isn't tied to a place, so a step only goes somewhere else if the lost thing would otherwise have no room. One that couldn't fit anyway holds none, and nor does a lost thing that only a routine needs.
 - If not everything fits, the always-needed things whose place is known get room first, then the lost ones, and then the rest. That includes room that a later step makes. Within each group the largest go first.
@@ -48,21 +57,26 @@ What the app says:
 - If storage is tight too, the list may say "no room" where a cleverer shuffle exists. The home then stays not ready.
 - A step is recorded whole or not at all. One that needs the room that an earlier step makes, or would take room that it needs, has to wait for it. Steps that aren't waiting may be done in any order.
 - Done is refused, with the reason, if its step would now put anything where it doesn't suit. Marks never refuse Undo, a move that's recorded by hand or a new thing's place, but each choice of places labels those that don't suit.
-- If the list stops clearing a thing that a helper was shown, their page asks them to put it back, also if it was closed when the list changed. "Before you go" repeats that. The verdict still goes by what's recorded. Nobody is asked to put a thing back where it doesn't suit: they're asked to record where it is.
-- That alert is kept in their browser, for their account alone, and outlasts a closed tab or a sign-out. It ends when they answer it or sign off there, or the thing is recorded somewhere else. It's hidden while a step moves that thing. If someone else moves it away and back while their list isn't open, it stays.
+- If the list stops clearing a thing that a helper was shown, their page asks them to put it back, also if it was closed when the list changed. "Before you go" repeats that. The verdict still goes by what's recorded. Nobody is asked to put a thing back where it doesn't suit: they're asked to record where it is. A warning's place that changes or goes brings no such alert.
+- That alert is kept in their browser, for their account alone, and outlasts a closed tab or a sign-out. It ends when they answer it or sign off there, or the thing is recorded somewhere else. It's hidden while a step moves that thing, but not while its warning names a place. If someone else moves it away and back while their list isn't open, it stays.
 - A sign-off also forgets which clearings they were shown, until the list changes or they open it again.
 - Undo is offered for 10 seconds after Done. If the server doesn't answer it, it's offered again until it's dismissed.
 - A page gives no verdict while a tick or an Undo is being saved, or once it knows that it's out of date. If its connection dies silently, that takes about 40 seconds.
 - Anyone in the home may record that a needed thing has gone out of reach, and the home then isn't ready.
 - Each marked thing that's recorded where it doesn't suit gets a warning on Today, needed or not, even before she has any routines. Warnings go above the list, dangerous things first and then by name, each with a button to record a new place. A warning makes no step. A lost thing gets none, and nor does an unmarked thing in a cold place.
+- A warning adds "Put it in Cupboard (Kitchen)." and a Done, for her and her helpers, unless a step moves that thing or there's no place for it. The place suits the thing and has free space for it, and nothing is cleared.
+- It prefers the room that the thing is in, then the place that holds the most when it's empty, and then goes by the place's name and its room's. A needed thing that she can reach is only sent to a place that she can reach. One that she can't, and that has no step, may be sent to storage.
+- Warnings choose in the order that they're shown, and can be done in any order. None counts on space that another takes or would free, or that isn't free before and after each step. If more always-needed things get a place by choosing first, they do.
+- A warning only takes held room, or the storage for spares that are in it, if the lost thing still has room somewhere. An always-needed thing that has no other place may take it anyway.
+- A warning's Done has a step's refusals, Undo and history. It may shift a needed thing that she can reach, but only out of a place that doesn't suit it and into one that she can reach.
 - The verdict goes by reach alone, but its banner adds how many things need putting away.
-- "Before you go" repeats the warnings, and its button then reads "Leave anyway". If any has changed since the helper read them, even just its place, they have to look again. The last sign-off and the history name what wasn't put away.
+- "Before you go" repeats the warnings, with no "Put it in" and no Done, and its button then reads "Leave anyway". If any has changed since the helper read them, even just where its thing is, they have to look again. A different "Put it in" isn't such a change. The last sign-off and the history name what wasn't put away.
 - A move is refused if someone else has recorded a different place for that thing meanwhile.
 - A helper may sign off when the home isn't ready, after a warning, and she's told what was missing. If the verdict has changed since they read it, they have to look again. Their note is kept if they go back.
 - The next visit has to be within the coming year. Once it has passed it's shown as due, and nothing else changes.
 - A new name in a routine makes a new thing, whose place isn't known. It's small, unless it's one of the suggested routines' things, in any case of letters.
 - A place can't be removed while it holds things, or made smaller than they are. A thing can't be removed while a routine lists it, or made too large for where it is.
-- On a phone, Things fits a thing with a short name into two lines, with its mark. A star stands for "Always needed". Nothing is cut short, so a long place or a note for helpers takes more.
+- On a phone, Things fits a thing with a short name into two lines, with its mark. An infinity sign stands for "Always needed", since a star on Places means "needed before the next visit". Nothing is cut short, so a long place or a note for helpers takes more.
 - Names are unique, whatever their case: a thing's and a routine's in the home, and a place's in its room.
 - A home has up to 50 places of 1 to 200 spaces, 200 things, 30 routines of 1 to 40 things, and 20 helpers and invitations. A name has up to 60 characters, and a note 300.
 - The history keeps a home's latest 300 moves, ticks, changes of reach and sign-offs. The last sign-off is no longer shown once it has gone from there.
