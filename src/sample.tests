@@ -69,6 +69,11 @@ pub fn Sample.add_thing(edit self, name: Name, bulk: Bulk, place: Str, mark: Mar
   @ids[name] = @maya.send(Server.things.add(@home_id, Thing { name, bulk, mark }, @id(place)))
 }
 
+pub fn Sample.add_essential(edit self, name: Name, bulk: Bulk, place: Str, mark: Mark = :unmarked) {
+  thing = Thing { name, bulk, mark, is_essential: true }
+  @ids[name] = @maya.send(Server.things.add(@home_id, thing, @id(place)))
+}
+
 pub fn Sample.add_lost_essential(edit self, name: Name, bulk: Bulk, mark: Mark = :unmarked) {
   thing = Thing { name, bulk, mark, is_essential: true }
   @ids[name] = @maya.send(Server.things.add(@home_id, thing, none))

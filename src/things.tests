@@ -225,3 +225,19 @@ fn is_one_line(boxes: [BoundingBox]) -> Bool {
   middles = boxes.map(box => box.y + box.height / 2.0)
   middles.all(middle => (middle - middles[0]).abs() < 4.0)
 }
+
+test "on a phone, “Always needed” has a sign that isn't the star on Places"
+    with scenarios, test_tabs {
+  play(() => {
+    var home = furnished()
+    home.add_essential("Pills", :small, "Counter")
+    tab = home.sams_tab("/places")
+    tab.resize(390, 800)
+    star = tab.attribute(css(".kept button path"), "d")
+    tab.click("Things")
+    expect tab.texts(css(".thing-name:has(.always svg) strong")) == ["Pills"]
+    expect tab.is_visible(css(".always svg")) and tab.has_text(css(".always"), "Always needed")
+    sign = tab.attribute(css(".always path"), "d")
+    expect star is not none and sign is not none and sign != star
+  })
+}

@@ -93,7 +93,7 @@ view ThingName(thing: ListedThing) {
     <strong>{thing.details.name}</strong>
     <MarkBadge mark={thing.details.mark}/>
     if thing.details.is_essential {
-      <small class="muted always"><Icon name={icons.star}/><span>"Always needed"</span></small>
+      <small class="muted always"><Icon name={icons.infinity}/><span>"Always needed"</span></small>
     }
     if not thing.details.note.is_blank() { <small class="muted note">{thing.details.note}</small> }
   </div>
