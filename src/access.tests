@@ -117,6 +117,7 @@ fn furnish(parent: TestClient, home_id: Str, name: Str) {
   step = Step { bring: stay, clear: [copy stay, copy stay] }
   parent.send(Server.checklist.mark_done(home_id, Seen.of(step)))
   parent.send(Server.checklist.undo(home_id, step))
+  parent.send(Server.checklist.put_away(home_id, Seen.of(stay)))
 }
 
 // Each of these plays a scene twice, changing only a secret, and fails if any route then sends an

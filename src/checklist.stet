@@ -119,6 +119,31 @@ export mutation mark_done(edit db: State, edit tx: Tx, home_id: Text, seen: Seen
   writer.save_moves(edit db, edit tx, home, seen.value.moves())
 }
 
+// The Done on a warning, which is also recorded as they saw it as long as it's still safe.
+export mutation put_away(edit db: State, edit tx: Tx, home_id: Text, seen: Seen<Move>) {
+  spec was = (old db).saved_home(home_id)
+  claim if succeeds { moves.are_recorded(was, db.saved_home(home_id), [seen.value]) }
+
+  // However old the warning is, she can still reach each needed thing that she could, and nothing
+  // is left in a place that doesn't suit it.
+  claim every id: Text {
+    if needs(was.setup, id) and can_reach(was, id) { can_reach(db.saved_home(home_id), id) }
+  }
+
+  claim every id, place_id in db.saved_home(home_id).locations {
+    was.locations.get(id) == place_id or suits(db.saved_home(home_id).setup, id, place_id)
+  }
+
+  claim if (old db).admits(old tx.user_id, home_id) and moves.is_fair_to_put_away(was, seen.value) {
+    succeeds
+  }
+
+  writer = access.writer(db, tx, home_id)
+  var home = writer.household(db)
+  moves.put_away(edit home, seen.value)
+  writer.save_moves(edit db, edit tx, home, [seen.value])
+}
+
 // For a Done that was pressed by mistake.
 export mutation undo(edit db: State, edit tx: Tx, home_id: Text, step: Step) {
   writer = access.writer(db, tx, home_id)

@@ -33,6 +33,13 @@ pub spec fn is_misplaced(home: Household, thing_id: Text) -> Bool {
     and not suits(home.setup, thing_id, place_id)
 }
 
+pub fn is_in_wrong_place(home: Household, thing_id: Text) -> Bool {
+  claim result == is_misplaced(home, thing_id)
+
+  place_id = home.locations.get(thing_id) else return false
+  mark_of(home.setup, thing_id) is not :unmarked and not is_suitable(home.setup, thing_id, place_id)
+}
+
 // Whether each such thing has one warning, with its own name, place and mark, and nothing else has.
 pub spec fn are_all_warnings(home: Household, found: [Warning]) -> Bool {
   (every id: Text { found.any(it => it.thing_id == id) == is_misplaced(home, id) })
@@ -49,11 +56,7 @@ pub spec fn are_all_warnings(home: Household, found: [Warning]) -> Bool {
 pub fn warnings(home: Household) -> List<Warning> {
   claim are_all_warnings(home, result)
 
-  misplaced = home.locations.keys().filter(id => {
-    mark_of(home.setup, id) is not :unmarked
-      and not is_suitable(home.setup, id, home.locations.get(id) else "")
-  })
-
+  misplaced = home.locations.keys().filter(id => is_in_wrong_place(home, id))
   in_order = misplaced.sorted_by(
     id => (mark_of(home.setup, id) is :cold, text_order.sort_key(home.thing_name(id)))
   )

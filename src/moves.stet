@@ -1,7 +1,7 @@
 // Changing where things are.
 import calls
 import ./household { Household, PlaceId, Setup, ThingId }
-import ./marks { is_suitable, suits }
+import ./marks { is_misplaced, is_suitable, suits }
 import ./readiness { can_reach, needs }
 import ./soundness { all_mentioned_exists, holds_together, load, size_of }
 
@@ -197,6 +197,51 @@ pub fn carry_out(edit home: Household, step: Step) {
 
   for move in moves { check_suits(home, move) }
   record(edit home, moves)
+}
+
+// Whether a move leaves what she needs alone, or else only takes it out of the wrong place and to
+// another that she can reach.
+pub spec fn respects_her_reach(home: Household, move: Move) -> Bool {
+  if needs(home.setup, move.thing_id) and can_reach(home, move.thing_id) {
+    is_misplaced(home, move.thing_id)
+      and move.to is some(place_id)
+      and home.setup.places.get(place_id)?.is_reachable == true
+  }
+}
+
+// Whether a warning's move is up to date, fits, suits its thing, and takes nothing from her.
+pub spec fn is_fair_to_put_away(home: Household, move: Move) -> Bool {
+  is_current(home, move)
+    and would_fit(home, [move])
+    and all_suit(home.setup, [move])
+    and respects_her_reach(home, move)
+}
+
+// Records the move that a warning asked for. It's judged as a step is, but it may shift a needed
+// thing that she can reach.
+pub fn put_away(edit home: Household, move: Move) {
+  claim identical(home.setup, old home.setup)
+  claim if succeeds and holds_together(old home) { holds_together(home) }
+
+  claim if succeeds { are_recorded(old home, home, [move]) }
+  claim if is_fair_to_put_away(old home, move) { succeeds }
+  claim if succeeds {
+    all_suit(home.setup, [move]) and respects_her_reach(old home, move)
+  }
+
+  check_is_current(home, move)
+  id = move.thing_id
+  if readiness.needed(home.setup).has(id) and readiness.is_within_reach(home, id) {
+    if not marks.is_in_wrong_place(home, id) { fail has_to_stay(home, id) }
+    if move.to is not some(place_id) or home.setup.places.get(place_id)?.is_reachable != true {
+      fail calls.invalid(
+        "“{home.thing_name(id)}” is needed now, so it has to stay within reach. If you've moved it, record where it is."
+      )
+    }
+  }
+
+  check_suits(home, move)
+  record(edit home, [move])
 }
 
 fn check_suits(home: Household, move: Move) {

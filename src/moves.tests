@@ -1,5 +1,5 @@
 import ../share/entries { Mark, PlaceKind }
-import ./household { add_routine, add_thing, bathroom, set_kind, set_mark }
+import ./household { add_place, add_routine, add_thing, bathroom, set_kind, set_mark }
 
 const towel_down = Move { thing_id: "towel", from: "cupboard", to: "trolley" }
 const dryer_up = Move { thing_id: "dryer", from: "trolley", to: "cupboard" }
@@ -100,4 +100,63 @@ test "a refusal doesn't ask for a needed thing to be put back where it doesn't s
   expect carry_out(edit home, swap) fails e
     and e.message
       == "“dryer” is needed now, so it's no longer to be moved. If you've moved it, record where it is."
+}
+
+// ## Putting away
+
+// The soap is needed and dangerous. She can reach the lockbox, and not the cupboard.
+fn with_dangerous_soap() -> Household {
+  var home = bathroom()
+  add_place(edit home, "lockbox", 1, is_reachable: true)
+  for id in ["lockbox", "cupboard"] { set_kind(edit home, id, :childproof) }
+  set_mark(edit home, "soap", :dangerous)
+  home
+}
+
+const soap_away = Move { thing_id: "soap", from: "trolley", to: "lockbox" }
+
+test "a warning's Done may shift a needed thing that she can reach, and a step's may not" {
+  var home = with_dangerous_soap()
+  expect carry_out(edit home, Step { bring: soap_away }) fails _
+  put_away(edit home, soap_away)
+  expect home.locations.get("soap") == "lockbox"
+}
+
+test "a warning's Done only takes a thing out of her reach if she doesn't need it" {
+  var home = with_dangerous_soap()
+  away = Move { ..soap_away, to: each(some("cupboard"), none) }
+  expect put_away(edit home, away) fails e
+    and e.message
+      == "“soap” is needed now, so it has to stay within reach. If you've moved it, record where it is."
+  add_routine(edit home, "bath", ["towel"])
+  put_away(edit home, away)
+  expect home.locations.get("soap") == away.to
+}
+
+test "a warning's Done has a step's refusals" {
+  var home = with_dangerous_soap()
+  reason: Str = match each(0..5) {
+    0 => {
+      set_kind(edit home, "lockbox", :ordinary)
+      "“soap” should be kept from the child, so it can't go in lockbox (Bathroom)."
+    }
+    1 => {
+      add_thing(edit home, "key", :small, "lockbox")
+      "There isn't room in “lockbox (Bathroom)”."
+    }
+    2 => {
+      home.locations["soap"] = "cupboard"
+      "Someone has just moved “soap”."
+    }
+    3 => {
+      _ = home.setup.places.swap_remove("lockbox")
+      "That place has been removed from this home."
+    }
+    else => {
+      set_mark(edit home, "soap", :unmarked)
+      "“soap” is needed now, so it has to stay where it was: trolley (Bathroom)."
+    }
+  }
+
+  expect put_away(edit home, soap_away) fails e and e.message.starts_with(reason)
 }
