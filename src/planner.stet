@@ -5,7 +5,9 @@ part planner/giving_way
 part planner/holding
 part planner/promises
 part planner/proofs
+part planner/putting_away
 
+import extra/text_order
 import ../share/entries { Bulk, Mark, PlaceKind, goes_in }
 import ./household { Household, PlaceId, Setup, ThingId }
 import ./marks { is_suitable, kind_of, mark_of, suits }
@@ -147,10 +149,7 @@ pub fn held_back(home: Household, steps: [Step]) -> Set<ThingId> {
     account_for_all(edit if_first, home, step.moves())
     if if_first.any((_, spaces) => spaces < 0) { ids.add(step.bring.thing_id) }
     account_for_all(edit free, home, step.moves())
-    for place_id, spaces in free {
-      edit least = least_free.get_or_insert(place_id, spaces)
-      least = min(least, spaces)
-    }
+    keep_least(edit least_free, free)
   }
 
   ids

@@ -467,7 +467,10 @@ data Marking { kinds: [PlaceKind; 6], marks: [Mark; 12] }
 
 // The test is run twice: on the home as it is, and with these marks.
 fn Marking.maybe_on(self, take home: Household) -> Household {
-  if each(true, false) { return home }
+  if each(true, false) { home } else { @on(home) }
+}
+
+fn Marking.on(self, take home: Household) -> Household {
   for i, id in home.setup.places.keys() { set_kind(edit home, id, @kinds[i]) }
   for i, id in home.setup.things.keys() { set_mark(edit home, id, @marks[i]) }
   home
@@ -922,4 +925,66 @@ test "a home with no marks gets the same list as before" {
 
   expect codec.hex(sha256.sha256(lists))
     == "c97a7a58bdada42456c05ce60c010bdd21c722f09b23df2ec0262c4359444346"
+}
+
+// ## Putting away
+
+data Untidy { shelves: [Shelf; 6], items: [Item; 10], marking: Marking }
+
+fn Untidy.home(self) -> Household { @marking.on(home_of(@shelves, @items)) }
+
+// Whether Done would accept these warnings' moves in turn, and then each step.
+fn accepts_all(take home: Household, away: [Move], steps: [Step]) -> Bool {
+  for move in away {
+    moves.put_away(edit home, move) catch _ { return false }
+  }
+
+  accepts(home, steps)
+}
+
+// The ticket's rule, by trial. It knows nothing of held room.
+fn slowly_put_away(home: Household, steps: [Step]) -> List<Move> {
+  var made = List<Move>(), claimed = copy home
+  for warning in marks.warnings(home) {
+    id = warning.thing_id
+    if steps.any(step => step.moves().any(move => move.thing_id == id)) { continue }
+    thing = home.setup.things.get(id) else panic("it has a warning")
+    its_room = home.place_of(id)?.room
+    ranked = home.setup.places.map((place_id, it) => (it.room != its_room, -it.capacity, place_id))
+    for (_, _, to) in ranked.sorted() {
+      move = Move { thing_id: id, from: home.locations.get(id), to }
+
+      // A stand-in takes the space, so that the thing frees none.
+      var trial = copy claimed
+      trial.setup.things["for {id}"] = thing
+      trial.locations["for {id}"] = to
+      if accepts_all(home, [move], [])
+          and trial.overfull_place() is none
+          and accepts(trial, steps) {
+        made.push(move)
+        claimed = trial
+        break
+      }
+    }
+  }
+
+  made
+}
+
+test "the warnings choose as a slow model does" (untidy: Untidy) {
+  var home = untidy.home()
+  for _, edit thing in home.setup.things { thing.is_essential = false }
+  found = plan(home)
+  expect places_to_put_away(home, found) == slowly_put_away(home, found.steps)
+}
+
+test "any of the warnings can be done, in any order, and the steps still fit" (
+  untidy: Untidy,
+  seed: u64,
+) {
+  home = untidy.home()
+  found = plan(home)
+  var away = places_to_put_away(home, found), rng = random.new(seed)
+  rng.shuffle(edit away)
+  for count in 0..=away.size { expect accepts_all(home, away[..count], found.steps) }
 }
