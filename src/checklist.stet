@@ -21,6 +21,10 @@ pub data ListedStep {
   is_waiting: Bool,
 }
 
+// Where a warning says to put its thing. It's kept out of the Warning, which a sign-off compares
+// and saves.
+pub data PutAway { key thing_id: ThingId, move: Move, place: Text }
+
 // A thing whose place is known, and that no step moves.
 pub data Staying {
   key thing_id: ThingId,
@@ -38,6 +42,7 @@ pub data Checklist {
   // The lost things that room is being kept for.
   held: List<Need>,
   staying: List<Staying>,
+  put_away: List<PutAway>,
 }
 
 pub spec fn Checklist.shows(self, home: Household, plan: Plan) -> Bool {
@@ -46,6 +51,7 @@ pub spec fn Checklist.shows(self, home: Household, plan: Plan) -> Bool {
     and @other_lost.map(it => it.id) == plan.lost.filter(id => not always_needs(home.setup, id))
     and @no_room.map(it => it.id) == plan.no_room
     and @held.map(it => it.id) == plan.held.map(move => move.thing_id)
+    and @put_away.map(it => it.move) == planner.places_to_put_away(home, plan)
 }
 
 pub fn of(home: Household) -> Checklist {
@@ -62,6 +68,11 @@ pub fn of(home: Household) -> Checklist {
     no_room: plan.no_room.map(id => routines.need(home, id)),
     held: plan.held.map(move => routines.need(home, move.thing_id)),
     staying: staying(home, plan),
+    put_away: planner.places_to_put_away(home, plan).map(move => PutAway {
+      thing_id: move.thing_id,
+      move,
+      place: home.place_name(move.to else ""),
+    }),
   }
 }
 
@@ -122,7 +133,9 @@ export mutation mark_done(edit db: State, edit tx: Tx, home_id: Text, seen: Seen
 // The Done on a warning, which is also recorded as they saw it as long as it's still safe.
 export mutation put_away(edit db: State, edit tx: Tx, home_id: Text, seen: Seen<Move>) {
   spec was = (old db).saved_home(home_id)
-  claim if succeeds { moves.are_recorded(was, db.saved_home(home_id), [seen.value]) }
+  claim if succeeds {
+    moves.are_recorded(was, db.saved_home(home_id), [seen.value])
+  }
 
   // However old the warning is, she can still reach each needed thing that she could, and nothing
   // is left in a place that doesn't suit it.

@@ -1,7 +1,19 @@
 // Where the warnings send things.
+import calls { Edit, Seen }
+import tasks
+import test_tabs { BrowserTab, css }
+import server/scenarios { wait }
 import ../share/entries { Bulk, Capacity, Mark, Name, PlaceKind }
 import ./household { Household, Place, add_routine, add_thing, set_kind, set_mark }
+import ./checklist { lines }
+import ./helpers { new_helper }
+import ./main { play }
+import ./moves { NamedMove }
 import ./planner
+import ./routines { Details }
+import ./sample { Sample, unfurnished }
+import ./today { verdict }
+import ./history
 
 // The ticket's home also has Oats (2) on the Counter, for Breakfast, which is ticked.
 const flat_places: [(Name, Name, Capacity, Bool, PlaceKind)] = [
@@ -129,4 +141,212 @@ test "a warning doesn't count on the room that a step will free, or take what on
   }
 
   expect sent(home) == ["Bleach to Cabinet"]
+}
+
+// ## Scenes
+
+fn flat() -> Sample {
+  var home = unfurnished()
+  for (name, room, capacity, is_reachable, kind) in flat_places {
+    home.add_place(Place { name, room, capacity, is_reachable, kind })
+  }
+
+  home.add_thing("Oats", :medium, "Counter")
+  home.add_routine("Breakfast", ["Oats"])
+  home.tick("Breakfast")
+  home
+}
+
+fn with_juice_left_out() -> Sample {
+  var home = flat()
+  home.add_thing("Juice", :medium, "Drawer", mark: :cold)
+  home
+}
+
+// Each warning's words and buttons.
+fn warned(tab: BrowserTab) -> List<Text> { tab.texts(css(".warnings:not(dialog *) li > *")) }
+
+fn put_it_in(tab: BrowserTab) -> List<Text> { tab.texts(css(".put-it-in")) }
+
+fn moves_made(home: Sample) -> List<(Text, List<NamedMove>)> {
+  home.maya.send(Server.history.list(home.home_id)).filter_map(line => {
+    if line.event is :moved(made) { some((line.who, made)) } else { none }
+  })
+}
+
+const ready = "Ready: Everything for Breakfast is within reach."
+const juice_warning = "Juice is in Drawer (Kitchen), and should be kept cold."
+const in_fridge_top = "Put it in Fridge top (Kitchen)."
+const in_fridge_door = "Put it in Fridge door (Kitchen)."
+
+test "Done puts a thing away under the name of whoever pressed it, and Undo brings its warning back"
+    with scenarios, test_tabs {
+  play(() => {
+    home = with_juice_left_out()
+    is_by_sam = each(true, false)
+    tab = if is_by_sam { home.sams_tab() } else { home.mayas_tab() }
+    shown: List<Text> = [juice_warning, in_fridge_top, "Done", "Record a new place"]
+    expect warned(tab) == shown and verdict(tab) == "{ready}: 1 thing needs putting away."
+    tab.click("Done: Juice")
+    expect warned(tab).is_empty() and verdict(tab) == ready
+    move = NamedMove { thing: "Juice", from: "Drawer (Kitchen)", to: "Fridge top (Kitchen)" }
+    expect moves_made(home) == [(if is_by_sam { "Sam" } else { "Maya" }, [move])]
+    wait(1s)
+    tab.click("Undo")
+    expect warned(tab) == shown and home.whereabouts("Juice") == "Drawer (Kitchen)"
+  })
+}
+
+test "warnings don't count on the same space, so each Done is accepted in any order"
+    with scenarios, test_tabs {
+  play(() => {
+    var home = flat()
+    things: [(Name, Bulk)] = [("Kettle", :large), ("Iron", :large), ("Bleach", :medium)]
+    for (name, bulk) in things { home.add_thing(name, bulk, "Drawer", mark: :dangerous) }
+    names: [Str] = ["Bleach", "Iron", "Kettle"]
+    places: List<Text> = ["Cupboard (Kitchen)", "Cupboard (Kitchen)", "Cabinet (Bathroom)"]
+    tab = home.sams_tab()
+    expect put_it_in(tab) == places.map(place => "Put it in {place}.")
+    (first, stride) = (each(0..3), each(1, 2))
+    for i in 0..3 {
+      tab.click("Done: {names[(first + i * stride) % 3]}")
+      wait(1s)
+    }
+
+    expect warned(tab).is_empty() and names.map(name => home.whereabouts(name)) == places
+  })
+}
+
+test "her pills are put away within her reach, and the home stays ready" with scenarios, test_tabs {
+  play(() => {
+    var home = flat()
+    home.add_essential("Pills", :small, "Basket", mark: :dangerous)
+    tab = home.sams_tab()
+    expect put_it_in(tab) == ["Put it in Lockbox (Bedroom)."]
+    tab.click("Done: Pills")
+    expect home.whereabouts("Pills") == "Lockbox (Bedroom)" and verdict(tab) == ready
+  })
+}
+
+test "a warning names no place for a thing that a step moves" with scenarios, test_tabs {
+  play(() => {
+    var home = flat()
+    home.add_thing("Knife", :small, "Top shelf", mark: :dangerous)
+    was = Details { name: "Breakfast", things: ["Oats"] }
+    change = Edit.of(was, Details { ..was, things: ["Oats", "Knife"] })
+    _ = home.maya.send(Server.routines.update(home.home_id, home.id("Breakfast"), change))
+    tab = home.sams_tab()
+    expect lines(tab) == ["Take Knife from Top shelf (Kitchen) to Counter (Kitchen)."]
+    expect warned(tab) == [
+      "Knife is in Top shelf (Kitchen), and should be kept from the child.",
+      "Record a new place",
+    ]
+  })
+}
+
+test "nothing is cleared for a warning, so it names no place if the fridge is full"
+    with scenarios, test_tabs {
+  play(() => {
+    var home = with_juice_left_out()
+    home.add_thing("Melon", :large, "Fridge door", mark: :cold)
+    home.add_thing("Ham", :large, "Fridge top", mark: :cold)
+    home.add_thing("Cake", :large, "Fridge top", mark: :cold)
+    home.add_thing("Cream", :medium, "Fridge top", mark: :cold)
+    expect warned(home.sams_tab()) == [juice_warning, "Record a new place"]
+  })
+}
+
+test "a late Done for a place that no longer suits is refused, and the warning names another"
+    with scenarios, test_tabs {
+  play(() => {
+    home = with_juice_left_out()
+    tab = home.sams_tab()
+    tab.set_network(:late_request(1s))
+    tab.click("Done: Juice")
+    home.set_kind("Fridge top", :ordinary)
+    wait(5s)
+    expect tab.has_text(
+      css("body"),
+      "“Juice” should be kept cold, so it can't go in Fridge top (Kitchen).",
+    )
+    expect home.whereabouts("Juice") == "Drawer (Kitchen)" and moves_made(home).is_empty()
+    expect warned(tab) == [juice_warning, in_fridge_door, "Done", "Record a new place"]
+  })
+}
+
+test "Done is stopped once if the place changed while the helper was carrying the thing"
+    with scenarios, test_tabs {
+  play(() => {
+    home = with_juice_left_out()
+    tab = home.sams_tab()
+    home.set_kind("Fridge top", :ordinary)
+    wait(5s)
+    tab.click("Done: Juice")
+    expect tab.has_text(css("body"), "has changed since") and moves_made(home).is_empty()
+    wait(1s)
+    tab.click("Done: Juice")
+    expect home.whereabouts("Juice") == "Fridge door (Kitchen)"
+  })
+}
+
+test "the last look names no place, and a different one doesn't stop a sign-off"
+    with scenarios, test_tabs {
+  play(() => {
+    home = with_juice_left_out()
+    tab = home.sams_tab()
+    tab.click("I'm leaving")
+    expect tab.texts(css("dialog .warnings li > *")) == [juice_warning]
+    home.set_kind("Fridge top", :ordinary)
+    wait(5s)
+    expect put_it_in(tab) == [in_fridge_door]
+    tab.click("Leave anyway")
+    expect home.mayas_tab().is_visible("Not put away then: Juice.")
+  })
+}
+
+test "she can put a thing away before she has any routines" with scenarios, test_tabs {
+  play(() => {
+    home = with_juice_left_out()
+    breakfast = Details { name: "Breakfast", things: ["Oats"] }
+    home.maya.send(Server.routines.remove(home.home_id, home.id("Breakfast"), Seen.of(breakfast)))
+    tab = home.mayas_tab()
+    expect tab.is_visible("List your places") and put_it_in(tab) == [in_fridge_top]
+    tab.click("Done: Juice")
+    expect warned(tab).is_empty() and home.whereabouts("Juice") == "Fridge top (Kitchen)"
+  })
+}
+
+test "a warning stays until its Done is saved, and that's saved once, whatever the network does"
+    with scenarios, test_tabs {
+  play(() => {
+    home = with_juice_left_out()
+    tab = home.sams_tab()
+    tab.set_network(each(:offline, :lost_request(1), :lost_reply(1), :repeat(5s)))
+    tab.click("Done: Juice")
+    expect tab.is_visible(juice_warning) or moves_made(home).size == 1
+    wait(5s)
+    tab.set_network(:ok)
+    wait(45s)
+    expect warned(tab).is_empty() and moves_made(home).size == 1
+    expect not tab.has_text(css("body"), "just moved")
+  })
+}
+
+test "of two helpers who put things in the last space at once, the second is told that it's full"
+    with scenarios {
+  play(() => {
+    simulate(only: [], () => {
+      var home = flat()
+      names: [Name] = ["Bleach", "Razor"]
+      for name in names { home.add_thing(name, :medium, "Basket", mark: :dangerous) }
+      pair = [copy home.sam, new_helper(home.maya, home.home_id, "Lou")]
+      dones = names.map(name => {
+        Server.checklist.put_away(home.home_id, Seen.of(home.move(name, "Basket", "Lockbox")))
+      })
+
+      replies = tasks.map_index(2, i => pair[i].post_call(dones[i]))
+      expect replies.count(reply => reply.status() == 200) == 1 and moves_made(home).size == 1
+      expect replies.count(reply => reply.contains("There isn't room in")) == 1
+    })
+  })
 }

@@ -131,9 +131,11 @@ test "no screen is wider than a phone or a tablet, even with the longest names"
     long = Name.of("W".repeat(60)) else panic("that's the limit")
     home.add_place(Place { name: long, room: long, capacity: 9, is_reachable: false, kind: :cold })
     home.add_thing(long, :small, long, mark: :dangerous)
+    home.add_thing("Juice", :small, "Counter", mark: :cold)
     home.add_routine(long, [copy long])
     home.tick(long)
     tab = home.mayas_tab()
+    expect tab.is_visible("Put it in {long} ({long}).")
     for width in [360, 640, 720, 800, 1130] {
       tab.resize(width, 800)
       for section in ["Things", "Places", "Routines", "Helpers", "History", "Today"] {

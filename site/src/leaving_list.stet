@@ -107,7 +107,7 @@ fn mark_done(home_id: Text, seen: Seen<Step>, name: Text) {
   offer_undo(home_id, seen.value, name)
 }
 
-action offer_undo(home_id: Text, step: Step, name: Text) {
+pub action offer_undo(home_id: Text, step: Step, name: Text) {
   overlap if running
 
   var is_wanted = await toasts.show_with_button("Moved {name}.", "Undo", kind: :success)

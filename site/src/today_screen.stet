@@ -1,7 +1,6 @@
 // A home's first screen: whether it's ready, and which routines are coming.
 import ../../src/homes { Home }
-import ../../src/marks { Warning }
-import ../../src/today
+import ../../src/today { Today }
 import ../../src/visits
 import ./coming_up { ComingUp }
 import ./home_layout { HomeLayout }
@@ -19,13 +18,13 @@ view TodayScreen(home_id: Text) at "/homes/{home_id}" in HomeLayout {
 
   <title>"{@home.parent}'s home"</title>
   if @home.is_mine and @summary.routines.is_empty() and @summary.essentials.is_empty() {
-    <GettingStarted home={@home} warnings={@summary.standing.warnings}/>
+    <GettingStarted home={@home} today={@summary}/>
     if @departure is some(last) and not last.handover.standing.warnings.is_empty() {
       <div class="halves facts"><LastDeparture departure={last}/></div>
     }
   } else {
     <Verdict home={@home} today={@summary}/>
-    <Warnings home_id={home_id} warnings={@summary.standing.warnings}/>
+    <Warnings home_id={home_id} today={@summary}/>
     <div class="halves facts">
       <NextVisitFact home={@home} next={@next}/>
       if @departure is some(last) { <LastDeparture departure={last}/> }
@@ -43,14 +42,14 @@ view TodayScreen(home_id: Text) at "/homes/{home_id}" in HomeLayout {
   }
 }
 
-view GettingStarted(home: Home, warnings: [Warning]) {
+view GettingStarted(home: Home, today: Today) {
   <header>
     <hgroup>
       <h1>"{home.parent}'s home"</h1><p>"Set this up once, and then just tick what's coming."</p>
-      <PutAwayCount warnings={warnings}/>
+      <PutAwayCount warnings={today.standing.warnings}/>
     </hgroup>
   </header>
-  <Warnings home_id={home.id} warnings={warnings}/>
+  <Warnings home_id={home.id} today={today}/>
   <ol class="cards starting">
     <li class="card stack">
       <h2>"List your places"</h2>

@@ -19,4 +19,9 @@ li.cold { --tone: var(--cold) }
 li p { flex: 1 1 18rem; display: flex; gap: 0.6rem; margin: 0; font-weight: 600; overflow-wrap: anywhere }
 li p :global(svg) { flex: none; margin-top: 0.2rem; color: var(--tone) }
 
+/* The place goes under the warning's words, with both buttons after it. */
+li:has(.put-it-in) { justify-content: start; column-gap: 0.5rem }
+li:has(.put-it-in) p { flex-basis: 100%; max-width: none }
+.put-it-in { flex: 1 1 18rem; padding-inline-start: 1.8rem; overflow-wrap: anywhere }
+
 .put-away { margin: 0.2rem 0 0; color: var(--hazard); font-weight: 600 }

@@ -1,15 +1,23 @@
 // The marked things that are recorded where they don't suit.
+import calls { Seen }
 import icons { Icon }
+import ../../src/checklist { PutAway }
 import ../../src/marks { Warning }
+import ../../src/moves { Move, Step }
+import ../../src/today { Today }
+import ./leaving_list
 import ./where_dialog { WhereDialog }
 
-pub view Warnings(home_id: Text, warnings: [Warning]) {
+pub view Warnings(home_id: Text, today: Today) {
   var moving: Text? = none
 
-  if not warnings.is_empty() {
+  if not today.standing.warnings.is_empty() {
     <ul class="warnings" aria-label="Things to put away">
-      for warning in warnings {
+      for warning in today.standing.warnings {
         <WarningLine warning={warning}>
+          if today.list.put_away.first_where(it => it.thing_id == warning.thing_id) is some(away) {
+            <PutItIn home_id={home_id} name={warning.thing} away={away}/>
+          }
           <button
             aria-label="Record a new place for {warning.thing}"
             on.click={@moving = warning.thing_id}
@@ -23,6 +31,21 @@ pub view Warnings(home_id: Text, warnings: [Warning]) {
   if @moving is some(id) {
     <WhereDialog home_id={home_id} thing_id={id} on.close={@moving = none}/>
   }
+}
+
+// As with a step, the first press is stopped if the place has changed since it was shown.
+view PutItIn(home_id: Text, name: Text, away: PutAway) {
+  live decision = calls.deciding_on(away.move)
+
+  <div class="put-it-in">"Put it in " <b>{away.place}</b>"."</div>
+  <button aria-label="Done: {name}" on.click={await mark_done(home_id, @decision.seen, name)}>
+    <Icon name={icons.check}/>"Done"
+  </button>
+}
+
+fn mark_done(home_id: Text, seen: Seen<Move>, name: Text) {
+  await Server.checklist.put_away(home_id, seen)
+  leaving_list.offer_undo(home_id, Step { bring: seen.value }, name)
 }
 
 // The focus starts here, so that they're in view when a long dialog opens.
