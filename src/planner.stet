@@ -167,9 +167,7 @@ fn plan_in_order(home: Household, missing: [ThingId], sought: [ThingId], gives_w
   claim if gives_first_pick(home, missing) { all_have_their_due(home, sought, result.held) }
 
   // Only spare things are ever cleared away.
-  needed = readiness.needed(home.setup)
-  var spares =
-    home.locations.keys().filter(id => readiness.is_within_reach(home, id) and not needed.has(id))
+  var spares = spares_within_reach(home)
   var free = free_spaces(home)
   var found = Plan {
     lost: missing.filter(id => not home.locations.has(id)),
@@ -355,6 +353,11 @@ fn free_spaces(home: Household) -> FreeSpaces {
 fn free_after(home: Household, take free: FreeSpaces, step: Step) -> FreeSpaces {
   account_for_all(edit free, home, step.moves())
   free
+}
+
+fn spares_within_reach(home: Household) -> List<ThingId> {
+  needed = readiness.needed(home.setup)
+  home.locations.keys().filter(id => readiness.is_within_reach(home, id) and not needed.has(id))
 }
 
 fn spares_after(spares: [ThingId], step: Step) -> List<ThingId> {

@@ -988,3 +988,27 @@ test "any of the warnings can be done, in any order, and the steps still fit" (
   rng.shuffle(edit away)
   for count in 0..=away.size { expect accepts_all(home, away[..count], found.steps) }
 }
+
+test "given storage, no ordinary thing's warning costs a lost or needed thing its room" (
+  untidy: Untidy,
+  lost: [(Bulk, Mark); 2],
+) {
+  var home = untidy.home()
+  for i, (bulk, mark) in lost {
+    add_thing(edit home, "lost {i}", bulk, none)
+    make_essential(edit home, "lost {i}")
+    set_mark(edit home, "lost {i}", mark)
+  }
+
+  add_lofts(edit home)
+  found = plan(home)
+  away = places_to_put_away(home, found)
+  if away.any(move => is_essential(home.setup, move.thing_id)) { return }
+  for done in away.map(move => List.filled(1, move)) + [away] {
+    var tidier = copy home
+    for move in done { moves.put_away(edit tidier, move) }
+    next = plan(tidier)
+    expect who_gets_room(home, readiness.missing(home), next)
+      >= who_gets_room(home, readiness.missing(home), found)
+  }
+}

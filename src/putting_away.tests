@@ -4,7 +4,7 @@ import tasks
 import test_tabs { BrowserTab, css }
 import server/scenarios { wait }
 import ../share/entries { Bulk, Capacity, Mark, Name, PlaceKind }
-import ./household { Household, Place, add_routine, add_thing, set_kind, set_mark }
+import ./household { Household, Place, add_routine, add_thing, make_essential, set_kind, set_mark }
 import ./checklist { lines }
 import ./helpers { new_helper }
 import ./main { play }
@@ -141,6 +141,78 @@ test "a warning doesn't count on the room that a step will free, or take what on
   }
 
   expect sent(home) == ["Bleach to Cabinet"]
+}
+
+// ## What she always needs
+
+fn add_essential(edit home: Household, id: Name, bulk: Bulk, mark: Mark, place_id: Str?) {
+  add_marked(edit home, id, bulk, mark, place_id)
+  make_essential(edit home, id)
+}
+
+// The Lockbox is the only childproof room that she can reach.
+fn with_full_counter() -> Household {
+  var home = plain_flat()
+  add_needed(edit home, "Bread", :medium, :unmarked, "Counter")
+  home
+}
+
+test "a warning doesn't take the only room for her lost pills, unless she always needs its thing" {
+  var home = with_full_counter()
+  add_essential(edit home, "Pills", :small, :dangerous, none)
+  add_marked(edit home, "Razor", :medium, :dangerous, "Basket")
+  expect sent(home) == ["Razor to Cabinet"]
+  add_routine(edit home, "Shave", ["Razor"])
+  expect sent(home).is_empty()
+  make_essential(edit home, "Razor")
+  expect sent(home) == ["Razor to Lockbox"]
+}
+
+test "held room isn't tied to a place, but two warnings don't take all of it" {
+  var home = plain_flat()
+  add_essential(edit home, "Pills", :small, :dangerous, none)
+  (from, to) = each(("Drawer", "Counter"), ("Basket", "Lockbox"))
+  add_needed(edit home, "Knife", :medium, :dangerous, from)
+  add_needed(edit home, "Razor", :medium, :dangerous, from)
+  expect sent(home) == ["Knife to {to}"]
+}
+
+test "a warning doesn't take the storage for a spare that's in held room" {
+  var home = plain_flat()
+  add_essential(edit home, "Insulin", :small, :cold, none)
+  add_marked(edit home, "Melon", :large, :cold, "Fridge door")
+  add_marked(edit home, "Ham", :large, :cold, "Fridge top")
+  for id in ["Cream", "Juice"] { add_marked(edit home, id, :medium, :cold, "Drawer") }
+  expect sent(home) == ["Cream to Fridge top"]
+}
+
+test "a spare that's in held room may take the storage that was counted on for it" {
+  var home = with_full_counter()
+  add_essential(edit home, "Pills", :small, :dangerous, none)
+  add_marked(edit home, "Juice", :medium, :cold, "Lockbox")
+  for id in ["Ham", "Cake"] { add_marked(edit home, id, :large, :cold, "Fridge top") }
+  expect planner.plan(home).held.size == 1 and sent(home) == ["Juice to Fridge top"]
+}
+
+test "a warning doesn't take held room on the strength of another being done first" {
+  var home = plain_flat()
+  set_kind(edit home, "Rack", :cold)
+  add_essential(edit home, "Insulin", :large, :cold, none)
+  add_needed(edit home, "Knife", :small, :dangerous, "Rack")
+  add_needed(edit home, "Milk", :large, :cold, "Drawer")
+  expect sent(home) == ["Knife to Counter"]
+}
+
+test "her pills only choose before their turn if they would otherwise have no place" {
+  is_counter_full = each(false, true)
+  var home = if is_counter_full { with_full_counter() } else { plain_flat() }
+  add_marked(edit home, "Bleach", :medium, :dangerous, "Basket")
+  add_essential(edit home, "Pills", :small, :dangerous, "Basket")
+  if is_counter_full {
+    expect sent(home) == ["Pills to Lockbox", "Bleach to Cabinet"]
+  } else {
+    expect sent(home) == ["Bleach to Lockbox", "Pills to Counter"]
+  }
 }
 
 // ## Scenes
