@@ -1,8 +1,8 @@
 #!/usr/bin/env python3
 """Fills a home to every limit on the built server, and works through its whole list.
 
-It then does the same with many lost things, and with marks, in the ways that were slowest to plan. Last,
-it marks every thing in one save, and gets a warning for each.
+It then does the same with many lost things, and with marks, in the ways that were slowest to plan. It marks
+every thing in one save, and puts each away. Last, it has warnings that every place is held against.
 """
 import time
 
@@ -133,6 +133,40 @@ def mark_everything(home):
     assert len(call("today/summary", home_id=home)["standing"]["warnings"]) == 200
 
 
+def put_everything_away(home):
+    """The 49 fridges have room for all but 4 of the things."""
+    for n in range(1, 50):
+        fridge = {"name": name("Place", n), "room": name("Room", n % 7), "capacity": 4, "is_reachable": n < 25}
+        call("places/add", home_id=home, details={**fridge, "kind": "cold"})
+
+    started = time.monotonic()
+    lines = call("today/summary", home_id=home)["list"]["put_away"]
+    print(f"The list with 200 warnings took {time.monotonic() - started:.3f} s.")
+    assert len(lines) == 196, len(lines)
+    for line in reversed(lines):
+        call("checklist/put_away", home_id=home, seen=line["move"])
+    assert len(call("today/summary", home_id=home)["standing"]["warnings"]) == 4
+
+
+def warn_around_lost_things(home):
+    """Lost things hold all 49 childproof places, and only an always-needed thing's warning may take one."""
+    for n in range(50):
+        place = {"name": name("Place", n), "room": f"Room {n % 7}", "capacity": 4 if n < 49 else 200, "is_reachable": True}
+        drawer = call("places/add", home_id=home, details={**place, "kind": "childproof" if n < 49 else "ordinary"})
+
+    for n in range(200):
+        is_lost = n < 49
+        thing = {"name": name("Thing", n), "bulk": "large" if is_lost else "small", "is_essential": n < 49 or n >= 198}
+        thing["mark"] = "cold" if n == 199 else "dangerous"
+        call("things/add", home_id=home, details=thing, place_id=None if is_lost else drawer)
+
+    started = time.monotonic()
+    found = call("today/summary", home_id=home)["list"]
+    print(f"The list with warnings and lost things took {time.monotonic() - started:.3f} s.")
+    sizes = [len(found[part]) for part in ["held", "put_away"]]
+    assert sizes == [49, 1], sizes
+
+
 with running():
     join()
     home = call("homes/set_up")
@@ -147,4 +181,8 @@ with running():
     furnish_with_marks(home)
     work_around_marks(home)
     call("homes/close", home_id=home)
-    mark_everything(call("homes/set_up"))
+    home = call("homes/set_up")
+    mark_everything(home)
+    put_everything_away(home)
+    call("homes/close", home_id=home)
+    warn_around_lost_things(call("homes/set_up"))

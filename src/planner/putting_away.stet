@@ -26,9 +26,15 @@ fn put_away_in_order(home: Household, found: Plan, ids: [ThingId]) -> List<Move>
   best_first = by_preference(home.setup)
   after_steps = Outlook(home, found)
   var unclaimed = always_free(home, found.steps), after_all = copy after_steps, made = List<Move>()
+
+  // Looking out for lost things is slow, so a thing isn't tried if one just like it was turned
+  // away.
+  var turned_away = Set<(PlaceId?, Size, Mark, Bool)>()
   for id in ids {
     (from, size) = (home.locations.get(id), home.spaces_of(id))
     stays_in_reach = needed.has(id) and readiness.is_within_reach(home, id)
+    kind = (from, size, mark_of(home.setup, id), stays_in_reach)
+    if turned_away.has(kind) and not is_essential(home.setup, id) { continue }
     choices = best_first
       .filter(place_id => {
         (unclaimed.get(place_id) else 0) >= size
@@ -44,13 +50,18 @@ fn put_away_in_order(home: Household, found: Plan, ids: [ThingId]) -> List<Move>
       after_all.keeps_holds(home, move) and after_steps.keeps_holds(home, move)
     })
 
-    if harmless is none and not is_essential(home.setup, id) { continue }
+    if harmless is none and not is_essential(home.setup, id) {
+      turned_away.add(kind)
+      continue
+    }
+
     to = harmless else choices.first() else continue
     move = Move { thing_id: id, from, to }
 
     // The room that it leaves isn't counted, since this warning may be done last.
     unclaimed.get_or_insert(to, 0) -= size
     after_all = after_all.after(home, move)
+    turned_away.clear()
     made.push(move)
   }
 
