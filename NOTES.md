@@ -58,7 +58,7 @@ What the app says:
 - A step is recorded whole or not at all. One that needs the room that an earlier step makes, or would take room that it needs, has to wait for it. Steps that aren't waiting may be done in any order.
 - Done is refused, with the reason, if its step would now put anything where it doesn't suit. Marks never refuse Undo, a move that's recorded by hand or a new thing's place, but each choice of places labels those that don't suit.
 - If the list stops clearing a thing that a helper was shown, their page asks them to put it back, also if it was closed when the list changed. "Before you go" repeats that. The verdict still goes by what's recorded. Nobody is asked to put a thing back where it doesn't suit: they're asked to record where it is. A warning's place that changes or goes brings no such alert.
-- That alert is kept in their browser, for their account alone, and outlasts a closed tab or a sign-out. It ends when they answer it or sign off there, or the thing is recorded somewhere else. It's hidden while a step moves that thing, but not while its warning names a place. If someone else moves it away and back while their list isn't open, it stays.
+- That alert is kept in their browser, for their account alone, and outlasts a closed tab or a sign-out. It ends when they answer it or sign off there, or the thing is recorded somewhere else. It's hidden while a step moves that thing, but not while its warning names a place. It then reads "no longer to be moved to make room". If someone else moves it away and back while their list isn't open, it stays.
 - A sign-off also forgets which clearings they were shown, until the list changes or they open it again.
 - Undo is offered for 10 seconds after Done. If the server doesn't answer it, it's offered again until it's dismissed.
 - A page gives no verdict while a tick or an Undo is being saved, or once it knows that it's out of date. If its connection dies silently, that takes about 40 seconds.

@@ -346,6 +346,20 @@ test "a late Done for a place that no longer suits is refused, and the warning n
   })
 }
 
+test "a late Done can't take away a thing that she has ticked since" with scenarios, test_tabs {
+  play(() => {
+    var home = with_juice_left_out()
+    home.add_routine("Snack", ["Juice"])
+    tab = home.sams_tab()
+    tab.set_network(:late_request(1s))
+    tab.click("Done: Juice")
+    home.tick("Snack")
+    wait(5s)
+    expect tab.has_text(css("body"), "“Juice” is needed now, so it has to stay within reach.")
+    expect moves_made(home).is_empty() and put_it_in(tab) == [in_fridge_door]
+  })
+}
+
 test "Done is stopped once if the place changed while the helper was carrying the thing"
     with scenarios, test_tabs {
   play(() => {
@@ -385,6 +399,26 @@ test "she can put a thing away before she has any routines" with scenarios, test
     expect tab.is_visible("List your places") and put_it_in(tab) == [in_fridge_top]
     tab.click("Done: Juice")
     expect warned(tab).is_empty() and home.whereabouts("Juice") == "Fridge top (Kitchen)"
+  })
+}
+
+test "the alert about a clearing that's off doesn't contradict a warning, and ends with its Done"
+    with scenarios, test_tabs {
+  play(() => {
+    var home = flat()
+    home.add_thing("Juice", :medium, "Counter", mark: :cold)
+    home.add_thing("Knife", :small, "Cupboard", mark: :dangerous)
+    home.add_routine("Lunch", ["Knife"])
+    home.tick("Lunch")
+    tab = home.sams_tab()
+    expect lines(tab)[0].starts_with("To make room, move Juice") and put_it_in(tab).is_empty()
+    home.untick("Lunch")
+    wait(5s)
+    alert = css(".leaving [role=alert]")
+    expect tab.has_text(alert, "Juice is no longer to be moved to make room. It's recorded in")
+    expect put_it_in(tab) == [in_fridge_top]
+    tab.click("Done: Juice")
+    expect tab.count(alert) == 0 and warned(tab).is_empty()
   })
 }
 

@@ -46,7 +46,11 @@ pub view PutBack(home_id: Text, list: Checklist) {
     if not @shown.has(Position { thing_id: thing.thing_id, place_id: thing.place_id }) { continue }
     <div class="alert warning stack" role="alert">
       <strong>
-        "{thing.name} is no longer to be moved. "
+        if list.put_away.any(it => it.thing_id == thing.thing_id) {
+          "{thing.name} is no longer to be moved to make room. "
+        } else {
+          "{thing.name} is no longer to be moved. "
+        }
         if thing.is_suited {
           "If you've moved it, put it back: {thing.place}."
         } else {
