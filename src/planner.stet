@@ -10,7 +10,7 @@ part planner/putting_away
 import extra/text_order
 import ../share/entries { Bulk, Mark, PlaceKind, goes_in }
 import ./household { Household, PlaceId, Setup, ThingId }
-import ./marks { is_suitable, kind_of, mark_of, suits }
+import ./marks { is_misplaced, is_suitable, kind_of, mark_of, suits }
 import ./moves { Move, Step, all_suit, are_current, gain, gain_by, moves_of }
 import ./readiness { can_reach, needs }
 import ./soundness { holds_together, load, size_of }

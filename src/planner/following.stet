@@ -64,3 +64,62 @@ proof fn is_accepted(start: Household, now: Household, steps: [Step], step: Step
     not (needs(now.setup, move.thing_id) and can_reach(now, move.thing_id))
   }
 }
+
+// Nothing calls this either. It proves that each warning's Done is accepted, whatever the order.
+pub fn putting_away_works(edit home: Household, order: [Move]) -> ProofOnly<Bool> fails nothing {
+  claim result
+
+  if not home.is_sound() { return proof_only(true) }
+  found = plan(home)
+  away = places_to_put_away(home, found)
+  spec is_an_order = is_permutation(order, away)
+  prove if is_an_order { are_proper_places(home, found.steps, order) }
+  prove if is_an_order { fit_beside(home, found.steps, order) } by {
+    fit_in_any_order(home, found.steps, away, order)
+  }
+
+  for done, move in order {
+    invariant identical(home.setup, old home.setup) and holds_together(home)
+    invariant if is_an_order { has_put_away(old home, home, order[..done]) }
+
+    prove if is_an_order { moves.is_fair_to_put_away(home, move) } by {
+      if is_an_order { is_accepted_next(old home, home, found.steps, order, done) }
+    }
+
+    moves.put_away(edit home, move) catch _ { return proof_only(not is_an_order) }
+  }
+
+  proof_only(true)
+}
+
+spec fn has_put_away(start: Household, now: Household, made: [Move]) -> Bool {
+  (every id: Text {
+    (any move in made { move.thing_id == id }) or now.locations.get(id) == start.locations.get(id)
+  })
+    and (every place_id: Text {
+      room_after(now, [], place_id)
+        >= room_after(start, [], place_id) - held_in(start, made, place_id)
+    })
+}
+
+proof fn fit_in_any_order(home: Household, steps: [Step], away: [Move], order: [Move]) {
+  require fit_beside(home, steps, away)
+  claim if is_permutation(order, away) { fit_beside(home, steps, order) }
+}
+
+proof fn is_accepted_next(start: Household, now: Household, steps: [Step], order: [Move], at: Int) {
+  require identical(now.setup, start.setup) and holds_together(now) and 0 <= at < order.size
+  require are_proper_places(start, steps, order) and fit_beside(start, steps, order)
+  require has_put_away(start, now, order[..at])
+  claim moves.is_fair_to_put_away(now, order[at])
+
+  prove now.locations.get(order[at].thing_id) == start.locations.get(order[at].thing_id)
+  prove every place_id: Text {
+    held_in(start, order[..at], place_id) + held_in(start, [order[at]], place_id)
+      <= held_in(start, order, place_id)
+  }
+
+  prove every place_id: Text {
+    least_room(start, steps, place_id) <= room_after(start, [], place_id)
+  }
+}

@@ -219,3 +219,55 @@ spec fn has_its_due(home: Household, held: [Move], id: Text) -> Bool {
       is_for_essentials(home, rival, held) and is_crowded_out(home, rival.steps, rival.held, id)
     })
 }
+
+// ## Putting away
+
+// Whether a warning may send a thing to a place, if there's room.
+spec fn may_go_in(home: Household, id: Text, place_id: Text) -> Bool {
+  home.setup.places.has(place_id)
+    and suits(home.setup, id, place_id)
+    and (if needs(home.setup, id) and can_reach(home, id) {
+      home.setup.places.get(place_id)?.is_reachable == true
+    })
+}
+
+// Whether a thing has a warning, and no step moves it.
+spec fn is_left_out(home: Household, steps: [Step], id: Text) -> Bool {
+  is_misplaced(home, id) and not touches(steps, id)
+}
+
+spec fn are_proper_places(home: Household, steps: [Step], away: [Move]) -> Bool {
+  away.all_distinct(move => move.thing_id)
+    and (every move in away {
+      is_left_out(home, steps, move.thing_id)
+        and move.from == home.locations.get(move.thing_id)
+        and move.to is some(place_id)
+        and may_go_in(home, move.thing_id, place_id)
+    })
+}
+
+// The spaces in a place that are free now, and after each of the steps.
+spec fn least_room(home: Household, steps: [Step], place_id: Text) -> Int {
+  claim every done in 0..=steps.size { result <= room_after(home, steps[..done], place_id) }
+
+  at_the_end = room_after(home, steps, place_id)
+  if steps.is_empty() { return at_the_end }
+  min(least_room(home, steps[..steps.size - 1], place_id), at_the_end)
+}
+
+// Whether these moves all fit at any point in the list, without the room that any of them frees.
+spec fn fit_beside(home: Household, steps: [Step], away: [Move]) -> Bool {
+  every place_id: Text {
+    taken = held_in(home, away, place_id)
+    taken == 0 or taken <= least_room(home, steps, place_id)
+  }
+}
+
+// Whether a thing is sent somewhere, or else no place that it may go in has room beside the rest.
+spec fn is_sent_if_possible(home: Household, steps: [Step], away: [Move], id: Text) -> Bool {
+  (any move in away { move.thing_id == id })
+    or (every place_id: Text {
+      wanted = held_in(home, away, place_id) + size_of(home.setup.things, id)
+      not (may_go_in(home, id, place_id) and wanted <= least_room(home, steps, place_id))
+    })
+}

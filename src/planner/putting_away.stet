@@ -4,14 +4,31 @@ part of planner
 
 // A move for each warning that can have one.
 pub fn places_to_put_away(home: Household, found: Plan) -> List<Move> {
+  claim are_proper_places(home, found.steps, result)
+  claim if holds_together(home) { fit_beside(home, found.steps, result) }
+
+  // Unless room is held against it, a thing only goes without a place if there's none.
+  claim every id: Text {
+    if holds_together(home)
+        and is_left_out(home, found.steps, id)
+        and (found.held.is_empty() or always_needs(home.setup, id)) {
+      is_sent_if_possible(home, found.steps, result, id)
+    }
+  }
+
   moved = Set.of(found.steps.flat_map(step => step.moves()).map(move => move.thing_id))
   as_shown = marks.warnings(home).map(it => it.thing_id).filter(id => not moved.has(id))
+  prove every id: Text { as_shown.has(id) == is_left_out(home, found.steps, id) }
   usual = put_away_in_order(home, found, as_shown)
   essentials = as_shown.filter(id => is_essential(home.setup, id))
   if essentials_among(home, usual) == essentials.size { return usual }
 
   // If something has to go without, it shouldn't be her medicine.
   essentials_first = as_shown.sorted_by(id => not is_essential(home.setup, id))
+  prove every id: Text {
+    essentials_first.has(id) == is_left_out(home, found.steps, id)
+  }
+
   safest = put_away_in_order(home, found, essentials_first)
   if essentials_among(home, safest) > essentials_among(home, usual) { safest } else { usual }
 }
@@ -21,45 +38,67 @@ fn essentials_among(home: Household, made: [Move]) -> Int {
 }
 
 fn put_away_in_order(home: Household, found: Plan, ids: [ThingId]) -> List<Move> {
+  proved require ids.all_distinct(id => id)
+  proved require every id in ids { is_left_out(home, found.steps, id) }
+  claim are_proper_places(home, found.steps, result)
+  claim if holds_together(home) { fit_beside(home, found.steps, result) }
+  claim every id in ids {
+    if holds_together(home) and (found.held.is_empty() or always_needs(home.setup, id)) {
+      is_sent_if_possible(home, found.steps, result, id)
+    }
+  }
+
   if ids.is_empty() { return [] }
   needed = readiness.needed(home.setup)
   best_first = by_preference(home.setup)
   after_steps = Outlook(home, found)
   var unclaimed = always_free(home, found.steps), after_all = copy after_steps, made = List<Move>()
 
-  // Looking out for lost things is slow, so a thing isn't tried if one just like it was turned
-  // away.
+  // Looking out for lost things is slow, so it isn't repeated for a thing just like one that
+  // failed.
   var turned_away = Set<(PlaceId?, Size, Mark, Bool)>()
-  for id in ids {
+  for done, id in ids {
+    invariant are_proper_places(home, found.steps, made)
+    invariant every move in made { ids[..done].has(move.thing_id) }
+    invariant if found.held.is_empty() { turned_away.is_empty() }
+    invariant if holds_together(home) { fit_beside(home, found.steps, made) }
+    invariant every place_id, _ in home.setup.places {
+      if holds_together(home) {
+        room(unclaimed, place_id)
+          == least_room(home, found.steps, place_id) - held_in(home, made, place_id)
+      }
+    }
+
+    invariant every earlier in ids[..done] {
+      if holds_together(home) and (found.held.is_empty() or always_needs(home.setup, earlier)) {
+        is_sent_if_possible(home, found.steps, made, earlier)
+      }
+    }
+
     (from, size) = (home.locations.get(id), home.spaces_of(id))
     stays_in_reach = needed.has(id) and readiness.is_within_reach(home, id)
+    choices = places_with_room(home, unclaimed, best_first, id, stays_in_reach)
     kind = (from, size, mark_of(home.setup, id), stays_in_reach)
-    if turned_away.has(kind) and not is_essential(home.setup, id) { continue }
-    choices = best_first
-      .filter(place_id => {
-        (unclaimed.get(place_id) else 0) >= size
-          and is_suitable(home.setup, id, place_id)
-          and (not stays_in_reach or home.setup.places.get(place_id)?.is_reachable == true)
-      })
-      .sorted_by(place_id => distance(home.setup, from else "", place_id))
+    may_take_held_room = is_essential(home.setup, id)
+    if choices.is_empty() or (turned_away.has(kind) and not may_take_held_room) { continue }
 
     // Lost things keep their room whether this warning is done first or last. As with a step, only
     // an essential thing may take it, and only if it has no other choice.
     harmless = choices.first_where(to => {
       move = Move { thing_id: id, from, to }
-      after_all.keeps_holds(home, move) and after_steps.keeps_holds(home, move)
+      found.held.is_empty()
+        or (after_all.keeps_holds(home, move) and after_steps.keeps_holds(home, move))
     })
 
-    if harmless is none and not is_essential(home.setup, id) {
+    if harmless is none and not may_take_held_room {
       turned_away.add(kind)
       continue
     }
 
-    to = harmless else choices.first() else continue
-    move = Move { thing_id: id, from, to }
-
     // The room that it leaves isn't counted, since this warning may be done last.
+    to = harmless else choices[0]
     unclaimed.get_or_insert(to, 0) -= size
+    move = Move { thing_id: id, from, to }
     after_all = after_all.after(home, move)
     turned_away.clear()
     made.push(move)
@@ -68,8 +107,38 @@ fn put_away_in_order(home: Household, found: Plan, ids: [ThingId]) -> List<Move>
   made
 }
 
+// The places that a thing could be sent to, with those in its own room first.
+fn places_with_room(
+  home: Household,
+  free: FreeSpaces,
+  best_first: [PlaceId],
+  id: ThingId,
+  stays_in_reach: Bool,
+) -> List<PlaceId> {
+  proved require every place_id: Text {
+    best_first.has(place_id) == home.setup.places.has(place_id)
+  }
+
+  proved require stays_in_reach == (needs(home.setup, id) and can_reach(home, id))
+  claim every place_id: Text {
+    result.has(place_id)
+      == (may_go_in(home, id, place_id) and room(free, place_id) >= size_of(home.setup.things, id))
+  }
+
+  (from, size) = (home.locations.get(id) else "", home.spaces_of(id))
+  best_first
+    .filter(place_id => {
+      (free.get(place_id) else 0) >= size
+        and is_suitable(home.setup, id, place_id)
+        and (not stays_in_reach or home.setup.places.get(place_id)?.is_reachable == true)
+    })
+    .sorted_by(place_id => distance(home.setup, from, place_id))
+}
+
 // The places that hold the most are first, and then they go by their names and their rooms'.
 fn by_preference(setup: Setup) -> List<PlaceId> {
+  claim every id: Text { result.has(id) == setup.places.has(id) }
+
   setup.places.keys().sorted_by(id => {
     place = setup.places.get(id) else panic("that's one of its keys")
     (-place.capacity, text_order.sort_key(place.name), text_order.sort_key(place.room))
@@ -99,14 +168,26 @@ fn Outlook.after(self, home: Household, move: Move) -> Outlook {
 }
 
 fn Outlook.keeps_holds(self, home: Household, move: Move) -> Bool {
-  @holds.held.is_empty() or keeps_all(@after(home, move).holds.held, @holds.held)
+  keeps_all(@after(home, move).holds.held, @holds.held)
 }
 
 // The spaces in each place that are free now, and after each of these steps.
 fn always_free(home: Household, steps: [Step]) -> FreeSpaces {
+  claim every place_id, _ in home.setup.places {
+    if holds_together(home) { room(result, place_id) == least_room(home, steps, place_id) }
+  }
+
   var free = free_spaces(home)
   var least = copy free
-  for step in steps {
+  for done, step in steps {
+    invariant every place_id, _ in home.setup.places {
+      if holds_together(home) {
+        least.has(place_id)
+          and room(free, place_id) == room_after(home, steps[..done], place_id)
+          and room(least, place_id) == least_room(home, steps[..done], place_id)
+      }
+    }
+
     account_for_all(edit free, home, step.moves())
     keep_least(edit least, free)
   }
@@ -115,8 +196,7 @@ fn always_free(home: Household, steps: [Step]) -> FreeSpaces {
 }
 
 fn keep_least(edit least: FreeSpaces, free: FreeSpaces) {
-  for place_id, spaces in free {
-    edit lowest = least.get_or_insert(place_id, spaces)
-    lowest = min(lowest, spaces)
-  }
+  claim every place_id, was in old least { least.get(place_id) == min(was, room(free, place_id)) }
+
+  for place_id, edit lowest in least { lowest = min(lowest, free.get(place_id) else 0) }
 }
