@@ -2,7 +2,7 @@
 
 A household list that tells a disabled parent's helpers what to move before they leave, so she can reach everything she'll need alone.
 
-She lists her places, things and routines, invites her helpers, and ticks what she'll do before the next visit. The departing helper gets a list of what to bring down, where to put it and what to clear first. She can mark what has to be kept cold or from the child, and the list then keeps to places that suit. Helpers sign off with a note, and a history says who moved what. NOTES.md has the rules, and what was decided where the brief is silent.
+She lists her places, things and routines, invites her helpers, and ticks what she'll do before the next visit. The departing helper gets a list of what to bring down, where to put it and what to clear first. She can mark what has to be kept cold or from the child, and the list then keeps to places that suit, and says where to put away whatever is in the wrong one. Helpers sign off with a note, and a history says who moved what. NOTES.md has the rules, and what was decided where the brief is silent.
 
 Steps that aren't waiting for another may be done in any order. With nearly full storage this can, rarely, cost room: the list is worked out again after each step, and may then say "no room" for something that had a step before.
 
@@ -30,14 +30,21 @@ A proof covers the calls that return, so it says nothing of a panic or of timing
 - The last look before a sign-off leaves out none of the always-needed or ticked things that the page was sent (site/src/signing_off.stet). That it's sent them all, and draws them, is only tested.
 
 **The list** (src/planner.stet), which is also the one that's sent. Its wording, and which steps are shown as waiting, are only tested.
-- It never clears away a needed thing. It only brings needed things that she can't reach, and only to places that she can.
+- It never clears away a needed thing. Its steps only bring needed things that she can't reach, and only to places that she can.
 - It brings a thing, clears a spare and holds room only where that thing suits.
 - Each such thing is listed exactly once: with a step, as lost, or as having no room. It's called lost just when its place isn't known.
 - If nothing else changes, each step in turn fits and is accepted. She's then missing only what was called lost or without room.
 - It only says "no room" if that thing fits in no reachable place that suits it once the steps are done. For an ordinary thing, room that's held for a lost one counts as taken. If she always needs it, held room is no excuse, and it didn't fit at any point where an ordinary thing is brought either. With ample storage, clearing spares wouldn't help. Storage is ample if each spare within reach suits an out-of-reach place that could hold all such spares that suit it. How well it packs, which place it picks, and when an unmarked thing gives up a childproof place, are only tested.
 - Room is only held for lost things that she always needs, once each, and in places that she can reach. It's still there after all the steps, either free or under spares. That there's storage for those spares is only tested.
 - With ample storage, a lost thing that she always needs only goes without room if other always-needed things could crowd it out by themselves, with no ordinary thing brought. That it gets room whenever some arrangement of them leaves any is only tested.
-- Done leaves each needed thing that she could reach where it was, and puts nothing where it doesn't suit, however old the step is (src/checklist.stet). Both are checked on every call, and it's proved that Done goes through the checks and that they're enough. Undo and a move that's recorded by hand skip them on purpose, since they say where a thing really is.
+- A step's Done leaves each needed thing that she could reach where it was, and puts nothing where it doesn't suit, however old the step is (src/checklist.stet). Both are checked on every call, and it's proved that Done goes through the checks and that they're enough. Undo and a move that's recorded by hand skip them on purpose, since they say where a thing really is.
+
+**Where a warning says to put a thing** (src/planner/putting_away.stet), which is also what's sent. The line's wording, and which warning it's drawn on, are only tested.
+- Only a misplaced thing that no step moves is sent anywhere, and to just one place, which suits it. A needed thing that she can reach is only sent where she still can.
+- All that's sent to a place fits in the space that's free there now and after each step, without any that a warning would free.
+- If nothing else changes, each warning's Done is accepted, in any order.
+- If no room is held, or she always needs the thing, it only goes without a place if no such place has that space left beside what's sent there. Which place is picked, who chooses first, and that lost things keep their room are only tested.
+- However old the warning is, its Done overfills no place, puts nothing where it doesn't suit, and leaves within her reach each needed thing that was (src/checklist.stet). These are checked on every call, and it's proved that Done goes through the checks and that they're enough.
 
 **Who sees what.** src/privacy.stet covers the twelve queries that it lists, and their refusals. What a mutation's reply gives away is only tested.
 - Someone who doesn't belong to a home is refused in the same way whether or not it exists. Apart from an invitation, no query tells them of its places, things, routines or next visit, or that it exists.
@@ -53,6 +60,7 @@ The store also checks the rules under "What's saved" at every save. When a new r
 - Everything else on the page, and the wording of refusals. That includes "put it back" after a reload, a closed tab or a sign-out, and that nobody else sees it.
 - Given enough suitable storage, the list finds room whenever a search of every suitable arrangement does, both for everything and for the things that she always needs, with the lost ones after those whose place is known. This is tried on generated homes with and without marks, also where a mark's storage is only just enough or missing. So is that nothing is cleared for a lost thing, and that if everything fits, a thing only leaves its spot when it has to.
 - A home with no marks gets the same list as before there were marks, which is tried on 5,000 homes.
+- On generated homes where nothing is always needed, the warnings choose the same places as a slow model. Given storage, and no always-needed thing to put away, doing one warning or all of them costs no lost or needed thing its room, unless one that matters more gains it.
 - The offer to mark a cold place's things, the labels on places that don't suit, and that no mark is refused.
 - However tight the storage, if no room is held, no single step could bring a thing that has no room, and a step is only offered early if the others would still fit. These are tried on generated homes too.
 - If everything fits, it still does each time that the list is worked out again after its first step, unless that step frees storage for a lost thing that had no room.
@@ -60,13 +68,13 @@ The store also checks the rules under "What's saved" at every save. When a new r
 - Whoever loses a home can't read it by repeating an old call.
 - Unique names, the limits on sizes and counts, joining, signing in and resetting a password. Joining and inviting read an address by the same type.
 - Stale screens, lost replies, people acting at once, crashes and restarts, strangers and former helpers who call the server directly, and a short search for a request that panics.
-- test/largest_home.py fills a home to its limits on the built server, and works through a list of 100 steps, one that's planned around 50 lost things, and one that's full of marks.
+- test/largest_home.py fills a home to its limits on the built server, and works through a list of 100 steps, one that's planned around 50 lost things, and one that's full of marks. It also puts away 196 things from their warnings.
 - test/before_marks.py opens a home that the last release without marks saved. That release can't open data that this one has written, so take a backup before you upgrade.
 
 The app only knows what people record, so it asks the helper to take a last look before they sign off.
 
 ## The code
-src/household, marks, readiness, moves and planner are the rules, on plain values. src/planner/holding keeps room for lost things, and src/planner/giving_way keeps childproof room for dangerous ones. src/state.stet has what's saved, and src/access.stet who may see it. src/soundness, privacy and the rest of planner/ are only for proofs. The other files in src/ export what the screens in site/src/ call. share/ is for both.
+src/household, marks, readiness, moves and planner are the rules, on plain values. src/planner/holding keeps room for lost things, src/planner/giving_way keeps childproof room for dangerous ones, and src/planner/putting_away finds a place for each warning. src/state.stet has what's saved, and src/access.stet who may see it. src/soundness, privacy and the rest of planner/ are only for proofs. The other files in src/ export what the screens in site/src/ call. share/ is for both.
 
 The page uses Stet's look, icons, avatar, data_table, dialog, toasts, menus, combobox and relative_time. It leaves out sortable, since a tap is easier than a drag with one hand, and tooltips, which a phone can't show. It leaves out tabs, since each screen has its own address, and tree_view, since shelves above and below a line show reach better than a tree does.
 
