@@ -4,7 +4,7 @@ A household list that tells a disabled parent's helpers what to move before they
 
 She lists her places, things and routines, invites her helpers, and ticks what she'll do before the next visit. The departing helper gets a list of what to bring down, where to put it and what to clear first. She can mark what has to be kept cold or from the child, and the list then keeps to places that suit, and says where to put away whatever is in the wrong one. Helpers sign off with a note, and a history says who moved what. NOTES.md has the rules, and what was decided where the brief is silent.
 
-Steps that aren't waiting for another may be done in any order. With nearly full storage this can, rarely, cost room: the list is worked out again after each step, and may then say "no room" for something that had a step before.
+Steps that aren't waiting for another may be done in any order, and so may warnings. But the list is worked out again after each Done. It may then name a different place or, rarely, say "no room" for something that had a step before. REVIEWS.md has examples.
 
     stet run --watch    # serves it at http://127.0.0.1:8081, and prints the code that joining asks for
     stet test           # runs the tests, which need Node 22.15 or later, and Chromium
@@ -13,7 +13,7 @@ Steps that aren't waiting for another may be done in any order. With nearly full
 It needs no settings or data. Create an account and choose "Set up my home". A server from `stet build` also starts with no settings, but nobody can join until it can send mail (see below), or is given `SMTP=log` to print it.
 
 ## What's proved
-A proof covers the calls that return, so it says nothing of a panic or of timing. The proofs about the server trust Stet's store, and that sign-in found the right person. They stop at an export's result, and drawing it is only tested.
+A proof covers the calls that return, so it says nothing of a panic or of timing. The proofs about the server trust Stet's store, and that sign-in found the right person. They stop at what the server sends, and what the page draws from that is only tested.
 
 **What's saved.** These hold for every mutation, including any that's added later (src/state.stet).
 - Only the parent changes her places and things with their marks, her routines and ticks, or invites anyone. Only she and her helpers change where things are, or when the next visit is.
@@ -26,25 +26,28 @@ A proof covers the calls that return, so it says nothing of a panic or of timing
 - It's "ready" exactly when a routine is ticked, and everything that's needed is recorded in a reachable place, so never while a needed thing is lost (src/readiness.stet).
 - Each marked thing that's recorded where it doesn't suit has one warning, with its name and mark, and nothing else has (src/marks.stet). Their order and wording, and how the place is named, are only tested.
 - That verdict and those warnings, on the saved home, are what her and her helpers' Today screens are sent (src/today.stet). The tallies and the signs beside each thing are only tested.
-- Only a helper signs off, and only if their page sends back the true verdict and warnings, which are also what the history records (src/visits.stet, src/state.stet). That "Before you go" shows the warnings, and that she's shown what wasn't put away, are only tested.
+- Only a helper signs off, and only if their page sends back the true verdict and warnings, which are also what the history records (src/visits.stet, src/state.stet). That such a sign-off is accepted, that "Before you go" shows the warnings, and that she's shown what wasn't put away, are only tested.
 - The last look before a sign-off leaves out none of the always-needed or ticked things that the page was sent (site/src/signing_off.stet). That it's sent them all, and draws them, is only tested.
 
-**The list** (src/planner.stet), which is also the one that's sent. Its wording, and which steps are shown as waiting, are only tested.
+**The list** (src/planner.stet). These rules, and those for warnings below, are about one list, as the server sends it. A new one is worked out after each Done, and it isn't proved to keep the last one's steps or places. The wording, with its names of things and places, and which steps are shown as waiting, are only tested.
 - It never clears away a needed thing. Its steps only bring needed things that she can't reach, and only to places that she can.
+- Each needed thing that she can't reach is listed exactly once: with a step, as lost, or as having no room. It's called lost just when its place isn't known.
 - It brings a thing, clears a spare and holds room only where that thing suits.
-- Each such thing is listed exactly once: with a step, as lost, or as having no room. It's called lost just when its place isn't known.
-- If nothing else changes, each step in turn fits and is accepted. She's then missing only what was called lost or without room.
-- It only says "no room" if that thing fits in no reachable place that suits it once the steps are done. For an ordinary thing, room that's held for a lost one counts as taken. If she always needs it, held room is no excuse, and it didn't fit at any point where an ordinary thing is brought either. With ample storage, clearing spares wouldn't help. Storage is ample if each spare within reach suits an out-of-reach place that could hold all such spares that suit it. How well it packs, which place it picks, and when an unmarked thing gives up a childproof place, are only tested.
-- Room is only held for lost things that she always needs, once each, and in places that she can reach. It's still there after all the steps, either free or under spares. That there's storage for those spares is only tested.
-- With ample storage, a lost thing that she always needs only goes without room if other always-needed things could crowd it out by themselves, with no ordinary thing brought. That it gets room whenever some arrangement of them leaves any is only tested.
-- A step's Done leaves each needed thing that she could reach where it was, and puts nothing where it doesn't suit, however old the step is (src/checklist.stet). Both are checked on every call, and it's proved that Done goes through the checks and that they're enough. Undo and a move that's recorded by hand skip them on purpose, since they say where a thing really is.
+- If nothing else changes, its steps fit and are accepted in the order given. She's then missing only what was called lost or without room.
+- However old a step is, its Done leaves each needed thing that she could reach where it was, and puts nothing where it doesn't suit (src/checklist.stet). Both are checked on every call, and it's proved that Done goes through the checks and that they're enough. Undo and a move that's recorded by hand skip them on purpose, since they say where a thing really is.
 
-**Where a warning says to put a thing** (src/planner/putting_away.stet), which is also what's sent. The line's wording, and which warning it's drawn on, are only tested.
+**When there isn't room for everything.** Storage is *ample* if each spare within reach suits an out-of-reach place that could hold all such spares that suit it. These rules don't count room that a warning's Done would free. How well the list packs, which place it picks, and when an unmarked thing gives up a childproof place, are only tested.
+- It only says "no room" if, once its steps are done, no suitable place within reach has space for that thing. With ample storage, clearing spares wouldn't help either. A different choice of steps might.
+- Room that's held for a lost thing counts as taken, except against a thing that she always needs. Nor does such a thing get "no room" if it would have fitted just before an ordinary thing is brought.
+- Room is only held for lost things that she always needs, once each, and in places that she can reach. It's still there after all the steps, either free or under spares. That there's storage for those spares is only tested.
+- With ample storage, a lost thing that she always needs only goes without room if other always-needed things could crowd it out by themselves. That it gets room whenever some arrangement of them leaves any is only tested.
+
+**Where a warning says to put a thing** (src/planner/putting_away.stet). Which place is picked, who chooses first, that lost things keep their room, and which warning a line is drawn on, are only tested.
 - Only a misplaced thing that no step moves is sent anywhere, and to just one place, which suits it. A needed thing that she can reach is only sent where she still can.
 - All that's sent to a place fits in the space that's free there now and after each step, without any that a warning would free.
-- If nothing else changes, each warning's Done is accepted, in any order.
-- If no room is held, or she always needs the thing, it only goes without a place if no such place has that space left beside what's sent there. Which place is picked, who chooses first, and that lost things keep their room are only tested.
-- However old the warning is, its Done overfills no place, puts nothing where it doesn't suit, and leaves within her reach each needed thing that was (src/checklist.stet). These are checked on every call, and it's proved that Done goes through the checks and that they're enough.
+- A warning only goes without a place if the steps and the other warnings leave none that its thing may be sent to. While room is held for a lost thing, that's only proved for things that she always needs. The steps choose first, so one can take the only safe place for her pills.
+- If nothing else changes, the server accepts one list's put-away moves in any order. The page may not offer them all, since one Done can change or remove another warning's place.
+- However old a warning is, its Done overfills no place, puts nothing where it doesn't suit, and leaves within her reach each needed thing that was (src/checklist.stet). These are checked on every call, as a step's are.
 
 **Who sees what.** src/privacy.stet covers the twelve queries that it lists, and their refusals. What a mutation's reply gives away is only tested.
 - Someone who doesn't belong to a home is refused in the same way whether or not it exists. Apart from an invitation, no query tells them of its places, things, routines or next visit, or that it exists.
@@ -60,7 +63,7 @@ The store also checks the rules under "What's saved" at every save. When a new r
 - Everything else on the page, and the wording of refusals. That includes "put it back" after a reload, a closed tab or a sign-out, and that nobody else sees it.
 - Given enough suitable storage, the list finds room whenever a search of every suitable arrangement does, both for everything and for the things that she always needs, with the lost ones after those whose place is known. This is tried on generated homes with and without marks, also where a mark's storage is only just enough or missing. So is that nothing is cleared for a lost thing, and that if everything fits, a thing only leaves its spot when it has to.
 - A home with no marks gets the same list as before there were marks, which is tried on 5,000 homes.
-- On generated homes where nothing is always needed, the warnings choose the same places as a slow model. Given storage, and no always-needed thing to put away, doing one warning or all of them costs no lost or needed thing its room, unless one that matters more gains it.
+- On generated homes where nothing is always needed, the warnings choose the same places as a slow model. Given storage, and no always-needed thing to put away, doing one warning or all of them costs no lost or needed thing its room, unless one that matters more gains it. REVIEWS.md has a home that those tests missed, where it does.
 - The offer to mark a cold place's things, the labels on places that don't suit, and that no mark is refused.
 - However tight the storage, if no room is held, no single step could bring a thing that has no room, and a step is only offered early if the others would still fit. These are tried on generated homes too.
 - If everything fits, it still does each time that the list is worked out again after its first step, unless that step frees storage for a lost thing that had no room.
