@@ -1,8 +1,9 @@
-import test_tabs { css }
+import test_tabs { BrowserTab, css, role }
 import server/scenarios
 import ./main { play }
 import ./places { Place }
-import ./sample { furnished }
+import ./sample { Sample, furnished }
+import ./today { verdict }
 
 test "a parent lists a routine with old and new things, edits it and removes it"
     with scenarios, test_tabs {
@@ -146,5 +147,79 @@ test "a routine that has changed since she looked isn't removed" with scenarios 
     earlier = Seen.of(Details { ..hair, things: ["Soap"] })
     expect home.maya.send(Server.routines.remove(home.home_id, home.id("Hair"), earlier)) fails e
       and e.code == "changed_elsewhere"
+  })
+}
+
+// ## Naming a routine's things
+
+fn with_bottles() -> Sample {
+  var home = furnished()
+  home.add_thing("Bottle brush", :small, "Counter")
+  home.add_thing("Bottle", :small, "Top shelf")
+  home.add_thing("Soap, baby", :small, "Cupboard")
+  home
+}
+
+// Maya starts a routine called Feed, and types this under "What it needs".
+fn start_feed(home: Sample, typed: Str) -> BrowserTab {
+  tab = home.mayas_tab("/routines")
+  tab.click("Add a routine")
+  tab.type("Name", "Feed")
+  tab.type("What it needs", typed)
+  tab
+}
+
+fn feed_needs(tab: BrowserTab) -> List<Text> { tab.texts(css("[aria-label=Feed] strong")) }
+
+fn new_things(home: Sample) -> List<Text> {
+  listed = home.maya.send(Server.things.list(home.home_id))
+  listed.map(it => Text(it.details.name)).filter(name => not home.ids.has(name))
+}
+
+test "Enter lists the thing that she typed, and not the first suggestion"
+    with scenarios, test_tabs {
+  play(() => {
+    home = with_bottles()
+    (typed, listed, place) = each(
+      ("Bottle", "Bottle", "Top shelf (Kitchen)"),
+      ("bottle", "Bottle", "Top shelf (Kitchen)"),
+      ("Brush", "Brush", "Place not known"),
+    )
+    tab = start_feed(home, typed)
+    tab.press("enter")
+    tab.click("Add")
+    expect feed_needs(tab) == [listed] and tab.texts(css("[aria-label=Feed] small")) == [place]
+    tab.click("Today")
+    tab.click("Feed")
+    expect verdict(tab).starts_with("Not ready yet")
+  })
+}
+
+test "she can pick a suggestion by a tap, or by the arrows and Enter" with scenarios, test_tabs {
+  play(() => {
+    home = with_bottles()
+    tab = start_feed(home, "Bot")
+    if each(true, false) {
+      tab.click(role(:option, "Bottle brush"))
+    } else {
+      tab.press("down")
+      tab.press("enter")
+    }
+
+    tab.click("Add")
+    expect feed_needs(tab) == ["Bottle brush"] and new_things(home).is_empty()
+  })
+}
+
+test "text is only split at commas if it isn't a thing's name" with scenarios, test_tabs {
+  play(() => {
+    home = with_bottles()
+    tab = start_feed(home, "Soap, baby")
+    tab.press("enter")
+    tab.type("What it needs", "Cup, Spoon")
+    tab.press("enter")
+    tab.click("Add")
+    expect feed_needs(tab) == ["Soap, baby", "Cup", "Spoon"]
+    expect new_things(home) == ["Cup", "Spoon"]
   })
 }
