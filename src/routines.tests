@@ -2,7 +2,7 @@ import test_tabs { BrowserTab, css, role }
 import server/scenarios
 import ./main { play }
 import ./places { Place }
-import ./sample { Sample, furnished }
+import ./sample { Sample, furnished, unfurnished }
 import ./today { verdict }
 
 test "a parent lists a routine with old and new things, edits it and removes it"
@@ -221,5 +221,47 @@ test "text is only split at commas if it isn't a thing's name" with scenarios, t
     tab.click("Add")
     expect feed_needs(tab) == ["Soap, baby", "Cup", "Spoon"]
     expect new_things(home) == ["Cup", "Spoon"]
+  })
+}
+
+// Names that hold one another, and each sign that could end a name.
+const tricky_names: [Name] = [
+  "Soap", "Soap, baby", "baby", "Soap; dry", "Bar soap", "Bar", "9\" soap dish", "Bébé, soap",
+]
+
+type TrickyName = Int where 0 <= it <= 7
+type Ending = enter | leave_field | save
+
+test "a routine lists just the things that she names, whatever else she has" (
+  owned: [TrickyName; 4],
+  capitals: [Bool; 2],
+  ending: Ending,
+) with scenarios, test_tabs {
+  set_time_limit(2m)
+  play(() => {
+    var home = unfurnished()
+    home.add_place(Place { name: "Shelf", room: "Hall", capacity: 9, is_reachable: true })
+    for name in Set.of(owned.map(at => copy tricky_names[at])) {
+      home.add_thing(name, :small, "Shelf")
+    }
+
+    // The last is new, and is part of most of the others.
+    named: List<Text> = [tricky_names[owned[3]], tricky_names[owned[2]], "oap"]
+    tab = start_feed(home, "")
+    for i, name in named.reversed() {
+      tab.type(
+        "What it needs",
+        if capitals.get(i - 1) == true { unicode.upper(name) } else { copy name },
+      )
+      match if i < 2 { Ending.enter } else { ending } {
+        :enter => tab.press("enter")
+        :leave_field => tab.focus("Name")
+        // A phone doesn't always take the focus from a field when a button is tapped.
+        :save => tab.fire_event(css("dialog form"), "submit")
+      }
+    }
+
+    if ending is not :save { tab.click("Add") }
+    expect Set.of(feed_needs(tab)) == Set.of(named) and new_things(home) == ["oap"]
   })
 }
