@@ -30,6 +30,7 @@ What the app says:
 - Given enough suitable storage, the list never gives an ordinary thing the room that something she always needs would have had, even while that's lost.
 - The list's steps only bring things to places that she can reach, and it leaves out nothing that she needs: each thing is listed once, with a step, as lost or as having no room. Its steps fit if they're done in order, whichever warnings are done meanwhile.
 - No place is recorded as holding more than it can.
+- A routine lists just the things that she named or picked.
 - A routine only lists things that exist, and a thing is only in a place that exists.
 
 ## Other rules
@@ -74,6 +75,7 @@ What the app says:
 - A move is refused if someone else has recorded a different place for that thing meanwhile.
 - A helper may sign off when the home isn't ready, after a warning, and she's told what was missing. If the verdict has changed since they read it, they have to look again. Their note is kept if they go back.
 - The next visit has to be within the coming year. Once it has passed it's shown as due, and nothing else changes.
+- In a routine, Enter takes what she typed, unless she has moved to a suggestion with the arrows. So does leaving the field or saving. A thing's whole name, in any case of letters, lists just that thing. Other text is split at commas, semicolons, tabs and line breaks, except inside double quotes. A suggestion that she picks replaces all that she typed if its name has all of that, and otherwise just the last piece.
 - A new name in a routine makes a new thing, whose place isn't known. It's small, unless it's one of the suggested routines' things, in any case of letters.
 - A place can't be removed while it holds things, or made smaller than they are. A thing can't be removed while a routine lists it, or made too large for where it is.
 - On a phone, Things fits a thing with a short name into two lines, with its mark. An infinity sign stands for "Always needed", since a star on Places means "needed before the next visit". Nothing is cut short, so a long place or a note for helpers takes more.

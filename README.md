@@ -79,7 +79,7 @@ The app only knows what people record, so it asks the helper to take a last look
 ## The code
 src/household, marks, readiness, moves and planner are the rules, on plain values. src/planner/holding keeps room for lost things, src/planner/giving_way keeps childproof room for dangerous ones, and src/planner/putting_away finds a place for each warning. src/state.stet has what's saved, and src/access.stet who may see it. src/soundness, privacy and the rest of planner/ are only for proofs. The other files in src/ export what the screens in site/src/ call. share/ is for both.
 
-The page uses Stet's look, icons, avatar, data_table, dialog, toasts, menus, combobox and relative_time. It leaves out sortable, since a tap is easier than a drag with one hand, and tooltips, which a phone can't show. It leaves out tabs, since each screen has its own address, and tree_view, since shelves above and below a line show reach better than a tree does.
+The page uses Stet's look, icons, avatar, data_table, dialog, toasts, menus, combobox and relative_time. It leaves out combobox's MultiSelect, whose Enter picks the first suggestion and which ends a name at any comma. It leaves out sortable, since a tap is easier than a drag with one hand, and tooltips, which a phone can't show. It leaves out tabs, since each screen has its own address, and tree_view, since shelves above and below a line show reach better than a tree does.
 
 ## Putting it online
 Stet's pages are experimental, and `stet doc KNOWN.pages` lists their known bugs.

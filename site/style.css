@@ -13,7 +13,6 @@
 
 button:not(.plain), .button, select, input:not([type=checkbox], .multi-select *) { min-height: 2.6rem }
 button.icon { min-width: 2.6rem }
-button.chip-remove { min-height: 0; min-width: 0 }
 
 /* For a control that can't go inside its label. */
 .field { display: grid; gap: 0.35rem }

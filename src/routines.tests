@@ -265,3 +265,25 @@ test "a routine lists just the things that she names, whatever else she has" (
     expect Set.of(feed_needs(tab)) == Set.of(named) and new_things(home) == ["oap"]
   })
 }
+
+test "she can paste a list, pick after a comma, and correct or remove what she has listed"
+    with scenarios, test_tabs {
+  play(() => {
+    home = with_bottles()
+    tab = start_feed(home, "Cup, ow")
+    expect tab.texts(css("[role=option]")) == ["Towel", "Bowl"]
+    tab.click(role(:option, "Bowl"))
+    tab.type("What it needs", "soap, b")
+    tab.click(role(:option, "Soap, baby"))
+    tab.paste("What it needs", "Bib; Tub\nSpon")
+    tab.press("backspace")
+    expect tab.value("What it needs") == "Spon"
+    tab.type("What it needs", "Spoon")
+    tab.click("Remove: Bib")
+    tab.click("Cup")
+    expect tab.value("What it needs") == "Cup" and tab.is_focused("What it needs")
+    tab.type("What it needs", "Mug")
+    tab.click("Add")
+    expect feed_needs(tab) == ["Bowl", "Soap, baby", "Tub", "Spoon", "Mug"]
+  })
+}

@@ -1,17 +1,16 @@
 // The parent's forms for adding and editing a routine.
 import calls
 import editing { Draft }
-import text_search
 import unicode
-import widgets/combobox { MultiSelect, Option }
 import ../../share/suggestions
 import ../../src/places
 import ../../src/routines { Details, ListedRoutine }
-import ../../src/things
 import ./layout { Field, Modal, confirm_removal }
+import ./needs_field { NeedsField }
 
-pub view NewRoutineDialog(home_id: Str, taken: [Text], on.close) {
+pub view NewRoutineDialog(home_id: Str, taken: [Text], things: [Text], on.close) {
   var draft = Draft<Details>.blank()
+  var typed = ""
   live taken_keys = taken.map(name => unicode.name_key(name))
   live offered = suggestions.all.filter(it => not @taken_keys.has(unicode.name_key(it.name)))
 
@@ -20,6 +19,7 @@ pub view NewRoutineDialog(home_id: Str, taken: [Text], on.close) {
       edits={edit @draft}
       key={1}
       on.submit={
+        needs_field.enter(edit @draft.things, edit @typed, things)
         _ = await Server.routines.add(home_id, form)
         form.reset()
         await on.close()
@@ -41,7 +41,7 @@ pub view NewRoutineDialog(home_id: Str, taken: [Text], on.close) {
           </button>
         }
       </div>
-      <RoutineFields home_id={home_id} routine={edit @draft}/>
+      <RoutineFields home_id={home_id} things={things} routine={edit @draft} typed={edit @typed}/>
       <footer>
         <button class="primary">"Add"</button>
         <button type="button" on.click={on.close()}>"Cancel"</button>
@@ -50,8 +50,9 @@ pub view NewRoutineDialog(home_id: Str, taken: [Text], on.close) {
   </Modal>
 }
 
-pub view RoutineEditor(home_id: Str, routine: ListedRoutine, on.close) {
+pub view RoutineEditor(home_id: Str, routine: ListedRoutine, things: [Text], on.close) {
   var draft = Draft.of(routine.details)
+  var typed = ""
   live decision = calls.deciding_on(routine.details)
 
   <Modal title="Edit {routine.details.name}" on.close={on.close()}>
@@ -59,11 +60,12 @@ pub view RoutineEditor(home_id: Str, routine: ListedRoutine, on.close) {
       edits={edit @draft}
       key={routine.id}
       on.submit={
+        needs_field.enter(edit @draft.things, edit @typed, things)
         await Server.routines.update(home_id, routine.id, form)
         await on.close()
       }
     >
-      <RoutineFields home_id={home_id} routine={edit @draft}/>
+      <RoutineFields home_id={home_id} things={things} routine={edit @draft} typed={edit @typed}/>
       <footer>
         <button class="primary">"Save"</button>
         <button type="button" on.click={on.close()}>"Cancel"</button>
@@ -86,30 +88,11 @@ pub view RoutineEditor(home_id: Str, routine: ListedRoutine, on.close) {
   </Modal>
 }
 
-fn option(name: Text) -> Option { Option { value: name, label: name } }
-
-view RoutineFields(home_id: Str, edit routine: Draft<Details>) {
-  live all_things = Server.things.list(home_id)
+view RoutineFields(home_id: Str, things: [Text], edit routine: Draft<Details>, edit typed: Text) {
   live all_places = Server.places.list(home_id)
-  live names = (@all_things else []).map(thing => Text(thing.details.name))
-  var typed = ""
 
   <Field label="Name" placeholder="Baby's bath" value={edit @routine.name} required/>
-  <div class="field">
-    <label for="things">"What it needs"</label>
-    <MultiSelect
-      id="things"
-      form-part={edit @routine.things}
-      allows_custom={true}
-      chosen={@routine.things.map(name => option(name.text()))}
-      options={@names.filter(name => text_search.contains(name, @typed)).map(option)}
-      on.search={@typed = value}
-      on.change={@routine.things.set(value.map(it => it.value))}
-    />
-    <small class="muted">
-      "Pick from your things, or type a new one and press Enter. You can set its size and place under Things."
-    </small>
-  </div>
+  <NeedsField known={things} names={edit @routine.things} typed={edit @typed}/>
   if @all_places is some(choices) {
     <label>
       "Where should its things be set out?"

@@ -2,12 +2,17 @@
 import icons { Icon }
 import ../../src/homes
 import ../../src/routines { ListedRoutine, Need }
+import ../../src/things
 import ./home_layout { HomeLayout }
 import ./routine_forms { NewRoutineDialog, RoutineEditor }
 
 view RoutinesScreen(home_id: Text) at "/homes/{home_id}/routines" in HomeLayout {
   live home = await Server.homes.one(home_id)
   live all = await Server.routines.list(home_id)
+
+  // The forms can't tell a name from a list of names without these.
+  live all_things = await Server.things.list(home_id)
+  live thing_names = @all_things.map(thing => Text(thing.details.name))
   var is_adding = false
   var editing: Text? = none
 
@@ -40,11 +45,17 @@ view RoutinesScreen(home_id: Text) at "/homes/{home_id}/routines" in HomeLayout 
     <NewRoutineDialog
       home_id={home_id}
       taken={@all.map(routine => Text(routine.details.name))}
+      things={@thing_names}
       on.close={@is_adding = false}
     />
   }
   if @all.first_where(routine => routine.id == @editing) is some(routine) {
-    <RoutineEditor home_id={home_id} routine={routine} on.close={@editing = none}/>
+    <RoutineEditor
+      home_id={home_id}
+      routine={routine}
+      things={@thing_names}
+      on.close={@editing = none}
+    />
   }
 }
 
