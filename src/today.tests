@@ -146,3 +146,37 @@ test "no screen is wider than a phone or a tablet, even with the longest names"
     }
   })
 }
+
+// ## A page that's out of date
+
+const cannot_tell =
+  "Can't tell just now: This page is out of date, and what's below may have changed."
+
+fn dismiss_all(tab: BrowserTab) {
+  while tab.is_visible("Dismiss") { tab.click("Dismiss") }
+}
+
+test "dismissing the notice doesn't bring back an old verdict" with scenarios, test_tabs {
+  play(() => {
+    home = furnished()
+    home.tick("Hair")
+    (opener, closer) = each(
+      ("Set the next visit", some("Cancel")),
+      ("I'm leaving", some("Not yet")),
+      ("Your account", none),
+    )
+    tab = if opener == "I'm leaving" { home.sams_tab() } else { home.mayas_tab() }
+    tab.click(opener)
+    if closer is none { tab.click("All my homes") }
+    tab.set_network(:offline)
+    home.record("Dryer", "Trolley", "Cupboard")
+    wait(1m)
+    dismiss_all(tab)
+    if closer is some(button) { tab.click(button) } else { tab.back() }
+    expect verdict(tab) == cannot_tell
+    wait(10m)
+    expect verdict(tab) == cannot_tell
+    tab.set_network(:ok)
+    expect becomes_true(1m, () => verdict(tab).starts_with("Not ready yet"))
+  })
+}
