@@ -1,4 +1,5 @@
 import calls { Edit }
+import sim { always }
 import test_tabs { BrowserTab, css }
 import server/scenarios { becomes_true, wait }
 import ../share/entries { Name }
@@ -178,5 +179,66 @@ test "dismissing the notice doesn't bring back an old verdict" with scenarios, t
     expect verdict(tab) == cannot_tell
     tab.set_network(:ok)
     expect becomes_true(1m, () => verdict(tab).starts_with("Not ready yet"))
+  })
+}
+
+type Press = dismiss | escape | open_dialog | things | all_homes | back | switch_tabs | pause
+
+fn press(tab: BrowserTab, what: Press) {
+  is_in_dialog = tab.count(css("dialog[open]")) > 0
+  match what {
+    :dismiss => dismiss_all(tab)
+    :escape => tab.press("escape")
+    :open_dialog => {
+      button = ["I'm leaving", "Close my home", "Add a thing", "Set the next visit"].first_where(
+        label => tab.is_visible(label)
+      )
+      if not is_in_dialog and button is some(label) { tab.click(label) }
+    }
+    :things => if not is_in_dialog and tab.is_visible("Things") { tab.click("Things") }
+    :all_homes => if not is_in_dialog and tab.is_visible("Your account") {
+      tab.click("Your account")
+      tab.click("All my homes")
+    }
+    :back => if tab.count(css(".verdict")) == 0 { tab.back() }
+    :switch_tabs => {
+      tab.hide()
+      tab.show()
+    }
+    :pause => wait(20s)
+  }
+}
+
+test "a page that knows it's out of date gives no verdict until it has caught up, whatever is pressed" (
+  is_helper: Bool,
+  before: [Press; 2],
+  after: [Press; 5],
+) with scenarios, test_tabs {
+  set_time_limit(2m)
+  play(() => {
+    home = furnished()
+    home.tick("Hair")
+    tab = if is_helper { home.sams_tab() } else { home.mayas_tab() }
+    for what in before { press(tab, what) }
+    tab.set_network(:offline)
+    home.record("Dryer", "Trolley", "Cupboard")
+    wait(1m)
+    dismiss_all(tab)
+    for what in after {
+      press(tab, what)
+      expect verdict(tab).is_empty() or verdict(tab) == cannot_tell
+    }
+
+    // Nor does the old verdict show for a moment when the connection is back.
+    always(
+      () => not verdict(tab).starts_with("Ready"),
+      () => {
+        tab.set_network(:ok)
+        wait(1m)
+        while verdict(tab).is_empty() { tab.back() }
+        wait(5s)
+      },
+    )
+    expect verdict(tab).starts_with("Not ready yet")
   })
 }
