@@ -21,6 +21,7 @@ Who may see and do what:
 What the app says:
 
 - The home shows as ready only when everything that the ticked routines need, and everything that she always needs, is in a place that she can reach. A thing whose place isn't known is out of reach.
+- A page that knows it's out of date gives no verdict until it has caught up, whatever is pressed.
 - The list never moves a needed thing away to make room, even from a screen that's out of date.
 - The list never puts a thing where it doesn't suit, even from a screen that's out of date. A cold thing suits only a cold place, a dangerous thing only a childproof one, and an unmarked thing any place that isn't cold.
 - A warning never sends a thing to a place that doesn't suit it or hasn't room for it, or takes a needed thing out of her reach, even from a screen that's out of date.
@@ -62,7 +63,7 @@ What the app says:
 - That alert is kept in their browser, for their account alone, and outlasts a closed tab or a sign-out. It ends when they answer it or sign off there, or the thing is recorded somewhere else. It's hidden while a step moves that thing, but not while its warning names a place. It then reads "no longer to be moved to make room". If someone else moves it away and back while their list isn't open, it stays.
 - A sign-off also forgets which clearings they were shown, until the list changes or they open it again.
 - Undo is offered for 10 seconds after Done. If the server doesn't answer it, it's offered again until it's dismissed.
-- A page gives no verdict while a tick or an Undo is being saved, or once it knows that it's out of date. If its connection dies silently, that takes about 40 seconds.
+- A page gives no verdict while a tick or an Undo is being saved. If its connection dies silently, it takes about 40 seconds to know that it's out of date. "Before you go" then says so too.
 - Anyone in the home may record that a needed thing has gone out of reach, and the home then isn't ready.
 - Each marked thing that's recorded where it doesn't suit gets a warning on Today, needed or not, even before she has any routines. Warnings go above the list, dangerous things first and then by name, each with a button to record a new place. A warning makes no step. A lost thing gets none, and nor does an unmarked thing in a cold place.
 - A warning adds "Put it in Cupboard (Kitchen)." and a Done, for her and her helpers, unless a step moves that thing or there's no place for it. The place suits the thing and has free space for it, and nothing is cleared.

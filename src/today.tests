@@ -173,6 +173,10 @@ test "dismissing the notice doesn't bring back an old verdict" with scenarios, t
     home.record("Dryer", "Trolley", "Cupboard")
     wait(1m)
     dismiss_all(tab)
+    if closer == "Not yet" {
+      expect tab.has_text(css("dialog"), "can't tell just now whether Maya can reach everything")
+    }
+
     if closer is some(button) { tab.click(button) } else { tab.back() }
     expect verdict(tab) == cannot_tell
     wait(10m)

@@ -3,8 +3,8 @@ import icons { Icon }
 import router
 import ../../src/account
 import ../../src/homes
+import ./falling_behind { OutOfDateNotices }
 import ./layout { AccountMenu, Brand, Layout }
-import ./verdict { OutOfDateNotices }
 
 pub view HomeLayout(home_id: Text, children: view()) at "/homes/{home_id}" in Layout {
   live name = await Server.account.my_name()

@@ -10,6 +10,7 @@ import ../../src/homes { Home }
 import ../../src/routines { Need }
 import ../../src/today { Today }
 import ../../src/visits { Departure }
+import ./falling_behind
 import ./layout { Modal }
 import ./put_back { PutBack }
 import ./routines_screen { Needs }
@@ -48,6 +49,11 @@ view LastLook(home: Home, today: Today, on.close) {
         await on.close()
       }
     >
+      if falling_behind.is_behind {
+        <p class="alert warning">
+          "This page is out of date, so it can't tell just now whether {home.parent} can reach everything."
+        </p>
+      }
       <RepeatedWarnings warnings={today.standing.warnings}/>
       <PutBack home_id={home.id} list={today.list}/>
       match @readiness {

@@ -1,11 +1,11 @@
 // The banner that says whether the home is ready.
 import icons { Icon }
 import locale
-import notices { Notice, Notices }
 import ../../src/checklist
 import ../../src/homes { Home }
 import ../../src/today { Today }
 import ../../src/routines
+import ./falling_behind
 import ./warnings { PutAwayCount }
 
 pub view Verdict(home: Home, today: Today) {
@@ -16,18 +16,24 @@ pub view Verdict(home: Home, today: Today) {
   // The old verdict mustn't stand while a tick or an Undo is being saved.
   live is_checking = not Server.routines.set_coming.pending.is_empty()
     or not Server.checklist.undo.pending.is_empty()
-  live is_behind = notices.all.any(says_out_of_date)
+
+  task catch_up {
+    run while falling_behind.may_have_caught_up
+    restart on today
+
+    await falling_behind.catch_up(home.id, today)
+  }
 
   <div
     class="verdict {today.standing.readiness.name}"
-    class.unsure={@is_checking or @is_behind}
+    class.unsure={@is_checking or falling_behind.is_behind}
     role="status"
   >
     if @is_checking {
       <Words today={today} icon={icons.hourglass} heading="Checking…">
         "Your change is being saved."
       </Words>
-    } else if @is_behind {
+    } else if falling_behind.is_behind {
       <Words today={today} icon={icons.wifi_off} heading="Can't tell just now">
         "This page is out of date, and what's below may have changed."
       </Words>
@@ -64,15 +70,4 @@ view Words(today: Today, icon: icons.Drawing, heading: Str, children: view()) {
     <p>children()</p>
     <PutAwayCount warnings={today.standing.warnings}/>
   </div>
-}
-
-fn says_out_of_date(notice: Notice) -> Bool { notice.kind is :out_of_date | :saved_but_out_of_date }
-
-// These have no Dismiss, since the verdict would take that to mean that the page had caught up.
-pub view OutOfDateNotices() {
-  <Notices status class="alert warning">
-    view show(notice) {
-      if says_out_of_date(notice) { {notice.text} }
-    }
-  </Notices>
 }
