@@ -456,3 +456,70 @@ test "of two helpers who put things in the last space at once, the second is tol
     })
   })
 }
+
+// ## Room for what she always needs
+
+fn home_with(places: [(Name, Name, Capacity, Bool, PlaceKind)]) -> Sample {
+  var home = unfurnished()
+  for (name, room, capacity, is_reachable, kind) in places {
+    home.add_place(Place { name, room, capacity, is_reachable, kind })
+  }
+
+  home
+}
+
+fn press_done(tab: BrowserTab, names: [Str]) {
+  for name in names {
+    tab.click("Done: {name}")
+    wait(1s)
+  }
+}
+
+fn no_room(tab: BrowserTab) -> List<Text> { tab.texts(css(".no-room h3, .no-room p + p")) }
+
+test "a step leaves her pills their only safe place, even if that's its spot"
+    with scenarios, test_tabs {
+  play(() => {
+    var home = home_with([
+      ("Lockbox", "Bedroom", 2, true, :childproof),
+      ("Basket", "Bedroom", 4, true, :ordinary),
+      ("Wardrobe", "Bedroom", 20, false, :childproof),
+    ])
+    home.add_essential("Pills", :small, "Basket", mark: :dangerous)
+    home.add_thing("Nappies", :medium, "Wardrobe")
+    home.add_routine("Change", ["Nappies"], spot: each(none, some("Lockbox")))
+    home.tick("Change")
+    tab = home.sams_tab()
+    expect lines(tab) == ["Take Nappies from Wardrobe (Bedroom) to Basket (Bedroom)."]
+    expect put_it_in(tab) == ["Put it in Lockbox (Bedroom)."]
+    press_done(tab, each(["Pills", "Nappies"], ["Nappies", "Pills"]))
+    expect home.whereabouts("Pills") == "Lockbox (Bedroom)"
+    expect home.whereabouts("Nappies") == "Basket (Bedroom)"
+  })
+}
+
+test "if only one can have the fridge it's her insulin, unless she always needs the other too"
+    with scenarios, test_tabs {
+  play(() => {
+    var home = home_with([
+      ("Drawer", "Kitchen", 10, true, :ordinary),
+      ("Fridge door", "Kitchen", 4, true, :cold),
+      ("Fridge top", "Kitchen", 10, false, :cold),
+    ])
+    home.add_essential("Insulin", :medium, "Drawer", mark: :cold)
+    if each(true, false) {
+      home.add_thing("Milk", :large, "Fridge top", mark: :cold)
+      home.add_routine("Feed", ["Milk"])
+      home.tick("Feed")
+      tab = home.sams_tab()
+      expect put_it_in(tab) == [in_fridge_door] and lines(tab).is_empty()
+      expect no_room(tab)
+        == ["No cold place within reach has room for Milk.", "Room is being kept for Insulin."]
+    } else {
+      home.add_essential("Milk", :large, "Fridge top", mark: :cold)
+      tab = home.sams_tab()
+      expect lines(tab) == ["Take Milk from Fridge top (Kitchen) to Fridge door (Kitchen)."]
+      expect put_it_in(tab).is_empty() and no_room(tab).is_empty()
+    }
+  })
+}
