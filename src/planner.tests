@@ -2,6 +2,7 @@ import codec
 import random
 import sha256
 import ../share/entries { Bulk, Capacity, Mark, Name, PlaceKind }
+import ./checklist
 import ./household {
   Routine, add_place, add_routine, add_thing, bathroom, make_essential, set_kind, set_mark,
 }
@@ -1010,5 +1011,114 @@ test "given storage, no ordinary thing's warning costs a lost or needed thing it
     next = plan(tidier)
     expect who_gets_room(home, readiness.missing(home), next)
       >= who_gets_room(home, readiness.missing(home), found)
+  }
+}
+
+// ## Room for what she always needs
+
+// She can reach a few small shelves of any kind, and things of any mark are on them, in a loft or
+// lost. There's ample storage.
+fn muddled_home(seed: Int) -> Household {
+  var rng = random.new(u64(seed)), home = Household {}
+  count = 2 + rng.below(3)
+  for i in 0..count {
+    add_place(edit home, "shelf {i}", 1 + rng.below(6), is_reachable: true)
+    set_kind(edit home, "shelf {i}", PlaceKind.all[rng.below(3)])
+  }
+
+  for kind in PlaceKind.all {
+    add_place(edit home, "{kind.name} loft", 200, is_reachable: false)
+    set_kind(edit home, "{kind.name} loft", kind)
+  }
+
+  for i in 0..3 + rng.below(7) {
+    (id, bulk, mark) = ("item {i}", Bulk.all[rng.below(5) / 2], Mark.all[rng.below(3)])
+    (shelf, loft) = ("shelf {rng.below(count)}", "{PlaceKind.all[Int(mark)].name} loft")
+    place_id = if rng.below(2) == 0 { copy shelf } else { loft }
+    add_thing(edit home, id, bulk, none)
+    set_mark(edit home, id, mark)
+    if rng.below(10) > 0 and home.spaces_free(place_id) >= bulk.spaces {
+      home.locations[id] = place_id
+    }
+
+    match rng.below(5) {
+      0 | 1 => make_essential(edit home, id)
+      2 | 3 => add_routine(edit home, id, [copy id])
+      else => {}
+    }
+
+    if rng.below(2) == 0 { set_spot(edit home, id, shelf) }
+  }
+
+  home
+}
+
+// The steps and the warnings' moves, as Today shows them.
+data Offer { steps: List<Step>, away: List<Move> }
+
+fn offer_in(home: Household) -> Offer {
+  list = checklist.of(home)
+  Offer { steps: list.steps.map(it => it.step), away: list.put_away.map(it => it.move) }
+}
+
+fn Offer.done_in(self, take home: Household) -> Household {
+  for move in @away { moves.put_away(edit home, move) }
+  for step in @steps { moves.carry_out(edit home, step) }
+  home
+}
+
+// Room within her reach, to bring a thing to or for its warning.
+data Want { id: ThingId, is_warning: Bool = false }
+
+// What the things that she always needs want, in the ticket's order.
+fn wants(home: Household) -> List<Want> {
+  missing = readiness.missing(home).sorted_by(id => -Int(home.spaces_of(id)))
+  warned = marks.warnings(home).map(it => it.thing_id).filter(id => not missing.has(id))
+  all = missing.filter(id => home.locations.has(id)).map(id => Want { id })
+    + warned.map(id => Want { id, is_warning: true })
+    + missing.filter(id => not home.locations.has(id)).map(id => Want { id })
+  all.filter(want => is_essential(home.setup, want.id))
+}
+
+// Tries every free place for each warning, and then every way of bringing the rest.
+fn could_meet(home: Household, wanted: [Want]) -> Bool {
+  at = wanted.find_where(it => it.is_warning) else return could_bring(home, wanted.map(it => it.id))
+  (id, rest) = (wanted[at].id, wanted[..at] + wanted[at + 1..])
+  places_for(home.setup, id, is_reachable: true).any(place_id => {
+    var trial = copy home
+    trial.setup.things["for {id}"] = home.setup.things.get(id) else panic("it has a warning")
+    trial.locations["for {id}"] = place_id
+    trial.spaces_free(place_id) >= 0 and could_meet(trial, rest)
+  })
+}
+
+// Whether each of these is met already, or could be beside the earlier ones that could. The better
+// home's list is greater.
+fn prospects(home: Household, wanted: [Want]) -> List<Bool> {
+  var fitting = List<Want>()
+  unmet = wants(home)
+  for want in unmet {
+    fitting.push(want)
+    if not could_meet(home, fitting) { _ = fitting.pop() }
+  }
+
+  wanted.map(want => fitting.has(want) or not unmet.has(want))
+}
+
+test "what she always needs gets its steps, its warnings' places and its held room, in that order" {
+  home = muddled_home(each(0..5000))
+  (wanted, tidy) = (wants(home), offer_in(home).done_in(home))
+  (owed, unmet) = (prospects(home, wanted), wants(tidy))
+  known = wanted.filter(want => home.locations.has(want.id))
+  expect known.map(want => not unmet.has(want)) >= owed[..known.size]
+  expect prospects(tidy, wanted) >= owed
+}
+
+test "if there's a way to fit the steps beside what she always needs, nothing has no room" {
+  home = muddled_home(each(0..5000))
+  ordinary = readiness.missing(home)
+    .filter(id => home.locations.has(id) and not is_essential(home.setup, id))
+  if could_meet(home, wants(home) + ordinary.map(id => Want { id })) {
+    expect checklist.of(home).no_room.is_empty()
   }
 }
