@@ -1,11 +1,7 @@
 # Notes
 
 ## Open questions
-"Say where to put it away" doesn't mention reach, the steps' room or lost things. Where its order of places would break a rule below, the rule wins. Are these what's wanted?
-
-- Needed Pills in the Drawer are sent to the Counter, which she can reach, and not to the larger Cupboard. If nothing within reach has room, they get no place, even though the Cupboard would keep them from the child.
-- A warning passes over space that a step needs, or that a lost always-needed thing can't do without.
-- Warnings choose in the order shown, unless that costs an always-needed thing its place. Those things then choose first.
+None.
 
 ## Rules that always hold
 Who may see and do what:
@@ -28,7 +24,7 @@ What the app says:
 - A warning only goes once its thing is no longer recorded in the wrong place.
 - Nobody signs off without being shown each marked thing that's recorded where it doesn't suit, and she's told of each.
 - A reload never takes away a helper's unanswered "put it back".
-- Given enough suitable storage, the list never gives an ordinary thing the room that something she always needs would have had, even while that's lost.
+- Given enough suitable storage, the list never gives an ordinary thing the room that something she always needs would have had, even while that's lost, counting what its warnings take.
 - The list's steps only bring things to places that she can reach, and it leaves out nothing that she needs: each thing is listed once, with a step, as lost or as having no room. Its steps fit if they're done in order, whichever warnings are done meanwhile.
 - No place is recorded as holding more than it can.
 - A routine lists just the things that she named or picked.
@@ -50,9 +46,9 @@ What the app says:
 - No step shifts a needed thing that she can reach, even to another reachable place, and even if that would make room. Only its own warning does.
 - What's cleared goes to a place that she can't reach, in the same room if there's space.
 - A lost thing that she always needs holds room, as if it had to be brought too. It isn't tied to a place, so a step only goes somewhere else if the lost thing would otherwise have no room. One that couldn't fit anyway holds none, and nor does a lost thing that only a routine needs.
-- If not everything fits, the always-needed things whose place is known get room first, then the lost ones, and then the rest. That includes room that a later step makes. Within each group the largest go first.
+- If not everything fits, steps for always-needed things get room first, then those things' warnings, then lost always-needed things, and then the rest. That includes room that a later step makes. Within each group the largest go first, but warnings go in the order shown.
 - A spare's room counts for a lost thing if there's storage for that spare, but nothing is cleared until the thing is found. Each place is judged by itself, so with nearly full storage two lost things may count on the same storage.
-- "Find" comes above the steps for a lost thing that she always needs, whether or not it holds room, and below them for any other. While room is held, a "no room" message names each thing that it's being kept for.
+- "Find" comes above the steps for a lost thing that she always needs, whether or not it holds room, and below them for any other. While room is held, or the steps have had to change for a warning, a "no room" message names each thing that it's being kept for.
 - For marked things, "no room" reads "No cold place within reach has room for Milk." or "No childproof place within reach has room for Knife." Things with the same mark share a sentence.
 - Held room binds only the list. A move that's recorded by hand may use it, and so may a Done for a step that was shown before the room was held.
 - If the list has room for everything, it still has after each step that's done in order. Where storage is tight, the steps that are left may change, and a step may make room for a lost thing that had none, which then comes before the rest.
@@ -67,8 +63,8 @@ What the app says:
 - Anyone in the home may record that a needed thing has gone out of reach, and the home then isn't ready.
 - Each marked thing that's recorded where it doesn't suit gets a warning on Today, needed or not, even before she has any routines. Warnings go above the list, dangerous things first and then by name, each with a button to record a new place. A warning makes no step. A lost thing gets none, and nor does an unmarked thing in a cold place.
 - A warning adds "Put it in Cupboard (Kitchen)." and a Done, for her and her helpers, unless a step moves that thing or there's no place for it. The place suits the thing and has free space for it, and nothing is cleared.
-- It prefers the room that the thing is in, then the place that holds the most when it's empty, and then goes by the place's name and its room's. A needed thing that she can reach is only sent to a place that she can reach. One that she can't, and that has no step, may be sent to storage.
-- Warnings choose in the order that they're shown, and can be done in any order. None counts on space that another takes or would free, or that isn't free before and after each step. If more always-needed things get a place by choosing first, they do.
+- It prefers the room that the thing is in, then the place that holds the most when it's empty, and then goes by the place's name and its room's. A needed thing that she can reach is only sent to a place that she can reach, and gets none if those have no room. One that she can't, and that has no step, may be sent to storage.
+- Warnings choose in the order that they're shown, and can be done in any order. None counts on space that another takes or would free, or that isn't free before and after each step. Always-needed things choose first if they would otherwise lose a place.
 - A warning only takes held room, or the storage for spares that are in it, if the lost thing still has room somewhere. An always-needed thing that has no other place may take it anyway.
 - A warning's Done has a step's refusals, Undo and history. It may shift a needed thing that she can reach, but only out of a place that doesn't suit it and into one that she can reach.
 - The verdict goes by reach alone, but its banner adds how many things need putting away.

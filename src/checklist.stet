@@ -41,6 +41,8 @@ pub data Checklist {
   no_room: List<Need>,
   // The lost things that room is being kept for.
   held: List<Need>,
+  // Those that she always needs and that the steps leave room for because of a warning.
+  kept_for: List<Need>,
   staying: List<Staying>,
   put_away: List<PutAway>,
 }
@@ -51,13 +53,14 @@ pub spec fn Checklist.shows(self, home: Household, plan: Plan) -> Bool {
     and @other_lost.map(it => it.id) == plan.lost.filter(id => not always_needs(home.setup, id))
     and @no_room.map(it => it.id) == plan.no_room
     and @held.map(it => it.id) == plan.held.map(move => move.thing_id)
+    and @kept_for.map(it => it.id) == plan.kept_for
     and @put_away.map(it => it.move) == planner.places_to_put_away(home, plan)
 }
 
 pub fn of(home: Household) -> Checklist {
-  claim result.shows(home, planner.plan(home))
+  claim result.shows(home, planner.plan_with_warnings(home))
 
-  plan = planner.plan(home)
+  plan = planner.plan_with_warnings(home)
   held_back = planner.held_back(home, plan.steps)
   essentials = plan.lost.filter(id => is_essential(home.setup, id))
   others = plan.lost.filter(id => not is_essential(home.setup, id))
@@ -67,6 +70,7 @@ pub fn of(home: Household) -> Checklist {
     other_lost: others.map(id => routines.need(home, id)),
     no_room: plan.no_room.map(id => routines.need(home, id)),
     held: plan.held.map(move => routines.need(home, move.thing_id)),
+    kept_for: plan.kept_for.map(id => routines.need(home, id)),
     staying: staying(home, plan),
     put_away: planner.places_to_put_away(home, plan).map(move => PutAway {
       thing_id: move.thing_id,
@@ -77,7 +81,7 @@ pub fn of(home: Household) -> Checklist {
 }
 
 fn staying(home: Household, plan: Plan) -> List<Staying> {
-  moved = Set.of(plan.steps.flat_map(step => step.moves()).map(move => move.thing_id))
+  moved = planner.moved_by(plan.steps)
   var found = List<Staying>()
   for thing_id, place_id in home.locations {
     if moved.has(thing_id) { continue }

@@ -6,10 +6,12 @@ part planner/holding
 part planner/promises
 part planner/proofs
 part planner/putting_away
+part planner/reserving
+part planner/sparing
 
 import extra/text_order
 import ../share/entries { Bulk, Mark, PlaceKind, goes_in }
-import ./household { Household, PlaceId, Setup, ThingId }
+import ./household { Household, Place, PlaceId, Setup, ThingId }
 import ./marks { is_misplaced, is_suitable, kind_of, mark_of, suits }
 import ./moves { Move, Step, all_suit, are_current, gain, gain_by, moves_of }
 import ./readiness { can_reach, needs }
@@ -22,9 +24,12 @@ pub data Plan {
   no_room: List<ThingId> = [],
   // Where room is kept for the lost things that she always needs.
   held: List<Move> = [],
+  // The things that she always needs and that are owed room, if a warning made the steps change.
+  kept_for: List<ThingId> = [],
 }
 
-// planner/promises.stet defines the words that these claims use.
+// The steps as they would be if no warning took or freed any room. planner/promises.stet defines
+// the words that these claims use.
 pub fn plan(home: Household) -> Plan {
   claim every step in result.steps { is_helpful(home, step) and clears_nothing_needed(home, step) }
   claim every step in result.steps { clears_the_way(home, step.bring, step.clear) }
@@ -67,14 +72,7 @@ pub fn plan(home: Household) -> Plan {
     }
   }
 
-  // Placing the largest things first wastes no room, since each size divides the next.
-  largest_first = readiness.missing(home).sorted_by(id => -Int(home.spaces_of(id)))
-  prove every id: Text {
-    largest_first.count_of(id) == Int(needs(home.setup, id) and not can_reach(home, id))
-  } by {
-    counted_once(largest_first, id)
-  }
-
+  largest_first = missing_by_size(home)
   sought = largest_first.filter(id => is_essential(home.setup, id) and not home.locations.has(id))
   found = plan_in_best_order(home, largest_first, sought)
   fitting = sought.filter(id => has_hold(found.held, id))
@@ -84,6 +82,18 @@ pub fn plan(home: Household) -> Plan {
   without_the_rest = plan_in_best_order(home, largest_first, fitting)
   proof all_keep_their_due(home, sought, found.held, without_the_rest.held)
   if keeps_all(without_the_rest.held, found.held) { without_the_rest } else { found }
+}
+
+// Placing the largest things first wastes no room, since each size divides the next.
+fn missing_by_size(home: Household) -> List<ThingId> {
+  claim are_missing(home, result)
+  claim every id: Text {
+    result.count_of(id) == Int(needs(home.setup, id) and not can_reach(home, id))
+  }
+
+  ids = readiness.missing(home).sorted_by(id => -Int(home.spaces_of(id)))
+  prove every id: Text { ids.count_of(id) == Int(ids.has(id)) } by { counted_once(ids, id) }
+  ids
 }
 
 fn plan_in_best_order(home: Household, largest_first: [ThingId], sought: [ThingId]) -> Plan {
@@ -153,6 +163,10 @@ pub fn held_back(home: Household, steps: [Step]) -> Set<ThingId> {
   }
 
   ids
+}
+
+pub fn moved_by(steps: [Step]) -> Set<ThingId> {
+  Set.of(steps.flat_map(step => step.moves()).map(move => move.thing_id))
 }
 
 pub fn is_essential(setup: Setup, id: Str) -> Bool { setup.things.get(id)?.is_essential else false }

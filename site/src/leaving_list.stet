@@ -46,7 +46,11 @@ pub view LeavingList(home: Home, list: Checklist) {
       }
     </ol>
     if not list.no_room.is_empty() {
-      <NoRoom home={home} needs={list.no_room} held={list.held}/>
+      <NoRoom
+        home={home}
+        needs={list.no_room}
+        held={list.kept_for.filter(need => not list.held.has(need)) + list.held}
+      />
     }
     if @moving is some(id) {
       <WhereDialog home_id={home.id} thing_id={id} reminder={@reminder} on.close={@moving = none}/>

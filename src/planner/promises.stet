@@ -220,6 +220,23 @@ spec fn has_its_due(home: Household, held: [Move], id: Text) -> Bool {
     })
 }
 
+// Whether a plan lists each missing thing once, and has only helpful steps and holds, which fit.
+spec fn is_complete_and_safe(home: Household, found: Plan) -> Bool {
+  (every step in found.steps {
+    is_helpful(home, step)
+      and clears_nothing_needed(home, step)
+      and clears_the_way(home, step.bring, step.clear)
+  })
+    and (every id: Text {
+      found.times_listed(id) == Int(needs(home.setup, id) and not can_reach(home, id))
+    })
+    and found.knows_whats_lost(home)
+    and are_proper_holds(home, found.held)
+    and (if holds_together(home) {
+      can_be_followed(home, found.steps) and leaves_held_room(home, found.steps, found.held)
+    })
+}
+
 // ## Putting away
 
 // Whether a warning may send a thing to a place, if there's room.

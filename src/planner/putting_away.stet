@@ -1,5 +1,5 @@
-// Finds a place for each thing that has a warning. The steps come first, so this only gives out the
-// room that they leave.
+// Finds a place for each thing that has a warning. The steps are chosen first, so this only gives
+// out the room that they leave.
 part of planner
 
 // A move for each warning that can have one.
@@ -16,29 +16,20 @@ pub fn places_to_put_away(home: Household, found: Plan) -> List<Move> {
     }
   }
 
-  moved = Set.of(found.steps.flat_map(step => step.moves()).map(move => move.thing_id))
+  moved = moved_by(found.steps)
   as_shown = marks.warnings(home).map(it => it.thing_id).filter(id => not moved.has(id))
   prove every id: Text { as_shown.has(id) == is_left_out(home, found.steps, id) }
-  usual = put_away_in_order(home, found, as_shown)
-  essentials = as_shown.filter(id => is_essential(home.setup, id))
-  if essentials_among(home, usual) == essentials.size { return usual }
+  if as_shown.is_empty() { return [] }
+  usual = put_away_in_best_order(home, found, as_shown)
+  reserve = Reserve(home, found.steps, found.no_room)
+  if reserve.is_met_by(usual) { return usual }
 
-  // If something has to go without, it shouldn't be her medicine.
-  essentials_first = as_shown.sorted_by(id => not is_essential(home.setup, id))
-  prove every id: Text {
-    essentials_first.has(id) == is_left_out(home, found.steps, id)
-  }
-
-  safest = put_away_in_order(home, found, essentials_first)
-  if essentials_among(home, safest) > essentials_among(home, usual) { safest } else { usual }
+  // While room is held, an ordinary thing only gets a place that the reserve gives it.
+  rest = as_shown.filter(id => is_essential(home.setup, id) or found.held.is_empty())
+  put_away_in_order(home, found, reserve.harmless_moves(as_shown), rest)
 }
 
-fn essentials_among(home: Household, made: [Move]) -> Int {
-  made.count(move => is_essential(home.setup, move.thing_id))
-}
-
-fn put_away_in_order(home: Household, found: Plan, ids: [ThingId]) -> List<Move> {
-  proved require ids.all_distinct(id => id)
+fn put_away_in_best_order(home: Household, found: Plan, ids: [ThingId]) -> List<Move> {
   proved require every id in ids { is_left_out(home, found.steps, id) }
   claim are_proper_places(home, found.steps, result)
   claim if holds_together(home) { fit_beside(home, found.steps, result) }
@@ -48,7 +39,47 @@ fn put_away_in_order(home: Household, found: Plan, ids: [ThingId]) -> List<Move>
     }
   }
 
-  if ids.is_empty() { return [] }
+  usual = put_away_in_order(home, found, [], ids)
+  essentials = ids.filter(id => is_essential(home.setup, id))
+  if essentials_among(home, usual) == essentials.size { return usual }
+
+  // If something has to go without, it shouldn't be her medicine.
+  essentials_first = ids.sorted_by(id => not is_essential(home.setup, id))
+  prove every id: Text { essentials_first.has(id) == ids.has(id) }
+  safest = put_away_in_order(home, found, [], essentials_first)
+  if essentials_among(home, safest) > essentials_among(home, usual) { safest } else { usual }
+}
+
+fn essentials_among(home: Household, made: [Move]) -> Int {
+  made.count(move => is_essential(home.setup, move.thing_id))
+}
+
+// A thing's turn to choose, which may be from just one place.
+data Turn { id: ThingId, only: PlaceId? = none }
+
+// Makes each move in `first` that it can, and then has these things choose, unless they've moved.
+fn put_away_in_order(home: Household, found: Plan, first: [Move], ids: [ThingId]) -> List<Move> {
+  proved require every id in ids { is_left_out(home, found.steps, id) }
+  claim are_proper_places(home, found.steps, result)
+  claim if holds_together(home) { fit_beside(home, found.steps, result) }
+  claim every id in ids {
+    if holds_together(home) and (found.held.is_empty() or always_needs(home.setup, id)) {
+      is_sent_if_possible(home, found.steps, result, id)
+    }
+  }
+
+  moved = moved_by(found.steps)
+  current = first.filter(move => {
+    marks.is_in_wrong_place(home, move.thing_id)
+      and not moved.has(move.thing_id)
+      and move.from == home.locations.get(move.thing_id)
+      and move.to is not none
+  })
+
+  turns =
+    current.map(move => Turn { id: move.thing_id, only: move.to }) + ids.map(id => Turn { id })
+  prove every turn in turns { is_left_out(home, found.steps, turn.id) }
+  prove every id in ids { turns.has(Turn { id }) }
   needed = readiness.needed(home.setup)
   best_first = by_preference(home.setup)
   after_steps = Outlook(home, found)
@@ -57,9 +88,8 @@ fn put_away_in_order(home: Household, found: Plan, ids: [ThingId]) -> List<Move>
   // Looking out for lost things is slow, so it isn't repeated for a thing just like one that
   // failed.
   var turned_away = Set<(PlaceId?, Size, Mark, Bool)>()
-  for done, id in ids {
+  for done, turn in turns {
     invariant are_proper_places(home, found.steps, made)
-    invariant every move in made { ids[..done].has(move.thing_id) }
     invariant if found.held.is_empty() { turned_away.is_empty() }
     invariant if holds_together(home) { fit_beside(home, found.steps, made) }
     invariant every place_id, _ in home.setup.places {
@@ -69,15 +99,20 @@ fn put_away_in_order(home: Household, found: Plan, ids: [ThingId]) -> List<Move>
       }
     }
 
-    invariant every earlier in ids[..done] {
-      if holds_together(home) and (found.held.is_empty() or always_needs(home.setup, earlier)) {
-        is_sent_if_possible(home, found.steps, made, earlier)
+    invariant every earlier in turns[..done] {
+      if holds_together(home)
+          and earlier.only is none
+          and (found.held.is_empty() or always_needs(home.setup, earlier.id)) {
+        is_sent_if_possible(home, found.steps, made, earlier.id)
       }
     }
 
+    Turn { id, only } = turn
+    if made.any(move => move.thing_id == id) { continue }
     (from, size) = (home.locations.get(id), home.spaces_of(id))
     stays_in_reach = needed.has(id) and readiness.is_within_reach(home, id)
-    choices = places_with_room(home, unclaimed, best_first, id, stays_in_reach)
+    choices =
+      places_with_room(home, unclaimed, best_first, id, stays_in_reach).sorted_by(to => to != only)
     kind = (from, size, mark_of(home.setup, id), stays_in_reach)
     may_take_held_room = is_essential(home.setup, id)
     if choices.is_empty() or (turned_away.has(kind) and not may_take_held_room) { continue }
@@ -95,8 +130,10 @@ fn put_away_in_order(home: Household, found: Plan, ids: [ThingId]) -> List<Move>
       continue
     }
 
-    // The room that it leaves isn't counted, since this warning may be done last.
     to = harmless else choices[0]
+    if only is not none and to != only { continue }
+
+    // The room that it leaves isn't counted, since this warning may be done last.
     unclaimed.get_or_insert(to, 0) -= size
     move = Move { thing_id: id, from, to }
     after_all = after_all.after(home, move)

@@ -1,0 +1,274 @@
+// Works out the room that's owed to the things that she always needs, counting what the warnings
+// take. This only says which steps and places to avoid, so no proof depends on it.
+part of planner
+
+// A place's free spaces, and what they would be without its spares.
+data Room { free: Int, clearable: Int }
+
+// A thing that would like a place, for a step or for its warning. Places go by their positions.
+data Wish {
+  id: ThingId,
+  size: Int,
+  choices: List<Size>,
+  // Where it is, if this is for its warning.
+  leaves: Size? = none,
+  is_lost: Bool = false,
+}
+
+fn Wish.is_warning(self) -> Bool { @leaves is not none }
+
+// What's left in each place, and where each wish has gone.
+data Layout { rooms: List<Room>, spots: List<Size?> }
+
+type Reserve {
+  place_ids: List<PlaceId>,
+  places: List<Place>,
+  // In order of priority, and whether each is owed room.
+  wishes: List<Wish>,
+  are_owed: List<Bool>,
+  packing_order: List<Size>,
+  // Before any wish has room, and once all that are owed it have.
+  start: Layout,
+  layout: Layout,
+}
+
+// What's owed beside the steps that are `done`. Nothing in `no_room` is owed a step.
+fn Reserve.new(home: Household, done: [Step], no_room: [ThingId]) -> Reserve {
+  (place_ids, moved) = (by_preference(home.setup), moved_by(done))
+  missing = missing_by_size(home).filter(id => not moved.has(id))
+  to_bring = missing.filter(id => home.locations.has(id) or is_essential(home.setup, id))
+  to_put_away = marks.warnings(home)
+    .map(it => it.thing_id)
+    .filter(id => not moved.has(id) and (no_room.has(id) or not missing.has(id)))
+  wishes = (
+    wishes_to_bring(home, place_ids, to_bring) + wishes_to_put_away(home, place_ids, to_put_away)
+  ).sorted_by(wish => (not is_essential(home.setup, wish.id), wish.is_lost))
+
+  // The largest go first, and of those the ones that have the least choice.
+  packing_order = List.filled_by(wishes.size, at => Size(at)).sorted_by(at => {
+    wish = wishes[at]
+    (-wish.size, not wish.is_warning(), mark_of(home.setup, wish.id) is :unmarked)
+  })
+
+  start = Layout(home, place_ids, wishes, done)
+  var reserve = Reserve {
+    places: place_ids.filter_map(id => home.setup.places.get(id).map(place => copy place)),
+    are_owed: wishes.map(_ => false),
+    layout: start,
+    place_ids,
+    wishes,
+    packing_order,
+    start,
+  }
+
+  reserve.owe(wish => {
+    is_essential(home.setup, wish.id) and (wish.is_warning() or not no_room.has(wish.id))
+  })
+
+  reserve
+}
+
+fn wishes_to_bring(home: Household, place_ids: [PlaceId], ids: [ThingId]) -> List<Wish> {
+  ids.map(id => Wish {
+    id,
+    size: home.spaces_of(id),
+    choices: places_for(home.setup, id, is_reachable: true).filter_map(it => place_ids.find(it)),
+    is_lost: not home.locations.has(id),
+  })
+}
+
+fn wishes_to_put_away(home: Household, place_ids: [PlaceId], ids: [ThingId]) -> List<Wish> {
+  proved require every id: Text { place_ids.has(id) == home.setup.places.has(id) }
+
+  needed = readiness.needed(home.setup)
+  roomy = Map.of(place_ids, id => (copy id, Int(Bulk.large.spaces)))
+  ids.map(id => {
+    stays_in_reach = needed.has(id) and readiness.is_within_reach(home, id)
+    choices = places_with_room(home, roomy, place_ids, id, stays_in_reach)
+    Wish {
+      id,
+      size: home.spaces_of(id),
+      choices: choices.filter_map(it => place_ids.find(it)),
+      leaves: place_ids.find(home.locations.get(id) else ""),
+    }
+  })
+}
+
+// What these steps leave, before any wish has room.
+fn Layout.new(home: Household, place_ids: [PlaceId], wishes: [Wish], steps: [Step]) -> Layout {
+  Outlook { free, spares, .. } = Outlook(home, Plan { steps })
+  (least, cleared) = (always_free(home, steps), room_if_cleared(home, free, spares))
+  rooms = place_ids.map(id => Room {
+    free: least.get(id) else 0,
+    clearable: cleared.get(id) else free.get(id) else 0,
+  })
+
+  // What a step moves needs no other place, so any spot will do for it.
+  moved = moved_by(steps)
+  Layout { rooms, spots: wishes.map(wish => if moved.has(wish.id) { some(Size(0)) } else { none }) }
+}
+
+// Owes room to each of these wishes that fits, in some arrangement, beside those that are owed it.
+fn Reserve.owe(edit self, is_eligible: fn(Wish) -> Bool) {
+  var refused = Set<(Int, Bool, List<Size>)>()
+  for at in 0..@wishes.size {
+    if @are_owed[at] or not is_eligible(@wishes[at]) { continue }
+    kind = (@wishes[at].size, @wishes[at].is_warning(), @wishes[at].choices.sorted())
+    if refused.has(kind) { continue }
+    @are_owed[at] = true
+    if @makes_room_for(at) { continue }
+    @are_owed[at] = false
+    refused.add(kind)
+  }
+}
+
+// Everything is only arranged afresh if the wish doesn't fit as things are.
+fn Reserve.makes_room_for(edit self, at: Size) -> Bool {
+  var layout = copy @layout
+  if not @find_spot(edit layout, at) { layout = @arranged(copy @start) else return false }
+  @layout = layout
+  true
+}
+
+// Adds all that's owed to a layout, if it finds a way.
+fn Reserve.arranged(self, take layout: Layout) -> Layout? {
+  for at in @packing_order {
+    if @are_owed[at] and not @find_spot(edit layout, at) { return none }
+  }
+
+  layout
+}
+
+// Picks the place where a wish takes the least that others could use. An unmarked thing only takes
+// childproof room if it has to.
+fn Reserve.find_spot(self, edit layout: Layout, at: Size) -> Bool {
+  if layout.spots[at] is not none { return true }
+  wish = @wishes[at]
+  best = wish.choices.filter(place => layout.rooms[place].has_room(wish)).min_by(place => {
+    (left, details) = (layout.rooms[place], @places[place])
+    loss = left.for_warnings() - left.without(wish).for_warnings()
+    (details.kind is :childproof, details.is_reachable, loss)
+  }) else return false
+
+  layout.put(at, wish, best)
+  true
+}
+
+fn Layout.put(edit self, at: Size, wish: Wish, place: Size) {
+  @spots[at] = place
+  @rooms[place] = @rooms[place].without(wish)
+}
+
+// Nothing is cleared for a warning, so it needs free space. A step can leave that to it.
+fn Room.for_warnings(self) -> Int { min(@free, @clearable) }
+
+fn Room.without(self, wish: Wish) -> Room {
+  Room {
+    free: if wish.is_warning() { @free - wish.size } else { @free },
+    clearable: @clearable - wish.size,
+  }
+}
+
+fn Room.has_room(self, wish: Wish) -> Bool {
+  wish.size <= if wish.is_warning() { @for_warnings() } else { @clearable }
+}
+
+// ## What the steps ask
+
+// Whether each thing that she always needs has room, by priority.
+// The better reserve's list is greater.
+fn Reserve.rank(self, home: Household) -> List<Bool> {
+  wanted = missing_by_size(home).map(id => (copy id, false))
+    + marks.warnings(home).map(it => (copy it.thing_id, true))
+  wanted
+    .filter(((id, _)) => is_essential(home.setup, id))
+    .sorted_by(((id, _)) => not home.locations.has(id))
+    // A thing that has no wish is one that a step brings.
+    .map(((id, is_warning)) => @wish_of(id, is_warning).map(at => @are_owed[at]) else true)
+}
+
+fn Reserve.wish_of(self, id: ThingId, is_warning: Bool) -> Size? {
+  @wishes.find_where(wish => wish.is_warning() == is_warning and wish.id == id)
+}
+
+// The things that are owed room within her reach, or if there are none, in storage.
+fn Reserve.owed(self) -> List<ThingId> {
+  var in_reach = List<ThingId>(), in_storage = List<ThingId>()
+  for at, wish in @wishes {
+    if @are_owed[at] and @layout.spots[at] is some(place) {
+      edit ids = if @places[place].is_reachable { in_reach } else { in_storage }
+      if not ids.has(wish.id) { ids.push(wish.id) }
+    }
+  }
+
+  if in_reach.is_empty() { in_storage } else { in_reach }
+}
+
+// Whether all that's owed would still fit if these were the steps that are done.
+fn Reserve.allows_steps(self, home: Household, steps: [Step]) -> Bool {
+  @arranged(Layout(home, @place_ids, @wishes, steps)) is not none
+}
+
+// ## What the warnings ask
+
+// Whether all that's owed fits if just these warnings are given places.
+fn Reserve.is_met_by(self, away: [Move]) -> Bool {
+  start = @with_moves(copy @start, away) else return false
+  layout = @arranged(copy start) else return false
+  @moves_between(start, layout).is_empty()
+}
+
+// Gives each of these warnings its first choice that leaves room for all that's owed.
+fn Reserve.harmless_moves(self, ids: [ThingId]) -> List<Move> {
+  choices = ids
+    .filter_map(id => @wish_of(id, is_warning: true))
+    .flat_map(at => @wishes[at].choices.map(place => @move_of(at, place)))
+  var start = copy @start, layout = copy @layout, made = List<Move>()
+
+  // Nothing counts on a warning that has no spot in `layout`, so only its size tells it apart.
+  var refused = Set<(Size?, PlaceId?, Int)>()
+  for move in choices {
+    at = @wish_of(move.thing_id, is_warning: true) else continue
+    kind = (layout.spots[at].map(_ => at), copy move.to, @wishes[at].size)
+    if refused.has(kind) { continue }
+    more = @with_moves(copy start, [move]) else continue
+    if @arranged(copy more) is some(other) {
+      (start, layout) = (more, other)
+      made.push(move)
+    } else {
+      refused.add(kind)
+    }
+  }
+
+  made + @moves_between(start, layout)
+}
+
+// Adds these warnings' moves to a layout, if they fit.
+fn Reserve.with_moves(self, take layout: Layout, away: [Move]) -> Layout? {
+  for move in away {
+    at = try @wish_of(move.thing_id, is_warning: true)
+    place = try @place_ids.find(try move.to)
+    wish = @wishes[at]
+    fits = wish.choices.has(place) and layout.rooms[place].free >= wish.size
+    if not fits or layout.spots[at] is not none or move != @move_of(at, place) { return none }
+    layout.put(at, wish, place)
+  }
+
+  layout
+}
+
+// The warnings' moves that `layout` counts on being offered now, and that `start` doesn't have.
+fn Reserve.moves_between(self, start: Layout, layout: Layout) -> List<Move> {
+  var found = List<Move>()
+  for at, wish in @wishes {
+    is_new = wish.is_warning() and start.spots[at] is none
+    if is_new and layout.spots[at] is some(place) { found.push(@move_of(at, place)) }
+  }
+
+  found
+}
+
+fn Reserve.move_of(self, at: Size, place: Size) -> Move {
+  from = @wishes[at].leaves.map(it => copy @place_ids[it])
+  Move { thing_id: @wishes[at].id, from, to: @place_ids[place] }
+}
