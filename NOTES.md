@@ -1,7 +1,7 @@
 # Notes
 
 ## Open questions
-None.
+- "Both should get a place if they can", but "Nothing is cleared for a warning". If a step only fits beside her pills by clearing a spare, it goes to another place if it can, and otherwise clears the spare. Should it wait for the pills' Done instead, with "no room" until then?
 
 ## Rules that always hold
 Who may see and do what:
@@ -43,6 +43,7 @@ What the app says:
 - The list brings a thing, clears a spare and holds room only where that thing suits. A spare with no suitable storage isn't cleared.
 - Among the places that suit a thing, the list tries a routine's chosen spot first, then the same room, and then anywhere that she can reach. With no spot, it starts from the room that the thing is in. A spot that doesn't suit is skipped for another ticked routine's that does, or else for the rest of its room.
 - Given enough suitable storage, the list finds room for everything whenever some arrangement does. So an unmarked thing gives up a childproof place, even its spot, and an unmarked spare gives up childproof storage, if that lets everything fit. If something has no room either way, they still give it up when that finds room for another thing, though not for a larger one that she doesn't always need.
+- A step goes elsewhere, even from its spot, if that's the only way for an always-needed thing's warning to have a place.
 - No step shifts a needed thing that she can reach, even to another reachable place, and even if that would make room. Only its own warning does.
 - What's cleared goes to a place that she can't reach, in the same room if there's space.
 - A lost thing that she always needs holds room, as if it had to be brought too. It isn't tied to a place, so a step only goes somewhere else if the lost thing would otherwise have no room. One that couldn't fit anyway holds none, and nor does a lost thing that only a routine needs.

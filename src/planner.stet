@@ -11,7 +11,7 @@ part planner/sparing
 
 import extra/text_order
 import ../share/entries { Bulk, Mark, PlaceKind, goes_in }
-import ./household { Household, Place, PlaceId, Setup, ThingId }
+import ./household { Household, Place, PlaceId, Setup, Thing, ThingId }
 import ./marks { is_misplaced, is_suitable, kind_of, mark_of, suits }
 import ./moves { Move, Step, all_suit, are_current, gain, gain_by, moves_of }
 import ./readiness { can_reach, needs }

@@ -52,7 +52,7 @@ fn add_needed(edit home: Household, id: Name, bulk: Bulk, mark: Mark, place_id: 
 
 // Such as "Bleach to Cupboard".
 fn sent(home: Household) -> List<Text> {
-  found = planner.places_to_put_away(home, planner.plan(home))
+  found = planner.places_to_put_away(home, planner.plan_with_warnings(home))
   found.map(move => "{move.thing_id} to {move.to else "?"}")
 }
 
@@ -213,6 +213,58 @@ test "her pills only choose before their turn if they would otherwise have no pl
   } else {
     expect sent(home) == ["Bleach to Lockbox", "Pills to Counter"]
   }
+}
+
+// The Lockbox is the only safe place for her pills, and nothing is in the Bedroom yet.
+fn with_pills_left_out() -> Household {
+  var home = with_full_counter()
+  add_essential(edit home, "Pills", :small, :dangerous, "Basket")
+  home
+}
+
+// Such as "Candle to Cabinet, Knife to Lockbox".
+fn stepped(home: Household) -> List<Text> {
+  planner.plan_with_warnings(home).steps.map(step => {
+    step.moves().map(move => "{move.thing_id} to {move.to else "?"}").join(", ")
+  })
+}
+
+fn set_out_at(edit home: Household, routine_id: Str, place_id: Str) {
+  if edit home.setup.routines.get(routine_id) is some(routine) { routine.spot = Text(place_id) }
+}
+
+test "a step keeps its spot if her pills can go somewhere else" {
+  var home = plain_flat()
+  add_essential(edit home, "Pills", :small, :dangerous, "Basket")
+  add_needed(edit home, "Nappies", :medium, :unmarked, "Cabinet")
+  set_out_at(edit home, "Nappies", "Lockbox")
+  expect stepped(home) == ["Nappies to Lockbox"] and sent(home) == ["Pills to Counter"]
+}
+
+test "even a step for something that she always needs leaves her pills their place if it can" {
+  var home = with_pills_left_out()
+  add_needed(edit home, "Nappies", :medium, :unmarked, "Cabinet")
+  make_essential(edit home, "Nappies")
+  set_out_at(edit home, "Nappies", "Lockbox")
+  expect stepped(home) == ["Nappies to Basket"] and sent(home) == ["Pills to Lockbox"]
+}
+
+test "a step only clears a spare to fit beside her pills if it can go nowhere else" {
+  var home = with_pills_left_out()
+  add_thing(edit home, "Candle", :small, "Lockbox")
+  (mark, step) =
+    each((Mark.unmarked, "Comb to Basket"), (Mark.dangerous, "Candle to Cabinet, Comb to Lockbox"))
+  add_needed(edit home, "Comb", :small, mark, "Cabinet")
+  set_out_at(edit home, "Comb", "Lockbox")
+  expect stepped(home) == [step] and sent(home) == ["Pills to Lockbox"]
+}
+
+test "her pills' warning comes before a lost thing, which then holds no room against a step" {
+  var home = with_pills_left_out()
+  add_essential(edit home, "Razor", :medium, :dangerous, none)
+  add_needed(edit home, "Knife", :small, :dangerous, "Cabinet")
+  expect stepped(home) == ["Knife to Lockbox"] and sent(home) == ["Pills to Lockbox"]
+  expect planner.plan_with_warnings(home).held.is_empty()
 }
 
 // ## Scenes

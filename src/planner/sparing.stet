@@ -1,5 +1,6 @@
 // Keeps the steps off the room that's owed to something that she always needs, because of what the
-// warnings take. `plan` knows nothing of warnings, so this drops any step that would do harm.
+// warnings take. `plan` knows nothing of warnings, so this tries it on a home that has less
+// room, and drops any step that would still do harm.
 part of planner
 
 // The plan that the list shows.
@@ -28,13 +29,42 @@ pub fn plan_with_warnings(home: Household) -> Plan {
 }
 
 fn most_sparing(home: Household, usual: Plan) -> Plan {
-  if Reserve(home, [], usual.no_room).owed().is_empty() { return usual }
-  best = Spared(home, usual)
+  var ideal = Reserve(home, [], usual.no_room)
+  if ideal.owed().is_empty() { return usual }
+  var best = Spared(home, usual)
+  if best.found.steps == usual.steps
+      and best.rank >= ideal.rank(home)
+      and keeps_all(best.found.held, usual.held) {
+    return usual
+  }
+
+  // This moves the room that's owed to where it leaves the most for the rest.
+  ideal.owe(wish => not wish.is_warning() and not is_essential(home.setup, wish.id))
+  around = Spared(home, plan(ideal.set_aside(copy home, may_clear: true)))
+  if around.score(home) > best.score(home) { best = around }
+
+  // A step would rather go elsewhere than clear more than its own thing needs.
+  if best.found.no_room.size <= usual.no_room.size and clears_too_much(home, best.found.steps) {
+    elsewhere = Spared(home, plan(ideal.set_aside(copy home, may_clear: false)))
+    if elsewhere.score(home) >= best.score(home) { best = elsewhere }
+  }
+
   if not best.rank.is_empty() { return best.found }
 
   // Her steps are planned by themselves, and the rest wait for them.
   hers = missing_by_size(home).filter(id => is_essential(home.setup, id))
   Spared(home, plan_in_best_order(home, hers, hers.filter(id => not home.locations.has(id)))).found
+}
+
+fn clears_too_much(home: Household, steps: [Step]) -> Bool {
+  var free = free_spaces(home)
+  for step in steps {
+    free = free_after(home, free, step)
+    last = step.clear.last() else continue
+    if (free.get(last.from else "") else 0) >= home.spaces_of(last.thing_id) { return true }
+  }
+
+  false
 }
 
 // A plan without the ordinary things' steps that would take owed room, and who is then owed it.
@@ -55,6 +85,11 @@ fn Spared.new(home: Household, proposed: Plan) -> Spared {
   Spared { found: Plan { ..found, kept_for }, rank }
 }
 
+fn Spared.score(self, home: Household) -> (List<Bool>, List<Bool>) {
+  known = readiness.missing(home).filter(id => home.locations.has(id))
+  (copy @rank, who_gets_room(home, known, @found))
+}
+
 fn is_for_essential(home: Household, step: Step) -> Bool {
   is_essential(home.setup, step.bring.thing_id)
 }
@@ -72,7 +107,37 @@ fn harmless_part(home: Household, take proposed: Plan, are_harmless: fn([Step]) 
   workable_part(home, Plan { ..proposed, steps: kept })
 }
 
-// Those of a plan's steps that can be done in turn, and the holds that then fit.
+// The home without the room that's owed to anything that `plan` wouldn't find room for by itself.
+// Stand-ins fill the free spaces. Unless `may_clear`, the spares beside them count as needed.
+fn Reserve.set_aside(self, take home: Household, may_clear: Bool) -> Household {
+  var rooms = copy @layout.rooms
+  for at, wish in @wishes {
+    if not wish.is_warning() and @layout.spots[at] is some(place) {
+      rooms[place].clearable += wish.size
+    }
+  }
+
+  spares = spares_within_reach(home)
+  for place, place_id in @place_ids {
+    (was, left) = (@start.rooms[place], rooms[place])
+    if left == was { continue }
+    for id in spares {
+      if home.locations.get(id) != place_id or may_clear { continue }
+      if edit home.setup.things.get(id) is some(thing) { thing.is_essential = true }
+    }
+
+    for space in left.free..was.free {
+      id = "space {space} of {place_id}"
+      home.setup.things[id] = Thing { name: "Stand-in", is_essential: @places[place].is_reachable }
+      home.locations[id] = place_id
+    }
+  }
+
+  home
+}
+
+// Those of a plan's steps that can be done in turn, and the holds that then fit. It trusts nothing
+// about the plan, which may have been made for a home with less room.
 fn workable_part(home: Household, proposed: Plan) -> Plan {
   claim is_complete_and_safe(home, result)
 
