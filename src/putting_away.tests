@@ -575,3 +575,27 @@ test "if only one can have the fridge it's her insulin, unless she always needs 
     }
   })
 }
+
+test "a step doesn't take the room that a warning is about to make for her nebuliser"
+    with scenarios, test_tabs {
+  play(() => {
+    var home = home_with([
+      ("Counter", "Kitchen", 4, true, :ordinary),
+      ("Fridge door", "Kitchen", 2, true, :cold),
+      ("Cupboard", "Kitchen", 40, false, :childproof),
+      ("Fridge top", "Kitchen", 40, false, :cold),
+    ])
+    home.add_essential("Nebuliser", :large, "Cupboard")
+    home.add_thing("Oats", :medium, "Cupboard")
+    home.add_thing("Milk", :medium, "Counter", mark: :cold)
+    home.add_routine("Breakfast", ["Milk", "Oats"])
+    home.tick("Breakfast")
+    tab = home.sams_tab()
+    expect lines(tab).is_empty() and put_it_in(tab) == [in_fridge_door]
+    expect no_room(tab)
+      == ["No room within reach for Nebuliser and Oats", "Room is being kept for Nebuliser."]
+    press_done(tab, ["Milk"])
+    expect lines(tab) == ["Take Nebuliser from Cupboard (Kitchen) to Counter (Kitchen)."]
+    expect no_room(tab) == ["No room within reach for Oats"]
+  })
+}
