@@ -1122,3 +1122,25 @@ test "if there's a way to fit the steps beside what she always needs, nothing ha
     expect checklist.of(home).no_room.is_empty()
   }
 }
+
+test "no Done for an ordinary thing costs her what doing the warnings would make room for" {
+  home = muddled_home(each(0..5000))
+  (wanted, offer) = (wants(home), offer_in(home))
+  tidy = prospects(Offer { ..offer, steps: [] }.done_in(home), wanted)
+  var rushed = Offer { ..offer, steps: [] }.done_in(home)
+  for step in offer.steps {
+    if is_essential(home.setup, step.bring.thing_id) or not accepts(rushed, [step]) { continue }
+    moves.carry_out(edit rushed, step)
+    expect prospects(rushed, wanted) >= tidy
+  }
+
+  // Her steps come before any warning, so room that they take isn't a warning's doing.
+  hers = offer.steps.filter(step => is_essential(home.setup, step.bring.thing_id))
+  steps = if accepts(home, hers) { hers } else { offer.steps }
+  for move in offer.away {
+    if is_essential(home.setup, move.thing_id) { continue }
+    without = Offer { steps, away: offer.away.filter(other => other != move) }
+    expect prospects(Offer { ..offer, steps }.done_in(home), wanted)
+      >= prospects(without.done_in(home), wanted)
+  }
+}

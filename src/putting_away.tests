@@ -252,8 +252,10 @@ test "even a step for something that she always needs leaves her pills their pla
 test "a step only clears a spare to fit beside her pills if it can go nowhere else" {
   var home = with_pills_left_out()
   add_thing(edit home, "Candle", :small, "Lockbox")
-  (mark, step) =
-    each((Mark.unmarked, "Comb to Basket"), (Mark.dangerous, "Candle to Cabinet, Comb to Lockbox"))
+  (mark, step) = each(
+    (Mark.unmarked, "Comb to Basket"),
+    (Mark.dangerous, "Candle to Cabinet, Comb to Lockbox"),
+  )
   add_needed(edit home, "Comb", :small, mark, "Cabinet")
   set_out_at(edit home, "Comb", "Lockbox")
   expect stepped(home) == [step] and sent(home) == ["Pills to Lockbox"]
