@@ -2,6 +2,7 @@
 
 ## Open questions
 - "Both should get a place if they can", but "Nothing is cleared for a warning". If a step only fits beside her pills by clearing a spare, it goes to another place if it can, and otherwise clears the spare. Should it wait for the pills' Done instead, with "no room" until then?
+- If a step for one always-needed thing takes room that a warning would make for a larger one, the step is still offered, and whichever Done comes first decides. Should the smaller thing wait?
 
 ## Rules that always hold
 Who may see and do what:
@@ -24,7 +25,7 @@ What the app says:
 - A warning only goes once its thing is no longer recorded in the wrong place.
 - Nobody signs off without being shown each marked thing that's recorded where it doesn't suit, and she's told of each.
 - A reload never takes away a helper's unanswered "put it back".
-- Given enough suitable storage, the list never gives an ordinary thing the room that something she always needs would have had, even while that's lost, counting what its warnings take.
+- Given enough suitable storage, the list never gives an ordinary thing the room that something she always needs would have had, even while that's lost, counting what its warnings take and free.
 - The list's steps only bring things to places that she can reach, and it leaves out nothing that she needs: each thing is listed once, with a step, as lost or as having no room. Its steps fit if they're done in order, whichever warnings are done meanwhile.
 - No place is recorded as holding more than it can.
 - A routine lists just the things that she named or picked.
@@ -51,7 +52,7 @@ What the app says:
 - A spare's room counts for a lost thing if there's storage for that spare, but nothing is cleared until the thing is found. Each place is judged by itself, so with nearly full storage two lost things may count on the same storage.
 - "Find" comes above the steps for a lost thing that she always needs, whether or not it holds room, and below them for any other. While room is held, or the steps have had to change for a warning, a "no room" message names each thing that it's being kept for.
 - For marked things, "no room" reads "No cold place within reach has room for Milk." or "No childproof place within reach has room for Knife." Things with the same mark share a sentence.
-- Held room binds only the list. A move that's recorded by hand may use it, and so may a Done for a step that was shown before the room was held.
+- Held or kept room binds only the list. A move that's recorded by hand may use it, and so may a Done for a step that was shown before the room was held.
 - If the list has room for everything, it still has after each step that's done in order. Where storage is tight, the steps that are left may change, and a step may make room for a lost thing that had none, which then comes before the rest.
 - If storage is tight too, the list may say "no room" where a cleverer shuffle exists. The home then stays not ready.
 - A step is recorded whole or not at all. One that needs the room that an earlier step makes, or would take room that it needs, has to wait for it. Steps that aren't waiting may be done in any order.
@@ -67,6 +68,7 @@ What the app says:
 - It prefers the room that the thing is in, then the place that holds the most when it's empty, and then goes by the place's name and its room's. A needed thing that she can reach is only sent to a place that she can reach, and gets none if those have no room. One that she can't, and that has no step, may be sent to storage.
 - Warnings choose in the order that they're shown, and can be done in any order. None counts on space that another takes or would free, or that isn't free before and after each step. Always-needed things choose first if they would otherwise lose a place.
 - A warning only takes held room, or the storage for spares that are in it, if the lost thing still has room somewhere. An always-needed thing that has no other place may take it anyway.
+- If doing the warnings would give an always-needed thing a step, a place or held room, no ordinary step or warning takes that room. Until they're done, that thing still has "no room" or no "Put it in". A warning that makes such room gets its place before any ordinary step or other ordinary warning, but not at the cost of held room.
 - A warning's Done has a step's refusals, Undo and history. It may shift a needed thing that she can reach, but only out of a place that doesn't suit it and into one that she can reach.
 - The verdict goes by reach alone, but its banner adds how many things need putting away.
 - "Before you go" repeats the warnings, with no "Put it in" and no Done, and its button then reads "Leave anyway". If any has changed since the helper read them, even just where its thing is, they have to look again. A different "Put it in" isn't such a change. The last sign-off and the history name what wasn't put away.

@@ -252,10 +252,8 @@ test "even a step for something that she always needs leaves her pills their pla
 test "a step only clears a spare to fit beside her pills if it can go nowhere else" {
   var home = with_pills_left_out()
   add_thing(edit home, "Candle", :small, "Lockbox")
-  (mark, step) = each(
-    (Mark.unmarked, "Comb to Basket"),
-    (Mark.dangerous, "Candle to Cabinet, Comb to Lockbox"),
-  )
+  (mark, step) =
+    each((Mark.unmarked, "Comb to Basket"), (Mark.dangerous, "Candle to Cabinet, Comb to Lockbox"))
   add_needed(edit home, "Comb", :small, mark, "Cabinet")
   set_out_at(edit home, "Comb", "Lockbox")
   expect stepped(home) == [step] and sent(home) == ["Pills to Lockbox"]
@@ -267,6 +265,62 @@ test "her pills' warning comes before a lost thing, which then holds no room aga
   add_needed(edit home, "Knife", :small, :dangerous, "Cabinet")
   expect stepped(home) == ["Knife to Lockbox"] and sent(home) == ["Pills to Lockbox"]
   expect planner.plan_with_warnings(home).held.is_empty()
+}
+
+test "a step doesn't clear a spare and take the room that its warning would make for her pills" {
+  var home = with_pills_left_out()
+  add_marked(edit home, "Juice", :medium, :cold, "Lockbox")
+  add_needed(edit home, "Nappies", :medium, :unmarked, "Cabinet")
+  set_out_at(edit home, "Nappies", "Lockbox")
+  expect stepped(home) == ["Nappies to Basket"] and sent(home) == ["Juice to Fridge top"]
+}
+
+// Her oxygen only fits on the Counter, once the milk has left it.
+fn with_milk_in_the_way() -> Household {
+  var home = plain_flat()
+  home.locations["Oats"] = "Drawer"
+  add_needed(edit home, "Milk", :medium, :cold, "Counter")
+  add_essential(edit home, "Oxygen", :large, :dangerous, "Cabinet")
+  home
+}
+
+test "a warning doesn't take the room that another is about to make for her oxygen" {
+  var home = with_milk_in_the_way()
+  if each(true, false) { _ = home.locations.swap_remove("Oxygen") }
+  add_needed(edit home, "Knife", :small, :dangerous, "Drawer")
+  expect sent(home) == ["Knife to Lockbox", "Milk to Fridge door"]
+}
+
+test "the warning that makes room for her oxygen gets its place before a step or another warning" {
+  var home = with_milk_in_the_way()
+  add_needed(edit home, "Ham", :large, :cold, each("Fridge top", "Drawer"))
+  expect stepped(home).is_empty() and sent(home) == ["Milk to Fridge door"]
+}
+
+test "room that a warning will make is kept for her oxygen, though a lost thing holds some now" {
+  var home = with_milk_in_the_way()
+  add_needed(edit home, "Bread", :medium, :unmarked, "Lockbox")
+  add_essential(edit home, "Pills", :small, :dangerous, none)
+  add_needed(edit home, "Knife", :small, :dangerous, each("Drawer", "Cabinet"))
+  expect stepped(home).is_empty() and not sent(home).has("Knife to Counter")
+}
+
+test "her step clears its own room if the step that would have cleared it has to wait" {
+  var home = with_full_counter()
+  home.setup.places["Lockbox"] = Place {
+    name: "Lockbox",
+    room: "Hall",
+    capacity: 6,
+    is_reachable: true,
+    kind: :childproof,
+  }
+
+  add_thing(edit home, "Lamp", :large, "Lockbox")
+  for id in [Name("Butter"), "Milk"] { add_needed(edit home, id, :small, :cold, "Lockbox") }
+  add_essential(edit home, "Pills", :small, :dangerous, "Cabinet")
+  add_essential(edit home, "Oxygen", :large, :dangerous, none)
+  add_needed(edit home, "Knife", :medium, :dangerous, "Cabinet")
+  expect stepped(home) == ["Lamp to Cabinet, Pills to Lockbox"]
 }
 
 // ## Scenes

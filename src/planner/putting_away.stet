@@ -7,11 +7,12 @@ pub fn places_to_put_away(home: Household, found: Plan) -> List<Move> {
   claim are_proper_places(home, found.steps, result)
   claim if holds_together(home) { fit_beside(home, found.steps, result) }
 
-  // Unless room is held against it, a thing only goes without a place if there's none.
+  // Unless room is held or awaited against it, a thing only goes without a place if there's none.
   claim every id: Text {
     if holds_together(home)
         and is_left_out(home, found.steps, id)
-        and (found.held.is_empty() or always_needs(home.setup, id)) {
+        and (always_needs(home.setup, id)
+          or (found.held.is_empty() and not is_room_awaited(home, found))) {
       is_sent_if_possible(home, found.steps, result, id)
     }
   }
@@ -24,9 +25,15 @@ pub fn places_to_put_away(home: Household, found: Plan) -> List<Move> {
   reserve = Reserve(home, found.steps, found.no_room)
   if reserve.is_met_by(usual) { return usual }
 
-  // While room is held, an ordinary thing only gets a place that the reserve gives it.
-  rest = as_shown.filter(id => is_essential(home.setup, id) or found.held.is_empty())
+  // While room is kept, an ordinary thing only gets a place that the reserve gives it.
+  is_kept = not found.held.is_empty() or is_room_awaited(home, found)
+  rest = as_shown.filter(id => is_essential(home.setup, id) or not is_kept)
   put_away_in_order(home, found, reserve.harmless_moves(as_shown), rest)
+}
+
+// Whether something that she always needs will only have room once the warnings are done.
+fn is_room_awaited(home: Household, found: Plan) -> Bool {
+  Reserve(home, found.steps, found.no_room).timings.has(:later)
 }
 
 fn put_away_in_best_order(home: Household, found: Plan, ids: [ThingId]) -> List<Move> {

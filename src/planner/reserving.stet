@@ -1,9 +1,12 @@
 // Works out the room that's owed to the things that she always needs, counting what the warnings
-// take. This only says which steps and places to avoid, so no proof depends on it.
+// take and free. This only says which steps and places to avoid, so no proof depends on it.
 part of planner
 
 // A place's free spaces, and what they would be without its spares.
 data Room { free: Int, clearable: Int }
+
+// `later` is once the warnings that have been given places are done.
+data Ledger { now: Room, later: Room }
 
 // A thing that would like a place, for a step or for its warning. Places go by their positions.
 data Wish {
@@ -17,22 +20,32 @@ data Wish {
 
 fn Wish.is_warning(self) -> Bool { @leaves is not none }
 
-// What's left in each place, and where each wish has gone.
-data Layout { rooms: List<Room>, spots: List<Size?> }
+// A lost thing has its room `for_now` if something that matters more will need it later.
+type Timing = not_owed | now | for_now | later
+
+data Layout {
+  ledgers: List<Ledger>,
+  // For each wish, where it has gone, and whether it's a spare whose room is counted as clearable.
+  spots: List<Size?>,
+  are_clearable: List<Bool>,
+}
 
 type Reserve {
   place_ids: List<PlaceId>,
   places: List<Place>,
-  // In order of priority, and whether each is owed room.
+  // In order of priority, and when each is owed room.
   wishes: List<Wish>,
-  are_owed: List<Bool>,
+  timings: List<Timing>,
   packing_order: List<Size>,
+  // For each place, the warnings that would free room in it.
+  leavers: List<List<Size>>,
   // Before any wish has room, and once all that are owed it have.
   start: Layout,
   layout: Layout,
 }
 
-// What's owed beside the steps that are `done`. Nothing in `no_room` is owed a step.
+// What's owed beside the steps that are `done`. Nothing in `no_room` is owed a step until the
+// warnings make room for it.
 fn Reserve.new(home: Household, done: [Step], no_room: [ThingId]) -> Reserve {
   (place_ids, moved) = (by_preference(home.setup), moved_by(done))
   missing = missing_by_size(home).filter(id => not moved.has(id))
@@ -53,7 +66,11 @@ fn Reserve.new(home: Household, done: [Step], no_room: [ThingId]) -> Reserve {
   start = Layout(home, place_ids, wishes, done)
   var reserve = Reserve {
     places: place_ids.filter_map(id => home.setup.places.get(id).map(place => copy place)),
-    are_owed: wishes.map(_ => false),
+    leavers: List.filled_by(
+      place_ids.size,
+      place => packing_order.filter(at => wishes[at].leaves == place),
+    ),
+    timings: wishes.map(_ => Timing.not_owed),
     layout: start,
     place_ids,
     wishes,
@@ -61,10 +78,11 @@ fn Reserve.new(home: Household, done: [Step], no_room: [ThingId]) -> Reserve {
     start,
   }
 
-  reserve.owe(wish => {
+  reserve.owe(:now, wish => {
     is_essential(home.setup, wish.id) and (wish.is_warning() or not no_room.has(wish.id))
   })
 
+  reserve.owe(:later, wish => is_essential(home.setup, wish.id))
   reserve
 }
 
@@ -98,26 +116,45 @@ fn wishes_to_put_away(home: Household, place_ids: [PlaceId], ids: [ThingId]) -> 
 fn Layout.new(home: Household, place_ids: [PlaceId], wishes: [Wish], steps: [Step]) -> Layout {
   Outlook { free, spares, .. } = Outlook(home, Plan { steps })
   (least, cleared) = (always_free(home, steps), room_if_cleared(home, free, spares))
-  rooms = place_ids.map(id => Room {
-    free: least.get(id) else 0,
-    clearable: cleared.get(id) else free.get(id) else 0,
+  ledgers = place_ids.map(id => {
+    at_the_end = free.get(id) else 0
+    clearable = cleared.get(id) else at_the_end
+    Ledger {
+      now: Room { free: least.get(id) else 0, clearable },
+      later: Room { free: at_the_end, clearable },
+    }
   })
 
   // What a step moves needs no other place, so any spot will do for it.
-  moved = moved_by(steps)
-  Layout { rooms, spots: wishes.map(wish => if moved.has(wish.id) { some(Size(0)) } else { none }) }
+  (moved, storage) = (moved_by(steps), stores(home.setup, free))
+  Layout {
+    ledgers,
+    spots: wishes.map(wish => if moved.has(wish.id) { some(Size(0)) } else { none }),
+    are_clearable: wishes.map(
+      it => spares.has(it.id) and find_store(home, storage, it.id) is not none
+    ),
+  }
 }
 
 // Owes room to each of these wishes that fits, in some arrangement, beside those that are owed it.
-fn Reserve.owe(edit self, is_eligible: fn(Wish) -> Bool) {
+fn Reserve.owe(edit self, timing: Timing, is_eligible: fn(Wish) -> Bool) {
   var refused = Set<(Int, Bool, List<Size>)>()
   for at in 0..@wishes.size {
-    if @are_owed[at] or not is_eligible(@wishes[at]) { continue }
+    if @timings[at] is not :not_owed or not is_eligible(@wishes[at]) { continue }
     kind = (@wishes[at].size, @wishes[at].is_warning(), @wishes[at].choices.sorted())
     if refused.has(kind) { continue }
-    @are_owed[at] = true
+    before = copy @timings
+    @timings[at] = timing
     if @makes_room_for(at) { continue }
-    @are_owed[at] = false
+    if timing is :later and not @wishes[at].is_lost {
+      for other, wish in @wishes {
+        if wish.is_lost and @timings[other] is :now { @timings[other] = :for_now }
+      }
+
+      if @makes_room_for(at) { continue }
+    }
+
+    @timings = before
     refused.add(kind)
   }
 }
@@ -133,30 +170,62 @@ fn Reserve.makes_room_for(edit self, at: Size) -> Bool {
 // Adds all that's owed to a layout, if it finds a way.
 fn Reserve.arranged(self, take layout: Layout) -> Layout? {
   for at in @packing_order {
-    if @are_owed[at] and not @find_spot(edit layout, at) { return none }
+    if @timings[at] is not :not_owed and not @find_spot(edit layout, at) { return none }
   }
 
   layout
 }
 
-// Picks the place where a wish takes the least that others could use. An unmarked thing only takes
-// childproof room if it has to.
+// If need be, this gives places to the warnings that are in a wish's way. An unmarked thing only
+// takes childproof room if it has to.
 fn Reserve.find_spot(self, edit layout: Layout, at: Size) -> Bool {
   if layout.spots[at] is not none { return true }
+  timing = @timings[at]
+  for is_childproof in [false, true] {
+    choices = @wishes[at].choices.filter(it => (@places[it].kind is :childproof) == is_childproof)
+    if @put_in_best(edit layout, at, timing, choices) { return true }
+    for place in choices {
+      in_the_way = @leavers[place].filter(leaver => layout.spots[leaver] is none)
+      if in_the_way.is_empty() { continue }
+      var trial = copy layout
+      for leaver in in_the_way {
+        if @put_in_best(edit trial, leaver, :now, @wishes[leaver].choices)
+            and @put_in_best(edit trial, at, timing, [place]) {
+          layout = trial
+          return true
+        }
+      }
+    }
+  }
+
+  false
+}
+
+// Of the choices that have room, picks the one where it takes the least that others could use.
+fn Reserve.put_in_best(
+  self,
+  edit layout: Layout,
+  at: Size,
+  timing: Timing,
+  choices: [Size],
+) -> Bool {
   wish = @wishes[at]
-  best = wish.choices.filter(place => layout.rooms[place].has_room(wish)).min_by(place => {
-    (left, details) = (layout.rooms[place], @places[place])
-    loss = left.for_warnings() - left.without(wish).for_warnings()
-    (details.kind is :childproof, details.is_reachable, loss)
+  best = choices.filter(place => layout.ledgers[place].has_room(wish, timing)).min_by(place => {
+    ledger = layout.ledgers[place]
+    (@places[place].is_reachable, ledger.worth() - ledger.without(wish, timing).worth())
   }) else return false
 
-  layout.put(at, wish, best)
+  layout.put(at, wish, timing, best)
   true
 }
 
-fn Layout.put(edit self, at: Size, wish: Wish, place: Size) {
+fn Layout.put(edit self, at: Size, wish: Wish, timing: Timing, place: Size) {
   @spots[at] = place
-  @rooms[place] = @rooms[place].without(wish)
+  @ledgers[place] = @ledgers[place].without(wish, timing)
+  if timing is :now and wish.leaves is some(from) {
+    @ledgers[from].later.free += wish.size
+    if not @are_clearable[at] { @ledgers[from].later.clearable += wish.size }
+  }
 }
 
 // Nothing is cleared for a warning, so it needs free space. A step can leave that to it.
@@ -169,22 +238,44 @@ fn Room.without(self, wish: Wish) -> Room {
   }
 }
 
-fn Room.has_room(self, wish: Wish) -> Bool {
-  wish.size <= if wish.is_warning() { @for_warnings() } else { @clearable }
+fn Ledger.at_all_times(self) -> Room {
+  Room { free: min(@now.free, @later.free), clearable: min(@now.clearable, @later.clearable) }
+}
+
+fn Ledger.has_room(self, wish: Wish, timing: Timing) -> Bool {
+  left = match timing {
+    :for_now => @now
+    :later => @later
+    else => @at_all_times()
+  }
+
+  wish.size <= if wish.is_warning() { left.for_warnings() } else { left.clearable }
+}
+
+fn Ledger.without(self, wish: Wish, timing: Timing) -> Ledger {
+  Ledger {
+    now: if timing is :later { @now } else { @now.without(wish) },
+    later: if timing is :for_now { @later } else { @later.without(wish) },
+  }
+}
+
+fn Ledger.worth(self) -> Int {
+  @at_all_times().for_warnings() + @at_all_times().clearable + @later.for_warnings()
 }
 
 // ## What the steps ask
 
-// Whether each thing that she always needs has room, by priority.
+// Whether each thing that she always needs has room now, by priority, and then whether it will.
 // The better reserve's list is greater.
 fn Reserve.rank(self, home: Household) -> List<Bool> {
   wanted = missing_by_size(home).map(id => (copy id, false))
     + marks.warnings(home).map(it => (copy it.thing_id, true))
-  wanted
+  timings = wanted
     .filter(((id, _)) => is_essential(home.setup, id))
     .sorted_by(((id, _)) => not home.locations.has(id))
     // A thing that has no wish is one that a step brings.
-    .map(((id, is_warning)) => @wish_of(id, is_warning).map(at => @are_owed[at]) else true)
+    .map(((id, is_warning)) => @wish_of(id, is_warning).map(at => @timings[at]) else :now)
+  timings.map(it => it is :now | :for_now) + timings.map(it => it is :now | :later)
 }
 
 fn Reserve.wish_of(self, id: ThingId, is_warning: Bool) -> Size? {
@@ -195,7 +286,7 @@ fn Reserve.wish_of(self, id: ThingId, is_warning: Bool) -> Size? {
 fn Reserve.owed(self) -> List<ThingId> {
   var in_reach = List<ThingId>(), in_storage = List<ThingId>()
   for at, wish in @wishes {
-    if @are_owed[at] and @layout.spots[at] is some(place) {
+    if @timings[at] is not :not_owed and @layout.spots[at] is some(place) {
       edit ids = if @places[place].is_reachable { in_reach } else { in_storage }
       if not ids.has(wish.id) { ids.push(wish.id) }
     }
@@ -249,9 +340,9 @@ fn Reserve.with_moves(self, take layout: Layout, away: [Move]) -> Layout? {
     at = try @wish_of(move.thing_id, is_warning: true)
     place = try @place_ids.find(try move.to)
     wish = @wishes[at]
-    fits = wish.choices.has(place) and layout.rooms[place].free >= wish.size
+    fits = wish.choices.has(place) and layout.ledgers[place].now.free >= wish.size
     if not fits or layout.spots[at] is not none or move != @move_of(at, place) { return none }
-    layout.put(at, wish, place)
+    layout.put(at, wish, :now, place)
   }
 
   layout
@@ -261,7 +352,7 @@ fn Reserve.with_moves(self, take layout: Layout, away: [Move]) -> Layout? {
 fn Reserve.moves_between(self, start: Layout, layout: Layout) -> List<Move> {
   var found = List<Move>()
   for at, wish in @wishes {
-    is_new = wish.is_warning() and start.spots[at] is none
+    is_new = wish.is_warning() and start.spots[at] is none and @timings[at] is not :later
     if is_new and layout.spots[at] is some(place) { found.push(@move_of(at, place)) }
   }
 

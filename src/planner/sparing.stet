@@ -1,5 +1,5 @@
 // Keeps the steps off the room that's owed to something that she always needs, because of what the
-// warnings take. `plan` knows nothing of warnings, so this tries it on a home that has less
+// warnings take or free. `plan` knows nothing of warnings, so this tries it on a home that has less
 // room, and drops any step that would still do harm.
 part of planner
 
@@ -39,7 +39,7 @@ fn most_sparing(home: Household, usual: Plan) -> Plan {
   }
 
   // This moves the room that's owed to where it leaves the most for the rest.
-  ideal.owe(wish => not wish.is_warning() and not is_essential(home.setup, wish.id))
+  ideal.owe(:now, wish => not wish.is_warning() and not is_essential(home.setup, wish.id))
   around = Spared(home, plan(ideal.set_aside(copy home, may_clear: true)))
   if around.score(home) > best.score(home) { best = around }
 
@@ -74,8 +74,25 @@ fn Spared.new(home: Household, proposed: Plan) -> Spared {
   for_essentials = proposed.steps.filter(step => is_for_essential(home, step))
   reserve = Reserve(home, for_essentials, proposed.no_room)
   var found = harmless_part(home, proposed, steps => reserve.allows_steps(home, steps))
-  kept_for = reserve.owed()
-  var rank = reserve.rank(home)
+  var kept_for = reserve.owed(), rank = reserve.rank(home)
+
+  // If the warnings are done before any step, their room may go to one that has none now.
+  if rank.has(false) {
+    var tidy = copy home
+    for move in places_to_put_away(home, found) {
+      if move.to is some(place_id) { tidy.locations[move.thing_id] = place_id }
+    }
+
+    (next, count) = (Reserve(tidy, [], []), found.steps.size)
+    found = harmless_part(home, found, steps => {
+      next.allows_steps(tidy, steps.filter(step => not is_for_essential(home, step)))
+    })
+
+    if found.steps.size < count {
+      brought = moved_by(found.steps)
+      kept_for += next.owed().filter(id => not kept_for.has(id) and not brought.has(id))
+    }
+  }
 
   // It has no rank if one of her steps needed the room that a dropped one cleared.
   if not for_essentials.all(step => found.steps.has(step)) { rank.clear() }
@@ -108,25 +125,32 @@ fn harmless_part(home: Household, take proposed: Plan, are_harmless: fn([Step]) 
 }
 
 // The home without the room that's owed to anything that `plan` wouldn't find room for by itself.
-// Stand-ins fill the free spaces. Unless `may_clear`, the spares beside them count as needed.
+// Stand-ins fill the free spaces, and spares that are in that room count as needed. Unless
+// `may_clear`, so do the others in the same place.
 fn Reserve.set_aside(self, take home: Household, may_clear: Bool) -> Household {
-  var rooms = copy @layout.rooms
+  var ledgers = copy @layout.ledgers
   for at, wish in @wishes {
-    if not wish.is_warning() and @layout.spots[at] is some(place) {
-      rooms[place].clearable += wish.size
-    }
+    if wish.is_warning() or @timings[at] is :later { continue }
+    place = @layout.spots[at] else continue
+    ledgers[place].now.clearable += wish.size
+    if @timings[at] is :now { ledgers[place].later.clearable += wish.size }
   }
 
-  spares = spares_within_reach(home)
+  spares = spares_within_reach(home).sorted_by(id => not marks.is_in_wrong_place(home, id))
   for place, place_id in @place_ids {
-    (was, left) = (@start.rooms[place], rooms[place])
+    (was, left) = (@start.ledgers[place].now, ledgers[place].at_all_times())
     if left == was { continue }
+    var excess = left.free + (was.clearable - was.free) - left.clearable
+    unwanted = @layout.ledgers[place].at_all_times().clearable
     for id in spares {
-      if home.locations.get(id) != place_id or may_clear { continue }
+      size = home.spaces_of(id)
+      is_in_owed_room = excess > 0 and size <= excess + unwanted
+      if home.locations.get(id) != place_id or (may_clear and not is_in_owed_room) { continue }
       if edit home.setup.things.get(id) is some(thing) { thing.is_essential = true }
+      excess -= size
     }
 
-    for space in left.free..was.free {
+    for space in max(left.free - max(excess, 0), 0)..was.free {
       id = "space {space} of {place_id}"
       home.setup.things[id] = Thing { name: "Stand-in", is_essential: @places[place].is_reachable }
       home.locations[id] = place_id
