@@ -655,3 +655,53 @@ test "a step doesn't take the room that a warning is about to make for her nebul
     expect no_room(tab) == ["No room within reach for Oats"]
   })
 }
+
+// ## Places that a page has shown
+
+// Once the juice has left the lockbox, that's the best place for the razor.
+fn with_razor_and_juice() -> Sample {
+  var home = home_with([
+    ("Basket", "Bedroom", 4, true, :ordinary),
+    ("Lockbox", "Bedroom", 2, true, :childproof),
+    ("Cabinet", "Bathroom", 20, false, :childproof),
+    ("Fridge top", "Kitchen", 10, false, :cold),
+  ])
+  home.add_thing("Razor", :medium, "Basket", mark: :dangerous)
+  home.add_thing("Juice", :medium, "Lockbox", mark: :cold)
+  home
+}
+
+const in_cabinet = "Put it in Cabinet (Bathroom)."
+
+test "one Done doesn't change another warning's place, though a new page names a better one"
+    with scenarios, test_tabs {
+  play(() => {
+    home = with_razor_and_juice()
+    tab = home.sams_tab()
+    expect put_it_in(tab) == [in_cabinet, in_fridge_top]
+    press_done(if each(true, false) { tab } else { home.mayas_tab() }, ["Juice"])
+    expect put_it_in(tab) == [in_cabinet]
+    expect put_it_in(home.mayas_tab()) == ["Put it in Lockbox (Bedroom)."]
+    press_done(tab, ["Razor"])
+    expect home.whereabouts("Razor") == "Cabinet (Bathroom)" and warned(tab).is_empty()
+  })
+}
+
+test "one Done doesn't give a warning's place to another that had none" with scenarios, test_tabs {
+  play(() => {
+    var home = home_with([
+      ("Drawer", "Kitchen", 10, true, :ordinary),
+      ("Fridge", "Kitchen", 4, true, :cold),
+      ("Cupboard", "Kitchen", 20, false, :childproof),
+    ])
+    home.add_thing("Bleach", :medium, "Fridge", mark: :dangerous)
+    home.add_thing("Ham", :large, "Drawer", mark: :cold)
+    home.add_thing("Juice", :medium, "Drawer", mark: :cold)
+    tab = home.sams_tab()
+    expect put_it_in(tab) == ["Put it in Cupboard (Kitchen).", "Put it in Fridge (Kitchen)."]
+    press_done(tab, ["Bleach"])
+    expect put_it_in(tab) == ["Put it in Fridge (Kitchen)."] and not tab.is_visible("Done: Ham")
+    press_done(tab, ["Juice"])
+    expect home.whereabouts("Juice") == "Fridge (Kitchen)"
+  })
+}
