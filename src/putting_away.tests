@@ -1,5 +1,6 @@
 // Where the warnings send things.
 import calls { Edit, Seen }
+import random
 import tasks
 import test_tabs { BrowserTab, css }
 import server/scenarios { wait }
@@ -703,5 +704,53 @@ test "one Done doesn't give a warning's place to another that had none" with sce
     expect put_it_in(tab) == ["Put it in Fridge (Kitchen)."] and not tab.is_visible("Done: Ham")
     press_done(tab, ["Juice"])
     expect home.whereabouts("Juice") == "Fridge (Kitchen)"
+  })
+}
+
+type Low = Int where 2 <= it <= 6
+type Shelf = Int where 0 <= it <= 3
+data Stray { is_cold: Bool, is_small: Bool, shelf: Shelf }
+
+// Each line's thing and place.
+fn lines_shown(tab: BrowserTab) -> List<(Text, Text)> {
+  names = tab.texts(css(".warnings li:has(.put-it-in) > p")).map(it => Text(it.cut(' ').0))
+  List.filled_by(names.size, at => (copy names[at], copy tab.texts(css(".put-it-in b"))[at]))
+}
+
+test "whatever the order of the Dones, each thing is recorded where the page first sent it" (
+  capacities: [Low; 4],
+  strays: [Stray; 5],
+  seed: u64,
+) with scenarios, test_tabs {
+  set_time_limit(2m)
+  play(() => {
+    names: [Name] = ["Lockbox", "Fridge", "Cabinet", "Freezer"]
+    kinds: [PlaceKind] = [:childproof, :cold]
+    rooms: [Name] = ["Kitchen", "Hall"]
+    var home = home_with(
+      List.filled_by(
+        4,
+        at => (copy names[at], copy rooms[at / 2], Capacity(capacities[at]), at < 2, kinds[at % 2]),
+      )
+    )
+    var free = capacities.map(it => Int(it)), rng = random.new(seed)
+    for i, stray in strays {
+      (bulk, mark) = (
+        if stray.is_small { Bulk.small } else { Bulk.medium },
+        if stray.is_cold { Mark.cold } else { Mark.dangerous },
+      )
+      if free[stray.shelf] < bulk.spaces { continue }
+      free[stray.shelf] -= bulk.spaces
+      home.add_thing("Thing{i}", bulk, names[stray.shelf], mark: mark)
+    }
+
+    tab = home.sams_tab()
+    var sent_to = lines_shown(tab)
+    rng.shuffle(edit sent_to)
+    for (name, place) in sent_to {
+      expect lines_shown(tab).has((name, place))
+      press_done(tab, [name])
+      expect home.whereabouts(name) == place
+    }
   })
 }
