@@ -65,7 +65,8 @@ What the app says:
 - Anyone in the home may record that a needed thing has gone out of reach, and the home then isn't ready.
 - Each marked thing that's recorded where it doesn't suit gets a warning on Today, needed or not, even before she has any routines. Warnings go above the list, dangerous things first and then by name, each with a button to record a new place. A warning makes no step. A lost thing gets none, and nor does an unmarked thing in a cold place.
 - A warning adds "Put it in Cupboard (Kitchen)." and a Done, for her and her helpers, unless a step moves that thing or there's no place for it. The place suits the thing and has free space for it, and nothing is cleared.
-- It prefers the room that the thing is in, then the place that holds the most when it's empty, and then goes by the place's name and its room's. A needed thing that she can reach is only sent to a place that she can reach, and gets none if those have no room. One that she can't, and that has no step, may be sent to storage.
+- An open page keeps a place that it has shown while that suits, has room and breaks no rule about reach, steps or always-needed things. The other warnings choose from what's left. A visit to another screen doesn't end that, but a reload does, and two pages may name different places. If the place does change, the first press of Done is stopped.
+- Otherwise it prefers the room that the thing is in, then the place that holds the most when it's empty, and then goes by the place's name and its room's. A needed thing that she can reach is only sent to a place that she can reach, and gets none if those have no room. One that she can't, and that has no step, may be sent to storage.
 - Warnings choose in the order that they're shown, and can be done in any order. None counts on space that another takes or would free, or that isn't free before and after each step. Always-needed things choose first if they would otherwise lose a place.
 - A warning only takes held room, or the storage for spares that are in it, if the lost thing still has room somewhere. An always-needed thing that has no other place may take it anyway.
 - If doing the warnings would give an always-needed thing a step, a place or held room, no ordinary step or warning takes that room. Until they're done, that thing still has "no room" or no "Put it in". A warning that makes such room gets its place before any ordinary step or other ordinary warning, but not at the cost of held room.

@@ -49,7 +49,7 @@ A proof covers the calls that return, so it says nothing of a panic or of timing
 - If nothing else changes, the server accepts one list's put-away moves in any order. The page may not offer them all, since one Done can change or remove another warning's place.
 - However old a warning is, its Done overfills no place, puts nothing where it doesn't suit, and leaves within her reach each needed thing that was (src/checklist.stet). These are checked on every call, as a step's are.
 
-**Who sees what.** src/privacy.stet covers the twelve queries that it lists, and their refusals. What a mutation's reply gives away is only tested.
+**Who sees what.** src/privacy.stet covers the thirteen queries that it lists, and their refusals. What a mutation's reply gives away is only tested.
 - Someone who doesn't belong to a home is refused in the same way whether or not it exists. Apart from an invitation, no query tells them of its places, things, routines or next visit, or that it exists.
 - An address is only shown to its owner, to a parent whom they help or who typed it in an invitation, and to someone whom they've invited.
 - A name is only shown to its owner, to someone whom they've invited, and in a home that they belong to or are in the history of.

@@ -1,6 +1,6 @@
 // The departing helper's list, in words, and the ticking off of its steps.
 import calls { Seen }
-import server/backend { Tx }
+import server/backend { Tx, User }
 import ./access
 import ./household { Household, PlaceId, ThingId }
 import ./marks { suits }
@@ -72,12 +72,32 @@ pub fn of(home: Household) -> Checklist {
     held: plan.held.map(move => routines.need(home, move.thing_id)),
     kept_for: plan.kept_for.map(id => routines.need(home, id)),
     staying: staying(home, plan),
-    put_away: planner.places_to_put_away(home, plan).map(move => PutAway {
-      thing_id: move.thing_id,
-      move,
-      place: home.place_name(move.to else ""),
-    }),
+    put_away: places_named(home, plan, []),
   }
+}
+
+fn places_named(home: Household, plan: Plan, shown: [Move]) -> List<PutAway> {
+  planner.places_to_put_away(home, plan, shown)
+    .map(move => PutAway { thing_id: move.thing_id, move, place: home.place_name(move.to else "") })
+}
+
+// The list's `put_away` for a page that has already shown these moves, which a helper may have
+// carried out. A page with none to ask about gets none, which saves planning its list twice.
+export query put_away_keeping(
+  user: User,
+  db: State,
+  home_id: Text,
+  shown: List<Move>,
+) -> List<PutAway> {
+  spec saved = db.saved_home(home_id)
+  claim if succeeds and not shown.is_empty() {
+    result.map(it => it.move)
+      == planner.places_to_put_away(saved, planner.plan_with_warnings(saved), shown)
+  }
+
+  home = access.viewer(db, user, home_id).household(db)
+  if shown.is_empty() { return [] }
+  places_named(home, planner.plan_with_warnings(home), shown)
 }
 
 fn staying(home: Household, plan: Plan) -> List<Staying> {

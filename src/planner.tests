@@ -1144,3 +1144,42 @@ test "no Done for an ordinary thing costs her what doing the warnings would make
       >= prospects(without.done_in(home), wanted)
   }
 }
+
+// Whether these moves fit beside the steps, without any room that they free.
+fn fit_together(home: Household, steps: [Step], away: [Move]) -> Bool {
+  var trial = copy home
+  for move in away {
+    trial.setup.things["for {move.thing_id}"] =
+      home.setup.things.get(move.thing_id) else panic("it has a warning")
+    trial.locations["for {move.thing_id}"] = move.to else ""
+  }
+
+  trial.overfull_place() is none and accepts(trial, steps)
+}
+
+test "after any Done, the places that were shown are kept unless a step or her own things need them" {
+  home = muddled_home(each(0..3000))
+  Offer { steps, away } = offer_in(home)
+  dones = away.map(move => Offer { steps: [], away: [move] })
+    + steps.filter(step => accepts(home, [step])).map(step => Offer { steps: [step], away: [] })
+  for done in dones {
+    next = done.done_in(home)
+    found = plan_with_warnings(next)
+    shown =
+      away.filter(move => not (done.away.has(move) or moved_by(found.steps).has(move.thing_id)))
+    kept = places_to_put_away(next, found, shown)
+    if prospects(next, wants(next)).all(it => it)
+        and found.held.is_empty()
+        and wants(next).all(want => not want.is_warning or shown.any(it => it.thing_id == want.id))
+        and fit_together(next, found.steps, shown) {
+      expect shown.all(move => kept.has(move))
+    }
+
+    // What's kept is safe, and asking again changes nothing that's shown.
+    (wanted, afresh) = (wants(next), offer_in(next))
+    expect prospects(Offer { ..afresh, away: kept }.done_in(next), wanted)
+      >= prospects(afresh.done_in(next), wanted)
+    again = places_to_put_away(next, found, kept)
+    expect kept.all(move => again.has(move))
+  }
+}

@@ -6,9 +6,11 @@ import error
 import server/backend { User }
 import ../share/entries { Name }
 import ./account
+import ./checklist { PutAway }
 import ./helpers { Circle }
 import ./history { Line }
 import ./homes { Home, MyHomes }
+import ./moves { Move }
 import ./places { ListedPlace }
 import ./routines { ListedRoutine }
 import ./state { Person, State }
@@ -28,6 +30,7 @@ pub type Query =
   | things
   | routines
   | today
+  | put_away(List<Move>)
   | last_departure
   | next_visit
 
@@ -44,6 +47,7 @@ type Reply =
   | things(List<ListedThing>)
   | routines(List<ListedRoutine>)
   | today(Today)
+  | put_away(List<PutAway>)
   | last_departure(Departure?)
   | next_visit(NextVisit)
   | refused(CallError)
@@ -70,6 +74,7 @@ fn ask(user: User, db: State, query: Query, home_id: Text) -> Reply {
     :things => :things(things.list(user, db, home_id))
     :routines => :routines(routines.list(user, db, home_id))
     :today => :today(today.summary(user, db, home_id))
+    :put_away(shown) => :put_away(checklist.put_away_keeping(user, db, home_id, shown))
     :last_departure => :last_departure(visits.last_departure(user, db, home_id))
     :next_visit => :next_visit(visits.next(user, db, home_id))
   }

@@ -754,3 +754,78 @@ test "whatever the order of the Dones, each thing is recorded where the page fir
     }
   })
 }
+
+test "a place is kept after a step's Done, and after a look at another screen"
+    with scenarios, test_tabs {
+  play(() => {
+    var home = flat()
+    home.add_thing("Bleach", :medium, "Drawer", mark: :dangerous)
+    home.add_thing("Tin", :medium, "Counter")
+    home.add_thing("Pan", :large, "Cupboard")
+    home.add_thing("Bread", :medium, "Cupboard")
+    home.add_routine("Lunch", ["Bread"])
+    home.tick("Lunch")
+    tab = home.sams_tab()
+    press_done(tab, ["Bread"])
+    for section in ["Things", "Today"] { tab.click(css("nav a", text: section)) }
+    expect put_it_in(tab) == [in_cabinet]
+    expect put_it_in(home.mayas_tab()) == ["Put it in Cupboard (Kitchen)."]
+    press_done(tab, ["Bleach"])
+    expect home.whereabouts("Bleach") == "Cabinet (Bathroom)"
+  })
+}
+
+test "a kept place goes once it's wrong, and Done is then stopped once" with scenarios, test_tabs {
+  play(() => {
+    home = with_razor_and_juice()
+    tab = home.sams_tab()
+    press_done(tab, ["Juice"])
+    home.set_kind("Cabinet", :ordinary)
+    wait(5s)
+    expect put_it_in(tab) == ["Put it in Lockbox (Bedroom)."]
+    press_done(tab, ["Razor"])
+    expect tab.has_text(css("body"), "has changed since") and moves_made(home).size == 1
+    press_done(tab, ["Razor"])
+    expect home.whereabouts("Razor") == "Lockbox (Bedroom)"
+  })
+}
+
+test "Done is stopped once if a place changes to one that a new page wouldn't name"
+    with scenarios, test_tabs {
+  play(() => {
+    var home = home_with([
+      ("Basket", "Bedroom", 4, true, :ordinary),
+      ("Lockbox", "Bedroom", 2, true, :childproof),
+      ("Safe", "Hall", 3, false, :childproof),
+      ("Box", "Hall", 2, false, :childproof),
+    ])
+    for name in [Name("Bleach"), "Razor"] {
+      home.add_thing(name, :medium, "Basket", mark: :dangerous)
+    }
+
+    tab = home.sams_tab()
+    expect put_it_in(tab) == ["Put it in Lockbox (Bedroom).", "Put it in Safe (Hall)."]
+    home.set_kind("Lockbox", :ordinary)
+    wait(5s)
+    expect put_it_in(tab) == ["Put it in Box (Hall).", "Put it in Safe (Hall)."]
+    press_done(tab, ["Bleach"])
+    expect tab.has_text(css("body"), "has changed since") and moves_made(home).is_empty()
+    press_done(tab, ["Bleach", "Razor"])
+    expect ["Bleach", "Razor"].map(name => home.whereabouts(name)) == ["Box (Hall)", "Safe (Hall)"]
+  })
+}
+
+test "until the server says that a place is kept, the page names it and holds back its Done"
+    with scenarios, test_tabs {
+  play(() => {
+    home = with_razor_and_juice()
+    tab = home.sams_tab()
+    tab.set_network(:lost_request(1000), only: "/_calls/checklist/put_away_keeping")
+    press_done(tab, ["Juice"])
+    expect put_it_in(tab) == [in_cabinet] and tab.is_disabled("Done: Razor")
+    tab.set_network(:ok)
+    wait(10s)
+    press_done(tab, ["Razor"])
+    expect home.whereabouts("Razor") == "Cabinet (Bathroom)"
+  })
+}

@@ -66,12 +66,13 @@ proof fn is_accepted(start: Household, now: Household, steps: [Step], step: Step
 }
 
 // Nothing calls this either. It proves that each warning's Done is accepted, whatever the order.
-pub fn putting_away_works(edit home: Household, order: [Move]) -> ProofOnly<Bool> fails nothing {
+pub fn putting_away_works(edit home: Household, shown: [Move], order: [Move]) -> ProofOnly<Bool>
+    fails nothing {
   claim result
 
   if not home.is_sound() { return proof_only(true) }
   found = plan_with_warnings(home)
-  away = places_to_put_away(home, found)
+  away = places_to_put_away(home, found, shown)
   spec is_an_order = is_permutation(order, away)
   prove if is_an_order { are_proper_places(home, found.steps, order) }
   prove if is_an_order { fit_beside(home, found.steps, order) } by {

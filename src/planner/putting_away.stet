@@ -2,8 +2,8 @@
 // out the room that they leave.
 part of planner
 
-// A move for each warning that can have one.
-pub fn places_to_put_away(home: Household, found: Plan) -> List<Move> {
+// A move for each warning that can have one. Those that a page has `shown` are kept if they can be.
+pub fn places_to_put_away(home: Household, found: Plan, shown: [Move] = []) -> List<Move> {
   claim are_proper_places(home, found.steps, result)
   claim if holds_together(home) { fit_beside(home, found.steps, result) }
 
@@ -12,7 +12,7 @@ pub fn places_to_put_away(home: Household, found: Plan) -> List<Move> {
     if holds_together(home)
         and is_left_out(home, found.steps, id)
         and (always_needs(home.setup, id)
-          or (found.held.is_empty() and not is_room_awaited(home, found))) {
+          or (found.held.is_empty() and not is_room_awaited(home, found, shown))) {
       is_sent_if_possible(home, found.steps, result, id)
     }
   }
@@ -21,22 +21,27 @@ pub fn places_to_put_away(home: Household, found: Plan) -> List<Move> {
   as_shown = marks.warnings(home).map(it => it.thing_id).filter(id => not moved.has(id))
   prove every id: Text { as_shown.has(id) == is_left_out(home, found.steps, id) }
   if as_shown.is_empty() { return [] }
-  usual = put_away_in_best_order(home, found, as_shown)
-  reserve = Reserve(home, found.steps, found.no_room)
+  usual = put_away_in_best_order(home, found, shown, as_shown)
+  reserve = Reserve(home, found.steps, found.no_room, shown)
   if reserve.is_met_by(usual) { return usual }
 
   // While room is kept, an ordinary thing only gets a place that the reserve gives it.
-  is_kept = not found.held.is_empty() or is_room_awaited(home, found)
+  is_kept = not found.held.is_empty() or is_room_awaited(home, found, shown)
   rest = as_shown.filter(id => is_essential(home.setup, id) or not is_kept)
-  put_away_in_order(home, found, reserve.harmless_moves(as_shown), rest)
+  put_away_in_order(home, found, reserve.harmless_moves(shown, as_shown), rest)
 }
 
 // Whether something that she always needs will only have room once the warnings are done.
-fn is_room_awaited(home: Household, found: Plan) -> Bool {
-  Reserve(home, found.steps, found.no_room).timings.has(:later)
+fn is_room_awaited(home: Household, found: Plan, shown: [Move]) -> Bool {
+  Reserve(home, found.steps, found.no_room, shown).timings.has(:later)
 }
 
-fn put_away_in_best_order(home: Household, found: Plan, ids: [ThingId]) -> List<Move> {
+fn put_away_in_best_order(
+  home: Household,
+  found: Plan,
+  first: [Move],
+  ids: [ThingId],
+) -> List<Move> {
   proved require every id in ids { is_left_out(home, found.steps, id) }
   claim are_proper_places(home, found.steps, result)
   claim if holds_together(home) { fit_beside(home, found.steps, result) }
@@ -46,14 +51,14 @@ fn put_away_in_best_order(home: Household, found: Plan, ids: [ThingId]) -> List<
     }
   }
 
-  usual = put_away_in_order(home, found, [], ids)
+  usual = put_away_in_order(home, found, first, ids)
   essentials = ids.filter(id => is_essential(home.setup, id))
   if essentials_among(home, usual) == essentials.size { return usual }
 
   // If something has to go without, it shouldn't be her medicine.
   essentials_first = ids.sorted_by(id => not is_essential(home.setup, id))
   prove every id: Text { essentials_first.has(id) == ids.has(id) }
-  safest = put_away_in_order(home, found, [], essentials_first)
+  safest = put_away_in_order(home, found, first, essentials_first)
   if essentials_among(home, safest) > essentials_among(home, usual) { safest } else { usual }
 }
 

@@ -45,14 +45,15 @@ type Reserve {
 }
 
 // What's owed beside the steps that are `done`. Nothing in `no_room` is owed a step until the
-// warnings make room for it.
-fn Reserve.new(home: Household, done: [Step], no_room: [ThingId]) -> Reserve {
+// warnings make room for it. Of the warnings, those that were `shown` a place come first.
+fn Reserve.new(home: Household, done: [Step], no_room: [ThingId], shown: [Move] = []) -> Reserve {
   (place_ids, moved) = (by_preference(home.setup), moved_by(done))
   missing = missing_by_size(home).filter(id => not moved.has(id))
   to_bring = missing.filter(id => home.locations.has(id) or is_essential(home.setup, id))
   to_put_away = marks.warnings(home)
     .map(it => it.thing_id)
     .filter(id => not moved.has(id) and (no_room.has(id) or not missing.has(id)))
+    .sorted_by(id => not shown.any(move => move.thing_id == id))
   wishes = (
     wishes_to_bring(home, place_ids, to_bring) + wishes_to_put_away(home, place_ids, to_put_away)
   ).sorted_by(wish => (not is_essential(home.setup, wish.id), wish.is_lost))
@@ -309,8 +310,9 @@ fn Reserve.is_met_by(self, away: [Move]) -> Bool {
   @moves_between(start, layout).is_empty()
 }
 
-// Gives each of these warnings its first choice that leaves room for all that's owed.
-fn Reserve.harmless_moves(self, ids: [ThingId]) -> List<Move> {
+// Gives each of these warnings its first choice that leaves room for all that's owed, after trying
+// the moves in `shown`.
+fn Reserve.harmless_moves(self, shown: [Move], ids: [ThingId]) -> List<Move> {
   choices = ids
     .filter_map(id => @wish_of(id, is_warning: true))
     .flat_map(at => @wishes[at].choices.map(place => @move_of(at, place)))
@@ -318,7 +320,7 @@ fn Reserve.harmless_moves(self, ids: [ThingId]) -> List<Move> {
 
   // Nothing counts on a warning that has no spot in `layout`, so only its size tells it apart.
   var refused = Set<(Size?, PlaceId?, Int)>()
-  for move in choices {
+  for move in shown + choices {
     at = @wish_of(move.thing_id, is_warning: true) else continue
     kind = (layout.spots[at].map(_ => at), copy move.to, @wishes[at].size)
     if refused.has(kind) { continue }
