@@ -2,7 +2,8 @@
 """Fills a home to every limit on the built server, and works through its whole list.
 
 It then does the same with many lost things, and with marks, in the ways that were slowest to plan. It marks
-every thing in one save, and puts each away. Last, it has warnings that every place is held against.
+every thing in one save, and puts each away. It has warnings that every place is held against.
+Last, it has steps and warnings that all want the same room.
 """
 import time
 
@@ -143,6 +144,8 @@ def put_everything_away(home):
     lines = call("today/summary", home_id=home)["list"]["put_away"]
     print(f"The list with 200 warnings took {time.monotonic() - started:.3f} s.")
     assert len(lines) == 196, len(lines)
+    shown = [{**line["move"], "to": other["move"]["to"]} for line, other in zip(lines, reversed(lines))]
+    assert [line["move"] for line in call("checklist/put_away_keeping", home_id=home, shown=shown)] == shown
     for line in reversed(lines):
         call("checklist/put_away", home_id=home, seen=line["move"])
     assert len(call("today/summary", home_id=home)["standing"]["warnings"]) == 4
@@ -167,6 +170,45 @@ def warn_around_lost_things(home):
     assert sizes == [49, 1], sizes
 
 
+def furnish_with_rivals(home):
+    """Each of 24 lockboxes holds a spare, and milk that one of her large things is waiting to replace.
+    Her 24 pills need the other 24, and 104 ordinary things would like any of them."""
+    def add_place(n, capacity, kind, is_reachable):
+        place = {"name": name("Place", n), "room": f"Room {n % 7}", "capacity": capacity, "kind": kind}
+        return call("places/add", home_id=home, details={**place, "is_reachable": is_reachable})
+
+    def add_thing(n, bulk, mark, is_essential, place):
+        thing = {"name": name("Thing", n), "bulk": bulk, "mark": mark, "is_essential": is_essential}
+        call("things/add", home_id=home, details=thing, place_id=place)
+
+    boxes = [add_place(n, 4 if n < 24 else 2, "childproof", True) for n in range(48)]
+    fridge, loft = add_place(48, 72, "cold", True), add_place(49, 200, "childproof", False)
+    for n in range(24):
+        add_thing(n, "small", "unmarked", False, boxes[n] if n % 2 else loft)
+        add_thing(24 + n, "large", "unmarked", True, loft)
+        add_thing(48 + n, "small", "dangerous", True, fridge)
+        add_thing(72 + n, "medium", "cold", False, boxes[n])
+    for n in range(96, 200):
+        add_thing(n, "small", "unmarked", False, loft if n < 176 else None)
+    for n in range(72, 200, 32):
+        routine = {"name": name("Routine", n), "things": [name("Thing", i) for i in range(n, n + 32)], "spot": None}
+        call("routines/set_coming", id=call("routines/add", home_id=home, details=routine), home_id=home, is_coming=True)
+
+
+def work_around_warnings(home):
+    started = time.monotonic()
+    first = call("today/summary", home_id=home)["list"]
+    print(f"The list with steps and warnings took {time.monotonic() - started:.3f} s.")
+    sizes = [len(first[part]) for part in ["steps", "put_away", "kept_for"]]
+    assert sizes == [24, 48, 48], sizes
+    for listed in first["steps"]:
+        call("checklist/mark_done", home_id=home, seen=listed["step"])
+    for line in first["put_away"]:
+        call("checklist/put_away", home_id=home, seen=line["move"])
+    brought = {it["bring"]["thing"] for it in call("today/summary", home_id=home)["list"]["steps"]}
+    assert brought == {name("Thing", 24 + n) for n in range(24)}, len(brought)
+
+
 with running():
     join()
     home = call("homes/set_up")
@@ -185,4 +227,9 @@ with running():
     mark_everything(home)
     put_everything_away(home)
     call("homes/close", home_id=home)
-    warn_around_lost_things(call("homes/set_up"))
+    home = call("homes/set_up")
+    warn_around_lost_things(home)
+    call("homes/close", home_id=home)
+    home = call("homes/set_up")
+    furnish_with_rivals(home)
+    work_around_warnings(home)
