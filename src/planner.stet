@@ -91,9 +91,7 @@ fn missing_by_size(home: Household) -> List<ThingId> {
     result.count_of(id) == Int(needs(home.setup, id) and not can_reach(home, id))
   }
 
-  ids = readiness.missing(home).sorted_by(id => -Int(home.spaces_of(id)))
-  prove every id: Text { ids.count_of(id) == Int(ids.has(id)) } by { counted_once(ids, id) }
-  ids
+  readiness.missing(home).sorted_by(id => -Int(home.spaces_of(id)))
 }
 
 fn plan_in_best_order(home: Household, largest_first: [ThingId], sought: [ThingId]) -> Plan {

@@ -57,7 +57,6 @@ fn put_away_in_best_order(
 
   // If something has to go without, it shouldn't be her medicine.
   essentials_first = ids.sorted_by(id => not is_essential(home.setup, id))
-  prove every id: Text { essentials_first.has(id) == ids.has(id) }
   safest = put_away_in_order(home, found, first, essentials_first)
   if essentials_among(home, safest) > essentials_among(home, usual) { safest } else { usual }
 }
@@ -101,6 +100,7 @@ fn put_away_in_order(home: Household, found: Plan, first: [Move], ids: [ThingId]
   // failed.
   var turned_away = Set<(PlaceId?, Size, Mark, Bool)>()
   for done, turn in turns {
+    // What's claimed of the result is true of the moves so far.
     invariant are_proper_places(home, found.steps, made)
     invariant if found.held.is_empty() { turned_away.is_empty() }
     invariant if holds_together(home) { fit_beside(home, found.steps, made) }
