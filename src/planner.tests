@@ -975,7 +975,7 @@ fn slowly_put_away(home: Household, steps: [Step]) -> List<Move> {
 test "the warnings choose as a slow model does" (untidy: Untidy) {
   var home = untidy.home()
   for _, edit thing in home.setup.things { thing.is_essential = false }
-  found = plan(home)
+  found = plan_with_warnings(home)
   expect places_to_put_away(home, found) == slowly_put_away(home, found.steps)
 }
 
@@ -984,10 +984,21 @@ test "any of the warnings can be done, in any order, and the steps still fit" (
   seed: u64,
 ) {
   home = untidy.home()
-  found = plan(home)
+  found = plan_with_warnings(home)
   var away = places_to_put_away(home, found), rng = random.new(seed)
   rng.shuffle(edit away)
   for count in 0..=away.size { expect accepts_all(home, away[..count], found.steps) }
+}
+
+// Whether each missing thing has room, by priority, with her own things' warnings in their turn.
+fn who_is_served(home: Household) -> List<Bool> {
+  (missing, found) = (readiness.missing(home), plan_with_warnings(home))
+  away = places_to_put_away(home, found)
+  warned =
+    wants(home).filter(it => it.is_warning).map(it => away.any(move => move.thing_id == it.id))
+  first = missing.count(id => is_essential(home.setup, id) and home.locations.has(id))
+  rooms = who_gets_room(home, missing, found)
+  rooms[..first] + warned + rooms[first..]
 }
 
 test "given storage, no ordinary thing's warning costs a lost or needed thing its room" (
@@ -1002,15 +1013,14 @@ test "given storage, no ordinary thing's warning costs a lost or needed thing it
   }
 
   add_lofts(edit home)
-  found = plan(home)
+  found = plan_with_warnings(home)
   away = places_to_put_away(home, found)
   if away.any(move => is_essential(home.setup, move.thing_id)) { return }
+  served = who_is_served(home)
   for done in away.map(move => List.filled(1, move)) + [away] {
     var tidier = copy home
     for move in done { moves.put_away(edit tidier, move) }
-    next = plan(tidier)
-    expect who_gets_room(home, readiness.missing(home), next)
-      >= who_gets_room(home, readiness.missing(home), found)
+    expect who_is_served(tidier) >= served
   }
 }
 
