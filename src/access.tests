@@ -118,6 +118,13 @@ fn furnish(parent: TestClient, home_id: Str, name: Str) {
   parent.send(Server.checklist.mark_done(home_id, Seen.of(step)))
   parent.send(Server.checklist.undo(home_id, step))
   parent.send(Server.checklist.put_away(home_id, Seen.of(stay)))
+
+  fridge = Place { ..shelf, name: "{name} fridge", kind: :cold }
+  fridge_id = parent.send(Server.places.add(home_id, fridge))
+  milk = Thing { name: "{name} milk", mark: :cold }
+  milk_id = parent.send(Server.things.add(home_id, milk, shelf_id))
+  shown = Move { thing_id: milk_id, from: shelf_id, to: fridge_id }
+  expect parent.send(Server.checklist.put_away_keeping(home_id, [shown])).size == 1
 }
 
 // Each of these plays a scene twice, changing only a secret, and fails if any route then sends an
