@@ -9,13 +9,20 @@ import ./household { add_place, add_routine, add_thing, make_essential }
 import ./main { play }
 import ./places { Place }
 import ./planner { Cramped, accepts }
-import ./routines { Details }
-import ./sample { Sample, furnished, unfurnished }
+import ./routines
+import ./sample { PlaceRow, Sample, furnished, home_with }
 import ./things { Thing }
 import ./today { verdict }
 import ./history
 
 pub fn lines(tab: BrowserTab) -> List<Text> { tab.texts(css(".moves li")) }
+
+pub fn press_done(tab: BrowserTab, names: [Str]) {
+  for name in names {
+    tab.click("Done: {name}")
+    wait(1s)
+  }
+}
 
 fn first_step(home: Sample) -> Step {
   copy home.maya.send(Server.today.summary(home.home_id)).list.steps[0].step
@@ -61,8 +68,7 @@ test "Undo puts the whole step back on the list" with scenarios, test_tabs {
     home = furnished()
     home.tick("Bath")
     tab = home.sams_tab()
-    tab.click("Done: Towel")
-    wait(1s)
+    press_done(tab, ["Towel"])
     tab.click("Undo")
     expect verdict(tab).starts_with("Not ready yet") and lines(tab).size == 2
     expect home.whereabouts("Dryer") == "Trolley (Bathroom)"
@@ -74,8 +80,7 @@ test "an Undo that couldn't be saved can be pressed again" with scenarios, test_
     home = furnished()
     home.tick("Bath")
     tab = home.sams_tab()
-    tab.click("Done: Towel")
-    wait(1s)
+    press_done(tab, ["Towel"])
     tab.set_network(:offline)
     tab.click("Undo")
     wait(2m)
@@ -94,8 +99,7 @@ test "whatever the network does, an Undo withdraws the verdict, and is saved or 
     home = furnished()
     home.tick("Bath")
     tab = home.sams_tab()
-    tab.click("Done: Towel")
-    wait(1s)
+    press_done(tab, ["Towel"])
     tab.set_network(each(:offline, :lost_request(1000), :lost_reply(1000), :late_request(5s)))
     tab.click("Undo")
     expect not verdict(tab).starts_with("Ready")
@@ -143,17 +147,12 @@ fn say_where(tab: BrowserTab, thing: Str, place: Str) {
   wait(1s)
 }
 
-fn with_high_shelf() -> Sample {
-  var home = unfurnished()
-  home.add_place(Place { name: "Shelf", room: "Kitchen", capacity: 20, is_reachable: false })
-  home
-}
+const high_shelf: PlaceRow = ("Shelf", "Kitchen", 20, false, :ordinary)
 
 // She can only reach the counter. Breakfast is ticked, its oats are on the shelf, and her pills are
 // lost.
 fn with_lost_pills(counter: Capacity) -> Sample {
-  var home = with_high_shelf()
-  home.add_place(Place { name: "Counter", room: "Kitchen", capacity: counter, is_reachable: true })
+  var home = home_with([high_shelf, ("Counter", "Kitchen", counter, true, :ordinary)])
   home.add_thing("Oats", :medium, "Shelf")
   home.add_lost_essential("Pills", :small)
   home.add_routine("Breakfast", ["Oats"])
@@ -195,9 +194,7 @@ test "lost pills that only a routine needs hold no room, and come after the step
     home = with_lost_pills(counter: 2)
     pills = Edit.of(Thing { name: "Pills", is_essential: true }, Thing { name: "Pills" })
     _ = home.maya.send(Server.things.update(home.home_id, home.id("Pills"), pills))
-    breakfast = Details { name: "Breakfast", things: ["Oats"] }
-    change = Edit.of(breakfast, Details { ..breakfast, things: ["Oats", "Pills"] })
-    _ = home.maya.send(Server.routines.update(home.home_id, home.id("Breakfast"), change))
+    home.add_to_routine("Breakfast", "Pills")
     expect headings(home.sams_tab()) == ["Bring down Oats", "Find Pills"]
   })
 }
@@ -205,7 +202,7 @@ test "lost pills that only a routine needs hold no room, and come after the step
 test "a move by hand may use held room, and the home still isn't ready" with scenarios, test_tabs {
   play(() => {
     home = with_lost_pills(counter: 2)
-    home.sam.send(Server.things.record_move(home.home_id, home.move("Oats", "Shelf", "Counter")))
+    home.record("Oats", "Shelf", "Counter")
     tab = home.sams_tab()
     expect home.whereabouts("Oats") == "Counter (Kitchen)"
     expect headings(tab) == ["Find Pills"] and verdict(tab).starts_with("Not ready")
@@ -216,13 +213,14 @@ test "a move by hand may use held room, and the home still isn't ready" with sce
 test "the towel leaves its spot for a lost nebuliser, and the home ends up ready"
     with scenarios, test_tabs {
   play(() => {
-    var home = with_high_shelf()
-    home.add_place(Place { name: "Trolley", room: "Kitchen", capacity: 4, is_reachable: true })
-    home.add_place(Place { name: "Rail", room: "Kitchen", capacity: 2, is_reachable: true })
+    var home = home_with([
+      high_shelf,
+      ("Trolley", "Kitchen", 4, true, :ordinary),
+      ("Rail", "Kitchen", 2, true, :ordinary),
+    ])
     home.add_thing("Towel", :medium, "Shelf")
     home.add_lost_essential("Nebuliser", :large)
-    bath = Details { name: "Bath", things: ["Towel"], spot: home.id("Trolley") }
-    home.ids["Bath"] = home.maya.send(Server.routines.add(home.home_id, bath))
+    home.add_routine("Bath", ["Towel"], spot: "Trolley")
     home.tick("Bath")
     tab = home.sams_tab()
     expect headings(tab) == ["Find Nebuliser", "Bring down Towel"]
@@ -417,24 +415,17 @@ test "a helper is told to put a thing back though their tab was closed, until th
   })
 }
 
-fn put_trolley_out_of_reach(home: Sample) {
-  trolley = Place { name: "Trolley", room: "Bathroom", capacity: 3, is_reachable: true }
-  change = Edit.of(trolley, Place { ..trolley, is_reachable: false })
-  _ = home.maya.send(Server.places.update(home.home_id, home.id("Trolley"), change))
-}
-
 // Each way that the step which clears the dryer can change, stay or be done by someone else.
 fn change_the_list(edit home: Sample, way: Int) {
-  (maya, home_id) = (home.maya, home.home_id)
   match way {
     0 => home.tick("Hair")
     1 => home.tick("Breakfast")
-    2 => maya.send(Server.routines.set_coming(home.id("Bath"), home_id, false))
+    2 => home.untick("Bath")
     3 => home.add_place(Place { name: "Rail", room: "Bathroom", capacity: 2, is_reachable: true })
-    4 => maya.send(Server.things.record_move(home_id, home.move("Towel", "Cupboard", "Counter")))
-    5 => maya.send(Server.things.record_move(home_id, home.move("Dryer", "Trolley", "Counter")))
-    6 => put_trolley_out_of_reach(home)
-    else => maya.send(Server.checklist.mark_done(home_id, Seen.of(first_step(home))))
+    4 => home.record("Towel", "Cupboard", "Counter", by_maya: true)
+    5 => home.record("Dryer", "Trolley", "Counter", by_maya: true)
+    6 => home.set_reach("Trolley", false)
+    else => home.maya.send(Server.checklist.mark_done(home.home_id, Seen.of(first_step(home))))
   }
 }
 
@@ -498,7 +489,7 @@ test "a thing that's recorded somewhere else isn't called back when it returns"
         tab.click("Move Dryer")
         tab.click("{to} (Bathroom)")
       } else {
-        home.maya.send(Server.things.record_move(home.home_id, home.move("Dryer", from, to)))
+        home.record("Dryer", from, to, by_maya: true)
       }
 
       wait(5s)

@@ -1,13 +1,11 @@
-import calls { Edit, Seen }
+import calls { Seen }
 import test_tabs { css }
 import server/scenarios { wait }
 import ./main { play }
 import ./moves { Move, Step }
-import ./places { Place }
 import ./sample { furnished }
 import ./checklist
 import ./things
-import ./routines
 
 test "the history says who did what, newest first, under its day" with scenarios, test_tabs {
   play(() => {
@@ -30,9 +28,7 @@ test "the history says who did what, newest first, under its day" with scenarios
       to: home.id("Cupboard"),
     }))
 
-    counter = Place { name: "Counter", room: "Kitchen", capacity: 3, is_reachable: true }
-    change = Edit.of(counter, Place { ..counter, is_reachable: false })
-    _ = home.maya.send(Server.places.update(home.home_id, home.id("Counter"), change))
+    home.set_reach("Counter", false)
 
     expect home.sams_tab("/history").texts(css(".history h2, .history p")) == [
       "Tuesday, March 2, 2027",
@@ -52,8 +48,9 @@ test "only the latest 300 entries are kept" with scenarios {
   play(() => {
     home = furnished()
     home.tick("Bath")
-    for n in 0..300 {
-      home.maya.send(Server.routines.set_coming(home.id("Hair"), home.home_id, n % 2 == 0))
+    for _ in 0..150 {
+      home.tick("Hair")
+      home.untick("Hair")
     }
 
     lines = home.sam.send(Server.history.list(home.home_id))

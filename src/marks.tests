@@ -1,13 +1,11 @@
 // Scenes in a kitchen that has cold and childproof places.
-import calls { Edit, Seen }
+import calls { Seen }
 import test_tabs { BrowserTab, css }
 import server/scenarios { wait }
-import ./checklist { headings, lines }
+import ./checklist { headings, lines, press_done }
 import ./household { add_thing, bathroom, set_kind, set_mark }
 import ./main { play }
-import ./places { Place }
-import ./routines { Details }
-import ./sample { Sample, marked_kitchen, unfurnished }
+import ./sample { Sample, home_with, marked_kitchen }
 import ./today { verdict }
 import ./history
 import ./visits
@@ -19,20 +17,16 @@ const no_room_for_milk = "No cold place within reach has room for Milk."
 const milk_warning = "Milk is in Drawer (Kitchen), and should be kept cold."
 const knife_warning = "Knife is in Drawer (Kitchen), and should be kept from the child."
 
-fn warned(tab: BrowserTab) -> List<Text> { tab.texts(css(".warnings:not(dialog *) p")) }
+fn warning_texts(tab: BrowserTab) -> List<Text> { tab.texts(css(".warnings:not(dialog *) p")) }
 
 test "each thing is brought to a place that suits it, whatever its routine's spot"
     with scenarios, test_tabs {
   play(() => {
     tab = marked_kitchen().sams_tab()
     expect lines(tab) == [milk_down, oats_down, knife_down]
-    for name in ["Milk", "Oats", "Knife"] {
-      tab.click("Done: {name}")
-      wait(1s)
-    }
-
+    press_done(tab, ["Milk", "Oats", "Knife"])
     expect verdict(tab) == "Ready: Everything for Breakfast is within reach."
-    expect warned(tab).is_empty()
+    expect warning_texts(tab).is_empty()
   })
 }
 
@@ -44,9 +38,7 @@ test "a cold spare is cleared to cold storage, and a cold thing may have no room
     juice_up = "To make room, move Juice from Fridge door (Kitchen) to Fridge top (Kitchen)."
     expect lines(home.mayas_tab()) == [juice_up, milk_down, oats_down, knife_down]
 
-    was = Details { name: "Breakfast", things: ["Milk", "Oats", "Knife"], spot: home.id("Drawer") }
-    change = Edit.of(was, Details { ..was, things: was.things + ["Juice"] })
-    _ = home.maya.send(Server.routines.update(home.home_id, home.id("Breakfast"), change))
+    home.add_to_routine("Breakfast", "Juice")
     tab = home.sams_tab()
     expect lines(tab) == [oats_down, knife_down] and headings(tab).last() == no_room_for_milk
   })
@@ -63,7 +55,8 @@ test "a dangerous spare is only cleared to childproof storage" with scenarios, t
     wait(5s)
     expect lines(tab) == [milk_down, oats_down]
     expect headings(tab).last() == "No childproof place within reach has room for Knife."
-    expect warned(tab) == ["Knife is in Cupboard (Kitchen), and should be kept from the child."]
+    expect warning_texts(tab)
+      == ["Knife is in Cupboard (Kitchen), and should be kept from the child."]
   })
 }
 
@@ -90,7 +83,7 @@ test "lost insulin holds cold room, and no other" with scenarios, test_tabs {
     expect headings(tab)
       == ["Find Insulin", "Bring down Oats", "Bring down Knife", no_room_for_milk]
     expect lines(tab) == [oats_down, knife_down]
-    expect tab.is_visible("Room is being kept for Insulin.") and warned(tab).is_empty()
+    expect tab.is_visible("Room is being kept for Insulin.") and warning_texts(tab).is_empty()
   })
 }
 
@@ -116,7 +109,7 @@ test "a Done from before she marked the milk is refused, and a move by hand isn'
     home.set_mark("Milk", :unmarked)
     tab = home.sams_tab()
     expect lines(tab)[0] == "Take Milk from Fridge top (Kitchen) to Drawer (Kitchen)."
-    expect warned(tab).is_empty()
+    expect warning_texts(tab).is_empty()
     tab.set_network(:late_request(1s))
     tab.click("Done: Milk")
     home.set_mark("Milk", :cold)
@@ -132,7 +125,7 @@ test "a Done from before she marked the milk is refused, and a move by hand isn'
     tab.click("Milk is somewhere else")
     expect tab.has_text("Drawer (Kitchen)", "Doesn't suit it")
     tab.click("Drawer (Kitchen)")
-    expect home.whereabouts("Milk") == "Drawer (Kitchen)" and warned(tab) == [milk_warning]
+    expect home.whereabouts("Milk") == "Drawer (Kitchen)" and warning_texts(tab) == [milk_warning]
   })
 }
 
@@ -167,7 +160,7 @@ test "a warning makes no step and leaves the verdict, until the thing is recorde
     tab = if each(true, false) { home.mayas_tab() } else { home.sams_tab() }
     ready = "Ready: Everything for Breakfast is within reach."
     expect verdict(tab) == "{ready}: 1 thing needs putting away."
-    expect warned(tab) == [milk_warning] and lines(tab).is_empty()
+    expect warning_texts(tab) == [milk_warning] and lines(tab).is_empty()
     home.record("Knife", "Counter", "Drawer")
     wait(5s)
     expect verdict(tab) == "{ready}: 2 things need putting away."
@@ -175,14 +168,14 @@ test "a warning makes no step and leaves the verdict, until the thing is recorde
       == [knife_warning, milk_warning, "There's nothing to bring down."]
     tab.click("Record a new place for Milk")
     tab.click("Fridge door (Kitchen)")
-    expect warned(tab) == [knife_warning] and home.whereabouts("Milk") == "Fridge door (Kitchen)"
+    expect warning_texts(tab) == [knife_warning]
+      and home.whereabouts("Milk") == "Fridge door (Kitchen)"
   })
 }
 
 // There are no routines, so nothing is needed, and she still has the guide to getting started.
 fn with_only_a_knife() -> Sample {
-  var home = unfurnished()
-  home.add_place(Place { name: "Drawer", room: "Kitchen", capacity: 4, is_reachable: true })
+  var home = home_with([("Drawer", "Kitchen", 4, true, :ordinary)])
   home.add_thing("Knife", :small, "Drawer", mark: :dangerous)
   home
 }
@@ -192,7 +185,7 @@ test "a thing that isn't needed is warned of too, even before she has any routin
   play(() => {
     home = with_only_a_knife()
     for tab in [home.mayas_tab(), home.sams_tab()] {
-      expect warned(tab) == [knife_warning] and tab.is_visible("1 thing needs putting away.")
+      expect warning_texts(tab) == [knife_warning] and tab.is_visible("1 thing needs putting away.")
     }
   })
 }
@@ -288,6 +281,6 @@ test "she's told what wasn't put away, even before she has any routines" with sc
     tab.click("Leave anyway")
     home.set_kind("Drawer", :childproof)
     maya = home.mayas_tab()
-    expect maya.is_visible("Not put away then: Knife.") and warned(maya).is_empty()
+    expect maya.is_visible("Not put away then: Knife.") and warning_texts(maya).is_empty()
   })
 }

@@ -1,23 +1,23 @@
 // Where the warnings send things.
-import calls { Edit, Seen }
+import calls { Seen }
 import random
 import tasks
 import test_tabs { BrowserTab, css }
 import server/scenarios { wait }
 import ../share/entries { Bulk, Capacity, Mark, Name, PlaceKind }
 import ./household { Household, Place, add_routine, add_thing, make_essential, set_kind, set_mark }
-import ./checklist { lines }
+import ./checklist { lines, press_done }
 import ./helpers { new_helper }
 import ./main { play }
 import ./moves { NamedMove }
 import ./planner
-import ./routines { Details }
-import ./sample { Sample, unfurnished }
+import ./routines
+import ./sample { PlaceRow, Sample, home_with }
 import ./today { verdict }
 import ./history
 
-// The ticket's home also has Oats (2) on the Counter, for Breakfast, which is ticked.
-const flat_places: [(Name, Name, Capacity, Bool, PlaceKind)] = [
+// The flat also has Oats (2) on the Counter, for Breakfast, which is ticked.
+const flat_places: [PlaceRow] = [
   ("Counter", "Kitchen", 4, true, :childproof),
   ("Drawer", "Kitchen", 10, true, :ordinary),
   ("Fridge door", "Kitchen", 4, true, :cold),
@@ -327,11 +327,7 @@ test "her step clears its own room if the step that would have cleared it has to
 // ## Scenes
 
 fn flat() -> Sample {
-  var home = unfurnished()
-  for (name, room, capacity, is_reachable, kind) in flat_places {
-    home.add_place(Place { name, room, capacity, is_reachable, kind })
-  }
-
+  var home = home_with(flat_places)
   home.add_thing("Oats", :medium, "Counter")
   home.add_routine("Breakfast", ["Oats"])
   home.tick("Breakfast")
@@ -344,8 +340,9 @@ fn with_juice_left_out() -> Sample {
   home
 }
 
-// Each warning's words and buttons.
-fn warned(tab: BrowserTab) -> List<Text> { tab.texts(css(".warnings:not(dialog *) li > *")) }
+fn warnings_and_buttons(tab: BrowserTab) -> List<Text> {
+  tab.texts(css(".warnings:not(dialog *) li > *"))
+}
 
 fn put_it_in(tab: BrowserTab) -> List<Text> { tab.texts(css(".put-it-in")) }
 
@@ -367,14 +364,15 @@ test "Done puts a thing away under the name of whoever pressed it, and Undo brin
     is_by_sam = each(true, false)
     tab = if is_by_sam { home.sams_tab() } else { home.mayas_tab() }
     shown: List<Text> = [juice_warning, in_fridge_top, "Done", "Record a new place"]
-    expect warned(tab) == shown and verdict(tab) == "{ready}: 1 thing needs putting away."
+    expect warnings_and_buttons(tab) == shown
+      and verdict(tab) == "{ready}: 1 thing needs putting away."
     tab.click("Done: Juice")
-    expect warned(tab).is_empty() and verdict(tab) == ready
+    expect warnings_and_buttons(tab).is_empty() and verdict(tab) == ready
     move = NamedMove { thing: "Juice", from: "Drawer (Kitchen)", to: "Fridge top (Kitchen)" }
     expect moves_made(home) == [(if is_by_sam { "Sam" } else { "Maya" }, [move])]
     wait(1s)
     tab.click("Undo")
-    expect warned(tab) == shown and home.whereabouts("Juice") == "Drawer (Kitchen)"
+    expect warnings_and_buttons(tab) == shown and home.whereabouts("Juice") == "Drawer (Kitchen)"
   })
 }
 
@@ -389,12 +387,9 @@ test "warnings don't count on the same space, so each Done is accepted in any or
     tab = home.sams_tab()
     expect put_it_in(tab) == places.map(place => "Put it in {place}.")
     (first, stride) = (each(0..3), each(1, 2))
-    for i in 0..3 {
-      tab.click("Done: {names[(first + i * stride) % 3]}")
-      wait(1s)
-    }
-
-    expect warned(tab).is_empty() and names.map(name => home.whereabouts(name)) == places
+    for i in 0..3 { press_done(tab, [names[(first + i * stride) % 3]]) }
+    expect warnings_and_buttons(tab).is_empty()
+      and names.map(name => home.whereabouts(name)) == places
   })
 }
 
@@ -413,12 +408,10 @@ test "a warning names no place for a thing that a step moves" with scenarios, te
   play(() => {
     var home = flat()
     home.add_thing("Knife", :small, "Top shelf", mark: :dangerous)
-    was = Details { name: "Breakfast", things: ["Oats"] }
-    change = Edit.of(was, Details { ..was, things: ["Oats", "Knife"] })
-    _ = home.maya.send(Server.routines.update(home.home_id, home.id("Breakfast"), change))
+    home.add_to_routine("Breakfast", "Knife")
     tab = home.sams_tab()
     expect lines(tab) == ["Take Knife from Top shelf (Kitchen) to Counter (Kitchen)."]
-    expect warned(tab) == [
+    expect warnings_and_buttons(tab) == [
       "Knife is in Top shelf (Kitchen), and should be kept from the child.",
       "Record a new place",
     ]
@@ -433,7 +426,7 @@ test "nothing is cleared for a warning, so it names no place if the fridge is fu
     home.add_thing("Ham", :large, "Fridge top", mark: :cold)
     home.add_thing("Cake", :large, "Fridge top", mark: :cold)
     home.add_thing("Cream", :medium, "Fridge top", mark: :cold)
-    expect warned(home.sams_tab()) == [juice_warning, "Record a new place"]
+    expect warnings_and_buttons(home.sams_tab()) == [juice_warning, "Record a new place"]
   })
 }
 
@@ -451,7 +444,8 @@ test "a late Done for a place that no longer suits is refused, and the warning n
       "“Juice” should be kept cold, so it can't go in Fridge top (Kitchen).",
     )
     expect home.whereabouts("Juice") == "Drawer (Kitchen)" and moves_made(home).is_empty()
-    expect warned(tab) == [juice_warning, in_fridge_door, "Done", "Record a new place"]
+    expect warnings_and_buttons(tab)
+      == [juice_warning, in_fridge_door, "Done", "Record a new place"]
   })
 }
 
@@ -502,12 +496,13 @@ test "the last look names no place, and a different one doesn't stop a sign-off"
 test "she can put a thing away before she has any routines" with scenarios, test_tabs {
   play(() => {
     home = with_juice_left_out()
-    breakfast = Details { name: "Breakfast", things: ["Oats"] }
+    breakfast = home.routine("Breakfast")
     home.maya.send(Server.routines.remove(home.home_id, home.id("Breakfast"), Seen.of(breakfast)))
     tab = home.mayas_tab()
     expect tab.is_visible("List your places") and put_it_in(tab) == [in_fridge_top]
     tab.click("Done: Juice")
-    expect warned(tab).is_empty() and home.whereabouts("Juice") == "Fridge top (Kitchen)"
+    expect warnings_and_buttons(tab).is_empty()
+      and home.whereabouts("Juice") == "Fridge top (Kitchen)"
   })
 }
 
@@ -527,7 +522,7 @@ test "the alert about a clearing that's off doesn't contradict a warning, and en
     expect tab.has_text(alert, "Juice is no longer to be moved to make room. It's recorded in")
     expect put_it_in(tab) == [in_fridge_top]
     tab.click("Done: Juice")
-    expect tab.count(alert) == 0 and warned(tab).is_empty()
+    expect tab.count(alert) == 0 and warnings_and_buttons(tab).is_empty()
   })
 }
 
@@ -542,7 +537,7 @@ test "a warning stays until its Done is saved, and that's saved once, whatever t
     wait(5s)
     tab.set_network(:ok)
     wait(45s)
-    expect warned(tab).is_empty() and moves_made(home).size == 1
+    expect warnings_and_buttons(tab).is_empty() and moves_made(home).size == 1
     expect not tab.has_text(css("body"), "just moved")
   })
 }
@@ -567,22 +562,6 @@ test "of two helpers who put things in the last space at once, the second is tol
 }
 
 // ## Room for what she always needs
-
-fn home_with(places: [(Name, Name, Capacity, Bool, PlaceKind)]) -> Sample {
-  var home = unfurnished()
-  for (name, room, capacity, is_reachable, kind) in places {
-    home.add_place(Place { name, room, capacity, is_reachable, kind })
-  }
-
-  home
-}
-
-fn press_done(tab: BrowserTab, names: [Str]) {
-  for name in names {
-    tab.click("Done: {name}")
-    wait(1s)
-  }
-}
 
 fn no_room(tab: BrowserTab) -> List<Text> { tab.texts(css(".no-room h3, .no-room p + p")) }
 
@@ -684,7 +663,8 @@ test "one Done doesn't change another warning's place, though a new page names a
     expect put_it_in(tab) == [in_cabinet]
     expect put_it_in(home.mayas_tab()) == ["Put it in Lockbox (Bedroom)."]
     press_done(tab, ["Razor"])
-    expect home.whereabouts("Razor") == "Cabinet (Bathroom)" and warned(tab).is_empty()
+    expect home.whereabouts("Razor") == "Cabinet (Bathroom)"
+      and warnings_and_buttons(tab).is_empty()
   })
 }
 

@@ -2,7 +2,7 @@ import test_tabs { BrowserTab, css, role }
 import server/scenarios
 import ./main { play }
 import ./places { Place }
-import ./sample { Sample, furnished, unfurnished }
+import ./sample { Sample, furnished, home_with }
 import ./today { verdict }
 
 test "a parent lists a routine with old and new things, edits it and removes it"
@@ -239,8 +239,7 @@ test "a routine lists just the things that she names, whatever else she has" (
 ) with scenarios, test_tabs {
   set_time_limit(2m)
   play(() => {
-    var home = unfurnished()
-    home.add_place(Place { name: "Shelf", room: "Hall", capacity: 9, is_reachable: true })
+    var home = home_with([("Shelf", "Hall", 9, true, :ordinary)])
     for name in Set.of(owned.map(at => copy tricky_names[at])) {
       home.add_thing(name, :small, "Shelf")
     }

@@ -1,4 +1,4 @@
-// The home that most scenes start from.
+// The homes that scenes start from, and the ways to change them.
 import calls { Edit }
 import test_tabs { BrowserTab }
 import server/scenarios { TestClient }
@@ -12,14 +12,17 @@ import ./things { Thing }
 // `ids` has each place, thing and routine by its name.
 pub data Sample { maya: TestClient, sam: TestClient, home_id: Text, ids: Map<Text, Text> = Map() }
 
-// Maya is the parent, and Sam helps. Her trolley is full, and her counter has 2 spaces free. No
-// routine is ticked.
+// A place's name, room and capacity, whether she can reach it, and its kind.
+pub type PlaceRow = (Name, Name, Capacity, Bool, PlaceKind)
+
+// Her trolley is full, and her counter has 2 spaces free. No routine is ticked.
 pub fn furnished() -> Sample {
-  var sample = unfurnished()
-  sample.add_place(Place { name: "Cupboard", room: "Bathroom", capacity: 12, is_reachable: false })
-  sample.add_place(Place { name: "Trolley", room: "Bathroom", capacity: 3, is_reachable: true })
-  sample.add_place(Place { name: "Top shelf", room: "Kitchen", capacity: 6, is_reachable: false })
-  sample.add_place(Place { name: "Counter", room: "Kitchen", capacity: 3, is_reachable: true })
+  var sample = home_with([
+    ("Cupboard", "Bathroom", 12, false, :ordinary),
+    ("Trolley", "Bathroom", 3, true, :ordinary),
+    ("Top shelf", "Kitchen", 6, false, :ordinary),
+    ("Counter", "Kitchen", 3, true, :ordinary),
+  ])
   sample.add_thing("Soap", :small, "Trolley")
   sample.add_thing("Dryer", :medium, "Trolley")
   sample.add_thing("Towel", :medium, "Cupboard")
@@ -34,17 +37,13 @@ pub fn furnished() -> Sample {
 
 // A kitchen with marks. What she can reach is empty, and Breakfast is ticked.
 pub fn marked_kitchen() -> Sample {
-  var sample = unfurnished()
-  low: [(Name, Capacity, PlaceKind)] = [
-    ("Counter", 4, :childproof), ("Drawer", 4, :ordinary), ("Fridge door", 2, :cold),
-  ]
-  high: [(Name, Capacity, PlaceKind)] = [("Cupboard", 20, :childproof), ("Fridge top", 10, :cold)]
-  for (is_reachable, group) in [(true, low), (false, high)] {
-    for (name, capacity, kind) in group {
-      sample.add_place(Place { name, room: "Kitchen", capacity, is_reachable, kind })
-    }
-  }
-
+  var sample = home_with([
+    ("Counter", "Kitchen", 4, true, :childproof),
+    ("Drawer", "Kitchen", 4, true, :ordinary),
+    ("Fridge door", "Kitchen", 2, true, :cold),
+    ("Cupboard", "Kitchen", 20, false, :childproof),
+    ("Fridge top", "Kitchen", 10, false, :cold),
+  ])
   sample.add_thing("Milk", :medium, "Fridge top", mark: :cold)
   sample.add_thing("Oats", :medium, "Cupboard")
   sample.add_thing("Pan", :large, "Cupboard")
@@ -54,9 +53,15 @@ pub fn marked_kitchen() -> Sample {
   sample
 }
 
-pub fn unfurnished() -> Sample {
+// Maya is the parent, and Sam helps.
+pub fn home_with(places: [PlaceRow]) -> Sample {
   (maya, home_id) = new_home()
-  Sample { sam: new_helper(maya, home_id, "Sam"), maya, home_id }
+  var sample = Sample { sam: new_helper(maya, home_id, "Sam"), maya, home_id }
+  for (name, room, capacity, is_reachable, kind) in places {
+    sample.add_place(Place { name, room, capacity, is_reachable, kind })
+  }
+
+  sample
 }
 
 pub fn Sample.id(self, name: Str) -> Text { @ids.get(name) else panic("there's no {name}") }
@@ -94,6 +99,11 @@ pub fn Sample.place(self, name: Str) -> Place {
   listed.first_where(it => it.id == @id(name))?.details else panic("it isn't listed")
 }
 
+pub fn Sample.routine(self, name: Str) -> Details {
+  listed = @maya.send(Server.routines.list(@home_id))
+  listed.first_where(it => it.id == @id(name))?.details else panic("it isn't listed")
+}
+
 pub fn Sample.set_mark(self, name: Str, mark: Mark) {
   was = @thing(name)
   _ = @maya.send(Server.things.update(@home_id, @id(name), Edit.of(was, Thing { ..was, mark })))
@@ -102,6 +112,18 @@ pub fn Sample.set_mark(self, name: Str, mark: Mark) {
 pub fn Sample.set_kind(self, name: Str, kind: PlaceKind) {
   was = @place(name)
   _ = @maya.send(Server.places.update(@home_id, @id(name), Edit.of(was, Place { ..was, kind })))
+}
+
+pub fn Sample.set_reach(self, name: Str, is_reachable: Bool) {
+  was = @place(name)
+  change = Edit.of(was, Place { ..was, is_reachable })
+  _ = @maya.send(Server.places.update(@home_id, @id(name), change))
+}
+
+pub fn Sample.add_to_routine(self, routine: Str, thing: Text) {
+  was = @routine(routine)
+  change = Edit.of(was, Details { ..was, things: was.things + [thing] })
+  _ = @maya.send(Server.routines.update(@home_id, @id(routine), change))
 }
 
 pub fn Sample.tick(self, routine: Str) {
@@ -116,9 +138,10 @@ pub fn Sample.move(self, thing: Str, from: Str, to: Str) -> Move {
   Move { thing_id: @id(thing), from: @id(from), to: @id(to) }
 }
 
-// Sam records a move by hand.
-pub fn Sample.record(self, thing: Str, from: Str, to: Str) {
-  @sam.send(Server.things.record_move(@home_id, @move(thing, from, to)))
+// Records a move by hand, which Sam does unless it says otherwise.
+pub fn Sample.record(self, thing: Str, from: Str, to: Str, by_maya: Bool = false) {
+  who = if by_maya { @maya } else { @sam }
+  who.send(Server.things.record_move(@home_id, @move(thing, from, to)))
 }
 
 pub fn Sample.whereabouts(self, thing: Str) -> Text {

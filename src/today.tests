@@ -1,4 +1,3 @@
-import calls { Edit }
 import sim { always }
 import test_tabs { BrowserTab, css }
 import server/scenarios { becomes_true, wait }
@@ -6,7 +5,6 @@ import ../share/entries { Name }
 import ./main { play }
 import ./places { Place }
 import ./sample { furnished }
-import ./things { Thing }
 
 pub fn verdict(tab: BrowserTab) -> Text { tab.texts(css(".verdict h1, .verdict p")).join(": ") }
 
@@ -26,9 +24,7 @@ test "the verdict follows her ticks and a helper's moves, on both of their scree
     expect sam.texts(css(".top strong")) == ["Breakfast", "Hair"] and sam.count(css("input")) == 0
     expect sam.texts(css(".needs li:not(.reached) strong")) == ["Oats"]
 
-    home.sam.send(
-      Server.things.record_move(home.home_id, home.move("Oats", "Top shelf", "Counter"))
-    )
+    home.record("Oats", "Top shelf", "Counter")
     expect becomes_true(
       2s,
       () => verdict(maya) == "Ready: Everything for Breakfast and Hair is within reach.",
@@ -43,9 +39,7 @@ test "a ready home stops being ready when she can no longer reach a place"
     home.tick("Hair")
     sam = home.sams_tab()
     expect verdict(sam).starts_with("Ready")
-    trolley = Place { name: "Trolley", room: "Bathroom", capacity: 3, is_reachable: true }
-    change = Edit.of(trolley, Place { ..trolley, is_reachable: false })
-    _ = home.maya.send(Server.places.update(home.home_id, home.id("Trolley"), change))
+    home.set_reach("Trolley", false)
     expect becomes_true(
       2s,
       () => verdict(sam) == "Not ready yet: Of the 1 thing Maya will need, 1 is out of reach.",
@@ -55,15 +49,9 @@ test "a ready home stops being ready when she can no longer reach a place"
 
 test "something that she always needs counts beside the ticked routines" with scenarios, test_tabs {
   play(() => {
-    home = furnished()
+    var home = furnished()
     home.tick("Hair")
-    _ = home.maya.send(
-      Server.things.add(
-        home.home_id,
-        Thing { name: "Pills", is_essential: true },
-        home.id("Top shelf"),
-      )
-    )
+    home.add_essential("Pills", :small, "Top shelf")
     tab = home.sams_tab()
     expect verdict(tab) == "Not ready yet: Of the 2 things Maya will need, 1 is out of reach."
     expect tab.texts(css(".top strong")) == ["Hair", "Always needed"]
@@ -114,8 +102,7 @@ test "however the network fails, a page isn't left saying that the home is ready
       else => tab.set_network(:lost_reply(1000), only: "/_calls/")
     }
 
-    dryer_up = home.move("Dryer", "Trolley", "Cupboard")
-    home.sam.send(Server.things.record_move(home.home_id, dryer_up))
+    home.record("Dryer", "Trolley", "Cupboard")
     wait(1m)
     if tab.is_visible("Dismiss") { tab.click("Dismiss") }
     expect not verdict(tab).starts_with("Ready")

@@ -6,7 +6,6 @@ import ./helpers { address }
 import ./homes
 import ./main { play }
 import ./sample { furnished }
-import ./things { Thing }
 import ./today { verdict }
 
 fn departure(tab: BrowserTab) -> List<Text> { tab.texts(css(".departure p")) }
@@ -38,9 +37,8 @@ test "a helper checks each needed thing once, signs off, and she sees their note
 
 test "the last look has what she always needs, as well as what's ticked" with scenarios, test_tabs {
   play(() => {
-    home = furnished()
-    pills = Thing { name: "Pills", is_essential: true }
-    _ = home.maya.send(Server.things.add(home.home_id, pills, home.id("Counter")))
+    var home = furnished()
+    home.add_essential("Pills", :small, "Counter")
     home.tick("Hair")
     tab = home.sams_tab()
     tab.click("I'm leaving")
