@@ -6,17 +6,51 @@ pub fn add_place(
   capacity: Capacity,
   is_reachable: Bool,
   room: Name = "Bathroom",
+  kind: PlaceKind = :ordinary,
 ) {
-  home.setup.places[id] = Place { name: id, room, capacity, is_reachable }
+  home.setup.places[id] = Place { name: id, room, capacity, is_reachable, kind }
 }
 
-pub fn add_thing(edit home: Household, id: Name, bulk: Bulk, place_id: Str?) {
-  home.setup.things[id] = Thing { name: id, bulk }
+pub fn add_thing(
+  edit home: Household,
+  id: Name,
+  bulk: Bulk,
+  place_id: Str?,
+  mark: Mark = :unmarked,
+) {
+  home.setup.things[id] = Thing { name: id, bulk, mark }
   if place_id is some(known) { home.locations[id] = Text(known) }
+}
+
+pub fn add_essential(
+  edit home: Household,
+  id: Name,
+  bulk: Bulk,
+  place_id: Str?,
+  mark: Mark = :unmarked,
+) {
+  add_thing(edit home, id, bulk, place_id, mark: mark)
+  make_essential(edit home, id)
+}
+
+// Adds a thing, and a ticked routine of the same name that lists it.
+pub fn add_needed(
+  edit home: Household,
+  id: Name,
+  bulk: Bulk,
+  place_id: Str?,
+  mark: Mark = :unmarked,
+) {
+  add_thing(edit home, id, bulk, place_id, mark: mark)
+  add_routine(edit home, id, [id])
 }
 
 pub fn add_routine(edit home: Household, id: Name, thing_ids: ThingIds, is_coming: Bool = true) {
   home.setup.routines[id] = Routine { name: id, thing_ids, is_coming }
+}
+
+pub fn set_spot(edit home: Household, routine_id: Str, place_id: Str) {
+  if edit home.setup.routines.get(routine_id) is some(routine) { routine.spot = Text(place_id) }
 }
 
 pub fn make_essential(edit home: Household, id: Str) {

@@ -135,12 +135,16 @@ test "warnings are for marked things whose place is known, dangerous first and t
   var home = bathroom()
   set_kind(edit home, "trolley", :cold)
   for id in ["Yoghurt", "éclairs", "bleach", "Scissors", "cream"] {
-    add_thing(edit home, id, :small, "cupboard")
-    set_mark(edit home, id, if id is "bleach" | "Scissors" { :dangerous } else { :cold })
+    add_thing(
+      edit home,
+      id,
+      :small,
+      "cupboard",
+      mark: if id is "bleach" | "Scissors" { :dangerous } else { :cold },
+    )
   }
 
-  add_thing(edit home, "pills", :small, none)
-  set_mark(edit home, "pills", :dangerous)
+  add_thing(edit home, "pills", :small, none, mark: :dangerous)
   set_mark(edit home, "soap", :cold)
   expect warnings(home).map(it => it.thing) == ["bleach", "Scissors", "cream", "éclairs", "Yoghurt"]
 }

@@ -4,12 +4,16 @@ import sha256
 import ../share/entries { Bulk, Capacity, Mark, Name, PlaceKind }
 import ./checklist
 import ./household {
-  Routine, add_place, add_routine, add_thing, bathroom, make_essential, set_kind, set_mark,
+  add_essential, add_place, add_routine, add_thing, bathroom, make_essential, set_kind, set_mark,
+  set_spot,
 }
 
-// Such as "dryer to cupboard, towel to trolley".
-fn in_words(found: Plan) -> List<Text> {
-  found.steps.map(step => step.moves().map(it => "{it.thing_id} to {it.to else "?"}").join(", "))
+// Such as "dryer to cupboard".
+pub fn move_in_words(move: Move) -> Text { "{move.thing_id} to {move.to else "?"}" }
+
+// Each step, such as "dryer to cupboard, towel to trolley".
+pub fn in_words(found: Plan) -> List<Text> {
+  found.steps.map(step => step.moves().map(move_in_words).join(", "))
 }
 
 test "room is made by clearing a spare thing, and never a needed one" {
@@ -36,18 +40,8 @@ test "a thing goes to free room nearby before anything is cleared, but not to an
 test "a thing goes to the spot that its routine asks for" {
   var home = bathroom()
   add_place(edit home, "table", 9, is_reachable: true, room: "Kitchen")
-  home.setup.routines["bath"] = Routine {
-    name: "bath",
-    thing_ids: ["towel"],
-    spot: "table",
-    is_coming: true,
-  }
-
+  set_spot(edit home, "bath", "table")
   expect in_words(plan(home)) == ["towel to table"]
-}
-
-fn set_spot(edit home: Household, routine_id: Str, place_id: Str) {
-  if edit home.setup.routines.get(routine_id) is some(routine) { routine.spot = Text(place_id) }
 }
 
 test "only a ticked routine's spot counts, and of those the first" {
@@ -142,8 +136,7 @@ test "a lost thing that only a routine needs is listed, and holds no room" {
 
 test "if not everything fits, an essential thing goes first" {
   var home = bathroom()
-  add_thing(edit home, "pills", :small, "cupboard")
-  make_essential(edit home, "pills")
+  add_essential(edit home, "pills", :small, "cupboard")
   expect in_words(plan(home)) == ["dryer to cupboard, pills to trolley"]
   expect plan(home).no_room == ["towel"]
 }
@@ -151,8 +144,7 @@ test "if not everything fits, an essential thing goes first" {
 test "if everything can fit, an essential thing doesn't take the only room for a larger one" {
   var home = bathroom()
   add_place(edit home, "sill", 1, is_reachable: true, room: "Kitchen")
-  add_thing(edit home, "pills", :small, "cupboard")
-  make_essential(edit home, "pills")
+  add_essential(edit home, "pills", :small, "cupboard")
   expect in_words(plan(home)) == ["dryer to cupboard, towel to trolley", "pills to sill"]
 }
 
@@ -181,10 +173,7 @@ test "a thing that had room doesn't lose it partway through the list" {
   add_thing(edit home, "scales", :large, "trolley")
   add_thing(edit home, "towel", :medium, "cupboard")
   add_routine(edit home, "bath", ["towel"])
-  for id in ["pills", "drops"] {
-    add_thing(edit home, id, :small, "cupboard")
-    make_essential(edit home, id)
-  }
+  for id in ["pills", "drops"] { add_essential(edit home, id, :small, "cupboard") }
 
   found = plan(home)
   expect in_words(found)
@@ -222,11 +211,6 @@ fn kitchen(counter: Capacity) -> Household {
   add_thing(edit home, "oats", :medium, "shelf")
   add_routine(edit home, "breakfast", ["oats"])
   home
-}
-
-fn add_essential(edit home: Household, id: Name, bulk: Bulk, place_id: Str?) {
-  add_thing(edit home, id, bulk, place_id)
-  make_essential(edit home, id)
 }
 
 fn follow_the_list(edit home: Household) {
@@ -344,15 +328,10 @@ fn with_knife() -> Household {
   for id in ["counter", "drawer"] { add_place(edit home, id, 4, is_reachable: true) }
   for id in ["cupboard", "counter"] { set_kind(edit home, id, :childproof) }
   add_thing(edit home, "pan", :large, "cupboard")
-  add_dangerous(edit home, "knife", :small, "cupboard")
+  add_thing(edit home, "knife", :small, "cupboard", mark: :dangerous)
   add_routine(edit home, "lunch", ["pan", "knife"])
   set_spot(edit home, "lunch", "counter")
   home
-}
-
-fn add_dangerous(edit home: Household, id: Name, bulk: Bulk, place_id: Str?) {
-  add_thing(edit home, id, bulk, place_id)
-  set_mark(edit home, id, :dangerous)
 }
 
 test "only as many things give up a childproof spot as have to" {
@@ -366,8 +345,7 @@ test "only as many things give up a childproof spot as have to" {
 
 test "a thing gives way though something else has no room either way" {
   var home = with_knife()
-  add_thing(edit home, "milk", :medium, "cupboard")
-  set_mark(edit home, "milk", :cold)
+  add_thing(edit home, "milk", :medium, "cupboard", mark: :cold)
   add_routine(edit home, "feed", ["milk"])
   expect in_words(plan(home)) == ["pan to drawer", "knife to counter"]
 }
@@ -395,17 +373,15 @@ test "a thing leaves an ordinary spot if a lost one would otherwise crowd out a 
 
 test "an unmarked spare only gives up childproof storage if a dangerous one has to be cleared" {
   var home = with_knife()
-  add_place(edit home, "cupboard", 5, is_reachable: false)
-  set_kind(edit home, "cupboard", :childproof)
+  add_place(edit home, "cupboard", 5, is_reachable: false, kind: :childproof)
   add_place(edit home, "loft", 20, is_reachable: false, room: "Hall")
   home.locations["pan"] = "loft"
   add_thing(edit home, "wok", :large, "drawer")
-  add_dangerous(edit home, "kettle", :large, "counter")
+  add_thing(edit home, "kettle", :large, "counter", mark: :dangerous)
   set_spot(edit home, "lunch", "drawer")
   expect in_words(plan(home))
     == ["wok to loft, pan to drawer", "kettle to cupboard, knife to counter"]
-  add_place(edit home, "box", 1, is_reachable: true)
-  set_kind(edit home, "box", :childproof)
+  add_place(edit home, "box", 1, is_reachable: true, kind: :childproof)
   expect in_words(plan(home)) == ["wok to cupboard, pan to drawer", "knife to box"]
 }
 
@@ -420,12 +396,17 @@ test "even the usual plan leaves storage for a dangerous spare that the same ste
   add_thing(edit home, "pan", :large, "freezer")
   add_routine(edit home, "lunch", ["pan"])
   is_bleach_first = each(true, false)
-  if is_bleach_first { add_dangerous(edit home, "bleach", :medium, "counter") }
+  if is_bleach_first {
+    add_thing(edit home, "bleach", :medium, "counter", mark: :dangerous)
+  }
+
   add_thing(edit home, "bowl", :medium, "counter")
-  if not is_bleach_first { add_dangerous(edit home, "bleach", :medium, "counter") }
+  if not is_bleach_first {
+    add_thing(edit home, "bleach", :medium, "counter", mark: :dangerous)
+  }
+
   step = plan_in_order(home, ["pan"], [], gives_way: false).steps[0]
-  expect step.clear.map(it => "{it.thing_id} to {it.to else "?"}").sorted()
-    == ["bleach to safe", "bowl to loft"]
+  expect step.clear.map(move_in_words).sorted() == ["bleach to safe", "bowl to loft"]
 }
 
 // ## Generated homes
@@ -486,8 +467,7 @@ fn add_lofts(edit home: Household) {
   ] {
     if not home.setup.things.any((_, thing) => thing.mark == mark) { continue }
     id = Name.of("{kind.name} loft") else panic("that's a short name")
-    add_place(edit home, id, 200, is_reachable: false)
-    set_kind(edit home, id, kind)
+    add_place(edit home, id, 200, is_reachable: false, kind: kind)
   }
 }
 
@@ -1006,11 +986,7 @@ test "given storage, no ordinary thing's warning costs a lost or needed thing it
   lost: [(Bulk, Mark); 2],
 ) {
   var home = untidy.home()
-  for i, (bulk, mark) in lost {
-    add_thing(edit home, "lost {i}", bulk, none)
-    make_essential(edit home, "lost {i}")
-    set_mark(edit home, "lost {i}", mark)
-  }
+  for i, (bulk, mark) in lost { add_essential(edit home, "lost {i}", bulk, none, mark: mark) }
 
   add_lofts(edit home)
   found = plan_with_warnings(home)
@@ -1032,21 +1008,24 @@ fn muddled_home(seed: Int) -> Household {
   var rng = random.new(u64(seed)), home = Household {}
   count = 2 + rng.below(3)
   for i in 0..count {
-    add_place(edit home, "shelf {i}", 1 + rng.below(6), is_reachable: true)
-    set_kind(edit home, "shelf {i}", PlaceKind.all[rng.below(3)])
+    add_place(
+      edit home,
+      "shelf {i}",
+      1 + rng.below(6),
+      is_reachable: true,
+      kind: PlaceKind.all[rng.below(3)],
+    )
   }
 
   for kind in PlaceKind.all {
-    add_place(edit home, "{kind.name} loft", 200, is_reachable: false)
-    set_kind(edit home, "{kind.name} loft", kind)
+    add_place(edit home, "{kind.name} loft", 200, is_reachable: false, kind: kind)
   }
 
   for i in 0..3 + rng.below(7) {
     (id, bulk, mark) = ("item {i}", Bulk.all[rng.below(5) / 2], Mark.all[rng.below(3)])
     (shelf, loft) = ("shelf {rng.below(count)}", "{PlaceKind.all[Int(mark)].name} loft")
     place_id = if rng.below(2) == 0 { copy shelf } else { loft }
-    add_thing(edit home, id, bulk, none)
-    set_mark(edit home, id, mark)
+    add_thing(edit home, id, bulk, none, mark: mark)
     if rng.below(10) > 0 and home.spaces_free(place_id) >= bulk.spaces {
       home.locations[id] = place_id
     }

@@ -5,12 +5,15 @@ import tasks
 import test_tabs { BrowserTab, css }
 import server/scenarios { wait }
 import ../share/entries { Bulk, Capacity, Mark, Name, PlaceKind }
-import ./household { Household, Place, add_routine, add_thing, make_essential, set_kind, set_mark }
+import ./household {
+  Household, Place, add_essential, add_needed, add_place, add_routine, add_thing, make_essential,
+  set_kind, set_spot,
+}
 import ./checklist { lines, press_done }
 import ./helpers { new_helper }
 import ./main { play }
 import ./moves { NamedMove }
-import ./planner
+import ./planner { in_words, move_in_words, places_to_put_away, plan_with_warnings }
 import ./routines
 import ./sample { PlaceRow, Sample, home_with }
 import ./today { verdict }
@@ -33,7 +36,7 @@ const flat_places: [PlaceRow] = [
 fn plain_flat() -> Household {
   var home = Household {}
   for (name, room, capacity, is_reachable, kind) in flat_places {
-    home.setup.places[name] = Place { name, room, capacity, is_reachable, kind }
+    add_place(edit home, name, capacity, is_reachable, room: room, kind: kind)
   }
 
   add_thing(edit home, "Oats", :medium, "Counter")
@@ -41,26 +44,15 @@ fn plain_flat() -> Household {
   home
 }
 
-fn add_marked(edit home: Household, id: Name, bulk: Bulk, mark: Mark, place_id: Str?) {
-  add_thing(edit home, id, bulk, place_id)
-  set_mark(edit home, id, mark)
-}
-
-fn add_needed(edit home: Household, id: Name, bulk: Bulk, mark: Mark, place_id: Str?) {
-  add_marked(edit home, id, bulk, mark, place_id)
-  add_routine(edit home, id, [id])
-}
-
 // Such as "Bleach to Cupboard".
 fn sent(home: Household) -> List<Text> {
-  found = planner.places_to_put_away(home, planner.plan_with_warnings(home))
-  found.map(move => "{move.thing_id} to {move.to else "?"}")
+  places_to_put_away(home, plan_with_warnings(home)).map(move_in_words)
 }
 
 test "a thing is sent to its own room, and then to the place that holds the most" {
   var home = plain_flat()
   (from, to) = each(("Drawer", "Cupboard"), ("Basket", "Lockbox"), ("Rack", "Cabinet"))
-  add_marked(edit home, "Bleach", :medium, :dangerous, from)
+  add_thing(edit home, "Bleach", :medium, from, mark: :dangerous)
   expect sent(home) == ["Bleach to {to}"]
 }
 
@@ -68,7 +60,7 @@ test "what a place holds is its size, and not what's free in it" {
   var home = plain_flat()
   add_thing(edit home, "Pan", :large, "Cupboard")
   add_thing(edit home, "Cup", :small, "Cupboard")
-  add_marked(edit home, "Bleach", :small, :dangerous, "Drawer")
+  add_thing(edit home, "Bleach", :small, "Drawer", mark: :dangerous)
   expect sent(home) == ["Bleach to Cupboard"]
 }
 
@@ -85,22 +77,22 @@ test "places of one size go by their names and then their rooms', whatever the c
   }
 
   for id in ["Fridge door", "Fridge top"] { set_kind(edit home, id, :ordinary) }
-  for id in ["Cream", "Fish"] { add_marked(edit home, id, :large, :cold, "Drawer") }
-  add_marked(edit home, "Ham", :large, :cold, "Rack")
+  for id in ["Cream", "Fish"] { add_thing(edit home, id, :large, "Drawer", mark: :cold) }
+  add_thing(edit home, "Ham", :large, "Rack", mark: :cold)
   expect sent(home) == ["Cream to porch box", "Fish to Study box", "Ham to Attic Safe"]
 }
 
 test "a warning doesn't count on the space that another would free" {
   var home = plain_flat()
-  add_marked(edit home, "Juice", :medium, :cold, "Lockbox")
-  add_marked(edit home, "Bleach", :large, :dangerous, "Fridge door")
+  add_thing(edit home, "Juice", :medium, "Lockbox", mark: :cold)
+  add_thing(edit home, "Bleach", :large, "Fridge door", mark: :dangerous)
   set_kind(edit home, "Fridge top", :ordinary)
   expect sent(home) == ["Bleach to Cupboard"]
 }
 
 test "a needed thing that she can reach is only sent where she still can" {
   var home = plain_flat()
-  add_needed(edit home, "Knife", :medium, :dangerous, "Drawer")
+  add_needed(edit home, "Knife", :medium, "Drawer", mark: :dangerous)
   expect sent(home) == ["Knife to Counter"]
   add_thing(edit home, "Tin", :small, "Counter")
   expect sent(home) == ["Knife to Lockbox"]
@@ -110,35 +102,35 @@ test "a needed thing that she can reach is only sent where she still can" {
 
 test "a needed thing that's out of reach and has no room may be sent to storage" {
   var home = plain_flat()
-  add_needed(edit home, "Kettle", :large, :dangerous, "Top shelf")
+  add_needed(edit home, "Kettle", :large, "Top shelf", mark: :dangerous)
   expect planner.plan(home).no_room == ["Kettle"] and sent(home) == ["Kettle to Cupboard"]
 }
 
 test "a spare that a step clears isn't sent anywhere else" {
   var home = plain_flat()
-  add_marked(edit home, "Juice", :medium, :cold, "Counter")
+  add_thing(edit home, "Juice", :medium, "Counter", mark: :cold)
   expect sent(home) == ["Juice to Fridge top"]
-  add_needed(edit home, "Knife", :small, :dangerous, "Cupboard")
+  add_needed(edit home, "Knife", :small, "Cupboard", mark: :dangerous)
   expect sent(home).is_empty()
 }
 
 test "a warning doesn't take the room that a step brings a thing to" {
   var home = plain_flat()
-  add_needed(edit home, "Knife", :medium, :dangerous, "Drawer")
-  add_needed(edit home, "Peeler", :small, :dangerous, "Cupboard")
+  add_needed(edit home, "Knife", :medium, "Drawer", mark: :dangerous)
+  add_needed(edit home, "Peeler", :small, "Cupboard", mark: :dangerous)
   expect sent(home) == ["Knife to Lockbox"]
 }
 
 test "a warning doesn't count on the room that a step will free, or take what one clears to" {
   var home = plain_flat()
-  add_marked(edit home, "Bleach", :medium, :dangerous, "Drawer")
+  add_thing(edit home, "Bleach", :medium, "Drawer", mark: :dangerous)
   add_thing(edit home, "Pan", :large, "Cupboard")
   if each(true, false) {
-    add_needed(edit home, "Bread", :medium, :unmarked, "Cupboard")
+    add_needed(edit home, "Bread", :medium, "Cupboard")
     add_thing(edit home, "Tin", :medium, "Counter")
   } else {
-    add_needed(edit home, "Knife", :small, :dangerous, "Top shelf")
-    add_marked(edit home, "Blender", :medium, :dangerous, "Counter")
+    add_needed(edit home, "Knife", :small, "Top shelf", mark: :dangerous)
+    add_thing(edit home, "Blender", :medium, "Counter", mark: :dangerous)
   }
 
   expect sent(home) == ["Bleach to Cabinet"]
@@ -146,22 +138,17 @@ test "a warning doesn't count on the room that a step will free, or take what on
 
 // ## What she always needs
 
-fn add_essential(edit home: Household, id: Name, bulk: Bulk, mark: Mark, place_id: Str?) {
-  add_marked(edit home, id, bulk, mark, place_id)
-  make_essential(edit home, id)
-}
-
 // The Lockbox is the only childproof room that she can reach.
 fn with_full_counter() -> Household {
   var home = plain_flat()
-  add_needed(edit home, "Bread", :medium, :unmarked, "Counter")
+  add_needed(edit home, "Bread", :medium, "Counter")
   home
 }
 
 test "a warning doesn't take the only room for her lost pills, unless she always needs its thing" {
   var home = with_full_counter()
-  add_essential(edit home, "Pills", :small, :dangerous, none)
-  add_marked(edit home, "Razor", :medium, :dangerous, "Basket")
+  add_essential(edit home, "Pills", :small, none, mark: :dangerous)
+  add_thing(edit home, "Razor", :medium, "Basket", mark: :dangerous)
   expect sent(home) == ["Razor to Cabinet"]
   add_routine(edit home, "Shave", ["Razor"])
   expect sent(home).is_empty()
@@ -171,44 +158,44 @@ test "a warning doesn't take the only room for her lost pills, unless she always
 
 test "held room isn't tied to a place, but two warnings don't take all of it" {
   var home = plain_flat()
-  add_essential(edit home, "Pills", :small, :dangerous, none)
+  add_essential(edit home, "Pills", :small, none, mark: :dangerous)
   (from, to) = each(("Drawer", "Counter"), ("Basket", "Lockbox"))
-  add_needed(edit home, "Knife", :medium, :dangerous, from)
-  add_needed(edit home, "Razor", :medium, :dangerous, from)
+  add_needed(edit home, "Knife", :medium, from, mark: :dangerous)
+  add_needed(edit home, "Razor", :medium, from, mark: :dangerous)
   expect sent(home) == ["Knife to {to}"]
 }
 
 test "a warning doesn't take the storage for a spare that's in held room" {
   var home = plain_flat()
-  add_essential(edit home, "Insulin", :small, :cold, none)
-  add_marked(edit home, "Melon", :large, :cold, "Fridge door")
-  add_marked(edit home, "Ham", :large, :cold, "Fridge top")
-  for id in ["Cream", "Juice"] { add_marked(edit home, id, :medium, :cold, "Drawer") }
+  add_essential(edit home, "Insulin", :small, none, mark: :cold)
+  add_thing(edit home, "Melon", :large, "Fridge door", mark: :cold)
+  add_thing(edit home, "Ham", :large, "Fridge top", mark: :cold)
+  for id in ["Cream", "Juice"] { add_thing(edit home, id, :medium, "Drawer", mark: :cold) }
   expect sent(home) == ["Cream to Fridge top"]
 }
 
 test "a spare that's in held room may take the storage that was counted on for it" {
   var home = with_full_counter()
-  add_essential(edit home, "Pills", :small, :dangerous, none)
-  add_marked(edit home, "Juice", :medium, :cold, "Lockbox")
-  for id in ["Ham", "Cake"] { add_marked(edit home, id, :large, :cold, "Fridge top") }
+  add_essential(edit home, "Pills", :small, none, mark: :dangerous)
+  add_thing(edit home, "Juice", :medium, "Lockbox", mark: :cold)
+  for id in ["Ham", "Cake"] { add_thing(edit home, id, :large, "Fridge top", mark: :cold) }
   expect planner.plan(home).held.size == 1 and sent(home) == ["Juice to Fridge top"]
 }
 
 test "a warning doesn't take held room on the strength of another being done first" {
   var home = plain_flat()
   set_kind(edit home, "Rack", :cold)
-  add_essential(edit home, "Insulin", :large, :cold, none)
-  add_needed(edit home, "Knife", :small, :dangerous, "Rack")
-  add_needed(edit home, "Milk", :large, :cold, "Drawer")
+  add_essential(edit home, "Insulin", :large, none, mark: :cold)
+  add_needed(edit home, "Knife", :small, "Rack", mark: :dangerous)
+  add_needed(edit home, "Milk", :large, "Drawer", mark: :cold)
   expect sent(home) == ["Knife to Counter"]
 }
 
 test "her pills only choose before their turn if they would otherwise have no place" {
   is_counter_full = each(false, true)
   var home = if is_counter_full { with_full_counter() } else { plain_flat() }
-  add_marked(edit home, "Bleach", :medium, :dangerous, "Basket")
-  add_essential(edit home, "Pills", :small, :dangerous, "Basket")
+  add_thing(edit home, "Bleach", :medium, "Basket", mark: :dangerous)
+  add_essential(edit home, "Pills", :small, "Basket", mark: :dangerous)
   if is_counter_full {
     expect sent(home) == ["Pills to Lockbox", "Bleach to Cabinet"]
   } else {
@@ -219,35 +206,26 @@ test "her pills only choose before their turn if they would otherwise have no pl
 // The Lockbox is the only safe place for her pills, and nothing is in the Bedroom yet.
 fn with_pills_left_out() -> Household {
   var home = with_full_counter()
-  add_essential(edit home, "Pills", :small, :dangerous, "Basket")
+  add_essential(edit home, "Pills", :small, "Basket", mark: :dangerous)
   home
-}
-
-// Such as "Candle to Cabinet, Knife to Lockbox".
-fn stepped(home: Household) -> List<Text> {
-  planner.plan_with_warnings(home).steps.map(step => {
-    step.moves().map(move => "{move.thing_id} to {move.to else "?"}").join(", ")
-  })
-}
-
-fn set_out_at(edit home: Household, routine_id: Str, place_id: Str) {
-  if edit home.setup.routines.get(routine_id) is some(routine) { routine.spot = Text(place_id) }
 }
 
 test "a step keeps its spot if her pills can go somewhere else" {
   var home = plain_flat()
-  add_essential(edit home, "Pills", :small, :dangerous, "Basket")
-  add_needed(edit home, "Nappies", :medium, :unmarked, "Cabinet")
-  set_out_at(edit home, "Nappies", "Lockbox")
-  expect stepped(home) == ["Nappies to Lockbox"] and sent(home) == ["Pills to Counter"]
+  add_essential(edit home, "Pills", :small, "Basket", mark: :dangerous)
+  add_needed(edit home, "Nappies", :medium, "Cabinet")
+  set_spot(edit home, "Nappies", "Lockbox")
+  expect in_words(plan_with_warnings(home)) == ["Nappies to Lockbox"]
+    and sent(home) == ["Pills to Counter"]
 }
 
 test "even a step for something that she always needs leaves her pills their place if it can" {
   var home = with_pills_left_out()
-  add_needed(edit home, "Nappies", :medium, :unmarked, "Cabinet")
+  add_needed(edit home, "Nappies", :medium, "Cabinet")
   make_essential(edit home, "Nappies")
-  set_out_at(edit home, "Nappies", "Lockbox")
-  expect stepped(home) == ["Nappies to Basket"] and sent(home) == ["Pills to Lockbox"]
+  set_spot(edit home, "Nappies", "Lockbox")
+  expect in_words(plan_with_warnings(home)) == ["Nappies to Basket"]
+    and sent(home) == ["Pills to Lockbox"]
 }
 
 test "a step only clears a spare to fit beside her pills if it can go nowhere else" {
@@ -255,73 +233,68 @@ test "a step only clears a spare to fit beside her pills if it can go nowhere el
   add_thing(edit home, "Candle", :small, "Lockbox")
   (mark, step) =
     each((Mark.unmarked, "Comb to Basket"), (Mark.dangerous, "Candle to Cabinet, Comb to Lockbox"))
-  add_needed(edit home, "Comb", :small, mark, "Cabinet")
-  set_out_at(edit home, "Comb", "Lockbox")
-  expect stepped(home) == [step] and sent(home) == ["Pills to Lockbox"]
+  add_needed(edit home, "Comb", :small, "Cabinet", mark: mark)
+  set_spot(edit home, "Comb", "Lockbox")
+  expect in_words(plan_with_warnings(home)) == [step] and sent(home) == ["Pills to Lockbox"]
 }
 
 test "her pills' warning comes before a lost thing, which then holds no room against a step" {
   var home = with_pills_left_out()
-  add_essential(edit home, "Razor", :medium, :dangerous, none)
-  add_needed(edit home, "Knife", :small, :dangerous, "Cabinet")
-  expect stepped(home) == ["Knife to Lockbox"] and sent(home) == ["Pills to Lockbox"]
-  expect planner.plan_with_warnings(home).held.is_empty()
+  add_essential(edit home, "Razor", :medium, none, mark: :dangerous)
+  add_needed(edit home, "Knife", :small, "Cabinet", mark: :dangerous)
+  expect in_words(plan_with_warnings(home)) == ["Knife to Lockbox"]
+    and sent(home) == ["Pills to Lockbox"]
+  expect plan_with_warnings(home).held.is_empty()
 }
 
 test "a step doesn't clear a spare and take the room that its warning would make for her pills" {
   var home = with_pills_left_out()
-  add_marked(edit home, "Juice", :medium, :cold, "Lockbox")
-  add_needed(edit home, "Nappies", :medium, :unmarked, "Cabinet")
-  set_out_at(edit home, "Nappies", "Lockbox")
-  expect stepped(home) == ["Nappies to Basket"] and sent(home) == ["Juice to Fridge top"]
+  add_thing(edit home, "Juice", :medium, "Lockbox", mark: :cold)
+  add_needed(edit home, "Nappies", :medium, "Cabinet")
+  set_spot(edit home, "Nappies", "Lockbox")
+  expect in_words(plan_with_warnings(home)) == ["Nappies to Basket"]
+    and sent(home) == ["Juice to Fridge top"]
 }
 
 // Her oxygen only fits on the Counter, once the milk has left it.
 fn with_milk_in_the_way() -> Household {
   var home = plain_flat()
   home.locations["Oats"] = "Drawer"
-  add_needed(edit home, "Milk", :medium, :cold, "Counter")
-  add_essential(edit home, "Oxygen", :large, :dangerous, "Cabinet")
+  add_needed(edit home, "Milk", :medium, "Counter", mark: :cold)
+  add_essential(edit home, "Oxygen", :large, "Cabinet", mark: :dangerous)
   home
 }
 
 test "a warning doesn't take the room that another is about to make for her oxygen" {
   var home = with_milk_in_the_way()
   if each(true, false) { _ = home.locations.swap_remove("Oxygen") }
-  add_needed(edit home, "Knife", :small, :dangerous, "Drawer")
+  add_needed(edit home, "Knife", :small, "Drawer", mark: :dangerous)
   expect sent(home) == ["Knife to Lockbox", "Milk to Fridge door"]
 }
 
 test "the warning that makes room for her oxygen gets its place before a step or another warning" {
   var home = with_milk_in_the_way()
-  add_needed(edit home, "Ham", :large, :cold, each("Fridge top", "Drawer"))
-  expect stepped(home).is_empty() and sent(home) == ["Milk to Fridge door"]
+  add_needed(edit home, "Ham", :large, each("Fridge top", "Drawer"), mark: :cold)
+  expect in_words(plan_with_warnings(home)).is_empty() and sent(home) == ["Milk to Fridge door"]
 }
 
 test "room that a warning will make is kept for her oxygen, though a lost thing holds some now" {
   var home = with_milk_in_the_way()
-  add_needed(edit home, "Bread", :medium, :unmarked, "Lockbox")
-  add_essential(edit home, "Pills", :small, :dangerous, none)
-  add_needed(edit home, "Knife", :small, :dangerous, each("Drawer", "Cabinet"))
-  expect stepped(home).is_empty() and not sent(home).has("Knife to Counter")
+  add_needed(edit home, "Bread", :medium, "Lockbox")
+  add_essential(edit home, "Pills", :small, none, mark: :dangerous)
+  add_needed(edit home, "Knife", :small, each("Drawer", "Cabinet"), mark: :dangerous)
+  expect in_words(plan_with_warnings(home)).is_empty() and not sent(home).has("Knife to Counter")
 }
 
 test "her step clears its own room if the step that would have cleared it has to wait" {
   var home = with_full_counter()
-  home.setup.places["Lockbox"] = Place {
-    name: "Lockbox",
-    room: "Hall",
-    capacity: 6,
-    is_reachable: true,
-    kind: :childproof,
-  }
-
+  add_place(edit home, "Lockbox", 6, is_reachable: true, room: "Hall", kind: :childproof)
   add_thing(edit home, "Lamp", :large, "Lockbox")
-  for id in [Name("Butter"), "Milk"] { add_needed(edit home, id, :small, :cold, "Lockbox") }
-  add_essential(edit home, "Pills", :small, :dangerous, "Cabinet")
-  add_essential(edit home, "Oxygen", :large, :dangerous, none)
-  add_needed(edit home, "Knife", :medium, :dangerous, "Cabinet")
-  expect stepped(home) == ["Lamp to Cabinet, Pills to Lockbox"]
+  for id in [Name("Butter"), "Milk"] { add_needed(edit home, id, :small, "Lockbox", mark: :cold) }
+  add_essential(edit home, "Pills", :small, "Cabinet", mark: :dangerous)
+  add_essential(edit home, "Oxygen", :large, none, mark: :dangerous)
+  add_needed(edit home, "Knife", :medium, "Cabinet", mark: :dangerous)
+  expect in_words(plan_with_warnings(home)) == ["Lamp to Cabinet, Pills to Lockbox"]
 }
 
 // ## Scenes
