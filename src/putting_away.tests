@@ -9,7 +9,7 @@ import ./household {
   Household, Place, add_essential, add_needed, add_place, add_routine, add_thing, make_essential,
   set_kind, set_spot,
 }
-import ./checklist { lines, press_done }
+import ./checklist { headings, lines, press_done }
 import ./helpers { new_helper }
 import ./main { play }
 import ./moves { NamedMove }
@@ -319,6 +319,14 @@ fn warnings_and_buttons(tab: BrowserTab) -> List<Text> {
 
 fn put_it_in(tab: BrowserTab) -> List<Text> { tab.texts(css(".put-it-in")) }
 
+// Each line's thing and place.
+fn lines_shown(tab: BrowserTab) -> List<(Text, Text)> {
+  names = tab.texts(css(".warnings li:has(.put-it-in) > p")).map(it => Text(it.cut(' ').0))
+  List.filled_by(names.size, at => (copy names[at], copy tab.texts(css(".put-it-in b"))[at]))
+}
+
+fn warning_count(tab: BrowserTab) -> Int { tab.count(css(".warnings li")) }
+
 fn moves_made(home: Sample) -> List<(Text, List<NamedMove>)> {
   home.maya.send(Server.history.list(home.home_id)).filter_map(line => {
     if line.event is :moved(made) { some((line.who, made)) } else { none }
@@ -327,6 +335,7 @@ fn moves_made(home: Sample) -> List<(Text, List<NamedMove>)> {
 
 const ready = "Ready: Everything for Breakfast is within reach."
 const juice_warning = "Juice is in Drawer (Kitchen), and should be kept cold."
+const in_lockbox = "Put it in Lockbox (Bedroom)."
 const in_fridge_top = "Put it in Fridge top (Kitchen)."
 const in_fridge_door = "Put it in Fridge door (Kitchen)."
 
@@ -371,7 +380,7 @@ test "her pills are put away within her reach, and the home stays ready" with sc
     var home = flat()
     home.add_essential("Pills", :small, "Basket", mark: :dangerous)
     tab = home.sams_tab()
-    expect put_it_in(tab) == ["Put it in Lockbox (Bedroom)."]
+    expect put_it_in(tab) == [in_lockbox]
     tab.click("Done: Pills")
     expect home.whereabouts("Pills") == "Lockbox (Bedroom)" and verdict(tab) == ready
   })
@@ -552,7 +561,7 @@ test "a step leaves her pills their only safe place, even if that's its spot"
     home.tick("Change")
     tab = home.sams_tab()
     expect lines(tab) == ["Take Nappies from Wardrobe (Bedroom) to Basket (Bedroom)."]
-    expect put_it_in(tab) == ["Put it in Lockbox (Bedroom)."]
+    expect put_it_in(tab) == [in_lockbox]
     press_done(tab, each(["Pills", "Nappies"], ["Nappies", "Pills"]))
     expect home.whereabouts("Pills") == "Lockbox (Bedroom)"
     expect home.whereabouts("Nappies") == "Basket (Bedroom)"
@@ -609,14 +618,105 @@ test "a step doesn't take the room that a warning is about to make for her nebul
   })
 }
 
+test "a warning leaves her lost pills their room, and one that may go to storage is sent there"
+    with scenarios, test_tabs {
+  play(() => {
+    var home = home_with([
+      ("Basket", "Bedroom", 4, true, :ordinary),
+      ("Lockbox", "Bedroom", 2, true, :childproof),
+      ("Cabinet", "Bedroom", 20, false, :childproof),
+    ])
+    home.add_lost_essential("Pills", :small, mark: :dangerous)
+    for name in [Name("Knife"), "Razor"] {
+      home.add_thing(name, :medium, "Basket", mark: :dangerous)
+    }
+
+    home.add_routine("Lunch", ["Knife"])
+    home.tick("Lunch")
+    tab = home.sams_tab()
+    expect warning_count(tab) == 2 and lines_shown(tab) == [("Razor", "Cabinet (Bedroom)")]
+  })
+}
+
+test "“no room” names what a warning's room is for, and then the lost things"
+    with scenarios, test_tabs {
+  play(() => {
+    var home = home_with([
+      ("Drawer", "Kitchen", 4, true, :ordinary),
+      ("Fridge door", "Kitchen", 4, true, :cold),
+      ("Fridge top", "Kitchen", 10, false, :cold),
+    ])
+    home.add_lost_essential("Drops", :small, mark: :cold)
+    home.add_essential("Insulin", :medium, "Drawer", mark: :cold)
+    home.add_thing("Milk", :medium, "Fridge top", mark: :cold)
+    home.add_routine("Feed", ["Milk"])
+    home.tick("Feed")
+    (tab, for_milk) = (home.sams_tab(), "No cold place within reach has room for Milk.")
+    expect lines_shown(tab) == [("Insulin", "Fridge door (Kitchen)")]
+    expect headings(tab) == ["Find Drops", for_milk]
+    expect no_room(tab) == [for_milk, "Room is being kept for Insulin and Drops."]
+    press_done(tab, ["Insulin"])
+    expect no_room(tab) == [for_milk, "Room is being kept for Drops."]
+  })
+}
+
+// The insulin needs the knife's place, and the knife needs the juice's.
+fn with_swapped_things() -> Sample {
+  var home = home_with([
+    ("Lockbox", "Kitchen", 4, true, :childproof),
+    ("Fridge door", "Kitchen", 3, true, :cold),
+    ("Cupboard", "Kitchen", 20, false, :childproof),
+    ("Fridge top", "Kitchen", 20, false, :cold),
+  ])
+  home.add_essential("Insulin", :medium, "Lockbox", mark: :cold)
+  home.add_thing("Juice", :small, "Lockbox", mark: :cold)
+  home.add_thing("Knife", :medium, "Fridge door", mark: :dangerous)
+  home.add_thing("Razor", :medium, "Cupboard", mark: :dangerous)
+  home.add_routine("Lunch", ["Knife"])
+  home.tick("Lunch")
+  home
+}
+
+test "warnings that each need the last one's room are offered one at a time"
+    with scenarios, test_tabs {
+  play(() => {
+    tab = with_swapped_things().sams_tab()
+    for (name, place) in [
+      ("Juice", "Fridge top"), ("Knife", "Lockbox"), ("Insulin", "Fridge door"),
+    ] {
+      expect lines_shown(tab) == [(Text(name), "{place} (Kitchen)")] and lines(tab).is_empty()
+      press_done(tab, [name])
+    }
+
+    expect warning_count(tab) == 0
+  })
+}
+
+// This is a limit that README.md gives, and not a rule. Looking further ahead would be welcome.
+test "a step may take room that her insulin would get after two other warnings"
+    with scenarios, test_tabs {
+  play(() => {
+    home = with_swapped_things()
+    home.add_to_routine("Lunch", "Razor")
+    tab = home.sams_tab()
+    expect put_it_in(tab).is_empty()
+      and lines(tab) == [
+        "To make room, move Juice from Lockbox (Kitchen) to Fridge top (Kitchen).",
+        "Take Razor from Cupboard (Kitchen) to Lockbox (Kitchen).",
+      ]
+    press_done(tab, ["Razor"])
+    expect warning_count(tab) == 2 and put_it_in(tab).is_empty()
+  })
+}
+
 // ## Places that a page has shown
 
 // Once the juice has left the lockbox, that's the best place for the razor.
-fn with_razor_and_juice() -> Sample {
+fn with_razor_and_juice(cabinet: Capacity = 20) -> Sample {
   var home = home_with([
     ("Basket", "Bedroom", 4, true, :ordinary),
     ("Lockbox", "Bedroom", 2, true, :childproof),
-    ("Cabinet", "Bathroom", 20, false, :childproof),
+    ("Cabinet", "Bathroom", cabinet, false, :childproof),
     ("Fridge top", "Kitchen", 10, false, :cold),
   ])
   home.add_thing("Razor", :medium, "Basket", mark: :dangerous)
@@ -634,7 +734,7 @@ test "one Done doesn't change another warning's place, though a new page names a
     expect put_it_in(tab) == [in_cabinet, in_fridge_top]
     press_done(if each(true, false) { tab } else { home.mayas_tab() }, ["Juice"])
     expect put_it_in(tab) == [in_cabinet]
-    expect put_it_in(home.mayas_tab()) == ["Put it in Lockbox (Bedroom)."]
+    expect put_it_in(home.mayas_tab()) == [in_lockbox]
     press_done(tab, ["Razor"])
     expect home.whereabouts("Razor") == "Cabinet (Bathroom)"
       and warnings_and_buttons(tab).is_empty()
@@ -663,12 +763,6 @@ test "one Done doesn't give a warning's place to another that had none" with sce
 type Low = Int where 2 <= it <= 6
 type Shelf = Int where 0 <= it <= 3
 data Stray { is_cold: Bool, is_small: Bool, shelf: Shelf }
-
-// Each line's thing and place.
-fn lines_shown(tab: BrowserTab) -> List<(Text, Text)> {
-  names = tab.texts(css(".warnings li:has(.put-it-in) > p")).map(it => Text(it.cut(' ').0))
-  List.filled_by(names.size, at => (copy names[at], copy tab.texts(css(".put-it-in b"))[at]))
-}
 
 test "whatever the order of the Dones, each thing is recorded where the page first sent it" (
   capacities: [Low; 4],
@@ -735,11 +829,53 @@ test "a kept place goes once it's wrong, and Done is then stopped once" with sce
     press_done(tab, ["Juice"])
     home.set_kind("Cabinet", :ordinary)
     wait(5s)
-    expect put_it_in(tab) == ["Put it in Lockbox (Bedroom)."]
+    expect put_it_in(tab) == [in_lockbox]
     press_done(tab, ["Razor"])
     expect tab.has_text(css("body"), "has changed since") and moves_made(home).size == 1
     press_done(tab, ["Razor"])
     expect home.whereabouts("Razor") == "Lockbox (Bedroom)"
+  })
+}
+
+test "a kept place goes once it's full, and Done is then stopped once" with scenarios, test_tabs {
+  play(() => {
+    var home = with_razor_and_juice(cabinet: 2)
+    home.add_thing("Comb", :small, "Basket")
+    tab = home.sams_tab()
+    press_done(tab, ["Juice"])
+    expect put_it_in(tab) == [in_cabinet]
+    home.record("Comb", "Basket", "Cabinet", by_maya: true)
+    wait(5s)
+    expect put_it_in(tab) == [in_lockbox]
+    press_done(tab, ["Razor"])
+    expect tab.has_text(css("body"), "has changed since")
+    expect home.whereabouts("Razor") == "Basket (Bedroom)"
+    press_done(tab, ["Razor"])
+    expect home.whereabouts("Razor") == "Lockbox (Bedroom)"
+  })
+}
+
+test "neither an Undo nor a reload stops the next Done, and only a reload gives up a kept place"
+    with scenarios, test_tabs {
+  play(() => {
+    var home = with_razor_and_juice(cabinet: 2)
+    home.add_thing("Comb", :small, "Basket")
+    tab = home.sams_tab()
+    press_done(tab, ["Juice"])
+    is_undone = each(true, false)
+    if is_undone {
+      tab.click("Undo")
+      expect home.whereabouts("Juice") == "Lockbox (Bedroom)"
+      expect put_it_in(tab) == [in_cabinet, in_fridge_top]
+    } else {
+      tab.reload()
+      expect put_it_in(tab) == [in_lockbox]
+    }
+
+    wait(1s)
+    press_done(tab, ["Razor"])
+    expect home.whereabouts("Razor")
+      == if is_undone { "Cabinet (Bathroom)" } else { "Lockbox (Bedroom)" }
   })
 }
 

@@ -1,5 +1,6 @@
 import test_tabs { BrowserTab, css, role }
 import server/scenarios
+import ./checklist { headings }
 import ./main { play }
 import ./places { Place }
 import ./sample { Sample, furnished, home_with }
@@ -221,6 +222,20 @@ test "text is only split at commas if it isn't a thing's name" with scenarios, t
     tab.click("Add")
     expect feed_needs(tab) == ["Soap, baby", "Cup", "Spoon"]
     expect new_things(home) == ["Cup", "Spoon"]
+  })
+}
+
+test "saving an edit lists what she has typed, and nothing twice" with scenarios, test_tabs {
+  play(() => {
+    home = with_bottles()
+    home.tick("Hair")
+    tab = home.mayas_tab("/routines")
+    tab.click("Edit Hair")
+    tab.type("What it needs", "bottle; dryer")
+    tab.click("Save")
+    expect home.routine("Hair").things == ["Dryer", "Bottle"]
+    tab.click("Today")
+    expect verdict(tab).starts_with("Not ready yet") and headings(tab) == ["Bring down Bottle"]
   })
 }
 

@@ -173,6 +173,24 @@ test "dismissing the notice doesn't bring back an old verdict" with scenarios, t
   })
 }
 
+test "the verdict comes back with the connection, though nothing has changed"
+    with scenarios, test_tabs {
+  play(() => {
+    home = furnished()
+    home.tick("Hair")
+    tab = home.sams_tab()
+    tab.click("I'm leaving")
+    tab.set_network(:offline)
+    wait(1m)
+    dismiss_all(tab)
+    tab.click("Not yet")
+    expect verdict(tab) == cannot_tell
+    tab.set_network(:ok)
+    wait(1m)
+    expect verdict(tab) == "Ready: Everything for Hair is within reach."
+  })
+}
+
 type Press = dismiss | escape | open_dialog | things | all_homes | back | switch_tabs | pause
 
 fn press(tab: BrowserTab, what: Press) {
