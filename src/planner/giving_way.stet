@@ -95,26 +95,3 @@ fn Demand.fits_in(self, ordinary: BySize, childproof: BySize) -> Bool {
 
   true
 }
-
-// The childproof stores where an unmarked spare would leave no store able to hold all the dangerous
-// ones among `later`.
-fn reserved_stores(
-  home: Household,
-  free: FreeSpaces,
-  id: ThingId,
-  later: [ThingId],
-) -> List<PlaceId> {
-  dangerous = later.sum(other => if mark_of(home.setup, other) is :dangerous {
-    Int(home.spaces_of(other))
-  } else {
-    0
-  })
-
-  if dangerous == 0 or mark_of(home.setup, id) is not :unmarked { return [] }
-  childproof =
-    places(home.setup, is_reachable: false).filter(it => kind_of(home.setup, it) is :childproof)
-  roomy = childproof.filter(it => (free.get(it) else 0) >= dangerous)
-  childproof.filter(it => {
-    (free.get(it) else 0) - home.spaces_of(id) < dangerous and roomy.all(other => other == it)
-  })
-}

@@ -219,33 +219,3 @@ fn Outlook.after(self, home: Household, move: Move) -> Outlook {
 fn Outlook.keeps_holds(self, home: Household, move: Move) -> Bool {
   keeps_all(@after(home, move).holds.held, @holds.held)
 }
-
-// The spaces in each place that are free now, and after each of these steps.
-fn always_free(home: Household, steps: [Step]) -> FreeSpaces {
-  claim every place_id, _ in home.setup.places {
-    if holds_together(home) { room(result, place_id) == least_room(home, steps, place_id) }
-  }
-
-  var free = free_spaces(home)
-  var least = copy free
-  for done, step in steps {
-    invariant every place_id, _ in home.setup.places {
-      if holds_together(home) {
-        least.has(place_id)
-          and room(free, place_id) == room_after(home, steps[..done], place_id)
-          and room(least, place_id) == least_room(home, steps[..done], place_id)
-      }
-    }
-
-    account_for_all(edit free, home, step.moves())
-    keep_least(edit least, free)
-  }
-
-  least
-}
-
-fn keep_least(edit least: FreeSpaces, free: FreeSpaces) {
-  claim every place_id, was in old least { least.get(place_id) == min(was, room(free, place_id)) }
-
-  for place_id, edit lowest in least { lowest = min(lowest, free.get(place_id) else 0) }
-}
