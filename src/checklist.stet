@@ -58,14 +58,14 @@ pub spec fn Checklist.shows(self, home: Household, plan: Plan) -> Bool {
 }
 
 pub fn of(home: Household) -> Checklist {
-  claim result.shows(home, planner.plan_with_warnings(home))
+  claim result.shows(home, planner.plan(home))
 
-  plan = planner.plan_with_warnings(home)
-  held_back = planner.held_back(home, plan.steps)
+  plan = planner.plan(home)
+  waiting = planner.waiting_steps(home, plan.steps)
   essentials = plan.lost.filter(id => is_essential(home.setup, id))
   others = plan.lost.filter(id => not is_essential(home.setup, id))
   Checklist {
-    steps: plan.steps.map(step => listed(home, step, held_back)),
+    steps: plan.steps.map(step => listed(home, step, waiting)),
     lost_essentials: essentials.map(id => routines.need(home, id)),
     other_lost: others.map(id => routines.need(home, id)),
     no_room: plan.no_room.map(id => routines.need(home, id)),
@@ -91,13 +91,12 @@ export query put_away_keeping(
 ) -> List<PutAway> {
   spec saved = db.saved_home(home_id)
   claim if succeeds and not shown.is_empty() {
-    result.map(it => it.move)
-      == planner.places_to_put_away(saved, planner.plan_with_warnings(saved), shown)
+    result.map(it => it.move) == planner.places_to_put_away(saved, planner.plan(saved), shown)
   }
 
   home = access.viewer(db, user, home_id).household(db)
   if shown.is_empty() { return [] }
-  places_named(home, planner.plan_with_warnings(home), shown)
+  places_named(home, planner.plan(home), shown)
 }
 
 fn staying(home: Household, plan: Plan) -> List<Staying> {
@@ -113,7 +112,7 @@ fn staying(home: Household, plan: Plan) -> List<Staying> {
   found
 }
 
-fn listed(home: Household, step: Step, held_back: Set<ThingId>) -> ListedStep {
+fn listed(home: Household, step: Step, waiting: Set<ThingId>) -> ListedStep {
   id = step.bring.thing_id
   ListedStep {
     thing_id: id,
@@ -122,7 +121,7 @@ fn listed(home: Household, step: Step, held_back: Set<ThingId>) -> ListedStep {
     clear: step.clear.map(move => move.named(home)),
     routines: home.setup.coming_routines_with(id).map(routine => Text(routine.name)),
     note: home.setup.things.get(id)?.note else "",
-    is_waiting: held_back.has(id),
+    is_waiting: waiting.has(id),
   }
 }
 

@@ -1,5 +1,25 @@
 // Works out a departing helper's list: what to bring down, where to put it, and what to clear
-// first.
+// first. A list goes through these stages, from a home to the screen. `plan` runs the first three.
+//
+// 1. `plan_ignoring_warnings` (planner/retrying) plans the steps as if no warning took or freed
+//    any room. It's proved, and for most homes it's the answer. It makes one plan with `plan_once`
+//    (planner/bringing), largest things first, and only tries again if something has no room:
+//    a. `try_giving_way` has unmarked things give up childproof room, for the dangerous ones.
+//    b. `try_essentials_first` repeats all of that with the things that she always needs first.
+//    c. Last, all of that is repeated without the lost things that turned out to fit nowhere, so
+//       that they don't steer the steps.
+// 2. `steer_off_reserve` (planner/steering) only runs if there are warnings. If the steps would
+//    take room that something she always needs gets from a warning, or for one, it drops them, or
+//    runs stage 1 again on a home without that room. None of this is proved.
+// 3. `workable_part` (planner/checking) therefore checks each step from stage 2, and that is
+//    proved.
+// 4. `places_to_put_away` (planner/putting_away) gives the warnings the room that the steps leave.
+// 5. `waiting_steps` (planner/waiting) says which steps have to wait for an earlier one.
+// 6. `checklist.of` calls `plan` and stages 4 and 5, and puts their answers into words.
+//    `today.summary` sends that to the page, where leaving_list and warnings draw it.
+//
+// planner/promises defines the words that the claims use. planner/proofs and planner/following are
+// only for the prover.
 part planner/bringing
 part planner/checking
 part planner/clearing
@@ -12,7 +32,7 @@ part planner/putting_away
 part planner/reserving
 part planner/retrying
 part planner/spaces
-part planner/sparing
+part planner/steering
 part planner/waiting
 
 import extra/text_order
@@ -34,23 +54,24 @@ pub data Plan {
   kept_for: List<ThingId> = [],
 }
 
-// The plan that the list shows.
-pub fn plan_with_warnings(home: Household) -> Plan {
+// The steps that Today shows.
+pub fn plan(home: Household) -> Plan {
   claim is_complete_and_safe(home, result)
 
-  // All else that `plan` claims holds too, unless the list says that it's keeping room.
+  // All else that `plan_ignoring_warnings` claims holds too, unless the list says that it's keeping
+  // room.
   claim if result.kept_for.is_empty() or marks.warnings(home).is_empty() {
-    identical(result, plan(home))
+    identical(result, plan_ignoring_warnings(home))
   }
 
   // Keeping room never costs a thing that she always needs its step.
   claim every id in result.no_room {
-    if always_needs(home.setup, id) { plan(home).no_room.has(id) }
+    if always_needs(home.setup, id) { plan_ignoring_warnings(home).no_room.has(id) }
   }
 
-  usual = plan(home)
+  usual = plan_ignoring_warnings(home)
   if marks.warnings(home).is_empty() { return usual }
-  best = most_sparing(home, usual)
+  best = steer_off_reserve(home, usual)
   is_the_same =
     best.steps == usual.steps and (best.no_room.is_empty() or keeps_all(best.held, usual.held))
   if best.kept_for.is_empty() or is_the_same { return usual }

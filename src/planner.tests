@@ -340,22 +340,23 @@ test "only as many things give up a childproof spot as have to" {
   add_thing(edit home, "pot", :medium, "cupboard")
   add_routine(edit home, "lunch", ["pan", "pot", "knife"])
   set_spot(edit home, "lunch", "counter")
-  expect in_words(plan(home)) == ["pan to counter", "pot to drawer", "knife to counter"]
+  expect in_words(plan_ignoring_warnings(home))
+    == ["pan to counter", "pot to drawer", "knife to counter"]
 }
 
 test "a thing gives way though something else has no room either way" {
   var home = with_knife()
   add_thing(edit home, "milk", :medium, "cupboard", mark: :cold)
   add_routine(edit home, "feed", ["milk"])
-  expect in_words(plan(home)) == ["pan to drawer", "knife to counter"]
+  expect in_words(plan_ignoring_warnings(home)) == ["pan to drawer", "knife to counter"]
 }
 
 test "if only one can have the childproof place, what she always needs gets it" {
   var home = with_knife()
   add_place(edit home, "drawer", 1, is_reachable: true)
-  expect plan(home).no_room == ["knife"]
+  expect plan_ignoring_warnings(home).no_room == ["knife"]
   make_essential(edit home, "knife")
-  expect plan(home).no_room == ["pan"]
+  expect plan_ignoring_warnings(home).no_room == ["pan"]
 }
 
 // With the oats in the drawer, the nebuliser would need the counter.
@@ -368,7 +369,7 @@ test "a thing leaves an ordinary spot if a lost one would otherwise crowd out a 
   set_spot(edit home, "lunch", "drawer")
   add_place(edit home, "drawer", 4, is_reachable: true, room: "Hall")
   add_place(edit home, "rail", 2, is_reachable: true, room: "Hall")
-  expect in_words(plan(home)) == ["oats to rail", "knife to counter"]
+  expect in_words(plan_ignoring_warnings(home)) == ["oats to rail", "knife to counter"]
 }
 
 test "an unmarked spare only gives up childproof storage if a dangerous one has to be cleared" {
@@ -379,10 +380,11 @@ test "an unmarked spare only gives up childproof storage if a dangerous one has 
   add_thing(edit home, "wok", :large, "drawer")
   add_thing(edit home, "kettle", :large, "counter", mark: :dangerous)
   set_spot(edit home, "lunch", "drawer")
-  expect in_words(plan(home))
+  expect in_words(plan_ignoring_warnings(home))
     == ["wok to loft, pan to drawer", "kettle to cupboard, knife to counter"]
   add_place(edit home, "box", 1, is_reachable: true, kind: :childproof)
-  expect in_words(plan(home)) == ["wok to cupboard, pan to drawer", "knife to box"]
+  expect in_words(plan_ignoring_warnings(home))
+    == ["wok to cupboard, pan to drawer", "knife to box"]
 }
 
 test "even the usual plan leaves storage for a dangerous spare that the same step has to clear" {
@@ -405,7 +407,7 @@ test "even the usual plan leaves storage for a dangerous spare that the same ste
     add_thing(edit home, "bleach", :medium, "counter", mark: :dangerous)
   }
 
-  step = plan_in_order(home, ["pan"], [], gives_way: false).steps[0]
+  step = plan_once(home, ["pan"], [], gives_way: false).steps[0]
   expect step.clear.map(move_in_words).sorted() == ["bleach to safe", "bowl to loft"]
 }
 
@@ -477,7 +479,7 @@ test "a helper can follow the steps in order, and only the things with no step a
   marking: Marking,
 ) {
   var home = marking.maybe_on(home_of(shelves, items))
-  found = plan(home)
+  found = plan_ignoring_warnings(home)
   for step in found.steps {
     moves.carry_out(edit home, step)
     expect home.overfull_place() is none
@@ -488,8 +490,8 @@ test "a helper can follow the steps in order, and only the things with no step a
 
 fn fits_largest_first(home: Household) -> Bool {
   largest_first = readiness.missing(home).sorted_by(id => -Int(home.spaces_of(id)))
-  sought = held(plan(home))
-  found = plan_with_best_care(home, largest_first, largest_first.filter(id => sought.has(id)))
+  sought = held(plan_ignoring_warnings(home))
+  found = try_giving_way(home, largest_first, largest_first.filter(id => sought.has(id)))
   found.no_room.is_empty() and found.held.size == sought.size
 }
 
@@ -501,15 +503,15 @@ test "if everything fits, doing a step leaves the rest of the list as it was" (
   items: [Item; 8],
 ) {
   var home = home_of(shelves, items)
-  found = plan(home)
+  found = plan_ignoring_warnings(home)
   if not found.no_room.is_empty() { return }
   was_tight = not fits_largest_first(home)
   for done, step in found.steps {
     moves.carry_out(edit home, step)
-    if not keeps_all(found.held, plan(home).held) { return }
-    expect plan(home).no_room.is_empty()
+    if not keeps_all(found.held, plan_ignoring_warnings(home).held) { return }
+    expect plan_ignoring_warnings(home).no_room.is_empty()
     if was_tight and fits_largest_first(home) { return }
-    expect plan(home).steps == found.steps[done + 1..]
+    expect plan_ignoring_warnings(home).steps == found.steps[done + 1..]
   }
 }
 
@@ -578,7 +580,7 @@ test "given enough storage, it finds room for everything whenever there's a way"
 ) {
   var home = marking.maybe_on(home_of(shelves, items))
   add_lofts(edit home)
-  expect plan(home).no_room.is_empty() == could_bring_everything(home)
+  expect plan_ignoring_warnings(home).no_room.is_empty() == could_bring_everything(home)
 }
 
 data Wanted { bulk: Bulk, is_essential: Bool }
@@ -603,7 +605,8 @@ test "given enough storage, the essential things all get room whenever they coul
 
   for id in essentials { make_essential(edit home, id) }
   home = marking.maybe_on(home)
-  expect plan(home).no_room.all(id => not essentials.has(id)) == could_bring(home, essentials)
+  expect plan_ignoring_warnings(home).no_room.all(id => not essentials.has(id))
+    == could_bring(home, essentials)
 }
 
 type Kind = ticked | essential | lost_essential | lost_ticked | spare
@@ -644,8 +647,9 @@ test "given enough storage, nothing else takes the room of a thing that she alwa
   var home = marking.maybe_on(drawn.home())
   add_lofts(edit home)
   owed = owed_room(home)
-  expect plan(home).no_room.is_empty() == could_bring_everything(home)
-  expect held(plan(home)).sorted() == owed.filter(id => not home.locations.has(id)).sorted()
+  expect plan_ignoring_warnings(home).no_room.is_empty() == could_bring_everything(home)
+  expect held(plan_ignoring_warnings(home)).sorted()
+    == owed.filter(id => not home.locations.has(id)).sorted()
   follow_the_list(edit home)
   for id in owed {
     if not home.locations.has(id) {
@@ -664,7 +668,7 @@ test "a step only clears what its own thing needs cleared, whatever is lost" (
   marking: Marking,
 ) {
   var home = marking.maybe_on(drawn.home())
-  for step in plan(home).steps {
+  for step in plan_ignoring_warnings(home).steps {
     if not step.clear.is_empty() {
       expect not accepts(home, [Step { ..step, clear: step.clear[..step.clear.size - 1] }])
     }
@@ -679,11 +683,13 @@ test "given enough storage, a step leaves the rest of the list and its holds as 
 ) {
   var home = marking.maybe_on(drawn.home())
   add_lofts(edit home)
-  found = plan(home)
+  found = plan_ignoring_warnings(home)
   for done, step in found.steps {
     moves.carry_out(edit home, step)
-    expect held(plan(home)).sorted() == held(found).sorted()
-    if found.no_room.is_empty() { expect plan(home).steps == found.steps[done + 1..] }
+    expect held(plan_ignoring_warnings(home)).sorted() == held(found).sorted()
+    if found.no_room.is_empty() {
+      expect plan_ignoring_warnings(home).steps == found.steps[done + 1..]
+    }
   }
 }
 
@@ -693,7 +699,7 @@ test "if everything fits, a thing only leaves its spot where something would oth
 ) {
   var home = marking.maybe_on(drawn.home())
   add_lofts(edit home)
-  found = plan(home)
+  found = plan_ignoring_warnings(home)
   if not found.no_room.is_empty() { return }
   for done, step in found.steps {
     id = step.bring.thing_id
@@ -733,7 +739,7 @@ test "everything gets room whenever there's a way, though storage for a mark is 
     set_kind(edit home, id, kind)
   }
 
-  (found, owed) = (plan(home), owed_room(home))
+  (found, owed) = (plan_ignoring_warnings(home), owed_room(home))
   expect found.no_room.is_empty() == could_bring_everything(home)
   expect held(found).sorted() == owed.filter(id => not home.locations.has(id)).sorted()
   expect not owed.any(id => found.no_room.has(id))
@@ -748,7 +754,7 @@ fn expect_idle_marks_change_nothing(plain: Household) {
   )
   for id in plain.setup.places.keys() { set_kind(edit home, id, kind) }
   for id in plain.setup.things.keys() { set_mark(edit home, id, mark) }
-  expect plan(home) == plan(plain)
+  expect plan_ignoring_warnings(home) == plan_ignoring_warnings(plain)
 }
 
 test "marks that rule no place out make no difference to the list" (
@@ -780,10 +786,10 @@ test "if everything fits in a home with marks, it still does after each step" (
   marking: Marking,
 ) {
   var home = marking.maybe_on(home_of(shelves, items))
-  var found = plan(home)
+  var found = plan_ignoring_warnings(home)
   while found.no_room.is_empty() and found.steps.first() is some(step) {
     moves.carry_out(edit home, step)
-    next = plan(home)
+    next = plan_ignoring_warnings(home)
     if not keeps_all(found.held, next.held) { return }
     expect next.no_room.is_empty()
     found = next
@@ -797,7 +803,7 @@ test "a routine that isn't ticked makes no difference to the list" (
   home = home_of(shelves, items)
   var without = copy home
   without.setup.routines.retain((_, routine) => routine.is_coming)
-  expect plan(home) == plan(without)
+  expect plan_ignoring_warnings(home) == plan_ignoring_warnings(without)
 }
 
 // ## Cramped homes
@@ -855,7 +861,7 @@ test "however tight the storage, a thing only has no room if no step could bring
   marking: Marking,
 ) {
   var home = marking.maybe_on(cramped.home())
-  found = plan(home)
+  found = plan_ignoring_warnings(home)
   essentials = found.no_room.filter(id => is_essential(home.setup, id))
   for step in found.steps {
     if not is_essential(home.setup, step.bring.thing_id) {
@@ -898,7 +904,7 @@ test "a home with no marks gets the same list as before" {
   set_time_limit(2m)
   var lists = ""
   for seed in 0..5000 {
-    found = plan(seeded_home(seed))
+    found = plan_ignoring_warnings(seeded_home(seed))
     lists.add(
       [in_words(found), found.lost, found.no_room, held(found)].map(it => it.join(";")).join("|")
     )
@@ -955,7 +961,7 @@ fn slowly_put_away(home: Household, steps: [Step]) -> List<Move> {
 test "the warnings choose as a slow model does" (untidy: Untidy) {
   var home = untidy.home()
   for _, edit thing in home.setup.things { thing.is_essential = false }
-  found = plan_with_warnings(home)
+  found = plan(home)
   expect places_to_put_away(home, found) == slowly_put_away(home, found.steps)
 }
 
@@ -964,7 +970,7 @@ test "any of the warnings can be done, in any order, and the steps still fit" (
   seed: u64,
 ) {
   home = untidy.home()
-  found = plan_with_warnings(home)
+  found = plan(home)
   var away = places_to_put_away(home, found), rng = random.new(seed)
   rng.shuffle(edit away)
   for count in 0..=away.size { expect accepts_all(home, away[..count], found.steps) }
@@ -972,7 +978,7 @@ test "any of the warnings can be done, in any order, and the steps still fit" (
 
 // Whether each missing thing has room, by priority, with her own things' warnings in their turn.
 fn who_is_served(home: Household) -> List<Bool> {
-  (missing, found) = (readiness.missing(home), plan_with_warnings(home))
+  (missing, found) = (readiness.missing(home), plan(home))
   away = places_to_put_away(home, found)
   warned =
     wants(home).filter(it => it.is_warning).map(it => away.any(move => move.thing_id == it.id))
@@ -989,7 +995,7 @@ test "given storage, no ordinary thing's warning costs a lost or needed thing it
   for i, (bulk, mark) in lost { add_essential(edit home, "lost {i}", bulk, none, mark: mark) }
 
   add_lofts(edit home)
-  found = plan_with_warnings(home)
+  found = plan(home)
   away = places_to_put_away(home, found)
   if away.any(move => is_essential(home.setup, move.thing_id)) { return }
   served = who_is_served(home)
@@ -1153,7 +1159,7 @@ test "after any Done, the places that were shown are kept unless a step or her o
     + steps.filter(step => accepts(home, [step])).map(step => Offer { steps: [step], away: [] })
   for done in dones {
     next = done.done_in(home)
-    found = plan_with_warnings(next)
+    found = plan(next)
     shown =
       away.filter(move => not (done.away.has(move) or moved_by(found.steps).has(move.thing_id)))
     kept = places_to_put_away(next, found, shown)

@@ -13,7 +13,7 @@ import ./checklist { headings, lines, press_done }
 import ./helpers { new_helper }
 import ./main { play }
 import ./moves { NamedMove }
-import ./planner { in_words, move_in_words, places_to_put_away, plan_with_warnings }
+import ./planner { in_words, move_in_words, places_to_put_away, plan }
 import ./routines
 import ./sample { PlaceRow, Sample, home_with }
 import ./today { verdict }
@@ -45,9 +45,7 @@ fn plain_flat() -> Household {
 }
 
 // Such as "Bleach to Cupboard".
-fn sent(home: Household) -> List<Text> {
-  places_to_put_away(home, plan_with_warnings(home)).map(move_in_words)
-}
+fn sent(home: Household) -> List<Text> { places_to_put_away(home, plan(home)).map(move_in_words) }
 
 test "a thing is sent to its own room, and then to the place that holds the most" {
   var home = plain_flat()
@@ -103,7 +101,8 @@ test "a needed thing that she can reach is only sent where she still can" {
 test "a needed thing that's out of reach and has no room may be sent to storage" {
   var home = plain_flat()
   add_needed(edit home, "Kettle", :large, "Top shelf", mark: :dangerous)
-  expect planner.plan(home).no_room == ["Kettle"] and sent(home) == ["Kettle to Cupboard"]
+  expect planner.plan_ignoring_warnings(home).no_room == ["Kettle"]
+    and sent(home) == ["Kettle to Cupboard"]
 }
 
 test "a spare that a step clears isn't sent anywhere else" {
@@ -179,7 +178,8 @@ test "a spare that's in held room may take the storage that was counted on for i
   add_essential(edit home, "Pills", :small, none, mark: :dangerous)
   add_thing(edit home, "Juice", :medium, "Lockbox", mark: :cold)
   for id in ["Ham", "Cake"] { add_thing(edit home, id, :large, "Fridge top", mark: :cold) }
-  expect planner.plan(home).held.size == 1 and sent(home) == ["Juice to Fridge top"]
+  expect planner.plan_ignoring_warnings(home).held.size == 1
+    and sent(home) == ["Juice to Fridge top"]
 }
 
 test "a warning doesn't take held room on the strength of another being done first" {
@@ -215,8 +215,7 @@ test "a step keeps its spot if her pills can go somewhere else" {
   add_essential(edit home, "Pills", :small, "Basket", mark: :dangerous)
   add_needed(edit home, "Nappies", :medium, "Cabinet")
   set_spot(edit home, "Nappies", "Lockbox")
-  expect in_words(plan_with_warnings(home)) == ["Nappies to Lockbox"]
-    and sent(home) == ["Pills to Counter"]
+  expect in_words(plan(home)) == ["Nappies to Lockbox"] and sent(home) == ["Pills to Counter"]
 }
 
 test "even a step for something that she always needs leaves her pills their place if it can" {
@@ -224,8 +223,7 @@ test "even a step for something that she always needs leaves her pills their pla
   add_needed(edit home, "Nappies", :medium, "Cabinet")
   make_essential(edit home, "Nappies")
   set_spot(edit home, "Nappies", "Lockbox")
-  expect in_words(plan_with_warnings(home)) == ["Nappies to Basket"]
-    and sent(home) == ["Pills to Lockbox"]
+  expect in_words(plan(home)) == ["Nappies to Basket"] and sent(home) == ["Pills to Lockbox"]
 }
 
 test "a step only clears a spare to fit beside her pills if it can go nowhere else" {
@@ -235,16 +233,15 @@ test "a step only clears a spare to fit beside her pills if it can go nowhere el
     each((Mark.unmarked, "Comb to Basket"), (Mark.dangerous, "Candle to Cabinet, Comb to Lockbox"))
   add_needed(edit home, "Comb", :small, "Cabinet", mark: mark)
   set_spot(edit home, "Comb", "Lockbox")
-  expect in_words(plan_with_warnings(home)) == [step] and sent(home) == ["Pills to Lockbox"]
+  expect in_words(plan(home)) == [step] and sent(home) == ["Pills to Lockbox"]
 }
 
 test "her pills' warning comes before a lost thing, which then holds no room against a step" {
   var home = with_pills_left_out()
   add_essential(edit home, "Razor", :medium, none, mark: :dangerous)
   add_needed(edit home, "Knife", :small, "Cabinet", mark: :dangerous)
-  expect in_words(plan_with_warnings(home)) == ["Knife to Lockbox"]
-    and sent(home) == ["Pills to Lockbox"]
-  expect plan_with_warnings(home).held.is_empty()
+  expect in_words(plan(home)) == ["Knife to Lockbox"] and sent(home) == ["Pills to Lockbox"]
+  expect plan(home).held.is_empty()
 }
 
 test "a step doesn't clear a spare and take the room that its warning would make for her pills" {
@@ -252,8 +249,7 @@ test "a step doesn't clear a spare and take the room that its warning would make
   add_thing(edit home, "Juice", :medium, "Lockbox", mark: :cold)
   add_needed(edit home, "Nappies", :medium, "Cabinet")
   set_spot(edit home, "Nappies", "Lockbox")
-  expect in_words(plan_with_warnings(home)) == ["Nappies to Basket"]
-    and sent(home) == ["Juice to Fridge top"]
+  expect in_words(plan(home)) == ["Nappies to Basket"] and sent(home) == ["Juice to Fridge top"]
 }
 
 // Her oxygen only fits on the Counter, once the milk has left it.
@@ -275,7 +271,7 @@ test "a warning doesn't take the room that another is about to make for her oxyg
 test "the warning that makes room for her oxygen gets its place before a step or another warning" {
   var home = with_milk_in_the_way()
   add_needed(edit home, "Ham", :large, each("Fridge top", "Drawer"), mark: :cold)
-  expect in_words(plan_with_warnings(home)).is_empty() and sent(home) == ["Milk to Fridge door"]
+  expect in_words(plan(home)).is_empty() and sent(home) == ["Milk to Fridge door"]
 }
 
 test "room that a warning will make is kept for her oxygen, though a lost thing holds some now" {
@@ -283,7 +279,7 @@ test "room that a warning will make is kept for her oxygen, though a lost thing 
   add_needed(edit home, "Bread", :medium, "Lockbox")
   add_essential(edit home, "Pills", :small, none, mark: :dangerous)
   add_needed(edit home, "Knife", :small, each("Drawer", "Cabinet"), mark: :dangerous)
-  expect in_words(plan_with_warnings(home)).is_empty() and not sent(home).has("Knife to Counter")
+  expect in_words(plan(home)).is_empty() and not sent(home).has("Knife to Counter")
 }
 
 test "her step clears its own room if the step that would have cleared it has to wait" {
@@ -294,7 +290,7 @@ test "her step clears its own room if the step that would have cleared it has to
   add_essential(edit home, "Pills", :small, "Cabinet", mark: :dangerous)
   add_essential(edit home, "Oxygen", :large, none, mark: :dangerous)
   add_needed(edit home, "Knife", :medium, "Cabinet", mark: :dangerous)
-  expect in_words(plan_with_warnings(home)) == ["Lamp to Cabinet, Pills to Lockbox"]
+  expect in_words(plan(home)) == ["Lamp to Cabinet, Pills to Lockbox"]
 }
 
 // ## Scenes

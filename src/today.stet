@@ -22,7 +22,7 @@ export query summary(user: User, db: State, home_id: Text) -> Today {
   claim succeeds == db.admits(user.id, home_id)
   claim if succeeds { result.standing.is_true_of(db.saved_home(home_id)) }
   claim if succeeds {
-    result.list.shows(db.saved_home(home_id), planner.plan_with_warnings(db.saved_home(home_id)))
+    result.list.shows(db.saved_home(home_id), planner.plan(db.saved_home(home_id)))
   }
 
   home = access.viewer(db, user, home_id).household(db)

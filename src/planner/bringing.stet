@@ -1,7 +1,9 @@
 // Makes one plan, a step at a time, by finding each missing thing a place that she can reach.
 part of planner
 
-fn plan_in_order(home: Household, missing: [ThingId], sought: [ThingId], gives_way: Bool) -> Plan {
+// Tries the `missing` things in the order given, and holds room for those in `sought`, which are
+// lost.
+fn plan_once(home: Household, missing: [ThingId], sought: [ThingId], gives_way: Bool) -> Plan {
   proved require are_missing(home, missing) and are_sought(home, sought)
   claim accounts_for(home, missing, result)
   claim if holds_together(home) { explains_no_room(home, missing, result) }
@@ -111,18 +113,18 @@ fn next_step(
   free: FreeSpaces,
   spares: [ThingId],
   holds: Holds,
-  waiting: [ThingId],
+  to_bring: [ThingId],
   gives_way: Bool,
 ) -> Step? {
   proved require spares.all_distinct(spare => spare)
   claim if result is some(step) {
-    waiting.has(step.bring.thing_id) and is_possible(home, free, spares, step)
+    to_bring.has(step.bring.thing_id) and is_possible(home, free, spares, step)
   }
 
   claim if result is some(step)
-      and has_essentials_first(home.setup, waiting)
+      and has_essentials_first(home.setup, to_bring)
       and not always_needs(home.setup, step.bring.thing_id) {
-    every id in waiting {
+    every id in to_bring {
       if always_needs(home.setup, id) { fits_nowhere(home, free, spares, holds, id) }
     }
   }
@@ -130,18 +132,18 @@ fn next_step(
   claim if result is some(step) { holds.is_respected_by(home, free, spares, step) }
 
   claim if result is none {
-    every id in waiting { fits_nowhere(home, free, spares, holds, id) }
+    every id in to_bring { fits_nowhere(home, free, spares, holds, id) }
   }
 
   room_left = if gives_way { room_if_cleared(home, free, spares) } else { FreeSpaces() }
-  rivals = if gives_way { by_priority(home, waiting + holds.sought) } else { [] }
+  rivals = if gives_way { by_priority(home, to_bring + holds.sought) } else { [] }
 
   // Whether a thing fits depends only on its size and mark, on whether it may take held room, and
   // on the room that it leaves for spares if storage is tight, of which no step uses more than a
   // large thing takes. So only one of each such kind is tried.
   var tried = Set<(Int, Bool, Mark, (Int, PlaceKind)?)>()
-  for done, id in waiting {
-    invariant every earlier in waiting[..done] { fits_nowhere(home, free, spares, holds, earlier) }
+  for done, id in to_bring {
+    invariant every earlier in to_bring[..done] { fits_nowhere(home, free, spares, holds, earlier) }
     invariant every kind in tried {
       every other: Text {
         if size_of(home.setup.things, other) == kind.0
@@ -153,7 +155,7 @@ fn next_step(
     }
 
     size = Int(home.spaces_of(id))
-    from = home.locations.get(id) else panic("a lost thing is never waiting for room")
+    from = home.locations.get(id) else panic("a lost thing never has a step")
     left = if holds.can_clear_all {
       none
     } else {

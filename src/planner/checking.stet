@@ -1,4 +1,4 @@
-// Checks the steps of a plan that no proof covers.
+// Stage 3, which checks the steps of a plan that no proof covers.
 part of planner
 
 // Those of a plan's steps that can be done in turn, and the holds that then fit. It trusts nothing

@@ -7,7 +7,7 @@ pub fn following_the_list_works(edit home: Household) -> ProofOnly<Bool> fails n
   claim result
 
   if not home.is_sound() { return proof_only(true) }
-  found = plan_with_warnings(home)
+  found = plan(home)
   for done, step in found.steps {
     invariant has_followed(old home, home, found.steps[..done])
 
@@ -71,7 +71,7 @@ pub fn putting_away_works(edit home: Household, shown: [Move], order: [Move]) ->
   claim result
 
   if not home.is_sound() { return proof_only(true) }
-  found = plan_with_warnings(home)
+  found = plan(home)
   away = places_to_put_away(home, found, shown)
   spec is_an_order = is_permutation(order, away)
   prove if is_an_order { are_proper_places(home, found.steps, order) }

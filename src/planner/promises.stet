@@ -1,4 +1,4 @@
-// The words in which `plan` makes its claims. The code shares none of these definitions.
+// The words in which the planner makes its claims. The code shares none of these definitions.
 part of planner
 
 spec fn is_helpful(home: Household, step: Step) -> Bool {

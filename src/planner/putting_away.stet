@@ -1,5 +1,5 @@
-// Finds a place for each thing that has a warning. The steps are chosen first, so this only gives
-// out the room that they leave.
+// Stage 4, which finds a place for each thing that has a warning. The steps are chosen first, so
+// this only gives out the room that they leave.
 part of planner
 
 // A move for each warning that can have one. Those that a page has `shown` are kept if they can be.

@@ -1,10 +1,9 @@
-// Plans the steps again in another way, if the last way left something without room. Nothing here
-// knows of warnings.
+// Stage 1, which knows nothing of warnings. Each function here calls the one below it, and only
+// calls it a second time, in another way, if the first plan left something without room.
 part of planner
 
-// The steps as they would be if no warning took or freed any room. planner/promises.stet defines
-// the words that these claims use.
-pub fn plan(home: Household) -> Plan {
+// The steps as they would be if no warning took or freed any room.
+pub fn plan_ignoring_warnings(home: Household) -> Plan {
   claim every step in result.steps { is_helpful(home, step) and clears_nothing_needed(home, step) }
   claim every step in result.steps { clears_the_way(home, step.bring, step.clear) }
 
@@ -48,17 +47,18 @@ pub fn plan(home: Household) -> Plan {
 
   largest_first = missing_by_size(home)
   sought = largest_first.filter(id => is_essential(home.setup, id) and not home.locations.has(id))
-  found = plan_in_best_order(home, largest_first, sought)
+  found = try_essentials_first(home, largest_first, sought)
   fitting = sought.filter(id => has_hold(found.held, id))
   if fitting.size == sought.size { return found }
 
   // A lost thing that can't fit anyway mustn't steer the steps.
-  without_the_rest = plan_in_best_order(home, largest_first, fitting)
+  without_the_rest = try_essentials_first(home, largest_first, fitting)
   proof all_keep_their_due(home, sought, found.held, without_the_rest.held)
   if keeps_all(without_the_rest.held, found.held) { without_the_rest } else { found }
 }
 
-fn plan_in_best_order(home: Household, largest_first: [ThingId], sought: [ThingId]) -> Plan {
+// Largest first packs best, so her own things only go first if that leaves something without room.
+fn try_essentials_first(home: Household, largest_first: [ThingId], sought: [ThingId]) -> Plan {
   proved require are_missing(home, largest_first) and are_sought(home, sought)
   claim accounts_for(home, largest_first, result)
   claim if holds_together(home) {
@@ -69,7 +69,7 @@ fn plan_in_best_order(home: Household, largest_first: [ThingId], sought: [ThingI
     all_have_their_due(home, sought, result.held)
   }
 
-  tightest = plan_with_best_care(home, largest_first, sought)
+  tightest = try_giving_way(home, largest_first, sought)
   if has_room_for_all(tightest, sought) { return tightest }
 
   // If something has to go without, it shouldn't be her medicine. Where storage is tight, this
@@ -80,7 +80,7 @@ fn plan_in_best_order(home: Household, largest_first: [ThingId], sought: [ThingI
   }
 
   prove has_essentials_first(home.setup, essentials_first)
-  safest = plan_with_best_care(home, essentials_first, sought)
+  safest = try_giving_way(home, essentials_first, sought)
   proof all_keep_their_due(home, sought, safest.held, tightest.held)
   is_safer = tightest.no_room.any(id => is_essential(home.setup, id))
     or not keeps_all(tightest.held, safest.held)
@@ -89,17 +89,17 @@ fn plan_in_best_order(home: Household, largest_first: [ThingId], sought: [ThingI
 }
 
 // Unmarked things only give way to dangerous ones if that finds room for more.
-fn plan_with_best_care(home: Household, missing: [ThingId], sought: [ThingId]) -> Plan {
+fn try_giving_way(home: Household, missing: [ThingId], sought: [ThingId]) -> Plan {
   proved require are_missing(home, missing) and are_sought(home, sought)
   claim accounts_for(home, missing, result)
   claim if holds_together(home) { explains_no_room(home, missing, result) }
   claim if gives_first_pick(home, missing) { all_have_their_due(home, sought, result.held) }
 
-  usual = plan_in_order(home, missing, sought, gives_way: false)
+  usual = plan_once(home, missing, sought, gives_way: false)
   could_give_way = home.setup.things.any((_, thing) => thing.mark is :dangerous)
     and home.setup.places.any((_, place) => place.kind is :ordinary)
   if has_room_for_all(usual, sought) or not could_give_way { return usual }
-  careful = plan_in_order(home, missing, sought, gives_way: true)
+  careful = plan_once(home, missing, sought, gives_way: true)
   if who_gets_room(home, missing, careful) > who_gets_room(home, missing, usual) {
     careful
   } else {

@@ -1,9 +1,9 @@
-// Says which steps have to wait for an earlier one.
+// Stage 5, which finds the steps that have to wait for an earlier one.
 part of planner
 
 // The things whose steps can't be done first, since they need room that an earlier step makes or
 // would take room that it needs.
-pub fn held_back(home: Household, steps: [Step]) -> Set<ThingId> {
+pub fn waiting_steps(home: Household, steps: [Step]) -> Set<ThingId> {
   var free = free_spaces(home), ids = Set<ThingId>()
   var least_free = copy free
   for step in steps {

@@ -1,9 +1,9 @@
-// Keeps the steps off the room that's owed to something that she always needs, because of what the
-// warnings take or free. `plan` knows nothing of warnings, so this tries it on a home that has less
-// room, and drops any step that would still do harm.
+// Stage 2, which steers the steps off the room that's reserved for what she always needs. Stage 1
+// knows nothing of warnings, so this runs it on a home that has less room, and drops any step that
+// would still do harm.
 part of planner
 
-fn most_sparing(home: Household, usual: Plan) -> Plan {
+fn steer_off_reserve(home: Household, usual: Plan) -> Plan {
   var ideal = Reserve(home, [], usual.no_room)
   if ideal.owed().is_empty() { return usual }
   var best = Spared(home, usual)
@@ -15,12 +15,12 @@ fn most_sparing(home: Household, usual: Plan) -> Plan {
 
   // This moves the room that's owed to where it leaves the most for the rest.
   ideal.owe(:now, wish => not wish.is_warning() and not is_essential(home.setup, wish.id))
-  around = Spared(home, plan(ideal.set_aside(copy home, may_clear: true)))
+  around = Spared(home, plan_ignoring_warnings(ideal.set_aside(copy home, may_clear: true)))
   if around.score(home) > best.score(home) { best = around }
 
   // A step would rather go elsewhere than clear more than its own thing needs.
   if best.found.no_room.size <= usual.no_room.size and clears_too_much(home, best.found.steps) {
-    elsewhere = Spared(home, plan(ideal.set_aside(copy home, may_clear: false)))
+    elsewhere = Spared(home, plan_ignoring_warnings(ideal.set_aside(copy home, may_clear: false)))
     if elsewhere.score(home) >= best.score(home) { best = elsewhere }
   }
 
@@ -28,7 +28,10 @@ fn most_sparing(home: Household, usual: Plan) -> Plan {
 
   // Her steps are planned by themselves, and the rest wait for them.
   hers = missing_by_size(home).filter(id => is_essential(home.setup, id))
-  Spared(home, plan_in_best_order(home, hers, hers.filter(id => not home.locations.has(id)))).found
+  Spared(
+    home,
+    try_essentials_first(home, hers, hers.filter(id => not home.locations.has(id))),
+  ).found
 }
 
 fn clears_too_much(home: Household, steps: [Step]) -> Bool {
@@ -99,9 +102,9 @@ fn harmless_part(home: Household, take proposed: Plan, are_harmless: fn([Step]) 
   workable_part(home, Plan { ..proposed, steps: kept })
 }
 
-// The home without the room that's owed to anything that `plan` wouldn't find room for by itself.
-// Stand-ins fill the free spaces, and spares that are in that room count as needed. Unless
-// `may_clear`, so do the others in the same place.
+// The home without the room that's owed to anything that `plan_ignoring_warnings` wouldn't find
+// room for by itself. Stand-ins fill the free spaces, and spares that are in that room count as
+// needed. Unless `may_clear`, so do the others in the same place.
 fn Reserve.set_aside(self, take home: Household, may_clear: Bool) -> Household {
   var ledgers = copy @layout.ledgers
   for at, wish in @wishes {
