@@ -8,7 +8,8 @@ import ./helpers { new_helper }
 import ./household { add_place, add_routine, add_thing, make_essential }
 import ./main { play }
 import ./places { Place }
-import ./planner { Cramped, accepts }
+import ./planner/generated_homes { Cramped }
+import ./planner/slow_models { accepts }
 import ./routines
 import ./sample { PlaceRow, Sample, furnished, home_with }
 import ./things { Thing }
