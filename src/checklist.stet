@@ -39,9 +39,9 @@ pub data Checklist {
   lost_essentials: List<Need>,
   other_lost: List<Need>,
   no_room: List<Need>,
-  // The lost things that room is being kept for.
+  // The lost things that room is held for.
   held: List<Need>,
-  // Those that she always needs and that the steps leave room for because of a warning.
+  // The things that room is reserved for. Open pages read this by its name, so that can't change.
   kept_for: List<Need>,
   staying: List<Staying>,
   put_away: List<PutAway>,
@@ -53,7 +53,7 @@ pub spec fn Checklist.shows(self, home: Household, plan: Plan) -> Bool {
     and @other_lost.map(it => it.id) == plan.lost.filter(id => not always_needs(home.setup, id))
     and @no_room.map(it => it.id) == plan.no_room
     and @held.map(it => it.id) == plan.held.map(move => move.thing_id)
-    and @kept_for.map(it => it.id) == plan.kept_for
+    and @kept_for.map(it => it.id) == plan.reserved_for
     and @put_away.map(it => it.move) == planner.places_to_put_away(home, plan)
 }
 
@@ -70,7 +70,7 @@ pub fn of(home: Household) -> Checklist {
     other_lost: others.map(id => routines.need(home, id)),
     no_room: plan.no_room.map(id => routines.need(home, id)),
     held: plan.held.map(move => routines.need(home, move.thing_id)),
-    kept_for: plan.kept_for.map(id => routines.need(home, id)),
+    kept_for: plan.reserved_for.map(id => routines.need(home, id)),
     staying: staying(home, plan),
     put_away: places_named(home, plan, []),
   }

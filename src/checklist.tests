@@ -163,7 +163,7 @@ fn with_lost_pills(counter: Capacity) -> Sample {
 
 const kept_for_pills = "Room is being kept for Pills."
 
-test "room is kept for her lost pills, and they get it once they're found"
+test "room is held for her lost pills, and they get it once they're found"
     with scenarios, test_tabs {
   play(() => {
     home = with_lost_pills(counter: 2)

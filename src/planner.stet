@@ -18,6 +18,15 @@
 // 6. `checklist.of` calls `plan` and stages 4 and 5, and puts their answers into words.
 //    `today.summary` sends that to the page, where leaving_list and warnings draw it.
 //
+// Room for a thing that she always needs, and that no step brings it to, is one of two kinds:
+// - It's *held* if the thing is lost (`Holds`, in planner/holding). Stage 1 does that, and proves
+//   it.
+// - It's *reserved* once the room that warnings take and free is counted too (`Reserve`, in
+//   planner/reserving). That's either for now, or for later, when the warnings are done. A Reserve
+//   weighs all her always-needed things together, lost or not, so it can overrule a hold.
+// The screen says "Room is being kept" of both. In the planner, to *keep* is something else: it's
+// to give a warning the same place that an open page has already shown.
+//
 // planner/promises defines the words that the claims use. planner/proofs and planner/following are
 // only for the prover.
 part planner/bringing
@@ -48,23 +57,22 @@ pub data Plan {
   steps: List<Step> = [],
   lost: List<ThingId> = [],
   no_room: List<ThingId> = [],
-  // Where room is kept for the lost things that she always needs.
+  // Where room is held for the lost things that she always needs.
   held: List<Move> = [],
-  // The things that she always needs and that are owed room, if a warning made the steps change.
-  kept_for: List<ThingId> = [],
+  // The things that room is reserved for. This is empty unless stage 2 changed the plan.
+  reserved_for: List<ThingId> = [],
 }
 
 // The steps that Today shows.
 pub fn plan(home: Household) -> Plan {
   claim is_complete_and_safe(home, result)
 
-  // All else that `plan_ignoring_warnings` claims holds too, unless the list says that it's keeping
-  // room.
-  claim if result.kept_for.is_empty() or marks.warnings(home).is_empty() {
+  // All else that `plan_ignoring_warnings` claims holds too, unless room is reserved.
+  claim if result.reserved_for.is_empty() or marks.warnings(home).is_empty() {
     identical(result, plan_ignoring_warnings(home))
   }
 
-  // Keeping room never costs a thing that she always needs its step.
+  // Reserving room never costs a thing that she always needs its step.
   claim every id in result.no_room {
     if always_needs(home.setup, id) { plan_ignoring_warnings(home).no_room.has(id) }
   }
@@ -73,9 +81,9 @@ pub fn plan(home: Household) -> Plan {
   if marks.warnings(home).is_empty() { return usual }
   best = steer_off_reserve(home, usual)
   is_the_same =
-    best.steps == usual.steps and (best.no_room.is_empty() or keeps_all(best.held, usual.held))
-  if best.kept_for.is_empty() or is_the_same { return usual }
-  found = Plan { ..workable_part(home, best), kept_for: best.kept_for }
+    best.steps == usual.steps and (best.no_room.is_empty() or holds_all_of(best.held, usual.held))
+  if best.reserved_for.is_empty() or is_the_same { return usual }
+  found = Plan { ..workable_part(home, best), reserved_for: best.reserved_for }
   loses_a_step = found.no_room.any(id => is_essential(home.setup, id) and not usual.no_room.has(id))
   if loses_a_step { usual } else { found }
 }

@@ -274,7 +274,7 @@ test "the warning that makes room for her oxygen gets its place before a step or
   expect in_words(plan(home)).is_empty() and sent(home) == ["Milk to Fridge door"]
 }
 
-test "room that a warning will make is kept for her oxygen, though a lost thing holds some now" {
+test "room that a warning will make is reserved for her oxygen, though a lost thing holds some now" {
   var home = with_milk_in_the_way()
   add_needed(edit home, "Bread", :medium, "Lockbox")
   add_essential(edit home, "Pills", :small, none, mark: :dangerous)

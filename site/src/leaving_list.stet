@@ -45,13 +45,7 @@ pub view LeavingList(home: Home, list: Checklist) {
         <LostCard need={need} on.correct={(@moving, @reminder) = (need.id, "")}/>
       }
     </ol>
-    if not list.no_room.is_empty() {
-      <NoRoom
-        home={home}
-        needs={list.no_room}
-        held={list.kept_for.filter(need => not list.held.has(need)) + list.held}
-      />
-    }
+    if not list.no_room.is_empty() { <NoRoom home={home} list={list}/> }
     if @moving is some(id) {
       <WhereDialog home_id={home.id} thing_id={id} reminder={@reminder} on.close={@moving = none}/>
     }
@@ -160,24 +154,26 @@ view LostCard(need: Need, on.correct) {
   </li>
 }
 
-view NoRoom(home: Home, needs: [Need], held: [Need]) {
+view NoRoom(home: Home, list: Checklist) {
+  live reserved_or_held = list.kept_for.filter(need => not list.held.has(need)) + list.held
+
   <div class="no-room">
     for mark in Mark.all {
-      names = needs.filter(need => need.mark == mark).map(need => need.name)
+      names = list.no_room.filter(need => need.mark == mark).map(need => need.name)
       if not names.is_empty() { <h3>{no_room_for(locale.list(names), mark)}</h3> }
     }
     <p>
       "The list found no way to make room without taking away something that's needed. "
       if not home.is_mine {
         "Tell {home.parent}, who can add a place or untick a routine."
-      } else if needs.all(need => need.mark is :unmarked) {
+      } else if list.no_room.all(need => need.mark is :unmarked) {
         "You could add a place, such as a chair or a basket, or untick a routine."
       } else {
         "You could add or mark a suitable place, or untick a routine."
       }
     </p>
-    if not held.is_empty() {
-      <p>"Room is being kept for {locale.list(held.map(need => need.name))}."</p>
+    if not @reserved_or_held.is_empty() {
+      <p>"Room is being kept for {locale.list(@reserved_or_held.map(need => need.name))}."</p>
     }
   </div>
 }

@@ -7,7 +7,7 @@ fn plan_once(home: Household, missing: [ThingId], sought: [ThingId], gives_way: 
   proved require are_missing(home, missing) and are_sought(home, sought)
   claim accounts_for(home, missing, result)
   claim if holds_together(home) { explains_no_room(home, missing, result) }
-  claim if gives_first_pick(home, missing) { all_have_their_due(home, sought, result.held) }
+  claim if gives_first_pick(home, missing) { are_held_if_possible(home, sought, result.held) }
 
   // Only spare things are ever cleared away.
   var spares = spares_within_reach(home)
@@ -43,7 +43,7 @@ fn plan_once(home: Household, missing: [ThingId], sought: [ThingId], gives_way: 
     invariant holds.sought == sought and holds.is_up_to_date(home, free, spares)
     invariant if holds_together(home) { holds.can_clear_all == has_ample_storage(home) }
     invariant if gives_first_pick(home, missing) {
-      are_all_essential(home, found.steps) or all_have_their_due(home, sought, holds.held)
+      are_all_essential(home, found.steps) or are_held_if_possible(home, sought, holds.held)
     }
 
     proof stays_on_track(home, free, spares, found.steps, step)
@@ -67,9 +67,10 @@ fn plan_once(home: Household, missing: [ThingId], sought: [ThingId], gives_way: 
     }
 
     prove if gives_first_pick(home, missing) {
-      are_all_essential(home, found.steps + [step]) or all_have_their_due(home, sought, holds.held)
+      are_all_essential(home, found.steps + [step])
+        or are_held_if_possible(home, sought, holds.held)
     } by {
-      still_have_their_due(
+      still_held_if_possible(
         home, was_free, were_spare, was_held, found.steps, step, free, spares, holds,
       )
     }
@@ -94,9 +95,9 @@ fn plan_once(home: Household, missing: [ThingId], sought: [ThingId], gives_way: 
   }
 
   prove if gives_first_pick(home, missing) and are_all_essential(home, found.steps) {
-    all_have_their_due(home, sought, holds.held)
+    are_held_if_possible(home, sought, holds.held)
   } by {
-    have_their_due_now(home, free, spares, holds, found.steps)
+    held_if_possible_now(home, free, spares, holds, found.steps)
   }
 
   found.held = holds.held
@@ -230,7 +231,7 @@ fn best_step(
     if holds.held.is_empty() { return step }
     if holds.room_beside(home, free, spares, place_id) >= home.spaces_of(id) { return step }
     held = holds.after(home, copy free, spares, step).held
-    if keeps_all(held, holds.held) { return step }
+    if holds_all_of(held, holds.held) { return step }
     if is_essential(home.setup, id) {
       last_resorts.push((step, held.map(move => home.spaces_of(move.thing_id))))
     }

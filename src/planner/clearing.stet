@@ -120,12 +120,12 @@ fn storage_for(
       and room(free, place_id) >= size_of(home.setup.things, id)
   }
 
-  reserved = reserved_stores(home, free, id, later)
+  avoided = stores_to_avoid(home, free, id, later)
   places_for(home.setup, id, is_reachable: false)
     .filter(place_id => (free.get(place_id) else 0) >= home.spaces_of(id))
     .min_by(
       place_id => (
-        reserved.has(place_id),
+        avoided.has(place_id),
         distance(home.setup, bring.to else "", place_id),
         bring.from != place_id,
       )
@@ -134,7 +134,7 @@ fn storage_for(
 
 // The childproof stores where an unmarked spare would leave no store able to hold all the dangerous
 // ones among `later`.
-fn reserved_stores(
+fn stores_to_avoid(
   home: Household,
   free: FreeSpaces,
   id: ThingId,
@@ -162,6 +162,17 @@ fn spares_within_reach(home: Household) -> List<ThingId> {
 
 fn spares_after(spares: [ThingId], step: Step) -> List<ThingId> {
   spares.filter(spare => not step.clear.any(move => move.thing_id == spare))
+}
+
+// The free spaces and the spares within reach that these steps leave.
+fn left_after(home: Household, steps: [Step]) -> (FreeSpaces, List<ThingId>) {
+  var free = free_spaces(home), spares = spares_within_reach(home)
+  for step in steps {
+    free = free_after(home, free, step)
+    spares = spares_after(spares, step)
+  }
+
+  (free, spares)
 }
 
 // A place that she can't reach, and its free spaces.

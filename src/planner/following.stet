@@ -99,7 +99,7 @@ spec fn has_put_away(start: Household, now: Household, made: [Move]) -> Bool {
   })
     and (every place_id: Text {
       room_after(now, [], place_id)
-        >= room_after(start, [], place_id) - held_in(start, made, place_id)
+        >= room_after(start, [], place_id) - spaces_taken(start, made, place_id)
     })
 }
 
@@ -116,8 +116,8 @@ proof fn is_accepted_next(start: Household, now: Household, steps: [Step], order
 
   prove now.locations.get(order[at].thing_id) == start.locations.get(order[at].thing_id)
   prove every place_id: Text {
-    held_in(start, order[..at], place_id) + held_in(start, [order[at]], place_id)
-      <= held_in(start, order, place_id)
+    spaces_taken(start, order[..at], place_id) + spaces_taken(start, [order[at]], place_id)
+      <= spaces_taken(start, order, place_id)
   }
 
   prove every place_id: Text {

@@ -1,4 +1,4 @@
-// Keeps room for the lost things that she always needs. Nothing is moved for them, so a step may
+// Holds room for the lost things that she always needs. Nothing is moved for them, so a step may
 // take a held place as long as there's another.
 part of planner
 
@@ -66,14 +66,14 @@ fn Holds.hold_more(edit self, home: Household, spaces: FreeSpaces) {
   }
 
   claim every place_id, most in spaces {
-    held_in(home, @held, place_id) <= max(most, held_in(home, old @held, place_id))
+    spaces_taken(home, @held, place_id) <= max(most, spaces_taken(home, old @held, place_id))
   }
 
   claim every id in @sought {
     is_held(@held, id)
       or (every place_id, most in spaces {
         not suits(home.setup, id, place_id)
-          or most - held_in(home, @held, place_id) < size_of(home.setup.things, id)
+          or most - spaces_taken(home, @held, place_id) < size_of(home.setup.things, id)
       })
   }
 
@@ -82,7 +82,7 @@ fn Holds.hold_more(edit self, home: Household, spaces: FreeSpaces) {
   var left = FreeSpaces()
   for place_id, most in spaces {
     invariant every seen, its in spaces {
-      _rest.has(seen) or room(left, seen) == its - held_in(home, @held, seen)
+      _rest.has(seen) or room(left, seen) == its - spaces_taken(home, @held, seen)
     }
 
     left[place_id] = most - spaces_held(home, @held, place_id)
@@ -98,8 +98,9 @@ fn Holds.hold_more(edit self, home: Household, spaces: FreeSpaces) {
     }
 
     invariant every place_id, most in spaces {
-      room(left, place_id) == most - held_in(home, @held, place_id)
-        and held_in(home, @held, place_id) <= max(most, held_in(home, old @held, place_id))
+      room(left, place_id) == most - spaces_taken(home, @held, place_id)
+        and spaces_taken(home, @held, place_id)
+          <= max(most, spaces_taken(home, old @held, place_id))
     }
 
     invariant every earlier in @sought[..done] {
@@ -216,7 +217,7 @@ fn clearable(home: Household, take storage: List<Store>, spares: [ThingId], plac
 }
 
 fn spaces_held(home: Household, held: [Move], place_id: Str) -> Int {
-  claim result == held_in(home, held, place_id)
+  claim result == spaces_taken(home, held, place_id)
 
   held.sum(move => if move.to == place_id { Int(home.spaces_of(move.thing_id)) } else { 0 })
 }
@@ -224,6 +225,30 @@ fn spaces_held(home: Household, held: [Move], place_id: Str) -> Int {
 fn has_hold(held: [Move], id: Str) -> Bool { held.any(move => move.thing_id == id) }
 
 // Whether each thing that had a hold still has one, wherever it is.
-fn keeps_all(held: [Move], before: [Move]) -> Bool {
+fn holds_all_of(held: [Move], before: [Move]) -> Bool {
   before.all(move => has_hold(held, move.thing_id))
+}
+
+// ## What the warnings ask
+
+// A plan's holds once its steps are done, with the room and the spares that are then left. A
+// warning's move is tried on this, to see whether it would cost a lost thing its room.
+data HoldsAfterSteps { free: FreeSpaces, spares: List<ThingId>, holds: Holds }
+
+fn HoldsAfterSteps.new(home: Household, found: Plan) -> HoldsAfterSteps {
+  (free, spares) = left_after(home, found.steps)
+  sought = found.held.map(move => move.thing_id).sorted_by(id => -Int(home.spaces_of(id)))
+  holds = Holds { sought, held: found.held, can_clear_all: are_sure_of_storage(home, free, spares) }
+  HoldsAfterSteps { free, spares, holds }
+}
+
+// What's put away no longer counts as a spare, so it isn't sent where it would have to be cleared.
+fn HoldsAfterSteps.after(self, home: Household, move: Move) -> HoldsAfterSteps {
+  (step, spares) = (Step { bring: move }, @spares.filter(id => id != move.thing_id))
+  holds = @holds.after(home, copy @free, spares, step)
+  HoldsAfterSteps { free: free_after(home, copy @free, step), spares, holds }
+}
+
+fn HoldsAfterSteps.leaves_holds(self, home: Household, move: Move) -> Bool {
+  holds_all_of(@after(home, move).holds.held, @holds.held)
 }

@@ -116,11 +116,11 @@ spec fn brought(home: Household, steps: [Step], place_id: Text, only_essentials:
   })
 }
 
-// The spaces that are held in a place for lost things.
-spec fn held_in(home: Household, held: [Move], place_id: Text) -> Int {
+// The spaces in a place that these holds or warnings' moves take up, without any that they free.
+spec fn spaces_taken(home: Household, made: [Move], place_id: Text) -> Int {
   claim result >= 0
 
-  held.sum(move => if move.to == place_id { size_of(home.setup.things, move.thing_id) } else { 0 })
+  made.sum(move => if move.to == place_id { size_of(home.setup.things, move.thing_id) } else { 0 })
 }
 
 // The holds that a thing whose place is known has to respect. An essential one respects none.
@@ -140,7 +140,7 @@ spec fn is_crowded_out(home: Household, steps: [Step], held: [Move], id: Text) -
       room_after(home, [], place_id)
           + clearable
           - brought(home, steps, place_id, always_needs(home.setup, id))
-          - held_in(home, held, place_id)
+          - spaces_taken(home, held, place_id)
         < size_of(home.setup.things, id)
     }
   }
@@ -152,7 +152,7 @@ spec fn has_free_room(home: Household, steps: [Step], held: [Move], id: Text) ->
   any place_id, place in home.setup.places {
     place.is_reachable
       and suits(home.setup, id, place_id)
-      and room_after(home, steps, place_id) - held_in(home, held, place_id)
+      and room_after(home, steps, place_id) - spaces_taken(home, held, place_id)
         >= size_of(home.setup.things, id)
   }
 }
@@ -192,7 +192,7 @@ spec fn leaves_held_room(home: Household, steps: [Step], held: [Move]) -> Bool {
 
   every place_id, place in home.setup.places {
     if place.is_reachable {
-      held_in(home, held, place_id) + brought(home, steps, place_id, false)
+      spaces_taken(home, held, place_id) + brought(home, steps, place_id, false)
         <= room_after(home, [], place_id) + spare_load(home, place_id)
     }
   }
@@ -211,7 +211,7 @@ spec fn is_for_essentials(home: Household, rival: Plan, held: [Move]) -> Bool {
 }
 
 // Whether a lost thing has room held, or else other essentials alone are enough to crowd it out.
-spec fn has_its_due(home: Household, held: [Move], id: Text) -> Bool {
+spec fn is_held_if_possible(home: Household, held: [Move], id: Text) -> Bool {
   opaque
 
   is_held(held, id)
@@ -275,7 +275,7 @@ spec fn least_room(home: Household, steps: [Step], place_id: Text) -> Int {
 // Whether these moves all fit at any point in the list, without the room that any of them frees.
 spec fn fit_beside(home: Household, steps: [Step], away: [Move]) -> Bool {
   every place_id: Text {
-    taken = held_in(home, away, place_id)
+    taken = spaces_taken(home, away, place_id)
     taken == 0 or taken <= least_room(home, steps, place_id)
   }
 }
@@ -284,7 +284,7 @@ spec fn fit_beside(home: Household, steps: [Step], away: [Move]) -> Bool {
 spec fn is_sent_if_possible(home: Household, steps: [Step], away: [Move], id: Text) -> Bool {
   (any move in away { move.thing_id == id })
     or (every place_id: Text {
-      wanted = held_in(home, away, place_id) + size_of(home.setup.things, id)
+      wanted = spaces_taken(home, away, place_id) + size_of(home.setup.things, id)
       not (may_go_in(home, id, place_id) and wanted <= least_room(home, steps, place_id))
     })
 }

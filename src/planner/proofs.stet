@@ -466,8 +466,8 @@ spec fn gives_first_pick(home: Household, order: [ThingId]) -> Bool {
   holds_together(home) and has_ample_storage(home) and has_essentials_first(home.setup, order)
 }
 
-spec fn all_have_their_due(home: Household, sought: [ThingId], held: [Move]) -> Bool {
-  every id in sought { has_its_due(home, held, id) }
+spec fn are_held_if_possible(home: Household, sought: [ThingId], held: [Move]) -> Bool {
+  every id in sought { is_held_if_possible(home, held, id) }
 }
 
 // What would be left in a place with all its spares gone, and its holds taken up.
@@ -478,7 +478,7 @@ spec fn Holds.most_room(
   spares: [ThingId],
   place_id: Text,
 ) -> Int {
-  room(free, place_id) + total_in(home, spares, place_id) - held_in(home, @held, place_id)
+  room(free, place_id) + total_in(home, spares, place_id) - spaces_taken(home, @held, place_id)
 }
 
 // The same, if the spares are sure to have storage, and otherwise with them left there.
@@ -492,7 +492,7 @@ spec fn Holds.sure_room(
   if @can_clear_all and can_store_all(home, free, spares) {
     @most_room(home, free, spares, place_id)
   } else {
-    room(free, place_id) - held_in(home, @held, place_id)
+    room(free, place_id) - spaces_taken(home, @held, place_id)
   }
 }
 
@@ -546,14 +546,14 @@ spec fn Holds.is_respected_by(
     or still_holds_all(@after(home, free, spares, step).held, @held)
 }
 
-proof fn all_keep_their_due(home: Household, sought: [ThingId], before: [Move], held: [Move]) {
-  claim if all_have_their_due(home, sought, before) and still_holds_all(held, before) {
-    all_have_their_due(home, sought, held)
+proof fn stay_held_if_possible(home: Household, sought: [ThingId], before: [Move], held: [Move]) {
+  claim if are_held_if_possible(home, sought, before) and still_holds_all(held, before) {
+    are_held_if_possible(home, sought, held)
   }
 }
 
 // While only essential things have been brought, they're what any lost one is crowded out by.
-proof fn have_their_due_now(
+proof fn held_if_possible_now(
   home: Household,
   free: FreeSpaces,
   spares: [ThingId],
@@ -565,7 +565,7 @@ proof fn have_their_due_now(
     and adds_up(home, free, spares, steps)
   require holds.is_up_to_date(home, free, spares) and are_sought(home, holds.sought)
   require are_all_essential(home, steps) and (every step in steps { is_helpful(home, step) })
-  claim all_have_their_due(home, holds.sought, holds.held)
+  claim are_held_if_possible(home, holds.sought, holds.held)
 
   prove is_for_essentials(home, Plan { steps, held: holds.held }, holds.held)
   prove every id in holds.sought {
@@ -584,7 +584,7 @@ proof fn held_room_is_left(
   claim leaves_held_room(home, steps, holds.held)
 }
 
-proof fn still_have_their_due(
+proof fn still_held_if_possible(
   home: Household,
   free: FreeSpaces,
   spares: [ThingId],
@@ -600,7 +600,7 @@ proof fn still_have_their_due(
   require every made in steps + [step] { is_helpful(home, made) }
   require has_had_first_pick(home, steps, step.bring.thing_id)
   require holds.is_up_to_date(home, free, spares) and are_sought(home, holds.sought)
-  require are_all_essential(home, steps) or all_have_their_due(home, holds.sought, holds.held)
+  require are_all_essential(home, steps) or are_held_if_possible(home, holds.sought, holds.held)
   require always_needs(home.setup, step.bring.thing_id)
     or holds.fits_beside(home, free, spares, step)
     or still_holds_all(now_holds.held, holds.held)
@@ -609,10 +609,10 @@ proof fn still_have_their_due(
   }
 
   claim are_all_essential(home, steps + [step])
-    or all_have_their_due(home, holds.sought, now_holds.held)
+    or are_held_if_possible(home, holds.sought, now_holds.held)
 
   if are_all_essential(home, steps + [step]) { return }
-  if are_all_essential(home, steps) { have_their_due_now(home, free, spares, holds, steps) }
+  if are_all_essential(home, steps) { held_if_possible_now(home, free, spares, holds, steps) }
   place_id = step.bring.to else return
 
   // An essential thing can't come after an ordinary one, since it was crowded out by then.
@@ -620,5 +620,5 @@ proof fn still_have_their_due(
   prove total_in(home, left, place_id) >= 0
   prove not always_needs(home.setup, step.bring.thing_id)
   prove if holds.fits_beside(home, free, spares, step) { holds.all_fit(home, now_free, left) }
-  all_keep_their_due(home, holds.sought, holds.held, now_holds.held)
+  stay_held_if_possible(home, holds.sought, holds.held, now_holds.held)
 }

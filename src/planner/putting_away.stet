@@ -7,32 +7,33 @@ pub fn places_to_put_away(home: Household, found: Plan, shown: [Move] = []) -> L
   claim are_proper_places(home, found.steps, result)
   claim if holds_together(home) { fit_beside(home, found.steps, result) }
 
-  // Unless room is held or awaited against it, a thing only goes without a place if there's none.
+  // Unless room is held, or reserved for later, a thing only goes without a place if there's none.
   claim every id: Text {
     if holds_together(home)
         and is_left_out(home, found.steps, id)
         and (always_needs(home.setup, id)
-          or (found.held.is_empty() and not is_room_awaited(home, found, shown))) {
+          or (found.held.is_empty() and not is_reserved_for_later(home, found, shown))) {
       is_sent_if_possible(home, found.steps, result, id)
     }
   }
 
   moved = moved_by(found.steps)
-  as_shown = marks.warnings(home).map(it => it.thing_id).filter(id => not moved.has(id))
-  prove every id: Text { as_shown.has(id) == is_left_out(home, found.steps, id) }
-  if as_shown.is_empty() { return [] }
-  usual = put_away_in_best_order(home, found, shown, as_shown)
+  warned = marks.warnings(home).map(it => it.thing_id).filter(id => not moved.has(id))
+  prove every id: Text { warned.has(id) == is_left_out(home, found.steps, id) }
+  if warned.is_empty() { return [] }
+  usual = put_away_in_best_order(home, found, shown, warned)
   reserve = Reserve(home, found.steps, found.no_room, shown)
   if reserve.is_met_by(usual) { return usual }
 
-  // While room is kept, an ordinary thing only gets a place that the reserve gives it.
-  is_kept = not found.held.is_empty() or is_room_awaited(home, found, shown)
-  rest = as_shown.filter(id => is_essential(home.setup, id) or not is_kept)
-  put_away_in_order(home, found, reserve.harmless_moves(shown, as_shown), rest)
+  // While room is held, or reserved for later, an ordinary thing only gets a place that the reserve
+  // gives it.
+  is_spoken_for = not found.held.is_empty() or is_reserved_for_later(home, found, shown)
+  rest = warned.filter(id => is_essential(home.setup, id) or not is_spoken_for)
+  put_away_in_order(home, found, reserve.harmless_moves(shown, warned), rest)
 }
 
 // Whether something that she always needs will only have room once the warnings are done.
-fn is_room_awaited(home: Household, found: Plan, shown: [Move]) -> Bool {
+fn is_reserved_for_later(home: Household, found: Plan, shown: [Move]) -> Bool {
   Reserve(home, found.steps, found.no_room, shown).timings.has(:later)
 }
 
@@ -93,7 +94,7 @@ fn put_away_in_order(home: Household, found: Plan, first: [Move], ids: [ThingId]
   prove every id in ids { turns.has(Turn { id }) }
   needed = readiness.needed(home.setup)
   best_first = by_preference(home.setup)
-  after_steps = Outlook(home, found)
+  after_steps = HoldsAfterSteps(home, found)
   var unclaimed = always_free(home, found.steps), after_all = copy after_steps, made = List<Move>()
 
   // Looking out for lost things is slow, so it isn't repeated for a thing just like one that
@@ -107,7 +108,7 @@ fn put_away_in_order(home: Household, found: Plan, first: [Move], ids: [ThingId]
     invariant every place_id, _ in home.setup.places {
       if holds_together(home) {
         room(unclaimed, place_id)
-          == least_room(home, found.steps, place_id) - held_in(home, made, place_id)
+          == least_room(home, found.steps, place_id) - spaces_taken(home, made, place_id)
       }
     }
 
@@ -129,12 +130,12 @@ fn put_away_in_order(home: Household, found: Plan, first: [Move], ids: [ThingId]
     may_take_held_room = is_essential(home.setup, id)
     if choices.is_empty() or (turned_away.has(kind) and not may_take_held_room) { continue }
 
-    // Lost things keep their room whether this warning is done first or last. As with a step, only
-    // an essential thing may take it, and only if it has no other choice.
+    // Lost things still hold their room whether this warning is done first or last. As with a step,
+    // only an essential thing may take it, and only if it has no other choice.
     harmless = choices.first_where(to => {
       move = Move { thing_id: id, from, to }
       found.held.is_empty()
-        or (after_all.keeps_holds(home, move) and after_steps.keeps_holds(home, move))
+        or (after_all.leaves_holds(home, move) and after_steps.leaves_holds(home, move))
     })
 
     if harmless is none and not may_take_held_room {
@@ -192,30 +193,4 @@ fn by_preference(setup: Setup) -> List<PlaceId> {
     place = setup.places.get(id) else panic("that's one of its keys")
     (-place.capacity, text_order.sort_key(place.name), text_order.sort_key(place.room))
   })
-}
-
-// The room that there would be for lost things after the steps.
-data Outlook { free: FreeSpaces, spares: List<ThingId>, holds: Holds }
-
-fn Outlook.new(home: Household, found: Plan) -> Outlook {
-  var free = free_spaces(home), spares = spares_within_reach(home)
-  for step in found.steps {
-    free = free_after(home, free, step)
-    spares = spares_after(spares, step)
-  }
-
-  sought = found.held.map(move => move.thing_id).sorted_by(id => -Int(home.spaces_of(id)))
-  holds = Holds { sought, held: found.held, can_clear_all: are_sure_of_storage(home, free, spares) }
-  Outlook { free, spares, holds }
-}
-
-// What's put away no longer counts as a spare, so it isn't sent where it would have to be cleared.
-fn Outlook.after(self, home: Household, move: Move) -> Outlook {
-  (step, spares) = (Step { bring: move }, @spares.filter(id => id != move.thing_id))
-  holds = @holds.after(home, copy @free, spares, step)
-  Outlook { free: free_after(home, copy @free, step), spares, holds }
-}
-
-fn Outlook.keeps_holds(self, home: Household, move: Move) -> Bool {
-  keeps_all(@after(home, move).holds.held, @holds.held)
 }

@@ -1,12 +1,12 @@
-// Works out the room that's owed to the things that she always needs, counting what the warnings
-// take and free. This only says which steps and places to avoid, so no proof depends on it.
+// Reserves room for the things that she always needs, counting what the warnings take and free.
+// This only says which steps and places to avoid, so no proof depends on it.
 part of planner
 
 // A place's free spaces, and what they would be without its spares.
-data Room { free: Int, clearable: Int }
+data Vacancy { free: Int, clearable: Int }
 
 // `later` is once the warnings that have been given places are done.
-data Ledger { now: Room, later: Room }
+data Ledger { now: Vacancy, later: Vacancy }
 
 // A thing that would like a place, for a step or for its warning. Places go by their positions.
 data Wish {
@@ -21,7 +21,7 @@ data Wish {
 fn Wish.is_warning(self) -> Bool { @leaves is not none }
 
 // A lost thing has its room `for_now` if something that matters more will need it later.
-type Timing = not_owed | now | for_now | later
+type Timing = unreserved | now | for_now | later
 
 data Layout {
   ledgers: List<Ledger>,
@@ -33,19 +33,19 @@ data Layout {
 type Reserve {
   place_ids: List<PlaceId>,
   places: List<Place>,
-  // In order of priority, and when each is owed room.
+  // In order of priority, and when room is reserved for each.
   wishes: List<Wish>,
   timings: List<Timing>,
   packing_order: List<Size>,
   // For each place, the warnings that would free room in it.
   leavers: List<List<Size>>,
-  // Before any wish has room, and once all that are owed it have.
+  // Before any wish has room, and once all the reserved ones have.
   start: Layout,
   layout: Layout,
 }
 
-// What's owed beside the steps that are `done`. Nothing in `no_room` is owed a step until the
-// warnings make room for it. Of the warnings, those that were `shown` a place come first.
+// What's reserved beside the steps that are `done`. Nothing in `no_room` has room for a step until
+// the warnings make it. Of the warnings, those that were `shown` a place come first.
 fn Reserve.new(home: Household, done: [Step], no_room: [ThingId], shown: [Move] = []) -> Reserve {
   (place_ids, moved) = (by_preference(home.setup), moved_by(done))
   missing = missing_by_size(home).filter(id => not moved.has(id))
@@ -71,7 +71,7 @@ fn Reserve.new(home: Household, done: [Step], no_room: [ThingId], shown: [Move] 
       place_ids.size,
       place => packing_order.filter(at => wishes[at].leaves == place),
     ),
-    timings: wishes.map(_ => Timing.not_owed),
+    timings: wishes.map(_ => Timing.unreserved),
     layout: start,
     place_ids,
     wishes,
@@ -79,11 +79,11 @@ fn Reserve.new(home: Household, done: [Step], no_room: [ThingId], shown: [Move] 
     start,
   }
 
-  reserve.owe(:now, wish => {
+  reserve.add_if_room(:now, wish => {
     is_essential(home.setup, wish.id) and (wish.is_warning() or not no_room.has(wish.id))
   })
 
-  reserve.owe(:later, wish => is_essential(home.setup, wish.id))
+  reserve.add_if_room(:later, wish => is_essential(home.setup, wish.id))
   reserve
 }
 
@@ -115,14 +115,14 @@ fn wishes_to_put_away(home: Household, place_ids: [PlaceId], ids: [ThingId]) -> 
 
 // What these steps leave, before any wish has room.
 fn Layout.new(home: Household, place_ids: [PlaceId], wishes: [Wish], steps: [Step]) -> Layout {
-  Outlook { free, spares, .. } = Outlook(home, Plan { steps })
+  (free, spares) = left_after(home, steps)
   (least, cleared) = (always_free(home, steps), room_if_cleared(home, free, spares))
   ledgers = place_ids.map(id => {
     at_the_end = free.get(id) else 0
     clearable = cleared.get(id) else at_the_end
     Ledger {
-      now: Room { free: least.get(id) else 0, clearable },
-      later: Room { free: at_the_end, clearable },
+      now: Vacancy { free: least.get(id) else 0, clearable },
+      later: Vacancy { free: at_the_end, clearable },
     }
   })
 
@@ -137,11 +137,11 @@ fn Layout.new(home: Household, place_ids: [PlaceId], wishes: [Wish], steps: [Ste
   }
 }
 
-// Owes room to each of these wishes that fits, in some arrangement, beside those that are owed it.
-fn Reserve.owe(edit self, timing: Timing, is_eligible: fn(Wish) -> Bool) {
+// Reserves room for each of these wishes that fits, in some arrangement, beside the earlier ones.
+fn Reserve.add_if_room(edit self, timing: Timing, is_eligible: fn(Wish) -> Bool) {
   var refused = Set<(Int, Bool, List<Size>)>()
   for at in 0..@wishes.size {
-    if @timings[at] is not :not_owed or not is_eligible(@wishes[at]) { continue }
+    if @timings[at] is not :unreserved or not is_eligible(@wishes[at]) { continue }
     kind = (@wishes[at].size, @wishes[at].is_warning(), @wishes[at].choices.sorted())
     if refused.has(kind) { continue }
     before = copy @timings
@@ -168,10 +168,10 @@ fn Reserve.makes_room_for(edit self, at: Size) -> Bool {
   true
 }
 
-// Adds all that's owed to a layout, if it finds a way.
+// Adds all that's reserved to a layout, if it finds a way.
 fn Reserve.arranged(self, take layout: Layout) -> Layout? {
   for at in @packing_order {
-    if @timings[at] is not :not_owed and not @find_spot(edit layout, at) { return none }
+    if @timings[at] is not :unreserved and not @find_spot(edit layout, at) { return none }
   }
 
   layout
@@ -230,17 +230,17 @@ fn Layout.put(edit self, at: Size, wish: Wish, timing: Timing, place: Size) {
 }
 
 // Nothing is cleared for a warning, so it needs free space. A step can leave that to it.
-fn Room.for_warnings(self) -> Int { min(@free, @clearable) }
+fn Vacancy.for_warnings(self) -> Int { min(@free, @clearable) }
 
-fn Room.without(self, wish: Wish) -> Room {
-  Room {
+fn Vacancy.without(self, wish: Wish) -> Vacancy {
+  Vacancy {
     free: if wish.is_warning() { @free - wish.size } else { @free },
     clearable: @clearable - wish.size,
   }
 }
 
-fn Ledger.at_all_times(self) -> Room {
-  Room { free: min(@now.free, @later.free), clearable: min(@now.clearable, @later.clearable) }
+fn Ledger.at_all_times(self) -> Vacancy {
+  Vacancy { free: min(@now.free, @later.free), clearable: min(@now.clearable, @later.clearable) }
 }
 
 fn Ledger.has_room(self, wish: Wish, timing: Timing) -> Bool {
@@ -283,11 +283,11 @@ fn Reserve.wish_of(self, id: ThingId, is_warning: Bool) -> Size? {
   @wishes.find_where(wish => wish.is_warning() == is_warning and wish.id == id)
 }
 
-// The things that are owed room within her reach, or if there are none, in storage.
-fn Reserve.owed(self) -> List<ThingId> {
+// The things that have room reserved within her reach, or if there are none, in storage.
+fn Reserve.reserved_for(self) -> List<ThingId> {
   var in_reach = List<ThingId>(), in_storage = List<ThingId>()
   for at, wish in @wishes {
-    if @timings[at] is not :not_owed and @layout.spots[at] is some(place) {
+    if @timings[at] is not :unreserved and @layout.spots[at] is some(place) {
       edit ids = if @places[place].is_reachable { in_reach } else { in_storage }
       if not ids.has(wish.id) { ids.push(wish.id) }
     }
@@ -296,22 +296,22 @@ fn Reserve.owed(self) -> List<ThingId> {
   if in_reach.is_empty() { in_storage } else { in_reach }
 }
 
-// Whether all that's owed would still fit if these were the steps that are done.
+// Whether all that's reserved would still fit if these were the steps that are done.
 fn Reserve.allows_steps(self, home: Household, steps: [Step]) -> Bool {
   @arranged(Layout(home, @place_ids, @wishes, steps)) is not none
 }
 
 // ## What the warnings ask
 
-// Whether all that's owed fits if just these warnings are given places.
+// Whether all that's reserved fits if just these warnings are given places.
 fn Reserve.is_met_by(self, away: [Move]) -> Bool {
   start = @with_moves(copy @start, away) else return false
   layout = @arranged(copy start) else return false
   @moves_between(start, layout).is_empty()
 }
 
-// Gives each of these warnings its first choice that leaves room for all that's owed, after trying
-// the moves in `shown`.
+// Gives each of these warnings its first choice that leaves room for all that's reserved, after
+// trying the moves in `shown`.
 fn Reserve.harmless_moves(self, shown: [Move], ids: [ThingId]) -> List<Move> {
   choices = ids
     .filter_map(id => @wish_of(id, is_warning: true))

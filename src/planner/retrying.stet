@@ -7,7 +7,7 @@ pub fn plan_ignoring_warnings(home: Household) -> Plan {
   claim every step in result.steps { is_helpful(home, step) and clears_nothing_needed(home, step) }
   claim every step in result.steps { clears_the_way(home, step.bring, step.clear) }
 
-  // Nothing is brought, cleared or kept room for in a place that doesn't suit it.
+  // Nothing is brought, cleared or held in a place that doesn't suit it.
   claim every step in result.steps { all_suit(home.setup, moves_of(step)) }
   claim all_suit(home.setup, result.held)
 
@@ -34,14 +34,14 @@ pub fn plan_ignoring_warnings(home: Household) -> Plan {
     }
   }
 
-  // Room that's said to be kept is real, and no step takes it.
+  // Room that's said to be held is real, and no step takes it.
   claim are_proper_holds(home, result.held)
   claim if holds_together(home) { leaves_held_room(home, result.steps, result.held) }
 
   // Her lost pills never go without room for the sake of an ordinary thing.
   claim if holds_together(home) and has_ample_storage(home) {
     every id: Text {
-      if is_lost_essential(home, id) { has_its_due(home, result.held, id) }
+      if is_lost_essential(home, id) { is_held_if_possible(home, result.held, id) }
     }
   }
 
@@ -53,8 +53,8 @@ pub fn plan_ignoring_warnings(home: Household) -> Plan {
 
   // A lost thing that can't fit anyway mustn't steer the steps.
   without_the_rest = try_essentials_first(home, largest_first, fitting)
-  proof all_keep_their_due(home, sought, found.held, without_the_rest.held)
-  if keeps_all(without_the_rest.held, found.held) { without_the_rest } else { found }
+  proof stay_held_if_possible(home, sought, found.held, without_the_rest.held)
+  if holds_all_of(without_the_rest.held, found.held) { without_the_rest } else { found }
 }
 
 // Largest first packs best, so her own things only go first if that leaves something without room.
@@ -66,7 +66,7 @@ fn try_essentials_first(home: Household, largest_first: [ThingId], sought: [Thin
   }
 
   claim if holds_together(home) and has_ample_storage(home) {
-    all_have_their_due(home, sought, result.held)
+    are_held_if_possible(home, sought, result.held)
   }
 
   tightest = try_giving_way(home, largest_first, sought)
@@ -81,10 +81,10 @@ fn try_essentials_first(home: Household, largest_first: [ThingId], sought: [Thin
 
   prove has_essentials_first(home.setup, essentials_first)
   safest = try_giving_way(home, essentials_first, sought)
-  proof all_keep_their_due(home, sought, safest.held, tightest.held)
+  proof stay_held_if_possible(home, sought, safest.held, tightest.held)
   is_safer = tightest.no_room.any(id => is_essential(home.setup, id))
-    or not keeps_all(tightest.held, safest.held)
-  fits_more = safest.no_room.is_empty() and keeps_all(safest.held, tightest.held)
+    or not holds_all_of(tightest.held, safest.held)
+  fits_more = safest.no_room.is_empty() and holds_all_of(safest.held, tightest.held)
   if is_safer or fits_more { safest } else { tightest }
 }
 
@@ -93,7 +93,7 @@ fn try_giving_way(home: Household, missing: [ThingId], sought: [ThingId]) -> Pla
   proved require are_missing(home, missing) and are_sought(home, sought)
   claim accounts_for(home, missing, result)
   claim if holds_together(home) { explains_no_room(home, missing, result) }
-  claim if gives_first_pick(home, missing) { all_have_their_due(home, sought, result.held) }
+  claim if gives_first_pick(home, missing) { are_held_if_possible(home, sought, result.held) }
 
   usual = plan_once(home, missing, sought, gives_way: false)
   could_give_way = home.setup.things.any((_, thing) => thing.mark is :dangerous)

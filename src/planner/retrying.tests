@@ -7,7 +7,7 @@ import ./generated_homes {
   Cramped, Item, Marking, Shelf, Spaces, Use, WithLoft, add_lofts, home_of, seeded_home,
 }
 import ./slow_models {
-  accepts, could_bring, could_bring_everything, has_any_step, may_go, owed_room,
+  accepts, could_bring, could_bring_everything, has_any_step, may_go, essentials_that_fit,
 }
 
 test "a helper can follow the steps in order, and only the things with no step are left" (
@@ -45,7 +45,7 @@ test "if everything fits, doing a step leaves the rest of the list as it was" (
   was_tight = not fits_largest_first(home)
   for done, step in found.steps {
     moves.carry_out(edit home, step)
-    if not keeps_all(found.held, plan_ignoring_warnings(home).held) { return }
+    if not holds_all_of(found.held, plan_ignoring_warnings(home).held) { return }
     expect plan_ignoring_warnings(home).no_room.is_empty()
     if was_tight and fits_largest_first(home) { return }
     expect plan_ignoring_warnings(home).steps == found.steps[done + 1..]
@@ -94,12 +94,12 @@ test "given enough storage, nothing else takes the room of a thing that she alwa
 ) {
   var home = marking.maybe_on(drawn.home())
   add_lofts(edit home)
-  owed = owed_room(home)
+  expected = essentials_that_fit(home)
   expect plan_ignoring_warnings(home).no_room.is_empty() == could_bring_everything(home)
   expect held(plan_ignoring_warnings(home)).sorted()
-    == owed.filter(id => not home.locations.has(id)).sorted()
+    == expected.filter(id => not home.locations.has(id)).sorted()
   follow_the_list(edit home)
-  for id in owed {
+  for id in expected {
     if not home.locations.has(id) {
       home.locations[id] = "loft"
     } else {
@@ -108,7 +108,7 @@ test "given enough storage, nothing else takes the room of a thing that she alwa
   }
 
   follow_the_list(edit home)
-  expect owed.all(id => readiness.is_within_reach(home, id))
+  expect expected.all(id => readiness.is_within_reach(home, id))
 }
 
 test "a step only clears what its own thing needs cleared, whatever is lost" (
@@ -187,10 +187,10 @@ test "everything gets room whenever there's a way, though storage for a mark is 
     set_kind(edit home, id, kind)
   }
 
-  (found, owed) = (plan_ignoring_warnings(home), owed_room(home))
+  (found, expected) = (plan_ignoring_warnings(home), essentials_that_fit(home))
   expect found.no_room.is_empty() == could_bring_everything(home)
-  expect held(found).sorted() == owed.filter(id => not home.locations.has(id)).sorted()
-  expect not owed.any(id => found.no_room.has(id))
+  expect held(found).sorted() == expected.filter(id => not home.locations.has(id)).sorted()
+  expect not expected.any(id => found.no_room.has(id))
 }
 
 fn expect_idle_marks_change_nothing(plain: Household) {
@@ -238,7 +238,7 @@ test "if everything fits in a home with marks, it still does after each step" (
   while found.no_room.is_empty() and found.steps.first() is some(step) {
     moves.carry_out(edit home, step)
     next = plan_ignoring_warnings(home)
-    if not keeps_all(found.held, next.held) { return }
+    if not holds_all_of(found.held, next.held) { return }
     expect next.no_room.is_empty()
     found = next
   }

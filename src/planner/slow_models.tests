@@ -53,21 +53,21 @@ pub fn could_bring(home: Household, ids: [ThingId]) -> Bool {
 
 // The things that she always needs and that should get room: those whose place is known, and then
 // the lost ones, as long as each could fit beside those before it.
-pub fn owed_room(home: Household) -> List<ThingId> {
+pub fn essentials_that_fit(home: Household) -> List<ThingId> {
   essentials = readiness.missing(home).filter(id => home.setup.things.get(id)?.is_essential == true)
-  var owed = List<ThingId>()
+  var fitting = List<ThingId>()
   for id in essentials.sorted_by(id => (not home.locations.has(id), -Int(home.spaces_of(id)))) {
-    if could_bring(home, owed + [id]) { owed.push(id) }
+    if could_bring(home, fitting + [id]) { fitting.push(id) }
   }
 
-  owed
+  fitting
 }
 
-// Whether all that she needs and whose place is known could fit, beside the lost things that are
-// owed room.
+// Whether all that she needs and whose place is known could fit, beside the lost things that
+// should hold room.
 pub fn could_bring_everything(home: Household) -> Bool {
   known = readiness.missing(home).filter(id => home.locations.has(id))
-  could_bring(home, known + owed_room(home).filter(id => not home.locations.has(id)))
+  could_bring(home, known + essentials_that_fit(home).filter(id => not home.locations.has(id)))
 }
 
 // Whether Done would accept each of these steps in turn.

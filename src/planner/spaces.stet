@@ -85,13 +85,13 @@ fn always_free(home: Household, steps: [Step]) -> FreeSpaces {
     }
 
     account_for_all(edit free, home, step.moves())
-    keep_least(edit least, free)
+    lower_to(edit least, free)
   }
 
   least
 }
 
-fn keep_least(edit least: FreeSpaces, free: FreeSpaces) {
+fn lower_to(edit least: FreeSpaces, free: FreeSpaces) {
   claim every place_id, was in old least { least.get(place_id) == min(was, room(free, place_id)) }
 
   for place_id, edit lowest in least { lowest = min(lowest, free.get(place_id) else 0) }

@@ -5,22 +5,23 @@ part of planner
 
 fn steer_off_reserve(home: Household, usual: Plan) -> Plan {
   var ideal = Reserve(home, [], usual.no_room)
-  if ideal.owed().is_empty() { return usual }
-  var best = Spared(home, usual)
+  if ideal.reserved_for().is_empty() { return usual }
+  var best = Candidate(home, usual)
   if best.found.steps == usual.steps
       and best.rank >= ideal.rank(home)
-      and keeps_all(best.found.held, usual.held) {
+      and holds_all_of(best.found.held, usual.held) {
     return usual
   }
 
-  // This moves the room that's owed to where it leaves the most for the rest.
-  ideal.owe(:now, wish => not wish.is_warning() and not is_essential(home.setup, wish.id))
-  around = Spared(home, plan_ignoring_warnings(ideal.set_aside(copy home, may_clear: true)))
+  // This moves the room that's reserved to where it leaves the most for the rest.
+  ideal.add_if_room(:now, wish => not wish.is_warning() and not is_essential(home.setup, wish.id))
+  around = Candidate(home, plan_ignoring_warnings(ideal.set_aside(copy home, may_clear: true)))
   if around.score(home) > best.score(home) { best = around }
 
   // A step would rather go elsewhere than clear more than its own thing needs.
   if best.found.no_room.size <= usual.no_room.size and clears_too_much(home, best.found.steps) {
-    elsewhere = Spared(home, plan_ignoring_warnings(ideal.set_aside(copy home, may_clear: false)))
+    elsewhere =
+      Candidate(home, plan_ignoring_warnings(ideal.set_aside(copy home, may_clear: false)))
     if elsewhere.score(home) >= best.score(home) { best = elsewhere }
   }
 
@@ -28,7 +29,7 @@ fn steer_off_reserve(home: Household, usual: Plan) -> Plan {
 
   // Her steps are planned by themselves, and the rest wait for them.
   hers = missing_by_size(home).filter(id => is_essential(home.setup, id))
-  Spared(
+  Candidate(
     home,
     try_essentials_first(home, hers, hers.filter(id => not home.locations.has(id))),
   ).found
@@ -45,14 +46,15 @@ fn clears_too_much(home: Household, steps: [Step]) -> Bool {
   false
 }
 
-// A plan without the ordinary things' steps that would take owed room, and who is then owed it.
-data Spared { found: Plan, rank: List<Bool> }
+// A plan without the ordinary things' steps that would take reserved room, and who is then reserved
+// it.
+data Candidate { found: Plan, rank: List<Bool> }
 
-fn Spared.new(home: Household, proposed: Plan) -> Spared {
+fn Candidate.new(home: Household, proposed: Plan) -> Candidate {
   for_essentials = proposed.steps.filter(step => is_for_essential(home, step))
   reserve = Reserve(home, for_essentials, proposed.no_room)
   var found = harmless_part(home, proposed, steps => reserve.allows_steps(home, steps))
-  var kept_for = reserve.owed(), rank = reserve.rank(home)
+  var reserved_for = reserve.reserved_for(), rank = reserve.rank(home)
 
   // If the warnings are done before any step, their room may go to one that has none now.
   if rank.has(false) {
@@ -68,7 +70,8 @@ fn Spared.new(home: Household, proposed: Plan) -> Spared {
 
     if found.steps.size < count {
       brought = moved_by(found.steps)
-      kept_for += next.owed().filter(id => not kept_for.has(id) and not brought.has(id))
+      reserved_for += next.reserved_for()
+        .filter(id => not reserved_for.has(id) and not brought.has(id))
     }
   }
 
@@ -76,11 +79,11 @@ fn Spared.new(home: Household, proposed: Plan) -> Spared {
   if not for_essentials.all(step => found.steps.has(step)) { rank.clear() }
 
   // A warning may have taken the room that a lost thing held.
-  found.held.retain(move => kept_for.has(move.thing_id))
-  Spared { found: Plan { ..found, kept_for }, rank }
+  found.held.retain(move => reserved_for.has(move.thing_id))
+  Candidate { found: Plan { ..found, reserved_for }, rank }
 }
 
-fn Spared.score(self, home: Household) -> (List<Bool>, List<Bool>) {
+fn Candidate.score(self, home: Household) -> (List<Bool>, List<Bool>) {
   known = readiness.missing(home).filter(id => home.locations.has(id))
   (copy @rank, who_gets_room(home, known, @found))
 }
@@ -91,18 +94,18 @@ fn is_for_essential(home: Household, step: Step) -> Bool {
 
 fn harmless_part(home: Household, take proposed: Plan, are_harmless: fn([Step]) -> Bool) -> Plan {
   if are_harmless(proposed.steps) { return workable_part(home, proposed) }
-  var kept = List<Step>()
+  var left = List<Step>()
   for at, step in proposed.steps {
-    kept.push(step)
+    left.push(step)
     if is_for_essential(home, step) { continue }
     to_come = proposed.steps[at + 1..].filter(later => is_for_essential(home, later))
-    if not are_harmless(copy kept + to_come) { _ = kept.pop() }
+    if not are_harmless(copy left + to_come) { _ = left.pop() }
   }
 
-  workable_part(home, Plan { ..proposed, steps: kept })
+  workable_part(home, Plan { ..proposed, steps: left })
 }
 
-// The home without the room that's owed to anything that `plan_ignoring_warnings` wouldn't find
+// The home without the room that's reserved to anything that `plan_ignoring_warnings` wouldn't find
 // room for by itself. Stand-ins fill the free spaces, and spares that are in that room count as
 // needed. Unless `may_clear`, so do the others in the same place.
 fn Reserve.set_aside(self, take home: Household, may_clear: Bool) -> Household {
@@ -122,8 +125,8 @@ fn Reserve.set_aside(self, take home: Household, may_clear: Bool) -> Household {
     unwanted = @layout.ledgers[place].at_all_times().clearable
     for id in spares {
       size = home.spaces_of(id)
-      is_in_owed_room = excess > 0 and size <= excess + unwanted
-      if home.locations.get(id) != place_id or (may_clear and not is_in_owed_room) { continue }
+      is_in_reserved_room = excess > 0 and size <= excess + unwanted
+      if home.locations.get(id) != place_id or (may_clear and not is_in_reserved_room) { continue }
       if edit home.setup.things.get(id) is some(thing) { thing.is_essential = true }
       excess -= size
     }

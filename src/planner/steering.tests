@@ -21,10 +21,10 @@ fn Offer.done_in(self, take home: Household) -> Household {
 test "what she always needs gets its steps, its warnings' places and its held room, in that order" {
   home = muddled_home(each(0..5000))
   (wanted, tidy) = (wants(home), offer_in(home).done_in(home))
-  (owed, unmet) = (prospects(home, wanted), wants(tidy))
+  (expected, unmet) = (prospects(home, wanted), wants(tidy))
   known = wanted.filter(want => home.locations.has(want.id))
-  expect known.map(want => not unmet.has(want)) >= owed[..known.size]
-  expect prospects(tidy, wanted) >= owed
+  expect known.map(want => not unmet.has(want)) >= expected[..known.size]
+  expect prospects(tidy, wanted) >= expected
 }
 
 test "if there's a way to fit the steps beside what she always needs, nothing has no room" {

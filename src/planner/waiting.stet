@@ -11,7 +11,7 @@ pub fn waiting_steps(home: Household, steps: [Step]) -> Set<ThingId> {
     account_for_all(edit if_first, home, step.moves())
     if if_first.any((_, spaces) => spaces < 0) { ids.add(step.bring.thing_id) }
     account_for_all(edit free, home, step.moves())
-    keep_least(edit least_free, free)
+    lower_to(edit least_free, free)
   }
 
   ids
