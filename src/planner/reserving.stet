@@ -268,7 +268,7 @@ fn Ledger.worth(self) -> Int {
 
 // Whether each thing that she always needs has room now, by priority, and then whether it will.
 // The better reserve's list is greater.
-fn Reserve.rank(self, home: Household) -> List<Bool> {
+fn Reserve.who_is_served(self, home: Household) -> List<Bool> {
   wanted = missing_by_size(home).map(id => (copy id, false))
     + marks.warnings(home).map(it => (copy it.thing_id, true))
   timings = wanted

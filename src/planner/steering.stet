@@ -3,38 +3,43 @@
 // would still do harm.
 part of planner
 
+// Tries up to four plans, and picks the one that's best for the things that she always needs.
 fn steer_off_reserve(home: Household, usual: Plan) -> Plan {
+  // This is what she could have if no step had been chosen yet.
   var ideal = Reserve(home, [], usual.no_room)
   if ideal.reserved_for().is_empty() { return usual }
+
+  // First comes the usual plan, less any step that does harm. Mostly there's none.
   var best = Candidate(home, usual)
-  if best.found.steps == usual.steps
-      and best.rank >= ideal.rank(home)
-      and holds_all_of(best.found.held, usual.held) {
+  if best.plan.steps == usual.steps
+      and best.outcome is :serves(served)
+      and served >= ideal.who_is_served(home)
+      and holds_all_of(best.plan.held, usual.held) {
     return usual
   }
 
-  // This moves the room that's reserved to where it leaves the most for the rest.
+  // Second, the steps are planned around the reserve. The ordinary things are added to that first,
+  // so that it's arranged to leave them the most room.
   ideal.add_if_room(:now, wish => not wish.is_warning() and not is_essential(home.setup, wish.id))
   around = Candidate(home, plan_ignoring_warnings(ideal.set_aside(copy home, may_clear: true)))
   if around.score(home) > best.score(home) { best = around }
 
-  // A step would rather go elsewhere than clear more than its own thing needs.
-  if best.found.no_room.size <= usual.no_room.size and clears_too_much(home, best.found.steps) {
+  // Third, a step would rather go elsewhere than clear more than its own thing needs.
+  if best.plan.no_room.size <= usual.no_room.size and clears_too_much(home, best.plan.steps) {
     elsewhere =
       Candidate(home, plan_ignoring_warnings(ideal.set_aside(copy home, may_clear: false)))
     if elsewhere.score(home) >= best.score(home) { best = elsewhere }
   }
 
-  if not best.rank.is_empty() { return best.found }
+  if best.outcome is :serves(_) { return best.plan }
 
-  // Her steps are planned by themselves, and the rest wait for them.
+  // If all of those lose one of her steps, hers are planned by themselves, and the rest wait.
   hers = missing_by_size(home).filter(id => is_essential(home.setup, id))
-  Candidate(
-    home,
-    try_essentials_first(home, hers, hers.filter(id => not home.locations.has(id))),
-  ).found
+  sought = hers.filter(id => not home.locations.has(id))
+  Candidate(home, try_essentials_first(home, hers, sought)).plan
 }
 
+// Whether some step leaves room for the last spare that it clears.
 fn clears_too_much(home: Household, steps: [Step]) -> Bool {
   var free = free_spaces(home)
   for step in steps {
@@ -46,52 +51,65 @@ fn clears_too_much(home: Household, steps: [Step]) -> Bool {
   false
 }
 
-// A plan without the ordinary things' steps that would take reserved room, and who is then reserved
-// it.
-data Candidate { found: Plan, rank: List<Bool> }
+// A plan that takes no reserved room, and how it does for the things that she always needs.
+data Candidate { plan: Plan, outcome: Outcome }
+
+type Outcome =
+  // A step for one of those things needed the room that a dropped step would have cleared.
+  | loses_her_step
+  // This holds `Reserve.who_is_served`.
+  | serves(List<Bool>)
 
 fn Candidate.new(home: Household, proposed: Plan) -> Candidate {
-  for_essentials = proposed.steps.filter(step => is_for_essential(home, step))
-  reserve = Reserve(home, for_essentials, proposed.no_room)
+  hers = proposed.steps.filter(step => is_for_essential(home, step))
+  reserve = Reserve(home, hers, proposed.no_room)
+  served = reserve.who_is_served(home)
   var found = harmless_part(home, proposed, steps => reserve.allows_steps(home, steps))
-  var reserved_for = reserve.reserved_for(), rank = reserve.rank(home)
-
-  // If the warnings are done before any step, their room may go to one that has none now.
-  if rank.has(false) {
-    var tidy = copy home
-    for move in places_to_put_away(home, found) {
-      if move.to is some(place_id) { tidy.locations[move.thing_id] = place_id }
-    }
-
-    (next, count) = (Reserve(tidy, [], []), found.steps.size)
-    found = harmless_part(home, found, steps => {
-      next.allows_steps(tidy, steps.filter(step => not is_for_essential(home, step)))
-    })
-
-    if found.steps.size < count {
-      brought = moved_by(found.steps)
-      reserved_for += next.reserved_for()
-        .filter(id => not reserved_for.has(id) and not brought.has(id))
-    }
-  }
-
-  // It has no rank if one of her steps needed the room that a dropped one cleared.
-  if not for_essentials.all(step => found.steps.has(step)) { rank.clear() }
+  found.reserved_for = reserve.reserved_for()
+  if served.has(false) { found = harmless_after_warnings(home, found) }
 
   // A warning may have taken the room that a lost thing held.
-  found.held.retain(move => reserved_for.has(move.thing_id))
-  Candidate { found: Plan { ..found, reserved_for }, rank }
+  found.held.retain(move => found.reserved_for.has(move.thing_id))
+  has_all_hers = hers.all(step => found.steps.has(step))
+  Candidate { plan: found, outcome: if has_all_hers { :serves(served) } else { :loses_her_step } }
 }
 
-fn Candidate.score(self, home: Household) -> (List<Bool>, List<Bool>) {
+// The better candidate's score is greater. It goes by whether her steps are all there, then by
+// which always-needed things are served, and last by which other things have a step.
+fn Candidate.score(self, home: Household) -> (Bool, List<Bool>, List<Bool>) {
   known = readiness.missing(home).filter(id => home.locations.has(id))
-  (copy @rank, who_gets_room(home, known, @found))
+  have_steps = who_gets_room(home, known, @plan)
+  match @outcome {
+    :serves(served) => (true, served, have_steps)
+    :loses_her_step => (false, [], have_steps)
+  }
 }
 
-fn is_for_essential(home: Household, step: Step) -> Bool {
-  is_essential(home.setup, step.bring.thing_id)
+// If the warnings are done before any step, their room may go to an always-needed thing that has
+// none now. This drops the ordinary steps that would take that room, and reserves it.
+fn harmless_after_warnings(home: Household, proposed: Plan) -> Plan {
+  var tidy = copy home
+  for move in places_to_put_away(home, proposed) {
+    if move.to is some(place_id) { tidy.locations[move.thing_id] = place_id }
+  }
+
+  reserve = Reserve(tidy, [], [])
+  var found = harmless_part(home, proposed, steps => {
+    reserve.allows_steps(tidy, steps.filter(step => not is_for_essential(home, step)))
+  })
+
+  found.reserved_for = proposed.reserved_for
+  if found.steps.size < proposed.steps.size {
+    brought = moved_by(found.steps)
+    found.reserved_for += reserve.reserved_for()
+      .filter(id => not proposed.reserved_for.has(id) and not brought.has(id))
+  }
+
+  found
 }
 
+// Drops each ordinary step that does harm beside hers and the earlier ones, and then any step that
+// can't be done without those.
 fn harmless_part(home: Household, take proposed: Plan, are_harmless: fn([Step]) -> Bool) -> Plan {
   if are_harmless(proposed.steps) { return workable_part(home, proposed) }
   var left = List<Step>()
@@ -103,6 +121,10 @@ fn harmless_part(home: Household, take proposed: Plan, are_harmless: fn([Step]) 
   }
 
   workable_part(home, Plan { ..proposed, steps: left })
+}
+
+fn is_for_essential(home: Household, step: Step) -> Bool {
+  is_essential(home.setup, step.bring.thing_id)
 }
 
 // The home without the room that's reserved to anything that `plan_ignoring_warnings` wouldn't find
