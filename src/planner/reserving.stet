@@ -3,7 +3,7 @@
 part of planner
 
 // A place's free spaces, and what they would be without its spares.
-data Vacancy { free: Int, clearable: Int }
+data Vacancy { free: Int, if_cleared: Int }
 
 // `later` is once the warnings that have been given places are done.
 data Ledger { now: Vacancy, later: Vacancy }
@@ -25,7 +25,8 @@ type Timing = unreserved | now | for_now | later
 
 data Layout {
   ledgers: List<Ledger>,
-  // For each wish, where it has gone, and whether it's a spare whose room is counted as clearable.
+  // For each wish, where it has gone, and whether it's a spare whose room is counted in
+  // `if_cleared`.
   spots: List<Size?>,
   are_clearable: List<Bool>,
 }
@@ -119,10 +120,10 @@ fn Layout.new(home: Household, place_ids: [PlaceId], wishes: [Wish], steps: [Ste
   (least, cleared) = (always_free(home, steps), room_if_cleared(home, free, spares))
   ledgers = place_ids.map(id => {
     at_the_end = free.get(id) else 0
-    clearable = cleared.get(id) else at_the_end
+    if_cleared = cleared.get(id) else at_the_end
     Ledger {
-      now: Vacancy { free: least.get(id) else 0, clearable },
-      later: Vacancy { free: at_the_end, clearable },
+      now: Vacancy { free: least.get(id) else 0, if_cleared },
+      later: Vacancy { free: at_the_end, if_cleared },
     }
   })
 
@@ -225,22 +226,24 @@ fn Layout.put(edit self, at: Size, wish: Wish, timing: Timing, place: Size) {
   @ledgers[place] = @ledgers[place].without(wish, timing)
   if timing is :now and wish.leaves is some(from) {
     @ledgers[from].later.free += wish.size
-    if not @are_clearable[at] { @ledgers[from].later.clearable += wish.size }
+    if not @are_clearable[at] { @ledgers[from].later.if_cleared += wish.size }
   }
 }
 
+fn Vacancy.under_spares(self) -> Int { @if_cleared - @free }
+
 // Nothing is cleared for a warning, so it needs free space. A step can leave that to it.
-fn Vacancy.for_warnings(self) -> Int { min(@free, @clearable) }
+fn Vacancy.for_warnings(self) -> Int { min(@free, @if_cleared) }
 
 fn Vacancy.without(self, wish: Wish) -> Vacancy {
   Vacancy {
     free: if wish.is_warning() { @free - wish.size } else { @free },
-    clearable: @clearable - wish.size,
+    if_cleared: @if_cleared - wish.size,
   }
 }
 
 fn Ledger.at_all_times(self) -> Vacancy {
-  Vacancy { free: min(@now.free, @later.free), clearable: min(@now.clearable, @later.clearable) }
+  Vacancy { free: min(@now.free, @later.free), if_cleared: min(@now.if_cleared, @later.if_cleared) }
 }
 
 fn Ledger.has_room(self, wish: Wish, timing: Timing) -> Bool {
@@ -250,7 +253,7 @@ fn Ledger.has_room(self, wish: Wish, timing: Timing) -> Bool {
     else => @at_all_times()
   }
 
-  wish.size <= if wish.is_warning() { left.for_warnings() } else { left.clearable }
+  wish.size <= if wish.is_warning() { left.for_warnings() } else { left.if_cleared }
 }
 
 fn Ledger.without(self, wish: Wish, timing: Timing) -> Ledger {
@@ -261,7 +264,7 @@ fn Ledger.without(self, wish: Wish, timing: Timing) -> Ledger {
 }
 
 fn Ledger.worth(self) -> Int {
-  @at_all_times().for_warnings() + @at_all_times().clearable + @later.for_warnings()
+  @at_all_times().for_warnings() + @at_all_times().if_cleared + @later.for_warnings()
 }
 
 // ## What the steps ask

@@ -127,38 +127,68 @@ fn is_for_essential(home: Household, step: Step) -> Bool {
   is_essential(home.setup, step.bring.thing_id)
 }
 
-// The home without the room that's reserved to anything that `plan_ignoring_warnings` wouldn't find
-// room for by itself. Stand-ins fill the free spaces, and spares that are in that room count as
-// needed. Unless `may_clear`, so do the others in the same place.
+// ## A home with less room
+
+// A copy of the home in which stage 1 can't use the reserved room. Stage 1 counts a place's free
+// spaces and its spares as room, so this fills the first with stand-ins, and has the second count
+// as needed. Unless `may_clear`, no spare at all may be cleared from a place that has less room.
 fn Reserve.set_aside(self, take home: Household, may_clear: Bool) -> Household {
+  // Misplaced spares come first, since their own warnings can take them away.
+  spares = spares_within_reach(home).sorted_by(id => not marks.is_in_wrong_place(home, id))
+  for place, for_steps in @left_for_steps() {
+    (place_id, was) = (@place_ids[place], @start.ledgers[place].now)
+    if for_steps == was { continue }
+
+    // Stand-ins will bring the free spaces down to `for_steps.free`. Stage 1 would still count
+    // every spare's room on top of that, which is this much more than the steps may have.
+    var overcount = for_steps.free + was.under_spares() - for_steps.if_cleared
+
+    // A spare that stays takes all its spaces with it. That may be more than the overcount, as long
+    // as the difference comes out of room that no wish has.
+    unwished = @layout.ledgers[place].at_all_times().if_cleared
+    for id in spares {
+      if home.locations.get(id) != place_id { continue }
+      size = home.spaces_of(id)
+      is_in_reserved_room = overcount > 0 and size <= overcount + unwished
+      if is_in_reserved_room or not may_clear {
+        count_as_needed(edit home, id)
+        overcount -= size
+      }
+    }
+
+    // Any overcount that's left comes out of the free spaces.
+    still_free = max(for_steps.free - max(overcount, 0), 0)
+    add_stand_ins(edit home, place_id, was.free - still_free)
+  }
+
+  home
+}
+
+// The room in each place that stage 1 may use. It finds room by itself for steps and holds, so that
+// isn't taken out, unless it's only there once the warnings are done.
+fn Reserve.left_for_steps(self) -> List<Vacancy> {
   var ledgers = copy @layout.ledgers
   for at, wish in @wishes {
     if wish.is_warning() or @timings[at] is :later { continue }
     place = @layout.spots[at] else continue
-    ledgers[place].now.clearable += wish.size
-    if @timings[at] is :now { ledgers[place].later.clearable += wish.size }
+    ledgers[place].now.if_cleared += wish.size
+    if @timings[at] is :now { ledgers[place].later.if_cleared += wish.size }
   }
 
-  spares = spares_within_reach(home).sorted_by(id => not marks.is_in_wrong_place(home, id))
-  for place, place_id in @place_ids {
-    (was, left) = (@start.ledgers[place].now, ledgers[place].at_all_times())
-    if left == was { continue }
-    var excess = left.free + (was.clearable - was.free) - left.clearable
-    unwanted = @layout.ledgers[place].at_all_times().clearable
-    for id in spares {
-      size = home.spaces_of(id)
-      is_in_reserved_room = excess > 0 and size <= excess + unwanted
-      if home.locations.get(id) != place_id or (may_clear and not is_in_reserved_room) { continue }
-      if edit home.setup.things.get(id) is some(thing) { thing.is_essential = true }
-      excess -= size
-    }
+  ledgers.map(ledger => ledger.at_all_times())
+}
 
-    for space in max(left.free - max(excess, 0), 0)..was.free {
-      id = "space {space} of {place_id}"
-      home.setup.things[id] = Thing { name: "Stand-in", is_essential: @places[place].is_reachable }
-      home.locations[id] = place_id
-    }
+fn count_as_needed(edit home: Household, id: ThingId) {
+  if edit home.setup.things.get(id) is some(thing) { thing.is_essential = true }
+}
+
+// Fills spaces with small things that stage 1 won't move. Within reach they're needed, or it would
+// clear them, and in storage they aren't, or it would bring them.
+fn add_stand_ins(edit home: Household, place_id: PlaceId, spaces: Int) {
+  is_reachable = home.setup.places.get(place_id)?.is_reachable == true
+  for space in 0..spaces {
+    id = "space {space} of {place_id}"
+    home.setup.things[id] = Thing { name: "Stand-in", is_essential: is_reachable }
+    home.locations[id] = place_id
   }
-
-  home
 }
