@@ -124,8 +124,8 @@ fn put_away_in_order(home: Household, found: Plan, first: [Move], ids: [ThingId]
     if made.any(move => move.thing_id == id) { continue }
     (from, size) = (home.locations.get(id), home.spaces_of(id))
     stays_in_reach = needed.has(id) and readiness.is_within_reach(home, id)
-    choices =
-      places_with_room(home, unclaimed, best_first, id, stays_in_reach).sorted_by(to => to != only)
+    roomy = best_first.filter(place_id => (unclaimed.get(place_id) else 0) >= size)
+    choices = places_to_send_to(home, roomy, id, stays_in_reach).sorted_by(to => to != only)
     kind = (from, size, mark_of(home.setup, id), stays_in_reach)
     may_take_held_room = is_essential(home.setup, id)
     if choices.is_empty() or (turned_away.has(kind) and not may_take_held_room) { continue }
@@ -157,29 +157,23 @@ fn put_away_in_order(home: Household, found: Plan, first: [Move], ids: [ThingId]
   made
 }
 
-// The places that a thing could be sent to, with those in its own room first.
-fn places_with_room(
+// Those of these places that a thing may be sent to if there's room, with its own room's first.
+fn places_to_send_to(
   home: Household,
-  free: FreeSpaces,
-  best_first: [PlaceId],
+  among: [PlaceId],
   id: ThingId,
   stays_in_reach: Bool,
 ) -> List<PlaceId> {
-  proved require every place_id: Text {
-    best_first.has(place_id) == home.setup.places.has(place_id)
-  }
-
+  proved require every place_id in among { home.setup.places.has(place_id) }
   proved require stays_in_reach == (needs(home.setup, id) and can_reach(home, id))
   claim every place_id: Text {
-    result.has(place_id)
-      == (may_go_in(home, id, place_id) and room(free, place_id) >= size_of(home.setup.things, id))
+    result.has(place_id) == (among.has(place_id) and may_go_in(home, id, place_id))
   }
 
-  (from, size) = (home.locations.get(id) else "", home.spaces_of(id))
-  best_first
+  from = home.locations.get(id) else ""
+  among
     .filter(place_id => {
-      (free.get(place_id) else 0) >= size
-        and is_suitable(home.setup, id, place_id)
+      is_suitable(home.setup, id, place_id)
         and (not stays_in_reach or home.setup.places.get(place_id)?.is_reachable == true)
     })
     .sorted_by(place_id => distance(home.setup, from, place_id))

@@ -20,14 +20,25 @@ data Wish {
 
 fn Wish.is_warning(self) -> Bool { @leaves is not none }
 
-// A lost thing has its room `for_now` if something that matters more will need it later.
-type Timing = unreserved | now | for_now | later
+// When a wish has its room.
+type Timing =
+  | unreserved
+  // Both before and after the warnings are done.
+  | now
+  // Only until they're done. That's for a lost thing, if something that matters more needs it then.
+  | for_now
+  // Only once they're done.
+  | later
 
+// What a layout has done with a wish. One whose thing is moved by a step needs no other place.
+type Placing = unplaced | moved_by_step | at(Size)
+
+// One way to arrange the wishes, with a ledger for each place.
 data Layout {
   ledgers: List<Ledger>,
-  // For each wish, where it has gone, and whether it's a spare whose room is counted in
+  // For each wish, its placing, and whether it's a spare whose room is counted in
   // `if_cleared`.
-  spots: List<Size?>,
+  placings: List<Placing>,
   are_clearable: List<Bool>,
 }
 
@@ -101,10 +112,9 @@ fn wishes_to_put_away(home: Household, place_ids: [PlaceId], ids: [ThingId]) -> 
   proved require every id: Text { place_ids.has(id) == home.setup.places.has(id) }
 
   needed = readiness.needed(home.setup)
-  roomy = Map.of(place_ids, id => (copy id, Int(Bulk.large.spaces)))
   ids.map(id => {
     stays_in_reach = needed.has(id) and readiness.is_within_reach(home, id)
-    choices = places_with_room(home, roomy, place_ids, id, stays_in_reach)
+    choices = places_to_send_to(home, place_ids, id, stays_in_reach)
     Wish {
       id,
       size: home.spaces_of(id),
@@ -127,11 +137,14 @@ fn Layout.new(home: Household, place_ids: [PlaceId], wishes: [Wish], steps: [Ste
     }
   })
 
-  // What a step moves needs no other place, so any spot will do for it.
   (moved, storage) = (moved_by(steps), stores(home.setup, free))
   Layout {
     ledgers,
-    spots: wishes.map(wish => if moved.has(wish.id) { some(Size(0)) } else { none }),
+    placings: wishes.map(wish => if moved.has(wish.id) {
+      Placing.moved_by_step
+    } else {
+      :unplaced
+    }),
     are_clearable: wishes.map(
       it => spares.has(it.id) and find_store(home, storage, it.id) is not none
     ),
@@ -164,7 +177,7 @@ fn Reserve.add_if_room(edit self, timing: Timing, is_eligible: fn(Wish) -> Bool)
 // Everything is only arranged afresh if the wish doesn't fit as things are.
 fn Reserve.makes_room_for(edit self, at: Size) -> Bool {
   var layout = copy @layout
-  if not @find_spot(edit layout, at) { layout = @arranged(copy @start) else return false }
+  if not @find_place(edit layout, at) { layout = @arranged(copy @start) else return false }
   @layout = layout
   true
 }
@@ -172,7 +185,7 @@ fn Reserve.makes_room_for(edit self, at: Size) -> Bool {
 // Adds all that's reserved to a layout, if it finds a way.
 fn Reserve.arranged(self, take layout: Layout) -> Layout? {
   for at in @packing_order {
-    if @timings[at] is not :unreserved and not @find_spot(edit layout, at) { return none }
+    if @timings[at] is not :unreserved and not @find_place(edit layout, at) { return none }
   }
 
   layout
@@ -180,14 +193,14 @@ fn Reserve.arranged(self, take layout: Layout) -> Layout? {
 
 // If need be, this gives places to the warnings that are in a wish's way. An unmarked thing only
 // takes childproof room if it has to.
-fn Reserve.find_spot(self, edit layout: Layout, at: Size) -> Bool {
-  if layout.spots[at] is not none { return true }
+fn Reserve.find_place(self, edit layout: Layout, at: Size) -> Bool {
+  if layout.placings[at] is not :unplaced { return true }
   timing = @timings[at]
   for is_childproof in [false, true] {
     choices = @wishes[at].choices.filter(it => (@places[it].kind is :childproof) == is_childproof)
     if @put_in_best(edit layout, at, timing, choices) { return true }
     for place in choices {
-      in_the_way = @leavers[place].filter(leaver => layout.spots[leaver] is none)
+      in_the_way = @leavers[place].filter(leaver => layout.placings[leaver] is :unplaced)
       if in_the_way.is_empty() { continue }
       var trial = copy layout
       for leaver in in_the_way {
@@ -222,7 +235,7 @@ fn Reserve.put_in_best(
 }
 
 fn Layout.put(edit self, at: Size, wish: Wish, timing: Timing, place: Size) {
-  @spots[at] = place
+  @placings[at] = :at(place)
   @ledgers[place] = @ledgers[place].without(wish, timing)
   if timing is :now and wish.leaves is some(from) {
     @ledgers[from].later.free += wish.size
@@ -263,6 +276,7 @@ fn Ledger.without(self, wish: Wish, timing: Timing) -> Ledger {
   }
 }
 
+// A measure of how much use a place still is. Only the difference that a wish makes to it counts.
 fn Ledger.worth(self) -> Int {
   @at_all_times().for_warnings() + @at_all_times().if_cleared + @later.for_warnings()
 }
@@ -290,7 +304,7 @@ fn Reserve.wish_of(self, id: ThingId, is_warning: Bool) -> Size? {
 fn Reserve.reserved_for(self) -> List<ThingId> {
   var in_reach = List<ThingId>(), in_storage = List<ThingId>()
   for at, wish in @wishes {
-    if @timings[at] is not :unreserved and @layout.spots[at] is some(place) {
+    if @timings[at] is not :unreserved and @layout.placings[at] is :at(place) {
       edit ids = if @places[place].is_reachable { in_reach } else { in_storage }
       if not ids.has(wish.id) { ids.push(wish.id) }
     }
@@ -321,11 +335,12 @@ fn Reserve.harmless_moves(self, shown: [Move], ids: [ThingId]) -> List<Move> {
     .flat_map(at => @wishes[at].choices.map(place => @move_of(at, place)))
   var start = copy @start, layout = copy @layout, made = List<Move>()
 
-  // Nothing counts on a warning that has no spot in `layout`, so only its size tells it apart.
+  // Nothing counts on a warning that `layout` leaves unplaced, so only its size tells it apart.
   var refused = Set<(Size?, PlaceId?, Int)>()
   for move in shown + choices {
     at = @wish_of(move.thing_id, is_warning: true) else continue
-    kind = (layout.spots[at].map(_ => at), copy move.to, @wishes[at].size)
+    counted_on: Size? = if layout.placings[at] is :unplaced { none } else { at }
+    kind = (counted_on, copy move.to, @wishes[at].size)
     if refused.has(kind) { continue }
     more = @with_moves(copy start, [move]) else continue
     if @arranged(copy more) is some(other) {
@@ -346,7 +361,10 @@ fn Reserve.with_moves(self, take layout: Layout, away: [Move]) -> Layout? {
     place = try @place_ids.find(try move.to)
     wish = @wishes[at]
     fits = wish.choices.has(place) and layout.ledgers[place].now.free >= wish.size
-    if not fits or layout.spots[at] is not none or move != @move_of(at, place) { return none }
+    if not fits or layout.placings[at] is not :unplaced or move != @move_of(at, place) {
+      return none
+    }
+
     layout.put(at, wish, :now, place)
   }
 
@@ -357,8 +375,8 @@ fn Reserve.with_moves(self, take layout: Layout, away: [Move]) -> Layout? {
 fn Reserve.moves_between(self, start: Layout, layout: Layout) -> List<Move> {
   var found = List<Move>()
   for at, wish in @wishes {
-    is_new = wish.is_warning() and start.spots[at] is none and @timings[at] is not :later
-    if is_new and layout.spots[at] is some(place) { found.push(@move_of(at, place)) }
+    is_new = wish.is_warning() and start.placings[at] is :unplaced and @timings[at] is not :later
+    if is_new and layout.placings[at] is :at(place) { found.push(@move_of(at, place)) }
   }
 
   found

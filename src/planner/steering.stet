@@ -170,7 +170,7 @@ fn Reserve.left_for_steps(self) -> List<Vacancy> {
   var ledgers = copy @layout.ledgers
   for at, wish in @wishes {
     if wish.is_warning() or @timings[at] is :later { continue }
-    place = @layout.spots[at] else continue
+    :at(place) = @layout.placings[at] else continue
     ledgers[place].now.if_cleared += wish.size
     if @timings[at] is :now { ledgers[place].later.if_cleared += wish.size }
   }
