@@ -83,7 +83,7 @@ pub fn plan(home: Household) -> Plan {
   is_the_same =
     best.steps == usual.steps and (best.no_room.is_empty() or holds_all_of(best.held, usual.held))
   if best.reserved_for.is_empty() or is_the_same { return usual }
-  found = Plan { ..workable_part(home, best), reserved_for: best.reserved_for }
+  found = workable_part(home, best)
   loses_a_step = found.no_room.any(id => is_essential(home.setup, id) and not usual.no_room.has(id))
   if loses_a_step { usual } else { found }
 }

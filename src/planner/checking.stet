@@ -5,6 +5,7 @@ part of planner
 // about the plan, which may have been made for a home with less room.
 fn workable_part(home: Household, proposed: Plan) -> Plan {
   claim is_complete_and_safe(home, result)
+  claim result.reserved_for == proposed.reserved_for
 
   missing = missing_by_size(home)
   var spares = spares_within_reach(home)
@@ -59,7 +60,7 @@ fn workable_part(home: Household, proposed: Plan) -> Plan {
     held_room_is_left(home, free, spares, holds, found.steps)
   }
 
-  found.held = holds.held
+  (found.held, found.reserved_for) = (holds.held, proposed.reserved_for)
   found
 }
 

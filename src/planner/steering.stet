@@ -87,22 +87,21 @@ fn Candidate.score(self, home: Household) -> (Bool, List<Bool>, List<Bool>) {
 
 // If the warnings are done before any step, their room may go to an always-needed thing that has
 // none now. This drops the ordinary steps that would take that room, and reserves it.
-fn harmless_after_warnings(home: Household, proposed: Plan) -> Plan {
+fn harmless_after_warnings(home: Household, take proposed: Plan) -> Plan {
   var tidy = copy home
   for move in places_to_put_away(home, proposed) {
     if move.to is some(place_id) { tidy.locations[move.thing_id] = place_id }
   }
 
-  reserve = Reserve(tidy, [], [])
+  (reserve, step_count) = (Reserve(tidy, [], []), proposed.steps.size)
   var found = harmless_part(home, proposed, steps => {
     reserve.allows_steps(tidy, steps.filter(step => not is_for_essential(home, step)))
   })
 
-  found.reserved_for = proposed.reserved_for
-  if found.steps.size < proposed.steps.size {
+  if found.steps.size < step_count {
     brought = moved_by(found.steps)
     found.reserved_for += reserve.reserved_for()
-      .filter(id => not proposed.reserved_for.has(id) and not brought.has(id))
+      .filter(id => not found.reserved_for.has(id) and not brought.has(id))
   }
 
   found
