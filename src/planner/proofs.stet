@@ -622,3 +622,25 @@ proof fn still_held_if_possible(
   prove if holds.fits_beside(home, free, spares, step) { holds.all_fit(home, now_free, left) }
   stay_held_if_possible(home, holds.sought, holds.held, now_holds.held)
 }
+
+// ## Putting away
+
+spec fn Allotment.is_for(self, home: Household) -> Bool {
+  (every id: Text { @needed.has(id) == needs(home.setup, id) })
+    and (every place_id: Text { @best_first.has(place_id) == home.setup.places.has(place_id) })
+}
+
+// Whether an allotment is for this plan, and what's claimed of all the moves is true of those so
+// far.
+spec fn Allotment.is_up_to_date(self, home: Household, found: Plan) -> Bool {
+  @is_for(home)
+    and @after_steps.holds.held.is_empty() == found.held.is_empty()
+    and are_proper_places(home, found.steps, @made)
+    and (if holds_together(home) {
+      fit_beside(home, found.steps, @made)
+        and (every place_id, _ in home.setup.places {
+          room(@unclaimed, place_id)
+            == least_room(home, found.steps, place_id) - spaces_taken(home, @made, place_id)
+        })
+    })
+}

@@ -12,7 +12,8 @@ pub fn places_to_put_away(home: Household, found: Plan, shown: [Move] = []) -> L
     if holds_together(home)
         and is_left_out(home, found.steps, id)
         and (always_needs(home.setup, id)
-          or (found.held.is_empty() and not is_reserved_for_later(home, found, shown))) {
+          or (found.held.is_empty()
+            and not Reserve(home, found.steps, found.no_room, shown).has_any_for_later())) {
       is_sent_if_possible(home, found.steps, result, id)
     }
   }
@@ -25,22 +26,18 @@ pub fn places_to_put_away(home: Household, found: Plan, shown: [Move] = []) -> L
   reserve = Reserve(home, found.steps, found.no_room, shown)
   if reserve.is_met_by(usual) { return usual }
 
-  // While room is held, or reserved for later, an ordinary thing only gets a place that the reserve
-  // gives it.
-  is_spoken_for = not found.held.is_empty() or is_reserved_for_later(home, found, shown)
+  // Those places would take reserved room, so the reserve picks others, which are then kept as if
+  // they'd been shown. While room is held, or reserved for later, ordinary things get no more.
+  is_spoken_for = not found.held.is_empty() or reserve.has_any_for_later()
   rest = warned.filter(id => is_essential(home.setup, id) or not is_spoken_for)
   put_away_in_order(home, found, reserve.harmless_moves(shown, warned), rest)
 }
 
-// Whether something that she always needs will only have room once the warnings are done.
-fn is_reserved_for_later(home: Household, found: Plan, shown: [Move]) -> Bool {
-  Reserve(home, found.steps, found.no_room, shown).timings.has(:later)
-}
-
+// The things choose in the order given, unless more of her own get a place by choosing first.
 fn put_away_in_best_order(
   home: Household,
   found: Plan,
-  first: [Move],
+  to_keep: [Move],
   ids: [ThingId],
 ) -> List<Move> {
   proved require every id in ids { is_left_out(home, found.steps, id) }
@@ -52,13 +49,13 @@ fn put_away_in_best_order(
     }
   }
 
-  usual = put_away_in_order(home, found, first, ids)
+  usual = put_away_in_order(home, found, to_keep, ids)
   essentials = ids.filter(id => is_essential(home.setup, id))
   if essentials_among(home, usual) == essentials.size { return usual }
 
   // If something has to go without, it shouldn't be her medicine.
   essentials_first = ids.sorted_by(id => not is_essential(home.setup, id))
-  safest = put_away_in_order(home, found, first, essentials_first)
+  safest = put_away_in_order(home, found, to_keep, essentials_first)
   if essentials_among(home, safest) > essentials_among(home, usual) { safest } else { usual }
 }
 
@@ -66,11 +63,8 @@ fn essentials_among(home: Household, made: [Move]) -> Int {
   made.count(move => is_essential(home.setup, move.thing_id))
 }
 
-// A thing's turn to choose, which may be from just one place.
-data Turn { id: ThingId, only: PlaceId? = none }
-
-// Makes each move in `first` that it can, and then has these things choose, unless they've moved.
-fn put_away_in_order(home: Household, found: Plan, first: [Move], ids: [ThingId]) -> List<Move> {
+// Keeps each of these places that it can, and then has the things that have none choose in turn.
+fn put_away_in_order(home: Household, found: Plan, to_keep: [Move], ids: [ThingId]) -> List<Move> {
   proved require every id in ids { is_left_out(home, found.steps, id) }
   claim are_proper_places(home, found.steps, result)
   claim if holds_together(home) { fit_beside(home, found.steps, result) }
@@ -81,80 +75,142 @@ fn put_away_in_order(home: Household, found: Plan, first: [Move], ids: [ThingId]
   }
 
   moved = moved_by(found.steps)
-  current = first.filter(move => {
-    marks.is_in_wrong_place(home, move.thing_id)
+  var allotment = Allotment(home, found)
+  for move in to_keep {
+    invariant allotment.is_up_to_date(home, found)
+
+    is_current = marks.is_in_wrong_place(home, move.thing_id)
       and not moved.has(move.thing_id)
       and move.from == home.locations.get(move.thing_id)
-      and move.to is not none
-  })
-
-  turns =
-    current.map(move => Turn { id: move.thing_id, only: move.to }) + ids.map(id => Turn { id })
-  prove every turn in turns { is_left_out(home, found.steps, turn.id) }
-  prove every id in ids { turns.has(Turn { id }) }
-  needed = readiness.needed(home.setup)
-  best_first = by_preference(home.setup)
-  after_steps = HoldsAfterSteps(home, found)
-  var unclaimed = always_free(home, found.steps), after_all = copy after_steps, made = List<Move>()
-
-  // Looking out for lost things is slow, so it isn't repeated for a thing just like one that
-  // failed.
-  var turned_away = Set<(PlaceId?, Size, Mark, Bool)>()
-  for done, turn in turns {
-    // What's claimed of the result is true of the moves so far.
-    invariant are_proper_places(home, found.steps, made)
-    invariant if found.held.is_empty() { turned_away.is_empty() }
-    invariant if holds_together(home) { fit_beside(home, found.steps, made) }
-    invariant every place_id, _ in home.setup.places {
-      if holds_together(home) {
-        room(unclaimed, place_id)
-          == least_room(home, found.steps, place_id) - spaces_taken(home, made, place_id)
-      }
+    if is_current and move.to is some(place_id) {
+      allotment.keep(home, found, move.thing_id, place_id)
     }
-
-    invariant every earlier in turns[..done] {
-      if holds_together(home)
-          and earlier.only is none
-          and (found.held.is_empty() or always_needs(home.setup, earlier.id)) {
-        is_sent_if_possible(home, found.steps, made, earlier.id)
-      }
-    }
-
-    Turn { id, only } = turn
-    if made.any(move => move.thing_id == id) { continue }
-    (from, size) = (home.locations.get(id), home.spaces_of(id))
-    stays_in_reach = needed.has(id) and readiness.is_within_reach(home, id)
-    roomy = best_first.filter(place_id => (unclaimed.get(place_id) else 0) >= size)
-    choices = places_to_send_to(home, roomy, id, stays_in_reach).sorted_by(to => to != only)
-    kind = (from, size, mark_of(home.setup, id), stays_in_reach)
-    may_take_held_room = is_essential(home.setup, id)
-    if choices.is_empty() or (turned_away.has(kind) and not may_take_held_room) { continue }
-
-    // Lost things still hold their room whether this warning is done first or last. As with a step,
-    // only an essential thing may take it, and only if it has no other choice.
-    harmless = choices.first_where(to => {
-      move = Move { thing_id: id, from, to }
-      found.held.is_empty()
-        or (after_all.leaves_holds(home, move) and after_steps.leaves_holds(home, move))
-    })
-
-    if harmless is none and not may_take_held_room {
-      turned_away.add(kind)
-      continue
-    }
-
-    to = harmless else choices[0]
-    if only is not none and to != only { continue }
-
-    // The room that it leaves isn't counted, since this warning may be done last.
-    unclaimed.get_or_insert(to, 0) -= size
-    move = Move { thing_id: id, from, to }
-    after_all = after_all.after(home, move)
-    turned_away.clear()
-    made.push(move)
   }
 
-  made
+  for done, id in ids {
+    invariant allotment.is_up_to_date(home, found)
+    invariant every earlier in ids[..done] {
+      if holds_together(home) and (found.held.is_empty() or always_needs(home.setup, earlier)) {
+        is_sent_if_possible(home, found.steps, allotment.made, earlier)
+      }
+    }
+
+    allotment.choose(home, found, id)
+  }
+
+  allotment.made
+}
+
+// The places that warnings have been given so far, and the room that's left for the others.
+type Allotment {
+  needed: Set<ThingId>,
+  best_first: List<PlaceId>,
+  made: List<Move> = [],
+  unclaimed: FreeSpaces,
+  // The holds if no warning is done, and if all of those in `made` are.
+  after_steps: HoldsAfterSteps,
+  after_all: HoldsAfterSteps,
+  // Trying a move on the holds is slow, so it isn't repeated for a thing just like one that has
+  // failed since the last move.
+  turned_away: Set<(PlaceId?, Size, Mark, Bool)> = Set(),
+}
+
+fn Allotment.new(home: Household, found: Plan) -> Allotment {
+  claim result.is_up_to_date(home, found)
+
+  after_steps = HoldsAfterSteps(home, found)
+  Allotment {
+    needed: readiness.needed(home.setup),
+    best_first: by_preference(home.setup),
+    unclaimed: always_free(home, found.steps),
+    after_all: after_steps,
+    after_steps,
+  }
+}
+
+// A thing keeps a place if it would pick that one, given it as its first choice.
+fn Allotment.keep(edit self, home: Household, found: Plan, id: ThingId, place_id: PlaceId) {
+  proved require @is_up_to_date(home, found) and is_left_out(home, found.steps, id)
+  claim @is_up_to_date(home, found)
+
+  if @has_sent(id) { return }
+  choices = @choices_for(home, id).sorted_by(choice => choice != place_id)
+  if @pick(home, id, choices) == place_id { @send(home, id, place_id) }
+}
+
+fn Allotment.choose(edit self, home: Household, found: Plan, id: ThingId) {
+  proved require @is_up_to_date(home, found) and is_left_out(home, found.steps, id)
+  claim @is_up_to_date(home, found)
+  claim if holds_together(home) and (found.held.is_empty() or always_needs(home.setup, id)) {
+    is_sent_if_possible(home, found.steps, @made, id)
+  }
+
+  claim every other: Text {
+    if is_sent_if_possible(home, found.steps, old @made, other) {
+      is_sent_if_possible(home, found.steps, @made, other)
+    }
+  }
+
+  if @has_sent(id) { return }
+  choices = @choices_for(home, id)
+  if @pick(home, id, choices) is some(place_id) { @send(home, id, place_id) }
+}
+
+fn Allotment.has_sent(self, id: ThingId) -> Bool { @made.any(move => move.thing_id == id) }
+
+fn Allotment.choices_for(self, home: Household, id: ThingId) -> List<PlaceId> {
+  proved require @is_for(home)
+  claim every place_id: Text {
+    result.has(place_id)
+      == (may_go_in(home, id, place_id)
+        and room(@unclaimed, place_id) >= size_of(home.setup.things, id))
+  }
+
+  size = home.spaces_of(id)
+  roomy = @best_first.filter(place_id => (@unclaimed.get(place_id) else 0) >= size)
+  places_to_send_to(home, roomy, id, stays_in_reach(home, @needed, id))
+}
+
+// The first choice that leaves lost things their room, whether this warning is done first or last.
+// As with a step, only an essential thing may take that room, and only if it has no other choice.
+fn Allotment.pick(edit self, home: Household, id: ThingId, choices: [PlaceId]) -> PlaceId? {
+  claim identical(self, Allotment { ..old self, turned_away: @turned_away })
+  claim if result is some(place_id) { choices.has(place_id) }
+  claim if @after_steps.holds.held.is_empty() or always_needs(home.setup, id) {
+    (result is none) == choices.is_empty()
+  }
+
+  if choices.is_empty() or @after_steps.holds.held.is_empty() { return choices.first() }
+  from = home.locations.get(id)
+  kind = (from, home.spaces_of(id), mark_of(home.setup, id), stays_in_reach(home, @needed, id))
+  may_take_held_room = is_essential(home.setup, id)
+  if @turned_away.has(kind) and not may_take_held_room { return none }
+  harmless = choices.first_where(to => {
+    move = Move { thing_id: id, from, to }
+    @after_all.leaves_holds(home, move) and @after_steps.leaves_holds(home, move)
+  })
+
+  if may_take_held_room { return harmless else choices[0] }
+  if harmless is none { @turned_away.add(kind) }
+  harmless
+}
+
+// The room that the thing leaves isn't counted, since this warning may be done last.
+fn Allotment.send(edit self, home: Household, id: ThingId, to: PlaceId) {
+  claim every place_id: Text {
+    room(@unclaimed, place_id) + spaces_taken(home, @made, place_id)
+      == room(old @unclaimed, place_id) + spaces_taken(home, old @made, place_id)
+  }
+
+  move = Move { thing_id: id, from: home.locations.get(id), to }
+  @unclaimed.get_or_insert(to, 0) -= home.spaces_of(id)
+  @after_all = @after_all.after(home, move)
+  @turned_away.clear()
+  @made.push(move)
+}
+
+fn stays_in_reach(home: Household, needed: Set<ThingId>, id: ThingId) -> Bool {
+  needed.has(id) and readiness.is_within_reach(home, id)
 }
 
 // Those of these places that a thing may be sent to if there's room, with its own room's first.
@@ -162,10 +218,10 @@ fn places_to_send_to(
   home: Household,
   among: [PlaceId],
   id: ThingId,
-  stays_in_reach: Bool,
+  only_in_reach: Bool,
 ) -> List<PlaceId> {
   proved require every place_id in among { home.setup.places.has(place_id) }
-  proved require stays_in_reach == (needs(home.setup, id) and can_reach(home, id))
+  proved require only_in_reach == (needs(home.setup, id) and can_reach(home, id))
   claim every place_id: Text {
     result.has(place_id) == (among.has(place_id) and may_go_in(home, id, place_id))
   }
@@ -174,7 +230,7 @@ fn places_to_send_to(
   among
     .filter(place_id => {
       is_suitable(home.setup, id, place_id)
-        and (not stays_in_reach or home.setup.places.get(place_id)?.is_reachable == true)
+        and (not only_in_reach or home.setup.places.get(place_id)?.is_reachable == true)
     })
     .sorted_by(place_id => distance(home.setup, from, place_id))
 }

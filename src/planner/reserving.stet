@@ -113,8 +113,7 @@ fn wishes_to_put_away(home: Household, place_ids: [PlaceId], ids: [ThingId]) -> 
 
   needed = readiness.needed(home.setup)
   ids.map(id => {
-    stays_in_reach = needed.has(id) and readiness.is_within_reach(home, id)
-    choices = places_to_send_to(home, place_ids, id, stays_in_reach)
+    choices = places_to_send_to(home, place_ids, id, stays_in_reach(home, needed, id))
     Wish {
       id,
       size: home.spaces_of(id),
@@ -319,6 +318,9 @@ fn Reserve.allows_steps(self, home: Household, steps: [Step]) -> Bool {
 }
 
 // ## What the warnings ask
+
+// Whether something that she always needs will only have room once the warnings are done.
+fn Reserve.has_any_for_later(self) -> Bool { @timings.has(:later) }
 
 // Whether all that's reserved fits if just these warnings are given places.
 fn Reserve.is_met_by(self, away: [Move]) -> Bool {
