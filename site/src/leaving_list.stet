@@ -2,13 +2,13 @@
 import calls { Seen }
 import icons { Icon }
 import locale
-import widgets/toasts
 import ../../share/entries { Mark }
 import ../../src/checklist { Checklist, ListedStep }
 import ../../src/homes { Home }
 import ../../src/moves { NamedMove, Step }
 import ../../src/routines { Need }
 import ./put_back { PutBack }
+import ./undoing
 import ./where_dialog { WhereDialog }
 
 pub view LeavingList(home: Home, list: Checklist) {
@@ -102,33 +102,7 @@ view StepCard(home: Home, listed: ListedStep, on.correct) {
 
 fn mark_done(home_id: Text, seen: Seen<Step>, name: Text) {
   await Server.checklist.mark_done(home_id, seen)
-  offer_undo(home_id, seen.value, name)
-}
-
-pub action offer_undo(home_id: Text, step: Step, name: Text) {
-  overlap if running
-
-  var is_wanted = await toasts.show_with_button("Moved {name}.", "Undo", kind: :success)
-
-  // The step has left the list, so a toast is the only place to try again.
-  while is_wanted {
-    doubt = await try_undo(home_id, step, name) else return
-    is_wanted = await toasts.show_with_button(doubt, "Undo", kind: :error, duration: 0s)
-  }
-}
-
-// Returns what to say if the server didn't answer. It's safe to try again, since an Undo is refused
-// once its things have moved.
-fn try_undo(home_id: Text, step: Step, name: Text) -> Text? {
-  await Server.checklist.undo(home_id, step) catch error {
-    match error.kind {
-      :unreachable => return "That wasn't undone, so {name} is still recorded as moved."
-      :uncertain => return "That may not have been undone. Check where {name} is recorded."
-      else => fail error
-    }
-  }
-
-  none
+  undoing.offer(home_id, seen.value, name)
 }
 
 view MoveLine(move: NamedMove, is_clearing: Bool) {

@@ -5,7 +5,7 @@ import ../../src/checklist { Checklist, PutAway }
 import ../../src/marks { Warning }
 import ../../src/moves { Move, Step }
 import ../../src/today { Today }
-import ./leaving_list
+import ./undoing
 import ./where_dialog { WhereDialog }
 
 // By home, the places that this page has named. A helper may have put things there already.
@@ -103,7 +103,7 @@ view PutItIn(home_id: Text, name: Text, away: PutAway, afresh: Move?, is_asking:
 
 fn mark_done(home_id: Text, seen: Seen<Move>, name: Text) {
   await Server.checklist.put_away(home_id, seen)
-  leaving_list.offer_undo(home_id, Step { bring: seen.value }, name)
+  undoing.offer(home_id, Step { bring: seen.value }, name)
 }
 
 // The focus starts here, so that they're in view when a long dialog opens.
