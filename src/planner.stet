@@ -16,7 +16,8 @@
 // 4. `places_to_put_away` (planner/putting_away) gives the warnings the room that the steps leave.
 // 5. `waiting_steps` (planner/waiting) says which steps have to wait for an earlier one.
 // 6. `checklist.of` calls `plan` and stages 4 and 5, and puts their answers into words.
-//    `today.summary` sends that to the page, where leaving_list and warnings draw it.
+//    `today.summary` sends that to the page, where leaving_list and warnings draw it. If it names
+//    another place than the page has shown, kept_places asks stage 4 which to keep.
 //
 // Room for a thing that she always needs, and that no step brings it to, is one of two kinds:
 // - It's *held* if the thing is lost (`Holds`, in planner/holding). Stage 1 does that, and proves
