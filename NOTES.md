@@ -57,7 +57,7 @@ What's saved:
 - An open page *keeps* a place that it has shown while that suits, has room and breaks no rule about reach, steps or always-needed things. The other warnings choose from what's left. A visit to another screen doesn't end that, but a reload does, and two pages may name different places.
 
 ### Done, Undo and moves
-- If a step or a warning's place has changed since it was shown, the first press of its Done is stopped. A Done that would now break a rule is refused, with the reason.
+- If a step or a warning's place has changed since it was shown, the first press of its Done is stopped, though a change that their own save made may pass. A Done that would now break a rule is refused, with the reason.
 - Undo is offered for 10 seconds after either kind of Done. If the server doesn't answer it, it's offered again until it's dismissed.
 - Anyone in the home may record where a thing is, even if a needed thing has gone out of reach. Marks never refuse that, an Undo or a new thing's place, but each choice of places labels those that don't suit.
 - A move into a full place is refused. They move something out first, or choose "Somewhere else", which always has room and is never within reach.
