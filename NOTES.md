@@ -3,7 +3,7 @@
 ## Rules that always hold
 Who may see and do what:
 
-- Anyone may make an account and set up one home, of which they're the parent. Nobody is in charge of the whole site.
+- Anyone may make an account and set up one home, of which they're the parent. Reach means hers. Nobody is in charge of the whole site.
 - Only the parent decides which places she can reach and how much they hold, what her things and routines are, how places and things are marked, and which routines are coming.
 - Only the parent invites or removes a helper, or closes the home. Nobody becomes a helper without being invited and accepting. A helper may step down.
 - The parent and her helpers see the home, record where things are, and say when the next visit is. Only a helper signs off from a visit.
@@ -17,7 +17,7 @@ What the app says:
 - No step moves a needed thing away to make room, and no warning takes one out of her reach, even from a screen that's out of date.
 - No step or warning sends a thing to a place that doesn't suit it or hasn't room for it, even from a screen that's out of date. A cold thing suits only a cold place, a dangerous thing only a childproof one, and an unmarked thing any place that isn't cold.
 - The list's steps only bring things to places that she can reach, and it leaves out nothing that she needs: each thing is listed once, with a step, as lost or as having no room. Its steps fit if they're done in order, whichever warnings are done meanwhile.
-- Given enough suitable storage, the list never gives an ordinary thing the room that something she always needs would have had, even while that's lost, counting what its warnings take and free.
+- Given enough suitable storage, the list never gives an ordinary thing the room that something she always needs would have had, even while that's lost, counting what its warnings take and free. README.md's limits say how far ahead it looks.
 - A warning only goes once its thing is no longer recorded in the wrong place. Nobody signs off without being shown each warning, and she's told of each.
 - A reload never takes away a helper's unanswered "put it back".
 
@@ -29,7 +29,7 @@ What's saved:
 
 ## Other rules
 ### Who gets room
-- Given enough suitable storage, the list finds room for everything whenever some arrangement does, and still does after each step that's done in order.
+- Given enough suitable storage, the list finds room for everything whenever some arrangement does, and still does after each step that's done in order. With less storage, a step may make room for a lost thing that had none, which then comes before the rest.
 - If not everything fits, room goes in this order, including room that a later step makes. Within each group the largest go first, but warnings go in the order shown.
   1. Steps for the things that she always needs, even where a warning would make that room for a larger one.
   2. Those things' warnings.
@@ -61,7 +61,7 @@ What's saved:
 - Undo is offered for 10 seconds after either kind of Done. If the server doesn't answer it, it's offered again until it's dismissed.
 - Anyone in the home may record where a thing is, even if a needed thing has gone out of reach. Marks never refuse that, an Undo or a new thing's place, but each choice of places labels those that don't suit.
 - A move into a full place is refused. They move something out first, or choose "Somewhere else", which always has room and is never within reach.
-- A move is refused if someone else has recorded a different place for that thing meanwhile.
+- A move is refused if someone else has recorded a different place for that thing, and the mover's page hasn't shown that yet.
 - If the list stops clearing a thing that a helper was shown, their page asks them to put it back, also if it was closed when the list changed. "Before you go" repeats that. If that place doesn't suit the thing, they're asked to record where it is instead.
 - That alert is stored in their browser, for their account alone, and outlasts a closed tab or a sign-out. It ends when they answer it or sign off there, or the thing is recorded somewhere else. It's hidden while a step moves that thing. While the thing's warning names a place, it reads "no longer to be moved to make room". If someone else moves it away and back while their list isn't open, it stays.
 
@@ -87,12 +87,3 @@ What's saved:
 - An invitation waits for whoever signs in with that address, in any case of letters, until it's answered or withdrawn.
 - When someone loses a home, a repeat of any of their earlier saves, in any home, isn't done again and doesn't get its old reply.
 - Closing a home erases it and removes its helpers. The accounts stay.
-
-### Sizes and limits
-- A home has one parent, and reach means hers. Invitations aren't emailed.
-- How much a place holds is counted in spaces. A small thing takes 1, a medium thing 2 and a large thing 4.
-- A home has up to 50 places of 1 to 200 spaces, 200 things, 30 routines of 1 to 40 things, and 20 helpers and invitations. A name has up to 60 characters, and a note 300.
-- The history keeps a home's latest 300 moves, ticks, changes of reach and sign-offs. The last sign-off is no longer shown once it has gone from there.
-- If storage is tight, the list may say "no room" where a cleverer shuffle exists. The steps that are left may change after a Done, and a step may make room for a lost thing that had none, which then comes before the rest.
-- A warning's place that changes or goes brings no "put it back".
-- If a page's connection dies silently, it takes about 40 seconds to know that it's out of date.

@@ -1,90 +1,104 @@
 # Left Within Reach
 
-A household list that tells a disabled parent's helpers what to move before they leave, so she can reach everything she'll need alone.
+This is a web app for a disabled parent and the people who help her. It tells a helper what to move before they leave, so that she can reach everything she'll need while she's alone.
 
-She lists her places, things and routines, invites her helpers, and ticks what she'll do before the next visit. The departing helper gets a list of what to bring down, where to put it and what to clear first. She can mark what has to be kept cold or from the child, and the list then keeps to places that suit, and says where to put away whatever is in the wrong one. Helpers sign off with a note, and a history says who moved what. NOTES.md has the rules, and what was decided where the brief is silent.
+She lists the *places* in her home, and says which she can reach and how many *spaces* each holds. A small thing takes 1 space, a medium thing 2 and a large thing 4. She also lists her *routines*, such as the baby's bath, and ticks those that she'll do before the next visit. A thing is *needed* if a ticked routine lists it, or if it's *always needed*, as her medicine is.
 
-Steps that aren't waiting for another may be done in any order, and so may warnings. An open page keeps the place that it gave each warning while that's still right. But the steps are worked out again after each Done, and the list may then name a different place or, rarely, say "no room" for something that had a step before. REVIEWS.md has examples.
+The helper's list has a *step* for each needed thing that she can't reach. To make room, a step may first clear away a *spare*, which is a thing that she doesn't need, to *storage*, which is any place that she can't reach. If a thing is *lost*, meaning that nobody has recorded its place, the list asks them to find it. If it fits nowhere, the list says "no room".
 
-    stet run --watch    # serves it at http://127.0.0.1:8081, and prints the code that joining asks for
-    stet test           # runs the tests, which need Node 22.15 or later, and Chromium
-    stet prove          # proves the claims
+She can mark a thing "Keep cold" or "Keep from the child". It then only *suits* a cold place or a childproof one. If it's recorded anywhere else, a *warning* says so, and says where to put it. NOTES.md has the rules in full.
 
-It needs no settings or data. Create an account and choose "Set up my home". A server from `stet build` also starts with no settings, but nobody can join until it can send mail (see below), or is given `SMTP=log` to print it.
+## Try it
+Run this in the project's folder, and open http://127.0.0.1:8081 once it has started. It needs no settings, and it prints each email instead of sending it.
+
+    stet run --watch
+
+1. Choose "Create an account", and join as Maya, with maya@example.com and a long password. Enter the code that the terminal prints, and press "Join" again. Then press "Set up my home".
+2. Under Places, add Top shelf, in the room Kitchen, with 4 spaces. Add Counter in the same way, but switch on "I can reach this on my own".
+3. Under Things, add Oats, and choose Top shelf for "Where is it now?"
+4. Under Routines, add Breakfast, and type Oats under "What it needs".
+5. On Today, tick Breakfast. The banner says "Not ready yet".
+6. Under Helpers, invite sam@example.com.
+7. In a private window, join as Sam with that address, and press "Help Maya". Sam's list says "Take Oats from Top shelf (Kitchen) to Counter (Kitchen)."
+8. Press "Done". The banner on Today now says "Ready", for both of them.
+
+## Limits
+**What the app knows**
+- It only knows what people record, so it asks a helper to take a last look before they sign off.
+- If a warning's "Put it in" changes or goes before Done is pressed, nobody is asked to put the thing back. Say that a helper carries spare milk to the top of the fridge, and she then ticks a routine that needs it. The home can say "Ready" while the milk is out of her reach, unless the helper records where it is.
+- If a page's connection dies silently, it goes on showing its last verdict for about 40 seconds.
+
+**When the list says "no room" too soon**
+
+The list doesn't try every arrangement, so a person can sometimes find room where it can't, especially if storage is nearly full. It's also worked out again after each Done, so its steps can change.
+- A warning's Done can cost a needed thing its step, even with plenty of storage. Say that a knife is put away on the counter, where her inhaler was to go. The inhaler may then be sent to the only place that holds the tub, which gets "no room".
+- If storage is tight, even putting away a spare can leave a needed thing with no room, in a home that would have become ready.
+- An always-needed thing that fits nowhere can cost another thing its room. If her insulin has no cold place within reach, the list places all her always-needed things first, and a small one may take the only place that holds a large thing.
+- The list doesn't look several warnings ahead. Say that her insulin needs the knife's place, and the knife needs the juice's. A step may clear the juice and bring a razor there. The knife and the insulin then keep their warnings, and neither gets a place.
+- "No room" always says that something needed is in the way, even when the real trouble is that a spare has no suitable storage. Taking that spare elsewhere and recording it may be enough.
+
+**Screens that can mislead**
+- Making a place cold offers to mark the things in it "Keep cold". If someone records another thing there while that offer is switched on, the offer gains it, and Save marks it too.
+- If someone moves a thing while another person is being asked where it is now, that person's next tap isn't stopped, and it replaces the newer record.
+- "Next visit in …" rounds down, so a visit in 47 hours reads "in 1 day". The exact time is under it.
+
+**Sizes**
+- A home has one parent, and up to 50 places of 1 to 200 spaces, 200 things, 30 routines of 1 to 40 things, and 20 helpers and invitations. A name has up to 60 characters, and a note 300.
+- A crowded home at those limits can take several seconds to list.
+- The history has a home's latest 300 moves, ticks, changes of reach and sign-offs. The last sign-off is no longer shown once it has gone from there.
+- Invitations aren't emailed, so she has to ask a helper to sign in.
 
 ## What's proved
-A proof covers the calls that return, so it says nothing of a panic or of timing. The proofs about the server trust Stet's store, and that sign-in found the right person. They stop at what the server sends, and what the page draws from that is only tested.
+`stet prove` proves these for every home. The proofs trust Stet's store and its sign-in, and say nothing of a call that panics or is slow. They stop at what the server sends.
 
-**What's saved.** These hold for every mutation, including any that's added later (src/state.stet).
-- Only the parent changes her places and things with their marks, her routines and ticks, or invites anyone. Only she and her helpers change where things are, or when the next visit is.
-- Nobody becomes a helper except by using up an invitation to their own address. An account's name and address never change, and a closed home keeps no helpers or invitations.
-- No place is overfull, and nothing mentions a place or a thing that has gone (src/soundness.stet). A mutation refuses before it gets that far. That a valid move is accepted is proved too, and that her valid edits are is only tested.
-- Nobody writes history in another's name or rewrites an entry, and it only gets shorter when it's over its limit or the home is closed. That it's the oldest entry which goes, and that each event is written at all, are only tested.
+**The verdict and the warnings** (src/readiness, marks, today and visits)
+- The home is "Ready" exactly when a routine is ticked and every needed thing is recorded in a place that she can reach.
+- Each marked thing that's recorded where it doesn't suit has one warning, and nothing else has.
+- Only a helper signs off, and only if their page sends back the true verdict and warnings.
 
-**The verdict.**
-- A tick is saved as she gave it, and changes no other routine (src/routines.stet). That her other edits keep her ticks is only tested.
-- It's "ready" exactly when a routine is ticked, and everything that's needed is recorded in a reachable place, so never while a needed thing is lost (src/readiness.stet).
-- Each marked thing that's recorded where it doesn't suit has one warning, with its name and mark, and nothing else has (src/marks.stet). Their order and wording, and how the place is named, are only tested.
-- That verdict and those warnings, on the saved home, are what her and her helpers' Today screens are sent (src/today.stet). The tallies and the signs beside each thing are only tested.
-- Only a helper signs off, and only if their page sends back the true verdict and warnings, which are also what the history records (src/visits.stet, src/state.stet). That such a sign-off is accepted, that "Before you go" shows the warnings, and that she's shown what wasn't put away, are only tested.
-- The last look before a sign-off leaves out none of the always-needed or ticked things that the page was sent (site/src/signing_off.stet). That it's sent them all, and draws them, is only tested.
+**One list, as the server sends it** (src/planner)
+- Each needed thing that she can't reach is listed exactly once: with a step, as lost, or as having no room.
+- A step only brings such a thing, to a place that she can reach. It never clears away a needed thing, and puts nothing where it doesn't suit.
+- If nothing else changes, the steps fit and are accepted in the order given. She's then only missing what was called lost or without room.
+- Room is only held for lost things that she always needs, in suitable places within her reach. After all the steps it's still free, or has only spares in it.
+- A warning only sends its thing to a place that suits it, and never takes a needed thing out of her reach. The warnings' places fit beside the steps, and if nothing else changes, their Dones are accepted in any order.
+- The warning for an always-needed thing that no step moves gets a place, unless the steps and the other warnings leave none. So does any other such warning, if no room is being set aside for a lost thing or for after the warnings.
 
-**The list** (src/planner.stet, src/planner/sparing.stet). These rules, and those for warnings below, are about one list, as the server sends it. A new one is worked out after each Done, and it isn't proved to keep the last one's steps or places. The wording, with its names of things and places, and which steps are shown as waiting, are only tested.
-- It never clears away a needed thing. Its steps only bring needed things that she can't reach, and only to places that she can.
-- Each needed thing that she can't reach is listed exactly once: with a step, as lost, or as having no room. It's called lost just when its place isn't known.
-- It brings a thing, clears a spare and holds room only where that thing suits.
-- If nothing else changes, its steps fit and are accepted in the order given. She's then missing only what was called lost or without room.
-- If steps have to change to leave room for a warning, the rules above are checked on each of them, and it's proved that the checks are enough. So is that no always-needed thing loses its step by the change.
-- However old a step is, its Done leaves each needed thing that she could reach where it was, and puts nothing where it doesn't suit (src/checklist.stet). Both are checked on every call, and it's proved that Done goes through the checks and that they're enough. Undo and a move that's recorded by hand skip them on purpose, since they say where a thing really is.
+**"No room"**, unless the plan had to change because of a warning, when this is only tested
+- The list only says "no room" if, after its steps, no suitable place within reach has that much free. Room that's held for a lost thing counts as taken, except against an always-needed thing.
+- An always-needed thing doesn't get "no room" if it would have fitted just before an ordinary thing is brought.
+- If each spare suits a place in storage that could hold all such spares, then clearing them wouldn't help either. A lost thing that she always needs then has room held, unless other always-needed things could crowd it out by themselves.
 
-**When there isn't room for everything.** Storage is *ample* if each spare within reach suits an out-of-reach place that could hold all such spares that suit it. These rules don't count room that a warning's Done would take or free. They're proved of a list in a home with no warnings, and of any other unless a warning has changed its steps or its held room, in which case it names what room is kept for. What such a list keeps, and whom it says has no room, are only tested. How well the list packs, which place it picks, and when an unmarked thing gives up a childproof place, are only tested.
-- It only says "no room" if, once its steps are done, no suitable place within reach has space for that thing. With ample storage, clearing spares wouldn't help either. A different choice of steps might.
-- Room that's held for a lost thing counts as taken, except against a thing that she always needs. Nor does such a thing get "no room" if it would have fitted just before an ordinary thing is brought.
-- Room is only held for lost things that she always needs, once each, and in places that she can reach. It's still there after all the steps, either free or under spares. That there's storage for those spares is only tested.
-- With ample storage, a lost thing that she always needs only goes without room if other always-needed things could crowd it out by themselves. That it gets room whenever some arrangement of them leaves any is only tested.
+**Done, from a screen of any age** (src/checklist)
+- No Done overfills a place, puts a thing where it doesn't suit, or takes a needed thing out of her reach. That's checked on every call, and it's proved that the checks are enough. Undo and moves by hand skip the last two, since they say where a thing really is.
 
-**Where a warning says to put a thing** (src/planner/putting_away.stet). These also hold of the places that an open page keeps. Which place is picked or kept, who chooses first, that lost things keep their room, and which warning a line is drawn on, are only tested.
-- Only a misplaced thing that no step moves is sent anywhere, and to just one place, which suits it. A needed thing that she can reach is only sent where she still can.
-- All that's sent to a place fits in the space that's free there now and after each step, without any that a warning would free.
-- A warning only goes without a place if the steps and the other warnings leave none that its thing may be sent to. While room is held for a lost thing, or the planner finds that a warning will make room for something always needed, that's only proved for things that she always needs. That the steps leave her pills a place is only tested.
-- If nothing else changes, the server accepts one list's put-away moves in any order. That an open page goes on offering them is only tested.
-- However old a warning is, its Done overfills no place, puts nothing where it doesn't suit, and leaves within her reach each needed thing that was (src/checklist.stet). These are checked on every call, as a step's are.
+**What's saved** (src/state), which the store also checks at every save
+- Only the parent changes her places, things, routines and ticks, or invites anyone. Only she and her helpers record where things are, or when the next visit is.
+- Nobody becomes a helper except by using an invitation to their own address. Nobody writes history in another's name, or rewrites it.
+- No place is overfull, and nothing mentions a place or a thing that has gone.
 
-**Who sees what.** src/privacy.stet covers the thirteen queries that it lists, and their refusals. What a mutation's reply gives away is only tested.
-- Someone who doesn't belong to a home is refused in the same way whether or not it exists. Apart from an invitation, no query tells them of its places, things, routines or next visit, or that it exists.
+**Who sees what**, from the queries that src/privacy lists
+- Someone who doesn't belong to a home learns nothing of it, not even that it exists, apart from their own invitation.
 - An address is only shown to its owner, to a parent whom they help or who typed it in an invitation, and to someone whom they've invited.
 - A name is only shown to its owner, to someone whom they've invited, and in a home that they belong to or are in the history of.
-- A home's list of helpers has just its own, and has its invitations only for the parent. No other query about a home depends on who else helps or is invited.
-- In any export, a home's contents are only opened for its parent and her helpers, and only the functions that src/main.stet lists can read the table of names and addresses. Nothing stops a new export from reading the lists of helpers and invitations, which is left to the access test.
-
-## What's checked at run time
-The store also checks the rules under "What's saved" at every save. When a new release starts, it checks that no saved home is overfull or mentions something that has gone.
 
 ## What's only tested
-- Everything else on the page, and the wording of refusals. That includes "put it back" after a reload, a closed tab or a sign-out, and that nobody else sees it. Generated scenes try that a routine lists just what she names, that a page which knows it's out of date gives no verdict whatever is pressed, and that each thing is recorded where the page first sent it.
-- Given enough suitable storage, the list finds room whenever a search of every suitable arrangement does, both for everything and for the things that she always needs, with the lost ones after those whose place is known. This is tried on generated homes with and without marks, also where a mark's storage is only just enough or missing. So is that nothing is cleared for a lost thing, and that if everything fits, a thing only leaves its spot when it has to.
-- On 5,000 small homes with ample storage and many warnings, always-needed things get the steps, places and held room that a search of every arrangement finds, and the other steps fit beside them whenever there's a way. No ordinary Done costs them room that the warnings would make. The planner doesn't search, so it can miss an arrangement: in 150,000 such homes, three had one where a warning could have made more room for an always-needed thing.
-- A home with no marks gets the same list as before there were marks, which is tried on 5,000 homes.
-- On generated homes where nothing is always needed, the warnings choose the same places as a slow model. Given storage, and no always-needed thing to put away, doing one warning or all of them costs no lost or needed thing its room, unless one that matters more gains it. REVIEWS.md has a home that those tests missed, where it does.
-- The offer to mark a cold place's things, the labels on places that don't suit, and that no mark is refused.
-- However tight the storage, if no room is held, no single step could bring a thing that has no room, and a step is only offered early if the others would still fit. These are tried on generated homes too.
-- If everything fits, it still does each time that the list is worked out again after its first step, unless that step frees storage for a lost thing that had no room.
-- Which spot a thing goes to, which spare is cleared, and where that goes.
-- Whoever loses a home can't read it by repeating an old call.
-- Unique names, the limits on sizes and counts, joining, signing in and resetting a password. Joining and inviting read an address by the same type.
-- Stale screens, lost replies, people acting at once, crashes and restarts, strangers and former helpers who call the server directly, and a short search for a request that panics.
-- test/largest_home.py fills a home to its limits on the built server, and works through a list of 100 steps, one that's planned around 50 lost things, and one that's full of marks. It also puts away 196 things from their warnings, and plans steps around 48 more.
-- test/before_marks.py opens a home that the last release without marks saved. That release can't open data that this one has written, so take a backup before you upgrade.
-
-The app only knows what people record, so it asks the helper to take a last look before they sign off.
+`stet test --scripts` runs the tests, which need Node 22.15 or later, Chromium and Python.
+- Scenes test what the page draws and all its wording, including the example above. They also test "put it back", that an open page keeps a warning's place, and that a page which knows it's out of date gives no verdict.
+- Which place is picked, which spare is cleared and which steps wait are tested on examples and generated homes.
+- That the list finds room whenever there's a way, given enough storage, is tested against a search on small homes. So is who gets room first once warnings are counted. Those tests miss rare homes, such as the ones under Limits.
+- That a spare in held room has storage to go to, and that warnings leave lost things their room, are only tested.
+- So are joining, signing in, resetting a password, the size limits, that her valid edits are accepted, that each event reaches the history, and what a save's reply gives away.
+- Other tests try lost replies, people acting at once, crashes, and strangers who call the server directly.
+- The scripts in test/ fill a home to its limits on the built server, and open a home that an older release saved.
 
 ## The code
-src/household, marks, readiness, moves and planner are the rules, on plain values. src/planner/holding keeps room for lost things, src/planner/giving_way keeps childproof room for dangerous ones, and src/planner/putting_away finds a place for each warning. src/planner/reserving works out the room that's owed to always-needed things once warnings are counted, and src/planner/sparing keeps the steps off it. src/state.stet has what's saved, and src/access.stet who may see it. src/soundness, privacy and the rest of planner/ are only for proofs. The other files in src/ export what the screens in site/src/ call. share/ is for both.
+The server is in src/, the page is in site/, and share/ is for both. To follow a list from the home to the screen, start at the top of src/planner.stet. src/household, marks, readiness and moves have the other rules, src/state has what's saved, and src/access says who may see it. AGENTS.md has the habits to keep.
 
 The page uses Stet's look, icons, avatar, data_table, dialog, toasts, menus, combobox and relative_time. It leaves out combobox's MultiSelect, whose Enter picks the first suggestion and which ends a name at any comma. It leaves out sortable, since a tap is easier than a drag with one hand, and tooltips, which a phone can't show. It leaves out tabs, since each screen has its own address, and tree_view, since shelves above and below a line show reach better than a tree does.
 
 ## Putting it online
-Stet's pages are experimental, and `stet doc KNOWN.pages` lists their known bugs.
+Stet's pages are experimental, and `stet doc KNOWN.pages` lists their known bugs. A server from `stet build` starts with no settings, but nobody can join until it can send mail, or is given `SMTP=log` to print it. Take a backup before you upgrade, since an older release may not open what a newer one has saved.
 
 For a hosting service, run `stet release --verify --target x86_64-linux-gnu` and then `stet deploy docker`, which adds a Dockerfile and out/backup. Ship everything in out/, and give it these settings. `stet doc DEPLOY BACKUPS` has the rest.
 - HOST=0.0.0.0 serves other machines, and PORT is 8080 by default. HOSTS lists the names that people call it by, separated by commas, such as notes.example.com or a router's nas.lan or nas.fritz.box. The server refuses any other, apart from an address or a local name such as localhost.
