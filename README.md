@@ -67,7 +67,7 @@ The list doesn't try every arrangement, so a person can sometimes find room wher
 **"No room"**, unless the plan had to change because of a warning, when this is only tested
 - The list only says "no room" if, after its steps, no suitable place within reach has that much free. Room that's held for a lost thing counts as taken, except against an always-needed thing.
 - An always-needed thing doesn't get "no room" if it would have fitted just before an ordinary thing is brought.
-- If each spare suits a place in storage that could hold all such spares, then clearing them wouldn't help either. A lost thing that she always needs then has room held, unless other always-needed things could crowd it out by themselves.
+- If each spare within reach suits a place in storage that could hold all those that suit it, then clearing them wouldn't help either. A lost thing that she always needs then has room held, unless other always-needed things could crowd it out by themselves.
 
 **Done, from a screen of any age** (src/checklist)
 - No Done overfills a place, puts a thing where it doesn't suit, or takes a needed thing out of her reach. That's checked on every call, and it's proved that the checks are enough. Undo and moves by hand skip the last two, since they say where a thing really is.
@@ -78,13 +78,13 @@ The list doesn't try every arrangement, so a person can sometimes find room wher
 - No place is overfull, and nothing mentions a place or a thing that has gone.
 
 **Who sees what**, from the queries that src/privacy lists
-- Someone who doesn't belong to a home learns nothing of it, not even that it exists, apart from their own invitation.
+- Someone who doesn't belong to a home is told nothing of its places, things, routines or next visit. Unless they're invited, they can't tell that it exists.
 - An address is only shown to its owner, to a parent whom they help or who typed it in an invitation, and to someone whom they've invited.
 - A name is only shown to its owner, to someone whom they've invited, and in a home that they belong to or are in the history of.
 
 ## What's only tested
 `stet test --scripts` runs the tests, which need Node 22.15 or later, Chromium and Python.
-- Scenes test what the page draws and all its wording, including the example above. They also test "put it back", that an open page keeps a warning's place, and that a page which knows it's out of date gives no verdict.
+- Scenes test what the page draws and how things and places are named on it, including the example above. They also test "put it back", that an open page keeps a warning's place, and that a page which knows it's out of date gives no verdict.
 - Which place is picked, which spare is cleared and which steps wait are tested on examples and generated homes.
 - That the list finds room whenever there's a way, given enough storage, is tested against a search on small homes. So is who gets room first once warnings are counted. Those tests miss rare homes, such as the ones under Limits.
 - That a spare in held room has storage to go to, and that warnings leave lost things their room, are only tested.

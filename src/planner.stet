@@ -2,7 +2,7 @@
 // first. A list goes through these stages, from a home to the screen. `plan` runs the first three.
 //
 // 1. `plan_ignoring_warnings` (planner/retrying) plans the steps as if no warning took or freed
-//    any room. It's proved, and for most homes it's the answer. It makes one plan with `plan_once`
+//    any room, which for most homes is the answer. It makes one plan with `plan_once`
 //    (planner/bringing), largest things first, and only tries again if something has no room:
 //    a. `try_giving_way` has unmarked things give up childproof room, for the dangerous ones.
 //    b. `try_essentials_first` repeats all of that with the things that she always needs first.
@@ -10,9 +10,9 @@
 //       that they don't steer the steps.
 // 2. `steer_off_reserve` (planner/steering) only runs if there are warnings. If the steps would
 //    take room that something she always needs gets from a warning, or for one, it drops them, or
-//    runs stage 1 again on a home without that room. None of this is proved.
-// 3. `workable_part` (planner/checking) therefore checks each step from stage 2, and that is
-//    proved.
+//    runs stage 1 again on a home without that room.
+// 3. `workable_part` (planner/checking) checks each step from stage 2. Stage 1 is proved safe, but
+//    stage 2 isn't, so this is what's proved in its place.
 // 4. `places_to_put_away` (planner/putting_away) gives the warnings the room that the steps leave.
 // 5. `waiting_steps` (planner/waiting) says which steps have to wait for an earlier one.
 // 6. `checklist.of` calls `plan` and stages 4 and 5, and puts their answers into words.
@@ -20,8 +20,7 @@
 //    another place than the page has shown, kept_places asks stage 4 which to keep.
 //
 // Room for a thing that she always needs, and that no step brings it to, is one of two kinds:
-// - It's *held* if the thing is lost (`Holds`, in planner/holding). Stage 1 does that, and proves
-//   it.
+// - It's *held* if the thing is lost (`Holds`, in planner/holding). Stage 1 does that.
 // - It's *reserved* once the room that warnings take and free is counted too (`Reserve`, in
 //   planner/reserving). That's either for now, or for later, when the warnings are done. A Reserve
 //   weighs all her always-needed things together, lost or not, so it can overrule a hold.
