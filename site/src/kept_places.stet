@@ -32,8 +32,14 @@ pub helper places_to_show(home_id: Text, list: Checklist) {
 
   pub live all = @places.map(away => {
     listed = list.put_away.first_where(it => it.thing_id == away.thing_id)?.move
-    status: Status =
-      if listed == away.move { :as_listed } else if @answer is none { :in_doubt } else { :confirmed }
+    status: Status = if listed == away.move {
+      :as_listed
+    } else if @answer is none {
+      :in_doubt
+    } else {
+      :confirmed
+    }
+
     ShownPlace { away, listed, status }
   })
 }
